@@ -1,0 +1,175 @@
+// Tunings: how they're written, and which one a stave's labels stand for.
+import ./pitch { NoteName, OpenPitch }
+
+pub data Tuning {
+  pitches: List<OpenPitch>,  // From the thinnest string to the thickest, as a stave is drawn.
+  uses_flats: Bool = false,
+  first_string: Int = 1,  // More than 1 for a stave that leaves out the thinner strings.
+}
+
+pub const guitar = Tuning { pitches: [64, 59, 55, 50, 45, 40] }
+
+// Four or five strings make a bass.
+pub fn standard(string_count: Int) -> Tuning? {
+  match string_count {
+    4 => Tuning { pitches: [43, 38, 33, 28] }
+    5 => Tuning { pitches: [43, 38, 33, 28, 23] }
+    6 => guitar
+    7 => Tuning { pitches: guitar.pitches + [35] }
+    8 => Tuning { pitches: guitar.pitches + [35, 30] }
+    else => none
+  }
+}
+
+// Lists the strings from the thickest, as players do.
+pub fn Tuning.text(self) -> Text {
+  @pitches.reversed().map(open => pitch.full_name(open, @uses_flats)).join(" ")
+}
+
+fn Tuning.matches(self, names: [NoteName]) -> Bool {
+  @pitches.size == names.size and every at in 0..names.size { is_named(@pitches[at], names[at]) }
+}
+
+fn is_named(open: OpenPitch, name: NoteName) -> Bool {
+  if name.pitch() is some(exact) { open == exact } else { open % 12 == name.class() }
+}
+
+// A string can be slackened much further than it can be tightened, so a name without an octave is
+// taken to be from 7 semitones below the standard string to 4 above it.
+fn from_names(names: [NoteName]) -> Tuning? {
+  var pitches = List<OpenPitch>()
+  for at, name in names {
+    if name.pitch() is some(exact) {
+      pitches.push(exact)
+    } else {
+      lowest = (try standard(names.size)).pitches[at] - 7
+      pitches.push(lowest + (name.class() - lowest).floor_mod(12))
+    }
+  }
+
+  Tuning { pitches, uses_flats: names.any(name => name.accidental == :flat) }
+}
+
+// Reads a run of names such as "Eb Ab Db" or "D2A2D3".
+fn read_names(text: Str) -> List<NoteName>? {
+  var names = List<NoteName>()
+  words = text.split_in(ascii_set(" ,-")).filter(word => not word.is_empty())
+  for word in words {
+    chars = word.char_list()
+    var at = 0
+    while at < chars.size {
+      (name, size) = try pitch.read_name(chars[at..])
+
+      // In "eadgbe" the b is a string, and not a flat.
+      if name.accidental == :flat and chars.size == 6 and word.lower_ascii().count("b") == 1 {
+        names.push(NoteName { ..name, accidental: :natural })
+        at += 1
+        continue
+      }
+
+      at += size
+      octave = if at < chars.size { chars[at].to_digit(10) } else { none }
+      if octave is not none { at += 1 }
+      names.push(NoteName { ..name, octave })
+    }
+  }
+
+  // The names are all apart or all together, so "a bad" isn't A B A D.
+  if words.size == 1 or words.size == names.size { names } else { none }
+}
+
+table spelling_of(name: Str) -> Str? {
+  "standard" or "e standard" or "standard e" or "normal" or "regular" => "E A D G B E"
+  "half down" or "a half down" or "standard half down" => "Eb Ab Db Gb Bb Eb"
+  "eb standard" or "eb" or "e flat" => "Eb Ab Db Gb Bb Eb"
+  "whole down" or "a whole down" or "standard whole down" or "d standard" => "D G C F A D"
+  "c# standard"                     => "C# F# B E G# C#"
+  "c standard"                      => "C F Bb Eb G C"
+  "drop d"                          => "D A D G B E"
+  "double drop d"                   => "D A D G B D"
+  "drop c#" or "drop d half down"   => "C# G# C# F# A# D#"
+  "drop db"                         => "Db Ab Db Gb Bb Eb"
+  "drop c" or "drop d whole down"   => "C G C F A D"
+  "drop b"                          => "B F# B E G# C#"
+  "open a"                          => "E A E A C# E"
+  "open c"                          => "C G C G C E"
+  "open d"                          => "D A D F# A D"
+  "open e"                          => "E B E G# B E"
+  "open g"                          => "D G D G B D"
+  else                              => none
+}
+
+// Rewrites the usual variations of a name, so that "Down a 1/2-step" is "half down".
+fn plain_name(text: Str) -> Text {
+  lower = text.lower_ascii().replace("one half", "half")
+  var words = lower.split_in(ascii_set(" ,-")).filter_map(word => plain_word(word))
+  if words.find("down") is some(at) { words[at..].rotate_left(1) }
+  words.join(" ")
+}
+
+fn plain_word(word: Str) -> Text? {
+  match word {
+    "" | "by" | "step" | "tone" => none
+    "1/2" | "½" | "semitone" => "half"
+    "1" | "one" | "full" => "whole"
+    "dropped" => "drop"
+    else => word
+  }
+}
+
+// Reads a tuning's name, or its strings from the thickest to the thinnest.
+pub fn parse(text: Str) -> Tuning? {
+  names = try read_names(spelling_of(plain_name(text)) else text)
+  usual = try standard(names.size)
+  if usual.matches(names) { usual } else { from_names(names.reversed()) }
+}
+
+// What a stave's labels stand for.
+pub data Labeled {
+  tuning: Tuning,
+  is_upside_down: Bool = false,  // The thickest string is on top.
+  is_in_conflict: Bool = false,  // The labels and the declared tuning disagree.
+}
+
+// Takes the labels from the top line down. Returns none if they can't be an instrument's strings.
+pub fn for_labels(labels: [NoteName], declared: Tuning?) -> Labeled? {
+  current = declared else guitar
+  if current.matches(labels) { return Labeled { tuning: current } }
+  if current.matches(labels.reversed()) { return Labeled { tuning: current, is_upside_down: true } }
+
+  // G D A E could be a guitar's thick strings, but it's nearly always a bass.
+  if declared is none and standard(labels.size) is some(usual) and usual.matches(labels) {
+    return Labeled { tuning: usual }
+  }
+
+  if find_strings(current, labels) is some(at) {
+    return Labeled { tuning: current.part(at, labels.size) }
+  }
+
+  // People paste a blank stave with its standard labels, whatever the tuning.
+  if labels.all(label => label.octave is none)
+      and standard(current.pitches.size) is some(usual)
+      and find_strings(usual, labels) is some(at) {
+    return Labeled { tuning: current.part(at, labels.size), is_in_conflict: true }
+  }
+
+  is_upside_down = guitar.matches(labels.reversed())
+  Labeled {
+    tuning: if is_upside_down { guitar } else { try from_names(labels) },
+    is_upside_down,
+    is_in_conflict: declared is not none,
+  }
+}
+
+// Finds neighboring strings with these names. A lone `e` is the thin one, and `E` the thick one.
+fn find_strings(tuning: Tuning, labels: [NoteName]) -> Int? {
+  first = try labels.first()
+  places = List
+    .filled_by(max(tuning.pitches.size - labels.size + 1, 0), at => at)
+    .filter(at => tuning.part(at, labels.size).matches(labels))
+  if first.is_lower_case { places.first() } else { places.last() }
+}
+
+fn Tuning.part(self, at: Int, count: Int) -> Tuning {
+  Tuning { pitches: @pitches[at..at + count], uses_flats: @uses_flats, first_string: at + 1 }
+}
