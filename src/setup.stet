@@ -1,0 +1,184 @@
+// The tuning, capo and time signature, and the lines of text that declare them.
+import ./pitch { Fret }
+import ./tuning { Tuning }
+
+pub type BeatCount = Int where 1 <= it <= 99
+pub type BeatUnit = Int where it is 1 | 2 | 4 | 8 | 16 | 32
+
+// A time signature, such as 3/4.
+pub data Meter { beats: BeatCount, unit: BeatUnit }
+
+pub const common_time = Meter { beats: 4, unit: 4 }
+
+pub fn Meter.text(self) -> Text { "{@beats}/{@unit}" }
+
+pub fn parse_meter(text: Str) -> Meter? {
+  (beats, unit) = try parse_fraction(text)
+  Meter { beats: try BeatCount.of(beats), unit: try BeatUnit.of(unit) }
+}
+
+fn parse_fraction(text: Str) -> (Int, Int)? {
+  (top, bottom) = text.cut('/')
+  (try Int.of(try top.parse_digits(10)), try Int.of(try (try bottom).parse_digits(10)))
+}
+
+pub data Setup { tuning: Tuning? = none, capo: Fret = 0, meter: Meter = common_time }
+
+// `unclear` names what a line seems to be about, when it can't be taken as a declaration.
+pub type Declaration = tuning(Tuning) | capo(Fret) | meter(Meter) | unclear(Text)
+
+pub fn Setup.apply(edit self, declaration: Declaration) {
+  match declaration {
+    :tuning(declared) => @tuning = declared
+    :capo(fret) => @capo = fret
+    :meter(meter) => @meter = meter
+    :unclear(_) => {}
+  }
+}
+
+pub fn declarations(line: Str) -> List<Declaration> {
+  [find_tuning(line), find_capo(line), find_meter(line)].filter_map(found => found)
+}
+
+const clause_ends = ascii_set(";()[]\{}|*.")
+const word_ends = ascii_set(" ,:=-\"!#")
+
+fn words_of(text: Str) -> List<Text> {
+  text.lower_ascii()
+    .split_in(clause_ends)
+    .flat_map(clause => clause.split_in(word_ends).map(word => Text(word)))
+    .filter(word => not word.is_empty())
+}
+
+// Splits at punctuation, and at the wide gaps of a line such as "Key: G    Capo: 2".
+fn clauses_of(text: Str) -> List<Text> {
+  text
+    .replace(" - ", ";")
+    .replace("  ", ";")
+    .replace(",", ";")
+    .split_in(clause_ends)
+    .map(part => Text(part))
+}
+
+fn find_tuning(line: Str) -> Declaration? {
+  words = words_of(line)
+  joined = " {words.join(" ")} "
+  is_announced = words.has("tuning")
+    or [" tune down ", " tuned down ", " tune to ", " tuned to "].any(verb => joined.contains(verb))
+  if not is_announced {
+    // "Drop D" can stand alone, but "Open G" may be a chord.
+    if not (words.first() == "drop" or words.has("down")) { return none }
+    return :tuning(try tuning.parse(tuning_words(line)))
+  }
+
+  if tuning.parse(tuning_words(line)) is some(whole) { return :tuning(whole) }
+
+  // "Tuning: Drop D (DADGBE)" says it twice, and "Easy song, standard tuning" says more.
+  var found = List<Tuning>(), is_clear = true
+  for part in line.split_in(clause_ends) {
+    clauses = if tuning.parse(tuning_words(part)) is none { clauses_of(part) } else { [Text(part)] }
+    for clause in clauses {
+      if tuning.parse(tuning_words(clause)) is some(one) {
+        found.push(one)
+      } else if words_of(clause).any(word => word is "down" | "up") {
+        is_clear = false
+      }
+    }
+  }
+
+  if is_clear and found.first() is some(first) and found.all(one => one.pitches == first.pitches) {
+    return :tuning(first)
+  }
+
+  :unclear("tuning")
+}
+
+// Keeps the words that could spell a tuning, up to any that are about the capo.
+fn tuning_words(text: Str) -> Text {
+  var kept = List<Text>()
+  for word in text.split_in(ascii_set(" ,:=;()[]\{}|*.")) {
+    match word.lower_ascii()[..] {
+      "capo" | "no" | "with" if words_of(text).has("capo") => break
+      "" | "tuning" | "tune" | "tuned" | "to" | "in" | "is" | "guitar" | "bass" => {}
+      else => kept.push(word)
+    }
+  }
+
+  kept.join(" ")
+}
+
+// "Standard tuning with a capo on 2" declares a capo, and "you could try capo 2" doesn't.
+fn find_capo(line: Str) -> Declaration? {
+  words = words_of(line)
+  at = try words.find("capo")
+  if at > 0 and words[at - 1] == "da" { return none }
+
+  clause = words_of(try clauses_of(line).first_where(text => words_of(text).has("capo")))
+  lead = clause[..try clause.find("capo")]
+  is_plain =
+    lead.has("tuning") or lead.all(word => capo_words.has(word) or fret_of(word) is not none)
+  if is_plain and not words.has("partial") and not words.has("strings") {
+    if lead.has("no") or lead.has("without") { return :capo(0) }
+    if lead.last() == "fret" and lead.size > 1 and fret_of(lead[lead.size - 2]) is some(fret) {
+      return :capo(fret)
+    }
+
+    after = words[at + 1..].filter(word => not capo_words.has(word))
+    is_pronoun = after.first() == "i" and clause.last() != "i"
+    if not is_pronoun and after.first() is some(word) and fret_of(word) is some(fret) {
+      return :capo(fret)
+    }
+  }
+
+  :unclear("capo")
+}
+
+const capo_words: List<Text> = [
+  "a", "the", "your", "with", "without", "and", "use", "put", "place", "play", "played", "on", "at",
+  "is", "fret", "position",
+]
+
+table fret_of(word: Str) -> Fret? {
+  "no" or "none" or "off"        => 0
+  "i" or "one" or "first"        => 1
+  "ii" or "two" or "second"      => 2
+  "iii" or "three" or "third"    => 3
+  "iv" or "four" or "fourth"     => 4
+  "v" or "five" or "fifth"       => 5
+  "vi" or "six" or "sixth"       => 6
+  "vii" or "seven" or "seventh"  => 7
+  "viii" or "eight" or "eighth"  => 8
+  "ix" or "nine" or "ninth"      => 9
+  "x" or "ten" or "tenth"        => 10
+  "xi" or "eleven" or "eleventh" => 11
+  "xii" or "twelve" or "twelfth" => 12
+  else                           => numbered_fret(word)
+}
+
+fn numbered_fret(word: Str) -> Fret? {
+  digits = word.trim_suffix("st").trim_suffix("nd").trim_suffix("rd").trim_suffix("th")
+  Fret.of(try digits.parse_digits(10))
+}
+
+fn find_meter(line: Str) -> Declaration? {
+  words = words_of(line)
+  fraction = try words.first_where(word => parse_fraction(word) is not none)
+  if words[0] is "time" | "meter" | "metre" {
+    return if parse_meter(fraction) is some(meter) {
+      :meter(meter)
+    } else {
+      :unclear("time signature")
+    }
+  }
+
+  // Fractions also give the size of a bend, written over its note, and of a change in tuning.
+  for word in words {
+    meter = parse_meter(word) else continue
+    if meter.beats == 1 { continue }
+    is_alone = not line.starts_with("    ")
+      and clauses_of(line).any(clause => words_of(clause).filter(other => other != "in") == [word])
+    if is_alone or words.has("time") { return :meter(meter) }
+  }
+
+  none
+}
