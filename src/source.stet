@@ -1,0 +1,77 @@
+// Turns a file of any age into lines in which each character takes one column.
+
+pub data Line { number: Int, text: Text }
+
+// Something that was guessed at or left out, which the reader of the output should check.
+pub data Warning { line: Int, message: Text }
+
+pub fn read_lines(bytes: [u8]) -> List<Line> {
+  text = decode(bytes).trim_prefix("\u{feff}").replace("\r\n", "\n").replace("\r", "\n")
+  var lines = List<Line>()
+  for line in text.lines() {
+    lines.push(Line { number: lines.size + 1, text: in_columns(line) })
+  }
+
+  lines
+}
+
+fn decode(bytes: [u8]) -> Text {
+  if bytes.be16(0) == 0xfffe {
+    return Text.from_utf16(bytes.chunks(2).filter_map(pair => pair.le16(0)))
+  }
+
+  if bytes.be16(0) == 0xfeff {
+    return Text.from_utf16(bytes.chunks(2).filter_map(pair => pair.be16(0)))
+  }
+
+  if bytes.utf8() is some(text) { return text }
+
+  var text = ""
+  for byte in bytes { text.push_char(from_windows_1252(byte)) }
+  text
+}
+
+// Windows-1252 is Latin-1 with more punctuation, of which word processors use these.
+table from_windows_1252(byte: u8) -> Char {
+  0x85 => '…'
+  0x91 => '‘'
+  0x92 => '’'
+  0x93 => '“'
+  0x94 => '”'
+  0x96 => '–'
+  0x97 => '—'
+  else => Char(byte)
+}
+
+const tab_stop = 8
+
+fn in_columns(line: Str) -> Text {
+  var text = "", column = 0
+  for char in line.chars {
+    width = if char == '\t' { tab_stop - column % tab_stop } else { 1 }
+    for _ in 0..width {
+      text.push_char(
+        if char.is_space() { ' ' } else if char.is_unsafe_to_print() { '\u{fffd}' } else { char }
+      )
+    }
+
+    column += width
+  }
+
+  text.trim_end()
+}
+
+pub fn text_of(chars: [Char]) -> Text {
+  var text = ""
+  for char in chars { text.push_char(char) }
+  text
+}
+
+fn texts(bytes: [u8]) -> List<Text> { read_lines(bytes).map(line => line.text) }
+
+expect texts("\u{feff}a \r\nb\rc\n") == ["a", "b", "c"]
+expect texts("é\tx\u{a0}y") == ["é       x y"]
+expect texts("\u{1b}[2J") == ["\u{fffd}[2J"]
+expect texts([0xe9, 0x96]) == ["é–"]
+expect texts([0xff, 0xfe, 'a', 0]) == ["a"]
+expect texts([0xfe, 0xff, 0, 'a']) == ["a"]

@@ -1,0 +1,140 @@
+// Finds the staves among a file's lyrics and comments.
+import ./setup { Setup }
+import ./source { Line, Warning }
+import ./string_line { StringLine }
+import ./tuning { Labeled, Tuning }
+
+pub data Stave {
+  strings: List<StringLine>,  // From the thinnest string.
+  tuning: Tuning,
+  setup: Setup,
+}
+
+pub type Block =
+  | text(Line)
+  | stray(Line)  // It looks like tab, but belongs to no stave.
+  | stave(Stave)
+
+// `defaults` holds until the file declares something else.
+pub fn find(lines: [Line], defaults: Setup, edit warnings: List<Warning>) -> List<Block> {
+  var blocks = List<Block>(), current = defaults, run = List<StringLine>()
+  for line in lines {
+    if string_line.parse(line) is some(string) {
+      run.push(string)
+      continue
+    }
+
+    add_run(edit blocks, run, edit current, edit warnings)
+    run.clear()
+    declare(edit current, line, edit warnings)
+    blocks.push(:text(line))
+  }
+
+  add_run(edit blocks, run, edit current, edit warnings)
+  blocks
+}
+
+fn declare(edit current: Setup, line: Line, edit warnings: List<Warning>) {
+  for declaration in setup.declarations(line.text) {
+    current.apply(declaration)
+    if declaration is :unclear(topic) {
+      message = "this doesn't clearly declare a {topic}, so the {topic} is unchanged"
+      warnings.push(Warning { line: line.number, message })
+    }
+  }
+}
+
+// Takes neighboring lines that all look like strings.
+fn add_run(
+  edit blocks: List<Block>,
+  run: [StringLine],
+  edit current: Setup,
+  edit warnings: List<Warning>,
+) {
+  for group in split_run(run, (current.tuning else tuning.guitar).pitches.size) {
+    line = group[0].line.number
+    labeled = identify(group, current.tuning) else {
+      is_stray = group.any(string => string.has_digit() and string.is_ruled())
+      if is_stray {
+        warnings.push(Warning {
+          line,
+          message: "this looks like tab, but isn't a stave that can be read",
+        })
+      }
+
+      for string in group {
+        declare(edit current, string.line, edit warnings)
+        blocks.push(if is_stray { :stray(string.line) } else { :text(string.line) })
+      }
+
+      continue
+    }
+
+    for string in group {
+      declare(edit current, Line { number: string.line.number, text: string.remark }, edit warnings)
+    }
+
+    if doubt(group, labeled, current.tuning) is some(reason) {
+      warnings.push(Warning {
+        line,
+        message: "{reason}, so this is read as {labeled.tuning.text()}",
+      })
+    }
+
+    strings = if labeled.is_upside_down { group.reversed() } else { group.list() }
+    blocks.push(:stave(Stave { strings, tuning: labeled.tuning, setup: current }))
+  }
+}
+
+// Parts staves from each other, and from any ruled lines that touch them.
+fn split_run(run: [StringLine], string_count: Int) -> List<[StringLine]> {
+  if run.size == string_count { return [run] }
+
+  var groups = List<[StringLine]>()
+  for alike in run.chunks_by(string => (string.label is none, string.opens_with_bar())) {
+    for group in alike.chunks(stave_size(alike, string_count)) { groups.push(group) }
+  }
+
+  groups
+}
+
+fn stave_size(lines: [StringLine], string_count: Int) -> Int {
+  if lines.size % string_count == 0 { return string_count }
+
+  if lines[0].label is not none {
+    for size in 3..=8 {
+      if lines.size % size == 0
+          and every at in size..lines.size { lines[at].label == lines[at - size].label } {
+        return size
+      }
+    }
+  }
+
+  lines.size
+}
+
+// Returns none if the lines aren't a stave.
+fn identify(group: [StringLine], declared: Tuning?) -> Labeled? {
+  if not group.any(string => string.is_ruled()) { return none }
+  if group.size < 4 and not group.any(string => string.has_digit()) { return none }
+
+  labels = group.filter_map(string => string.label)
+  if labels.size == group.size { return tuning.for_labels(labels, declared) }
+  if declared is some(named) and named.pitches.size == group.size {
+    return Labeled { tuning: named }
+  }
+
+  Labeled { tuning: try tuning.standard(group.size) }
+}
+
+fn doubt(group: [StringLine], labeled: Labeled, declared: Tuning?) -> Str? {
+  if labeled.is_in_conflict { return "the labels differ from the declared tuning" }
+
+  label_count = group.count(string => string.label is not none)
+  is_usual_size = group.size == (declared else tuning.guitar).pitches.size
+  if label_count < group.size and (label_count > 0 or not is_usual_size) {
+    return "not every string has a label"
+  }
+
+  none
+}

@@ -1,0 +1,116 @@
+// Recognizes a line that's drawn like one string of a stave.
+import ./pitch { NoteName }
+import ./source { Line }
+
+pub data StringLine {
+  line: Line,
+  label: NoteName?,
+  start: Int,        // The column of the body's first character.
+  body: List<Char>,  // With plain dashes and bar lines, and dashes in place of spaces.
+  remark: Text,      // What follows the tab, such as "x2" or "let ring".
+}
+
+pub fn StringLine.opens_with_bar(self) -> Bool { @body.first() == '|' }
+pub fn StringLine.has_digit(self) -> Bool { @body.any(char => char.is_digit()) }
+
+// Dates and chord shapes have dashes too, but no bar line and no long run of them.
+pub fn StringLine.is_ruled(self) -> Bool { @body.has('|') or source.text_of(@body).contains("---") }
+
+table plain(char: Char) -> Char {
+  '–' or '—' or '−' or '‐' or '‑' or '─' => '-'
+  '│' or '¦' or '║' or '[' or ']'        => '|'
+  else                                   => char
+}
+
+pub fn parse(line: Line) -> StringLine? {
+  chars = line.text.char_list().map(plain)
+  (label, start) = read_label(chars)
+  end = start + body_size(chars[start..])
+  body = chars[start..end]
+  if not looks_like_tab(body, is_labeled: label is not none) { return none }
+
+  StringLine {
+    line,
+    label,
+    start,
+    body: body.map(char => if char == ' ' { '-' } else { char }),
+    remark: source.text_of(line.text.char_list()[end..]).trim(),
+  }
+}
+
+fn skip_spaces(chars: [Char], from: Int) -> Int {
+  var at = from
+  while chars.get(at) == ' ' { at += 1 }
+  at
+}
+
+// Returns the label, and the column where the body starts. A string's number isn't kept.
+fn read_label(chars: [Char]) -> (NoteName?, Int) {
+  indent = skip_spaces(chars, 0)
+  var label: NoteName? = none, at = indent
+  if pitch.read_name(chars[at..]) is some((name, size)) {
+    label = name
+    at += size
+  }
+
+  // The 3 of "G3|" is an octave, and that of "G3-" is a fret.
+  if chars.get(at)?.to_digit(10) is some(octave)
+      and chars.get(skip_spaces(chars, at + 1)) is some('|' | ':') {
+    label = label.map(name => NoteName { ..name, octave })
+    at += 1
+  }
+
+  if at == indent or chars.get(at) is some('a'..='z' | 'A'..='Z') { return (none, indent) }
+
+  at = skip_spaces(chars, at)
+  (label, if chars.get(at) == ':' { skip_spaces(chars, at + 1) } else { at })
+}
+
+// The body runs to the last bar line, and then through any bar that was left open.
+fn body_size(chars: [Char]) -> Int {
+  var end = (chars.find_last('|') else -1) + 1
+  loop {
+    start = skip_spaces(chars, end)
+    size = chars[start..].find(' ') else chars.size - start
+    word = source.text_of(chars[start..start + size])
+    is_tab = if start == end {
+      end <= 1 or word.has('-')
+    } else {
+      not word.starts_with("<")
+        and not word.ends_with(">")
+        and (word.contains("---")
+          or (word.contains("--") and word.chars.any(char => char.is_digit())))
+    }
+
+    if size == 0 or not is_tab { return end }
+    end = start + size
+  }
+}
+
+fn looks_like_tab(body: [Char], is_labeled: Bool) -> Bool {
+  if is_labeled and body.starts_with(['|', '-']) { return true }
+
+  ruled = body.count(char => char is '-' | '0'..='9' | 'x' | 'X' | '~')
+  marks = body.count(char => char is 'h' | 'p' | 'b' | 'r' | 's' | '/' | '\\' | '(' | ')')
+  foreign = body.count(char => char is not '|' | ':') - ruled - marks
+  (body.count(char => char == '-') >= 2 or body.has('|'))
+    and if is_labeled { ruled + marks > foreign } else { ruled > foreign }
+}
+
+fn parts(text: Str) -> Text {
+  found = parse(Line { number: 1, text }) else return "not tab"
+  label = found.label.map(name => pitch.class_name(name.class(), false)) else "?"
+  "{label} {source.text_of(found.body)} {found.remark}".trim()
+}
+
+expect parts("e|--5--|") == "E |--5--|"
+expect parts("  Bb : |--5--|x2") == "A# |--5--| x2"
+expect parts("G3|-5h7-|  <-- let ring") == "G |-5h7-| <-- let ring"
+expect parts("G3--5-- --7-- slowly") == "G 3--5-----7-- slowly"
+expect parts("1|–5—|--7") == "? |-5-|--7"
+expect parts("D[- 5 -]") == "D |--5--|"
+expect parts("h5--7--") == "B 5--7--"
+expect parts("A | D7 | E7 |") == "not tab"
+expect parts("a well-to-do man") == "not tab"
+expect parts("Chorus -- twice") == "not tab"
+expect parts("") == "not tab"
