@@ -1,0 +1,194 @@
+// Cuts a stave into bars, and lines up strings that were typed unevenly.
+import ./source { Warning }
+import ./staves { Stave }
+import ./string_line { StringLine }
+
+// One bar as it's drawn, without its bar lines.
+pub data Grid {
+  rows: List<List<Char>>,  // One for each string, all of the same width.
+  lines: List<Int>,        // The line of the file that each row came from.
+  column: Int,             // Where the bar starts on its top line.
+  repeats_opened: Int = 0,
+  closes_repeat: Bool = false,
+}
+
+pub fn Grid.width(self) -> Size { @rows[0].size }
+pub fn Grid.is_blank_at(self, column: Int) -> Bool { @rows.all(row => row[column] == '-') }
+
+// One string's share of a bar. All of the positions are columns of its line.
+data Piece {
+  cells: List<Char>,
+  start: Int,
+  opener: Int,  // The bar line before it.
+  closer: Int,  // The bar line after it.
+  repeats_opened: Int = 0,
+  closes_repeat: Bool = false,
+}
+
+fn Piece.end(self) -> Int { @start + @cells.size }
+
+pub fn cut(stave: Stave, edit warnings: List<Warning>) -> List<Grid> {
+  strings = with_plain_repeat_signs(stave.strings)
+  var pieces = strings.map(pieces_of)
+  model = copy pieces[model_string(pieces)]
+  for at, string in strings {
+    if pieces[at].size != model.size {
+      pieces[at] = cut_like(string, model)
+      message = "this string's bar lines differ from the others', so it's cut where they are"
+      warnings.push(Warning { line: string.line.number, message })
+    }
+  }
+
+  lines = strings.map(string => string.line.number)
+  var grids = List<Grid>()
+  for at in 0..model.size {
+    across = pieces.map(string => string[at])
+    grid = line_up(across, lines)
+    if is_ragged(across) {
+      message =
+        "the strings differ in length in this stave's bar {grids.size + 1}, so check its chords"
+      warnings.push(Warning { line: lines[0], message })
+    }
+
+    if not is_stub(grid) { grids.push(grid) }
+  }
+
+  grids
+}
+
+// The dots of a repeat sign are also typed as these, but one alone may be a footnote's mark.
+const other_dots: List<Char> = ['*', 'o', '•', '.']
+
+fn with_plain_repeat_signs(strings: [StringLine]) -> List<StringLine> {
+  var plain = strings.list()
+  for dot in other_dots {
+    dotted = strings.count(string => any at in 0..string.body.size { is_dot(string.body, at, dot) })
+    if dotted < 2 { continue }
+
+    for edit string in plain {
+      for at in 0..string.body.size {
+        if is_dot(string.body, at, dot) { string.body[at] = ':' }
+      }
+    }
+  }
+
+  plain
+}
+
+fn is_dot(body: [Char], at: Int, dot: Char) -> Bool {
+  body[at] == dot and (body.get(at - 1) == '|' or body.get(at + 1) == '|')
+}
+
+fn pieces_of(string: StringLine) -> List<Piece> {
+  var pieces = List<Piece>(), start = string.start, opener = string.start - 1
+  for typed in string.body.split_where(char => char == '|') {
+    closer = start + typed.size
+    if typed.find_where(char => char != ':') is some(first) {
+      last = typed.find_last_where(char => char != ':') else panic("there's a first")
+      pieces.push(Piece {
+        cells: typed[first..last + 1],
+        start: start + first,
+        opener,
+        closer,
+        repeats_opened: first,
+        closes_repeat: last + 1 < typed.size,
+      })
+
+      opener = closer
+    }
+
+    start = closer + 1
+  }
+
+  pieces
+}
+
+// Bar lines get left out more often than added, so this trusts the most that two strings agree on.
+fn model_string(pieces: [List<Piece>]) -> Int {
+  counts = pieces.map(string => string.size)
+  counts.find_max_by(count => (count > 0, counts.count(other => other == count) > 1, count))
+    else panic("a stave has strings")
+}
+
+// Ignores the string's own bar lines. A note that's typed over a bar line stays in the first bar.
+fn cut_like(string: StringLine, model: [Piece]) -> List<Piece> {
+  cells = List.filled(string.start, '-')
+    + string.body.map(char => if char is '|' | ':' { '-' } else { char })
+  var pieces = List<Piece>(), at = 0
+  for index, like in model {
+    while at < like.start and cells.get(at) is none | some('-') { at += 1 }
+    start = at
+    at = if index + 1 == model.size { max(at, cells.size) } else { max(at, like.end()) }
+    while cells.get(at) is some(char) and char != '-' { at += 1 }
+
+    var own = cells[min(start, cells.size)..min(at, cells.size)].list()
+    while own.last() == '-' { _ = own.pop() }
+    pieces.push(Piece {
+      cells: own,
+      start,
+      opener: like.opener,
+      closer: max(like.closer, start + own.size),
+    })
+  }
+
+  pieces
+}
+
+// Strings that end together were lined up by eye. Any others are lined up by where the bar starts.
+fn shifts(across: [Piece]) -> List<Int> {
+  ends_together = across.all(piece => piece.closer == across[0].closer)
+  across.map(piece => if ends_together { 0 } else { across[0].opener - piece.opener })
+}
+
+fn is_ragged(across: [Piece]) -> Bool {
+  var ends = Set<Int>()
+  for at, shift in shifts(across) {
+    if across[at].cells.any(char => char.is_digit()) { ends.add(across[at].closer + shift) }
+  }
+
+  ends.size > 1
+}
+
+fn line_up(across: [Piece], lines: [Int]) -> Grid {
+  var left = Int.max_value(), right = Int.min_value(), inner_left = Int.min_value(), dots = 0
+  moves = shifts(across)
+  for at, piece in across {
+    left = min(left, piece.start + moves[at])
+    right = max(right, piece.closer + moves[at])
+    if piece.repeats_opened > 0 { inner_left = max(inner_left, piece.start + moves[at]) }
+    if piece.closes_repeat { dots = max(dots, piece.closer - piece.end()) }
+  }
+
+  var rows = List<List<Char>>()
+  for at, piece in across {
+    var row = List.filled(piece.start + moves[at] - left, '-') + piece.cells
+    row.grow_to(right - left, '-')
+    rows.push(row)
+  }
+
+  // The column of a repeat sign's dots takes no time, unless a note was typed in it.
+  var from = 0, to = right - left
+  while left + from < inner_left and from < to - 1 and rows.all(row => row[from] == '-') {
+    from += 1
+  }
+
+  while left + to > right - dots and from < to - 1 and rows.all(row => row[to - 1] == '-') {
+    to -= 1
+  }
+
+  Grid {
+    rows: rows.map(row => row[from..to].list()),
+    lines,
+    column: left + from,
+    repeats_opened: across.map(piece => piece.repeats_opened).max() else 0,
+    closes_repeat: dots > 0,
+  }
+}
+
+// As in "e-|" or "|-|", where the dashes only decorate a bar line.
+fn is_stub(grid: Grid) -> Bool {
+  grid.width() < 3
+    and grid.repeats_opened == 0
+    and not grid.closes_repeat
+    and every column in 0..grid.width() { grid.is_blank_at(column) }
+}
