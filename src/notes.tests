@@ -1,0 +1,35 @@
+import ./samples
+import ./source { Warning }
+
+// Reads one string, and follows its slides.
+fn played(row: Str) -> Text {
+  var warnings = List<Warning>()
+  grid = samples.grid(row)
+  var notes = read(0, grid.rows[0], frets.read(grid, edit warnings)[0])
+  for at in 1..notes.size { notes[at].follow_slide(copy notes[at - 1], true) }
+  described = notes.map(note => {
+    fret = note.fret.map(number => "{number}") else "x"
+    ([fret] + note.techniques.map(technique => technique.text())).join(" ")
+  })
+
+  described.join(", ")
+}
+
+expect played("-5h7p5-t12-x-") == "5, 7 hammer-on, 5 pull-off, 12 tap, x"
+expect played("-(5)-<12>-7~~~-") == "5 ghost, 12 harmonic, 7 vibrato"
+expect played("-7b9r7-7b(9)-7b1/2-5-") == "7 bend to 9 release, 7 bend to 9, 7 bend, 5"
+expect played("-r7-") == "7"
+
+test "a slide joins two notes, wherever its sign is typed" {
+  expect played(each("5/12", "5-/-12", "5/--12")) == "5 slide up, 12 slide from 5"
+  expect played("5--/12") == "5, 12 slide from 5"
+  expect played("9\\7s9") == "9 slide down, 7 slide from 9 slide, 9 slide from 7"
+  expect played("7/5") == "7 slide up, 5 slide from 7"
+}
+
+test "a slide that points away from its neighbor has only one note" {
+  expect played("9--/7") == "9, 7 slide in from below"
+  expect played("7\\--9") == "7 slide down, 9"
+  expect played("7\\--/9") == "7 slide down, 9 slide in from below"
+  expect played("x/5") == "x slide up, 5 slide in from below"
+}
