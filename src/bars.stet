@@ -15,6 +15,15 @@ pub data Grid {
 pub fn Grid.width(self) -> Size { @rows[0].size }
 pub fn Grid.is_blank_at(self, column: Int) -> Bool { @rows.all(row => row[column] == '-') }
 
+// Finds the bar that a column of the stave is in, and its column in that bar. A bar line counts as
+// part of the bar that it opens.
+pub fn locate(grids: [Grid], column: Int) -> (Size, Size) {
+  require not grids.is_empty()
+
+  at = max(grids.partition_point(grid => grid.column - grid.repeats_opened - 1 <= column) - 1, 0)
+  (at, max(column - grids[at].column, 0))
+}
+
 // One string's share of a bar. All of the positions are columns of its line.
 data Piece {
   cells: List<Char>,

@@ -41,16 +41,18 @@ pub fn write<E>(piece: Song, add: fn([u8]) fails E) {
     ]
 
     if step.sounds.is_empty() {
-      add(row(place + ["-", "-", "-", "rest", "-"] + time + ["{bar.grid.lines[0]}"]))
+      silence = if step.event.is_tied { "held" } else { "rest" }
+      add(row(place + ["-", "-", "-", silence, "-"] + time + ["{bar.grid.lines[0]}"]))
     } else {
       chord_number += 1
     }
 
     for sound in step.sounds {
-      techniques = sound.note.techniques.map(technique => technique.text()).join(", ")
+      var techniques = sound.note.techniques.map(technique => technique.text())
+      if step.event.is_tied { techniques.push("tied") }
       line = "{bar.grid.lines[sound.note.string]}"
       cells = copy place + ["{chord_number}"] + sound_cells(sound, bar) + copy time
-      add(row(cells + [line, techniques]))
+      add(row(cells + [line, techniques.join(", ")]))
     }
   })
 }

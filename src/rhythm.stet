@@ -1,15 +1,14 @@
 // Gives each chord and rest of a bar its length.
 import ./chords { Chord }
+import ./durations { Mark, ticks_per_whole }
 import ./setup { Meter }
 import ./spacing { Positive }
-
-// Enough for a thirty-second note with two dots, or in a triplet.
-pub const ticks_per_whole = 384
 
 pub data Event {
   chord: Size?,  // Its place among the bar's chords. None for a rest.
   ticks: Positive,
   is_estimate: Bool,
+  is_tied: Bool,  // It carries on the sound before it.
 }
 
 // A crowded bar needs finer ticks, so a whole note has `scale * ticks_per_whole` of them.
@@ -23,25 +22,118 @@ pub type Rhythm {
     @events.sum(event => event.ticks) * @meter.unit == @meter.beats * @scale * ticks_per_whole
   }
 
-// A chord or a rest, and the columns from it to the next.
-data Slot { chord: Size?, gap: Positive }
+// A chord or a rest, the columns from it to the next, and its letter in the duration row.
+data Slot { chord: Size?, gap: Positive, written: Positive? = none, is_tied: Bool = false }
 
 pub fn estimate(chords: [Chord], width: Positive, meter: Meter) -> Rhythm {
-  claim result.meter == meter and not result.events.is_empty()
-  claim every event in result.events { event.is_estimate }
+  fill(spaced_slots(chords, width), meter)
+    else panic("nothing is written, so the whole bar is free")
+}
 
-  slots = spaced_slots(chords, width)
-  division = spacing.divide(slots.map(slot => slot.gap), meter.beats)
-  var events = List<Event>()
-  beat = ticks_per_whole / meter.unit
-  for at, slot in slots {
-    invariant events.sum(event => event.ticks) == division.lengths[..at].sum() * beat
+// Returns none if some chords have no mark, and the marks leave no time for them.
+pub fn from_marks(chords: [Chord], marks: [Mark], width: Positive, meter: Meter) -> Rhythm? {
+  fill(marked_slots(chords, marks, width), meter)
+}
 
-    ticks = division.lengths[at] * beat
-    events.push(Event { chord: slot.chord, ticks, is_estimate: true })
+// Keeps what's written, and shares the rest of the bar among the other slots.
+fn fill(slots: [Slot], meter: Meter) -> Rhythm? {
+  claim (result is none)
+    == (slots.any(slot => slot.written is none)
+      and slots.sum(slot => slot.written else 0) * meter.unit >= meter.beats * ticks_per_whole)
+  claim if result is some(rhythm) {
+    rhythm.meter == meter
+      and rhythm.events.size == slots.size
+      and every at, event in rhythm.events { is_kept_or_labeled(slots[at], event, rhythm.scale) }
   }
 
-  Rhythm { meter, scale: division.steps_per_beat, events }
+  beat = ticks_per_whole / meter.unit
+  free = meter.beats * beat - slots.sum(slot => slot.written else 0)
+  gaps = slots.filter(slot => slot.written is none).map(slot => slot.gap)
+  var division = spacing.Division { steps_per_beat: 1, lengths: [] }, pulse = beat
+  if not gaps.is_empty() {
+    if free <= 0 { return none }
+
+    // What's free may be less than a whole number of beats.
+    pulse = free.gcd(beat)
+    division = spacing.divide(gaps, free / pulse)
+  }
+
+  scale = division.steps_per_beat
+  var events = List<Event>(), estimated = 0
+  for at, slot in slots {
+    invariant estimated == slots[..at].count(other => other.written is none)
+    invariant events.sum(event => event.ticks)
+      == slots[..at].sum(other => other.written else 0) * scale
+        + division.lengths[..estimated].sum() * pulse
+
+    if slot.written is some(ticks) {
+      events.push(Event {
+        chord: slot.chord,
+        ticks: ticks * scale,
+        is_estimate: false,
+        is_tied: slot.is_tied,
+      })
+    } else {
+      ticks = division.lengths[estimated] * pulse
+      events.push(Event { chord: slot.chord, ticks, is_estimate: true, is_tied: false })
+      estimated += 1
+    }
+  }
+
+  Rhythm { meter, scale, events }
+}
+
+spec fn is_kept_or_labeled(slot: Slot, event: Event, scale: Int) -> Bool {
+  event.chord == slot.chord and match slot.written {
+    some(ticks) => not event.is_estimate and event.ticks == ticks * scale
+    none => event.is_estimate
+  }
+}
+
+// A mark that belongs to no chord is a rest.
+fn marked_slots(chords: [Chord], marks: [Mark], width: Int) -> List<Slot> {
+  owners = owners_of(marks, chords)
+  var placed =
+    List.filled_by(chords.size, at => (Int(chords[at].start), Slot { chord: at, gap: 1 }))
+  for at, mark in marks {
+    slot = Slot { chord: owners[at], gap: 1, written: mark.ticks, is_tied: mark.is_tied }
+    if owners[at] is some(chord) {
+      placed[chord].1 = slot
+    } else {
+      placed.push((mark.column, slot))
+    }
+  }
+
+  placed.sort_by_int(((column, _)) => column)
+  List.filled_by(placed.size, at => {
+    (column, slot) = placed[at]
+    Slot { ..slot, gap: max((placed.get(at + 1)?.0 else width) - column, 1) }
+  })
+}
+
+// With a mark for each chord, they pair off in order. Otherwise a mark goes with the chord under
+// it, or failing that with one that's a column away.
+fn owners_of(marks: [Mark], chords: [Chord]) -> List<Size?> {
+  if marks.size == chords.size { return List.filled_by(marks.size, at => some(at)) }
+
+  var owners: List<Size?> = List.filled(marks.size, none)
+  var is_taken = List.filled(chords.size, false)
+  for reach in 0..=1 {
+    for at, mark in marks {
+      if owners[at] is not none { continue }
+
+      for chord in chords.partition_point(each => each.end + reach <= mark.column)..chords.size {
+        if chords[chord].start - reach > mark.column { break }
+        if is_taken[chord] { continue }
+
+        owners[at] = chord
+        is_taken[chord] = true
+        break
+      }
+    }
+  }
+
+  owners
 }
 
 fn spaced_slots(chords: [Chord], width: Positive) -> List<Slot> {
@@ -97,4 +189,10 @@ pub fn Rhythm.beat_text(self, ticks: Int) -> Text {
 fn fraction(top: Int, bottom: Int) -> Text {
   common = top.gcd(bottom)
   if common == bottom { "{top / common}" } else { "{top / common}/{bottom / common}" }
+}
+
+pub fn Rhythm.total(self) -> Int { @events.sum(event => event.ticks) }
+
+pub fn Rhythm.is_full(self) -> Bool {
+  @total() * @meter.unit == @meter.beats * @scale * ticks_per_whole
 }

@@ -1,0 +1,49 @@
+// Gives each bar's lengths, with ~ before an estimate and r before a rest, and then the warnings.
+fn timing(text: Str) -> List<Text> {
+  song = read(text, Setup {})
+  lengths = song.bars.map(bar => {
+    events = bar.rhythm.events.map(event => {
+      kind = if event.is_tied { "+" } else if event.chord is none { "r" } else { "" }
+      "{if event.is_estimate { "~" } else { "" }}{kind}{bar.rhythm.length_text(event.ticks)}"
+    })
+
+    events.join(" ")
+  })
+
+  lengths + song.warnings.map(warning => warning.message)
+}
+
+test "a duration row beats the spacing, above the stave or below it" {
+  text = each("   h e e q\ne|-0-2-3-5-|", "e|-0-2-3-5-|\n   H E E Q", "h e e q\ne|-0-2-3-5-|")
+  expect timing(text) == ["1/2 1/8 1/8 1/4"]
+}
+
+test "a letter over nothing is a rest or a tie, and one that's a column off still counts" {
+  expect timing("    q  q  q   +q\ne|-0------12-----|") == ["1/4 r1/4 1/4 +1/4"]
+}
+
+test "only what has no letter is estimated" {
+  expect timing("   q.\ne|-0-2-3-5-7-8-|-0-2-|") == ["3/8 ~1/8 ~1/8 ~1/8 ~1/8 ~1/8", "~1/2 ~1/2"]
+}
+
+test "written durations are kept even if they don't add up" {
+  expect timing("   q q\ne|-0-2-|")
+    == ["1/4 1/4", "the durations of bar 1 add up to 1/2, in 4/4 time"]
+}
+
+test "a row that leaves a note no time is given up, with a warning" {
+  expect timing("   w\ne|-0-2-|") == [
+    "~1/2 ~1/2",
+    "the durations of bar 1 leave no time for its unmarked notes, so all are estimated",
+  ]
+}
+
+test "chord names and hammer-on marks aren't durations" {
+  expect timing(each("   E   E", "     H   H") + "\ne|-0-2-3-5-|") == ["~1/4 ~1/4 ~1/4 ~1/4"]
+  expect timing("Time: 2/4\n   E E E E\ne|-0-2-3-5-|") == ["1/8 1/8 1/8 1/8"]
+}
+
+test "a row that can't be used is reported" {
+  expect timing(each("   q q z q\n", "   q q q q\n\n") + "e|-0-2-3-5-|")[1]
+    == "this isn't a duration row that can be read, or it doesn't touch a stave"
+}
