@@ -1,0 +1,106 @@
+// Works out the order in which bars are played.
+
+pub type Times = Int where 1 <= it <= 999
+
+// The passes that take an ending, as in "1." or "1-3.".
+pub data Ending { first: Times, last: Times }
+
+// What's written on one bar.
+pub data Signs {
+  opened: Int = 0,       // How many repeats start here.
+  times: Times? = none,  // If a repeat ends here, how often it's played in all.
+  ending: Ending? = none,
+}
+
+// A closing sign sends the player back to `start` on each pass up to `last_pass`. The endings of
+// one repeat share a count of passes, which is kept under the first of their closing bars.
+data Jump {
+  start: Size,
+  last_pass: Int,
+  counter: Size,
+  is_ending: Bool = false,
+  is_last: Bool = true,
+}
+
+pub type Plan {
+  bar_count: Size,
+  jumps: Map<Size, Jump> = Map(),
+  endings: Map<Size, Size> = Map(),  // From an ending's first bar to its closing bar.
+  pub readonly problems: List<(Size, Text)> = [],
+}
+
+// A closing sign with no opening one goes back to the last repeat's end, or else to the first bar.
+pub fn plan(bars: [Signs]) -> Plan {
+  var made = Plan { bar_count: bars.size }, open = List<Size>(), after_last: Size = 0
+  var pending: (Size, Ending)? = none
+  for at, signs in bars {
+    for _ in 0..signs.opened { open.push(at) }
+    if signs.opened > 0 { pending = none }
+    if signs.ending is some(ending) {
+      pending = (at, ending)
+      if ending.first != made.first_pass_at(at) {
+        made.problems.push((at, "this ending doesn't follow on from the one before it"))
+      }
+    }
+
+    times = signs.times else continue
+    ending = pending.take()
+    if ending is some((from, passes))
+        and bars.get(at + 1)?.ending?.first == passes.last + 1
+        and made.ending_before(from) is some(earlier) {
+      made.jumps[at] = Jump { ..earlier, last_pass: max(passes.last, earlier.last_pass + 1) }
+      made.jumps[from - 1] = Jump { ..earlier, is_last: false }
+      made.endings[from] = at
+    } else {
+      var jump = Jump { start: open.pop() else after_last, last_pass: times - 1, counter: at }
+      if ending is some((from, passes)) and passes.first == 1 and from > jump.start {
+        jump.last_pass = max(jump.last_pass, passes.last)
+        jump.is_ending = true
+        made.endings[from] = at
+      }
+
+      made.jumps[at] = jump
+    }
+
+    after_last = at + 1
+  }
+
+  for at in open {
+    made.problems.push((at, "this repeat is never closed, so it's played once"))
+  }
+
+  made
+}
+
+// The jump that closes an ending just before this bar.
+fn Plan.ending_before(self, bar: Size) -> Jump? {
+  jump = try @jumps.get(try Size.of(bar - 1))
+  if jump.is_ending { jump } else { none }
+}
+
+fn Plan.first_pass_at(self, bar: Size) -> Int { (@ending_before(bar)?.last_pass else 0) + 1 }
+
+// Nested repeats multiply, so the order is never kept as a list.
+pub fn Plan.each_bar<E>(self, visit: fn(Size) fails E) {
+  var passes = List.filled(@bar_count, 1), at: Size = 0
+  while at < @bar_count {
+    closing = @endings.get(at)
+    if closing is some(bar) and passes[@jumps[bar].counter] > @jumps[bar].last_pass {
+      at = bar
+    } else {
+      visit(at)
+    }
+
+    if @jumps.get(at) is some(jump) {
+      if passes[jump.counter] <= jump.last_pass {
+        passes[jump.counter] += 1
+        at = jump.start
+        continue
+      }
+
+      if jump.is_last { passes[jump.counter] = 1 }
+    }
+
+    at += 1
+  }
+}
