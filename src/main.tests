@@ -19,13 +19,13 @@ fn with_tool(scene: fn()) {
 test "the note list" with scenarios {
   expected = """
     Tuning E2 A2 D3 G3 B3 E4, capo 2, time 4/4
-    bar  beat    chord string fret pitch midi length timing   line  technique
-    1    1       1     1      0    F#4   66   1/4    estimate 2
-    1    1       1     2      1    D4    62   1/4    estimate 3
-    1    2       2     4      12   E4    64   1/4    estimate 5
-    1    3       3     3      x    muted -    1/4    estimate 4
-    1    4       4     2      5    F#4   66   1/4    estimate 3     slide up
-    2    1       5     2      7    G#4   68   1      estimate 3     slide from 5
+    bar  pass beat    chord string fret pitch midi length timing   line  technique
+    1    1    1       1     1      0    F#4   66   1/4    estimate 2
+    1    1    1       1     2      1    D4    62   1/4    estimate 3
+    1    1    2       2     4      12   E4    64   1/4    estimate 5
+    1    1    3       3     3      x    muted -    1/4    estimate 4
+    1    1    4       4     2      5    F#4   66   1/4    estimate 3     slide up
+    2    1    1       5     2      7    G#4   68   1      estimate 3     slide from 5
 
     """
   with_tool(() => {

@@ -6,6 +6,7 @@ import ./song { Bar, Song }
 // The widths are fixed so that rows can be written as they come.
 table Column | width: Int {
   bar        | 4
+  pass       | 4
   beat       | 7
   chord      | 5
   string     | 6
@@ -27,14 +28,14 @@ fn row(cells: [Text]) -> Text {
 pub fn write<E>(piece: Song, add: fn([u8]) fails E) {
   var heading = "", chord_number = 0
   performance.each_step(piece, step => {
-    bar = piece.bars[step.bar]
+    bar = piece.bars[step.source]
     if step.onset == 0 and heading_for(bar) != heading {
       if not heading.is_empty() { add("\n") }
       heading = heading_for(bar)
       add(heading + row(Column.all.map(column => Text(column.name))))
     }
 
-    place: List<Text> = ["{step.bar + 1}", bar.rhythm.beat_text(step.onset)]
+    place: List<Text> = ["{step.bar + 1}", "{step.pass}", bar.rhythm.beat_text(step.onset)]
     time: List<Text> = [
       bar.rhythm.length_text(step.event.ticks),
       if step.event.is_estimate { "estimate" } else { "written" },

@@ -11,7 +11,9 @@ pub data Sound {
 // A chord or a rest, as it's played.
 pub data Step {
   bar: Size,
-  onset: Int,  // In the bar's ticks.
+  pass: Int,     // 2 when the bar is being played for the second time.
+  source: Size,  // The bar that has the notes, which is an earlier one for a % sign.
+  onset: Int,    // In the bar's ticks.
   event: Event,
   sounds: List<Sound>,
 }
@@ -51,8 +53,11 @@ fn Hand.strike(edit self, take chord: List<Note>, first_string: Int) -> List<Not
 }
 
 pub fn each_step<E>(piece: Song, visit: fn(Step) fails E) {
-  var hand = Hand {}
-  for index, bar in piece.bars {
+  var hand = Hand {}, passes = List.filled(piece.bars.size, 0)
+  piece.plan().each_bar(index => {
+    passes[index] += 1
+    source = piece.bars[index].same_as else index
+    bar = piece.bars[source]
     var onset = 0
     for event in bar.rhythm.events {
       played = if event.chord is some(at) {
@@ -61,8 +66,16 @@ pub fn each_step<E>(piece: Song, visit: fn(Step) fails E) {
         []
       }
 
-      visit(Step { bar: index, onset, event, sounds: sounds_of(bar, played) })
+      visit(Step {
+        bar: index,
+        pass: passes[index],
+        source,
+        onset,
+        event,
+        sounds: sounds_of(bar, played),
+      })
+
       onset += event.ticks
     }
-  }
+  })
 }

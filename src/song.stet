@@ -2,7 +2,9 @@
 import ./bars { Grid }
 import ./captions { Passage }
 import ./chords { Chord }
+import ./directions
 import ./durations { Mark }
+import ./repeats { Plan, Signs }
 import ./rhythm { Rhythm }
 import ./setup { Setup }
 import ./source { Line, Warning }
@@ -16,26 +18,38 @@ pub data Bar {
   chords: List<Chord>,
   rhythm: Rhythm,
   marks: List<Mark> = [],  // From the duration row, at the bar's own columns.
+  signs: Signs = Signs {},
+  same_as: Size? = none,  // The earlier bar that a % sign stands for.
 }
 
 pub data Song { bars: List<Bar> = [], warnings: List<Warning> = [] }
 
 pub fn read(bytes: [u8], defaults: Setup) -> Song {
   var song = Song {}
-  for part in captions.attach(staves.find(source.read_lines(bytes), defaults, edit song.warnings)) {
+  parts = captions.attach(staves.find(source.read_lines(bytes), defaults, edit song.warnings))
+  for at, part in parts {
+    touches_stave = [at - 1, at + 1].any(other => parts.get(other) is some(:passage(_)))
     match part {
-      :text(line) | :stray(line) => song.check_unread(line)
+      :text(line) | :stray(line) => song.check_unread(line, touches_stave)
       :passage(passage) => song.add_passage(passage)
     }
   }
 
+  for (bar, problem) in song.plan().problems { song.warn(song.bars[bar].grid.lines[0], problem) }
   song.warnings.sort_by_int(warning => warning.line)
   song
 }
 
+pub fn Song.plan(self) -> Plan { repeats.plan(@bars.map(bar => bar.signs)) }
+
 fn Song.warn(edit self, line: Int, take message: Text) { @warnings.push(Warning { line, message }) }
 
-fn Song.check_unread(edit self, line: Line) {
+// Warns of text that should perhaps have changed the music.
+fn Song.check_unread(edit self, line: Line, touches_stave: Bool) {
+  if directions.names_jump(line.text) or (touches_stave and directions.mentions_repeat(line.text)) {
+    @warn(line.number, "this direction isn't followed")
+  }
+
   if durations.resembles_row(line.text) {
     @warn(line.number, "this isn't a duration row that can be read, or it doesn't touch a stave")
   }
@@ -53,9 +67,20 @@ fn Song.add_passage(edit self, passage: Passage) {
     added.push(Bar { grid, tuning: stave.tuning, setup: stave.setup, chords: found, rhythm: timed })
   }
 
+  var reader = directions.Reader.new(grids)
   for caption in passage.captions {
-    if not add_durations(edit added, grids, caption.line.text) { @check_unread(caption.line) }
+    text = caption.line.text
+    if add_durations(edit added, grids, text) or reader.add_row(text, grids) { continue }
+
+    @check_unread(caption.line, touches_stave: true)
   }
+
+  for string in stave.strings {
+    remark = Line { number: string.line.number, text: reader.add_remark(string.remark) }
+    @check_unread(remark, touches_stave: true)
+  }
+
+  for at, signs in reader.finish() { added[at].signs = signs }
 
   for bar in take added { @add_bar(bar) }
 }
@@ -104,6 +129,14 @@ fn Song.add_bar(edit self, take bar: Bar) {
   if not bar.rhythm.is_full() {
     total = bar.rhythm.length_text(bar.rhythm.total())
     @warn(line, "the durations of {name} add up to {total}, in {bar.setup.meter.text()} time")
+  }
+
+  if bar.chords.is_empty() and bar.grid.rows.any(row => row.has('%')) {
+    if @bars.last() is some(last) and last.setup == bar.setup {
+      bar.same_as = last.same_as else @bars.size - 1
+    } else {
+      @warn(line, "there's no earlier bar in this tuning, capo and time for the % to repeat")
+    }
   }
 
   @bars.push(bar)

@@ -61,6 +61,18 @@ fn in_columns(line: Str) -> Text {
   text.trim_end()
 }
 
+pub data Word { column: Int, text: Text }
+
+pub fn words_of(line: Str) -> List<Word> {
+  var words = List<Word>(), column = 0
+  for text in line.split(' ') {
+    if not text.is_empty() { words.push(Word { column, text }) }
+    column += text.char_count() + 1
+  }
+
+  words
+}
+
 pub fn text_of(chars: [Char]) -> Text {
   var text = ""
   for char in chars { text.push_char(char) }

@@ -116,7 +116,7 @@ fn stave_size(lines: [StringLine], string_count: Int) -> Int {
 // Returns none if the lines aren't a stave.
 fn identify(group: [StringLine], declared: Tuning?) -> Labeled? {
   if not group.any(string => string.is_ruled()) { return none }
-  if group.size < 4 and not group.any(string => string.has_digit()) { return none }
+  if group.size < 4 and not is_excerpt(group) { return none }
 
   labels = group.filter_map(string => string.label)
   if labels.size == group.size { return tuning.for_labels(labels, declared) }
@@ -125,6 +125,15 @@ fn identify(group: [StringLine], declared: Tuning?) -> Labeled? {
   }
 
   Labeled { tuning: try tuning.standard(group.size) }
+}
+
+// A few lines have to look more like tab than a whole stave does, as "A5-----" is a chord's name
+// and "B|o--o--|" is a drum.
+fn is_excerpt(group: [StringLine]) -> Bool {
+  has_bar = group.any(string => string.body.has('|'))
+  has_fret = group.any(string => string.has_digit())
+  is_plain = group.all(string => string.body.all(char => char is '-' | '|' | ':' | 'x' | '%' | '~'))
+  if has_fret { has_bar or group.size > 1 } else { has_bar and is_plain }
 }
 
 fn doubt(group: [StringLine], labeled: Labeled, declared: Tuning?) -> Str? {

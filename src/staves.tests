@@ -38,6 +38,12 @@ test "dates, chord shapes and tables aren't staves" {
   expect found(line.repeat(6)).is_empty()
 }
 
+test "a line or two can be a stave, unless they're a chord's name or a drum" {
+  expect found(each("G|-5-|", "G|---|")) == ["line 1, capo 0: G3"]
+  expect found("B|o--o--|").is_empty()
+  expect found("A5-----") == ["1: this looks like tab, but isn't a stave that can be read"]
+}
+
 test "doubts are reported" {
   expect found("|--5--|\n|--7--|") == ["1: this looks like tab, but isn't a stave that can be read"]
   expect found("Drop D\n{six}")[1]

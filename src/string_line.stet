@@ -1,4 +1,5 @@
 // Recognizes a line that's drawn like one string of a stave.
+import ./directions
 import ./pitch { NoteName }
 import ./source { Line }
 
@@ -23,6 +24,9 @@ table plain(char: Char) -> Char {
 }
 
 pub fn parse(line: Line) -> StringLine? {
+  // An ending's bracket, as in "|1.-----", is ruled like a string.
+  if line.text.has('.') and directions.parse_row(line.text) is not none { return none }
+
   chars = line.text.char_list().map(plain)
   (label, start) = read_label(chars)
   end = start + body_size(chars[start..])
