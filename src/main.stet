@@ -1,21 +1,26 @@
-// tabnotes [FILE]: reads guitar tablature, and prints its notes.
+// tabnotes [FILE]: reads guitar tablature, and prints a tidy copy of it and a list of its notes.
 import cli
 import io
 import ./note_list
 import ./pitch { Fret }
 import ./setup { Setup }
 import ./song
+import ./tidy { PageWidth }
 import ./tuning
 
-// Reads guitar tablature, and prints its notes.
+// Reads guitar tablature, and prints a tidy copy of it and a list of its notes.
 data Options {
   file: cli.FileOrDash?,  // the tab to read, or else standard input
+  only: Output?,          // print just one of the two
+  width: PageWidth = 80,  // the columns of the tidy copy's page
   tuning: Text?,          // such as "drop d" or DADGAD, until the file declares one
   capo: Fret = 0,         // the capo's fret, until the file declares one
   time: Text = "4/4",     // the time signature, until the file declares one
 }
 
-Options is cli.Cli { file as "FILE" }
+type Output = tidy | notes
+
+Options is cli.Cli { file as "FILE", only as "--only", width as "-w --width" }
 
 const program = "tabnotes"
 
@@ -45,7 +50,11 @@ fn main() -> u8 {
 
   if piece.bars.is_empty() { return io.report(1, "tabnotes: no tablature was found") }
 
-  io.with_stdout(add => note_list.write(piece, add)) catch e {
+  io.with_stdout(add => {
+    if options.only != :notes { add(tidy.write(piece, options.width)) }
+    if options.only is none { add("\n") }
+    if options.only != :tidy { note_list.write(piece, add) }
+  }) catch e {
     return io.report(3, "tabnotes: the output is incomplete: {e}")
   }
 

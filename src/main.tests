@@ -16,7 +16,7 @@ fn with_tool(scene: fn()) {
   scenarios.run(main, autostart: false, files: [("riff.txt", riff)], scene)
 }
 
-test "the note list" with scenarios {
+test "the tidy copy and the note list" with scenarios {
   expected = """
     Tuning E2 A2 D3 G3 B3 E4, capo 2, time 4/4
     bar  pass beat    chord string fret pitch midi length timing   line  technique
@@ -29,14 +29,19 @@ test "the note list" with scenarios {
 
     """
   with_tool(() => {
-    expect run_command("riff.txt") == CommandResult { stdout: expected }
-    expect run_command(each("", "-"), input: riff) == CommandResult { stdout: expected }
+    expect run_command("riff.txt --only notes") == CommandResult { stdout: expected }
+    expect run_command("riff.txt --only tidy") == CommandResult { stdout: "{riff}\n" }
+    expect run_command(each("", "-"), input: riff)
+      == CommandResult { stdout: "{riff}\n\n{expected}" }
   })
 }
 
 test "options stand in for what the file doesn't declare" with scenarios {
   with_tool(() => {
-    heading = run_command("--tuning DADGAD --capo 5 --time 3/4", input: "|-0-|\n".repeat(6)).stdout
+    heading = run_command(
+      "--only notes --tuning DADGAD --capo 5 --time 3/4",
+      input: "|-0-|\n".repeat(6),
+    ).stdout
     expect heading.starts_with("Tuning D2 A2 D3 G3 A3 D4, capo 5, time 3/4\n")
     expect run_command("--capo 5 riff.txt").stdout.contains("capo 2,")
   })
@@ -56,7 +61,7 @@ test "each way to fail has its exit code" with scenarios {
       == CommandResult { exit_code: 1, stderr: "tabnotes: no tablature was found\n" }
     expect run_command("x")
       == CommandResult { exit_code: 2, stderr: "tabnotes: \"x\": no such file or folder\n" }
-    for option in ["--capo 25", "--tuning banana", "--time 4/5"] {
+    for option in ["--capo 25", "--tuning banana", "--time 4/5", "--width 19"] {
       result = run_command("riff.txt {option}")
       expect result.exit_code == 2 and result.stderr.contains(option.cut(' ').0)
     }

@@ -22,7 +22,15 @@ pub data Bar {
   same_as: Size? = none,  // The earlier bar that a % sign stands for.
 }
 
-pub data Song { bars: List<Bar> = [], warnings: List<Warning> = [] }
+// A stave once it's been read: its bars in the song, and the remark beside each of its strings.
+pub data Staff { first_bar: Size, end_bar: Size, remarks: List<Text> }
+
+pub type Section =
+  | text(Text)
+  | stray(Text)  // It looks like tab, but couldn't be read.
+  | staff(Staff)
+
+pub data Song { sections: List<Section> = [], bars: List<Bar> = [], warnings: List<Warning> = [] }
 
 pub fn read(bytes: [u8], defaults: Setup) -> Song {
   var song = Song {}
@@ -30,7 +38,11 @@ pub fn read(bytes: [u8], defaults: Setup) -> Song {
   for at, part in parts {
     touches_stave = [at - 1, at + 1].any(other => parts.get(other) is some(:passage(_)))
     match part {
-      :text(line) | :stray(line) => song.check_unread(line, touches_stave)
+      :text(line) => {
+        song.check_unread(line, touches_stave)
+        song.sections.push(:text(line.text))
+      }
+      :stray(line) => song.sections.push(:stray(line.text))
       :passage(passage) => song.add_passage(passage)
     }
   }
@@ -58,7 +70,11 @@ fn Song.check_unread(edit self, line: Line, touches_stave: Bool) {
 fn Song.add_passage(edit self, passage: Passage) {
   stave = passage.stave
   grids = bars.cut(stave, edit @warnings)
-  if grids.is_empty() { return }
+  if grids.is_empty() {
+    lines = stave.strings.map(string => string.line) + passage.captions.map(caption => caption.line)
+    @sections.extend(lines.sorted_by(line => line.number).map(line => Section.stray(line.text)))
+    return
+  }
 
   var added = List<Bar>()
   for grid in grids {
@@ -75,13 +91,16 @@ fn Song.add_passage(edit self, passage: Passage) {
     @check_unread(caption.line, touches_stave: true)
   }
 
+  var remarks = List<Text>()
   for string in stave.strings {
     remark = Line { number: string.line.number, text: reader.add_remark(string.remark) }
     @check_unread(remark, touches_stave: true)
+    remarks.push(remark.text)
   }
 
   for at, signs in reader.finish() { added[at].signs = signs }
 
+  @sections.push(:staff(Staff { first_bar: @bars.size, end_bar: @bars.size + added.size, remarks }))
   for bar in take added { @add_bar(bar) }
 }
 

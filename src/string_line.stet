@@ -96,7 +96,13 @@ fn looks_like_tab(body: [Char], is_labeled: Bool) -> Bool {
 
   ruled = body.count(char => char is '-' | '0'..='9' | 'x' | 'X' | '~')
   marks = body.count(char => char is 'h' | 'p' | 'b' | 'r' | 's' | '/' | '\\' | '(' | ')')
-  foreign = body.count(char => char is not '|' | ':') - ruled - marks
+  foreign = body.count(char => char is not '|' | ':' | '*') - ruled - marks
+
+  // A string may be drawn with spaces, if it has nothing else that's foreign to tab.
+  if is_labeled and body.first() == '|' and foreign == body.count(char => char == ' ') {
+    return true
+  }
+
   (body.count(char => char == '-') >= 2 or body.has('|'))
     and if is_labeled { ruled + marks > foreign } else { ruled > foreign }
 }
@@ -114,6 +120,7 @@ expect parts("G3--5-- --7-- slowly") == "G 3--5-----7-- slowly"
 expect parts("1|–5—|--7") == "? |-5-|--7"
 expect parts("D[- 5 -]") == "D |--5--|"
 expect parts("h5--7--") == "B 5--7--"
+expect parts("B|* 3   5 *|") == "B |*-3---5-*|"
 expect parts("A | D7 | E7 |") == "not tab"
 expect parts("a well-to-do man") == "not tab"
 expect parts("Chorus -- twice") == "not tab"

@@ -1,0 +1,49 @@
+fn tidied(text: Str, width: PageWidth = 20, defaults: Setup = Setup {}) -> List<Text> {
+  write(song.read(text, defaults), width).lines().map(line => Text(line))
+}
+
+test "labels, dashes, bar lines and repeat signs are made regular" {
+  expect tidied(" E |*–5–*||-7\n B:|* 3 *||---\n") == ["e|:-5-:|-7-|", "B|:-3-:|---|"]
+}
+
+test "a stave is wrapped at its bar lines, and text at its spaces" {
+  expect tidied("A title that is rather long\ne|-1-2-3-|-4-5-6-|-7-8-9-| slow") == [
+    "A title that is",
+    "rather long",
+    "e|-1-2-3-|-4-5-6-|",
+    "",
+    "e|-7-8-9-| slow",
+  ]
+}
+
+test "a bar that's wider than the page is continued" {
+  expect tidied("e|-10-12-10-12-10-12-10-|\nB|--9--9--9--9--9--9--9-|") == [
+    "e|-10-12-10-12-10...",
+    "B|--9--9--9--9--9...",
+    "",
+    "e -12-10-|",
+    "B --9--9-|",
+  ]
+}
+
+test "a repeated stave gets signs, which survive wrapping" {
+  expect tidied("e|-1-2-3-4-|-5-6-7-8-| x3") == ["e|:-1-2-3-4-|", "", "e|-5-6-7-8-:| x3"]
+}
+
+test "what the options said is written down" {
+  defaults = Setup {
+    tuning: tuning.parse("drop d"),
+    capo: 3,
+    meter: setup.Meter { beats: 3, unit: 4 },
+  }
+
+  expect tidied("A|-0-|\nD|-0-|", 80, defaults)
+    == ["Tuning: D2 A2 D3 G3 B3 E4", "Capo: 3", "Time: 3/4", "A|-0-|", "D|-0-|"]
+}
+
+test "unusual octaves are kept" { expect tidied("G5|-0-|") == ["G5|-0-|"] }
+
+test "tab that can't be read is left as it is" {
+  line = "|--5--7--5--7--5--7--5--7--|"
+  expect tidied(line) == [line]
+}
