@@ -1,15 +1,18 @@
 // Reads a whole file into bars of music, and the text around them.
 import ./bars { Grid }
-import ./captions { Passage }
+import ./captions { Caption, Passage }
 import ./chords { Chord }
 import ./directions
 import ./durations { Mark }
 import ./repeats { Plan, Signs }
 import ./rhythm { Rhythm }
 import ./setup { Setup }
-import ./source { Line, Warning }
+import ./source { Line, Warning, Word }
 import ./staves
 import ./tuning { Tuning }
+
+// A word of a caption, such as a chord's name or a lyric. The column is the bar's own.
+pub data CaptionWord { line: Int, is_above: Bool, word: Word }
 
 pub data Bar {
   grid: Grid,
@@ -18,6 +21,7 @@ pub data Bar {
   chords: List<Chord>,
   rhythm: Rhythm,
   marks: List<Mark> = [],  // From the duration row, at the bar's own columns.
+  words: List<CaptionWord> = [],
   signs: Signs = Signs {},
   same_as: Size? = none,  // The earlier bar that a % sign stands for.
 }
@@ -89,6 +93,7 @@ fn Song.add_passage(edit self, passage: Passage) {
     if add_durations(edit added, grids, text) or reader.add_row(text, grids) { continue }
 
     @check_unread(caption.line, touches_stave: true)
+    add_words(edit added, grids, caption)
   }
 
   var remarks = List<Text>()
@@ -104,13 +109,25 @@ fn Song.add_passage(edit self, passage: Passage) {
   for bar in take added { @add_bar(bar) }
 }
 
+fn add_words(edit added: List<Bar>, grids: [Grid], caption: Caption) {
+  for word in source.words_of(caption.line.text) {
+    (at, _) = bars.locate(grids, word.column)
+    placed = Word { ..word, column: word.column - grids[at].column }
+    added[at].words.push(CaptionWord {
+      line: caption.line.number,
+      is_above: caption.is_above,
+      word: placed,
+    })
+  }
+}
+
 // Returns false if the line isn't a duration row.
 fn add_durations(edit added: List<Bar>, grids: [Grid], line: Str) -> Bool {
   row = durations.parse(line) else return false
   var by_bar = Map<Size, List<Mark>>()
   for mark in row.marks {
     (at, column) = bars.locate(grids, mark.column)
-    by_bar.get_or_insert(at, []).push(Mark { ..mark, column })
+    by_bar.get_or_insert(at, []).push(Mark { ..mark, column: min(column, grids[at].width() - 1) })
   }
 
   if not row.is_certain and not by_bar.any((at, marks) => added[at].is_timed_by(marks)) {

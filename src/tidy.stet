@@ -1,10 +1,12 @@
 // Writes a song back out as tablature that fits the page.
 //
 // The spacing inside a bar is left as it was typed, since it may be the only record of the rhythm.
+import ./directions
+import ./durations
 import ./pitch
 import ./setup { Setup }
 import ./song { Bar, Song, Staff }
-import ./source
+import ./source { Word }
 import ./tuning { Tuning }
 import ./wrap
 
@@ -39,7 +41,20 @@ fn Page.notice(edit self, text: Str) {
 }
 
 fn Page.add_text(edit self, text: Str) {
-  for line in wrap.split_text(text, @width) { @add(line) }
+  if text.char_count() <= @width { return @add(text) }
+
+  for line in wrap.split_text(text, @width) { @add_fragment(line) }
+}
+
+// Cut off from the rest of its line, the "x2" of a lyric would become a direction, so it's quoted.
+fn Page.add_fragment(edit self, line: Str) {
+  if durations.parse(line)?.is_certain != true and directions.parse_row(line) is none {
+    return @add(line)
+  }
+
+  words = line.trim()
+  indent = min(line.size - line.trim_start().size - 1, @width - words.char_count() - 2)
+  @add("{" ".repeat(max(indent, 0))}\"{words}\"")
 }
 
 // The options, or a declaration that was wrapped, may leave the copy saying something else.
@@ -127,12 +142,83 @@ fn count_text(bar: Bar) -> Text {
 }
 
 // The columns that a bar needs past its bar line, if it's the last of a line.
-fn overhang(bar: Bar) -> Int { count_text(bar).size }
+fn overhang(bar: Bar) -> Int {
+  last_mark = bar.marks.map(mark => mark.column + mark.text.size).max() else 0
+  max(count_text(bar).size, last_mark - bar.grid.width() - closing(bar).size)
+}
+
+// All that's written over and under one system, at the columns of the page.
+type Captions {
+  above: Map<Int, List<Word>> = Map(),  // By the line that they came from.
+  below: Map<Int, List<Word>> = Map(),
+  endings: List<Word> = [],
+  durations: List<Word> = [],
+}
+
+// `start` is the column of the page at which the piece's cells begin.
+fn Captions.add(edit self, bar: Bar, piece: Piece, start: Int) {
+  shift = start - piece.from
+  for mark in bar.marks {
+    if piece.from <= mark.column < piece.to {
+      @durations.push(Word { column: mark.column + shift, text: mark.text })
+    }
+  }
+
+  for placed in bar.words {
+    if not (piece.from <= placed.word.column.clamp(0, bar.grid.width() - 1) < piece.to) { continue }
+
+    edit rows = if placed.is_above { @above } else { @below }
+    rows.get_or_insert(placed.line, [])
+      .push(Word { ..placed.word, column: placed.word.column + shift })
+  }
+
+  if piece.from == 0 and bar.signs.ending is some(ending) {
+    text = if ending.first == ending.last {
+      "{ending.first}."
+    } else {
+      "{ending.first}-{ending.last}."
+    }
+
+    @endings.push(Word { column: start, text })
+  }
+}
+
+// Puts each word in its column, or as soon after the word before as `gap` allows.
+fn row_text(lead: Str, words: [Word], gap: Int) -> Text {
+  var text = Text(lead), column = lead.size
+  for word in words {
+    spaces = max(word.column - column, if text.is_empty() { 0 } else { gap })
+    text.add(" ".repeat(spaces) + word.text)
+    column += spaces + word.text.char_count()
+  }
+
+  text
+}
+
+fn Page.add_captions(edit self, rows: Map<Int, List<Word>>) {
+  for line in rows.keys().sorted() {
+    text = row_text("", rows[line], gap: 1)
+
+    // A row that runs off the page gives up its last gaps, and then continues on another line.
+    var chars = text.char_list()
+    for at in reverse 1..chars.size {
+      if chars.size > @width and chars[at] == ' ' and chars[at - 1] == ' ' { _ = chars.remove(at) }
+    }
+
+    for part in wrap.split_text(source.text_of(chars), @width) { @add_fragment(part) }
+  }
+}
 
 fn Page.add_system(edit self, bars: [Bar], pieces: [Piece], labels: [Text], remarks: [Text]) {
   var strings = labels.map(label => if pieces[0].from == 0 { "{label}|" } else { "{label} " })
+  var captions = Captions {}
   for piece in pieces {
     bar = bars[piece.bar]
+    captions.add(
+      bar,
+      piece,
+      strings[0].char_count() + if piece.from == 0 { bar.signs.opened } else { 0 },
+    )
     for at, row in bar.grid.rows {
       if piece.from == 0 { strings[at].add(opening(bar)) }
       strings[at].add(source.text_of(row[piece.from..piece.to]))
@@ -155,6 +241,15 @@ fn Page.add_system(edit self, bars: [Bar], pieces: [Piece], labels: [Text], rema
     }
   }
 
+  @add_captions(captions.above)
+  if not captions.endings.is_empty() { @add(row_text("", captions.endings, gap: 1)) }
+  if not captions.durations.is_empty() {
+    @add(row_text(durations.label, captions.durations, gap: 0))
+  }
+
   @lines.append(strings)
-  for remark in displaced { @add_text(remark) }
+  @add_captions(captions.below)
+  for remark in displaced {
+    for line in wrap.split_text(remark, @width) { @add_fragment(line) }
+  }
 }

@@ -47,3 +47,36 @@ test "tab that can't be read is left as it is" {
   line = "|--5--7--5--7--5--7--5--7--|"
   expect tidied(line) == [line]
 }
+
+test "chord names, durations and lyrics stay with their notes" {
+  text = """
+        Am        G
+        H   Q Q   W
+    e ||-1---2-3-|-4---------|
+        Twin-kle  star
+    """
+  expect tidied(text) == [
+    "  Am",
+    "r:h   q q",
+    "e|-1---2-3-|",
+    "  Twin-kle",
+    "",
+    "  G",
+    "r:w",
+    "e|-4---------|",
+    "  star",
+  ]
+}
+
+test "endings are written over their bars" {
+  expect tidied("     |1,2.--|3.__\ne|:-1-|-2---:|-3-|")
+    == ["       1-2.   3.", "e|:-1-|-2---:|-3-|"]
+}
+
+test "a caption that runs off the page is drawn back in" {
+  expect tidied("   A          Cmaj7add9\ne|-1----------2-|")[0] == "   A       Cmaj7add9"
+}
+
+test "wrapping doesn't make a direction out of a lyric" {
+  expect tidied("e|-1-2-3-4-|-5-6-7-8-|\n   la        x2")[4] == `  "x2"`
+}
