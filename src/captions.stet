@@ -5,7 +5,11 @@ import ./setup
 import ./source { Line }
 import ./staves { Block, Stave }
 
-pub data Caption { line: Line, is_above: Bool }
+pub data Caption {
+  line: Line,
+  is_above: Bool,
+  shift: Int = 0,  // From its own columns to the stave's, if that was joined from several.
+}
 
 pub data Passage { stave: Stave, captions: List<Caption> }
 
@@ -43,7 +47,45 @@ pub fn attach(take blocks: List<Block>) -> List<Part> {
     }
   }
 
-  attached
+  join_continued(attached)
+}
+
+// Puts a bar that was wrapped back together.
+fn join_continued(take parts: List<Part>) -> List<Part> {
+  var joined = List<Part>(), open: Size? = none
+  for part in take parts {
+    if part is :passage(next) {
+      if open is some(at) and edit joined[at] is :passage(last) and last.is_continued_by(next) {
+        last.append(next)
+        continue
+      }
+
+      open = joined.size
+    }
+
+    joined.push(part)
+  }
+
+  joined
+}
+
+fn Passage.is_continued_by(self, next: Passage) -> Bool {
+  @stave.strings.all(string => string.is_continued)
+    and next.stave.strings.all(string => string.is_resumed)
+    and @stave.tuning == next.stave.tuning
+    and @stave.setup == next.stave.setup
+}
+
+fn Passage.append(edit self, next: Passage) {
+  top = @stave.strings[0]
+  shift = top.start + top.body.size - next.stave.strings[0].start
+  for caption in next.captions { @captions.push(Caption { ..caption, shift }) }
+  for at, more in next.stave.strings {
+    edit string = @stave.strings[at]
+    string.body.extend(more.body)
+    string.remark = "{string.remark} {more.remark}".trim()
+    string.is_continued = more.is_continued
+  }
 }
 
 fn is_count(text: Str) -> Bool { directions.take_count(text) is some((_, "")) }

@@ -1,5 +1,6 @@
 // Reads the words that direct repeats: counts such as "x3", and endings such as "1.".
 import ./bars { Grid }
+import ./captions { Caption }
 import ./repeats { Ending, Signs, Times }
 import ./source
 
@@ -78,9 +79,10 @@ pub fn Reader.new(grids: [Grid]) -> Reader {
 }
 
 // Returns false if the line isn't a row of endings and counts.
-pub fn Reader.add_row(edit self, line: Str, grids: [Grid]) -> Bool {
-  row = parse_row(line) else return false
-  placed = row.map(((column, direction)) => (bars.locate(grids, column).0, direction))
+pub fn Reader.add_row(edit self, caption: Caption, grids: [Grid]) -> Bool {
+  row = parse_row(caption.line.text) else return false
+  placed =
+    row.map(((column, direction)) => (bars.locate(grids, column + caption.shift).0, direction))
 
   // Several numbers over one bar count its beats.
   numbered = placed.filter(((_, direction)) => direction is :ending(_)).map(((bar, _)) => bar)

@@ -89,8 +89,7 @@ fn Song.add_passage(edit self, passage: Passage) {
 
   var reader = directions.Reader.new(grids)
   for caption in passage.captions {
-    text = caption.line.text
-    if add_durations(edit added, grids, text) or reader.add_row(text, grids) { continue }
+    if add_durations(edit added, grids, caption) or reader.add_row(caption, grids) { continue }
 
     @check_unread(caption.line, touches_stave: true)
     add_words(edit added, grids, caption)
@@ -111,8 +110,9 @@ fn Song.add_passage(edit self, passage: Passage) {
 
 fn add_words(edit added: List<Bar>, grids: [Grid], caption: Caption) {
   for word in source.words_of(caption.line.text) {
-    (at, _) = bars.locate(grids, word.column)
-    placed = Word { ..word, column: word.column - grids[at].column }
+    column = word.column + caption.shift
+    (at, _) = bars.locate(grids, column)
+    placed = Word { ..word, column: column - grids[at].column }
     added[at].words.push(CaptionWord {
       line: caption.line.number,
       is_above: caption.is_above,
@@ -122,11 +122,11 @@ fn add_words(edit added: List<Bar>, grids: [Grid], caption: Caption) {
 }
 
 // Returns false if the line isn't a duration row.
-fn add_durations(edit added: List<Bar>, grids: [Grid], line: Str) -> Bool {
-  row = durations.parse(line) else return false
+fn add_durations(edit added: List<Bar>, grids: [Grid], caption: Caption) -> Bool {
+  row = durations.parse(caption.line.text) else return false
   var by_bar = Map<Size, List<Mark>>()
   for mark in row.marks {
-    (at, column) = bars.locate(grids, mark.column)
+    (at, column) = bars.locate(grids, mark.column + caption.shift)
     by_bar.get_or_insert(at, []).push(Mark { ..mark, column: min(column, grids[at].width() - 1) })
   }
 

@@ -127,13 +127,18 @@ fn identify(group: [StringLine], declared: Tuning?) -> Labeled? {
   Labeled { tuning: try tuning.standard(group.size) }
 }
 
-// A few lines have to look more like tab than a whole stave does, as "A5-----" is a chord's name
-// and "B|o--o--|" is a drum.
+// A few lines have to look more like tab than a whole stave does, as "A5-----" and "E |  |" are
+// chords, and "B|o--o--|" is a drum.
 fn is_excerpt(group: [StringLine]) -> Bool {
-  has_bar = group.any(string => string.body.has('|'))
+  has_bar = group.any(string => string.is_continued or string.body.has('|'))
   has_fret = group.any(string => string.has_digit())
-  is_plain = group.all(string => string.body.all(char => char is '-' | '|' | ':' | 'x' | '%' | '~'))
-  if has_fret { has_bar or group.size > 1 } else { has_bar and is_plain }
+  if has_fret { return has_bar or group.size > 1 }
+
+  has_bar
+    and not group.any(string => string.body.has('o'))
+    and group.any(
+      string => string.line.text.has('-') or string.body.any(char => char is not '-' | '|')
+    )
 }
 
 fn doubt(group: [StringLine], labeled: Labeled, declared: Tuning?) -> Str? {

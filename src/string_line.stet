@@ -3,19 +3,26 @@ import ./directions
 import ./pitch { NoteName }
 import ./source { Line }
 
+// Ends a line whose last bar goes on in the next stave, and starts the line that resumes it.
+pub const continued = "..."
+
 pub data StringLine {
   line: Line,
   label: NoteName?,
   start: Int,        // The column of the body's first character.
   body: List<Char>,  // With plain dashes and bar lines, and dashes in place of spaces.
   remark: Text,      // What follows the tab, such as "x2" or "let ring".
+  is_resumed: Bool,
+  is_continued: Bool,
 }
 
 pub fn StringLine.opens_with_bar(self) -> Bool { @body.first() == '|' }
 pub fn StringLine.has_digit(self) -> Bool { @body.any(char => char.is_digit()) }
 
 // Dates and chord shapes have dashes too, but no bar line and no long run of them.
-pub fn StringLine.is_ruled(self) -> Bool { @body.has('|') or source.text_of(@body).contains("---") }
+pub fn StringLine.is_ruled(self) -> Bool {
+  @is_continued or @body.has('|') or source.text_of(@body).contains("---")
+}
 
 table plain(char: Char) -> Char {
   '–' or '—' or '−' or '‐' or '‑' or '─' => '-'
@@ -30,15 +37,29 @@ pub fn parse(line: Line) -> StringLine? {
   chars = line.text.char_list().map(plain)
   (label, start) = read_label(chars)
   end = start + body_size(chars[start..])
-  body = chars[start..end]
-  if not looks_like_tab(body, is_labeled: label is not none) { return none }
+  dots = continued.char_list()
+  is_resumed = label is not none and chars[start..end].starts_with(dots)
+  from = if is_resumed { start + dots.size } else { start }
+  is_continued = chars[from..end].ends_with(dots)
+  body = chars[from..if is_continued { end - dots.size } else { end }]
+
+  // A piece of a wrapped bar may hold anything at all.
+  is_piece = if is_resumed {
+    is_continued or body.has('|')
+  } else {
+    is_continued and body.first() == '|'
+  }
+
+  if not is_piece and not looks_like_tab(body, is_labeled: label is not none) { return none }
 
   StringLine {
     line,
     label,
-    start,
+    start: from,
     body: body.map(char => if char == ' ' { '-' } else { char }),
     remark: source.text_of(line.text.char_list()[end..]).trim(),
+    is_resumed,
+    is_continued,
   }
 }
 
@@ -58,8 +79,8 @@ fn read_label(chars: [Char]) -> (NoteName?, Int) {
   }
 
   // The 3 of "G3|" is an octave, and that of "G3-" is a fret.
-  if chars.get(at)?.to_digit(10) is some(octave)
-      and chars.get(skip_spaces(chars, at + 1)) is some('|' | ':') {
+  ends_label = chars.get(skip_spaces(chars, at + 1)) is some('|' | ':' | '.')
+  if ends_label and chars.get(at)?.to_digit(10) is some(octave) {
     label = label.map(name => NoteName { ..name, octave })
     at += 1
   }

@@ -7,6 +7,7 @@ import ./pitch
 import ./setup { Setup }
 import ./song { Bar, Song, Staff }
 import ./source { Word }
+import ./string_line { continued }
 import ./tuning { Tuning }
 import ./wrap
 
@@ -82,8 +83,6 @@ fn labels_for(strings: Tuning, declared: Tuning?) -> List<Text> {
 // Some of a bar's columns, which are usually all of them.
 data Piece { bar: Size, from: Size, to: Size }
 
-const continued = "..."
-
 fn Page.add_staff(edit self, staff: Staff, bars: [Bar]) {
   @declare(bars[0].setup)
   labels = labels_for(bars[0].tuning, @declared.tuning)
@@ -120,7 +119,8 @@ fn lay_out(bars: [Bar], room: Int) -> List<List<Piece>> {
 }
 
 fn split(bar: Bar, at: Size, room: Int) -> List<Piece> {
-  signs = opening(bar).size + max(continued.size, closing(bar).size + overhang(bar))
+  signs = max(opening(bar).size, continued.size - 1)
+    + max(continued.size, closing(bar).size + overhang(bar))
   is_tidy = List.filled_by(bar.grid.width(), column => bar.grid.is_blank_at(column))
   ends = wrap.split_bar(bar.chords, is_tidy, max(room - signs, 1))
   List.filled_by(ends.size, index => Piece {
@@ -210,7 +210,8 @@ fn Page.add_captions(edit self, rows: Map<Int, List<Word>>) {
 }
 
 fn Page.add_system(edit self, bars: [Bar], pieces: [Piece], labels: [Text], remarks: [Text]) {
-  var strings = labels.map(label => if pieces[0].from == 0 { "{label}|" } else { "{label} " })
+  var strings =
+    labels.map(label => if pieces[0].from == 0 { "{label}|" } else { label + continued })
   var captions = Captions {}
   for piece in pieces {
     bar = bars[piece.bar]

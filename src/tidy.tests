@@ -18,11 +18,11 @@ test "a stave is wrapped at its bar lines, and text at its spaces" {
 
 test "a bar that's wider than the page is continued" {
   expect tidied("e|-10-12-10-12-10-12-10-|\nB|--9--9--9--9--9--9--9-|") == [
-    "e|-10-12-10-12-10...",
-    "B|--9--9--9--9--9...",
+    "e|-10-12-10-12...",
+    "B|--9--9--9--9...",
     "",
-    "e -12-10-|",
-    "B --9--9-|",
+    "e...-10-12-10-|",
+    "B...--9--9--9-|",
   ]
 }
 

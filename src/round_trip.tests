@@ -1,0 +1,144 @@
+// Generates whole tabs, and checks the note list against the notes that were typed, and the tidy
+// copy against the note list.
+import ./note_list
+import ./pitch { Fret }
+import ./setup { Setup }
+import ./song
+import ./tidy
+
+type Dashes = Int where 1 <= it <= 4
+type Extra = Int where 0 <= it <= 30
+
+table Mark | text: Str {
+  plain    | ""
+  slide    | "/"
+  hammer   | "h"
+  vibrato  | "~"
+}
+
+table Letter | text: Str {
+  blank      | ""
+  quarter    | "q"
+  eighth     | "e"
+  dotted     | "e."
+}
+
+// The pitches are from the thinnest string, and come from a tuning chart.
+table Instrument | heading: Str     | labels: Str   | pitches: Str {
+  standard       | ""               | "e B G D A E" | "64 59 55 50 45 40"
+  drop_d         | "Tuning: Drop D" | "e B G D A E" | "64 59 55 50 45 38"
+  dadgad         | ""               | "D A G D A D" | "62 57 55 50 45 38"
+  bass           | ""               | "G D A E"     | "43 38 33 28"
+  top_two        | "Tuning: Eb"     | "Eb Bb"       | "63 58"
+  exact          | ""               | "A4 E4 C4 G4" | "69 64 60 67"
+}
+
+data Strum { frets: [Fret?; 6], is_right_aligned: Bool, mark: Mark, letter: Letter, dashes: Dashes }
+data Measure { strums: List<Strum>, is_repeated: Bool, ends_stave: Bool }
+data Tab { instrument: Instrument, capo: Fret, measures: List<Measure> }
+
+fn Tab.string_count(self) -> Int { @instrument.labels.words().count() }
+
+fn Tab.typed(self) -> Text {
+  var text = "{@instrument.heading}\nCapo {@capo}\n\n", rows = List<Text>(), letters = ""
+  for at, measure in @measures {
+    if rows.is_empty() {
+      rows = @instrument.labels.words().map(label => "{label.pad_end(2)}|")
+    }
+
+    for edit row in rows {
+      row.add(if measure.is_repeated { ":---" } else { "---" })
+    }
+
+    for strum in measure.strums {
+      if strum.letter != :blank { letters = letters.pad_end(rows[0].size) + strum.letter.text }
+      for string in 0..rows.size {
+        digits = strum.frets[string].map(fret => "{fret}") else ""
+        rows[string].add(
+          if strum.is_right_aligned { digits.pad_start(2, '-') } else { digits.pad_end(2, '-') }
+        )
+        rows[string].add(
+          (if digits == "" { "" } else { strum.mark.text }).pad_end(strum.dashes, '-')
+        )
+      }
+    }
+
+    for edit row in rows {
+      row.add(if measure.is_repeated { ":|" } else { "|" })
+    }
+
+    if measure.ends_stave or at + 1 == @measures.size {
+      text.add("{letters}\n{rows.join("\n")}\n    we sing 12 - 3 songs\n\n")
+      rows.clear()
+      letters = ""
+    }
+  }
+
+  text
+}
+
+// The string, fret and MIDI note of each chord, in the order of play.
+fn Tab.expected_chords(self) -> List<List<Text>> {
+  open = @instrument.pitches.words().filter_map(word => word.to_int())
+  var chords = List<List<Text>>()
+  for measure in @measures {
+    for strum in measure.strums.repeat(if measure.is_repeated { 2 } else { 1 }) {
+      var chord = List<Text>()
+      for string in 0..@string_count() {
+        if strum.frets[string] is some(fret) {
+          chord.push("{string + 1} {fret} {open[string] + fret + @capo}")
+        }
+      }
+
+      if not chord.is_empty() { chords.push(chord) }
+    }
+  }
+
+  chords
+}
+
+// The rows of the note list, without the column that gives a line of the file.
+fn listed(text: Str) -> List<List<Text>> {
+  var printed = List<u8>()
+  note_list.write(song.read(text, Setup {}), bytes => printed.extend(bytes))
+  (printed.utf8() else panic("it's text")).lines()
+    .filter(line => line.get(0)?.is_digit() == true)
+    .map(line => line.words().map(word => Text(word)))
+    .map(cells => cells[..10] + cells[11..])
+}
+
+test "the note list has just the notes that were typed" (tab: Tab) {
+  set_time_limit(120s)
+  chords = listed(tab.typed())
+    .filter(cells => cells[3] != "-")
+    .chunks_by(cells => cells[3])
+    .map(rows => rows.map(cells => "{cells[4]} {cells[5]} {cells[7]}"))
+  expect chords == tab.expected_chords()
+}
+
+test "the printed lengths of a bar with an estimate add up to one" (tab: Tab) {
+  set_time_limit(120s)
+  for bar in listed(tab.typed()).chunks_by(cells => (cells[0], cells[1])) {
+    if not bar.any(cells => cells[9] == "estimate") { continue }
+
+    var top = 0, bottom = 1
+    for rows in bar.chunks_by(cells => cells[2]) {
+      parts = rows[0][8].split('/').filter_map(part => part.to_int()) + [1]
+      top = top * parts[1] + parts[0] * bottom
+      bottom *= parts[1]
+      common = top.gcd(bottom)
+      top /= common
+      bottom /= common
+    }
+
+    expect top == bottom
+  }
+}
+
+test "the tidy copy fits the page, and is the same music" (tab: Tab, extra: Extra) {
+  set_time_limit(120s)
+  width = 20 + extra
+  tidied = tidy.write(song.read(tab.typed(), Setup {}), width)
+  expect tidied.lines().all(line => line.size <= width or line.starts_with("Tuning:"))
+  expect listed(tidied) == listed(tab.typed())
+}
