@@ -35,6 +35,17 @@ pub fn from_marks(chords: [Chord], marks: [Mark], width: Positive, meter: Meter)
   fill(marked_slots(chords, marks, width), meter)
 }
 
+// People give one letter to both notes of a slide. So this frees the time of each mark that's
+// followed by an unmarked chord. Returns none if that still leaves no time.
+pub fn from_shared_marks(chords: [Chord], marks: [Mark], width: Positive, meter: Meter) -> Rhythm? {
+  var slots = marked_slots(chords, marks, width)
+  for at in 1..slots.size {
+    if slots[at].written is none { slots[at - 1].written = none }
+  }
+
+  fill(slots, meter)
+}
+
 // Keeps what's written, and shares the rest of the bar among the other slots.
 fn fill(slots: [Slot], meter: Meter) -> Rhythm? {
   claim (result is none)

@@ -155,10 +155,11 @@ fn Song.add_bar(edit self, take bar: Bar) {
     if bar.rhythm_from(bar.marks) is some(written) {
       bar.rhythm = written
     } else {
-      @warn(
-        line,
-        "the durations of {name} leave no time for its unmarked notes, so all are estimated",
-      )
+      @warn(line, "the durations of {name} leave no time for its unmarked notes")
+      if rhythm.from_shared_marks(bar.chords, bar.marks, bar.grid.width(), bar.setup.meter)
+          is some(shared) {
+        bar.rhythm = shared
+      }
     }
   }
 

@@ -31,11 +31,10 @@ test "written durations are kept even if they don't add up" {
     == ["1/4 1/4", "the durations of bar 1 add up to 1/2, in 4/4 time"]
 }
 
-test "a row that leaves a note no time is given up, with a warning" {
-  expect timing("   w\ne|-0-2-|") == [
-    "~1/2 ~1/2",
-    "the durations of bar 1 leave no time for its unmarked notes, so all are estimated",
-  ]
+test "a note that's left no time shares with the one before, with a warning" {
+  expect timing("   h   q q\ne|-0---2-3/5-|")[0] == "1/2 1/4 ~1/8 ~1/8"
+  expect timing("   w\ne|-0-2-|")
+    == ["~1/2 ~1/2", "the durations of bar 1 leave no time for its unmarked notes"]
 }
 
 test "chord names and hammer-on marks aren't durations" {
