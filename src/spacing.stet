@@ -22,8 +22,10 @@ pub fn divide(gaps: [Positive], beats: Positive) -> Division {
   var steps_per_beat = 1
   loop {
     steps = beats * steps_per_beat
-    if (by_common_gap(inner, width, steps) else by_position(inner, width, steps)) is some(leading)
-        and with_remainder(leading, steps) is some(lengths) {
+    var leading = by_common_gap(inner, width, steps)
+    if leading is none and steps_per_beat >= 4 { leading = by_rounded_gaps(inner, width, steps) }
+    if leading is none { leading = by_position(inner, width, steps) }
+    if leading is some(found) and with_remainder(found, steps) is some(lengths) {
       return Division { steps_per_beat, lengths }
     }
 
@@ -57,6 +59,23 @@ fn by_common_gap(inner: [Positive], width: Int, steps: Int) -> List<Positive>? {
   if is_last_short and width % steps == 0 and inner.sum() < (steps - 1) * common { return none }
 
   inner.map(gap => gap / common)
+}
+
+// Where steps are only a column or two wide, going by position would give equal gaps different
+// lengths. This rounds each gap instead, unless that moves the last note by a quarter of the bar.
+fn by_rounded_gaps(inner: [Positive], width: Int, steps: Int) -> List<Positive>? {
+  claim if result is some(lengths) { lengths.size == inner.size }
+
+  var lengths = List<Positive>()
+  for gap in inner {
+    length = (2 * gap * steps + width) / (2 * width)
+    if 2 * (length * width - gap * steps).abs() == width { return none }  // It's just between two.
+
+    lengths.push(try Positive.of(length))
+  }
+
+  drift = (lengths.sum() * width - inner.sum() * steps).abs()
+  if lengths.sum() < steps and 4 * drift < steps * width { lengths } else { none }
 }
 
 // Moves each note to the nearest step. Returns none if two notes meet, or if one moves by more than

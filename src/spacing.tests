@@ -17,6 +17,8 @@ expect divided([10, 6]) == "5 3 of 2"
 expect divided([3, 3, 3, 3, 3]) == "1 1 1 1 4 of 2"
 expect divided([3, 3, 3], beats: 3) == "1 1 1 of 1"
 expect divided(List.filled(12, 2)) == "{"1 ".repeat(12)}of 3"
+expect divided([3, 3, 4, 3, 3, 2, 4, 3, 3, 3, 3, 6]) == "1 1 2 1 1 1 2 1 1 1 1 3 of 4"
+expect divided([3, 1, 4, 8, 16]) == "3 1 4 8 16 of 8"
 
 type Gap = Int where 1 <= it <= 40
 type Beats = Int where 1 <= it <= 12
