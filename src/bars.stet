@@ -53,7 +53,8 @@ pub fn cut(stave: Stave, edit warnings: List<Warning>) -> List<Grid> {
   for at in 0..model.size {
     across = pieces.map(string => string[at])
     grid = line_up(across, lines)
-    if is_ragged(across) {
+    is_left_open = at + 1 == model.size and strings.all(string => string.body.last() != '|')
+    if is_ragged(across) and not is_left_open {
       message =
         "the strings differ in length in this stave's bar {grids.size + 1}, so check its chords"
       warnings.push(Warning { line: lines[0], message })

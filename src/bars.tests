@@ -22,6 +22,10 @@ test "an extra dash in one bar doesn't shift the next" {
   expect drawn("e|-1--|-2-|\nB|-3-|-4-|") == ["-1-- -3--", "-2- -4-", "line 1"]
 }
 
+test "strings with no closing bar line may trail off anywhere" {
+  expect drawn("e|-1--\nB|-3-") == ["-1-- -3--"]
+}
+
 test "strings that end together stay as they look" {
   expect drawn("e |-1-|\nB|--3-|") == ["--1- --3-"]
 }

@@ -149,7 +149,7 @@ pub fn Note.follow_slide(edit self, last: Note, is_consecutive: Bool) {
   arriving = @techniques.filter_map(mark => if mark is :slide_in(way) { way } else { none }).first()
   is_joined = match (leaving, arriving) {
     (some(out), some(into)) => out == into and (leads(out, from, to) or @column == last.end() + 1)
-    (some(way), none) | (none, some(way)) => is_consecutive and leads(way, from, to)
+    (some(way), none) | (none, some(way)) => is_consecutive and from > 0 and leads(way, from, to)
     (none, none) => false
   }
 

@@ -27,7 +27,8 @@ test "a slide joins two notes, wherever its sign is typed" {
   expect played("7/5") == "7 slide up, 5 slide from 7"
 }
 
-test "a slide that points away from its neighbor has only one note" {
+test "a slide that can't lead to its neighbor has only one note" {
+  expect played("0--/7") == "0, 7 slide in from below"  // No finger holds an open string.
   expect played("9--/7") == "9, 7 slide in from below"
   expect played("7\\--9") == "7 slide down, 9"
   expect played("7\\--/9") == "7 slide down, 9 slide in from below"

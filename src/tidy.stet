@@ -43,6 +43,7 @@ fn Page.notice(edit self, text: Str) {
 
 fn Page.add_text(edit self, text: Str) {
   if text.char_count() <= @width { return @add(text) }
+  if wrap.shorten_rules(text, @width) is some(shorter) { return @add(shorter) }
 
   for line in wrap.split_text(text, @width) { @add_fragment(line) }
 }

@@ -76,6 +76,24 @@ fn next_cut(is_blocked: [Bool], is_tidy: [Bool], from: Size, room: Positive) -> 
   is_blocked.size
 }
 
+// Shortens the rules in a line such as "#------ Intro ------#". Returns none if it's still too
+// wide.
+pub fn shorten_rules(text: Str, width: Positive) -> Text? {
+  chars = text.char_list()
+  runs = chars.chunks_by(char => char)
+  for longest in reverse 3..=min(width, chars.size) {
+    if runs.sum(run => kept_of(run, longest).size) <= width {
+      return runs.map(run => source.text_of(kept_of(run, longest))).join("")
+    }
+  }
+
+  none
+}
+
+fn kept_of(run: [Char], longest: Size) -> [Char] {
+  if run[0] is '-' | '=' | '_' | '*' | '#' | '~' { run.first_items(longest) } else { run }
+}
+
 // Breaks at spaces, and inside a word only if it's wider than the page.
 pub fn split_text(text: Str, width: Positive) -> List<Text> {
   chars = text.char_list()

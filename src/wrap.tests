@@ -18,6 +18,8 @@ test "a chord stays whole when its frets are in different columns" {
 
 test "a piece is too wide sooner than a fret is cut" { expect ends("1214-- -1315-", 2) == [5, 6] }
 
+expect shorten_rules("#-------- Hi --------#", 14) == "#---- Hi ----#"
+expect shorten_rules("---- aaaaaaaa", 10) is none
 expect split_text("", 5) == [""]
 expect split_text("  ab cd  ef", 7) == ["  ab cd", "ef"]
 expect split_text("ééééééé a", 3) == ["ééé", "ééé", "é a"]
