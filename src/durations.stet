@@ -59,7 +59,7 @@ pub fn parse(line: Str) -> Row? {
 
   Row {
     marks,
-    is_certain: is_labeled or has_quarter or line.chars.any(char => char is 'w' | 'W' | 'e'),
+    is_certain: is_labeled or has_quarter or line.chars.any(char => char is 'w' | 'W' | 'e' | '.'),
   }
 }
 

@@ -27,11 +27,20 @@ pub fn find(lines: [Line], defaults: Setup, edit warnings: List<Warning>) -> Lis
     add_run(edit blocks, run, edit current, edit warnings)
     run.clear()
     declare(edit current, line, edit warnings)
-    blocks.push(:text(line))
+    if string_line.holds_frets(line.text) {
+      warnings.push(stray_warning(line.number))
+      blocks.push(:stray(line))
+    } else {
+      blocks.push(:text(line))
+    }
   }
 
   add_run(edit blocks, run, edit current, edit warnings)
   blocks
+}
+
+fn stray_warning(line: Int) -> Warning {
+  Warning { line, message: "this looks like tab, but isn't a stave that can be read" }
 }
 
 fn declare(edit current: Setup, line: Line, edit warnings: List<Warning>) {
@@ -55,12 +64,7 @@ fn add_run(
     line = group[0].line.number
     labeled = identify(group, current.tuning) else {
       is_stray = group.any(string => string.has_digit() and string.is_ruled())
-      if is_stray {
-        warnings.push(Warning {
-          line,
-          message: "this looks like tab, but isn't a stave that can be read",
-        })
-      }
+      if is_stray { warnings.push(stray_warning(line)) }
 
       for string in group {
         declare(edit current, string.line, edit warnings)

@@ -50,5 +50,7 @@ test "doubts are reported" {
     == "2: the labels differ from the declared tuning, so this is read as D2 A2 D3 G3 B3 E4"
   expect found("|-1-|\n".repeat(5))[1]
     == "1: not every string has a label, so this is read as B0 E1 A1 D2 G2"
+  expect found("Intro: e|--5--7--|\nB|--------|")[1]
+    == "1: this looks like tab, but isn't a stave that can be read"
   expect found("try capo 5") == ["1: this doesn't clearly declare a capo, so the capo is unchanged"]
 }

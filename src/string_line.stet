@@ -115,6 +115,11 @@ fn body_size(chars: [Char]) -> Int {
 fn looks_like_tab(body: [Char], is_labeled: Bool) -> Bool {
   if is_labeled and body.starts_with(['|', '-']) { return true }
 
+  if not is_labeled
+      and body.first() is not some('|' | '-' | ':' | '0'..='9' | 'x' | '~' | '/' | '(') {
+    return false
+  }
+
   ruled = body.count(char => char is '-' | '0'..='9' | 'x' | 'X' | '~')
   marks = body.count(char => char is 'h' | 'p' | 'b' | 'r' | 's' | '/' | '\\' | '(' | ')')
   foreign = body.count(char => char is not '|' | ':' | '*') - ruled - marks
@@ -126,6 +131,14 @@ fn looks_like_tab(body: [Char], is_labeled: Bool) -> Bool {
 
   (body.count(char => char == '-') >= 2 or body.has('|'))
     and if is_labeled { ruled + marks > foreign } else { ruled > foreign }
+}
+
+// True of a line such as "Intro: e|--5--7--|", whose frets would otherwise be lost in silence.
+pub fn holds_frets(text: Str) -> Bool {
+  text.count("-") >= 6
+    and directions.parse_row(text) is none
+    and (text.contains("--") or text.has('|'))
+    and text.split('-').any(part => part.size <= 2 and part.parse_digits(10) is not none)
 }
 
 fn parts(text: Str) -> Text {
@@ -142,6 +155,7 @@ expect parts("1|–5—|--7") == "? |-5-|--7"
 expect parts("D[- 5 -]") == "D |--5--|"
 expect parts("h5--7--") == "B 5--7--"
 expect parts("B|* 3   5 *|") == "B |*-3---5-*|"
+expect parts("#-----") == "not tab"
 expect parts("A | D7 | E7 |") == "not tab"
 expect parts("a well-to-do man") == "not tab"
 expect parts("Chorus -- twice") == "not tab"

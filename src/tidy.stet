@@ -19,13 +19,15 @@ type Page { width: PageWidth, lines: List<Text> = [], declared: Setup = Setup {}
 pub fn write(piece: Song, width: PageWidth) -> Text {
   var page = Page { width }
   for at, section in piece.sections {
+    // Tab that touches other tab could be read as one stave with it.
+    if section is not :text(_) and piece.sections.get(at - 1) is some(before) {
+      if before is :staff(_) or (before is :stray(_) and section is :staff(_)) { page.add("") }
+    }
+
     match section {
       :text(text) => page.add_text(text)
       :stray(text) => page.add(text)  // Wrapping it could separate the notes of a chord.
-      :staff(staff) => {
-        if piece.sections.get(at - 1) is some(:staff(_)) { page.add("") }
-        page.add_staff(staff, piece.bars[staff.first_bar..staff.end_bar])
-      }
+      :staff(staff) => page.add_staff(staff, piece.bars[staff.first_bar..staff.end_bar])
     }
   }
 
@@ -48,11 +50,13 @@ fn Page.add_text(edit self, text: Str) {
   for line in wrap.split_text(text, @width) { @add_fragment(line) }
 }
 
-// Cut off from the rest of its line, the "x2" of a lyric would become a direction, so it's quoted.
+// Cut off from the rest of its line, the "x2" of a lyric would be read as music, so it's quoted.
 fn Page.add_fragment(edit self, line: Str) {
-  if durations.parse(line)?.is_certain != true and directions.parse_row(line) is none {
-    return @add(line)
-  }
+  string = string_line.parse(source.Line { number: 0, text: line })
+  is_misleading = durations.parse(line)?.is_certain == true
+    or directions.parse_row(line) is not none
+    or (string is some(found) and (found.has_digit() or not line.starts_with(" ")))
+  if not is_misleading { return @add(line) }
 
   words = line.trim()
   indent = min(line.size - line.trim_start().size - 1, @width - words.char_count() - 2)

@@ -80,3 +80,12 @@ test "a caption that runs off the page is drawn back in" {
 test "wrapping doesn't make a direction out of a lyric" {
   expect tidied("e|-1-2-3-4-|-5-6-7-8-|\n   la        x2")[4] == `  "x2"`
 }
+
+test "nor does it make durations or strings out of other text" {
+  expect tidied("   q z       h.\ne|-1-2-3-4-|-5-6-7-8-|")[3] == `  "h."`
+  expect song.read(tidied("#{"-=--".repeat(30)}").join("\n"), Setup {}).bars.is_empty()
+}
+
+test "tab that can't be read is kept apart from a stave" {
+  expect tidied("e|-1-|\n----2--|") == ["e|-1-|", "", "----2--|"]
+}
