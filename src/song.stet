@@ -66,8 +66,11 @@ fn Song.check_unread(edit self, line: Line, touches_stave: Bool) {
     @warn(line.number, "this direction isn't followed")
   }
 
-  if durations.resembles_row(line.text) {
-    @warn(line.number, "this isn't a duration row that can be read, or it doesn't touch a stave")
+  if durations.resembles_row(line.text) or durations.parse(line.text)?.is_certain == true {
+    @warn(
+      line.number,
+      "these durations aren't used: a stave takes one row that touches it, of w h q e s t",
+    )
   }
 }
 
@@ -134,6 +137,13 @@ fn add_durations(edit added: List<Bar>, grids: [Grid], caption: Caption) -> Bool
     return false
   }
 
+  // A second row may carry on from the first, but can't time the same notes again.
+  if by_bar.any(
+    (at, marks) => added[at].marks.last() is some(last) and last.column >= marks[0].column
+  ) {
+    return false
+  }
+
   for at, marks in by_bar { added[at].marks.extend(marks) }
   true
 }
@@ -151,7 +161,6 @@ fn Song.add_bar(edit self, take bar: Bar) {
   line = bar.grid.lines[0]
   name = "bar {@bars.size + 1}"
   if not bar.marks.is_empty() {
-    bar.marks.sort_by_int(mark => mark.column)
     if bar.rhythm_from(bar.marks) is some(written) {
       bar.rhythm = written
     } else {

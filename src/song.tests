@@ -43,6 +43,7 @@ test "chord names and hammer-on marks aren't durations" {
 }
 
 test "a row that can't be used is reported" {
-  expect timing(each("   q q z q\n", "   q q q q\n\n") + "e|-0-2-3-5-|")[1]
-    == "this isn't a duration row that can be read, or it doesn't touch a stave"
+  expect timing(
+    each("   q q z q\n", "   q q q q\n\n", "   q q q q\n   e e e e\n") + "e|-0-2-3-5-|"
+  )[1] == "these durations aren't used: a stave takes one row that touches it, of w h q e s t"
 }
