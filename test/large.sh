@@ -1,0 +1,40 @@
+#!/bin/sh
+# Runs a songbook, one enormous bar and a long repeat through the built program.
+set -eu
+
+expect_count() {
+  [ "$2" -eq "$3" ] || { echo "$1: expected $2, but got $3"; exit 1; }
+}
+
+count_notes() { "$PROGRAM" --only notes "$1" | grep -c '^[0-9]'; }
+
+# Checks the number of notes in a file and in its tidy copy, and that the copy fits the page.
+check() {
+  expect_count "notes in $1" "$2" "$(count_notes "$1")"
+  "$PROGRAM" --only tidy --width 40 "$1" > "$1.tidy"
+  expect_count "wide lines in the copy of $1" 0 "$(awk 'length > 40' "$1.tidy" | wc -l)"
+  expect_count "notes in the copy of $1" "$2" "$(count_notes "$1.tidy")"
+}
+
+awk 'BEGIN {
+  split("e B G D A E", labels, " ")
+  for (stave = 0; stave < 5000; stave++) {
+    print "\nVerse " stave "\n   Am          C\n   q  q  q  q"
+    for (string = 1; string <= 6; string++) {
+      print labels[string] "|-0--12-5--7-|-0--12-5/7--|-0--12-5--7-|-0--12-5--7-|"
+    }
+  }
+}' > songbook
+check songbook 480000
+
+awk 'BEGIN {
+  printf "r:"; for (note = 0; note < 50000; note++) printf " e "
+  printf "\n  "; for (note = 0; note < 50000; note++) printf " la"
+  printf "\ne|"; for (note = 0; note < 50000; note++) printf "-12"
+  printf "|\nB|"; for (note = 0; note < 50000; note++) printf "--9"
+  print "|"
+}' > one_bar
+check one_bar 100000 2> warnings
+
+printf 'e|::-1-:| x999\n\ne|-2-:| x500\n' > repeats
+check repeats 500000
