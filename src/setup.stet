@@ -66,8 +66,10 @@ fn find_tuning(line: Str) -> Declaration? {
   is_announced = words.has("tuning")
     or [" tune down ", " tuned down ", " tune to ", " tuned to "].any(verb => joined.contains(verb))
   if not is_announced {
-    // "Drop D" can stand alone, but "Open G" may be a chord.
-    if not (words.first() == "drop" or words.has("down")) { return none }
+    // "Drop D" can stand alone, but "Open G" may be a chord, and "one down" a lyric.
+    is_interval = words.any(word => word is "step" | "tone" | "semitone")
+    if not (words.first() == "drop" or is_interval) { return none }
+
     return :tuning(try tuning.parse(tuning_words(line)))
   }
 

@@ -46,7 +46,7 @@ test "a tuning, however it's declared" {
     "Tune to DADGBE",
   )
   expect declared(line) == "D2 A2 D3 G3 B3 E4"
-  expect declared(each("Standard tuning (half step down)", "Tune down 1/2 step"))
+  expect declared(each("Standard tuning (half step down)", "Tune down 1/2 step", "Half step down"))
     == "Eb2 Ab2 Db3 Gb3 Bb3 Eb4"
 }
 
@@ -66,7 +66,15 @@ test "one line may declare everything" {
 }
 
 test "lyrics, dates and bends declare nothing" {
-  line =
-    each("", "a bad tune", "drop down low", "Open G", "Tabbed 3/4/99", "      3/4", "Time: 3:45")
+  line = each(
+    "",
+    "a bad tune",
+    "drop down low",
+    "One down",
+    "Open G",
+    "Tabbed 3/4/99",
+    "      3/4",
+    "Time: 3:45",
+  )
   expect declared(line) == ""
 }
