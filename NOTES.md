@@ -5,6 +5,9 @@
   counts its frets from the nut, and also declares a capo, comes out too high.
 - **What pitch has a harmonic or a bend?** The spec's sum is used for them too, so `<7>` and `7b9`
   are listed at the pitch of fret 7, with the technique beside it.
+- **Does a file hold one song?** A tuning, capo or time signature holds until the next is declared, so
+  a second song in a file inherits the first's capo unless it says `No capo`.
+- **Is a stave with no bar lines one bar?** It's taken as one, so its estimates may be far too short.
 
 ## Rules that must always hold
 1. Every pitch is the string's tuning, plus the fret, plus the capo.
@@ -15,3 +18,48 @@
 5. No note of mine is lost, and none is made up from lyrics or comments.
 6. The tidy copy is the same music: reading it gives the same notes and rhythm.
 7. My original file is never changed.
+
+## Other rules
+Staves
+- A file may be UTF-8, UTF-16 with a byte-order mark, or Windows-1252. Tab stops are 8 columns apart.
+- Labels give the tuning, but standard labels give way to a declared one. A conflict gets a warning.
+- A string's octave, if it isn't written, puts it from 7 semitones below standard to 4 above.
+- Four or five strings are a bass, unless their labels are other strings of the guitar's tuning, or a
+  tuning was declared that they fit.
+- A stave whose labels show the thickest string on top is turned over.
+- Talk of a capo or tuning that isn't a plain declaration changes nothing, and gets a warning.
+- A time signature goes on a line of text, and holds from the next stave.
+- Uneven strings are lined up bar by bar, from the bar's start unless they all end together.
+- Pitches are named with sharps, unless the tuning is written with flats.
+
+Notes
+- Two digits from 10 to 24 are one fret, unless another string shows two notes there, as `00` does.
+- Three or more digits are split in the way that's easier on the hand, with a warning if there was a
+  choice. `09` under a two-digit fret is 9.
+- Numbers that start or end in the same column are a chord.
+- The number after `b` or `r` is the size of a bend, and not a note.
+
+Rhythm
+- An estimate uses the coarsest notes that fit the spacing. Only a bar of exactly three even notes to
+  each beat is estimated as triplets.
+- Dashes at the start of a bar are a rest if there are three or more, and no fewer than the columns
+  from one note to the next.
+- A row of only `E`, `H`, `S` and `T` may be chords or techniques. It's read as durations if it times a
+  whole bar exactly, or starts with `r:` or `Rhythm:`.
+- Written durations that don't add up are kept, with a warning, since the bar may be a pickup.
+- If they leave no time for a note without a letter, it shares the time of the note before it, or else
+  the whole bar is estimated. Both get a warning.
+
+Repeats
+- A closing sign with no opening one goes back to the end of the last repeat, or to the first bar.
+- A count, from 1 to 999, is the number of times in all. With no closing sign it repeats its stave.
+- D.C., D.S., codas and repeats that are described in prose aren't followed, and get a warning.
+
+The tidy copy
+- The spacing inside a bar is kept, even in `1214`, since it may be the only record of the rhythm.
+- Double bar lines become single. Staves are split to fit the page, and never merged.
+- An indented or gapped line that touches a stave is wrapped along with its notes.
+- A bar that's wider than the page is broken with `...`, which is read back as one bar.
+- A scrap of wrapped text that would be read as music, such as a lyric's `x2`, is put in quotes.
+- These may be wider than the page: tab that couldn't be read, an added `Tuning:` line, and a chain of
+  overlapping frets that has nowhere to break.
