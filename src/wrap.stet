@@ -40,11 +40,7 @@ fn blocked_columns(chords: [Chord], width: Size) -> List<Bool> {
   claim every cut in 0..width { result[cut] == chords.any(chord => is_inside(chord, cut)) }
 
   var is_blocked = List.filled(width, false)
-  for done, chord in chords {
-    invariant every cut in 0..width {
-      is_blocked[cut] == chords[..done].any(each => is_inside(each, cut))
-    }
-
+  for chord in chords {
     is_blocked[min(chord.start + 1, width)..min(chord.end, width)].fill(true)
   }
 
