@@ -58,6 +58,7 @@ Repeats
 The tidy copy
 - The spacing inside a bar is kept, even in `1214`, since it may be the only record of the rhythm.
 - Double bar lines become single. Staves are split to fit the page, and never merged.
+- Text is wrapped at its spaces, but a ruled line such as `------` is shortened.
 - An indented or gapped line that touches a stave is wrapped along with its notes.
 - A bar that's wider than the page is broken with `...`, which is read back as one bar.
 - A scrap of wrapped text that would be read as music, such as a lyric's `x2`, is put in quotes.
