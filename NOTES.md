@@ -1,14 +1,5 @@
 # Notes
 
-## Open questions
-- **Are frets counted from the capo?** The spec adds the capo to every fret, so they are. A tab that
-  counts its frets from the nut, and also declares a capo, comes out too high.
-- **What pitch has a harmonic or a bend?** The spec's sum is used for them too, so `<7>` and `7b9`
-  are listed at the pitch of fret 7, with the technique beside it.
-- **Does a file hold one song?** A tuning, capo or time signature holds until the next is declared, so
-  a second song in a file inherits the first's capo unless it says `No capo`.
-- **Is a stave with no bar lines one bar?** It's taken as one, so its estimates may be far too short.
-
 ## Rules that must always hold
 1. Every pitch is the string's tuning, plus the fret, plus the capo.
 2. Durations that were guessed fill their bar exactly, and every note gets some time.
@@ -29,10 +20,14 @@ Staves
 - A stave whose labels show the thickest string on top is turned over.
 - Talk of a capo or tuning that isn't a plain declaration changes nothing, and gets a warning.
 - A time signature goes on a line of text, and holds from the next stave.
+- A declaration holds until the next one, even into another song.
+- A stave with no bar lines is one bar.
 - Uneven strings are lined up bar by bar, from the bar's start unless they all end together.
 - Pitches are named with sharps, unless the tuning is written with flats.
 
 Notes
+- Frets count from the capo.
+- A harmonic or a bend is listed at its fret's pitch, with the technique beside it.
 - Two digits from 10 to 24 are one fret, unless another string shows two notes there, as `00` does.
 - Three or more digits are split in the way that's easier on the hand, with a warning if there was a
   choice. `09` under a two-digit fret is 9.
