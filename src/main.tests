@@ -75,3 +75,54 @@ test "a reader that goes away ends the tool with 141" with scenarios {
     expect process.wait_for_exit(1m) == 141
   })
 }
+
+const columns = "bar  pass beat    chord string fret pitch midi length timing   line  technique"
+const outer_strings = "|-0-|\n|---|\n|---|\n|---|\n|---|\n|-0-|\n"
+
+fn expect_notes(input: Str, notes: Str, stderr: Str = "") {
+  with_tool(() => {
+    expect run_command("--only notes", input: input)
+      == CommandResult { stdout: "{notes}\n", stderr }
+  })
+}
+
+test "a heading declares a dropped tuning" with scenarios {
+  notes = """
+    Tuning D2 A2 D3 G3 B3 E4, capo 0, time 4/4
+    {columns}
+    1    1    1       1     1      0    E4    64   1      estimate 3
+    1    1    1       1     6      0    D2    38   1      estimate 8
+    """
+  expect_notes("Dropped D\n\n{outer_strings}", notes)
+}
+
+test "a heading declares a lowered standard tuning" with scenarios {
+  notes = """
+    Tuning Eb2 Ab2 Db3 Gb3 Bb3 Eb4, capo 0, time 4/4
+    {columns}
+    1    1    1       1     1      0    Eb4   63   1      estimate 3
+    1    1    1       1     6      0    Eb2   39   1      estimate 8
+    """
+  expect_notes("Eb standard\n\n{outer_strings}", notes)
+}
+
+test "a heading declares DADGAD, and a capo raises it" with scenarios {
+  notes = """
+    Tuning D2 A2 D3 G3 A3 D4, capo 2, time 4/4
+    {columns}
+    1    1    1       1     1      0    E4    64   1      estimate 3
+    1    1    1       1     6      0    E2    40   1      estimate 8
+    """
+  expect_notes("DADGAD\nCapo 2\n{outer_strings}", notes)
+}
+
+test "a heading that may be a chord or an open tuning is reported" with scenarios {
+  notes = """
+    Tuning E2 A2 D3 G3 B3 E4, capo 0, time 4/4
+    {columns}
+    1    1    1       1     1      0    E4    64   1      estimate 3
+    1    1    1       1     6      0    E2    40   1      estimate 8
+    """
+  warning = "tabnotes: line 1: this doesn't clearly declare a tuning, so the tuning is unchanged\n"
+  expect_notes("Open G\n\n{outer_strings}", notes, warning)
+}
