@@ -50,6 +50,83 @@ test "a tuning, however it's declared" {
     == "Eb2 Ab2 Db3 Gb3 Bb3 Eb4"
 }
 
+fn expect_as_announced(heading: Str) {
+  expect declared(heading) != ""
+  expect declared(heading) == declared("Tuning: {heading}")
+}
+
+test "a drop or standard tuning on any note reads as it does after Tuning:" {
+  form = each("Drop _", "Dropped _", "Double drop _", "Double-dropped _", "_ standard")
+  for letter in "ABCDEFG".chars {
+    for accidental in ["", "b", "#", "♭", " flat", " sharp"] {
+      name = form.replace("_", "{letter}{accidental}")
+      for typed in [name, name.lower_ascii(), name.upper_ascii()] {
+        for frame in ["_", "   _", "[_]", "(_)", "** _ **", "_:"] {
+          expect_as_announced(frame.replace("_", typed))
+        }
+      }
+    }
+  }
+}
+
+test "so does DADGAD" {
+  expect_as_announced(each("DADGAD", "dadgad", "DADGAd", "  (DADGAD)"))
+}
+
+test "so does any name with any notes, whether or not they agree" {
+  name = each(
+    "Open G",
+    "Open Dm",
+    "open D minor",
+    "Drop D",
+    "Dropped A",
+    "Standard",
+    "B standard",
+    "DADGAD",
+    "Half step down",
+  )
+  for notes in ["D G D G B D", "D A D G B e", "E A D G B E", "Eb Ab Db Gb Bb Eb", "D A D G"] {
+    for gap in ["", " ", "-", ", "] { expect_as_announced("{name} ({notes.replace(" ", gap)})") }
+  }
+}
+
+test "a name isn't taken for one of the strings in its parentheses" {
+  expect declared("{each("", "Tuning: ")}Eb (Eb Ab Db Gb Bb Eb)") == "Eb2 Ab2 Db3 Gb3 Bb3 Eb4"
+  expect declared("Tuning: D (D G C F A D)") == "D2 G2 C3 F3 A3 D4"
+}
+
+test "any open tuning's name may be a chord, so it's unclear" {
+  for root in ["A", "Bb", "C#", "D", "E flat", "F", "g"] {
+    for kind in ["", "m", " minor", " major", "6", "maj7", "sus4"] {
+      expect declared("Open {root}{kind}") == "unclear tuning"
+    }
+  }
+}
+
+test "so is a name that isn't known, with six notes run together" {
+  expect declared(each("Orkney (CGDGCD)", "Form (AABABA)")) == "unclear tuning"
+}
+
+test "chords and words that are spelled like tunings declare nothing" {
+  line = each(
+    "D A D G A D",
+    "D-A-D-G-A-D",
+    "FACADE",
+    "(FACADE)",
+    "Eb",
+    "Standard",
+    "Verse (D A D G A D)",
+    "Waterloo (ABBA)",
+    "it's all a (facade)",
+    "Open G (320003)",
+    "Open a door",
+    "Open arms",
+    "dropped a dime",
+    "is a standard",
+  )
+  expect declared(line) == ""
+}
+
 test "a tuning that's in doubt isn't guessed" {
   line = each("Tuning: weird", "Standard tuning (down 2 steps)", "Tuning: Drop D (DADGAD)")
   expect declared(line) == "unclear tuning"
