@@ -1,5 +1,12 @@
 # Notes
 
+## Open questions
+- **Should more tunings be known by name?** `Drop A`, `Double drop C` and `B standard` aren't known
+  after `Tuning:`, so as headings they also change nothing and get a warning. Adding the notes works,
+  as in `B standard (BEADF#B)`.
+- **Is any word before notes in parentheses a tuning's name?** `Orkney (CGDGCD)` can't be told from
+  `Form (AABABA)`, so both change nothing and get a warning.
+
 ## Rules that must always hold
 1. Every pitch is the string's tuning, plus the fret, plus the capo.
 2. Durations that were guessed fill their bar exactly, and every note gets some time.
@@ -9,6 +16,7 @@
 5. No note of mine is lost, and none is made up from lyrics or comments.
 6. The tidy copy is the same music: reading it gives the same notes and rhythm.
 7. My original file is never changed.
+8. A tuning in a heading, in a form that README.md lists, gives the same pitches as after `Tuning:`.
 
 ## Other rules
 Staves
@@ -56,6 +64,7 @@ The tidy copy
 - Text is wrapped at its spaces, but a ruled line such as `------` is shortened.
 - An indented or gapped line that touches a stave is wrapped along with its notes.
 - A bar that's wider than the page is broken with `...`, which is read back as one bar.
-- A scrap of wrapped text that would be read as music, such as a lyric's `x2`, is put in quotes.
+- A scrap of wrapped text that would be read as music, such as a lyric's `x2` or a comment's
+  `dropped D`, is put in quotes.
 - These may be wider than the page: tab that couldn't be read, an added `Tuning:` line, and a chain of
   overlapping frets that has nowhere to break.

@@ -65,15 +65,68 @@ fn find_tuning(line: Str) -> Declaration? {
   joined = " {words.join(" ")} "
   is_announced = words.has("tuning")
     or [" tune down ", " tuned down ", " tune to ", " tuned to "].any(verb => joined.contains(verb))
-  if not is_announced {
-    // "Drop D" can stand alone, but "Open G" may be a chord, and "one down" a lyric.
-    is_interval = words.any(word => word is "step" | "tone" | "semitone")
-    if not (words.first() == "drop" or is_interval) { return none }
+  if is_announced { return read_tuning(line) }
 
-    return :tuning(try tuning.parse(tuning_words(line)))
+  match heading_of(line) {
+    some(:clear) => read_tuning(line)
+    some(:doubtful) => :unclear("tuning")
+    none => {
+      // "Half step down" can stand alone too, but "one down" may be a lyric.
+      is_interval = words.any(word => word is "step" | "tone" | "semitone")
+      if not (words.first() == "drop" or is_interval) { return none }
+
+      :tuning(try tuning.parse(tuning_words(line)))
+    }
+  }
+}
+
+// How surely a line without the word "tuning" is about one.
+type Heading = clear | doubtful
+
+fn heading_of(line: Str) -> Heading? {
+  if line.trim_start().starts_with("\"") { return none }  // The tidy copy quotes scraps of lyrics.
+
+  (before, notes) = cut_at_notes(line)
+  name = words_before_capo(before).join(" ")
+  if tuning.is_only_a_tuning(name) { return :clear }
+  if tuning.is_open(name) {
+    return if notes is none { :doubtful } else { :clear }
   }
 
-  if tuning.parse(tuning_words(line)) is some(whole) { return :tuning(whole) }
+  spelled = try notes
+  if tuning.is_known(name) { return :clear }
+
+  // "Orkney (CGDGCD)" may be a tuning, unlike "Verse (G C G D)", "(ABBA)" or "a (facade)".
+  if spelled.size >= 6 and spelled[0] is 'A'..='G' and spelled.find_in(tuning.gaps) is none {
+    return :doubtful
+  }
+
+  none
+}
+
+// Parts "Open G (DGDGBD)" into its name and its notes. Any other line is returned whole.
+fn cut_at_notes(line: Str) -> (Str, Str?) {
+  (name, some(rest)) = line.cut('(') else return (line, none)
+  (notes, some(after)) = rest.cut(')') else return (line, none)
+  is_named = not words_of(name).is_empty() and words_before_capo(after).is_empty()
+  if not is_named or tuning.parse_notes(notes) is none { return (line, none) }
+
+  (name, notes.trim())
+}
+
+fn words_before_capo(text: Str) -> List<Text> {
+  words = words_of(text)
+  if not words.has("capo") { return words }
+
+  end = words.find_where(word => word is "capo" | "no" | "with") else panic("one of them is capo")
+  words[..end]
+}
+
+// Takes a line that's known to be about the tuning.
+fn read_tuning(line: Str) -> Declaration {
+  if cut_at_notes(line).1 is none and tuning.parse(tuning_words(line)) is some(whole) {
+    return :tuning(whole)
+  }
 
   // "Tuning: Drop D (DADGBE)" says it twice, and "Easy song, standard tuning" says more.
   var found = List<Tuning>(), is_clear = true

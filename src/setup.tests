@@ -140,18 +140,12 @@ test "a time signature" {
 test "one line may declare everything" {
   expect declared("Open G tuning, capo 3, 6/8") == "D2 G2 D3 G3 B3 D4; capo 3; 6/8"
   expect declared("Standard tuning no capo") == "E2 A2 D3 G3 B3 E4; capo 0"
+  expect declared(each("Dropped D, capo 2", "Drop D (DADGBE), capo 2"))
+    == "D2 A2 D3 G3 B3 E4; capo 2"
 }
 
 test "lyrics, dates and bends declare nothing" {
-  line = each(
-    "",
-    "a bad tune",
-    "drop down low",
-    "One down",
-    "Open G",
-    "Tabbed 3/4/99",
-    "      3/4",
-    "Time: 3:45",
-  )
+  line =
+    each("", "a bad tune", "drop down low", "One down", "Tabbed 3/4/99", "      3/4", "Time: 3:45")
   expect declared(line) == ""
 }

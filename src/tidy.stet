@@ -47,14 +47,21 @@ fn Page.add_text(edit self, text: Str) {
   if text.char_count() <= @width { return @add(text) }
   if wrap.shorten_rules(text, @width) is some(shorter) { return @add(shorter) }
 
-  for line in wrap.split_text(text, @width) { @add_fragment(line) }
+  @add_wrapped(text, may_retune: retunes(text))
+}
+
+fn retunes(text: Str) -> Bool { setup.declarations(text).any(found => found is :tuning(_)) }
+
+fn Page.add_wrapped(edit self, text: Str, may_retune: Bool) {
+  for line in wrap.split_text(text, @width) { @add_fragment(line, may_retune) }
 }
 
 // Cut off from the rest of its line, the "x2" of a lyric would be read as music, so it's quoted.
-fn Page.add_fragment(edit self, line: Str) {
+fn Page.add_fragment(edit self, line: Str, may_retune: Bool) {
   string = string_line.parse(source.Line { number: 0, text: line })
   is_misleading = durations.parse(line)?.is_certain == true
     or directions.parse_row(line) is not none
+    or (not may_retune and retunes(line))
     or (string is some(found) and (found.has_digit() or not line.starts_with(" ")))
   if not is_misleading { return @add(line) }
 
@@ -210,7 +217,7 @@ fn Page.add_captions(edit self, rows: Map<Int, List<Word>>) {
       if chars.size > @width and chars[at] == ' ' and chars[at - 1] == ' ' { _ = chars.remove(at) }
     }
 
-    for part in wrap.split_text(source.text_of(chars), @width) { @add_fragment(part) }
+    @add_wrapped(source.text_of(chars), may_retune: false)
   }
 }
 
@@ -255,7 +262,5 @@ fn Page.add_system(edit self, bars: [Bar], pieces: [Piece], labels: [Text], rema
 
   @lines.append(strings)
   @add_captions(captions.below)
-  for remark in displaced {
-    for line in wrap.split_text(remark, @width) { @add_fragment(line) }
-  }
+  for remark in displaced { @add_wrapped(remark, may_retune: retunes(remark)) }
 }

@@ -89,3 +89,9 @@ test "nor does it make durations or strings out of other text" {
 test "tab that can't be read is kept apart from a stave" {
   expect tidied("e|-1-|\n----2--|") == ["e|-1-|", "", "----2--|"]
 }
+
+test "wrapping doesn't make a tuning out of a comment" {
+  name = each("dropped D", "DADGAD", "Eb standard", "Open G (DGDGBD)")
+  expect tidied("Others have tried it {name}")[1] == "\"{name}\""
+  expect tidied("   or try   {name}\ne|-1-2-3-4-|-5-6-7-8-9-10-11|")[3].trim() == "\"{name}\""
+}

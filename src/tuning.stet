@@ -1,5 +1,6 @@
 // Tunings: how they're written, and which one a stave's labels stand for.
 import ./pitch { NoteName, OpenPitch }
+import ./source
 
 pub data Tuning {
   pitches: List<OpenPitch>,  // From the thinnest string to the thickest, as a stave is drawn.
@@ -50,10 +51,12 @@ fn from_names(names: [NoteName]) -> Tuning? {
   Tuning { pitches, uses_flats: names.any(name => name.accidental == :flat) }
 }
 
+pub const gaps = ascii_set(" ,-")
+
 // Reads a run of names such as "Eb Ab Db" or "D2A2D3".
 fn read_names(text: Str) -> List<NoteName>? {
   var names = List<NoteName>()
-  words = text.split_in(ascii_set(" ,-")).filter(word => not word.is_empty())
+  words = text.split_in(gaps).filter(word => not word.is_empty())
   for word in words {
     chars = word.char_list()
     var at = 0
@@ -102,7 +105,7 @@ table spelling_of(name: Str) -> Str? {
 // Rewrites the usual variations of a name, so that "Down a 1/2-step" is "half down".
 fn plain_name(text: Str) -> Text {
   lower = text.lower_ascii().replace("one half", "half")
-  var words = lower.split_in(ascii_set(" ,-")).filter_map(word => plain_word(word))
+  var words = lower.split_in(gaps).filter_map(word => plain_word(word))
   if words.find("down") is some(at) { words[at..].rotate_left(1) }
   words.join(" ")
 }
@@ -117,9 +120,40 @@ fn plain_word(word: Str) -> Text? {
   }
 }
 
-// Reads a tuning's name, or its strings from the thickest to the thinnest.
-pub fn parse(text: Str) -> Tuning? {
-  names = try read_names(spelling_of(plain_name(text)) else text)
+pub fn is_known(name: Str) -> Bool { spelling_of(plain_name(name)) is not none }
+
+// True of a name in lower case that can't be a chord's, even if the tuning isn't known.
+pub fn is_only_a_tuning(name: Str) -> Bool {
+  single = name.trim_prefix("double ")
+  note = single.strip_prefix("drop ")
+    else single.strip_prefix("dropped ")
+    else name.strip_suffix(" standard")
+  name == "dadgad" or (note is some(text) and after_note(text) == "")
+}
+
+// True of a name in lower case such as "open g", "open d minor" or "open c6".
+pub fn is_open(name: Str) -> Bool {
+  chord = name.strip_prefix("open ") else return false
+  kind = after_note(chord) else return false
+  if kind.bytes.count(byte => byte.is_digit()) > 1 { return false }  // It gives a chord's frets.
+
+  kind.trim_chars(ascii_set(" 0123456789")) is "" | "m" | "min" | "minor" | "maj" | "major" | "sus"
+    | "add" | "modal"
+}
+
+// Returns none unless the text starts with a note, such as "eb" or "e flat".
+fn after_note(text: Str) -> Text? {
+  chars = text.char_list()
+  (_, size) = try pitch.read_name(chars)
+  source.text_of(chars[size..]).trim_prefix(" flat").trim_prefix(" sharp")
+}
+
+// Reads a tuning's name, or its notes.
+pub fn parse(text: Str) -> Tuning? { parse_notes(spelling_of(plain_name(text)) else text) }
+
+// Reads the strings from the thickest to the thinnest.
+pub fn parse_notes(text: Str) -> Tuning? {
+  names = try read_names(text)
   usual = try standard(names.size)
   if usual.matches(names) { usual } else { from_names(names.reversed()) }
 }
