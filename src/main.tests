@@ -126,3 +126,24 @@ test "a heading that may be a chord or an open tuning is reported" with scenario
   warning = "tabnotes: line 1: this doesn't clearly declare a tuning, so the tuning is unchanged\n"
   expect_notes("Open G\n\n{outer_strings}", notes, warning)
 }
+
+test "a repeat in words is reported when it's apart from the stave" with scenarios {
+  notes = """
+    Tuning B3 E4, capo 0, time 4/4
+    {columns}
+    1    1    1       1     1      0    E4    64   1      estimate 1
+    1    1    1       1     2      1    C4    60   1      estimate 2
+    """
+  warning = "tabnotes: line 4: this direction isn't followed\n"
+  expect_notes("e|-0-|\nB|-1-|\n\nRepeat Chorus\n", notes, warning)
+}
+
+test "so is a count in a heading" with scenarios {
+  notes = """
+    Tuning B3 E4, capo 0, time 4/4
+    {columns}
+    1    1    1       1     1      3    G4    67   1      estimate 3
+    """
+  warning = "tabnotes: line 1: this direction isn't followed\n"
+  expect_notes("[Intro] (x2)\n\ne|-3-|\nB|---|\n", notes, warning)
+}
