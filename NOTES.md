@@ -17,6 +17,7 @@
 6. The tidy copy is the same music: reading it gives the same notes and rhythm.
 7. My original file is never changed.
 8. A tuning in a heading, in a form that README.md lists, gives the same pitches as after `Tuning:`.
+9. A repeat that I wrote with a count or the word "repeat" is either played or reported.
 
 ## Other rules
 Staves
@@ -56,7 +57,13 @@ Rhythm
 Repeats
 - A closing sign with no opening one goes back to the end of the last repeat, or to the first bar.
 - A count, from 1 to 999, is the number of times in all. With no closing sign it repeats its stave.
-- D.C., D.S., codas and repeats that are described in prose aren't followed, and get a warning.
+- D.C., D.S. and codas aren't followed, and get a warning.
+- Any line with the word "repeat" or a count that isn't followed gets one warning, even a lyric. Next to
+  a stave, so do "repeats" and "repeated". Chord shapes such as `x32010` aren't counts.
+- Of two counts for one repeat, the later is played, and the other gets that warning. One that's
+  beside a string beats one over or under the stave.
+- A count inside a string's tab, as in `e|-0-| [x3]` or `-(x3)-`, is read as notes, with that warning.
+  `-x3-` is just a muted note and a fret.
 
 The tidy copy
 - The spacing inside a bar is kept, even in `1214`, since it may be the only record of the rhythm.

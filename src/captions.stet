@@ -84,6 +84,7 @@ fn Passage.append(edit self, next: Passage) {
     edit string = @stave.strings[at]
     string.body.extend(more.body)
     string.remark = "{string.remark} {more.remark}".trim()
+    string.hides_repeat = string.hides_repeat or more.hides_repeat
     string.is_continued = more.is_continued
   }
 }

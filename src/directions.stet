@@ -2,7 +2,7 @@
 import ./bars { Grid }
 import ./captions { Caption }
 import ./repeats { Ending, Signs, Times }
-import ./source
+import ./source { Line }
 
 // Finds a count in a remark, and also returns the rest of the remark.
 pub fn take_count(remark: Str) -> (Times, Text)? {
@@ -66,8 +66,10 @@ fn parse_ending(word: Str) -> Ending? {
   Ending { first: try passes.min(), last: try passes.max() }
 }
 
+data Count { line: Int, bar: Size, times: Times }
+
 // Gathers what a stave's bar lines, captions and remarks say about repeats.
-pub type Reader { signs: List<Signs>, counts: List<(Size, Times)> = [] }
+pub type Reader { signs: List<Signs>, counts: List<Count> = [] }
 
 pub fn Reader.new(grids: [Grid]) -> Reader {
   Reader {
@@ -90,7 +92,7 @@ pub fn Reader.add_row(edit self, caption: Caption, grids: [Grid]) -> Bool {
 
   for (bar, direction) in placed {
     match direction {
-      :count(times) => @counts.push((bar, times))
+      :count(times) => @counts.push(Count { line: caption.line.number, bar, times })
       :ending(ending) => @signs[bar].ending = ending
     }
   }
@@ -99,27 +101,40 @@ pub fn Reader.add_row(edit self, caption: Caption, grids: [Grid]) -> Bool {
 }
 
 // Returns what's left of the remark without its count.
-pub fn Reader.add_remark(edit self, remark: Str) -> Text {
-  (times, rest) = take_count(remark) else return remark
-  @counts.push((@signs.size - 1, times))
+pub fn Reader.add_remark(edit self, remark: Line) -> Text {
+  (times, rest) = take_count(remark.text) else return remark.text
+  @counts.push(Count { line: remark.number, bar: @signs.size - 1, times })
   rest
 }
 
-// Returns the signs of each bar.
-pub fn Reader.finish(take self) -> List<Signs> {
+// Returns the signs of each bar, and adds the line of any count that a later one overrules to
+// `unfollowed`. The same count on another line only says it again.
+pub fn Reader.finish(take self, edit unfollowed: Set<Int>) -> List<Signs> {
   Reader { signs: found, counts } = self
-  var signs = found
-  for (bar, times) in counts { apply_count(edit signs, bar, times) }
+  var signs = found, by_closing = Map<Size, List<Count>>()
+  for count in counts {
+    by_closing.get_or_insert(apply_count(edit signs, count.bar, count.times), []).push(count)
+  }
+
+  for closing, rivals in by_closing {
+    for at, count in rivals {
+      if signs[closing].times != count.times or rivals.get(at + 1)?.line == count.line {
+        unfollowed.add(count.line)
+      }
+    }
+  }
+
   signs
 }
 
 // A count belongs to the closing sign that it's just past, or else to the next one. With neither,
-// it repeats the whole stave, or from an opening sign that the stave doesn't close.
-fn apply_count(edit signs: List<Signs>, bar: Size, times: Times) {
+// it repeats the whole stave, or from an opening sign that the stave doesn't close. Returns the bar
+// that closes its repeat.
+fn apply_count(edit signs: List<Signs>, bar: Size, times: Times) -> Size {
   from = if signs[bar].times is none and 0 < bar < signs.size - 1 { bar - 1 } else { bar }
-  if edit signs[from..].first_where(each => each.times is not none) is some(closing) {
-    closing.times = times
-    return
+  if signs[from..].find_where(each => each.times is not none) is some(ahead) {
+    signs[from + ahead].times = times
+    return from + ahead
   }
 
   var open = 0, unopened = 0
@@ -131,6 +146,7 @@ fn apply_count(edit signs: List<Signs>, bar: Size, times: Times) {
 
   if open == 0 { signs[0].opened += 1 + unopened }
   signs[signs.size - 1].times = times
+  signs.size - 1
 }
 
 // True of jumps such as "D.S. al Coda", which aren't followed.
@@ -139,8 +155,59 @@ pub fn names_jump(line: Str) -> Bool {
     or ["da capo", "dal segno", "to coda", "al coda"].any(mark => line.lower_ascii().contains(mark))
 }
 
+const non_letters = ascii_set_where(byte => byte is not 'a'..='z')
+
+// True of text with the word "repeat" or a count, whatever punctuation is around it.
 pub fn mentions_repeat(line: Str) -> Bool {
-  take_count(line) is not none or line.lower_ascii().contains("repeat")
+  var plain = ""
+  for char in line.lower_ascii().replace("×", " x").chars {
+    plain.push_char(match char {
+      'a'..='z' | '0'..='9' => char
+      ' ' | '(' | ')' | '[' | ']' => ' '
+      else => ';'
+    })
+  }
+
+  plain.split_in(non_letters).has("repeat") or plain.split(';').any(phrase => has_count(phrase))
+}
+
+const spelled_counts: List<Text> = [
+  "two", "three", "four", "five", "six", "seven", "eight", "nine", "ten", "eleven", "twelve",
+]
+
+fn has_count(phrase: Str) -> Bool {
+  typed = phrase.words().list()
+  var words = List<Str>()
+  for run in typed.chunks_by(word => is_fret(word)) {
+    // "x 3 2 0 1 0" is a chord's shape, though a count may follow it.
+    is_shape = run.size >= 6 and is_fret(run[0])
+    words.extend(
+      if is_shape {
+        run.last_items(if run[run.size - 2] == "x" { 2 } else { 1 })
+      } else {
+        run
+      }
+    )
+  }
+
+  for at, word in words {
+    next = words.get(at + 1) else ""
+    if count_in(word) is not none or count_in("{word}{next}") is not none { return true }
+    if next == "times" and spelled_counts.has(word) { return true }
+  }
+
+  false
+}
+
+fn is_fret(word: Str) -> Bool {
+  word == "x" or (word.size <= 2 and word.parse_digits(10) is not none)
+}
+
+// In a string, "-x3-" is a muted note and a fret, but "[x3]" is a count.
+pub fn tab_mentions_repeat(tab: Str) -> Bool {
+  plain = tab.lower_ascii().replace("×", "x")
+  ["repeat", "times", "twice"].any(word => plain.contains(word))
+    or plain.split_in(ascii_set(" ()[]")).any(word => count_in(word) is not none)
 }
 
 test "a count, however it's written" {

@@ -34,7 +34,12 @@ pub type Section =
   | stray(Text)  // It looks like tab, but couldn't be read.
   | staff(Staff)
 
-pub data Song { sections: List<Section> = [], bars: List<Bar> = [], warnings: List<Warning> = [] }
+pub data Song {
+  sections: List<Section> = [],
+  bars: List<Bar> = [],
+  warnings: List<Warning> = [],
+  unfollowed: Set<Int> = Set(),  // The lines that have a direction which isn't followed.
+}
 
 pub fn read(bytes: [u8], defaults: Setup) -> Song {
   var song = Song {}
@@ -46,11 +51,12 @@ pub fn read(bytes: [u8], defaults: Setup) -> Song {
         song.check_unread(line, touches_stave)
         song.sections.push(:text(line.text))
       }
-      :stray(line) => song.sections.push(:stray(line.text))
+      :stray(line) => song.add_stray(line)
       :passage(passage) => song.add_passage(passage)
     }
   }
 
+  for line in song.unfollowed.keys() { song.warn(line, "this direction isn't followed") }
   for (bar, problem) in song.plan().problems { song.warn(song.bars[bar].grid.lines[0], problem) }
   song.warnings.sort_by_int(warning => warning.line)
   song
@@ -60,10 +66,18 @@ pub fn Song.plan(self) -> Plan { repeats.plan(@bars.map(bar => bar.signs)) }
 
 fn Song.warn(edit self, line: Int, take message: Text) { @warnings.push(Warning { line, message }) }
 
+fn Song.add_stray(edit self, line: Line) {
+  if directions.mentions_repeat(line.text) { @unfollowed.add(line.number) }
+  @sections.push(:stray(line.text))
+}
+
 // Warns of text that should perhaps have changed the music.
 fn Song.check_unread(edit self, line: Line, touches_stave: Bool) {
-  if directions.names_jump(line.text) or (touches_stave and directions.mentions_repeat(line.text)) {
-    @warn(line.number, "this direction isn't followed")
+  // Next to a stave, even "repeats" and "repeated" are likely to be directions.
+  if directions.names_jump(line.text)
+      or directions.mentions_repeat(line.text)
+      or (touches_stave and line.text.lower_ascii().contains("repeat")) {
+    @unfollowed.add(line.number)
   }
 
   if durations.resembles_row(line.text) or durations.parse(line.text)?.is_certain == true {
@@ -79,7 +93,7 @@ fn Song.add_passage(edit self, passage: Passage) {
   grids = bars.cut(stave, edit @warnings)
   if grids.is_empty() {
     lines = stave.strings.map(string => string.line) + passage.captions.map(caption => caption.line)
-    @sections.extend(lines.sorted_by(line => line.number).map(line => Section.stray(line.text)))
+    for line in lines.sorted_by(each => each.number) { @add_stray(line) }
     return
   }
 
@@ -100,12 +114,15 @@ fn Song.add_passage(edit self, passage: Passage) {
 
   var remarks = List<Text>()
   for string in stave.strings {
-    remark = Line { number: string.line.number, text: reader.add_remark(string.remark) }
+    number = string.line.number
+    if string.hides_repeat { @unfollowed.add(number) }
+
+    remark = Line { number, text: reader.add_remark(Line { number, text: string.remark }) }
     @check_unread(remark, touches_stave: true)
     remarks.push(remark.text)
   }
 
-  for at, signs in reader.finish() { added[at].signs = signs }
+  for at, signs in reader.finish(edit @unfollowed) { added[at].signs = signs }
 
   @sections.push(:staff(Staff { first_bar: @bars.size, end_bar: @bars.size + added.size, remarks }))
   for bar in take added { @add_bar(bar) }

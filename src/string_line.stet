@@ -9,9 +9,10 @@ pub const continued = "..."
 pub data StringLine {
   line: Line,
   label: NoteName?,
-  start: Int,        // The column of the body's first character.
-  body: List<Char>,  // With plain dashes and bar lines, and dashes in place of spaces.
-  remark: Text,      // What follows the tab, such as "x2" or "let ring".
+  start: Int,          // The column of the body's first character.
+  body: List<Char>,    // With plain dashes and bar lines, and dashes in place of spaces.
+  remark: Text,        // What follows the tab, such as "x2" or "let ring".
+  hides_repeat: Bool,  // A direction was typed inside the tab, where it can't be followed.
   is_resumed: Bool,
   is_continued: Bool,
 }
@@ -52,12 +53,14 @@ pub fn parse(line: Line) -> StringLine? {
 
   if not is_piece and not looks_like_tab(body, is_labeled: label is not none) { return none }
 
+  typed = line.text.char_list()
   StringLine {
     line,
     label,
     start: from,
     body: body.map(char => if char == ' ' { '-' } else { char }),
-    remark: source.text_of(line.text.char_list()[end..]).trim(),
+    remark: source.text_of(typed[end..]).trim(),
+    hides_repeat: directions.tab_mentions_repeat(source.text_of(typed[..end])),
     is_resumed,
     is_continued,
   }

@@ -246,7 +246,9 @@ fn Page.add_system(edit self, bars: [Bar], pieces: [Piece], labels: [Text], rema
   for at, remark in remarks {
     if remark.is_empty() { continue }
 
-    if strings[at].char_count() + 1 + remark.char_count() <= @width {
+    // A count that's still in a remark wasn't followed, but would be if it stayed beside a string.
+    fits = strings[at].char_count() + 1 + remark.char_count() <= @width
+    if fits and directions.take_count(remark) is none {
       strings[at].add(" {remark}")
       @notice(remark)
     } else {

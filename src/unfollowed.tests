@@ -48,7 +48,8 @@ const loose_wordings: List<Text> = [
 
 fn expect_played_or_reported(place: Str, wording: Str) {
   text = place.replace("@", wording)
-  if played(text) == [1, 1, 1] and reported(text).is_empty() { return }
+  bars = List.filled_by(song.read(text, Setup {}).bars.size, at => at + 1)
+  if played(text) == bars.repeat(3) and reported(text).is_empty() { return }
 
   lines: List<Int> = [place.cut('@').0.count("\n") + 1]
   expect (text, reported(text)) == (text, lines)
