@@ -147,3 +147,30 @@ test "so is a count in a heading" with scenarios {
   warning = "tabnotes: line 1: this direction isn't followed\n"
   expect_notes("[Intro] (x2)\n\ne|-3-|\nB|---|\n", notes, warning)
 }
+
+test "a double-spaced stave is one stave" with scenarios {
+  notes = """
+    Tuning E2 A2 D3 G3 B3 E4, capo 0, time 4/4
+    {columns}
+    1    1    1       1     1      0    E4    64   1      estimate 1
+    1    1    1       1     2      1    C4    60   1      estimate 3
+    1    1    1       1     3      0    G3    55   1      estimate 5
+    1    1    1       1     4      2    E3    52   1      estimate 7
+    1    1    1       1     5      3    C3    48   1      estimate 9
+    """
+  warning = "tabnotes: line 1: these 6 strings are read as one double-spaced stave\n"
+  expect_notes("e|-0-|\n\nB|-1-|\n\nG|-0-|\n\nD|-2-|\n\nA|-3-|\n\nE|---|\n", notes, warning)
+}
+
+test "two one-string staves stay separate" with scenarios {
+  notes = """
+    Tuning E4, capo 0, time 4/4
+    {columns}
+    1    1    1       1     1      0    E4    64   1      estimate 1
+
+    Tuning B3, capo 0, time 4/4
+    {columns}
+    2    1    1       2     2      1    C4    60   1      estimate 3
+    """
+  expect_notes("e|-0-|\n\nB|-1-|\n", notes)
+}
