@@ -24,23 +24,31 @@ table Letter | text: Str {
 }
 
 // The pitches are from the thinnest string, and come from a tuning chart.
-table Instrument | heading: Str     | labels: Str   | pitches: Str {
-  standard       | ""               | "e B G D A E" | "64 59 55 50 45 40"
-  drop_d         | "Tuning: Drop D" | "e B G D A E" | "64 59 55 50 45 38"
-  dadgad         | ""               | "D A G D A D" | "62 57 55 50 45 38"
-  bass           | ""               | "G D A E"     | "43 38 33 28"
-  top_two        | "Tuning: Eb"     | "Eb Bb"       | "63 58"
-  exact          | ""               | "A4 E4 C4 G4" | "69 64 60 67"
+table Instrument | heading: Str      | labels: Str   | pitches: Str {
+  standard       | ""                | "e B G D A E" | "64 59 55 50 45 40"
+  drop_d         | "Tuning: Drop D"  | "e B G D A E" | "64 59 55 50 45 38"
+  dadgad         | ""                | "D A G D A D" | "62 57 55 50 45 38"
+  bass           | ""                | "G D A E"     | "43 38 33 28"
+  top_two        | "Tuning: Eb"      | "Eb Bb"       | "63 58"
+  exact          | ""                | "A4 E4 C4 G4" | "69 64 60 67"
+  open_g         | "Open G (DGDGBD)" | "D B G D G D" | "62 59 55 50 43 38"
+  named_bass     | "Tuning: EADG"    | "G D A E"     | "43 38 33 28"
+}
+
+// Its labels are the standard guitar's, or name every string that its heading declares.
+fn Instrument.can_be_double_spaced(self) -> Bool {
+  self is :standard | :drop_d | :open_g | :named_bass
 }
 
 data Strum { frets: [Fret?; 6], is_right_aligned: Bool, mark: Mark, letter: Letter, dashes: Dashes }
 data Measure { strums: List<Strum>, is_repeated: Bool, ends_stave: Bool }
-data Tab { instrument: Instrument, capo: Fret, measures: List<Measure> }
+data Tab { instrument: Instrument, capo: Fret, measures: List<Measure>, is_pasted: Bool }
 
 fn Tab.string_count(self) -> Int { @instrument.labels.words().count() }
 
 fn Tab.typed(self) -> Text {
   var text = "{@instrument.heading}\nCapo {@capo}\n\n", rows = List<Text>(), letters = ""
+  gap = if @is_pasted and @instrument.can_be_double_spaced() { "\n\n" } else { "\n" }
   for at, measure in @measures {
     if rows.is_empty() {
       rows = @instrument.labels.words().map(label => "{label.pad_end(2)}|")
@@ -68,7 +76,7 @@ fn Tab.typed(self) -> Text {
     }
 
     if measure.ends_stave or at + 1 == @measures.size {
-      text.add("{letters}\n{rows.join("\n")}\n    we sing 12 - 3 songs\n\n")
+      text.add("{letters}\n{rows.join(gap)}\n    we sing 12 - 3 songs\n\n")
       rows.clear()
       letters = ""
     }
@@ -141,4 +149,33 @@ test "the tidy copy fits the page, and is the same music" (tab: Tab, extra: Extr
   tidied = tidy.write(song.read(tab.typed(), Setup {}), width)
   expect tidied.lines().all(line => line.size <= width or line.starts_with("Tuning:"))
   expect listed(tidied) == listed(tab.typed())
+}
+
+// Each of these keeps two one-string staves apart, but the tidy copy may draw it as one blank line.
+table Between | text: Str {
+  two_blanks  | "\n\n\n"
+  count_under | "\nx2\n\n"
+  count_over  | "\n\nx3\n"
+  count_only  | "\nx2\n"
+}
+
+type Place = Int where 0 <= it < 5
+
+test "one-string staves are still separate in the tidy copy" (
+  instrument: Instrument,
+  between: Between,
+  place: Place,
+  is_upside_down: Bool,
+  extra: Extra,
+) {
+  var labels = instrument.labels.words().list(), typed = "{instrument.heading}\n"
+  if is_upside_down { labels.reverse() }
+  for at, label in labels {
+    typed.add("{label}|-{at}-{"-".repeat(if at == 0 { extra } else { 0 })}|")
+    typed.add(if at == place % (labels.size - 1) { between.text } else { "\n\n" })
+  }
+
+  piece = song.read(typed, Setup {})
+  expect piece.bars.size == labels.size
+  expect listed(tidy.write(piece, 20)) == listed(typed)
 }

@@ -54,3 +54,59 @@ test "doubts are reported" {
     == "1: this looks like tab, but isn't a stave that can be read"
   expect found("try capo 5") == ["1: this doesn't clearly declare a capo, so the capo is unchanged"]
 }
+
+fn drawn(labels: Str) -> Text { labels.words().map(label => "{label}|-1-|").join("\n\n") }
+
+// Gives the lines of each stave's strings, and then those that are reported as double-spaced.
+fn grouped(text: Str) -> Text {
+  var warnings = List<Warning>()
+  staves = find(source.read_lines(text), Setup {}, edit warnings).filter_map(block => {
+    :stave(stave) = block else return none
+    stave.strings.map(string => "{string.line.number}").join("+")
+  })
+
+  spaced = warnings.filter(warning => warning.message.contains("double-spaced"))
+  (staves + spaced.map(warning => "({warning.line})")).join(" ")
+}
+
+test "six strings are one stave only if every gap is one blank line" {
+  var text = "e|-1-|", lines: List<Text> = ["1"], is_even = true
+  for label in ["B", "G", "D", "A", "E"] {
+    gap = each("\n \n", "\n\n\n", "\nla\n")
+    is_even = is_even and gap == "\n \n"
+    text.add("{gap}{label}|-1-|")
+    lines.push("{text.lines().size}")
+  }
+
+  expect grouped(text) == if is_even { "{lines.join("+")} (1)" } else { lines.join(" ") }
+}
+
+test "double-spaced labels name the standard guitar or the declared tuning, either way up" {
+  expect grouped("Drop D\n" + drawn(each("e B G D A E", "e B G D A D"))) == "2+4+6+8+10+12 (2)"
+  expect grouped("Tuning: BEADGBE\n" + drawn("e B G D A E B")) == "2+4+6+8+10+12+14 (2)"
+  expect grouped("Tuning: EADG\n" + drawn("G D A E")) == "2+4+6+8 (2)"
+  expect grouped(each("\n", "Tuning: EADG\n") + drawn("E A D G B e")) == "12+10+8+6+4+2 (2)"
+}
+
+test "any other labels are separate staves" {
+  expect grouped(drawn("G D A E")) == "1 3 5 7"
+  expect grouped(drawn("e B G D A")) == "1 3 5 7 9"
+  expect grouped(drawn(each("e B G D A D", "e G B D A E", "G G G G G G"))) == "1 3 5 7 9 11"
+}
+
+test "a double-spaced stave is found next to other staves" {
+  spaced = drawn("e B G D A E")
+  expect grouped("{spaced}\n\n{spaced}") == "1+3+5+7+9+11 13+15+17+19+21+23 (1) (13)"
+  expect grouped("{spaced}\n{spaced}") == "1+3+5+7+9+11 12+14+16+18+20+22 (1) (12)"
+  expect grouped(drawn("e e B G D A E G")) == "1 3+5+7+9+11+13 15 (3)"
+  expect grouped("-----\n{spaced}\n-----") == "2+4+6+8+10+12 (2)"
+}
+
+test "it takes no string from a stave that isn't double-spaced" {
+  expect grouped("{drawn("e B G D A")}\n\n{six}") == "1 3 5 7 9 11+12+13+14+15+16"
+  expect grouped("{six}\n{drawn("B G D A E")}") == "1+2+3+4+5+6 8 10 12 14 16"
+}
+
+test "a double-spaced list of chord shapes isn't a stave" {
+  expect found(drawn("E B G D A E").replace("|-1-|", " 0-2-2-1-0-0")).is_empty()
+}
