@@ -26,7 +26,7 @@ Staves
 - A string's octave, if it isn't written, puts it from 7 semitones below standard to 4 above.
 - Four or five strings are a bass, unless their labels are other strings of the guitar's tuning, or a
   tuning was declared that they fit.
-- A stave whose labels show the thickest string on top is turned over.
+- A stave whose labels show the thickest string on top is turned over, even if it's double-spaced.
 - Talk of a capo or tuning that isn't a plain declaration changes nothing, and gets a warning.
 - A time signature goes on a line of text, and holds from the next stave.
 - A declaration holds until the next one, even into another song.
@@ -68,6 +68,8 @@ Repeats
 The tidy copy
 - The spacing inside a bar is kept, even in `1214`, since it may be the only record of the rhythm.
 - Double bar lines become single. Staves are split to fit the page, and never merged.
+- A double-spaced stave is drawn without its blank lines. One-string staves that would be read back as
+  one get a second blank line.
 - Text is wrapped at its spaces, but a ruled line such as `------` is shortened.
 - An indented or gapped line that touches a stave is wrapped along with its notes.
 - A bar that's wider than the page is broken with `...`, which is read back as one bar.

@@ -1,4 +1,5 @@
 // Finds the staves among a file's lyrics and comments.
+import ./double_spacing
 import ./setup { Setup }
 import ./source { Line, Warning }
 import ./string_line { StringLine }
@@ -17,26 +18,56 @@ pub type Block =
 
 // `defaults` holds until the file declares something else.
 pub fn find(lines: [Line], defaults: Setup, edit warnings: List<Warning>) -> List<Block> {
-  var blocks = List<Block>(), current = defaults, run = List<StringLine>()
-  for line in lines {
-    if string_line.parse(line) is some(string) {
-      run.push(string)
+  var blocks = List<Block>(), current = defaults, at = 0
+  while at < lines.size {
+    run = leading_strings(lines[at..])
+    if run.is_empty() {
+      add_text(edit blocks, lines[at], edit current, edit warnings)
+      at += 1
       continue
     }
 
-    add_run(edit blocks, run, edit current, edit warnings)
-    run.clear()
-    declare(edit current, line, edit warnings)
-    if string_line.holds_frets(line.text) {
-      warnings.push(stray_warning(line.number))
-      blocks.push(:stray(line))
-    } else {
-      blocks.push(:text(line))
+    for group in split_run(run, (current.tuning else tuning.guitar).pitches.size) {
+      if group.size == 1
+          and double_spacing.read(lines[at..], current.tuning) is some(strings)
+          and identify(strings, current.tuning) is not none {
+        message = "these {strings.size} strings are read as one double-spaced stave"
+        warnings.push(Warning { line: lines[at].number, message })
+        add_group(edit blocks, strings, edit current, edit warnings)
+        at += double_spacing.line_count(strings.size)
+      } else {
+        add_group(edit blocks, group, edit current, edit warnings)
+        at += group.size
+      }
     }
   }
 
-  add_run(edit blocks, run, edit current, edit warnings)
   blocks
+}
+
+fn leading_strings(lines: [Line]) -> List<StringLine> {
+  var run = List<StringLine>()
+  for line in lines {
+    string = string_line.parse(line) else break
+    run.push(string)
+  }
+
+  run
+}
+
+fn add_text(
+  edit blocks: List<Block>,
+  line: Line,
+  edit current: Setup,
+  edit warnings: List<Warning>,
+) {
+  declare(edit current, line, edit warnings)
+  if string_line.holds_frets(line.text) {
+    warnings.push(stray_warning(line.number))
+    blocks.push(:stray(line))
+  } else {
+    blocks.push(:text(line))
+  }
 }
 
 fn stray_warning(line: Int) -> Warning {
@@ -53,41 +84,36 @@ fn declare(edit current: Setup, line: Line, edit warnings: List<Warning>) {
   }
 }
 
-// Takes neighboring lines that all look like strings.
-fn add_run(
+// Takes lines that look like the strings of one stave.
+fn add_group(
   edit blocks: List<Block>,
-  run: [StringLine],
+  group: [StringLine],
   edit current: Setup,
   edit warnings: List<Warning>,
 ) {
-  for group in split_run(run, (current.tuning else tuning.guitar).pitches.size) {
-    line = group[0].line.number
-    labeled = identify(group, current.tuning) else {
-      is_stray = group.any(string => string.has_digit() and string.is_ruled())
-      if is_stray { warnings.push(stray_warning(line)) }
-
-      for string in group {
-        declare(edit current, string.line, edit warnings)
-        blocks.push(if is_stray { :stray(string.line) } else { :text(string.line) })
-      }
-
-      continue
-    }
+  line = group[0].line.number
+  labeled = identify(group, current.tuning) else {
+    is_stray = group.any(string => string.has_digit() and string.is_ruled())
+    if is_stray { warnings.push(stray_warning(line)) }
 
     for string in group {
-      declare(edit current, Line { number: string.line.number, text: string.remark }, edit warnings)
+      declare(edit current, string.line, edit warnings)
+      blocks.push(if is_stray { :stray(string.line) } else { :text(string.line) })
     }
 
-    if doubt(group, labeled, current.tuning) is some(reason) {
-      warnings.push(Warning {
-        line,
-        message: "{reason}, so this is read as {labeled.tuning.text()}",
-      })
-    }
-
-    strings = if labeled.is_upside_down { group.reversed() } else { group.list() }
-    blocks.push(:stave(Stave { strings, tuning: labeled.tuning, setup: current }))
+    return
   }
+
+  for string in group {
+    declare(edit current, Line { number: string.line.number, text: string.remark }, edit warnings)
+  }
+
+  if doubt(group, labeled, current.tuning) is some(reason) {
+    warnings.push(Warning { line, message: "{reason}, so this is read as {labeled.tuning.text()}" })
+  }
+
+  strings = if labeled.is_upside_down { group.reversed() } else { group.list() }
+  blocks.push(:stave(Stave { strings, tuning: labeled.tuning, setup: current }))
 }
 
 // Parts staves from each other, and from any ruled lines that touch them.

@@ -2,6 +2,7 @@
 //
 // The spacing inside a bar is left as it was typed, since it may be the only record of the rhythm.
 import ./directions
+import ./double_spacing
 import ./durations
 import ./pitch
 import ./setup { Setup }
@@ -35,8 +36,14 @@ pub fn write(piece: Song, width: PageWidth) -> Text {
 }
 
 fn Page.add(edit self, line: Str) {
-  @notice(line)
   @lines.push(line.trim_end())
+  @keep_last_line_apart()
+  @notice(line)
+}
+
+// A second blank line stops one-string staves from being read as one that's double-spaced.
+fn Page.keep_last_line_apart(edit self) {
+  if double_spacing.is_at_end(@lines, @declared.tuning) { @lines.insert(@lines.size - 1, "") }
 }
 
 fn Page.notice(edit self, text: Str) {
@@ -263,6 +270,7 @@ fn Page.add_system(edit self, bars: [Bar], pieces: [Piece], labels: [Text], rema
   }
 
   @lines.append(strings)
+  if labels.size == 1 { @keep_last_line_apart() }
   @add_captions(captions.below)
   for remark in displaced { @add_wrapped(remark, may_retune: retunes(remark)) }
 }

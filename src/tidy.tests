@@ -95,3 +95,15 @@ test "wrapping doesn't make a tuning out of a comment" {
   expect tidied("Others have tried it {name}")[1] == "\"{name}\""
   expect tidied("   or try   {name}\ne|-1-2-3-4-|-5-6-7-8-9-10-11|")[3].trim() == "\"{name}\""
 }
+
+const double_spaced = "e|-0-|\n\nB|-1-|\n\nG|-0-|\n\nD|-2-|\n\nA|-3-|\n\nE|---|"
+
+test "a double-spaced stave is drawn without its blank lines" {
+  expect tidied("C\n\n{double_spaced}\n\nla")
+    == ["C", "", "e|-0-|", "B|-1-|", "G|-0-|", "D|-2-|", "A|-3-|", "E|---|", "", "la"]
+}
+
+test "one-string staves that would look double-spaced get a second blank line" {
+  expect tidied(double_spaced.replace("\n\nE", "\nx2\nE")).last_items(4)
+    == ["A|:-3-:|", "", "", "E|---|"]
+}

@@ -31,7 +31,7 @@ fn Tuning.matches(self, names: [NoteName]) -> Bool {
   @pitches.size == names.size and every at in 0..names.size { is_named(@pitches[at], names[at]) }
 }
 
-fn is_named(open: OpenPitch, name: NoteName) -> Bool {
+pub fn is_named(open: OpenPitch, name: NoteName) -> Bool {
   if name.pitch() is some(exact) { open == exact } else { open % 12 == name.class() }
 }
 

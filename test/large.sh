@@ -27,6 +27,10 @@ awk 'BEGIN {
 }' > songbook
 check songbook 480000
 
+awk '{ print } /^[eBGDA][|]/ { print "" }' songbook > double_spaced
+check double_spaced 480000 2> warnings
+expect_count "double-spaced staves" 5000 "$(sort -u warnings | grep -c double-spaced)"
+
 awk 'BEGIN {
   printf "r:"; for (note = 0; note < 50000; note++) printf " e "
   printf "\n  "; for (note = 0; note < 50000; note++) printf " la"
