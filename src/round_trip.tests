@@ -179,3 +179,13 @@ test "one-string staves are still separate in the tidy copy" (
   expect piece.bars.size == labels.size
   expect listed(tidy.write(piece, 20)) == listed(typed)
 }
+
+test "a tuning beside a string doesn't change that stave in the tidy copy" {
+  remark = each("Drop D", "DADGAD", "Eb standard")
+  for label in ["e", "B", "G", "D", "A", "E"] {
+    typed = "{label}|-3-| {remark}\n\n{label}|-5-|"
+    for width in [20, 80] {
+      expect listed(tidy.write(song.read(typed, Setup {}), width)) == listed(typed)
+    }
+  }
+}
