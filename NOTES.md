@@ -30,6 +30,7 @@ Staves
 - Talk of a capo or tuning that isn't a plain declaration changes nothing, and gets a warning.
 - A time signature goes on a line of text, and holds from the next stave.
 - A declaration holds until the next one, even into another song.
+- A tuning that's written beside a string holds from the next stave.
 - A stave with no bar lines is one bar.
 - Uneven strings are lined up bar by bar, from the bar's start unless they all end together.
 - Pitches are named with sharps, unless the tuning is written with flats.

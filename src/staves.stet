@@ -104,6 +104,7 @@ fn add_group(
     return
   }
 
+  read_under = current.tuning  // A tuning in a remark only holds from the next stave.
   for string in group {
     declare(edit current, Line { number: string.line.number, text: string.remark }, edit warnings)
   }
@@ -113,7 +114,11 @@ fn add_group(
   }
 
   strings = if labeled.is_upside_down { group.reversed() } else { group.list() }
-  blocks.push(:stave(Stave { strings, tuning: labeled.tuning, setup: current }))
+  blocks.push(:stave(Stave {
+    strings,
+    tuning: labeled.tuning,
+    setup: Setup { ..current, tuning: read_under },
+  }))
 }
 
 // Parts staves from each other, and from any ruled lines that touch them.
