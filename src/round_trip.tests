@@ -189,3 +189,15 @@ test "a tuning beside a string doesn't change that stave in the tidy copy" {
     }
   }
 }
+
+test "nor does it hide from the tidy copy that one-string staves look double-spaced" {
+  var lines = "D B G D G D".words().map(label => "{label}|-3-|")
+  lines[each(0..6)].add(" DADGAD")
+  typed = "Open G tuning\n{lines.join("\nx2\n")}"
+  expect listed(tidy.write(song.read(typed, Setup {}), 80)) == listed(typed)
+}
+
+test "an empty string that's no stave doesn't join one in the tidy copy" {
+  typed = each("e|-3-|\nx2\nF|---|", "F|---|\nx2\ne|-3-|")
+  expect listed(tidy.write(song.read(typed, Setup {}), 80)) == listed(typed)
+}
