@@ -1,7 +1,7 @@
 // Recognizes a stave that has a blank line between each string and the next, as pasted tab does.
 import ./pitch { OpenPitch }
 import ./source { Line }
-import ./string_line { StringLine }
+import ./string_line { StringLine, is_labeled_string }
 import ./tuning { Tuning }
 
 // Returns the strings of such a stave, if one starts at the first line.
@@ -10,7 +10,7 @@ pub fn read(lines: [Line], declared: Tuning?) -> List<StringLine>? {
 
   // The last of them may be the top string of an ordinary stave.
   rest = lines[line_count(strings.size)..]
-  touches_string = rest.first() is some(next) and is_labeled(next.text)
+  touches_string = rest.first() is some(next) and is_labeled_string(next.text)
   if touches_string and first_match(rest, declared) is none { return none }
 
   strings
@@ -19,16 +19,12 @@ pub fn read(lines: [Line], declared: Tuning?) -> List<StringLine>? {
 // True if the last lines could be read as such a stave.
 pub fn is_at_end(texts: [Text], declared: Tuning?) -> Bool {
   follows_blank = texts.get(texts.size - 2)?.is_empty() == true
-  if not follows_blank or not is_labeled(texts[texts.size - 1]) { return false }
+  if not follows_blank or not is_labeled_string(texts[texts.size - 1]) { return false }
 
   layouts(declared).any(pitches => {
     last = texts.last_items(line_count(pitches.size)).map(text => Line { number: 0, text })
     named_strings(last, pitches) is not none
   })
-}
-
-fn is_labeled(text: Str) -> Bool {
-  string_line.parse(Line { number: 0, text })?.label is not none
 }
 
 pub fn line_count(string_count: Size) -> Int { 2 * string_count - 1 }

@@ -66,6 +66,8 @@ pub fn parse(line: Line) -> StringLine? {
   }
 }
 
+pub fn is_labeled_string(text: Str) -> Bool { parse(Line { number: 0, text })?.label is not none }
+
 fn skip_spaces(chars: [Char], from: Int) -> Int {
   var at = from
   while chars.get(at) == ' ' { at += 1 }

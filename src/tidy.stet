@@ -6,7 +6,7 @@ import ./double_spacing
 import ./durations
 import ./pitch
 import ./setup { Setup }
-import ./song { Bar, Song, Staff }
+import ./song { Bar, Section, Song, Staff }
 import ./source { Word }
 import ./string_line { continued }
 import ./tuning { Tuning }
@@ -15,14 +15,21 @@ import ./wrap
 pub type PageWidth = Int where it >= 20
 
 // `declared` is what someone who has read the copy so far would take the setup to be.
-type Page { width: PageWidth, lines: List<Text> = [], declared: Setup = Setup {} }
+type Page {
+  width: PageWidth,
+  lines: List<Text> = [],
+  declared: Setup = Setup {},
+  past_tunings: List<Tuning?> = [],
+}
 
 pub fn write(piece: Song, width: PageWidth) -> Text {
   var page = Page { width }
   for at, section in piece.sections {
     // Tab that touches other tab could be read as one stave with it.
-    if section is not :text(_) and piece.sections.get(at - 1) is some(before) {
-      if before is :staff(_) or (before is :stray(_) and section is :staff(_)) { page.add("") }
+    if piece.sections.get(at - 1) is some(before) {
+      if (before is :staff(_) and is_tab(section)) or (section is :staff(_) and is_tab(before)) {
+        page.add("")
+      }
     }
 
     match section {
@@ -35,6 +42,10 @@ pub fn write(piece: Song, width: PageWidth) -> Text {
   page.lines.map(line => "{line}\n").join("")
 }
 
+fn is_tab(section: Section) -> Bool {
+  if section is :text(text) { string_line.is_labeled_string(text) } else { true }
+}
+
 fn Page.add(edit self, line: Str) {
   @lines.push(line.trim_end())
   @keep_last_line_apart()
@@ -43,11 +54,18 @@ fn Page.add(edit self, line: Str) {
 
 // A second blank line stops one-string staves from being read as one that's double-spaced.
 fn Page.keep_last_line_apart(edit self) {
-  if double_spacing.is_at_end(@lines, @declared.tuning) { @lines.insert(@lines.size - 1, "") }
+  // It's the tuning at the first string that counts, and each string's remark may have changed it.
+  tunings = @past_tunings.last_items(tuning.most_strings) + [@declared.tuning]
+  if tunings.any(declared => double_spacing.is_at_end(@lines, declared)) {
+    @lines.insert(@lines.size - 1, "")
+  }
 }
 
 fn Page.notice(edit self, text: Str) {
-  for declaration in setup.declarations(text) { @declared.apply(declaration) }
+  for declaration in setup.declarations(text) {
+    if declaration is :tuning(_) { @past_tunings.push(@declared.tuning) }
+    @declared.apply(declaration)
+  }
 }
 
 fn Page.add_text(edit self, text: Str) {

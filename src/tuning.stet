@@ -9,6 +9,7 @@ pub data Tuning {
 }
 
 pub const guitar = Tuning { pitches: [64, 59, 55, 50, 45, 40] }
+pub const most_strings = 8
 
 // Four or five strings make a bass.
 pub fn standard(string_count: Int) -> Tuning? {
