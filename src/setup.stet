@@ -37,7 +37,10 @@ pub fn Setup.apply(edit self, declaration: Declaration) {
 }
 
 pub fn declarations(line: Str) -> List<Declaration> {
-  [find_tuning(line), find_capo(line), find_meter(line)].filter_map(found => found)
+  words = words_of(line)
+  [find_tuning(line, words), find_capo(line, words), find_meter(line, words)].filter_map(
+    found => found
+  )
 }
 
 const clause_ends = ascii_set(";()[]\{}|*.")
@@ -60,8 +63,7 @@ fn clauses_of(text: Str) -> List<Text> {
     .map(part => Text(part))
 }
 
-fn find_tuning(line: Str) -> Declaration? {
-  words = words_of(line)
+fn find_tuning(line: Str, words: [Text]) -> Declaration? {
   joined = " {words.join(" ")} "
   is_announced = words.has("tuning")
     or [" tune down ", " tuned down ", " tune to ", " tuned to "].any(verb => joined.contains(verb))
@@ -163,8 +165,7 @@ fn tuning_words(text: Str) -> Text {
 }
 
 // "Standard tuning with a capo on 2" declares a capo, and "you could try capo 2" doesn't.
-fn find_capo(line: Str) -> Declaration? {
-  words = words_of(line)
+fn find_capo(line: Str, words: [Text]) -> Declaration? {
   at = try words.find("capo")
   if at > 0 and words[at - 1] == "da" { return none }
 
@@ -215,8 +216,7 @@ fn numbered_fret(word: Str) -> Fret? {
   Fret.of(try digits.parse_digits(10))
 }
 
-fn find_meter(line: Str) -> Declaration? {
-  words = words_of(line)
+fn find_meter(line: Str, words: [Text]) -> Declaration? {
   fraction = try words.first_where(word => parse_fraction(word) is not none)
   if words[0] is "time" | "meter" | "metre" {
     return if parse_meter(fraction) is some(meter) {
