@@ -1,12 +1,5 @@
 # Notes
 
-## Open questions
-- **Should more tunings be known by name?** `Drop A`, `Double drop C` and `B standard` aren't known
-  after `Tuning:`, so as headings they also change nothing and get a warning. Adding the notes works,
-  as in `B standard (BEADF#B)`.
-- **Is any word before notes in parentheses a tuning's name?** `Orkney (CGDGCD)` can't be told from
-  `Form (AABABA)`, so both change nothing and get a warning.
-
 ## Rules that must always hold
 1. Every pitch is the string's tuning, plus the fret, plus the capo.
 2. Durations that were guessed fill their bar exactly, and every note gets some time.
@@ -28,6 +21,10 @@ Staves
   tuning was declared that they fit.
 - A stave whose labels show the thickest string on top is turned over, even if it's double-spaced.
 - Talk of a capo or tuning that isn't a plain declaration changes nothing, and gets a warning.
+- `Drop A`, `Double drop C` and `B standard` aren't known by name, so they change nothing and get a
+  warning. They need their notes, as in `B standard (BEADF#B)`.
+- An unknown word before notes in parentheses, as in `Orkney (CGDGCD)`, changes nothing and gets a
+  warning, since it can't be told from `Form (AABABA)`.
 - A time signature goes on a line of text, and holds from the next stave.
 - A declaration holds until the next one, even into another song.
 - A tuning that's written beside a string holds from the next stave.
