@@ -79,6 +79,9 @@ test "a reader that goes away ends the tool with 141" with scenarios {
 const columns = "bar  pass beat    chord string fret pitch midi length timing   line  technique"
 const outer_strings = "|-0-|\n|---|\n|---|\n|---|\n|---|\n|-0-|\n"
 
+const unclear_tuning =
+  "tabnotes: line 1: this doesn't clearly declare a tuning, so the tuning is unchanged\n"
+
 fn expect_notes(input: Str, notes: Str, stderr: Str = "") {
   with_tool(() => {
     expect run_command("--only notes", input: input)
@@ -123,8 +126,7 @@ test "a heading that may be a chord or an open tuning is reported" with scenario
     1    1    1       1     1      0    E4    64   1      estimate 3
     1    1    1       1     6      0    E2    40   1      estimate 8
     """
-  warning = "tabnotes: line 1: this doesn't clearly declare a tuning, so the tuning is unchanged\n"
-  expect_notes("Open G\n\n{outer_strings}", notes, warning)
+  expect_notes("Open G\n\n{outer_strings}", notes, unclear_tuning)
 }
 
 test "a repeat in words is reported when it's apart from the stave" with scenarios {
@@ -173,4 +175,55 @@ test "two one-string staves stay separate" with scenarios {
     2    1    1       2     2      1    C4    60   1      estimate 3
     """
   expect_notes("e|-0-|\n\nB|-1-|\n", notes)
+}
+
+test "a tuning is declared after a capo" with scenarios {
+  notes = """
+    Tuning D2 A2 D3 G3 B3 E4, capo 2, time 4/4
+    {columns}
+    1    1    1       1     1      0    F#4   66   1      estimate 3
+    1    1    1       1     6      0    E2    40   1      estimate 8
+    """
+  expect_notes("Capo 2, Drop D\n\n{outer_strings}", notes)
+}
+
+test "a tuning is declared before a time signature" with scenarios {
+  notes = """
+    Tuning Eb2 Ab2 Db3 Gb3 Bb3 Eb4, capo 0, time 6/8
+    {columns}
+    1    1    1       1     1      0    Eb4   63   3/4    estimate 3
+    1    1    1       1     6      0    Eb2   39   3/4    estimate 8
+    """
+  expect_notes("Eb standard, 6/8\n\n{outer_strings}", notes)
+}
+
+test "a tuning is declared after a time signature and a capo" with scenarios {
+  notes = """
+    Tuning D2 A2 D3 G3 A3 D4, capo 3, time 3/4
+    {columns}
+    1    1    1       1     1      0    F4    65   3/4    estimate 3
+    1    1    1       1     6      0    F2    41   3/4    estimate 8
+    """
+  expect_notes("Time: 3/4, capo 3, DADGAD\n\n{outer_strings}", notes)
+}
+
+test "a tuning in a title is reported" with scenarios {
+  notes = """
+    Tuning E2 A2 D3 G3 B3 E4, capo 0, time 4/4
+    {columns}
+    1    1    1       1     1      0    E4    64   1      estimate 3
+    1    1    1       1     6      0    E2    40   1      estimate 8
+    """
+  title = each("Everlong (Drop D)", "Sweet Child (half step down)", "Guitar in Drop D")
+  expect_notes("{title}\n\n{outer_strings}", notes, unclear_tuning)
+}
+
+test "an open tuning's name after a capo is reported, and the capo is set" with scenarios {
+  notes = """
+    Tuning E2 A2 D3 G3 B3 E4, capo 2, time 4/4
+    {columns}
+    1    1    1       1     1      0    F#4   66   1      estimate 3
+    1    1    1       1     6      0    F#2   42   1      estimate 8
+    """
+  expect_notes("Capo 2, Open G\n\n{outer_strings}", notes, unclear_tuning)
 }
