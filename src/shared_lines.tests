@@ -1,0 +1,152 @@
+// Checks that a tuning is followed or reported, whatever else is on its line.
+import ./setup { Meter, Setup }
+import ./song
+
+// Each of these is declared when it's alone on a line.
+const tunings: List<Text> = [
+  "Drop D",
+  "dropped-D",
+  "DROP C#",
+  "Drop Db",
+  "Double drop D",
+  "Eb standard",
+  "C# standard",
+  "DADGAD",
+  "Half step down",
+  "1/2 step down",
+  "½-step down",
+  "down a whole tone",
+  "Semitone down",
+  "Drop D, down one half step",
+  "Open G (DGDGBD)",
+  "Open D minor (D, A, D, F, A, D)",
+  "Standard (E A D G B E)",
+  "B standard (B E A D F# B)",
+  "Drop D flat (Db Ab Db Gb Bb Eb)",
+  "Open G tuning",
+  "Standard tuning",
+  "Tuning: C, G, D, G, C, D",
+  "Tuning: Drop D (DADGBE)",
+  "Tuning: Double drop C (CGCFAC)",
+  "Tuning: Eb, Ab, Db, Gb, Bb, Eb",
+  "Tune down 1/2 step",
+  "Standard tuning, half step down",
+]
+
+// The setup of the stave under a heading, and the heading's warnings.
+fn under(heading: Str) -> (Setup, List<Text>) {
+  piece = song.read("{heading}\n\ne|-0-|", Setup {})
+  warnings = piece.warnings.filter(warning => warning.line == 1)
+  (piece.bars[0].setup, warnings.map(warning => warning.message))
+}
+
+fn doubts(heading: Str) -> Int {
+  under(heading).1.count(message => message.starts_with("this doesn't clearly declare a tuning"))
+}
+
+// T is for the tuning, C for a capo and M for a time signature.
+const orders: List<Text> = ["TC", "CT", "TM", "MT", "TCM", "TMC", "CTM", "CMT", "MTC", "MCT"]
+
+fn in_order(order: Str, named: Str, capo: Str = "capo 2", meter: Str = "6/8") -> List<Text> {
+  order.chars.map(
+    part => Text(if part == 'T' { named } else if part == 'C' { capo } else { meter })
+  )
+}
+
+fn expect_declares_all(heading: Str, order: Str, named: Str) {
+  wanted = Setup {
+    tuning: under(named).0.tuning else panic("{named} is declared alone"),
+    capo: if order.has('C') { 2 } else { 0 },
+    meter: if order.has('M') { Meter { beats: 6, unit: 8 } } else { setup.common_time },
+  }
+
+  expect (heading, under(heading)) == (heading, (wanted, []))
+}
+
+test "any tuning, a capo and a time signature are all declared, in any order" {
+  order = orders[each(0..orders.size)]
+  for named in tunings {
+    for frame in ["_", "      _", "[_]", "** _ **", "_,"] {
+      heading = frame.replace("_", in_order(order, named).join(", "))
+      expect_declares_all(heading, order, named)
+    }
+  }
+}
+
+test "however the capo and the time signature are worded" {
+  order = orders[each(0..orders.size)]
+  for capo in ["CAPO: 2nd fret", "capo II", "2nd fret capo", "with a capo on the second fret"] {
+    for meter in ["Time: 6/8", "in 6/8 time", "Time signature: 6/8", "Meter: 6/8"] {
+      for named in ["Drop D", "1/2 step down", "Open G (DGDGBD)", "Tuning: C, G, D, G, C, D"] {
+        expect_declares_all(in_order(order, named, capo, meter).join(","), order, named)
+      }
+    }
+  }
+}
+
+test "what's unclear alone is just as unclear beside them" {
+  named = each("Open G", "Drop A", "B standard", "Orkney (CGDGCD)", "Drop D (DADGAD)")
+  for order in orders {
+    heading = in_order(order, named).join(", ")
+    (without, _) = under(in_order(order, "Slowly").join(", "))
+    expect (heading, under(heading)) == (heading, (without, under(named).1))
+  }
+}
+
+// The tuning goes in place of the @.
+const among_text: List<Text> = [
+  "Everlong (@)",
+  "Guitar in @",
+  "@ sounds best",
+  "Song - @ - live",
+  "Song [@]",
+  "Song—@…",
+  "Is it “@”?",
+  "\"@\"",
+  "_@_",
+  "Key of G/@",
+  "Song (live) (@)",
+  "Capo 2 for the verse, @",
+  "Capo 2, @, slowly",
+  "Slowly, @, 6/8",
+  "Capo 2; @",
+  "Capo 2, capo 3, @",
+  "@ or @",
+]
+
+test "among other text, a tuning is followed or else reported once" {
+  place = among_text[each(0..among_text.size)]
+  for named in tunings {
+    heading = place.replace("@", named)
+    (found, _) = under(heading)
+    if found.tuning == under(named).0.tuning and named.lower_ascii().contains("tun") { continue }
+
+    expect (heading, doubts(heading)) == (heading, 1)
+    if not named.lower_ascii().contains("tun") { expect found.tuning is none }
+  }
+}
+
+test "a capo or a time signature among that text is still read" {
+  (found, _) = under("Everlong (Drop D), capo 2, 6/8")
+  expect found == Setup { capo: 2, meter: Meter { beats: 6, unit: 8 } }
+}
+
+test "a second tuning on a line that declares one is reported" {
+  place = each("Open E tuning (or @)", "Drop B, capo 2, then @", "Tuning: Open A with capo 2 or @")
+  for named in tunings {
+    heading = place.replace("@", named)
+    expect (heading, doubts(heading)) == (heading, 1)
+  }
+}
+
+test "and the first is still declared, with no warning if the second only says it again" {
+  expect under("Drop D, capo 2, then DADGAD").0.tuning == under("Drop D").0.tuning
+  heading = each("Drop D tuning (yes, in drop D again)", "Drop D, capo 2, still drop D")
+  expect under(heading).1.is_empty()
+}
+
+test "a word that's only part of a tuning's name isn't reported" {
+  line =
+    each("One step closer", "Drop it down", "A jazz standard", "Raindrop dance", "Tone it down")
+  expect under(line).1.is_empty()
+}
