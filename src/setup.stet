@@ -38,10 +38,57 @@ pub fn Setup.apply(edit self, declaration: Declaration) {
 
 pub fn declarations(line: Str) -> List<Declaration> {
   words = words_of(line)
-  [find_tuning(line, words), find_capo(line, words), find_meter(line, words)].filter_map(
-    found => found
-  )
+  listed = read_list(line, words)
+  named = listed?.tuning else find_tuning(line, words)
+  meter = listed?.meter else find_meter(line, words)
+  [named, find_capo(line, words), meter].filter_map(found => found)
 }
+
+data Listed { tuning: Declaration, meter: Declaration? }
+
+// Reads a line such as "6/8, Drop D, capo 2", whose tuning means what it would alone.
+fn read_list(line: Str, words: [Text]) -> Listed? {
+  if not (words.has("capo") or line.has('/')) or is_quoted(line) { return none }
+
+  // The tuning may have commas of its own, so it's whatever lies between the other items.
+  items = line.split(',').filter(item => not words_of(item).is_empty())
+  first = try items.find_where(item => setting_in(item) is none)
+  last = try items.find_last_where(item => setting_in(item) is none)
+  settings = (items[..first] + items[last + 1..]).filter_map(item => setting_in(item))
+  meters = settings.filter(setting => setting is :meter(_))
+  if settings.is_empty() or meters.size > 1 or settings.size - meters.size > 1 { return none }
+
+  text = items[first..last + 1].join(",")
+  if not is_about_tuning_alone(text) { return none }
+
+  named = try find_tuning(text, words_of(text))
+  Listed { tuning: named, meter: if named is :tuning(_) { meters.first() } else { none } }
+}
+
+// Reads text that declares a capo or a time signature, and says nothing more.
+fn setting_in(item: Str) -> Declaration? {
+  words = words_of(item)
+  found = try (find_capo(item, words) else find_meter(item.trim(), words))
+  is_plain = words.all(word => match found {
+    :capo(_) => word == "capo" or capo_words.has(word) or fret_of(word) is not none
+    :meter(meter) => word == meter.text() or meter_words.has(word)
+    else => false
+  })
+
+  if is_plain { found } else { none }
+}
+
+const meter_words: List<Text> = ["in", "time", "meter", "metre", "signature", "sig"]
+
+fn is_about_tuning_alone(text: Str) -> Bool {
+  not words_of(text).has("capo")
+    and (heading_of(text) is not none
+      or cut_at_notes(text).1 is not none
+      or tuning.parse(tuning_words(text)) is not none)
+}
+
+// The tidy copy quotes scraps of lyrics.
+fn is_quoted(line: Str) -> Bool { line.trim_start().starts_with("\"") }
 
 const clause_ends = ascii_set(";()[]\{}|*.")
 const word_ends = ascii_set(" ,:=-\"!#")
@@ -86,7 +133,7 @@ fn find_tuning(line: Str, words: [Text]) -> Declaration? {
 type Heading = clear | doubtful
 
 fn heading_of(line: Str) -> Heading? {
-  if line.trim_start().starts_with("\"") { return none }  // The tidy copy quotes scraps of lyrics.
+  if is_quoted(line) { return none }
 
   (before, notes) = cut_at_notes(line)
   name = words_before_capo(before).join(" ")
