@@ -11,6 +11,8 @@
 7. My original file is never changed.
 8. A tuning in a heading, in a form that README.md lists, gives the same pitches as after `Tuning:`.
 9. A repeat that I wrote with a count or the word "repeat" is either played or reported.
+10. A tuning that would be declared alone on its line is, on any line of text, either followed or
+    reported.
 
 ## Other rules
 Staves
@@ -21,6 +23,10 @@ Staves
   tuning was declared that they fit.
 - A stave whose labels show the thickest string on top is turned over, even if it's double-spaced.
 - Talk of a capo or tuning that isn't a plain declaration changes nothing, and gets a warning.
+- A tuning among other text gets that warning once for its line, even in a lyric. A capo or time
+  signature on the line is still read. `Guitar in half step down` is a plain declaration.
+- A line that declares one tuning and names another, as `Drop D, capo 2, then DADGAD` does, gets a
+  warning that says which is followed.
 - `Drop A`, `Double drop C` and `B standard` aren't known by name, so they change nothing and get a
   warning. They need their notes, as in `B standard (BEADF#B)`.
 - An unknown word before notes in parentheses, as in `Orkney (CGDGCD)`, changes nothing and gets a

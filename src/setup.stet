@@ -1,4 +1,5 @@
 // The tuning, capo and time signature, and the lines of text that declare them.
+import ./mentions
 import ./pitch { Fret }
 import ./tuning { Tuning }
 
@@ -24,15 +25,19 @@ fn parse_fraction(text: Str) -> (Int, Int)? {
 
 pub data Setup { tuning: Tuning? = none, capo: Fret = 0, meter: Meter = common_time }
 
-// `unclear` names what a line seems to be about, when it can't be taken as a declaration.
-pub type Declaration = tuning(Tuning) | capo(Fret) | meter(Meter) | unclear(Text)
+pub type Declaration =
+  | tuning(Tuning)
+  | capo(Fret)
+  | meter(Meter)
+  | unclear(Text)    // What a line seems to be about, when it can't be taken as a declaration.
+  | rivaled(Tuning)  // The line declares this tuning, but also names another.
 
 pub fn Setup.apply(edit self, declaration: Declaration) {
   match declaration {
     :tuning(declared) => @tuning = declared
     :capo(fret) => @capo = fret
     :meter(meter) => @meter = meter
-    :unclear(_) => {}
+    :unclear(_) | :rivaled(_) => {}
   }
 }
 
@@ -41,7 +46,27 @@ pub fn declarations(line: Str) -> List<Declaration> {
   listed = read_list(line, words)
   named = listed?.tuning else find_tuning(line, words)
   meter = listed?.meter else find_meter(line, words)
-  [named, find_capo(line, words), meter].filter_map(found => found)
+  doubt = if listed is none { find_passed_over(line, named) } else { none }
+  [named, doubt, find_capo(line, words), meter].filter_map(found => found)
+}
+
+// Looks among the rest of a line's text for a tuning that would be declared if it stood alone.
+fn find_passed_over(line: Str, named: Declaration?) -> Declaration? {
+  match named {
+    none if not mentions.tunings_in(line).is_empty() => :unclear("tuning")
+    some(:tuning(declared))
+      if mentions.tunings_in(unread_text(line)).any(other => other.pitches != declared.pitches) =>
+        :rivaled(declared)
+    else => none
+  }
+}
+
+// The tuning that a line declares when it has no other text.
+pub fn tuning_alone(text: Str) -> Tuning? {
+  if not is_about_tuning_alone(text) { return none }
+
+  some(:tuning(named)) = find_tuning(text, words_of(text)) else return none
+  named
 }
 
 data Listed { tuning: Declaration, meter: Declaration? }
@@ -84,7 +109,7 @@ fn is_about_tuning_alone(text: Str) -> Bool {
   not words_of(text).has("capo")
     and (heading_of(text) is not none
       or cut_at_notes(text).1 is not none
-      or tuning.parse(tuning_words(text)) is not none)
+      or tuning_words(unread_text(text)).is_empty())
 }
 
 // The tidy copy quotes scraps of lyrics.
@@ -124,7 +149,7 @@ fn find_tuning(line: Str, words: [Text]) -> Declaration? {
       is_interval = words.any(word => word is "step" | "tone" | "semitone")
       if not (words.first() == "drop" or is_interval) { return none }
 
-      :tuning(try tuning.parse(tuning_words(line)))
+      :tuning(try spelled_by(line))
     }
   }
 }
@@ -173,20 +198,12 @@ fn words_before_capo(text: Str) -> List<Text> {
 
 // Takes a line that's known to be about the tuning.
 fn read_tuning(line: Str) -> Declaration {
-  if cut_at_notes(line).1 is none and tuning.parse(tuning_words(line)) is some(whole) {
-    return :tuning(whole)
-  }
-
-  // "Tuning: Drop D (DADGBE)" says it twice, and "Easy song, standard tuning" says more.
   var found = List<Tuning>(), is_clear = true
-  for part in line.split_in(clause_ends) {
-    clauses = if tuning.parse(tuning_words(part)) is none { clauses_of(part) } else { [Text(part)] }
-    for clause in clauses {
-      if tuning.parse(tuning_words(clause)) is some(one) {
-        found.push(one)
-      } else if words_of(clause).any(word => word is "down" | "up") {
-        is_clear = false
-      }
+  for clause in tuning_clauses(line) {
+    if spelled_by(clause) is some(one) {
+      found.push(one)
+    } else if words_of(clause).any(word => word is "down" | "up") {
+      is_clear = false
     }
   }
 
@@ -197,18 +214,52 @@ fn read_tuning(line: Str) -> Declaration {
   :unclear("tuning")
 }
 
+// "Tuning: Drop D (DADGBE)" says it twice, and "Easy song, standard tuning" says more.
+fn tuning_clauses(line: Str) -> List<Text> {
+  if cut_at_notes(line).1 is none and spelled_by(line) is not none { return [line] }
+
+  line.split_in(clause_ends)
+    .flat_map(part => if spelled_by(part) is none { clauses_of(part) } else { [Text(part)].list() })
+}
+
+// The text that read_tuning takes no notice of.
+fn unread_text(line: Str) -> Text {
+  unread = tuning_clauses(line).map(clause => {
+    // The "drop C" of "Double drop C (CGCFAC)" isn't another tuning.
+    name = tuning_words(clause).lower_ascii().replace("-", " ")
+    is_read =
+      spelled_by(clause) is not none or tuning.is_only_a_tuning(name) or tuning.is_open(name)
+    Text(if is_read { cut_at_capo(clause).1 } else { clause })
+  })
+
+  unread.join(", ")
+}
+
+pub fn spelled_by(text: Str) -> Tuning? { tuning.parse(tuning_words(text)) }
+
+const tuning_word_ends = ascii_set(" ,:=;()[]\{}|*.")
+
 // Keeps the words that could spell a tuning, up to any that are about the capo.
 fn tuning_words(text: Str) -> Text {
-  var kept = List<Text>()
-  for word in text.split_in(ascii_set(" ,:=;()[]\{}|*.")) {
-    match word.lower_ascii()[..] {
-      "capo" | "no" | "with" if words_of(text).has("capo") => break
-      "" | "tuning" | "tune" | "tuned" | "to" | "in" | "is" | "guitar" | "bass" => {}
-      else => kept.push(word)
+  cut_at_capo(text).0.split_in(tuning_word_ends).filter(word => not is_filler(word)).join(" ")
+}
+
+fn is_filler(word: Str) -> Bool {
+  word.lower_ascii()[..] is "" | "tuning" | "tune" | "tuned" | "to" | "in" | "is" | "guitar"
+    | "bass"
+}
+
+fn cut_at_capo(text: Str) -> (Str, Str) {
+  var at = 0
+  for word in text.lower_ascii().split_in(tuning_word_ends) {
+    if word is "capo" | "no" | "with" and words_of(text).has("capo") {
+      return (text[..at], text[at..])
     }
+
+    at += word.size + 1
   }
 
-  kept.join(" ")
+  (text, "")
 }
 
 // "Standard tuning with a capo on 2" declares a capo, and "you could try capo 2" doesn't.

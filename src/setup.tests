@@ -4,6 +4,7 @@ fn declared(line: Str) -> Text {
     :capo(fret) => "capo {fret}"
     :meter(meter) => meter.text()
     :unclear(topic) => "unclear {topic}"
+    :rivaled(_) => "another tuning"
   })
 
   found.join("; ")

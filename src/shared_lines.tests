@@ -119,10 +119,16 @@ test "among other text, a tuning is followed or else reported once" {
   for named in tunings {
     heading = place.replace("@", named)
     (found, _) = under(heading)
-    if found.tuning == under(named).0.tuning and named.lower_ascii().contains("tun") { continue }
+    if place == "Guitar in @" and named.contains("down") {
+      expect under(heading) == under(named)  // Those two words are allowed before an interval.
+      continue
+    }
+
+    is_announced = named.lower_ascii().contains("tun")
+    if is_announced and found.tuning == under(named).0.tuning { continue }
 
     expect (heading, doubts(heading)) == (heading, 1)
-    if not named.lower_ascii().contains("tun") { expect found.tuning is none }
+    if not is_announced { expect found.tuning is none }
   }
 }
 

@@ -77,10 +77,13 @@ fn stray_warning(line: Int) -> Warning {
 fn declare(edit current: Setup, line: Line, edit warnings: List<Warning>) {
   for declaration in setup.declarations(line.text) {
     current.apply(declaration)
-    if declaration is :unclear(topic) {
-      message = "this doesn't clearly declare a {topic}, so the {topic} is unchanged"
-      warnings.push(Warning { line: line.number, message })
+    message = match declaration {
+      :unclear(topic) => "this doesn't clearly declare a {topic}, so the {topic} is unchanged"
+      :rivaled(named) => "this doesn't clearly declare a tuning, so it's read as {named.text()}"
+      else => continue
     }
+
+    warnings.push(Warning { line: line.number, message })
   }
 }
 

@@ -1,0 +1,71 @@
+// Finds the tunings that stand among other text, as in "Everlong (Drop D)".
+import ./setup
+import ./tuning { Tuning }
+
+// Returns those that would be declared if they were alone on a line.
+pub fn tunings_in(text: Str) -> List<Tuning> { in_words(text) + with_notes(text) }
+
+// A declaration has one of these, unless its notes are in parentheses.
+const key_words: List<Text> = [
+  "drop", "dropped", "standard", "dadgad", "step", "tone", "semitone", "tuning", "tune", "tuned",
+]
+
+// "Tune to" and a note for each string.
+const most_words = 2 + tuning.most_strings
+
+// Takes the longest phrase at each place, since "Drop D, down 1 step" is one tuning.
+fn in_words(text: Str) -> List<Tuning> {
+  lower = text.lower_ascii()
+  if not key_words.any(key => lower.contains(key)) { return [] }
+
+  words = words_of(text)
+  is_key = words.map(word => key_words.has(word.lower_ascii()))
+  var found = List<Tuning>(), at = 0
+  while at < words.size {
+    var next = at + 1
+    for end in reverse at + 1..=min(at + most_words, words.size) {
+      if not is_key[at..end].has(true) { break }
+
+      phrase = words[at..end].join(" ")
+      if setup.spelled_by(phrase) is not none and setup.tuning_alone(phrase) is some(named) {
+        found.push(named)
+        next = end
+        break
+      }
+    }
+
+    at = next
+  }
+
+  found
+}
+
+// Finds a name with its notes, as in "Open G (DGDGBD)".
+fn with_notes(text: Str) -> List<Tuning> {
+  var found = List<Tuning>(), before = text[..0]
+  for part in text.split('(') {
+    if part.cut(')') is (notes, some(_)) and tuning.parse_notes(notes) is not none {
+      words = words_of(before).last_items(most_words).list()
+      for from in 0..words.size {
+        if setup.tuning_alone("{words[from..].join(" ")} ({notes})") is some(named) {
+          found.push(named)
+        }
+      }
+    }
+
+    before = part
+  }
+
+  found
+}
+
+// Splits at any punctuation, even curly quotes and long dashes, but not inside "C#" or "1/2".
+fn words_of(text: Str) -> List<Text> {
+  var plain = ""
+  for char in text.replace("1/2", "½").replace("##", " ").chars {
+    is_kept = char is 'a'..='z' | 'A'..='Z' | '0'..='9' | '#' | '♯' | '♭' | '½'
+    plain.push_char(if is_kept { char } else { ' ' })
+  }
+
+  plain.words().map(word => Text(word.trim_prefix("#")))
+}
