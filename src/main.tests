@@ -227,3 +227,43 @@ test "an open tuning's name after a capo is reported, and the capo is set" with 
     """
   expect_notes("Capo 2, Open G\n\n{outer_strings}", notes, unclear_tuning)
 }
+
+test "a count in square brackets is played" with scenarios {
+  notes = """
+    Tuning B3 E4, capo 0, time 4/4
+    {columns}
+    1    1    1       1     1      0    E4    64   1      estimate 1
+    1    1    1       1     2      1    C4    60   1      estimate 2
+    1    2    1       2     1      0    E4    64   1      estimate 1
+    1    2    1       2     2      1    C4    60   1      estimate 2
+    1    3    1       3     1      0    E4    64   1      estimate 1
+    1    3    1       3     2      1    C4    60   1      estimate 2
+    """
+  expect_notes("e|-0-|\nB|-1-| [x3]\n", notes)
+}
+
+test "any other remark in square brackets adds no note, and stays in the tidy copy" with scenarios {
+  input = "e|-0-| [Riff 1]\nB|-1-|[1:23]\n"
+  notes = """
+    Tuning B3 E4, capo 0, time 4/4
+    {columns}
+    1    1    1       1     1      0    E4    64   1      estimate 1
+    1    1    1       1     2      1    C4    60   1      estimate 2
+    """
+  with_tool(() => {
+    expect run_command("", input: input)
+      == CommandResult { stdout: "e|-0-| [Riff 1]\nB|-1-| [1:23]\n\n{notes}\n" }
+  })
+}
+
+test "square brackets can still be bar lines" with scenarios {
+  notes = """
+    Tuning B3 E4, capo 0, time 4/4
+    {columns}
+    1    1    1       1     1      0    E4    64   1      estimate 1
+    1    1    1       1     2      1    C4    60   1      estimate 2
+    2    1    1       2     1      2    F#4   66   1      estimate 1
+    2    1    1       2     2      3    D4    62   1      estimate 2
+    """
+  expect_notes("e[-0-][-2-]\nB[-1-][-3-]\n", notes)
+}
