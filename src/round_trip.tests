@@ -1,7 +1,7 @@
 // Generates whole tabs, and checks the note list against the notes that were typed, and the tidy
 // copy against the note list.
-import ./note_list
 import ./pitch { Fret }
+import ./samples { listed }
 import ./setup { Setup }
 import ./song
 import ./tidy
@@ -103,16 +103,6 @@ fn Tab.expected_chords(self) -> List<List<Text>> {
   }
 
   chords
-}
-
-// The rows of the note list, without the column that gives a line of the file.
-fn listed(text: Str) -> List<List<Text>> {
-  var printed = List<u8>()
-  note_list.write(song.read(text, Setup {}), bytes => printed.extend(bytes))
-  (printed.utf8() else panic("it's text")).lines()
-    .filter(line => line.get(0)?.is_digit() == true)
-    .map(line => line.words().map(word => Text(word)))
-    .map(cells => cells[..10] + cells[11..])
 }
 
 test "the note list has just the notes that were typed" (tab: Tab) {

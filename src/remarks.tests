@@ -1,0 +1,107 @@
+// Checks that a remark in square brackets is a remark, and that bar lines are still bar lines.
+import ./samples { listed }
+import ./setup { Setup }
+import ./song
+import ./tidy
+
+// The remark goes in place of the @.
+const places: List<Text> = [
+  "e|-0-|@\nB|-1-|",
+  "e|-0-|\nB|-1-| @",
+  "e|-0-|-2-||   @\nB|-1-|-3-||",
+  "e|:-0-:|@\nB|:-1-:|",
+  "e│-0-│\nB│-1-│@",
+  "e|-0-|\nB|   | @",
+  "e|-0-| see @\nB|-1-|",
+  "e|-0-| @ softly\nB|-1-| @",
+  "e|-0-|-2- @\nB|-1-|-3-",
+  "|-0-|\n|---| @\n|---|\n|-3-|",
+]
+
+const plain_remarks: List<Text> = ["Riff 1", "Am7", "1:23", "12", "x", "x32010", "let ring", ""]
+
+const directing_remarks: List<Text> = [
+  "x3", "3X", "×3", "repeat 3 times", "Riff 1 x3", "x3 Riff 1", "x2 then x3", "repeat", "D.S.",
+  "Drop D", "capo 2", "Capo 2, DADGAD", "6/8", "try Drop D",
+]
+
+// In parentheses, some of these are tab.
+const dashed_remarks: List<Text> = ["Riff-1", "1-4", "0:45-1:10", "-- solo 2 --", "x-3-2-0-1-0"]
+
+// The note list and the warnings, with a second stave to show what the remark declared.
+fn heard(stave: Str) -> (List<List<Text>>, List<Text>) {
+  text = "{stave}\n\n{"|-5-|\n".repeat(6)}"
+  warnings = song.read(text, Setup {}).warnings
+  (listed(text), warnings.map(warning => "{warning.line}: {warning.message}"))
+}
+
+test "a remark in square brackets is read as it is in parentheses" {
+  place = places[each(0..places.size)]
+  for remark in plain_remarks + directing_remarks {
+    stave = place.replace("@", "[{remark}]")
+    expect (stave, heard(stave)) == (stave, heard(place.replace("@", "({remark})")))
+  }
+}
+
+test "one that directs nothing adds no note, bar or warning, and stays in the tidy copy" {
+  place = places[each(0..places.size)]
+  for remark in plain_remarks + dashed_remarks {
+    stave = place.replace("@", "[{remark}]")
+    expect (stave, heard(stave)) == (stave, heard(place.replace("@", "")))
+    expect tidy.write(song.read(stave, Setup {}), 80).contains("[{remark}]")
+  }
+}
+
+table Scrap | text: Str {
+  digit     | "7"
+  muted     | "x"
+  dash      | "-"
+  rule      | "---"
+  gap       | " "
+  colon     | ":"
+  word      | "Riff"
+  slide     | "/"
+  open      | "["
+  close     | "]"
+}
+
+test "whatever is in it, no note is added" (scraps: List<Scrap>) {
+  stave = "e|-0-|\nB|-1-| [{scraps.map(scrap => Text(scrap.text)).join("")}]"
+  piece = song.read(stave, Setup {})
+  expect piece.bars.map(bar => bar.grid)
+    == song.read("e|-0-|\nB|-1-|", Setup {}).bars.map(bar => bar.grid)
+}
+
+const bracketed: List<Text> = [
+  "e[-0-][-2-]",
+  "e|-0-]",
+  "e|-0-][-2-]",
+  "e[-0-] [-2-]",
+  "e[-0-[-2-[",
+  "e[- 0 -][ 2 ]",
+  "e[0][12][x5h7]",
+  "e[ 0 ] [ 5h7 ]",
+  "e[-0-][:-2-:]",
+  "e[-0-][-2-let ring-]",
+  "e|[-0-][-2-]",
+  "e| [-0-] [-2-]",
+  "e|-0-|[-2-]",
+  "e|-0-[-2-]",
+  "e|--[12]--5--",
+  "e|--[PM]--5--",
+  "e|-[5]-7-|",
+  "e|-0-|[2]--5--",
+]
+
+test "square brackets that are drawn as bar lines are read as bar lines" {
+  for stave in bracketed {
+    expect (stave, heard(stave)) == (stave, heard(stave.replace("[", "|").replace("]", "|")))
+  }
+}
+
+test "a stave with such bar lines, or none, can have a remark too" {
+  remark = each("Riff 1", "Am7", "1:23", "x3")
+  for stave in ["e[-0-][-2-]", "e|-0-]", "e--0--2--\nB--1--3--"] {
+    expect heard("{stave} [{remark}]") == heard("{stave} ({remark})")
+  }
+}
