@@ -13,6 +13,7 @@
 9. A repeat that I wrote with a count or the word "repeat" is either played or reported.
 10. A tuning that would be declared alone on its line is, on any line of text, either followed or
     reported.
+11. A remark after a string's last bar line never becomes a note.
 
 ## Other rules
 Staves
@@ -34,6 +35,9 @@ Staves
 - A time signature goes on a line of text, and holds from the next stave.
 - A declaration holds until the next one, even into another song.
 - A tuning that's written beside a string holds from the next stave.
+- Square brackets that touch the tab and hold tab, as in `e|-0-|[-2-]` or `e|--[12]--`, are bar lines.
+- If a string's last bar line is a square bracket, or it has none, more brackets are a remark only if
+  they hold words or a time, or are a count after a space.
 - A stave with no bar lines is one bar.
 - Uneven strings are lined up bar by bar, from the bar's start unless they all end together.
 - Pitches are named with sharps, unless the tuning is written with flats.
@@ -66,7 +70,7 @@ Repeats
   a stave, so do "repeats" and "repeated". Chord shapes such as `x32010` aren't counts.
 - Of two counts for one repeat, the later is played, and the other gets that warning. One that's
   beside a string beats one over or under the stave.
-- A count inside a string's tab, as in `e|-0-| [x3]` or `-(x3)-`, is read as notes, with that warning.
+- A count inside a string's tab, as in `e[-0-][x3]` or `-(x3)-`, is read as notes, with that warning.
   `-x3-` is just a muted note and a fret.
 
 The tidy copy

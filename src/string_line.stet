@@ -35,9 +35,10 @@ pub fn parse(line: Line) -> StringLine? {
   // An ending's bracket, as in "|1.-----", is ruled like a string.
   if line.text.has('.') and directions.parse_row(line.text) is not none { return none }
 
-  chars = line.text.char_list().map(plain)
+  typed = line.text.char_list()
+  chars = typed.map(plain)
   (label, start) = read_label(chars)
-  end = start + body_size(chars[start..])
+  end = start + body_size(before_bracketed_remark(typed[start..], chars[start..]))
   dots = continued.char_list()
   is_resumed = label is not none and chars[start..end].starts_with(dots)
   from = if is_resumed { start + dots.size } else { start }
@@ -53,7 +54,6 @@ pub fn parse(line: Line) -> StringLine? {
 
   if not is_piece and not looks_like_tab(body, is_labeled: label is not none) { return none }
 
-  typed = line.text.char_list()
   StringLine {
     line,
     label,
@@ -94,6 +94,57 @@ fn read_label(chars: [Char]) -> (NoteName?, Int) {
 
   at = skip_spaces(chars, at)
   (label, if chars.get(at) == ':' { skip_spaces(chars, at + 1) } else { at })
+}
+
+fn is_bracket(char: Char) -> Bool { char is '[' | ']' }
+
+// Cuts off a remark such as "[x3]", so that any square brackets that are left are bar lines.
+// `chars` is `typed` made plain.
+fn before_bracketed_remark(typed: [Char], chars: [Char]) -> [Char] {
+  if not typed.has('[') { return chars }
+
+  // A remark has some tab before it, so "e| [-0-]" has none.
+  last_bar = typed.find_last_where(char => plain(char) == '|' and not is_bracket(char))
+  from = match last_bar {
+    some(0) => skip_spaces(chars, 1) + 1
+    some(at) => at + 1
+    none => chars.find('-') else chars.size
+  }
+
+  var may_be_bar_line = last_bar is none
+  for at in (last_bar else 0)..chars.size {
+    if at >= from and typed[at] == '[' {
+      size = typed[at + 1..].find_where(is_bracket) else chars.size - at - 1
+      if is_remark(chars[..at], chars[at + 1..][..size], chars[at + 1 + size..], may_be_bar_line) {
+        return chars[..at]
+      }
+    }
+
+    if is_bracket(typed[at]) { may_be_bar_line = true }
+  }
+
+  chars
+}
+
+const tab_marks = ascii_set(" -0123456789xXhpbrst/\\~()<>%")
+
+// Takes what's before, inside and after a pair of square brackets. It takes more to make them a
+// remark in a string whose last bar line isn't a `|`.
+fn is_remark(before: [Char], inside: [Char], after: [Char], may_be_bar_line: Bool) -> Bool {
+  is_apart = body_size(before) < before.size
+  if is_apart and not may_be_bar_line { return true }
+  if after.get(1) == '-' and after.get(2) is some('-' | '0'..='9') { return false }
+
+  text = source.text_of(inside).trim_chars(ascii_set(" :*o."))  // Without a repeat sign's dots.
+  is_ruled = text.starts_with("-") or text.ends_with("-") or text.contains("---")
+  is_prose = not text.bytes.all(byte => tab_marks.has(byte))
+  is_count = directions.take_count(text) is not none
+  if may_be_bar_line {
+    return not is_ruled and (is_prose or (is_apart and is_count))
+  }
+
+  not (is_ruled and looks_like_tab(['|'] + inside, is_labeled: false))
+    and (before.last() == '|' or is_prose or is_count)
 }
 
 // The body runs to the last bar line, and then through any bar that was left open.
@@ -158,6 +209,10 @@ expect parts("G3|-5h7-|  <-- let ring") == "G |-5h7-| <-- let ring"
 expect parts("G3--5-- --7-- slowly") == "G 3--5-----7-- slowly"
 expect parts("1|–5—|--7") == "? |-5-|--7"
 expect parts("D[- 5 -]") == "D |--5--|"
+expect parts("e|-0-|[x3]") == "E |-0-| [x3]"
+expect parts("e|-0-[Riff 1]") == "E |-0- [Riff 1]"
+expect parts("e|-0-| [Riff 1") == "E |-0-| [Riff 1"
+expect parts("e[-0-][x3]") == "E |-0-||x3|"
 expect parts("h5--7--") == "B 5--7--"
 expect parts("B|* 3   5 *|") == "B |*-3---5-*|"
 expect parts("#-----") == "not tab"
