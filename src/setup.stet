@@ -46,7 +46,7 @@ pub fn declarations(line: Str) -> List<Declaration> {
   listed = read_list(line, words)
   named = listed?.tuning else find_tuning(line, words)
   meter = listed?.meter else find_meter(line, words)
-  doubt = if listed is none { find_passed_over(line, named) } else { none }
+  doubt = find_passed_over(listed?.text else line, named)
   [named, doubt, find_capo(line, words), meter].filter_map(found => found)
 }
 
@@ -69,7 +69,8 @@ pub fn tuning_alone(text: Str) -> Tuning? {
   named
 }
 
-data Listed { tuning: Declaration, meter: Declaration? }
+// `text` is the part of the line that gives the tuning.
+data Listed { text: Text, tuning: Declaration, meter: Declaration? }
 
 // Reads a line such as "6/8, Drop D, capo 2", whose tuning means what it would alone.
 fn read_list(line: Str, words: [Text]) -> Listed? {
@@ -87,7 +88,7 @@ fn read_list(line: Str, words: [Text]) -> Listed? {
   if not is_about_tuning_alone(text) { return none }
 
   named = try find_tuning(text, words_of(text))
-  Listed { tuning: named, meter: if named is :tuning(_) { meters.first() } else { none } }
+  Listed { text, tuning: named, meter: if named is :tuning(_) { meters.first() } else { none } }
 }
 
 // Reads text that declares a capo or a time signature, and says nothing more.
@@ -107,8 +108,8 @@ const meter_words: List<Text> = ["in", "time", "meter", "metre", "signature", "s
 
 fn is_about_tuning_alone(text: Str) -> Bool {
   not words_of(text).has("capo")
-    and (heading_of(text) is not none
-      or cut_at_notes(text).1 is not none
+    and (heading_of(text) == :clear
+      or (cut_at_notes(text) is (name, some(_)) and not name.has(','))
       or tuning_words(unread_text(text)).is_empty())
 }
 

@@ -150,3 +150,9 @@ test "lyrics, dates and bends declare nothing" {
     each("", "a bad tune", "drop down low", "One down", "Tabbed 3/4/99", "      3/4", "Time: 3:45")
   expect declared(line) == ""
 }
+
+test "other text beside a name with its notes keeps a line from being a list" {
+  expect declared("Slow, 3/4, Tuning: Drop D (DADGBE), 6/8") == "D2 A2 D3 G3 B3 E4; 3/4"
+  expect declared("Capo 2, Drop D or this tuning (DADGAD)")
+    == "D2 A2 D3 G3 A3 D4; another tuning; capo 2"
+}
