@@ -103,12 +103,12 @@ fn is_bracket(char: Char) -> Bool { char is '[' | ']' }
 fn before_bracketed_remark(typed: [Char], chars: [Char]) -> [Char] {
   if not typed.has('[') { return chars }
 
-  // A remark has some tab before it, so "e| [-0-]" has none.
+  // A remark has some tab before it, so neither "e| [-0-]" nor "A [1] well-known [tune]" has one.
   last_bar = typed.find_last_where(char => plain(char) == '|' and not is_bracket(char))
   from = match last_bar {
     some(0) => skip_spaces(chars, 1) + 1
     some(at) => at + 1
-    none => chars.find('-') else chars.size
+    none => chars[..typed.find(']') else chars.size].find('-') else chars.size
   }
 
   var may_be_bar_line = last_bar is none
@@ -217,6 +217,7 @@ expect parts("h5--7--") == "B 5--7--"
 expect parts("B|* 3   5 *|") == "B |*-3---5-*|"
 expect parts("#-----") == "not tab"
 expect parts("A | D7 | E7 |") == "not tab"
+expect parts("A [1] well-known tune [Traditional]") == "not tab"
 expect parts("a well-to-do man") == "not tab"
 expect parts("Chorus -- twice") == "not tab"
 expect parts("") == "not tab"
