@@ -1,3 +1,5 @@
+import ./samples
+
 fn tidied(text: Str, width: PageWidth = 20, defaults: Setup = Setup {}) -> List<Text> {
   write(song.read(text, defaults), width).lines().map(line => Text(line))
 }
@@ -106,4 +108,31 @@ test "a double-spaced stave is drawn without its blank lines" {
 test "one-string staves that would look double-spaced get a second blank line" {
   expect tidied(double_spaced.replace("\n\nE", "\nx2\nE")).last_items(4)
     == ["A|:-3-:|", "", "", "E|---|"]
+}
+
+fn expect_same_music(typed: Str, width: PageWidth = 20) {
+  copied = write(song.read(typed, Setup {}), width)
+  expect (copied, samples.listed(copied)) == (copied, samples.listed(typed))
+}
+
+const unlabeled = "|-0-|\n|---|\n|---|\n|---|\n|---|\n|-0-|\n"
+
+test "a scrap of a caption declares no tuning, even from inside its quotes" {
+  expect_same_music("   Easy, Drop D tuning, but down a bit\n{unlabeled}", 25)
+}
+
+test "nor does it set a capo" { expect_same_music("   Everlong, or try capo 5\ne|-0-|") }
+
+test "a scrap fits the page with its quotes" {
+  expect tidied("Others have tried it Capo 2, Drop D, 6/8").all(line => line.size <= 20)
+}
+
+test "a remark keeps its square brackets when its count is played" {
+  expect tidied("e|-0-|\nB|-1-| [{each("x3 Riff 1", "Riff 1 x3")}]")
+    == ["e|:-0-:| x3", "B|:-1-:| [Riff 1]"]
+}
+
+test "what's left of a remark without its count declares nothing new, and isn't tab" {
+  remark = each("[Drop D x3]", "(x3) Drop D", "[x3 capo 2]", "[6/8 x3]", "[x3] --5--")
+  expect_same_music("e|-0-|\nB|-1-| {remark}\n\n{unlabeled}", 80)
 }
