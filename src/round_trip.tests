@@ -191,3 +191,54 @@ test "an empty string that's no stave doesn't join one in the tidy copy" {
   typed = each("e|-3-|\nx2\nF|---|", "F|---|\nx2\ne|-3-|")
   expect listed(tidy.write(song.read(typed, Setup {}), 80)) == listed(typed)
 }
+
+// What headings and remarks are made of.
+table Phrase | text: Str {
+  drop_d     | "Drop D"
+  interval   | "half step down"
+  with_notes | "Open G (DGDGBD)"
+  announced  | "Standard tuning"
+  spelled    | "Tuning: C, G, D, G, C, D"
+  capo       | "capo 2"
+  other_capo | "capo 5"
+  meter      | "6/8"
+  title      | "Everlong"
+  advice     | "or try it"
+  lower      | "down a bit"
+  count      | "x3"
+  riff       | "Riff 1"
+  minutes    | "1:23"
+  frets      | "--5--"
+}
+
+table Joint | text: Str {
+  comma     | ", "
+  space     | " "
+  gap       | "  "
+  new_pair  | "] ["
+}
+
+// The words go in place of the @, and each S is a string.
+table Spot   | text: Str {
+  heading    | "@\n\nS\nS\nS\nS\nS\nS"
+  over       | "   @\nS\nS\nS\nS\nS\nS"
+  under      | "S\nS\nS\nS\nS\nS\n   @"
+  beside_top | "S[@]\nS\nS\nS\nS\nS"
+  beside     | "S\nS [@]\nS\nS\nS\nS"
+  after      | "S\nS [x3] @\nS\nS\nS\nS"
+  beside_two | "S [capo 7]\nS [@]\nS\nS\nS\nS"
+}
+
+test "however a heading or a remark is wrapped, the tidy copy is the same music" (
+  spot: Spot,
+  phrases: List<(Phrase, Joint)>,
+  last: Phrase,
+  extra: Extra,
+) {
+  set_time_limit(120s)
+  words = phrases.map(((phrase, joint)) => "{phrase.text}{joint.text}").join("") + last.text
+  stave = spot.text.replace("S", "|-1-2-3-4-|-5-6-7-8-|").replace("@", words)
+  typed = "{stave}\n\n{"|-0-|\n".repeat(6)}"
+  tidied = tidy.write(song.read(typed, Setup {}), 20 + extra)
+  expect listed(tidied) == listed(typed)
+}
