@@ -82,6 +82,7 @@ The tidy copy
 - An indented or gapped line that touches a stave is wrapped along with its notes.
 - A bar that's wider than the page is broken with `...`, which is read back as one bar.
 - A scrap of wrapped text that would be read as music, such as a lyric's `x2` or a comment's
-  `dropped D`, is put in quotes.
+  `dropped D`, is put in quotes, and broken again if that isn't enough. One that sets a capo or a time
+  signature is undone by a `Capo:` or `Time:` line.
 - These may be wider than the page: tab that couldn't be read, an added `Tuning:` line, and a chain of
   overlapping frets that has nowhere to break.

@@ -92,12 +92,20 @@ fn Page.add_fragment(edit self, line: Str, may_retune: Bool) {
 
   words = line.trim()
   indent = min(line.size - line.trim_start().size - 1, @width - words.char_count() - 2)
-  @add("{" ".repeat(max(indent, 0))}\"{words}\"")
+  quoted = "{" ".repeat(max(indent, 0))}\"{words}\""
+  if quoted.char_count() <= @width and (may_retune or not retunes(quoted)) { return @add(quoted) }
+
+  // Quotes take room, and don't hide a clause in the middle, as in "Easy, Drop D tuning, but".
+  for part in wrap.split_text(words, words.char_count() * 3 / 4) { @add_fragment(part, may_retune) }
 }
 
 // The options, or a declaration that was wrapped, may leave the copy saying something else.
 fn Page.declare(edit self, wanted: Setup) {
   if wanted.tuning is some(named) and @declared.tuning != named { @add("Tuning: {named.text()}") }
+  @declare_capo_and_meter(wanted)
+}
+
+fn Page.declare_capo_and_meter(edit self, wanted: Setup) {
   if @declared.capo != wanted.capo { @add("Capo: {wanted.capo}") }
   if @declared.meter != wanted.meter { @add("Time: {wanted.meter.text()}") }
 }
@@ -282,6 +290,7 @@ fn Page.add_system(edit self, bars: [Bar], pieces: [Piece], labels: [Text], rema
   }
 
   @add_captions(captions.above)
+  @declare_capo_and_meter(bars[0].setup)  // A scrap of a caption may have changed them.
   if not captions.endings.is_empty() { @add(row_text("", captions.endings, gap: 1)) }
   if not captions.durations.is_empty() {
     @add(row_text(durations.label, captions.durations, gap: 0))
