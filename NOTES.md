@@ -80,6 +80,8 @@ The tidy copy
   one get a second blank line.
 - Text is wrapped at its spaces, but a ruled line such as `------` is shortened.
 - An indented or gapped line that touches a stave is wrapped along with its notes.
+- A remark loses the count that's played, but not its square brackets. It moves under the stave if it
+  doesn't fit beside its string, or would change the music there.
 - A bar that's wider than the page is broken with `...`, which is read back as one bar.
 - A scrap of wrapped text that would be read as music, such as a lyric's `x2` or a comment's
   `dropped D`, is put in quotes, and broken again if that isn't enough. One that sets a capo or a time

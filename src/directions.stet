@@ -19,10 +19,20 @@ pub fn take_count(remark: Str) -> (Times, Text)? {
     }
 
     from = if at > 0 and bare[at - 1] is "repeat" | "play" { at - 1 } else { at }
-    return (times, (words[..from] + words[at + size..]).join(" "))
+    return (times, join_without(words, from, at + size))
   }
 
   none
+}
+
+// A square bracket that's left out moves to the next word, so "[x3 Riff 1]" is left as "[Riff 1]".
+fn join_without(words: [Str], from: Int, to: Int) -> Text {
+  taken = words[from..to].join(" ")
+  opened = taken.count("[") - taken.count("]")
+  var before = words[..from].join(" "), after = words[to..].join(" ")
+  if opened > 0 and not after.is_empty() { after.insert(0, "[") }
+  if opened < 0 and not before.is_empty() { before.add("]") }
+  "{before} {after}".trim()
 }
 
 // Chord shapes such as x32010 and x02 aren't counts.
@@ -104,7 +114,7 @@ pub fn Reader.add_row(edit self, caption: Caption, grids: [Grid]) -> Bool {
 pub fn Reader.add_remark(edit self, remark: Line) -> Text {
   (times, rest) = take_count(remark.text) else return remark.text
   @counts.push(Count { line: remark.number, bar: @signs.size - 1, times })
-  rest
+  if rest == "[]" { "" } else { rest }
 }
 
 // Returns the signs of each bar, and adds the line of any count that a later one overrules to

@@ -50,6 +50,8 @@ pub fn declarations(line: Str) -> List<Declaration> {
   [named, doubt, find_capo(line, words), meter].filter_map(found => found)
 }
 
+pub fn retunes(line: Str) -> Bool { declarations(line).any(found => found is :tuning(_)) }
+
 // Looks among the rest of a line's text for a tuning that would be declared if it stood alone.
 fn find_passed_over(line: Str, named: Declaration?) -> Declaration? {
   match named {

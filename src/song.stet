@@ -27,7 +27,12 @@ pub data Bar {
 }
 
 // A stave once it's been read: its bars in the song, and the remark beside each of its strings.
-pub data Staff { first_bar: Size, end_bar: Size, remarks: List<Text> }
+pub data Staff {
+  first_bar: Size,
+  end_bar: Size,
+  remarks: List<Text>,
+  retunes: Bool,  // A remark declared a tuning as it was typed, before any count was taken out.
+}
 
 pub type Section =
   | text(Text)
@@ -124,7 +129,13 @@ fn Song.add_passage(edit self, passage: Passage) {
 
   for at, signs in reader.finish(edit @unfollowed) { added[at].signs = signs }
 
-  @sections.push(:staff(Staff { first_bar: @bars.size, end_bar: @bars.size + added.size, remarks }))
+  @sections.push(:staff(Staff {
+    first_bar: @bars.size,
+    end_bar: @bars.size + added.size,
+    remarks,
+    retunes: stave.strings.any(string => setup.retunes(string.remark)),
+  }))
+
   for bar in take added { @add_bar(bar) }
 }
 

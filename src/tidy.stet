@@ -5,7 +5,7 @@ import ./directions
 import ./double_spacing
 import ./durations
 import ./pitch
-import ./setup { Setup }
+import ./setup { Setup, retunes }
 import ./song { Bar, Section, Song, Staff }
 import ./source { Word }
 import ./string_line { continued }
@@ -75,8 +75,6 @@ fn Page.add_text(edit self, text: Str) {
   @add_wrapped(text, may_retune: retunes(text))
 }
 
-fn retunes(text: Str) -> Bool { setup.declarations(text).any(found => found is :tuning(_)) }
-
 fn Page.add_wrapped(edit self, text: Str, may_retune: Bool) {
   for line in wrap.split_text(text, @width) { @add_fragment(line, may_retune) }
 }
@@ -134,7 +132,8 @@ fn Page.add_staff(edit self, staff: Staff, bars: [Bar]) {
   systems = lay_out(bars, @width - labels[0].size - 1)
   for at, pieces in systems {
     if at > 0 { @add("") }
-    @add_system(bars, pieces, labels, if at + 1 == systems.size { staff.remarks[..] } else { [] })
+    remarks = if at + 1 == systems.size { staff.remarks[..] } else { [] }
+    @add_system(bars, pieces, labels, remarks, may_retune: staff.retunes)
   }
 }
 
@@ -254,7 +253,27 @@ fn Page.add_captions(edit self, rows: Map<Int, List<Word>>) {
   }
 }
 
-fn Page.add_system(edit self, bars: [Bar], pieces: [Piece], labels: [Text], remarks: [Text]) {
+// Beside a string, a count that's still in a remark would be played, a capo or a time signature
+// would apply to the stave, and what followed a count that was taken out might be read as tab.
+fn can_stay_beside(remark: Str, wanted: Setup, may_retune: Bool) -> Bool {
+  directions.take_count(remark) is none
+    and string_line.parse(source.Line { number: 0, text: "e|-| {remark}" })?.remark == remark
+    and setup.declarations(remark).all(declaration => match declaration {
+      :tuning(_) => may_retune
+      :capo(fret) => fret == wanted.capo
+      :meter(meter) => meter == wanted.meter
+      :unclear(_) | :rivaled(_) => true
+    })
+}
+
+fn Page.add_system(
+  edit self,
+  bars: [Bar],
+  pieces: [Piece],
+  labels: [Text],
+  remarks: [Text],
+  may_retune: Bool,
+) {
   var strings =
     labels.map(label => if pieces[0].from == 0 { "{label}|" } else { label + continued })
   var captions = Captions {}
@@ -279,9 +298,8 @@ fn Page.add_system(edit self, bars: [Bar], pieces: [Piece], labels: [Text], rema
   for at, remark in remarks {
     if remark.is_empty() { continue }
 
-    // A count that's still in a remark wasn't followed, but would be if it stayed beside a string.
     fits = strings[at].char_count() + 1 + remark.char_count() <= @width
-    if fits and directions.take_count(remark) is none {
+    if fits and can_stay_beside(remark, bars[0].setup, may_retune) {
       strings[at].add(" {remark}")
       @notice(remark)
     } else {
@@ -299,5 +317,5 @@ fn Page.add_system(edit self, bars: [Bar], pieces: [Piece], labels: [Text], rema
   @lines.append(strings)
   if labels.size == 1 { @keep_last_line_apart() }
   @add_captions(captions.below)
-  for remark in displaced { @add_wrapped(remark, may_retune: retunes(remark)) }
+  for remark in displaced { @add_wrapped(remark, may_retune and retunes(remark)) }
 }
