@@ -226,6 +226,8 @@ table Spot   | text: Str {
   beside_top | "S[@]\nS\nS\nS\nS\nS"
   beside     | "S\nS [@]\nS\nS\nS\nS"
   after      | "S\nS [x3] @\nS\nS\nS\nS"
+  counted    | "S [@]\nS [x3]\nS\nS\nS\nS"
+  touching   | "@\nS\nS\nS\nS\nS\nS"
   beside_two | "S [capo 7]\nS [@]\nS\nS\nS\nS"
 }
 

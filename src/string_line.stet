@@ -212,6 +212,7 @@ expect parts("D[- 5 -]") == "D |--5--|"
 expect parts("e|-0-|[x3]") == "E |-0-| [x3]"
 expect parts("e|-0-[Riff 1]") == "E |-0- [Riff 1]"
 expect parts("e|-0-| [Riff 1") == "E |-0-| [Riff 1"
+expect parts("e|-0-|[see [--5--]]") == "E |-0-| [see [--5--]]"
 expect parts("e[-0-][x3]") == "E |-0-||x3|"
 expect parts("h5--7--") == "B 5--7--"
 expect parts("B|* 3   5 *|") == "B |*-3---5-*|"

@@ -136,3 +136,15 @@ test "what's left of a remark without its count declares nothing new, and isn't 
   remark = each("[Drop D x3]", "(x3) Drop D", "[x3 capo 2]", "[6/8 x3]", "[x3] --5--")
   expect_same_music("e|-0-|\nB|-1-| {remark}\n\n{unlabeled}", 80)
 }
+
+test "a tuning beside a string survives a count that's put before it" {
+  expect_same_music("e|-0-| [Drop D]\nB|-1-| [x3]\n\nA|-0-|\nE|-0-|", 80)
+}
+
+test "the end of a heading isn't read as durations" {
+  expect_same_music("Everlong (Drop D) in H H\ne|-0-2-----|")
+}
+
+test "the end of a caption isn't read as a string" {
+  expect_same_music("e|-1-2-3-4-|-5-6-7-8-|\nB|---------|---------|\n  Song [Drop D]")
+}
