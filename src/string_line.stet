@@ -114,10 +114,9 @@ fn before_bracketed_remark(typed: [Char], chars: [Char]) -> [Char] {
   var may_be_bar_line = last_bar is none
   for at in (last_bar else 0)..chars.size {
     if at >= from and typed[at] == '[' {
-      size = typed[at + 1..].find_where(is_bracket) else chars.size - at - 1
-      if is_remark(chars[..at], chars[at + 1..][..size], chars[at + 1 + size..], may_be_bar_line) {
-        return chars[..at]
-      }
+      end = at + 1 + (typed[at + 1..].find_where(is_bracket) else chars.size - at - 1)
+      after = if typed.get(end) == ']' { chars[end + 1..] } else { chars[..0] }
+      if is_remark(chars[..at], chars[at + 1..end], after, may_be_bar_line) { return chars[..at] }
     }
 
     if is_bracket(typed[at]) { may_be_bar_line = true }
@@ -133,7 +132,7 @@ const tab_marks = ascii_set(" -0123456789xXhpbrst/\\~()<>%")
 fn is_remark(before: [Char], inside: [Char], after: [Char], may_be_bar_line: Bool) -> Bool {
   is_apart = body_size(before) < before.size
   if is_apart and not may_be_bar_line { return true }
-  if after.get(1) == '-' and after.get(2) is some('-' | '0'..='9') { return false }
+  if after.first() == '-' and after.get(1) is some('-' | '0'..='9') { return false }
 
   text = source.text_of(inside).trim_chars(ascii_set(" :*o."))  // Without a repeat sign's dots.
   is_ruled = text.starts_with("-") or text.ends_with("-") or text.contains("---")

@@ -75,17 +75,22 @@ fn Page.add_text(edit self, text: Str) {
   @add_wrapped(text, may_retune: retunes(text))
 }
 
-fn Page.add_wrapped(edit self, text: Str, may_retune: Bool) {
-  for line in wrap.split_text(text, @width) { @add_fragment(line, may_retune) }
+fn Page.add_wrapped(edit self, text: Str, may_retune: Bool, is_caption: Bool = false) {
+  lines = wrap.split_text(text, @width)
+  for line in lines {
+    @add_fragment(line, may_retune, may_be_chords: is_caption and lines.size == 1)
+  }
 }
 
 // Cut off from the rest of its line, the "x2" of a lyric would be read as music, so it's quoted.
-fn Page.add_fragment(edit self, line: Str, may_retune: Bool) {
+// A row such as "E  E" is left alone if it may be chords.
+fn Page.add_fragment(edit self, line: Str, may_retune: Bool, may_be_chords: Bool) {
   string = string_line.parse(source.Line { number: 0, text: line })
-  is_misleading = durations.parse(line)?.is_certain == true
+  is_misleading = (durations.parse(line) is some(row) and (row.is_certain or not may_be_chords))
     or directions.parse_row(line) is not none
     or (not may_retune and retunes(line))
     or (string is some(found) and (found.has_digit() or not line.starts_with(" ")))
+    or (string is some(found) and found.label is not none and found.opens_with_bar())
   if not is_misleading { return @add(line) }
 
   words = line.trim()
@@ -94,7 +99,9 @@ fn Page.add_fragment(edit self, line: Str, may_retune: Bool) {
   if quoted.char_count() <= @width and (may_retune or not retunes(quoted)) { return @add(quoted) }
 
   // Quotes take room, and don't hide a clause in the middle, as in "Easy, Drop D tuning, but".
-  for part in wrap.split_text(words, words.char_count() * 3 / 4) { @add_fragment(part, may_retune) }
+  for part in wrap.split_text(words, words.char_count() * 3 / 4) {
+    @add_fragment(part, may_retune, may_be_chords: false)
+  }
 }
 
 // The options, or a declaration that was wrapped, may leave the copy saying something else.
@@ -249,7 +256,7 @@ fn Page.add_captions(edit self, rows: Map<Int, List<Word>>) {
       if chars.size > @width and chars[at] == ' ' and chars[at - 1] == ' ' { _ = chars.remove(at) }
     }
 
-    @add_wrapped(source.text_of(chars), may_retune: false)
+    @add_wrapped(source.text_of(chars), may_retune: false, is_caption: true)
   }
 }
 
@@ -292,14 +299,19 @@ fn Page.add_system(
   }
 
   last = pieces[pieces.size - 1]
-  if last.to == bars[last.bar].grid.width() { strings[0].add(count_text(bars[last.bar])) }
+  count = if last.to == bars[last.bar].grid.width() { count_text(bars[last.bar]) } else { "" }
+  strings[0].add(count)
 
   var displaced = List<Text>()
   for at, remark in remarks {
     if remark.is_empty() { continue }
 
     fits = strings[at].char_count() + 1 + remark.char_count() <= @width
-    if fits and can_stay_beside(remark, bars[0].setup, may_retune) {
+
+    // A count before a remark can change what it declares.
+    is_read_alike =
+      at > 0 or setup.declarations("{count} {remark}".trim()) == setup.declarations(remark)
+    if fits and is_read_alike and can_stay_beside(remark, bars[0].setup, may_retune) {
       strings[at].add(" {remark}")
       @notice(remark)
     } else {

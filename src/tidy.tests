@@ -141,7 +141,8 @@ test "a tuning beside a string survives a count that's put before it" {
   expect_same_music("e|-0-| [Drop D]\nB|-1-| [x3]\n\nA|-0-|\nE|-0-|", 80)
 }
 
-test "the end of a heading isn't read as durations" {
+test "the end of a heading or a caption isn't read as durations" {
+  expect_same_music("e|-0-|\n   a rather long title, H H")
   expect_same_music("Everlong (Drop D) in H H\ne|-0-2-----|")
 }
 
