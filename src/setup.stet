@@ -98,7 +98,7 @@ fn setting_in(item: Str) -> Declaration? {
   words = words_of(item)
   found = try (find_capo(item, words) else find_meter(item.trim(), words))
   is_plain = words.all(word => match found {
-    :capo(_) => word == "capo" or capo_words.has(word) or fret_of(word) is not none
+    :capo(fret) => word == "capo" or capo_words.has(word) or fret_of(word) == fret
     :meter(meter) => word == meter.text() or meter_words.has(word)
     else => false
   })

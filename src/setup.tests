@@ -156,3 +156,7 @@ test "other text beside a name with its notes keeps a line from being a list" {
   expect declared("Capo 2, Drop D or this tuning (DADGAD)")
     == "D2 A2 D3 G3 A3 D4; another tuning; capo 2"
 }
+
+test "so does another number beside the capo's" {
+  expect declared("Capo 3 (1:23), Drop D") == "unclear tuning; capo 3"
+}
