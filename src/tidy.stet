@@ -309,8 +309,9 @@ fn Page.add_system(
     fits = strings[at].char_count() + 1 + remark.char_count() <= @width
 
     // A count before a remark can change what it declares.
-    is_read_alike =
-      at > 0 or setup.declarations("{count} {remark}".trim()) == setup.declarations(remark)
+    is_read_alike = at > 0
+      or count.is_empty()
+      or setup.declarations("{count} {remark}".trim()) == setup.declarations(remark)
     if fits and is_read_alike and can_stay_beside(remark, bars[0].setup, may_retune) {
       strings[at].add(" {remark}")
       @notice(remark)
