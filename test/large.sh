@@ -31,6 +31,12 @@ awk '{ print } /^[eBGDA][|]/ { print "" }' songbook > double_spaced
 check double_spaced 480000 2> warnings
 expect_count "double-spaced staves" 5000 "$(sort -u warnings | grep -c double-spaced)"
 
+awk '/^Verse/ { $0 = $0 " (Drop D), which is played a half step down" }
+  /^e[|]/ { $0 = $0 " [Riff 1]" } /^B[|]/ { $0 = $0 "[1:23]" } { print }' songbook > remarks
+check remarks 480000 2> warnings
+expect_count "titles with a tuning" 5000 \
+  "$("$PROGRAM" --only notes remarks 2>&1 > /dev/null | grep -c 'declare a tuning')"
+
 awk 'BEGIN {
   printf "r:"; for (note = 0; note < 50000; note++) printf " e "
   printf "\n  "; for (note = 0; note < 50000; note++) printf " la"
