@@ -25,7 +25,8 @@ Staves
 - A stave whose labels show the thickest string on top is turned over, even if it's double-spaced.
 - Talk of a capo or tuning that isn't a plain declaration changes nothing, and gets a warning.
 - A tuning among other text gets that warning once for its line, even in a lyric. A capo or time
-  signature on the line is still read. `Guitar in half step down` is a plain declaration.
+  signature on the line is still read. `Guitar in half step down` is a plain declaration, and so is a
+  tuning that starts its line and comes just before a capo, whatever follows.
 - A line that declares one tuning and names another, as `Drop D, capo 2, then DADGAD` does, gets a
   warning that says which is followed.
 - `Drop A`, `Double drop C` and `B standard` aren't known by name, so they change nothing and get a
@@ -38,6 +39,7 @@ Staves
 - Square brackets that touch the tab and hold tab, as in `e|-0-|[-2-]` or `e|--[12]--`, are bar lines.
 - If a string's last bar line is a square bracket, or it has none, more brackets are a remark only if
   they hold words or a time, or are a count after a space.
+- A `|` beside a string is always a bar line, even in brackets, so `[Am7|G7]` isn't a remark.
 - A stave with no bar lines is one bar.
 - Uneven strings are lined up bar by bar, from the bar's start unless they all end together.
 - Pitches are named with sharps, unless the tuning is written with flats.
