@@ -1,144 +1,90 @@
-// Generates whole tabs, and checks the note list against the notes that were typed, and the tidy
-// copy against the note list.
-import ./pitch { Fret }
+// Checks the note list of a generated tab against the notes that were typed, and the tidy copy
+// against the note list.
+import ./generated { Instrument, Tab }
 import ./samples { listed }
 import ./setup { Setup }
 import ./song
 import ./tidy
 
-type Dashes = Int where 1 <= it <= 4
 type Extra = Int where 0 <= it <= 30
 
-table Mark | text: Str {
-  plain    | ""
-  slide    | "/"
-  hammer   | "h"
-  vibrato  | "~"
+// A chord or a rest, as the note list prints it.
+data Printed { beat: Text, notes: List<Text>, length: Text, timing: Text }
+
+data PrintedBar { number: Text, pass: Text, events: List<Printed> }
+
+fn printed_bars(text: Str) -> List<PrintedBar> {
+  listed(text).chunks_by(cells => (cells[0], cells[1])).map(bar => PrintedBar {
+    number: bar[0][0],
+    pass: bar[0][1],
+    events: bar.chunks_by(cells => (cells[2], cells[3], cells[8], cells[9])).map(rows => Printed {
+      beat: rows[0][2],
+      notes: rows.filter(cells => cells[3] != "-").map(cells => cells[4..8].join(" ")),
+      length: rows[0][8],
+      timing: rows[0][9],
+    }),
+  })
 }
 
-table Letter | text: Str {
-  blank      | ""
-  quarter    | "q"
-  eighth     | "e"
-  dotted     | "e."
+// In its lowest terms.
+data Fraction { top: Int, bottom: Int }
+
+fn Fraction.new(top: Int, bottom: Int) -> Fraction {
+  Fraction { top: top / top.gcd(bottom), bottom: bottom / top.gcd(bottom) }
 }
 
-// The pitches are from the thinnest string, and come from a tuning chart.
-table Instrument | heading: Str      | labels: Str   | pitches: Str {
-  standard       | ""                | "e B G D A E" | "64 59 55 50 45 40"
-  drop_d         | "Tuning: Drop D"  | "e B G D A E" | "64 59 55 50 45 38"
-  dadgad         | ""                | "D A G D A D" | "62 57 55 50 45 38"
-  bass           | ""                | "G D A E"     | "43 38 33 28"
-  top_two        | "Tuning: Eb"      | "Eb Bb"       | "63 58"
-  exact          | ""                | "A4 E4 C4 G4" | "69 64 60 67"
-  open_g         | "Open G (DGDGBD)" | "D B G D G D" | "62 59 55 50 43 38"
-  named_bass     | "Tuning: EADG"    | "G D A E"     | "43 38 33 28"
+fn Fraction.plus(self, other: Fraction) -> Fraction {
+  Fraction(@top * other.bottom + other.top * @bottom, @bottom * other.bottom)
 }
 
-// Its labels are the standard guitar's, or name every string that its heading declares.
-fn Instrument.can_be_double_spaced(self) -> Bool {
-  self is :standard | :drop_d | :open_g | :named_bass
-}
-
-data Strum { frets: [Fret?; 6], is_right_aligned: Bool, mark: Mark, letter: Letter, dashes: Dashes }
-data Measure { strums: List<Strum>, is_repeated: Bool, ends_stave: Bool }
-data Tab { instrument: Instrument, capo: Fret, measures: List<Measure>, is_pasted: Bool }
-
-fn Tab.string_count(self) -> Int { @instrument.labels.words().count() }
-
-fn Tab.typed(self) -> Text {
-  var text = "{@instrument.heading}\nCapo {@capo}\n\n", rows = List<Text>(), letters = ""
-  gap = if @is_pasted and @instrument.can_be_double_spaced() { "\n\n" } else { "\n" }
-  for at, measure in @measures {
-    if rows.is_empty() {
-      rows = @instrument.labels.words().map(label => "{label.pad_end(2)}|")
-    }
-
-    for edit row in rows {
-      row.add(if measure.is_repeated { ":---" } else { "---" })
-    }
-
-    for strum in measure.strums {
-      if strum.letter != :blank { letters = letters.pad_end(rows[0].size) + strum.letter.text }
-      for string in 0..rows.size {
-        digits = strum.frets[string].map(fret => "{fret}") else ""
-        rows[string].add(
-          if strum.is_right_aligned { digits.pad_start(2, '-') } else { digits.pad_end(2, '-') }
-        )
-        rows[string].add(
-          (if digits == "" { "" } else { strum.mark.text }).pad_end(strum.dashes, '-')
-        )
-      }
-    }
-
-    for edit row in rows {
-      row.add(if measure.is_repeated { ":|" } else { "|" })
-    }
-
-    if measure.ends_stave or at + 1 == @measures.size {
-      text.add("{letters}\n{rows.join(gap)}\n    we sing 12 - 3 songs\n\n")
-      rows.clear()
-      letters = ""
-    }
+// Reads 2, 1/4 or 2+1/4.
+fn fraction_of(text: Str) -> Fraction {
+  var total = Fraction(0, 1)
+  for term in text.split('+') {
+    parts = term.split('/').map(part => part.to_int() else panic("{text} isn't a fraction")) + [1]
+    total = total.plus(Fraction(parts[0], parts[1]))
   }
 
-  text
-}
-
-// The string, fret and MIDI note of each chord, in the order of play.
-fn Tab.expected_chords(self) -> List<List<Text>> {
-  open = @instrument.pitches.words().filter_map(word => word.to_int())
-  var chords = List<List<Text>>()
-  for measure in @measures {
-    for strum in measure.strums.repeat(if measure.is_repeated { 2 } else { 1 }) {
-      var chord = List<Text>()
-      for string in 0..@string_count() {
-        if strum.frets[string] is some(fret) {
-          chord.push("{string + 1} {fret} {open[string] + fret + @capo}")
-        }
-      }
-
-      if not chord.is_empty() { chords.push(chord) }
-    }
-  }
-
-  chords
+  total
 }
 
 test "the note list has just the notes that were typed" (tab: Tab) {
   set_time_limit(120s)
-  chords = listed(tab.typed())
-    .filter(cells => cells[3] != "-")
-    .chunks_by(cells => cells[3])
-    .map(rows => rows.map(cells => "{cells[4]} {cells[5]} {cells[7]}"))
-  expect chords == tab.expected_chords()
+  typed = tab.typed()
+  bars = printed_bars(typed.text)
+  expect bars.map(bar => bar.number) == typed.played.map(bar => "{bar.number}")
+  for at, bar in typed.played {
+    expect bars[at].pass == "{1 + typed.played[..at].count(other => other.number == bar.number)}"
+    expect bars[at].events.map(event => event.notes).filter(notes => not notes.is_empty())
+      == bar.strums.map(strum => strum.notes).filter(notes => not notes.is_empty())
+  }
 }
 
-test "the printed lengths of a bar with an estimate add up to one" (tab: Tab) {
+test "each note starts as the last ends, and a bar with an estimate is exactly full" (tab: Tab) {
   set_time_limit(120s)
-  for bar in listed(tab.typed()).chunks_by(cells => (cells[0], cells[1])) {
-    if not bar.any(cells => cells[9] == "estimate") { continue }
-
-    var top = 0, bottom = 1
-    for rows in bar.chunks_by(cells => cells[2]) {
-      parts = rows[0][8].split('/').filter_map(part => part.to_int()) + [1]
-      top = top * parts[1] + parts[0] * bottom
-      bottom *= parts[1]
-      common = top.gcd(bottom)
-      top /= common
-      bottom /= common
+  typed = tab.typed()
+  for at, bar in printed_bars(typed.text) {
+    time = typed.played[at].time
+    var total = Fraction(0, 1)
+    for event in bar.events {
+      expect fraction_of(event.beat) == Fraction(total.top * time.unit + total.bottom, total.bottom)
+      expect fraction_of(event.length).top > 0
+      total = total.plus(fraction_of(event.length))
     }
 
-    expect top == bottom
+    if bar.events.any(event => event.timing == "estimate") {
+      expect total == Fraction(time.beats, time.unit)
+    }
   }
 }
 
 test "the tidy copy fits the page, and is the same music" (tab: Tab, extra: Extra) {
   set_time_limit(120s)
   width = 20 + extra
-  tidied = tidy.write(song.read(tab.typed(), Setup {}), width)
+  typed = tab.typed().text
+  tidied = tidy.write(song.read(typed, Setup {}), width)
   expect tidied.lines().all(line => line.size <= width or line.starts_with("Tuning:"))
-  expect listed(tidied) == listed(tab.typed())
+  expect listed(tidied) == listed(typed)
 }
 
 // Each of these keeps two one-string staves apart, but the tidy copy may draw it as one blank line.
@@ -158,11 +104,14 @@ test "one-string staves are still separate in the tidy copy" (
   is_upside_down: Bool,
   extra: Extra,
 ) {
-  var labels = instrument.labels.words().list(), typed = "{instrument.heading}\n"
+  var labels = instrument.labels.words().list(), typed = "{instrument.heading()}\n"
   if is_upside_down { labels.reverse() }
+
+  // Without its thickest string, a seven-string guitar really is a double-spaced stave.
+  parted = if instrument == :seven { max(place, 1) } else { place % max(labels.size - 1, 1) }
   for at, label in labels {
     typed.add("{label}|-{at}-{"-".repeat(if at == 0 { extra } else { 0 })}|")
-    typed.add(if at == place % (labels.size - 1) { between.text } else { "\n\n" })
+    typed.add(if at == parted { between.text } else { "\n\n" })
   }
 
   piece = song.read(typed, Setup {})

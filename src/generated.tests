@@ -1,0 +1,216 @@
+// Describes a tab as its author would, types it out, and says what should be heard. It shares no
+// code with the reader, so that it can judge it.
+import ./pitch { Fret }
+
+type Dashes = Int where 1 <= it <= 4
+
+table Mark | text: Str {
+  plain    | ""
+  slide    | "/"
+  hammer   | "h"
+  vibrato  | "~"
+}
+
+table Letter | text: Str {
+  blank      | ""
+  quarter    | "q"
+  eighth     | "e"
+  dotted     | "e."
+}
+
+// The pitches are from the thinnest string, and come from a tuning chart.
+pub table Instrument | declaration: Str      | labels: Str     | pitches: Str {
+  standard           | "Standard tuning"     | "e B G D A E"   | "64 59 55 50 45 40"
+  drop_d             | "Tuning: Drop D"      | "e B G D A E"   | "64 59 55 50 45 38"
+  dadgad             | "DADGAD"              | "D A G D A D"   | "62 57 55 50 45 38"
+  bass               | "Tune to E A D G"     | "G D A E"       | "43 38 33 28"
+  top_two            | "Tuning: Eb"          | "Eb Bb"         | "63 58"
+  low_three          | "Drop C#"             | "C# G# C#"      | "49 44 37"
+  one_string         | "E standard"          | "e"             | "64"
+  exact              | "Tuning: G4 C4 E4 A4" | "A4 E4 C4 G4"   | "69 64 60 67"
+  open_g             | "Open G (DGDGBD)"     | "D B G D G D"   | "62 59 55 50 43 38"
+  named_bass         | "Tuning: EADG"        | "G D A E"       | "43 38 33 28"
+  seven              | "Tuning: BEADGBE"     | "e B G D A E B" | "64 59 55 50 45 40 35"
+}
+
+// At the top of a file, the labels are enough for some tunings.
+pub fn Instrument.heading(self) -> Text {
+  if self is :standard | :dadgad | :bass | :one_string | :exact { "" } else { @declaration }
+}
+
+// Its labels are the standard guitar's, or name every string that its heading declares.
+fn Instrument.can_be_double_spaced(self) -> Bool {
+  self is :standard | :drop_d | :open_g | :named_bass | :seven
+}
+
+fn Instrument.is_excerpt(self) -> Bool { self is :top_two | :low_three | :one_string }
+
+fn Instrument.name_of(self, midi: Int) -> Text {
+  names = if self == :top_two {
+    "C Db D Eb E F Gb G Ab A Bb B"
+  } else {
+    "C C# D D# E F F# G G# A A# B"
+  }
+
+  "{names.words().list()[midi % 12]}{midi / 12 - 1}"
+}
+
+pub table Time | beats: Int | unit: Int {
+  common       | 4          | 4
+  waltz        | 3          | 4
+  jig          | 6          | 8
+  cut          | 2          | 2
+  odd          | 7          | 16
+  slow_blues   | 12         | 8
+}
+
+type Stop = fret(Fret) | muted | silent
+type Layout = labeled | unlabeled | double_spaced | upside_down
+
+data Strum { stops: [Stop; 7], is_right_aligned: Bool, mark: Mark, letter: Letter, dashes: Dashes }
+type StrumCount = Int where 0 <= it <= 9
+data Measure { drawn: [Strum; 9], strum_count: StrumCount, is_repeated: Bool, ends_stave: Bool }
+
+fn Measure.strums(self) -> [Strum] { @drawn[..@strum_count] }
+
+// What a section doesn't declare stays as it was.
+data Section {
+  instrument: Instrument?,
+  capo: Fret?,
+  time: Time?,
+  layout: Layout,
+  measures: [Measure?; 4],
+}
+
+// Generated lists of lists are nearly empty, so these are arrays.
+pub data Tab { sections: [Section; 3] }
+
+// A chord or a rest. Each note is its string, fret, pitch and MIDI number.
+pub data Heard { notes: List<Text> }
+
+pub data HeardBar { number: Int, time: Time, strums: List<Heard> }
+
+// A file, and its bars in the order of play.
+pub data Typed { text: Text = "", played: List<HeardBar> = [] }
+
+type Typist {
+  typed: Typed = Typed {},
+  instrument: Instrument = :standard,
+  capo: Int = 0,
+  time: Time = :common,
+  layout: Layout = :labeled,
+  bar_count: Int = 0,
+  rows: List<Text> = [],  // The stave that's being typed.
+  letters: Text = "",
+}
+
+pub fn Tab.typed(self) -> Typed {
+  var typist = Typist {}
+  for section in @sections {
+    typist.declare(section)
+    for measure in section.measures.filter_map(each => each) { typist.add_measure(measure) }
+    typist.end_stave()
+  }
+
+  typist.typed
+}
+
+fn Typist.declare(edit self, section: Section) {
+  is_first = @typed.text.is_empty()
+  @instrument = section.instrument else @instrument
+  @layout = match section.layout {
+    :unlabeled if @instrument.is_excerpt() => :labeled
+    :upside_down if @instrument.is_excerpt() or @instrument == :drop_d => :labeled
+    :double_spaced if not @instrument.can_be_double_spaced() => :labeled
+    else => section.layout
+  }
+
+  if is_first and (@instrument == :standard or @layout is :labeled | :double_spaced) {
+    @typed.text.add("{@instrument.heading()}\n")
+  } else if section.instrument is not none or @layout is :unlabeled | :upside_down {
+    @typed.text.add("{@instrument.declaration}\n")
+  }
+
+  if section.capo is some(capo) {
+    @capo = capo
+    @typed.text.add("Capo {capo}\n")
+  }
+
+  if section.time is some(time) {
+    @time = time
+    @typed.text.add("Time: {time.beats}/{time.unit}\n")
+  }
+
+  @typed.text.add("\n")
+}
+
+fn Typist.add_measure(edit self, measure: Measure) {
+  if @rows.is_empty() {
+    is_labeled = @layout != :unlabeled
+    @rows =
+      @instrument.labels.words().map(label => "{(if is_labeled { label } else { "" }).pad_end(2)}|")
+  }
+
+  @draw(if measure.is_repeated { ":---" } else { "---" })
+  for strum in measure.strums() { @add_strum(strum) }
+  @draw(if measure.is_repeated { ":|" } else { "|" })
+
+  @bar_count += 1
+  bar = HeardBar {
+    number: @bar_count,
+    time: @time,
+    strums: measure.strums().map(strum => @heard(strum)),
+  }
+
+  @typed.played.grow_by(if measure.is_repeated { 2 } else { 1 }, bar)
+  if measure.ends_stave { @end_stave() }
+}
+
+fn Typist.draw(edit self, text: Str) {
+  for edit row in @rows { row.add(text) }
+}
+
+fn Typist.add_strum(edit self, strum: Strum) {
+  if strum.letter != :blank {
+    @letters = @letters.pad_end(@rows[0].size) + strum.letter.text
+  }
+
+  for string in 0..@rows.size {
+    digits: Text = match strum.stops[string] {
+      :fret(fret) => "{fret}"
+      :muted => "x"
+      :silent => ""
+    }
+
+    edit row = @rows[string]
+    row.add(if strum.is_right_aligned { digits.pad_start(2, '-') } else { digits.pad_end(2, '-') })
+    row.add((if digits == "" { "" } else { strum.mark.text }).pad_end(strum.dashes, '-'))
+  }
+}
+
+fn Typist.end_stave(edit self) {
+  if @rows.is_empty() { return }
+
+  if @layout == :upside_down { @rows.reverse() }
+  strings = @rows.join(if @layout == :double_spaced { "\n\n" } else { "\n" })
+  @typed.text.add("{@letters}\n{strings}\n    we sing 12 - 3 songs\n\n")
+  @rows.clear()
+  @letters = ""
+}
+
+fn Typist.heard(self, strum: Strum) -> Heard {
+  var notes = List<Text>()
+  for at, open in @instrument.pitches.words().filter_map(word => word.to_int()) {
+    string = at + if @instrument == :low_three { 4 } else { 1 }
+    match strum.stops[at] {
+      :fret(fret) => {
+        midi = open + fret + @capo
+        notes.push("{string} {fret} {@instrument.name_of(midi)} {midi}")
+      }
+      :muted => notes.push("{string} x muted -")
+      :silent => {}
+    }
+  }
+
+  Heard { notes }
+}
