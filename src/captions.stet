@@ -1,5 +1,5 @@
 // Ties the lines that touch a stave, such as durations, chord names and lyrics, to that stave.
-import ./directions
+import ./directions { is_count }
 import ./durations
 import ./setup
 import ./source { Line }
@@ -88,8 +88,6 @@ fn Passage.append(edit self, next: Passage) {
     string.is_continued = more.is_continued
   }
 }
-
-fn is_count(text: Str) -> Bool { directions.take_count(text) is some((_, "")) }
 
 // Headings and prose start at the margin, and have no gaps to line their words up with the notes.
 fn is_caption(text: Str) -> Bool {

@@ -25,6 +25,8 @@ pub fn take_count(remark: Str) -> (Times, Text)? {
   none
 }
 
+pub fn is_count(text: Str) -> Bool { take_count(text) is some((_, "")) }
+
 // A square bracket that's left out moves to the next word, so "[x3 Riff 1]" is left as "[Riff 1]".
 fn join_without(words: [Str], from: Int, to: Int) -> Text {
   taken = words[from..to].join(" ")

@@ -105,3 +105,12 @@ test "a stave with such bar lines, or none, can have a remark too" {
     expect heard("{stave} [{remark}]") == heard("{stave} ({remark})")
   }
 }
+
+test "square brackets on a line of their own add no string to a stave" {
+  stave = each("e|-0-|\nB|-1-|\n", "|-0-|\n|---|\n|---|\n|---|\n|---|\n|-3-|\n")
+  place = each("@\n{stave}", "{stave}   @")
+  expect heard(place.replace("@", "[x3]")) == heard(place.replace("@", "(x3)"))
+  for tag in ["[1]", "[1:23]", "[x32010]"] {
+    expect (tag, listed(place.replace("@", tag))) == (tag, listed(stave))
+  }
+}

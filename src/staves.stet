@@ -124,12 +124,14 @@ fn add_group(
   }))
 }
 
-// Parts staves from each other, and from any ruled lines that touch them.
+// Parts staves from each other, and from any ruled lines or tags that touch them.
 fn split_run(run: [StringLine], string_count: Int) -> List<[StringLine]> {
   if run.size == string_count { return [run] }
 
   var groups = List<[StringLine]>()
-  for alike in run.chunks_by(string => (string.label is none, string.opens_with_bar())) {
+  for alike in run.chunks_by(
+    string => (string.label is none, string.opens_with_bar(), string.is_tag())
+  ) {
     for group in alike.chunks(stave_size(alike, string_count)) { groups.push(group) }
   }
 

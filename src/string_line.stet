@@ -20,6 +20,11 @@ pub data StringLine {
 pub fn StringLine.opens_with_bar(self) -> Bool { @body.first() == '|' }
 pub fn StringLine.has_digit(self) -> Bool { @body.any(char => char.is_digit()) }
 
+// As "[1]" and "[1:23]" are, which are more likely to be headings than strings.
+pub fn StringLine.is_tag(self) -> Bool { is_bracketed(@line.text) and not @body.has('-') }
+
+fn is_bracketed(text: Str) -> Bool { text.ends_with("]") and text.trim_start().starts_with("[") }
+
 // Dates and chord shapes have dashes too, but no bar line and no long run of them.
 pub fn StringLine.is_ruled(self) -> Bool {
   @is_continued or @body.has('|') or source.text_of(@body).contains("---")
@@ -34,6 +39,7 @@ table plain(char: Char) -> Char {
 pub fn parse(line: Line) -> StringLine? {
   // An ending's bracket, as in "|1.-----", is ruled like a string.
   if line.text.has('.') and directions.parse_row(line.text) is not none { return none }
+  if is_bracketed(line.text) and directions.is_count(line.text) { return none }
 
   typed = line.text.char_list()
   chars = typed.map(plain)
