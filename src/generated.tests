@@ -69,9 +69,35 @@ type Layout = labeled | unlabeled | double_spaced | upside_down
 
 data Strum { stops: [Stop; 7], is_right_aligned: Bool, mark: Mark, letter: Letter, dashes: Dashes }
 type StrumCount = Int where 0 <= it <= 9
-data Measure { drawn: [Strum; 9], strum_count: StrumCount, is_repeated: Bool, ends_stave: Bool }
+
+data Measure {
+  drawn: [Strum; 9],
+  strum_count: StrumCount,
+  is_percent_if_empty: Bool,
+  ends_stave: Bool,
+}
 
 fn Measure.strums(self) -> [Strum] { @drawn[..@strum_count] }
+
+type Times = Int where 1 <= it <= 4
+type CountPlace = beside_top | beside_bottom | over | under
+
+table Wording | text: Str {
+  plain       | "x@"
+  backward    | "(@X)"
+  bracketed   | "[x@]"
+  in_words    | "repeat @ times"
+}
+
+data Count { times: Times, place: CountPlace, wording: Wording }
+
+type Phrase =
+  | once(Measure)
+  | short_repeat(Measure)
+  | repeat(Measure, Measure)
+  | counted(Measure, Measure, Count)
+  | counted_stave(Measure, Measure, Count)          // It has no repeat signs.
+  | with_endings(Measure, Measure, Measure, Times)  // The first ending is taken this many times.
 
 // What a section doesn't declare stays as it was.
 data Section {
@@ -79,7 +105,7 @@ data Section {
   capo: Fret?,
   time: Time?,
   layout: Layout,
-  measures: [Measure?; 4],
+  phrases: [Phrase?; 3],
 }
 
 // Generated lists of lists are nearly empty, so these are arrays.
@@ -102,13 +128,17 @@ type Typist {
   bar_count: Int = 0,
   rows: List<Text> = [],  // The stave that's being typed.
   letters: Text = "",
+  directions_over: Text = "",
+  directions_under: Text = "",
+  is_stave_full: Bool = false,
+  last_strums: List<Heard>? = none,  // Of this section's last bar, for a % sign.
 }
 
 pub fn Tab.typed(self) -> Typed {
   var typist = Typist {}
   for section in @sections {
     typist.declare(section)
-    for measure in section.measures.filter_map(each => each) { typist.add_measure(measure) }
+    for phrase in section.phrases.filter_map(each => each) { typist.add_phrase(phrase) }
     typist.end_stave()
   }
 
@@ -116,6 +146,7 @@ pub fn Tab.typed(self) -> Typed {
 }
 
 fn Typist.declare(edit self, section: Section) {
+  @last_strums = none
   is_first = @typed.text.is_empty()
   @instrument = section.instrument else @instrument
   @layout = match section.layout {
@@ -144,26 +175,86 @@ fn Typist.declare(edit self, section: Section) {
   @typed.text.add("\n")
 }
 
-fn Typist.add_measure(edit self, measure: Measure) {
+fn Typist.add_phrase(edit self, phrase: Phrase) {
+  played: List<HeardBar> = match phrase {
+    :once(only) => [@add_measure(only)]
+    :short_repeat(only) => List.filled(2, @add_measure(only, opening: ":", closing: ":"))
+    :repeat(first, last) => @add_pair(first, last, dots: ":").repeat(2)
+    :counted(first, last, count) => {
+      bars = @add_pair(first, last, dots: ":")
+      @add_count(count)
+      bars.repeat(count.times)
+    }
+    :counted_stave(first, last, count) => {
+      @end_stave()
+      bars = @add_pair(Measure { ..first, ends_stave: false }, last, dots: "")
+      @add_count(count)
+      bars.repeat(count.times)
+    }
+    :with_endings(body, first, last, times) => {
+      shared = @add_measure(body, opening: ":")
+      early =
+        @add_measure(first, closing: ":", ending: if times == 1 { "1." } else { "1-{times}." })
+      late = @add_measure(last, ending: "{times + 1}.")
+      [shared, early].repeat(times) + [shared, late]
+    }
+  }
+
+  @typed.played.append(played)
+}
+
+fn Typist.add_pair(edit self, first: Measure, last: Measure, dots: Str) -> List<HeardBar> {
+  opened = @add_measure(first, opening: dots)
+  [opened, @add_measure(last, closing: dots)]
+}
+
+// A count is typed at the end of its stave.
+fn Typist.add_count(edit self, count: Count) {
+  text = count.wording.text.replace("@", "{count.times}")
+  column = @rows[0].size - 2
+  match count.place {
+    :beside_top => @rows[0].add(" {text}")
+    :beside_bottom => @rows[@rows.size - 1].add(" {text}")
+    :over => @directions_over.add("\n{" ".repeat(column)}{text}")
+    :under => @directions_under = "{" ".repeat(column)}{text}\n"
+  }
+
+  @end_stave()
+}
+
+fn Typist.add_measure(
+  edit self,
+  measure: Measure,
+  opening: Str = "",
+  closing: Str = "",
+  ending: Str = "",
+) -> HeardBar {
+  if @is_stave_full { @end_stave() }
   if @rows.is_empty() {
     is_labeled = @layout != :unlabeled
     @rows =
       @instrument.labels.words().map(label => "{(if is_labeled { label } else { "" }).pad_end(2)}|")
   }
 
-  @draw(if measure.is_repeated { ":---" } else { "---" })
-  for strum in measure.strums() { @add_strum(strum) }
-  @draw(if measure.is_repeated { ":|" } else { "|" })
-
-  @bar_count += 1
-  bar = HeardBar {
-    number: @bar_count,
-    time: @time,
-    strums: measure.strums().map(strum => @heard(strum)),
+  if ending != "" {
+    @directions_over = @directions_over.pad_end(@rows[0].size) + ending
   }
 
-  @typed.played.grow_by(if measure.is_repeated { 2 } else { 1 }, bar)
-  if measure.ends_stave { @end_stave() }
+  @draw("{opening}---")
+  var strums = measure.strums().map(strum => @heard(strum))
+  for strum in measure.strums() { @add_strum(strum) }
+  if strums.is_empty() and measure.is_percent_if_empty and @last_strums is some(last) {
+    strums = last
+    for at in 0..@rows.size {
+      @rows[at].add(if at == @rows.size / 2 { "%" } else { "-" })
+    }
+  }
+
+  @draw("{if ending == "" { "" } else { "-" }}{closing}|")
+  @is_stave_full = measure.ends_stave
+  @last_strums = strums
+  @bar_count += 1
+  HeardBar { number: @bar_count, time: @time, strums }
 }
 
 fn Typist.draw(edit self, text: Str) {
@@ -193,9 +284,15 @@ fn Typist.end_stave(edit self) {
 
   if @layout == :upside_down { @rows.reverse() }
   strings = @rows.join(if @layout == :double_spaced { "\n\n" } else { "\n" })
-  @typed.text.add("{@letters}\n{strings}\n    we sing 12 - 3 songs\n\n")
+  for line in [@directions_over, @letters, strings] {
+    if line != "" { @typed.text.add("{line}\n") }
+  }
+
+  @typed.text.add("{@directions_under}    we sing 12 - 3 songs\n\n")
   @rows.clear()
   @letters = ""
+  @directions_over = ""
+  @directions_under = ""
 }
 
 fn Typist.heard(self, strum: Strum) -> Heard {

@@ -1,12 +1,19 @@
 // Checks the note list of a generated tab against the notes that were typed, and the tidy copy
 // against the note list.
-import ./generated { Instrument, Tab }
+import ./generated { Instrument, Tab, Typed }
 import ./samples { listed }
 import ./setup { Setup }
 import ./song
 import ./tidy
 
 type Extra = Int where 0 <= it <= 30
+
+// A failing test prints the log, and the text is far easier to read than the Tab.
+fn type_out(tab: Tab) -> Typed {
+  typed = tab.typed()
+  Log.line("{typed.text}")
+  typed
+}
 
 // A chord or a rest, as the note list prints it.
 data Printed { beat: Text, notes: List<Text>, length: Text, timing: Text }
@@ -50,7 +57,7 @@ fn fraction_of(text: Str) -> Fraction {
 
 test "the note list has just the notes that were typed" (tab: Tab) {
   set_time_limit(120s)
-  typed = tab.typed()
+  typed = type_out(tab)
   bars = printed_bars(typed.text)
   expect bars.map(bar => bar.number) == typed.played.map(bar => "{bar.number}")
   for at, bar in typed.played {
@@ -62,7 +69,7 @@ test "the note list has just the notes that were typed" (tab: Tab) {
 
 test "each note starts as the last ends, and a bar with an estimate is exactly full" (tab: Tab) {
   set_time_limit(120s)
-  typed = tab.typed()
+  typed = type_out(tab)
   for at, bar in printed_bars(typed.text) {
     time = typed.played[at].time
     var total = Fraction(0, 1)
@@ -81,9 +88,9 @@ test "each note starts as the last ends, and a bar with an estimate is exactly f
 test "the tidy copy fits the page, and is the same music" (tab: Tab, extra: Extra) {
   set_time_limit(120s)
   width = 20 + extra
-  typed = tab.typed().text
+  typed = type_out(tab).text
   tidied = tidy.write(song.read(typed, Setup {}), width)
-  expect tidied.lines().all(line => line.size <= width or line.starts_with("Tuning:"))
+  expect tidied.lines().filter(line => line.size > width and not line.starts_with("Tuning:")) == []
   expect listed(tidied) == listed(typed)
 }
 
