@@ -1,5 +1,10 @@
 # Notes
 
+## Open question
+- A bar with a rest and a slide that has one letter, such as `q h q` over `0`, nothing and `5/7`, has as
+  many letters as notes. It can't be told from a row that isn't lined up, so the letters are paired off
+  in order, and the rest is lost. Should their places win instead?
+
 ## Rules that must always hold
 1. Every pitch is the string's tuning, plus the fret, plus the capo.
 2. Durations that were guessed fill their bar exactly, and every note gets some time.
@@ -59,7 +64,10 @@ Rhythm
 - Dashes at the start of a bar are a rest if there are three or more, and no fewer than the columns
   from one note to the next.
 - A row of only `E`, `H`, `S` and `T` may be chords or techniques. It's read as durations if it times a
-  whole bar exactly, or starts with `r:` or `Rhythm:`.
+  whole bar exactly, or starts with `r:` or `Rhythm:`. So is a row with a `q` and an English word, such
+  as `the q`, which gets a warning if it isn't used.
+- A bar with as many letters as chords pairs them off in order, wherever they stand. It gets a warning
+  if that gives a chord another duration than the one over it.
 - Written durations that don't add up are kept, with a warning, since the bar may be a pickup.
 - If they leave no time for a note without a letter, it shares the time of the note before it, or else
   the whole bar is estimated. Both get a warning.
@@ -77,6 +85,7 @@ Repeats
 
 The tidy copy
 - The spacing inside a bar is kept, even in `1214`, since it may be the only record of the rhythm.
+- A bar gets more dashes at an end that its durations run past, if they wouldn't fit over it.
 - Double bar lines become single. Staves are split to fit the page, and never merged.
 - A double-spaced stave is drawn without its blank lines. One-string staves that would be read back as
   one get a second blank line.

@@ -14,8 +14,27 @@ pub data Mark {
   is_tied: Bool,
 }
 
-// `is_certain` is false if the letters could be something else: E is also a chord, and H, S and T
-// are also hammer-ons, slides and taps.
+pub fn Mark.end(self) -> Int { @column + @text.size }
+
+// Marks that were typed before their bar are piled up in its first column. This gives the earlier
+// ones negative columns, so that no other mark has to move.
+pub fn spread_left(edit marks: List<Mark>) {
+  for at in reverse 1..marks.size {
+    if marks[at - 1].column == 0 {
+      marks[at - 1].column = min(marks[at].column - marks[at - 1].text.size, 0)
+    }
+  }
+}
+
+// Moves each mark clear of the one before it.
+pub fn spread_right(edit marks: List<Mark>) {
+  for at in 1..marks.size {
+    marks[at].column = max(marks[at].column, marks[at - 1].end())
+  }
+}
+
+// `is_certain` is false if the letters could be something else: E is also a chord, H, S and T are
+// also hammer-ons, slides and taps, and "the q" is also prose.
 pub data Row { marks: List<Mark>, is_certain: Bool }
 
 table ticks_of(letter: Char) -> Positive? {
@@ -43,9 +62,7 @@ pub fn parse(line: Str) -> Row? {
     }
 
     mark = try read_mark(chars, at)
-    if marks.last() is some(last)
-        and last.column + last.text.size == at
-        and last.text != mark.text {
+    if marks.last() is some(last) and last.end() == at and last.text != mark.text {
       spells_word = true
     }
 
@@ -54,14 +71,23 @@ pub fn parse(line: Str) -> Row? {
   }
 
   // Lyrics such as "we see the" are made of the same letters.
-  has_quarter = line.has('q') or line.has('Q')
-  if marks.is_empty() or (spells_word and not is_labeled and not has_quarter) { return none }
+  if marks.is_empty() or (spells_word and not is_labeled and not has_quarter(line)) { return none }
 
-  Row {
-    marks,
-    is_certain: is_labeled or has_quarter or line.chars.any(char => char is 'w' | 'W' | 'e' | '.'),
-  }
+  has_sure_letter = has_quarter(line) or line.chars.any(char => char is 'w' | 'W' | 'e' | '.')
+  may_be_prose = spells_word and line.words().any(word => is_english(word))
+  Row { marks, is_certain: is_labeled or (has_sure_letter and not may_be_prose) }
 }
+
+fn has_quarter(text: Str) -> Bool { text.has('q') or text.has('Q') }
+
+// Quick notes' letters may touch, as in "sse", so only real words count.
+const english_words: List<Text> = [
+  "eh", "ewe", "he", "see", "sees", "set", "sets", "sew", "she", "sheet", "sheets", "stew", "sweet",
+  "sweetest", "sweets", "tee", "teeth", "test", "tests", "the", "thee", "these", "tweet", "we",
+  "wee", "west", "wet", "whew",
+]
+
+fn is_english(word: Str) -> Bool { english_words.has(word.trim_chars(".").lower_ascii()) }
 
 fn read_mark(chars: [Char], column: Int) -> Mark? {
   is_tied = chars[column] is '+' | '~'
@@ -87,9 +113,11 @@ fn read_mark(chars: [Char], column: Int) -> Mark? {
 
 // True of a row of durations, even one with a slip in it, that shouldn't be passed over in silence.
 pub fn resembles_row(line: Str) -> Bool {
+  if parse(line) is some(row) and (row.is_certain or has_quarter(line)) { return true }
+
   words = line.words().list()
   marks = words.filter(word => word.size <= 3 and parse(word) is not none)
-  2 * marks.size > words.size and marks.any(word => word.has('q') or word.has('Q'))
+  2 * marks.size > words.size and marks.any(word => has_quarter(word))
 }
 
 fn ticks(line: Str) -> List<Positive>? { parse(line)?.marks.map(mark => mark.ticks) }

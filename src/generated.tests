@@ -2,6 +2,17 @@
 // code with the reader, so that it can judge it.
 import ./pitch { Fret }
 
+// In its lowest terms.
+pub data Fraction { top: Int, bottom: Int }
+
+pub fn Fraction.new(top: Int, bottom: Int) -> Fraction {
+  Fraction { top: top / top.gcd(bottom), bottom: bottom / top.gcd(bottom) }
+}
+
+pub fn Fraction.plus(self, other: Fraction) -> Fraction {
+  Fraction(@top * other.bottom + other.top * @bottom, @bottom * other.bottom)
+}
+
 type Dashes = Int where 1 <= it <= 4
 
 table Mark | text: Str {
@@ -11,12 +22,29 @@ table Mark | text: Str {
   vibrato  | "~"
 }
 
-table Letter | text: Str {
-  blank      | ""
-  quarter    | "q"
-  eighth     | "e"
-  dotted     | "e."
+table Value     | text: Str | per_whole: Int {
+  quarter       | "q"       | 4
+  eighth        | "e"       | 8
+  sixteenth     | "s"       | 16
+  thirty_second | "t"       | 32
+  half          | "h"       | 2
+  whole         | "w"       | 1
 }
+
+table Suffix    | text: Str | top: Int | bottom: Int {
+  plain         | ""        | 1        | 1
+  dotted        | "."       | 3        | 2
+  double_dotted | ".."      | 7        | 4
+  triplet       | "3"       | 2        | 3
+}
+
+pub type Letter { value: Value, suffix: Suffix, pub is_tied: Bool }
+
+fn Letter.text(self) -> Text {
+  "{if @is_tied { "+" } else { "" }}{@value.text}{@suffix.text}"
+}
+
+pub fn Letter.length(self) -> Fraction { Fraction(@suffix.top, @suffix.bottom * @value.per_whole) }
 
 // The pitches are from the thinnest string, and come from a tuning chart.
 pub table Instrument | declaration: Str      | labels: Str     | pitches: Str {
@@ -67,17 +95,28 @@ pub table Time | beats: Int | unit: Int {
 type Stop = fret(Fret) | muted | silent
 type Layout = labeled | unlabeled | double_spaced | upside_down
 
-data Strum { stops: [Stop; 7], is_right_aligned: Bool, mark: Mark, letter: Letter, dashes: Dashes }
+data Strum { stops: [Stop; 7], is_right_aligned: Bool, mark: Mark, letter: Letter?, dashes: Dashes }
+type Lettering = unlettered | partly | fully
 type StrumCount = Int where 0 <= it <= 9
 
 data Measure {
   drawn: [Strum; 9],
   strum_count: StrumCount,
+  lettering: Lettering,
   is_percent_if_empty: Bool,
   ends_stave: Bool,
 }
 
-fn Measure.strums(self) -> [Strum] { @drawn[..@strum_count] }
+fn Measure.strums(self) -> List<Strum> {
+  @drawn[..@strum_count].map(strum => Strum {
+    ..strum,
+    letter: match @lettering {
+      :unlettered => none
+      :partly => strum.letter
+      :fully => some(strum.letter else Letter { value: :eighth, suffix: :plain, is_tied: false })
+    },
+  })
+}
 
 type Times = Int where 1 <= it <= 4
 type CountPlace = beside_top | beside_bottom | over | under
@@ -105,6 +144,7 @@ data Section {
   capo: Fret?,
   time: Time?,
   layout: Layout,
+  has_letters_under: Bool,
   phrases: [Phrase?; 3],
 }
 
@@ -112,9 +152,10 @@ data Section {
 pub data Tab { sections: [Section; 3] }
 
 // A chord or a rest. Each note is its string, fret, pitch and MIDI number.
-pub data Heard { notes: List<Text> }
+pub data Heard { notes: List<Text>, letter: Letter? }
 
-pub data HeardBar { number: Int, time: Time, strums: List<Heard> }
+// `source` is the bar that has the notes, which is an earlier one for a % sign.
+pub data HeardBar { number: Int, source: Int, time: Time, strums: List<Heard> }
 
 // A file, and its bars in the order of play.
 pub data Typed { text: Text = "", played: List<HeardBar> = [] }
@@ -128,10 +169,12 @@ type Typist {
   bar_count: Int = 0,
   rows: List<Text> = [],  // The stave that's being typed.
   letters: Text = "",
+  has_touching_letters: Bool = false,
+  has_letters_under: Bool = false,
   directions_over: Text = "",
   directions_under: Text = "",
   is_stave_full: Bool = false,
-  last_strums: List<Heard>? = none,  // Of this section's last bar, for a % sign.
+  last_bar: HeardBar? = none,  // Of this section, for a % sign.
 }
 
 pub fn Tab.typed(self) -> Typed {
@@ -146,7 +189,8 @@ pub fn Tab.typed(self) -> Typed {
 }
 
 fn Typist.declare(edit self, section: Section) {
-  @last_strums = none
+  @last_bar = none
+  @has_letters_under = section.has_letters_under
   is_first = @typed.text.is_empty()
   @instrument = section.instrument else @instrument
   @layout = match section.layout {
@@ -241,10 +285,14 @@ fn Typist.add_measure(
   }
 
   @draw("{opening}---")
-  var strums = measure.strums().map(strum => @heard(strum))
+  @bar_count += 1
+  strums = measure.strums()
+    .map(strum => @heard(strum))
+    .filter(strum => strum.letter is not none or not strum.notes.is_empty())
+  var bar = HeardBar { number: @bar_count, source: @bar_count, time: @time, strums }
   for strum in measure.strums() { @add_strum(strum) }
-  if strums.is_empty() and measure.is_percent_if_empty and @last_strums is some(last) {
-    strums = last
+  if measure.strum_count == 0 and measure.is_percent_if_empty and @last_bar is some(last) {
+    bar = HeardBar { ..last, number: bar.number }
     for at in 0..@rows.size {
       @rows[at].add(if at == @rows.size / 2 { "%" } else { "-" })
     }
@@ -252,9 +300,8 @@ fn Typist.add_measure(
 
   @draw("{if ending == "" { "" } else { "-" }}{closing}|")
   @is_stave_full = measure.ends_stave
-  @last_strums = strums
-  @bar_count += 1
-  HeardBar { number: @bar_count, time: @time, strums }
+  @last_bar = bar
+  bar
 }
 
 fn Typist.draw(edit self, text: Str) {
@@ -262,10 +309,13 @@ fn Typist.draw(edit self, text: Str) {
 }
 
 fn Typist.add_strum(edit self, strum: Strum) {
-  if strum.letter != :blank {
-    @letters = @letters.pad_end(@rows[0].size) + strum.letter.text
+  letter = strum.letter?.text() else ""
+  if letter != "" {
+    if @letters.size == @rows[0].size { @has_touching_letters = true }
+    @letters = @letters.pad_end(@rows[0].size) + letter
   }
 
+  dashes = max(strum.dashes, letter.size - 2)
   for string in 0..@rows.size {
     digits: Text = match strum.stops[string] {
       :fret(fret) => "{fret}"
@@ -275,7 +325,7 @@ fn Typist.add_strum(edit self, strum: Strum) {
 
     edit row = @rows[string]
     row.add(if strum.is_right_aligned { digits.pad_start(2, '-') } else { digits.pad_end(2, '-') })
-    row.add((if digits == "" { "" } else { strum.mark.text }).pad_end(strum.dashes, '-'))
+    row.add((if digits == "" { "" } else { strum.mark.text }).pad_end(dashes, '-'))
   }
 }
 
@@ -284,13 +334,21 @@ fn Typist.end_stave(edit self) {
 
   if @layout == :upside_down { @rows.reverse() }
   strings = @rows.join(if @layout == :double_spaced { "\n\n" } else { "\n" })
-  for line in [@directions_over, @letters, strings] {
+
+  // Without its label, such a row could be words or techniques.
+  if @letters != "" and (@has_touching_letters or @letters.find_in(ascii_set("wqe.")) is none) {
+    @letters = "r:{@letters[2..]}"
+  }
+
+  lines: List<Text> = if @has_letters_under { [strings, @letters] } else { [@letters, strings] }
+  for line in [@directions_over] + lines {
     if line != "" { @typed.text.add("{line}\n") }
   }
 
   @typed.text.add("{@directions_under}    we sing 12 - 3 songs\n\n")
   @rows.clear()
   @letters = ""
+  @has_touching_letters = false
   @directions_over = ""
   @directions_under = ""
 }
@@ -309,5 +367,5 @@ fn Typist.heard(self, strum: Strum) -> Heard {
     }
   }
 
-  Heard { notes }
+  Heard { notes, letter: strum.letter }
 }

@@ -147,6 +147,22 @@ fn owners_of(marks: [Mark], chords: [Chord]) -> List<Size?> {
   owners
 }
 
+// True if pairing off gives some chord another duration than the one that's over it, or a column
+// away.
+pub fn overrules_mark(chords: [Chord], marks: [Mark]) -> Bool {
+  // A row that starts well before its bar was never meant to line up.
+  if marks.size != chords.size or marks.get(1)?.column == 0 { return false }
+
+  for at, chord in chords {
+    if chord.start - 1 <= marks[at].column <= chord.end { continue }
+
+    over = marks.get(marks.partition_point(mark => mark.column < chord.start - 1)) else continue
+    if over.column <= chord.end and over.text != marks[at].text { return true }
+  }
+
+  false
+}
+
 fn spaced_slots(chords: [Chord], width: Positive) -> List<Slot> {
   first = chords.first() else return [Slot { chord: none, gap: width }]
   gaps = gaps_after(chords, width)

@@ -1,6 +1,6 @@
 // Checks the note list of a generated tab against the notes that were typed, and the tidy copy
 // against the note list.
-import ./generated { Instrument, Tab, Typed }
+import ./generated { Fraction, HeardBar, Instrument, Letter, Tab, Typed }
 import ./samples { listed }
 import ./setup { Setup }
 import ./song
@@ -16,7 +16,7 @@ fn type_out(tab: Tab) -> Typed {
 }
 
 // A chord or a rest, as the note list prints it.
-data Printed { beat: Text, notes: List<Text>, length: Text, timing: Text }
+data Printed { beat: Text, notes: List<Text>, length: Text, timing: Text, is_tied: Bool }
 
 data PrintedBar { number: Text, pass: Text, events: List<Printed> }
 
@@ -29,19 +29,9 @@ fn printed_bars(text: Str) -> List<PrintedBar> {
       notes: rows.filter(cells => cells[3] != "-").map(cells => cells[4..8].join(" ")),
       length: rows[0][8],
       timing: rows[0][9],
+      is_tied: rows.all(cells => cells[6] == "held" or cells.last() == "tied"),
     }),
   })
-}
-
-// In its lowest terms.
-data Fraction { top: Int, bottom: Int }
-
-fn Fraction.new(top: Int, bottom: Int) -> Fraction {
-  Fraction { top: top / top.gcd(bottom), bottom: bottom / top.gcd(bottom) }
-}
-
-fn Fraction.plus(self, other: Fraction) -> Fraction {
-  Fraction(@top * other.bottom + other.top * @bottom, @bottom * other.bottom)
 }
 
 // Reads 2, 1/4 or 2+1/4.
@@ -82,6 +72,57 @@ test "each note starts as the last ends, and a bar with an estimate is exactly f
     if bar.events.any(event => event.timing == "estimate") {
       expect total == Fraction(time.beats, time.unit)
     }
+  }
+}
+
+fn Printed.is_timed_by(self, typed: Letter?) -> Bool {
+  letter = typed else return @timing == "estimate" and not @is_tied
+  @timing == "written" and fraction_of(@length) == letter.length() and @is_tied == letter.is_tied
+}
+
+fn expect_timing(bar: HeardBar, events: [Printed], warnings: [Text]) {
+  letters = bar.strums.filter_map(strum => strum.letter)
+  chords = bar.strums.filter(strum => not strum.notes.is_empty())
+  var total = Fraction(0, 1)
+  for letter in letters { total = total.plus(letter.length()) }
+  spare = bar.time.beats * total.bottom - total.top * bar.time.unit
+
+  if letters.is_empty() {
+    expect events.all(event => event.is_timed_by(none)) and warnings.is_empty()
+  } else if letters.size == chords.size {
+    // They pair off in order, even if one letter is over a rest and one chord has none.
+    expect events.size == letters.size
+    for at, event in events {
+      expect event.is_timed_by(letters[at])
+      if chords[at].letter is some(own) and own != letters[at] {
+        expect warnings.any(warning => warning.contains("in order"))
+      }
+    }
+
+    if bar.strums.size == chords.size { expect warnings.is_empty() == (spare == 0) }
+  } else {
+    is_fully_lettered = letters.size == bar.strums.size
+    has_no_time = not is_fully_lettered and spare <= 0
+    expect warnings.size == if has_no_time or (is_fully_lettered and spare != 0) { 1 } else { 0 }
+    if has_no_time {
+      for at, event in events.filter(each => not each.notes.is_empty()) {
+        expect event.is_timed_by(chords[at].letter) or event.is_timed_by(none)
+      }
+    } else {
+      expect events.map(event => event.notes) == bar.strums.map(strum => strum.notes)
+      for at, event in events { expect event.is_timed_by(bar.strums[at].letter) }
+    }
+  }
+}
+
+test "a written length is kept or else reported, and any other is an estimate" (tab: Tab) {
+  set_time_limit(120s)
+  typed = type_out(tab)
+  warnings = song.read(typed.text, Setup {}).warnings.map(warning => warning.message)
+  for at, printed in printed_bars(typed.text) {
+    bar = typed.played[at]
+    own = warnings.filter(warning => warning.starts_with("the durations of bar {bar.source} "))
+    expect_timing(bar, printed.events, own)
   }
 }
 

@@ -85,7 +85,7 @@ fn Song.check_unread(edit self, line: Line, touches_stave: Bool) {
     @unfollowed.add(line.number)
   }
 
-  if durations.resembles_row(line.text) or durations.parse(line.text)?.is_certain == true {
+  if durations.resembles_row(line.text) {
     @warn(
       line.number,
       "these durations aren't used: a stave takes one row that touches it, of w h q e s t",
@@ -184,11 +184,38 @@ fn Bar.is_timed_by(self, marks: [Mark]) -> Bool {
   marks.size >= @chords.size and @rhythm_from(marks)?.is_full() == true
 }
 
+// The tidy copy has to draw every mark over its own bar. So a bar that's too narrow for that gets
+// more dashes before it's timed, and the copy is then timed the same way.
+fn Bar.make_room_for_marks(edit self) {
+  // With a mark for each chord, only their order matters.
+  if @marks.size != @chords.size { durations.spread_left(edit @marks) }
+  durations.spread_right(edit @marks)
+  before = max(-@marks[0].column, 0)
+  after = max(@marks[@marks.size - 1].column + 1 - @grid.width(), 0)
+  if before == 0 and after == 0 { return }
+
+  for edit row in @grid.rows {
+    row = List.filled(before, '-') + row + List.filled(after, '-')
+  }
+
+  for edit mark in @marks { mark.column += before }
+  for edit placed in @words { placed.word.column += before }
+
+  var repeated_warnings = List<Warning>()
+  @chords = chords.read(@grid, edit repeated_warnings)
+  @rhythm = rhythm.estimate(@chords, @grid.width(), @setup.meter)
+}
+
 // Puts the bar's written durations in place of its estimates.
 fn Song.add_bar(edit self, take bar: Bar) {
   line = bar.grid.lines[0]
   name = "bar {@bars.size + 1}"
   if not bar.marks.is_empty() {
+    if rhythm.overrules_mark(bar.chords, bar.marks) {
+      @warn(line, "the durations of {name} go to its notes in order, and not by where they stand")
+    }
+
+    bar.make_room_for_marks()
     if bar.rhythm_from(bar.marks) is some(written) {
       bar.rhythm = written
     } else {

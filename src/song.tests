@@ -47,3 +47,25 @@ test "a row that can't be used is reported" {
     each("   q q z q\n", "   q q q q\n\n", "   q q q q\n   e e e e\n") + "e|-0-2-3-5-|"
   )[1] == "these durations aren't used: a stave takes one row that touches it, of w h q e s t"
 }
+
+test "a letter that's taken from the note under it is reported" {
+  expect timing("   q h q\ne|-0---5/7-|") == [
+    "1/4 1/2 1/4",
+    "the durations of bar 1 go to its notes in order, and not by where they stand",
+  ]
+  expect timing("     q q q q\ne|-0-2-3-5-|") == ["1/4 1/4 1/4 1/4"]
+}
+
+test "prose that's made of duration letters times nothing, and is reported" {
+  prose = each("the q", "We see the Q.", "   set q")
+  expect timing(each("{prose}\ne|-0-2-3-5-|", "e|-0-2-3-5-|\n{prose}")) == [
+    "~1/4 ~1/4 ~1/4 ~1/4",
+    "these durations aren't used: a stave takes one row that touches it, of w h q e s t",
+  ]
+}
+
+test "letters may touch, and may even spell a word if they're labeled or fill a bar" {
+  expect timing("   q sse\ne|-0-357-|")[0] == "1/4 1/16 1/16 1/8"
+  expect timing("r: q see\ne|-0-357-|")[0] == "1/4 1/16 1/8 1/8"
+  expect timing("   q see q..\ne|-0-357-9-|") == ["1/4 1/16 1/8 1/8 7/16"]
+}

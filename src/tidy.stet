@@ -163,7 +163,7 @@ fn lay_out(bars: [Bar], room: Int) -> List<List<Piece>> {
     }
 
     systems[systems.size - 1].push(whole)
-    left = if count_text(bar).is_empty() { left - size } else { 0 }
+    left = if needed == size { left - size } else { 0 }
   }
 
   systems
@@ -192,9 +192,9 @@ fn count_text(bar: Bar) -> Text {
   if bar.signs.times is some(times) and times != 2 { " x{times}" } else { "" }
 }
 
-// The columns that a bar needs past its bar line, if it's the last of a line.
+// The columns that a bar needs past its bar line. If it needs any, it ends its line.
 fn overhang(bar: Bar) -> Int {
-  last_mark = bar.marks.map(mark => mark.column + mark.text.size).max() else 0
+  last_mark = bar.marks.map(mark => mark.end()).max() else 0
   max(count_text(bar).size, last_mark - bar.grid.width() - closing(bar).size)
 }
 

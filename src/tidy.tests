@@ -149,3 +149,14 @@ test "the end of a heading or a caption isn't read as durations" {
 test "the end of a caption isn't read as a string" {
   expect_same_music("e|-1-2-3-4-|-5-6-7-8-|\nB|---------|---------|\n  Song [Drop D]")
 }
+
+test "a bar is widened for durations that run past its ends" {
+  expect tidied("   q q q q\ne|-0-|") == ["r: qqqq", "e|-0---|"]
+  expect tidied("q q  h\ne  |-0-|") == ["r:qqh", "e|--0-|"]
+}
+
+test "crowded durations stay with their notes" {
+  row = each("the q", "qh", "q. e q. h", "r:q e3 e3 e3 e3 e3 e3 q", "    +q..h  e")
+  stave = each("e|-5|", "e  |-0-2-|", "e|--0|||2-3-5-|")
+  expect_same_music("{row}\n{stave}", each(20, 80))
+}
