@@ -180,8 +180,15 @@ fn Bar.rhythm_from(self, marks: [Mark]) -> Rhythm? {
   rhythm.from_marks(@chords, marks, @grid.width(), @setup.meter)
 }
 
+// True if the marks would time the whole bar, were they in the right columns.
+pub fn Bar.could_be_timed_by(self, marks: [Mark]) -> Bool {
+  marks.size >= @chords.size
+    and marks.sum(mark => mark.ticks) * @setup.meter.unit
+      == @setup.meter.beats * durations.ticks_per_whole
+}
+
 fn Bar.is_timed_by(self, marks: [Mark]) -> Bool {
-  marks.size >= @chords.size and @rhythm_from(marks)?.is_full() == true
+  @could_be_timed_by(marks) and @rhythm_from(marks) is not none
 }
 
 // The tidy copy has to draw every mark over its own bar. So a bar that's too narrow for that gets

@@ -69,3 +69,7 @@ test "letters may touch, and may even spell a word if they're labeled or fill a 
   expect timing("r: q see\ne|-0-357-|")[0] == "1/4 1/16 1/8 1/8"
   expect timing("   q see q..\ne|-0-357-9-|") == ["1/4 1/16 1/8 1/8 7/16"]
 }
+
+test "chord names aren't rests, even if an estimate could fill the bar around them" {
+  expect timing("   E   E\ne|--------0-|") == timing("e|--------0-|")
+}

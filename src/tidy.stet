@@ -75,10 +75,10 @@ fn Page.add_text(edit self, text: Str) {
   @add_wrapped(text, may_retune: retunes(text))
 }
 
-fn Page.add_wrapped(edit self, text: Str, may_retune: Bool, is_caption: Bool = false) {
+fn Page.add_wrapped(edit self, text: Str, may_retune: Bool, may_be_chords: Bool = false) {
   lines = wrap.split_text(text, @width)
   for line in lines {
-    @add_fragment(line, may_retune, may_be_chords: is_caption and lines.size == 1)
+    @add_fragment(line, may_retune, may_be_chords: may_be_chords and lines.size == 1)
   }
 }
 
@@ -204,10 +204,20 @@ type Captions {
   below: Map<Int, List<Word>> = Map(),
   endings: List<Word> = [],
   durations: List<Word> = [],
+  bar_lines: List<Int> = [],  // The one before each bar.
+}
+
+// A row such as "E E E E" may be read as durations once the "Am" after it has been wrapped away.
+fn Captions.could_time(self, bars: [Bar], text: Str) -> Bool {
+  row = durations.parse(text) else return false
+  row.marks
+    .group_by(mark => max(@bar_lines.partition_point(column => column <= mark.column) - 1, 0))
+    .any((at, marks) => bars[at].could_be_timed_by(marks))
 }
 
 // `start` is the column of the page at which the piece's cells begin.
 fn Captions.add(edit self, bar: Bar, piece: Piece, start: Int) {
+  @bar_lines.push(start - bar.signs.opened - 1)
   shift = start - piece.from
   for mark in bar.marks {
     if piece.from <= mark.column < piece.to {
@@ -246,7 +256,7 @@ fn row_text(lead: Str, words: [Word], gap: Int) -> Text {
   text
 }
 
-fn Page.add_captions(edit self, rows: Map<Int, List<Word>>) {
+fn Page.add_captions(edit self, rows: Map<Int, List<Word>>, could_time: fn(Str) -> Bool) {
   for line in rows.keys().sorted() {
     text = row_text("", rows[line], gap: 1)
 
@@ -256,7 +266,8 @@ fn Page.add_captions(edit self, rows: Map<Int, List<Word>>) {
       if chars.size > @width and chars[at] == ' ' and chars[at - 1] == ' ' { _ = chars.remove(at) }
     }
 
-    @add_wrapped(source.text_of(chars), may_retune: false, is_caption: true)
+    drawn = source.text_of(chars)
+    @add_wrapped(drawn, may_retune: false, may_be_chords: not could_time(drawn))
   }
 }
 
@@ -320,7 +331,8 @@ fn Page.add_system(
     }
   }
 
-  @add_captions(captions.above)
+  shown = bars[pieces[0].bar..last.bar + 1]
+  @add_captions(captions.above, text => captions.could_time(shown, text))
   @declare_capo_and_meter(bars[0].setup)  // A scrap of a caption may have changed them.
   if not captions.endings.is_empty() { @add(row_text("", captions.endings, gap: 1)) }
   if not captions.durations.is_empty() {
@@ -329,6 +341,6 @@ fn Page.add_system(
 
   @lines.append(strings)
   if labels.size == 1 { @keep_last_line_apart() }
-  @add_captions(captions.below)
+  @add_captions(captions.below, text => captions.could_time(shown, text))
   for remark in displaced { @add_wrapped(remark, may_retune and retunes(remark)) }
 }

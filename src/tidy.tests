@@ -160,3 +160,8 @@ test "crowded durations stay with their notes" {
   stave = each("e|-5|", "e  |-0-2-|", "e|--0|||2-3-5-|")
   expect_same_music("{row}\n{stave}", each(20, 80))
 }
+
+test "chord names don't become durations when the others are wrapped away" {
+  expect_same_music("Time: 2/4\n   E E E   E   Am\ne|-1-2-3---4-|-5-6-7-8-|")
+  expect tidied("     H   H\ne|-0-2-3-5-|-0-|")[0] == "     H   H"
+}
