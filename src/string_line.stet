@@ -190,8 +190,16 @@ fn looks_like_tab(body: [Char], is_labeled: Bool) -> Bool {
     return true
   }
 
+  // Nor does it need dashes, if it has only frets and their marks, as "e|<12>|" does.
+  if is_labeled and body.first() == '|' and is_only_frets(body) { return true }
+
   (body.count(char => char == '-') >= 2 or body.has('|'))
     and if is_labeled { ruled + marks > foreign } else { ruled > foreign }
+}
+
+fn is_only_frets(body: [Char]) -> Bool {
+  body.any(char => char.is_digit())
+    and source.text_of(body).bytes.all(byte => tab_marks.has(byte) or byte is '|' | ':' | '^' | 'v')
 }
 
 // True of a line such as "Intro: e|--5--7--|", whose frets would otherwise be lost in silence.
@@ -221,6 +229,9 @@ expect parts("e|-0-|[see [--5--]]") == "E |-0-| [see [--5--]]"
 expect parts("e[-0-][x3]") == "E |-0-||x3|"
 expect parts("h5--7--") == "B 5--7--"
 expect parts("B|* 3   5 *|") == "B |*-3---5-*|"
+expect parts("e|<12>|") == "E |<12>|"
+expect parts("e| t5 7v |") == "E |-t5-7v-|"
+expect parts(each("A|%|%|", "A|B7|E7|")) == "not tab"
 expect parts("#-----") == "not tab"
 expect parts("A | D7 | E7 |") == "not tab"
 expect parts("A [1] well-known tune [Traditional]") == "not tab"

@@ -136,12 +136,43 @@ data Piece { bar: Size, from: Size, to: Size }
 fn Page.add_staff(edit self, staff: Staff, bars: [Bar]) {
   @declare(bars[0].setup)
   labels = labels_for(bars[0].tuning, @declared.tuning)
-  systems = lay_out(bars, @width - labels[0].size - 1)
+  room = @width - labels[0].size
+  var opener = "|", systems = lay_out(bars, room - 1)
+  if not systems.all(pieces => looks_like_tab(bars, pieces)) {
+    opener = "|-|"  // That's always a string, and too short to be a bar.
+    systems = lay_out(bars, room - opener.size)
+  }
+
   for at, pieces in systems {
     if at > 0 { @add("") }
     remarks = if at + 1 == systems.size { staff.remarks[..] } else { [] }
-    @add_system(bars, pieces, labels, remarks, may_retune: staff.retunes)
+    @add_system(bars, pieces, labels, opener, remarks, may_retune: staff.retunes)
   }
+}
+
+// Cut off from its neighbors' dashes, a bar such as "|%|" would be taken for text.
+fn looks_like_tab(bars: [Bar], pieces: [Piece]) -> Bool {
+  first = bars[pieces[0].bar]
+  if pieces[0].to - pieces[0].from < first.grid.width() { return true }
+
+  for string, row in first.grid.rows {
+    if first.signs.opened == 0 and row[0] == '-' { continue }
+
+    var body = "|"
+    for piece in pieces { body.add(draw(bars[piece.bar], piece, string)) }
+    if not string_line.is_labeled_string("e{body}") { return false }
+  }
+
+  true
+}
+
+// One string of a piece, after its opening bar line.
+fn draw(bar: Bar, piece: Piece, string: Size) -> Text {
+  row = bar.grid.rows[string]
+  var text = if piece.from == 0 { opening(bar) } else { "" }
+  text.add(source.text_of(row[piece.from..piece.to]))
+  text.add(if piece.to == row.size { closing(bar) } else { continued })
+  text
 }
 
 // Fills each line with whole bars. A bar that's too wide for that gets lines of its own.
@@ -289,11 +320,11 @@ fn Page.add_system(
   bars: [Bar],
   pieces: [Piece],
   labels: [Text],
+  opener: Str,
   remarks: [Text],
   may_retune: Bool,
 ) {
-  var strings =
-    labels.map(label => if pieces[0].from == 0 { "{label}|" } else { label + continued })
+  var strings = labels.map(label => label + if pieces[0].from == 0 { opener } else { continued })
   var captions = Captions {}
   for piece in pieces {
     bar = bars[piece.bar]
@@ -302,11 +333,7 @@ fn Page.add_system(
       piece,
       strings[0].char_count() + if piece.from == 0 { bar.signs.opened } else { 0 },
     )
-    for at, row in bar.grid.rows {
-      if piece.from == 0 { strings[at].add(opening(bar)) }
-      strings[at].add(source.text_of(row[piece.from..piece.to]))
-      strings[at].add(if piece.to == row.size { closing(bar) } else { continued })
-    }
+    for at in 0..strings.size { strings[at].add(draw(bar, piece, at)) }
   }
 
   last = pieces[pieces.size - 1]

@@ -165,3 +165,8 @@ test "chord names don't become durations when the others are wrapped away" {
   expect_same_music("Time: 2/4\n   E E E   E   Am\ne|-1-2-3---4-|-5-6-7-8-|")
   expect tidied("     H   H\ne|-0-2-3-5-|-0-|")[0] == "     H   H"
 }
+
+test "a bar with few dashes is still tab on a line of its own" {
+  expect_same_music("e|-1-2-3-4-5-6-7-|{each("%%", "<12><12>", ":-%:", "let ring")}|")
+  expect tidied("e|-1-2-3-4-5-6-7|%%%|") == ["e|-|-1-2-3-4-5-6-7|", "", "e|-|%%%|"]
+}
