@@ -153,10 +153,13 @@ fn stave_size(lines: [StringLine], string_count: Int) -> Int {
   lines.size
 }
 
+// Of a whole stave. Fewer are an excerpt.
+pub const fewest_strings = 4
+
 // Returns none if the lines aren't a stave.
 fn identify(group: [StringLine], declared: Tuning?) -> Labeled? {
   if not group.any(string => string.is_ruled()) { return none }
-  if group.size < 4 and not is_excerpt(group) { return none }
+  if group.size < fewest_strings and not is_excerpt(group) { return none }
 
   labels = group.filter_map(string => string.label)
   if labels.size == group.size { return tuning.for_labels(labels, declared) }
@@ -169,7 +172,9 @@ fn identify(group: [StringLine], declared: Tuning?) -> Labeled? {
 
 // A few lines have to look more like tab than a whole stave does, as "A5-----" and "E |  |" are
 // chords, and "B|o--o--|" is a drum.
-fn is_excerpt(group: [StringLine]) -> Bool {
+pub fn is_excerpt(group: [StringLine]) -> Bool {
+  if group.all(string => string.is_marked_as_tab()) { return true }
+
   has_bar = group.any(string => string.is_continued or string.body.has('|'))
   has_fret = group.any(string => string.has_digit())
   if has_fret { return has_bar or group.size > 1 }

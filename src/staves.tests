@@ -110,3 +110,7 @@ test "it takes no string from a stave that isn't double-spaced" {
 test "a double-spaced list of chord shapes isn't a stave" {
   expect found(drawn("E B G D A E").replace("|-1-|", " 0-2-2-1-0-0")).is_empty()
 }
+
+test "a lyric that trails off isn't a piece of a wrapped bar" {
+  expect found(each("A...oh...", "A...men...", "E... oh no...")).is_empty()
+}

@@ -6,6 +6,9 @@ import ./source { Line }
 // Ends a line whose last bar goes on in the next stave, and starts the line that resumes it.
 pub const continued = "..."
 
+// Starts a line that's a string whatever else it holds. It's too short to be a bar.
+pub const sure_opener = "|-|"
+
 pub data StringLine {
   line: Line,
   label: NoteName?,
@@ -19,6 +22,15 @@ pub data StringLine {
 
 pub fn StringLine.opens_with_bar(self) -> Bool { @body.first() == '|' }
 pub fn StringLine.has_digit(self) -> Bool { @body.any(char => char.is_digit()) }
+
+// True of the two forms that the tidy copy uses for a line that may not look like tab.
+pub fn StringLine.is_marked_as_tab(self) -> Bool {
+  if @is_resumed {
+    return @body.last() == '|' or (@is_continued and @body.has('-'))
+  }
+
+  @opens_with_bar() and (@is_continued or @body.starts_with(sure_opener.char_list()))
+}
 
 // As "[1]" and "[1:23]" are, which are more likely to be headings than strings.
 pub fn StringLine.is_tag(self) -> Bool { is_bracketed(@line.text) and not @body.has('-') }
@@ -53,7 +65,7 @@ pub fn parse(line: Line) -> StringLine? {
 
   // A piece of a wrapped bar may hold anything at all.
   is_piece = if is_resumed {
-    is_continued or body.has('|')
+    body.has('|') or (is_continued and not is_lyric(body))
   } else {
     is_continued and body.first() == '|'
   }
@@ -70,6 +82,12 @@ pub fn parse(line: Line) -> StringLine? {
     is_resumed,
     is_continued,
   }
+}
+
+// As the middle of "A...men..." is.
+fn is_lyric(body: [Char]) -> Bool {
+  body.any(char => char.lower_ascii() is 'a' | 'e' | 'i' | 'o' | 'u')
+    and not body.any(char => char is '-' | '0'..='9')
 }
 
 pub fn is_labeled_string(text: Str) -> Bool { parse(Line { number: 0, text })?.label is not none }

@@ -8,6 +8,7 @@ import ./pitch
 import ./setup { Setup, retunes }
 import ./song { Bar, Section, Song, Staff }
 import ./source { Word }
+import ./staves
 import ./string_line { continued }
 import ./tuning { Tuning }
 import ./wrap
@@ -139,7 +140,7 @@ fn Page.add_staff(edit self, staff: Staff, bars: [Bar]) {
   room = @width - labels[0].size
   var opener = "|", systems = lay_out(bars, room - 1)
   if not systems.all(pieces => looks_like_tab(bars, pieces)) {
-    opener = "|-|"  // That's always a string, and too short to be a bar.
+    opener = string_line.sure_opener
     systems = lay_out(bars, room - opener.size)
   }
 
@@ -155,15 +156,18 @@ fn looks_like_tab(bars: [Bar], pieces: [Piece]) -> Bool {
   first = bars[pieces[0].bar]
   if pieces[0].to - pieces[0].from < first.grid.width() { return true }
 
-  for string, row in first.grid.rows {
-    if first.signs.opened == 0 and row[0] == '-' { continue }
+  // Most staves are sure to be read, and trying them all would be slow.
+  rows = first.grid.rows
+  is_whole = rows.size >= staves.fewest_strings
+  if is_whole and first.signs.opened == 0 and rows.all(row => row[0] == '-') { return true }
 
-    var body = "|"
-    for piece in pieces { body.add(draw(bars[piece.bar], piece, string)) }
-    if not string_line.is_labeled_string("e{body}") { return false }
+  var strings = List<string_line.StringLine>()
+  for string in 0..rows.size {
+    text = "e|" + pieces.map(piece => draw(bars[piece.bar], piece, string)).join("")
+    strings.push(string_line.parse(source.Line { number: 0, text }) else return false)
   }
 
-  true
+  is_whole or staves.is_excerpt(strings)
 }
 
 // One string of a piece, after its opening bar line.

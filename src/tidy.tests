@@ -170,3 +170,7 @@ test "a bar with few dashes is still tab on a line of its own" {
   expect_same_music("e|-1-2-3-4-5-6-7-|{each("%%", "<12><12>", ":-%:", "let ring")}|")
   expect tidied("e|-1-2-3-4-5-6-7|%%%|") == ["e|-|-1-2-3-4-5-6-7|", "", "e|-|%%%|"]
 }
+
+test "nor is a bar with a word in it taken for a drum's" {
+  expect_same_music(each("e|-1-2-3-4-5-6-|--solo--|-7-8-9-10-11-|", "e|-----solo------------5-|"))
+}
