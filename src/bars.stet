@@ -63,6 +63,8 @@ pub fn cut(stave: Stave, edit warnings: List<Warning>) -> List<Grid> {
     if not is_stub(grid) { grids.push(grid) }
   }
 
+  erase_false_dots(edit grids, strings.size)
+  grids.retain(grid => not is_stub(grid))
   grids
 }
 
@@ -83,6 +85,28 @@ fn with_plain_repeat_signs(strings: [StringLine]) -> List<StringLine> {
   }
 
   plain
+}
+
+// Some marks only come to touch a bar line once the strings are lined up and the last bar is
+// closed. In the tidy copy they'd be read as a repeat sign.
+fn erase_false_dots(edit grids: List<Grid>, string_count: Size) {
+  for dot in other_dots + [':'] {
+    var dotted = 0
+    for at in 0..string_count {
+      if grids.any(grid => grid.rows[at].first() == dot or grid.rows[at].last() == dot) {
+        dotted += 1
+      }
+    }
+
+    if dotted < if dot == ':' { 1 } else { 2 } { continue }
+
+    for edit grid in grids {
+      for edit row in grid.rows {
+        if row.first() == dot { row[0] = '-' }
+        if row.last() == dot { row[row.size - 1] = '-' }
+      }
+    }
+  }
 }
 
 fn is_dot(body: [Char], at: Int, dot: Char) -> Bool {

@@ -174,3 +174,8 @@ test "a bar with few dashes is still tab on a line of its own" {
 test "nor is a bar with a word in it taken for a drum's" {
   expect_same_music(each("e|-1-2-3-4-5-6-|--solo--|-7-8-9-10-11-|", "e|-----solo------------5-|"))
 }
+
+test "closing a bar or lining it up makes no repeat sign" {
+  expect_same_music(each("e|--5*\nB|--7*", "e|:-1-2|\nB|-:---|", "e|*-1-|-2--\nB|----|-3-*"))
+  expect tidied("e|--5*\nB|--7-") == ["e|--5*|", "B|--7-|"]
+}
