@@ -99,5 +99,7 @@ The tidy copy
 - A scrap of wrapped text that would be read as music, such as a lyric's `x2` or a comment's
   `dropped D`, is put in quotes, and broken again if that isn't enough. One that sets a capo or a time
   signature is undone by a `Capo:` or `Time:` line.
+- A line that looks like a string, but wasn't read as one, is put in quotes if it would now make a
+  stave or join one.
 - These may be wider than the page: tab that couldn't be read, an added `Tuning:` line, and a chain of
   overlapping frets that has nowhere to break.

@@ -90,7 +90,7 @@ fn Passage.append(edit self, next: Passage) {
 }
 
 // Headings and prose start at the margin, and have no gaps to line their words up with the notes.
-fn is_caption(text: Str) -> Bool {
+pub fn is_caption(text: Str) -> Bool {
   (text.starts_with(" ")
       or text.contains("  ")
       or durations.parse(text) is not none

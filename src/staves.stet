@@ -45,6 +45,16 @@ pub fn find(lines: [Line], defaults: Setup, edit warnings: List<Warning>) -> Lis
   blocks
 }
 
+// For each stave among the lines, gives the places of its strings, from 0.
+pub fn lines_of_staves(texts: [Text], declared: Setup) -> List<List<Int>> {
+  var ignored = List<Warning>()
+  lines = List.filled_by(texts.size, at => Line { number: at, text: texts[at] })
+  find(lines, declared, edit ignored).filter_map(block => {
+    :stave(stave) = block else return none
+    stave.strings.map(string => string.line.number)
+  })
+}
+
 fn leading_strings(lines: [Line]) -> List<StringLine> {
   var run = List<StringLine>()
   for line in lines {

@@ -1,6 +1,7 @@
 // Writes a song back out as tablature that fits the page.
 //
 // The spacing inside a bar is left as it was typed, since it may be the only record of the rhythm.
+import ./captions { is_caption }
 import ./directions
 import ./double_spacing
 import ./durations
@@ -21,7 +22,12 @@ type Page {
   lines: List<Text> = [],
   declared: Setup = Setup {},
   past_tunings: List<Tuning?> = [],
+  run: Run = Run {},
 }
+
+// The last lines of the page, as far back as they all look like strings. A reader parts such lines
+// into staves by how many there are, so those that aren't a stave's can change what's read.
+type Run { setup: Setup = Setup {}, is_in_stave: List<Bool> = [] }
 
 pub fn write(piece: Song, width: PageWidth) -> Text {
   var page = Page { width }
@@ -40,6 +46,7 @@ pub fn write(piece: Song, width: PageWidth) -> Text {
     }
   }
 
+  page.end_run()
   page.lines.map(line => "{line}\n").join("")
 }
 
@@ -48,9 +55,42 @@ fn is_tab(section: Section) -> Bool {
 }
 
 fn Page.add(edit self, line: Str) {
+  if string_line.parse(source.Line { number: 0, text: line.trim_end() }) is none {
+    @end_run()
+  } else {
+    @run.extend(1, is_in_stave: false, declared: @declared)
+  }
+
   @lines.push(line.trim_end())
   @keep_last_line_apart()
   @notice(line)
+}
+
+fn Run.extend(edit self, count: Size, is_in_stave: Bool, declared: Setup) {
+  if @is_in_stave.is_empty() { @setup = declared }
+  @is_in_stave.grow_by(count, is_in_stave)
+}
+
+// Quotes the run's other lines if they would make a stave, join one or break one up.
+fn Page.end_run(edit self) {
+  is_in_stave = replace(edit @run.is_in_stave, [])
+  if not is_in_stave.has(false) { return }
+
+  from = @lines.size - is_in_stave.size
+  drawn = List.filled_by(is_in_stave.size, at => at).filter(at => is_in_stave[at])
+  found = staves.lines_of_staves(@lines[from..], @run.setup)
+  if found.size <= 1 and found.flat_map(lines => lines) == drawn { return }
+
+  for at, is_kept in is_in_stave {
+    if not is_kept { @lines[from + at] = quote(@lines[from + at], @width) }
+  }
+}
+
+// The words stay in their columns if there's room.
+fn quote(line: Str, width: PageWidth) -> Text {
+  words = line.trim()
+  indent = min(line.size - line.trim_start().size - 1, width - words.char_count() - 2)
+  "{" ".repeat(max(indent, 0))}\"{words}\""
 }
 
 // A second blank line stops one-string staves from being read as one that's double-spaced.
@@ -73,7 +113,11 @@ fn Page.add_text(edit self, text: Str) {
   if text.char_count() <= @width { return @add(text) }
   if wrap.shorten_rules(text, @width) is some(shorter) { return @add(shorter) }
 
+  from = @lines.size
   @add_wrapped(text, may_retune: retunes(text))
+
+  // The line may be all that kept a count or a row of durations away from a stave.
+  if @lines[from..].all(line => is_caption(line)) and not is_caption(text) { @add("") }
 }
 
 fn Page.add_wrapped(edit self, text: Str, may_retune: Bool, may_be_chords: Bool = false) {
@@ -94,12 +138,11 @@ fn Page.add_fragment(edit self, line: Str, may_retune: Bool, may_be_chords: Bool
     or (string is some(found) and found.label is not none and found.opens_with_bar())
   if not is_misleading { return @add(line) }
 
-  words = line.trim()
-  indent = min(line.size - line.trim_start().size - 1, @width - words.char_count() - 2)
-  quoted = "{" ".repeat(max(indent, 0))}\"{words}\""
+  quoted = quote(line, @width)
   if quoted.char_count() <= @width and (may_retune or not retunes(quoted)) { return @add(quoted) }
 
   // Quotes take room, and don't hide a clause in the middle, as in "Easy, Drop D tuning, but".
+  words = line.trim()
   for part in wrap.split_text(words, words.char_count() * 3 / 4) {
     @add_fragment(part, may_retune, may_be_chords: false)
   }
@@ -329,10 +372,10 @@ fn Page.add_system(
   may_retune: Bool,
 ) {
   var strings = labels.map(label => label + if pieces[0].from == 0 { opener } else { continued })
-  var captions = Captions {}
+  var around = Captions {}
   for piece in pieces {
     bar = bars[piece.bar]
-    captions.add(
+    around.add(
       bar,
       piece,
       strings[0].char_count() + if piece.from == 0 { bar.signs.opened } else { 0 },
@@ -363,15 +406,14 @@ fn Page.add_system(
   }
 
   shown = bars[pieces[0].bar..last.bar + 1]
-  @add_captions(captions.above, text => captions.could_time(shown, text))
+  @add_captions(around.above, text => around.could_time(shown, text))
   @declare_capo_and_meter(bars[0].setup)  // A scrap of a caption may have changed them.
-  if not captions.endings.is_empty() { @add(row_text("", captions.endings, gap: 1)) }
-  if not captions.durations.is_empty() {
-    @add(row_text(durations.label, captions.durations, gap: 0))
-  }
+  if not around.endings.is_empty() { @add(row_text("", around.endings, gap: 1)) }
+  if not around.durations.is_empty() { @add(row_text(durations.label, around.durations, gap: 0)) }
 
+  @run.extend(strings.size, is_in_stave: true, declared: bars[0].setup)
   @lines.append(strings)
   if labels.size == 1 { @keep_last_line_apart() }
-  @add_captions(captions.below, text => captions.could_time(shown, text))
+  @add_captions(around.below, text => around.could_time(shown, text))
   for remark in displaced { @add_wrapped(remark, may_retune and retunes(remark)) }
 }

@@ -179,3 +179,18 @@ test "closing a bar or lining it up makes no repeat sign" {
   expect_same_music(each("e|--5*\nB|--7*", "e|:-1-2|\nB|-:---|", "e|*-1-|-2--\nB|----|-3-*"))
   expect tidied("e|--5*\nB|--7-") == ["e|--5*|", "B|--7-|"]
 }
+
+test "a line that wasn't a string makes no stave, and joins none" {
+  expect_same_music(
+    each(
+      "|2\nD|\nA|\nE|\nb|\nb|7\n--",
+      "|-\n|-\n|9\n|-\n--\n|5\nG|1",
+      "e|-1-2-3-4-5-6-7-8-9-10-|\n   let it ring       A--",
+      "e|-5-|\nB|-7-| let it ring on and on |",
+    )
+  )
+}
+
+test "a wrapped heading still keeps a count away from a stave" {
+  expect_same_music("e|-0-|\nSlow  waltz, not 3/4 but  in time\nx3")
+}
