@@ -166,7 +166,11 @@ fn labels_for(strings: Tuning, declared: Tuning?) -> List<Text> {
 
   read_back =
     tuning.for_labels(names.filter_map(name => pitch.read_name(name.char_list())?.0), declared)
-  if read_back?.tuning != strings or read_back?.is_upside_down == true {
+  half = names.size / 2
+  may_be_two_staves = half >= 3
+    and names[..half] == names[half..]
+    and names.size != (declared else tuning.guitar).pitches.size
+  if read_back?.tuning != strings or read_back?.is_upside_down == true or may_be_two_staves {
     names = strings.pitches.map(open => pitch.full_name(open, strings.uses_flats))
   }
 
@@ -371,7 +375,10 @@ fn Page.add_system(
   remarks: [Text],
   may_retune: Bool,
 ) {
-  var strings = labels.map(label => label + if pieces[0].from == 0 { opener } else { continued })
+  // A piece of a bar is marked as tab by its dots.
+  is_whole = pieces[0].to == bars[pieces[0].bar].grid.width()
+  lead = if pieces[0].from > 0 { continued } else if is_whole { opener } else { "|" }
+  var strings = labels.map(label => label + lead)
   var around = Captions {}
   for piece in pieces {
     bar = bars[piece.bar]

@@ -194,3 +194,11 @@ test "a line that wasn't a string makes no stave, and joins none" {
 test "a wrapped heading still keeps a count away from a stave" {
   expect_same_music("e|-0-|\nSlow  waltz, not 3/4 but  in time\nx3")
 }
+
+test "the first piece of a bar needs no dash, even if another bar needs a sure opener" {
+  expect_same_music("e|-|5h7p5h7p5h7p5h7p5h7-|%%|")
+}
+
+test "labels that repeat aren't read as two staves" {
+  expect_same_music("D|-1-|\nA|---|\nE|---|\ne|---|\nD|-2-|\nA|---|\nE|---|\nE|---|")
+}

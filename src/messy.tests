@@ -1,0 +1,92 @@
+// Throws scraps of tab and text together. Nothing says what such a file means, but whatever is made
+// of it, the rules have to hold.
+import random { Rng }
+import ./samples { listed }
+import ./setup { Setup }
+import ./song
+import ./tidy
+
+// Each of these lists its choices, with semicolons between them.
+const letters = "q;q;e;h;w;s;t;q.;e3;+q;~h;E;H;Q"
+const directions = "1.;2.;1,2.;3.;|1.---;x2;x3;(x3);[x3]"
+const prose = "the;we;see;Am;G;la;let ring;twice;repeat;D.C.;[Riff;1];é;\";12;:;*;%;r:"
+const settings = "capo;2;3/4;Drop;D;tuning;Time:;time"
+const tab_scraps = "|;--5--;-----;...;e|-5-|;A5---"
+const cells = "-;-;-;-;--;--;---; ;0;2;5;9;10;12;22;x;/;\\;h;p;b;r;s;~;(5);<12>;%"
+const labels = "e;e;E;e,B;e,B;Eb,Bb;D,A,E;G,D,A,E;e,B,G,D,A,E;E,A,D,G,B,e;D,A,G,D,A,D;,,,;,,,,,"
+const bar_lines = "|;|;|;|;|;;||; |;|:;:|;:|:;|*;*|"
+const slips = ";;-;|;:;.;*;o;[;];\n;...; ;1"
+
+fn pick(edit rng: Rng, choices: Str) -> Text {
+  all = choices.split(';').list()
+  all[rng.below(all.size)]
+}
+
+fn some_words(edit rng: Rng) -> Text {
+  everything = [letters, directions, prose, settings, tab_scraps].join(";")
+  pools: List<Text> = [everything, everything, letters, "{letters};the;we;Am", directions]
+  pool = pools[rng.below(pools.size)]
+  var text = pick(edit rng, ";; ;  ;   ;      ")
+  for _ in 0..=rng.below(8) {
+    text.add(pick(edit rng, pool))
+    text.add(pick(edit rng, "; ; ; ; ;  ;   ;      "))
+  }
+
+  text
+}
+
+fn some_stave(edit rng: Rng) -> List<Text> {
+  opening = pick(edit rng, bar_lines)
+  var rows = pick(edit rng, labels).split(',').map(label => "{label}{opening}")
+  for _ in 0..=rng.below(3) {
+    for _ in 0..rng.below(5) * rng.below(5) {
+      for edit row in rows { row.add(pick(edit rng, cells)) }
+      width = rows.map(row => row.size).max() else panic("a stave has strings")
+      for edit row in rows { row = row.pad_end(width, '-') }
+    }
+
+    closing = pick(edit rng, bar_lines)
+    for edit row in rows { row.add(closing) }
+  }
+
+  for edit row in rows {
+    if rng.below(7) == 0 { row.add(" {some_words(edit rng)}") }
+  }
+
+  rows
+}
+
+fn messy_file(edit rng: Rng) -> Text {
+  var lines = List<Text>()
+  for _ in 0..=rng.below(6) {
+    match rng.below(5) {
+      0 | 1 => lines.append(some_stave(edit rng))
+      2 | 3 => lines.push(some_words(edit rng))
+      else => lines.push("")
+    }
+  }
+
+  var chars = lines.join("\n").chars.map(char => "{char}") + [""]
+  for _ in 0..rng.below(4) {
+    at = rng.below(chars.size)
+    slip = pick(edit rng, slips)
+    if rng.below(2) == 0 { chars[at] = slip } else { chars[at].add(slip) }
+  }
+
+  chars.join("")
+}
+
+// Some faults have shown in only one of several thousand files.
+const files_per_seed = 8
+
+test "the tidy copy of a messy file is the same music" (seed: u64) {
+  set_time_limit(120s)
+  var rng = random.new(seed)
+  for _ in 0..files_per_seed {
+    typed = messy_file(edit rng)
+    width = 20 + rng.below(8) * rng.below(8)
+    copied = tidy.write(song.read(typed, Setup {}), width)
+    is_same = listed(copied) == listed(typed)
+    expect (is_same, width, typed) == (true, width, typed)
+  }
+}
