@@ -87,6 +87,7 @@ test "the tidy copy of a messy file is the same music" (seed: u64) {
     width = 20 + rng.below(8) * rng.below(8)
     copied = tidy.write(song.read(typed, Setup {}), width)
     is_same = listed(copied) == listed(typed)
-    expect (is_same, width, typed) == (true, width, typed)
+    if not is_same { Log.line("at width {width}, {typed} was copied as {copied}") }
+    expect is_same
   }
 }
