@@ -135,6 +135,43 @@ test "the tidy copy fits the page, and is the same music" (tab: Tab, extra: Extr
   expect listed(tidied) == listed(typed)
 }
 
+// The tab on a line of the tidy copy, without its label or its count.
+fn tab_on(line: Str) -> Str? {
+  if line.get(0) is not some('A'..='G' | 'e') { return none }
+
+  line[try line.find_in(ascii_set("|."))..].cut(' ').0
+}
+
+// Reads a page as a player would, without the program's reader. Each chord is the frets that stand
+// over one another, from the top string down.
+fn chords_on(page: Str) -> List<List<Text>> {
+  var chords = List<List<Text>>()
+  for lines in page.lines().chunks_by(line => tab_on(line) is none) {
+    strings = lines.filter_map(line => tab_on(line))
+    var from = 0
+    for column in 0..(strings.first()?.size else 0) {
+      if strings.any(string => string[column] is '0'..='9' | 'x') { continue }
+
+      frets = strings.map(string => Text(string[from..column].trim_chars("-")))
+      if from < column { chords.push(frets.filter(fret => fret != "")) }
+      from = column + 1
+    }
+  }
+
+  chords
+}
+
+test "each chord is drawn once, with all its frets over one another" (tab: Tab, extra: Extra) {
+  set_time_limit(120s)
+  typed = type_out(tab)
+  var written = typed.played.sorted_by(bar => bar.source)
+  written.dedup_by(bar => bar.source)
+  chords = written
+    .flat_map(bar => bar.strums.filter(strum => not strum.notes.is_empty()))
+    .map(strum => strum.notes.map(note => Text(note.words().list()[1])))
+  expect chords_on(tidy.write(song.read(typed.text, Setup {}), 20 + extra)) == chords
+}
+
 // Each of these keeps two one-string staves apart, but the tidy copy may draw it as one blank line.
 table Between | text: Str {
   two_blanks  | "\n\n\n"
