@@ -22,22 +22,57 @@ pub type Rhythm {
     @events.sum(event => event.ticks) * @meter.unit == @meter.beats * @scale * ticks_per_whole
   }
 
+// Each of a bar's chords has exactly one event, and they come from left to right.
+pub spec fn Rhythm.plays_each_once(self, chords: [Chord]) -> Bool {
+  @events.filter_map(event => event.chord) == range_list(0, chords.size)
+}
+
+// Each written length is played, and labeled as written, as often as it was written.
+pub spec fn Rhythm.keeps(self, marks: [Mark]) -> Bool {
+  every ticks: Positive {
+    @events.count(event => not event.is_estimate and event.ticks == ticks * @scale)
+      == marks.count(mark => mark.ticks == ticks)
+  }
+}
+
+spec fn count_written(slots: [Slot], ticks: Int) -> Int {
+  slots.count(slot => slot.written is some(written) and written == ticks)
+}
+
+spec fn holds_each_once(slots: [Slot], chord_count: Int) -> Bool {
+  slots.filter_map(slot => slot.chord) == range_list(0, chord_count)
+}
+
 // A chord or a rest, the columns from it to the next, and its letter in the duration row.
-data Slot { chord: Size?, gap: Positive, written: Positive? = none, is_tied: Bool = false }
+data Slot {
+  chord: Size?,
+  column: Int = 0,
+  gap: Positive = 1,
+  written: Positive? = none,
+  is_tied: Bool = false,
+}
 
 pub fn estimate(chords: [Chord], width: Positive, meter: Meter) -> Rhythm {
+  claim result.meter == meter and result.plays_each_once(chords)
+  claim every event in result.events { event.is_estimate }
+
   fill(spaced_slots(chords, width), meter)
     else panic("nothing is written, so the whole bar is free")
 }
 
 // Returns none if some chords have no mark, and the marks leave no time for them.
 pub fn from_marks(chords: [Chord], marks: [Mark], width: Positive, meter: Meter) -> Rhythm? {
+  claim if result is some(rhythm) { rhythm.meter == meter and rhythm.plays_each_once(chords) }
+  claim if result is some(rhythm) { rhythm.keeps(marks) }
+
   fill(marked_slots(chords, marks, width), meter)
 }
 
 // People give one letter to both notes of a slide. So this frees the time of each mark that's
 // followed by an unmarked chord. Returns none if that still leaves no time.
 pub fn from_shared_marks(chords: [Chord], marks: [Mark], width: Positive, meter: Meter) -> Rhythm? {
+  claim if result is some(rhythm) { rhythm.meter == meter and rhythm.plays_each_once(chords) }
+
   var slots = marked_slots(chords, marks, width)
   for at in 1..slots.size {
     if slots[at].written is none { slots[at - 1].written = none }
@@ -55,6 +90,17 @@ fn fill(slots: [Slot], meter: Meter) -> Rhythm? {
     rhythm.meter == meter
       and rhythm.events.size == slots.size
       and every at, event in rhythm.events { is_kept_or_labeled(slots[at], event, rhythm.scale) }
+  }
+
+  claim if result is some(rhythm) {
+    rhythm.events.filter_map(event => event.chord) == slots.filter_map(slot => slot.chord)
+  }
+
+  claim if result is some(rhythm) {
+    every ticks: Positive {
+      rhythm.events.count(event => not event.is_estimate and event.ticks == ticks * rhythm.scale)
+        == count_written(slots, ticks)
+    }
   }
 
   beat = ticks_per_whole / meter.unit
@@ -103,34 +149,104 @@ spec fn is_kept_or_labeled(slot: Slot, event: Event, scale: Int) -> Bool {
 
 // A mark that belongs to no chord is a rest.
 fn marked_slots(chords: [Chord], marks: [Mark], width: Int) -> List<Slot> {
+  claim holds_each_once(result, chords.size)
+  claim every ticks: Positive {
+    count_written(result, ticks) == marks.count(mark => mark.ticks == ticks)
+  }
+
   owners = owners_of(marks, chords)
-  var placed =
-    List.filled_by(chords.size, at => (Int(chords[at].start), Slot { chord: at, gap: 1 }))
+  var struck = List.filled_by(chords.size, at => Slot { chord: at, column: chords[at].start })
+  var rests = List<Slot>()
   for at, mark in marks {
-    slot = Slot { chord: owners[at], gap: 1, written: mark.ticks, is_tied: mark.is_tied }
-    if owners[at] is some(chord) {
-      placed[chord].1 = slot
+    invariant struck.size == chords.size and every chord, slot in struck { slot.chord == chord }
+    invariant every rest in rests { rest.chord is none }
+    invariant every later in at..marks.size {
+      if owners[later] is some(chord) { struck[chord].written is none }
+    }
+
+    invariant every ticks: Positive {
+      count_written(struck, ticks) + count_written(rests, ticks)
+        == marks[..at].count(other => other.ticks == ticks)
+    }
+
+    slot = Slot {
+      chord: owners[at],
+      column: mark.column,
+      written: mark.ticks,
+      is_tied: mark.is_tied,
+    }
+
+    if owners[at] is some(chord) { struck[chord] = slot } else { rests.push(slot) }
+  }
+
+  with_gaps(merge(struck, rests), width)
+}
+
+// Puts each rest before the first chord that's to its right.
+fn merge(struck: [Slot], rests: [Slot]) -> List<Slot> {
+  proved require every chord, slot in struck { slot.chord == chord }
+  proved require every rest in rests { rest.chord is none }
+  claim holds_each_once(result, struck.size)
+  claim every ticks: Positive {
+    count_written(result, ticks) == count_written(struck, ticks) + count_written(rests, ticks)
+  }
+
+  var slots = List<Slot>(), chord: Size = 0, rest: Size = 0
+  while chord < struck.size or rest < rests.size {
+    invariant chord <= struck.size and rest <= rests.size and holds_each_once(slots, chord)
+    invariant every ticks: Positive {
+      count_written(slots, ticks)
+        == count_written(struck[..chord], ticks) + count_written(rests[..rest], ticks)
+    }
+
+    if chord == struck.size or (rest < rests.size and rests[rest].column < struck[chord].column) {
+      slots.push(rests[rest])
+      rest += 1
     } else {
-      placed.push((mark.column, slot))
+      slots.push(struck[chord])
+      chord += 1
     }
   }
 
-  placed.sort_by_int(((column, _)) => column)
-  List.filled_by(placed.size, at => {
-    (column, slot) = placed[at]
-    Slot { ..slot, gap: max((placed.get(at + 1)?.0 else width) - column, 1) }
-  })
+  slots
+}
+
+fn with_gaps(slots: [Slot], width: Int) -> List<Slot> {
+  claim result.filter_map(slot => slot.chord) == slots.filter_map(slot => slot.chord)
+  claim every ticks: Positive { count_written(result, ticks) == count_written(slots, ticks) }
+
+  var measured = List<Slot>()
+  for at, slot in slots {
+    next = slots.get(at + 1)?.column else width
+    measured.push(Slot { ..slot, gap: max(next - slot.column, 1) })
+  }
+
+  measured
 }
 
 // With a mark for each chord, they pair off in order. Otherwise a mark goes with the chord under
 // it, or failing that with one that's a column away.
 fn owners_of(marks: [Mark], chords: [Chord]) -> List<Size?> {
+  claim result.size == marks.size
+  claim every owner in result {
+    if owner is some(chord) { chord < chords.size }
+  }
+
+  // No chord has two marks, so none is written over.
+  claim every at, owner in result {
+    every other in 0..at { owner is none or result[other] != owner }
+  }
+
   if marks.size == chords.size { return List.filled_by(marks.size, at => some(at)) }
 
   var owners: List<Size?> = List.filled(marks.size, none)
   var is_taken = List.filled(chords.size, false)
   for reach in 0..=1 {
+    invariant are_taken_once(owners, is_taken)
+
     for at, mark in marks {
+      invariant are_taken_once(owners, is_taken)
+
       if owners[at] is not none { continue }
 
       for chord in chords.partition_point(each => each.end + reach <= mark.column)..chords.size {
@@ -145,6 +261,14 @@ fn owners_of(marks: [Mark], chords: [Chord]) -> List<Size?> {
   }
 
   owners
+}
+
+spec fn are_taken_once(owners: [Size?], is_taken: [Bool]) -> Bool {
+  every at, owner in owners {
+    if owner is some(chord) {
+      is_taken.get(chord) == true and every other in 0..at { owners[other] != owner }
+    }
+  }
 }
 
 // True if pairing off gives some chord another duration than the one that's over it, or a column
@@ -164,6 +288,9 @@ pub fn overrules_mark(chords: [Chord], marks: [Mark]) -> Bool {
 }
 
 fn spaced_slots(chords: [Chord], width: Positive) -> List<Slot> {
+  claim holds_each_once(result, chords.size)
+  claim every slot in result { slot.written is none }
+
   first = chords.first() else return [Slot { chord: none, gap: width }]
   gaps = gaps_after(chords, width)
   var slots = List.filled_by(chords.size, at => Slot { chord: at, gap: gaps[at] })
