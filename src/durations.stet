@@ -16,9 +16,15 @@ pub data Mark {
 
 pub fn Mark.end(self) -> Int { @column + @text.size }
 
+pub spec fn are_as_long(moved: [Mark], typed: [Mark]) -> Bool {
+  moved.size == typed.size and every at, mark in moved { mark.ticks == typed[at].ticks }
+}
+
 // Marks that were typed before their bar are piled up in its first column. This gives the earlier
 // ones negative columns, so that no other mark has to move.
 pub fn spread_left(edit marks: List<Mark>) {
+  claim are_as_long(marks, old marks)
+
   for at in reverse 1..marks.size {
     if marks[at - 1].column == 0 {
       marks[at - 1].column = min(marks[at].column - marks[at - 1].text.size, 0)
@@ -28,6 +34,8 @@ pub fn spread_left(edit marks: List<Mark>) {
 
 // Moves each mark clear of the one before it.
 pub fn spread_right(edit marks: List<Mark>) {
+  claim are_as_long(marks, old marks)
+
   for at in 1..marks.size {
     marks[at].column = max(marks[at].column, marks[at - 1].end())
   }

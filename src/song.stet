@@ -14,17 +14,19 @@ import ./tuning { Tuning }
 // A word of a caption, such as a chord's name or a lyric. The column is the bar's own.
 pub data CaptionWord { line: Int, is_above: Bool, word: Word }
 
-pub data Bar {
-  grid: Grid,
-  tuning: Tuning,
-  setup: Setup,
-  chords: List<Chord>,
-  rhythm: Rhythm,
-  marks: List<Mark> = [],  // From the duration row, at the bar's own columns.
-  words: List<CaptionWord> = [],
-  signs: Signs = Signs {},
-  same_as: Size? = none,  // The earlier bar that a % sign stands for.
+pub type Bar {
+  pub readonly grid: Grid,
+  pub readonly tuning: Tuning,
+  pub readonly setup: Setup,
+  pub readonly chords: List<Chord>,
+  pub readonly rhythm: Rhythm,
+  pub readonly marks: List<Mark> = [],  // From the duration row, at the bar's own columns.
+  pub readonly words: List<CaptionWord> = [],
+  pub readonly signs: Signs = Signs {},
+  pub readonly same_as: Size? = none,  // The earlier bar that a % sign stands for.
 }
+  // The rhythm is of this bar's own chords, in its own time signature.
+  claim @rhythm.plays_each_once(@chords) and @rhythm.meter == @setup.meter
 
 // A stave once it's been read: its bars in the song, and the remark beside each of its strings.
 pub data Staff {
@@ -194,6 +196,8 @@ fn Bar.is_timed_by(self, marks: [Mark]) -> Bool {
 // The tidy copy has to draw every mark over its own bar. So a bar that's too narrow for that gets
 // more dashes before it's timed, and the copy is then timed the same way.
 fn Bar.make_room_for_marks(edit self) {
+  claim durations.are_as_long(@marks, old @marks)
+
   // With a mark for each chord, only their order matters.
   if @marks.size != @chords.size { durations.spread_left(edit @marks) }
   durations.spread_right(edit @marks)
@@ -215,6 +219,14 @@ fn Bar.make_room_for_marks(edit self) {
 
 // Puts the bar's written durations in place of its estimates.
 fn Song.add_bar(edit self, take bar: Bar) {
+  claim @bars.size == (old @bars).size + 1
+
+  // No duration is given up without a warning.
+  claim @bars.last() is some(added)
+    and ((old bar).marks.is_empty()
+      or added.rhythm.keeps((old bar).marks)
+      or @warnings.size > (old @warnings).size)
+
   line = bar.grid.lines[0]
   name = "bar {@bars.size + 1}"
   if not bar.marks.is_empty() {
