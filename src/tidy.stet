@@ -13,6 +13,7 @@ import ./staves
 import ./string_line { continued }
 import ./tuning { Tuning }
 import ./wrap
+import ./layout
 
 pub type PageWidth = Int where it >= 20
 
@@ -178,17 +179,14 @@ fn labels_for(strings: Tuning, declared: Tuning?) -> List<Text> {
   names.map(name => name.pad_end(widest))
 }
 
-// Some of a bar's columns, which are usually all of them.
-data Piece { bar: Size, from: Size, to: Size }
-
 fn Page.add_staff(edit self, staff: Staff, bars: [Bar]) {
   @declare(bars[0].setup)
   labels = labels_for(bars[0].tuning, @declared.tuning)
   room = @width - labels[0].size
-  var opener = "|", systems = lay_out(bars, room - 1)
-  if not systems.all(pieces => looks_like_tab(bars, pieces)) {
+  var opener = "|", systems = layout.lay_out(bars, room - 1)
+  if not systems.all(pieces => layout.looks_like_tab(bars, pieces)) {
     opener = string_line.sure_opener
-    systems = lay_out(bars, room - opener.size)
+    systems = layout.lay_out(bars, room - opener.size)
   }
 
   for at, pieces in systems {
@@ -196,88 +194,6 @@ fn Page.add_staff(edit self, staff: Staff, bars: [Bar]) {
     remarks = if at + 1 == systems.size { staff.remarks[..] } else { [] }
     @add_system(bars, pieces, labels, opener, remarks, may_retune: staff.retunes)
   }
-}
-
-// Cut off from its neighbors' dashes, a bar such as "|%|" would be taken for text.
-fn looks_like_tab(bars: [Bar], pieces: [Piece]) -> Bool {
-  first = bars[pieces[0].bar]
-  if pieces[0].to - pieces[0].from < first.grid.width() { return true }
-
-  // Most staves are sure to be read, and trying them all would be slow.
-  rows = first.grid.rows
-  is_whole = rows.size >= staves.fewest_strings
-  if is_whole and first.signs.opened == 0 and rows.all(row => row[0] == '-') { return true }
-
-  var strings = List<string_line.StringLine>()
-  for string in 0..rows.size {
-    text = "e|" + pieces.map(piece => draw(bars[piece.bar], piece, string)).join("")
-    strings.push(string_line.parse(source.Line { number: 0, text }) else return false)
-  }
-
-  is_whole or staves.is_excerpt(strings)
-}
-
-// One string of a piece, after its opening bar line.
-fn draw(bar: Bar, piece: Piece, string: Size) -> Text {
-  row = bar.grid.rows[string]
-  var text = if piece.from == 0 { opening(bar) } else { "" }
-  text.add(source.text_of(row[piece.from..piece.to]))
-  text.add(if piece.to == row.size { closing(bar) } else { continued })
-  text
-}
-
-// Fills each line with whole bars. A bar that's too wide for that gets lines of its own.
-fn lay_out(bars: [Bar], room: Int) -> List<List<Piece>> {
-  var systems = List<List<Piece>>(), left = 0
-  for at, bar in bars {
-    whole = Piece { bar: at, from: 0, to: bar.grid.width() }
-    size = opening(bar).size + bar.grid.width() + closing(bar).size
-    needed = size + overhang(bar)
-    if needed > room {
-      systems.extend(split(bar, at, room).map(piece => [piece].list()))
-      left = 0
-      continue
-    }
-
-    if needed > left {
-      systems.push([])
-      left = room
-    }
-
-    systems[systems.size - 1].push(whole)
-    left = if needed == size { left - size } else { 0 }
-  }
-
-  systems
-}
-
-fn split(bar: Bar, at: Size, room: Int) -> List<Piece> {
-  signs = max(opening(bar).size, continued.size - 1)
-    + max(continued.size, closing(bar).size + overhang(bar))
-  is_tidy = List.filled_by(bar.grid.width(), column => bar.grid.is_blank_at(column))
-  ends = wrap.split_bar(bar.chords, is_tidy, max(room - signs, 1))
-  List.filled_by(ends.size, index => Piece {
-    bar: at,
-    from: if index == 0 { 0 } else { ends[index - 1] },
-    to: ends[index],
-  })
-}
-
-fn opening(bar: Bar) -> Text { ":".repeat(bar.signs.opened) }
-
-fn closing(bar: Bar) -> Str {
-  if bar.signs.times is none { "|" } else { ":|" }
-}
-
-// A count is written after the last bar of a line, so its bar ends the line.
-fn count_text(bar: Bar) -> Text {
-  if bar.signs.times is some(times) and times != 2 { " x{times}" } else { "" }
-}
-
-// The columns that a bar needs past its bar line. If it needs any, it ends its line.
-fn overhang(bar: Bar) -> Int {
-  last_mark = bar.marks.map(mark => mark.end()).max() else 0
-  max(count_text(bar).size, last_mark - bar.grid.width() - closing(bar).size)
 }
 
 // All that's written over and under one system, at the columns of the page.
@@ -298,7 +214,7 @@ fn Captions.could_time(self, bars: [Bar], text: Str) -> Bool {
 }
 
 // `start` is the column of the page at which the piece's cells begin.
-fn Captions.add(edit self, bar: Bar, piece: Piece, start: Int) {
+fn Captions.add(edit self, bar: Bar, piece: layout.Piece, start: Int) {
   @bar_lines.push(start - bar.signs.opened - 1)
   shift = start - piece.from
   for mark in bar.marks {
@@ -369,7 +285,7 @@ fn can_stay_beside(remark: Str, wanted: Setup, may_retune: Bool) -> Bool {
 fn Page.add_system(
   edit self,
   bars: [Bar],
-  pieces: [Piece],
+  pieces: [layout.Piece],
   labels: [Text],
   opener: Str,
   remarks: [Text],
@@ -387,11 +303,16 @@ fn Page.add_system(
       piece,
       strings[0].char_count() + if piece.from == 0 { bar.signs.opened } else { 0 },
     )
-    for at in 0..strings.size { strings[at].add(draw(bar, piece, at)) }
+    for at in 0..strings.size { strings[at].add(layout.draw(bar, piece, at)) }
   }
 
   last = pieces[pieces.size - 1]
-  count = if last.to == bars[last.bar].grid.width() { count_text(bars[last.bar]) } else { "" }
+  count = if last.to == bars[last.bar].grid.width() {
+    layout.count_text(bars[last.bar])
+  } else {
+    ""
+  }
+
   strings[0].add(count)
 
   var displaced = List<Text>()
