@@ -7,7 +7,7 @@ pub data Ending { first: Times, last: Times }
 
 // What's written on one bar.
 pub data Signs {
-  opened: Int = 0,       // How many repeats start here.
+  opened: Size = 0,      // How many repeats start here.
   times: Times? = none,  // If a repeat ends here, how often it's played in all.
   ending: Ending? = none,
 }

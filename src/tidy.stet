@@ -13,7 +13,7 @@ import ./staves
 import ./string_line { continued }
 import ./tuning { Tuning }
 import ./wrap
-import ./layout
+import ./layout { Piece }
 
 pub type PageWidth = Int where it >= 20
 
@@ -214,7 +214,7 @@ fn Captions.could_time(self, bars: [Bar], text: Str) -> Bool {
 }
 
 // `start` is the column of the page at which the piece's cells begin.
-fn Captions.add(edit self, bar: Bar, piece: layout.Piece, start: Int) {
+fn Captions.add(edit self, bar: Bar, piece: Piece, start: Int) {
   @bar_lines.push(start - bar.signs.opened - 1)
   shift = start - piece.from
   for mark in bar.marks {
@@ -285,25 +285,27 @@ fn can_stay_beside(remark: Str, wanted: Setup, may_retune: Bool) -> Bool {
 fn Page.add_system(
   edit self,
   bars: [Bar],
-  pieces: [layout.Piece],
+  pieces: [Piece],
   labels: [Text],
   opener: Str,
   remarks: [Text],
   may_retune: Bool,
 ) {
+  proved require layout.keep_chords_whole(bars, pieces)
+
   // A piece of a bar is marked as tab by its dots.
   is_whole = pieces[0].to == bars[pieces[0].bar].grid.width()
   lead = if pieces[0].from > 0 { continued } else if is_whole { opener } else { "|" }
-  var strings = labels.map(label => label + lead)
-  var around = Captions {}
+  var strings = List<Text>()
+  for at, label in labels {
+    strings.push(label + lead + source.text_of(layout.draw(bars, pieces, at)))
+  }
+
+  var around = Captions {}, column = labels[0].size + lead.size
   for piece in pieces {
     bar = bars[piece.bar]
-    around.add(
-      bar,
-      piece,
-      strings[0].char_count() + if piece.from == 0 { bar.signs.opened } else { 0 },
-    )
-    for at in 0..strings.size { strings[at].add(layout.draw(bar, piece, at)) }
+    around.add(bar, piece, column + if piece.from == 0 { bar.signs.opened } else { 0 })
+    column += layout.size_of(bar)  // Only whole bars share a line.
   }
 
   last = pieces[pieces.size - 1]

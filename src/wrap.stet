@@ -4,7 +4,7 @@ import ./source
 import ./spacing { Positive }
 
 // A break before this column leaves every digit of the chord on the same side.
-spec fn keeps_whole(chord: Chord, cut: Int) -> Bool {
+pub spec fn keeps_whole(chord: Chord, cut: Int) -> Bool {
   (every note in chord.notes { note.column + note.width <= cut })
     or (every note in chord.notes { cut <= note.column })
 }
