@@ -14,6 +14,10 @@ fn Chord.of(take note: Note) -> Chord {
 }
 
 fn Chord.add(edit self, take note: Note) {
+  claim every wanted: Note {
+    copies(@notes, wanted) == copies(old @notes, wanted) + Int(old note == wanted)
+  }
+
   @start = min(@start, note.column)
   @end = max(@end, note.end())
   @notes.insert(@notes.count(other => other.string < note.string), note)
@@ -27,19 +31,35 @@ pub fn read(grid: Grid, edit warnings: List<Warning>) -> List<Chord> {
   }
 
   all.sort_by_int(note => note.column)
+  group(all)
+}
+
+// Takes the notes from left to right.
+fn group(all: [Note]) -> List<Chord> {
+  // No note is lost, doubled or made up.
+  claim every wanted: Note {
+    result.sum(chord => copies(chord.notes, wanted)) == copies(all, wanted)
+  }
+
   var chords = List<Chord>()
-  for stack in all.chunks_by(note => note.column) {
-    joins_last = chords.last() is some(last) and ends_with(last, stack)
-    for at, note in stack {
-      if at == 0 and not joins_last {
-        chords.push(Chord.of(note))
-      } else {
-        chords[chords.size - 1].add(note)
-      }
+  for at, note in all {
+    invariant every wanted: Note {
+      chords.sum(chord => copies(chord.notes, wanted)) == copies(all[..at], wanted)
     }
+
+    joins_last = chords.last() is some(last)
+      and (all[at - 1].column == note.column or ends_with(last, first_stack(all[at..])))
+    if joins_last { chords[chords.size - 1].add(note) } else { chords.push(Chord.of(note)) }
   }
 
   chords
+}
+
+spec fn copies(among: [Note], wanted: Note) -> Int { among.count(note => note == wanted) }
+
+// The notes that start in the same column as the first.
+fn first_stack(rest: [Note]) -> [Note] {
+  rest[..rest.find_where(note => note.column != rest[0].column) else rest.size]
 }
 
 // Numbers are aligned if they start in the same column, or end in it, as 9 does under the 0 of 10.

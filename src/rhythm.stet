@@ -43,7 +43,8 @@ spec fn holds_each_once(slots: [Slot], chord_count: Int) -> Bool {
   slots.filter_map(slot => slot.chord) == range_list(0, chord_count)
 }
 
-// A chord or a rest, the columns from it to the next, and its letter in the duration row.
+// A chord or a rest, its column, the columns from it to the next, and its letter in the duration
+// row.
 data Slot {
   chord: Size?,
   column: Int = 0,
@@ -176,7 +177,11 @@ fn marked_slots(chords: [Chord], marks: [Mark], width: Int) -> List<Slot> {
       is_tied: mark.is_tied,
     }
 
-    if owners[at] is some(chord) { struck[chord] = slot } else { rests.push(slot) }
+    if owners[at] is some(chord) {
+      struck[chord] = Slot { ..slot, column: chords[chord].start }
+    } else {
+      rests.push(slot)
+    }
   }
 
   with_gaps(merge(struck, rests), width)

@@ -73,3 +73,8 @@ test "letters may touch, and may even spell a word if they're labeled or fill a 
 test "chord names aren't rests, even if an estimate could fill the bar around them" {
   expect timing("   E   E\ne|--------0-|") == timing("e|--------0-|")
 }
+
+test "an estimate goes by the notes' columns, and not by their letters'" {
+  expect timing("r:{" ".repeat(each(5, 6))}h\ne|-0-2-3---|") == ["~1/4 ~1/4 1/2"]
+  expect timing("r:{" ".repeat(each(3, 4))}h\ne|-035---|") == ["~1/4 ~1/4 1/2"]
+}
