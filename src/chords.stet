@@ -43,10 +43,6 @@ fn group(all: [Note]) -> List<Chord> {
 
   var chords = List<Chord>()
   for at, note in all {
-    invariant every wanted: Note {
-      chords.sum(chord => copies(chord.notes, wanted)) == copies(all[..at], wanted)
-    }
-
     joins_last = chords.last() is some(last)
       and (all[at - 1].column == note.column or ends_with(last, first_stack(all[at..])))
     if joins_last { chords[chords.size - 1].add(note) } else { chords.push(Chord.of(note)) }

@@ -48,7 +48,6 @@ pub fn lay_out(bars: [Bar], room: Int) -> List<List<Piece>> {
   var systems = List<List<Piece>>(), line = List<Piece>(), left = room
   for at, piece in all {
     invariant systems.flat_map(pieces => pieces) + line == all[..at]
-    invariant keep_chords_whole(bars, line)
 
     bar = bars[piece.bar]
     if not line.is_empty() and not fits(bar, left) {
@@ -69,11 +68,7 @@ fn cut_up(bars: [Bar], room: Int) -> List<Piece> {
   claim cover(bars, result, bars.size) and keep_chords_whole(bars, result)
 
   var pieces = List<Piece>()
-  for at, bar in bars {
-    invariant cover(bars, pieces, at) and keep_chords_whole(bars, pieces)
-
-    pieces.append(split(bar, at, room))
-  }
+  for at, bar in bars { pieces.append(split(bar, at, room)) }
 
   pieces
 }

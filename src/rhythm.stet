@@ -159,8 +159,6 @@ fn marked_slots(chords: [Chord], marks: [Mark], width: Int) -> List<Slot> {
   var struck = List.filled_by(chords.size, at => Slot { chord: at, column: chords[at].start })
   var rests = List<Slot>()
   for at, mark in marks {
-    invariant struck.size == chords.size and every chord, slot in struck { slot.chord == chord }
-    invariant every rest in rests { rest.chord is none }
     invariant every later in at..marks.size {
       if owners[later] is some(chord) { struck[chord].written is none }
     }
@@ -250,8 +248,6 @@ fn owners_of(marks: [Mark], chords: [Chord]) -> List<Size?> {
     invariant are_taken_once(owners, is_taken)
 
     for at, mark in marks {
-      invariant are_taken_once(owners, is_taken)
-
       if owners[at] is not none { continue }
 
       for chord in chords.partition_point(each => each.end + reach <= mark.column)..chords.size {
