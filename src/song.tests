@@ -77,4 +77,9 @@ test "chord names aren't rests, even if an estimate could fill the bar around th
 test "an estimate goes by the notes' columns, and not by their letters'" {
   expect timing("r:{" ".repeat(each(5, 6))}h\ne|-0-2-3---|") == ["~1/4 ~1/4 1/2"]
   expect timing("r:{" ".repeat(each(3, 4))}h\ne|-035---|") == ["~1/4 ~1/4 1/2"]
+
+  row = "e|-0{"-".repeat(each(1..=4))}2{"-".repeat(each(2..=4))}"
+  over = "r:".pad_end(row.size)
+  off = "r:".pad_end(row.size + each(-1, 1))
+  expect timing("{off}q\n{row}3---|") == timing("{over}q\n{row}3---|")
 }
