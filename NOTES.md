@@ -45,6 +45,8 @@ Staves
 - If a string's last bar line is a square bracket, or it has none, more brackets are a remark only if
   they hold words or a time, or are a count after a space.
 - A `|` beside a string is always a bar line, even in brackets, so `[Am7|G7]` isn't a remark.
+- A line in square brackets with no dash, such as `[1:23]`, isn't a string of the whole stave that it
+  touches. `[x3]` there is a count.
 - A stave with no bar lines is one bar.
 - Uneven strings are lined up bar by bar, from the bar's start unless they all end together.
 - Pitches are named with sharps, unless the tuning is written with flats.
@@ -67,7 +69,8 @@ Rhythm
   whole bar exactly, or starts with `r:` or `Rhythm:`. So is a row with a `q` and an English word, such
   as `the q`, which gets a warning if it isn't used.
 - A bar with as many letters as chords pairs them off in order, wherever they stand. It gets a warning
-  if that gives a chord another duration than the one over it.
+  if that gives a chord another duration than the one over it or a column away, unless the row starts
+  well before the bar.
 - Written durations that don't add up are kept, with a warning, since the bar may be a pickup.
 - If they leave no time for a note without a letter, it shares the time of the note before it, or else
   the whole bar is estimated. Both get a warning.
@@ -101,5 +104,5 @@ The tidy copy
   signature is undone by a `Capo:` or `Time:` line.
 - A line that looks like a string, but wasn't read as one, is put in quotes if it would now make a
   stave or join one.
-- These may be wider than the page: tab that couldn't be read, an added `Tuning:` line, and a chain of
-  overlapping frets that has nowhere to break.
+- These may be wider than the page: tab that couldn't be read, a quoted line that looks like a string,
+  an added `Tuning:` line, and a chain of overlapping frets that has nowhere to break.
