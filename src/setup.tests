@@ -160,3 +160,8 @@ test "other text beside a name with its notes keeps a line from being a list" {
 test "so does another number beside the capo's" {
   expect declared("Capo 3 (1:23), Drop D") == "unclear tuning; capo 3"
 }
+
+test "a capo that touches its fret or other punctuation is reported" {
+  expect declared(each("Capo2", "Capoed at 2nd fret", "Key of G/Capo 2", "Capo no. 3"))
+    == "unclear capo"
+}
