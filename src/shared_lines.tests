@@ -156,3 +156,20 @@ test "a word that's only part of a tuning's name isn't reported" {
     each("One step closer", "Drop it down", "A jazz standard", "Raindrop dance", "Tone it down")
   expect under(line).1.is_empty()
 }
+
+test "a capo is followed or reported, whatever is typed around the word" {
+  word = each("Capo", "CAPO", "Capoed", "capo'd", "Capodastro")
+  joints: List<Text> = ["", " ", " no. ", " on fret no ", "—", "…", "“", "：", "\u{feff}"]
+  for joint in joints + "!\"#&'()*+,-./:;<=>?@[]^_\{|}~".chars.map(mark => "{mark}") {
+    for heading in ["{word}{joint}3", "{joint}{word} 3{joint}", "Key of G {joint}{word} 3"] {
+      (found, warnings) = under(heading)
+      is_reported = warnings.any(message => message.contains("declare a capo"))
+      expect (heading, found.capo == 3 or is_reported) == (heading, true)
+    }
+  }
+}
+
+test "a word that only starts like a capo isn't reported" {
+  expect under(each("Al Capone", "Capoeira", "Da capo")).1
+    .all(message => not message.contains("capo"))
+}
