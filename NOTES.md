@@ -16,8 +16,8 @@
 7. My original file is never changed.
 8. A tuning in a heading, in a form that README.md lists, gives the same pitches as after `Tuning:`.
 9. A repeat that I wrote with a count or the word "repeat" is either played or reported.
-10. A tuning that would be declared alone on its line is, on any line of text, either followed or
-    reported.
+10. A capo, or a tuning that would be declared alone on its line, is either followed or reported on
+    any line of text.
 11. A remark after a string's last bar line never becomes a note.
 
 ## Other rules
@@ -29,6 +29,7 @@ Staves
   tuning was declared that they fit.
 - A stave whose labels show the thickest string on top is turned over, even if it's double-spaced.
 - Talk of a capo or tuning that isn't a plain declaration changes nothing, and gets a warning.
+- Of two capos on one line, the first is followed, with no warning.
 - A tuning among other text gets that warning once for its line, even in a lyric. A capo or time
   signature on the line is still read. `Guitar in half step down` is a plain declaration, and so is a
   tuning that starts its line and comes just before a capo, whatever follows.

@@ -1,4 +1,4 @@
-// Finds the tunings that stand among other text, as in "Everlong (Drop D)".
+// Finds the tunings and capos that stand among other text, as in "Everlong (Drop D)".
 import ./setup
 import ./tuning { Tuning }
 
@@ -57,6 +57,19 @@ fn with_notes(text: Str) -> List<Tuning> {
   }
 
   found
+}
+
+const non_letters = ascii_set_where(byte => byte is not 'a'..='z')
+
+// True whatever touches the word, as in "Capo2" and "Drop D/capo 2".
+pub fn speaks_of_capo(text: Str) -> Bool {
+  lower = text.lower_ascii()
+  lower.contains("capo")
+    and words_of(lower).any(word => word.split_in(non_letters).any(part => is_capo(part)))
+}
+
+fn is_capo(word: Str) -> Bool {
+  word is "capo" | "capos" | "capoed" | "capodastro" | "capotasto"
 }
 
 // Splits at any punctuation, even curly quotes and long dashes, but not inside "C#" or "1/2".

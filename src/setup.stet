@@ -267,7 +267,10 @@ fn cut_at_capo(text: Str) -> (Str, Str) {
 
 // "Standard tuning with a capo on 2" declares a capo, and "you could try capo 2" doesn't.
 fn find_capo(line: Str, words: [Text]) -> Declaration? {
-  at = try words.find("capo")
+  at = words.find("capo") else {
+    return if mentions.speaks_of_capo(line) { :unclear("capo") } else { none }
+  }
+
   if at > 0 and words[at - 1] == "da" { return none }
 
   clause = words_of(try clauses_of(line).first_where(text => words_of(text).has("capo")))
@@ -282,7 +285,11 @@ fn find_capo(line: Str, words: [Text]) -> Declaration? {
 
     after = words[at + 1..].filter(word => not capo_words.has(word))
     is_pronoun = after.first() == "i" and clause.last() != "i"
-    if not is_pronoun and after.first() is some(word) and fret_of(word) is some(fret) {
+    is_numbered = after[..] is ["no", number, ..] and numbered_fret(number) is not none
+    if not is_pronoun
+        and not is_numbered
+        and after.first() is some(word)
+        and fret_of(word) is some(fret) {
       return :capo(fret)
     }
   }

@@ -161,7 +161,8 @@ test "a capo is followed or reported, whatever is typed around the word" {
   word = each("Capo", "CAPO", "Capoed", "capo'd", "Capodastro")
   joints: List<Text> = ["", " ", " no. ", " on fret no ", "—", "…", "“", "：", "\u{feff}"]
   for joint in joints + "!\"#&'()*+,-./:;<=>?@[]^_\{|}~".chars.map(mark => "{mark}") {
-    for heading in ["{word}{joint}3", "{joint}{word} 3{joint}", "Key of G {joint}{word} 3"] {
+    around = joint.replace(" no ", " ")  // Just before the word, "no" takes the capo off.
+    for heading in ["{word}{joint}3", "{around}{word} 3{around}", "Key of G {around}{word} 3"] {
       (found, warnings) = under(heading)
       is_reported = warnings.any(message => message.contains("declare a capo"))
       expect (heading, found.capo == 3 or is_reported) == (heading, true)
