@@ -165,3 +165,8 @@ test "a capo that touches its fret or other punctuation is reported" {
   expect declared(each("Capo2", "Capoed at 2nd fret", "Key of G/Capo 2", "Capo no. 3"))
     == "unclear capo"
 }
+
+test "talk of retuning that isn't a declaration is reported" {
+  line = each("Tuned half a step down", "Tuned: DGDGBD", "Tuning: Standard (half step flat)")
+  expect declared(line) == "unclear tuning"
+}
