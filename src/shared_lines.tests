@@ -174,3 +174,36 @@ test "a word that only starts like a capo isn't reported" {
   expect under(each("Al Capone", "Capoeira", "Da capo")).1
     .all(message => not message.contains("capo"))
 }
+
+fn expect_followed_or_reported(heading: Str, meant: Str) {
+  is_followed = under(heading).0.tuning == under("Tuning: {meant}").0.tuning
+  missed = if is_followed or doubts(heading) == 1 { "" } else { heading }
+  expect missed == ""
+}
+
+test "a guitar that's tuned down is followed or reported, however the interval is worded" {
+  frame = each("_", "Tuned _", "Song (_)", "Tuning: Standard (_)", "Standard tuning, _")
+  for (amount, meant) in [("half", "Eb"), ("1/2", "Eb"), ("whole", "DGCFAD"), ("two", "CFBbEbGC")] {
+    for unit in [" step", "-step", " a step", " steps", " tone", " TONES"] {
+      for wording in ["@ down", "down @", "@ lower", "lowered by @", "@ flat", "@ below standard"] {
+        expect_followed_or_reported(
+          frame.replace("_", wording.replace("@", "{amount}{unit}")),
+          meant,
+        )
+      }
+    }
+  }
+}
+
+test "so is any tuning that follows a form of the verb" {
+  verb = each("Tune", "Tuned", "Retune", "Detuned", "Guitar tuned", "Tunings")
+  for joint in [" ", ": ", " to ", " - ", "—", " your guitar to "] {
+    for named in ["DGDGBD", "Open G", "D G D G B D"] {
+      expect_followed_or_reported("{verb}{joint}{named}", "Open G")
+    }
+  }
+}
+
+test "the size of a bend or a slide isn't a tuning" {
+  expect doubts(each("Bend up a half step", "Slide two steps down", "Two steps behind")) == 0
+}
