@@ -59,6 +59,39 @@ fn with_notes(text: Str) -> List<Tuning> {
   found
 }
 
+// True of "Tuned: DGDGBD" and "Two steps lower", which aren't declarations even when alone.
+pub fn speaks_of_retuning(text: Str) -> Bool {
+  lower = text.lower_ascii()
+  if lowers(lower) { return true }
+  if not lower.contains("tun") { return false }
+
+  words = words_of(lower)
+  words.first() == "tune" or words.any(word => retuning_words.has(word))
+}
+
+const retuning_words: List<Text> = [
+  "tuned", "tunings", "retune", "retuned", "detune", "detuned", "downtuned",
+]
+
+// True of an interval that goes down, as in "half a step flat", unless it's a bend's or a slide's.
+pub fn lowers(text: Str) -> Bool {
+  lower = text.lower_ascii()
+  if not ["step", "tone"].any(unit => lower.contains(unit)) { return false }
+
+  words = words_of(lower)
+  (any at in 0..words.size { ends_with_interval(words[..at + 1]) })
+    and words.any(word => word is "down" | "lower" | "lowered" | "flat" | "below")
+    and not ["bend", "slide", "release"].any(technique => lower.contains(technique))
+}
+
+fn ends_with_interval(words: [Text]) -> Bool {
+  unit = words[words.size - 1].trim_suffix("s")
+  unit == "semitone"
+    or (unit is "step" | "tone" and words.last_items(3).any(word => amounts.has(word)))
+}
+
+const amounts: List<Text> = ["half", "½", "whole", "full", "one", "two", "three", "1", "2", "3"]
+
 const non_letters = ascii_set_where(byte => byte is not 'a'..='z')
 
 // True whatever touches the word, as in "Capo2" and "Drop D/capo 2".

@@ -52,10 +52,11 @@ pub fn declarations(line: Str) -> List<Declaration> {
 
 pub fn retunes(line: Str) -> Bool { declarations(line).any(found => found is :tuning(_)) }
 
-// Looks among the rest of a line's text for a tuning that would be declared if it stood alone.
+// Looks among the rest of a line's text for a tuning that isn't followed.
 fn find_passed_over(line: Str, named: Declaration?) -> Declaration? {
   match named {
     none if not mentions.tunings_in(line).is_empty() => :unclear("tuning")
+    none if mentions.speaks_of_retuning(line) => :unclear("tuning")
     some(:tuning(declared))
       if mentions.tunings_in(unread_text(line)).any(other => other.pitches != declared.pitches) =>
         :rivaled(declared)
@@ -205,7 +206,7 @@ fn read_tuning(line: Str) -> Declaration {
   for clause in tuning_clauses(line) {
     if spelled_by(clause) is some(one) {
       found.push(one)
-    } else if words_of(clause).any(word => word is "down" | "up") {
+    } else if words_of(clause).any(word => word is "down" | "up") or mentions.lowers(clause) {
       is_clear = false
     }
   }
