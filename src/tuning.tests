@@ -62,3 +62,9 @@ test "a declared tuning beats standard labels, but not other labels" {
   expect labeled(each("e B G D A E", "D A G D A D"), "drop D")?.is_in_conflict == true
   expect labeled("e B G D A D", "drop D")?.is_in_conflict == false
 }
+
+test "strings that are given from the wrong end keep their pitches" {
+  expect parsed("E B G D A D") == "D2 A2 D3 G3 B3 E4"
+  expect strings("D A D G B e") == "D2 A2 D3 G3 B3 E4"
+  expect strings("E A D G") == "E1 A1 D2 G2"
+}
