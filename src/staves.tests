@@ -1,3 +1,5 @@
+import ./samples { listed }
+
 const six = "e|-0-|\nB|-1-|\nG|-0-|\nD|-2-|\nA|-3-|\nE|---|\n"
 const standard = "E2 A2 D3 G3 B3 E4"
 
@@ -113,4 +115,33 @@ test "a double-spaced list of chord shapes isn't a stave" {
 
 test "a lyric that trails off isn't a piece of a wrapped bar" {
   expect found(each("A...oh...", "A...men...", "E... oh no...")).is_empty()
+}
+
+// From the thinnest string.
+const instruments: List<Text> = [
+  "e B G D A E", "e B G D A D", "D B G D A D", "D A G D A D", "D B G D G D", "D A F# D A D",
+  "e B G# E B E", "e C# A E A E", "e C G C G C", "D A F C G C", "Eb Bb Gb Db Ab Eb",
+  "e B G D A E B", "G D A E", "G D A D", "Gb Db Ab Eb", "G D A E B", "e B G D", "B G D A",
+  "e B G D A",
+]
+
+// Each string has a fret of its own.
+fn strings_named(labels: Str) -> List<Text> {
+  names = labels.words().list()
+  List.filled_by(names.size, at => "{names[at].pad_end(2)}|-{at}-|")
+}
+
+test "any stave is the same music either way up" {
+  heading = each("", "Drop D\n", "Half step down\n", "Tuning: EADG\n")
+  for labels in instruments {
+    lines = strings_named(labels)
+    expect listed(heading + lines.reversed().join("\n")) == listed(heading + lines.join("\n"))
+  }
+}
+
+test "any tuning may be declared from either end" {
+  names = instruments[each(0..instruments.size)].words().list()
+  stave = "|-0-|\n".repeat(names.size)
+  expect listed("Tuning: {names.join(" ")}\n{stave}")
+    == listed("Tuning: {names.reversed().join(" ")}\n{stave}")
 }
