@@ -152,11 +152,34 @@ fn after_note(text: Str) -> Text? {
 // Reads a tuning's name, or its notes.
 pub fn parse(text: Str) -> Tuning? { parse_notes(spelling_of(plain_name(text)) else text) }
 
-// Reads the strings from the thickest to the thinnest.
+// Reads the strings from the thickest, unless they make more sense from the thinnest.
 pub fn parse_notes(text: Str) -> Tuning? {
   names = try read_names(text)
-  usual = try standard(names.size)
-  if usual.matches(names) { usual } else { from_names(names.reversed()) }
+  if standard(names.size) is none { return none }
+
+  from_either_end(names.reversed())?.tuning
+}
+
+// No string is lower than a thicker one.
+fn Tuning.is_in_order(self) -> Bool { @pitches.reversed().is_sorted() }
+
+// In semitones, over all of the strings.
+fn Tuning.distance_from_standard(self) -> Int {
+  usual = standard(@pitches.size) else return 0
+  var distance = 0
+  for at, open in @pitches { distance += (open - usual.pitches[at]).abs() }
+  distance
+}
+
+// Takes the names from the thinnest string, unless they make more sense from the thickest. Some are
+// in order both ways, as a bass's B E A D G is.
+fn from_either_end(names: [NoteName]) -> Labeled? {
+  upright = try from_names(names)
+  turned = try from_names(names.reversed())
+  is_upside_down = turned.is_in_order()
+    and (not upright.is_in_order()
+      or turned.distance_from_standard() < upright.distance_from_standard())
+  Labeled { tuning: if is_upside_down { turned } else { upright }, is_upside_down }
 }
 
 // What a stave's labels stand for.
@@ -172,28 +195,33 @@ pub fn for_labels(labels: [NoteName], declared: Tuning?) -> Labeled? {
   if current.matches(labels) { return Labeled { tuning: current } }
   if current.matches(labels.reversed()) { return Labeled { tuning: current, is_upside_down: true } }
 
+  if known_strings(labels, declared) is some(found) { return found }
+
+  named = try from_either_end(labels)
+  if known_strings(labels.reversed(), declared) is some(found) {
+    return Labeled { ..found, is_upside_down: true }
+  }
+
+  Labeled { ..named, is_in_conflict: declared is not none }
+}
+
+// Returns none unless the labels, from the thinnest string, are of a standard or declared tuning.
+fn known_strings(labels: [NoteName], declared: Tuning?) -> Labeled? {
   // G D A E could be a guitar's thick strings, but it's nearly always a bass.
   if declared is none and standard(labels.size) is some(usual) and usual.matches(labels) {
     return Labeled { tuning: usual }
   }
 
+  current = declared else guitar
   if find_strings(current, labels) is some(at) {
     return Labeled { tuning: current.part(at, labels.size) }
   }
 
   // People paste a blank stave with its standard labels, whatever the tuning.
-  if labels.all(label => label.octave is none)
-      and standard(current.pitches.size) is some(usual)
-      and find_strings(usual, labels) is some(at) {
-    return Labeled { tuning: current.part(at, labels.size), is_in_conflict: true }
-  }
+  if labels.any(label => label.octave is not none) { return none }
 
-  is_upside_down = guitar.matches(labels.reversed())
-  Labeled {
-    tuning: if is_upside_down { guitar } else { try from_names(labels) },
-    is_upside_down,
-    is_in_conflict: declared is not none,
-  }
+  at = try find_strings(try standard(current.pitches.size), labels)
+  Labeled { tuning: current.part(at, labels.size), is_in_conflict: true }
 }
 
 // Finds neighboring strings with these names. A lone `e` is the thin one, and `E` the thick one.
