@@ -28,8 +28,8 @@ Staves
 - Four or five strings are a bass, unless their labels are other strings of the guitar's tuning, or a
   tuning was declared that they fit.
 - A stave whose labels show the thickest string on top is turned over, even if it's double-spaced.
-  Unless they're a known tuning's, that's when the strings are in order of pitch only that way up, or
-  are nearer to standard that way. A declared tuning may also start from either end.
+  That's when they're a standard or declared tuning's that way up, or only then in order of pitch. A
+  declared tuning may also start from either end.
 - Talk of a capo or tuning that isn't a plain declaration changes nothing, and gets a warning.
   That includes any line with "tuned", one that starts with "tune", and an interval that goes down, such
   as `two steps lower`, unless it's about a bend or a slide.

@@ -163,22 +163,14 @@ pub fn parse_notes(text: Str) -> Tuning? {
 // No string is lower than a thicker one.
 fn Tuning.is_in_order(self) -> Bool { @pitches.reversed().is_sorted() }
 
-// In semitones, over all of the strings.
-fn Tuning.distance_from_standard(self) -> Int {
-  usual = standard(@pitches.size) else return 0
-  var distance = 0
-  for at, open in @pitches { distance += (open - usual.pitches[at]).abs() }
-  distance
-}
-
-// Takes the names from the thinnest string, unless they make more sense from the thickest. Some are
-// in order both ways, as a bass's B E A D G is.
+// Takes the names from the thinnest string, unless they make more sense from the thickest. A bass's
+// may be in order both ways, as fourths or as fifths, and then only standard strings are turned
+// over.
 fn from_either_end(names: [NoteName]) -> Labeled? {
   upright = try from_names(names)
   turned = try from_names(names.reversed())
-  is_upside_down = turned.is_in_order()
-    and (not upright.is_in_order()
-      or turned.distance_from_standard() < upright.distance_from_standard())
+  is_upside_down = known_strings(names.reversed(), none) is not none
+    or (turned.is_in_order() and not upright.is_in_order())
   Labeled { tuning: if is_upside_down { turned } else { upright }, is_upside_down }
 }
 

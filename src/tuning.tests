@@ -68,3 +68,8 @@ test "strings that are given from the wrong end keep their pitches" {
   expect strings("D A D G B e") == "D2 A2 D3 G3 B3 E4"
   expect strings("E A D G") == "E1 A1 D2 G2"
 }
+
+test "a bass that's tuned down in fourths isn't turned into fifths" {
+  expect parsed("BEAD") == "B0 E1 A1 D2"
+  expect strings("C G D A") == "A0 D1 G1 C2"
+}
