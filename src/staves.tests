@@ -145,3 +145,16 @@ test "any tuning may be declared from either end" {
   expect listed("Tuning: {names.join(" ")}\n{stave}")
     == listed("Tuning: {names.reversed().join(" ")}\n{stave}")
 }
+
+const odd_labels = "the labels aren't those of a usual tuning"
+
+test "a stave that skips a string isn't taken for a bass without a word" {
+  expect found(strings_named("e B G D E").join("\n")).last()
+    == "1: {odd_labels}, so this is read as E0 D1 G1 B1 E2"
+}
+
+test "three bass staves may touch" {
+  expect found("G|-1-|\nD|---|\nA|---|\nE|---|\n".repeat(3))
+      .map(stave => Text(stave.cut(':').1 else ""))
+    == List.filled(3, Text(" E1 A1 D2 G2"))
+}
