@@ -158,3 +158,29 @@ test "three bass staves may touch" {
       .map(stave => Text(stave.cut(':').1 else ""))
     == List.filled(3, Text(" E1 A1 D2 G2"))
 }
+
+fn is_reported(text: Str) -> Bool { found(text).any(item => not item.starts_with("line")) }
+fn midi_numbers(text: Str) -> List<Text> { listed(text).map(cells => cells[7]) }
+
+test "any of a guitar's strings have their own pitches, or else there's a warning" {
+  var text = "", wanted = List<Text>()
+  for at, label in ["e", "B", "G", "D", "A", "E"] {
+    if each(true, false) {
+      text.add("{label}|-0-|\n")
+      wanted.push("{tuning.guitar.pitches[at]}")
+    }
+  }
+
+  is_bass = text == "G|-0-|\nD|-0-|\nA|-0-|\nE|-0-|\n"
+  if not is_bass and not is_reported(text) { expect midi_numbers(text) == wanted }
+}
+
+test "staves that touch are read as if they were apart, or else there's a warning" {
+  count = each(2..=6)
+  for labels in instruments + ["e B", "e B G", "D A E"] {
+    stave = strings_named(labels).map(line => "{line}\n").join("")
+    if labels.words().count() >= fewest_strings or not is_reported(stave.repeat(count)) {
+      expect midi_numbers(stave.repeat(count)) == midi_numbers("{stave}\n".repeat(count))
+    }
+  }
+}
