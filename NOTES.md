@@ -27,6 +27,8 @@ Staves
 - A string's octave, if it isn't written, puts it from 7 semitones below standard to 4 above.
 - Four or five strings are a bass, unless their labels are other strings of the guitar's tuning, or a
   tuning was declared that they fit.
+- Labels that skip one of the guitar's strings, repeat themselves, or are out of order both ways up are
+  still read as a tuning, with a warning. Drawing every string, or adding octaves, settles it.
 - A stave whose labels show the thickest string on top is turned over, even if it's double-spaced.
   That's when they're a standard or declared tuning's that way up, or only then in order of pitch. A
   declared tuning may also start from either end.

@@ -149,18 +149,11 @@ fn split_run(run: [StringLine], string_count: Int) -> List<[StringLine]> {
 }
 
 fn stave_size(lines: [StringLine], string_count: Int) -> Int {
-  if lines.size % string_count == 0 { return string_count }
+  labels = lines.filter_map(string => string.label)
+  period = tuning.period_of(labels, shortest: 3)
+  if period is some(size) and string_count % size != 0 { return size }
 
-  if lines[0].label is not none {
-    for size in 3..=8 {
-      if lines.size % size == 0
-          and every at in size..lines.size { lines[at].label == lines[at - size].label } {
-        return size
-      }
-    }
-  }
-
-  lines.size
+  if lines.size % string_count == 0 { string_count } else { period else lines.size }
 }
 
 // Of a whole stave. Fewer are an excerpt.
@@ -198,6 +191,7 @@ pub fn is_excerpt(group: [StringLine]) -> Bool {
 
 fn doubt(group: [StringLine], labeled: Labeled, declared: Tuning?) -> Str? {
   if labeled.is_in_conflict { return "the labels differ from the declared tuning" }
+  if labeled.is_odd { return "the labels aren't those of a usual tuning" }
 
   label_count = group.count(string => string.label is not none)
   is_usual_size = group.size == (declared else tuning.guitar).pitches.size

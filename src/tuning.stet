@@ -179,6 +179,7 @@ pub data Labeled {
   tuning: Tuning,
   is_upside_down: Bool = false,  // The thickest string is on top.
   is_in_conflict: Bool = false,  // The labels and the declared tuning disagree.
+  is_odd: Bool = false,          // The labels may not be all the strings of one instrument.
 }
 
 // Takes the labels from the top line down. Returns none if they can't be an instrument's strings.
@@ -194,7 +195,31 @@ pub fn for_labels(labels: [NoteName], declared: Tuning?) -> Labeled? {
     return Labeled { ..found, is_upside_down: true }
   }
 
-  Labeled { ..named, is_in_conflict: declared is not none }
+  is_odd = labels.any(label => label.octave is none)
+    and (not named.tuning.is_in_order()
+      or current.has_in_order(labels)
+      or current.has_in_order(labels.reversed())
+      or period_of(labels, shortest: 2) is not none)
+  Labeled { ..named, is_in_conflict: declared is not none, is_odd }
+}
+
+// True if the names are some of the strings, whether or not they're neighbors.
+fn Tuning.has_in_order(self, names: [NoteName]) -> Bool {
+  var found = 0
+  for open in @pitches {
+    if names.get(found) is some(name) and is_named(open, name) { found += 1 }
+  }
+
+  found == names.size
+}
+
+// If the labels are the same few over and over, gives how many those are.
+pub fn period_of(labels: [NoteName], shortest: Size) -> Size? {
+  for size in shortest..=min(most_strings, labels.size / 2) {
+    if labels.size % size == 0 and labels[size..] == labels[..labels.size - size] { return size }
+  }
+
+  none
 }
 
 // Returns none unless the labels, from the thinnest string, are of a standard or declared tuning.
