@@ -184,3 +184,9 @@ test "staves that touch are read as if they were apart, or else there's a warnin
     }
   }
 }
+
+test "a string's number isn't a fret or an octave" {
+  labels = each("1e 2B 3G 4D 5A 6E", "1) 2) 3) 4) 5) 6)", "e1 B2 G3 D4 A5 E6")
+  expect midi_numbers(labels.words().map(label => "{label}|-0-|").join("\n"))
+    == ["64", "59", "55", "50", "45", "40"]
+}
