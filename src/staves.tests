@@ -190,3 +190,29 @@ test "a string's number isn't a fret or an octave" {
   expect midi_numbers(labels.words().map(label => "{label}|-0-|").join("\n"))
     == ["64", "59", "55", "50", "45", "40"]
 }
+
+// The # stands for the string's number, ^ for its ordinal, and @ for its name.
+const numberings: List<Text> = [
+  "#", "#)", "(#)", "#.", "^", "#@", "# @", "#-@", "#) @", "#. @", "# (@)", "^ @", "@#", "@ #",
+  "@(#)", "@ (#)", "@ ^",
+]
+
+test "however its strings are numbered, a stave is the same music, either way up" {
+  numbering = numberings[each(0..numberings.size)]
+  ordinals: List<Text> = ["1st", "2nd", "3rd", "4th", "5th", "6th"]
+  for labels in ["e B G D A E", "G D A E", "D A G D A D"] {
+    if labels == "D A G D A D" and not numbering.has('@') { continue }
+
+    for opener in ["|", " |", "||", "|:"] {
+      var plain = List<Text>(), numbered = List<Text>()
+      for at, name in labels.words().list() {
+        label = numbering.replace("#", "{at + 1}").replace("^", ordinals[at]).replace("@", name)
+        plain.push("{name}{opener}-{at}-|")
+        numbered.push("{label}{opener}-{at}-|")
+      }
+
+      expect listed(numbered.join("\n")) == listed(plain.join("\n"))
+      expect listed(numbered.reversed().join("\n")) == listed(plain.join("\n"))
+    }
+  }
+}
