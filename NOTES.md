@@ -25,6 +25,8 @@ Staves
 - A file may be UTF-8, UTF-16 with a byte-order mark, or Windows-1252. Tab stops are 8 columns apart.
 - Labels give the tuning, but standard labels give way to a declared one. A conflict gets a warning.
 - A string's octave, if it isn't written, puts it from 7 semitones below standard to 4 above.
+- A label may have the string's number, as in `1e|`, `G (3)|` or `2nd|`, and strings that are numbered
+  down to 1 are turned over. The digit of `e1|` is an octave, unless the stave's digits count its strings.
 - Four or five strings are a bass, unless their labels are other strings of the guitar's tuning, or a
   tuning was declared that they fit.
 - Labels that skip one of the guitar's strings, repeat themselves, or are out of order both ways up are

@@ -164,13 +164,30 @@ fn identify(group: [StringLine], declared: Tuning?) -> Labeled? {
   if not group.any(string => string.is_ruled()) { return none }
   if group.size < fewest_strings and not is_excerpt(group) { return none }
 
-  labels = group.filter_map(string => string.label)
-  if labels.size == group.size { return tuning.for_labels(labels, declared) }
-  if declared is some(named) and named.pitches.size == group.size {
-    return Labeled { tuning: named }
+  // Octaves don't go up by one with each string, or down by one all the way to 1.
+  numbers = group.filter_map(string => string.number)
+  is_upside_down = group.size >= fewest_strings and counts_from(numbers.reversed(), 1, group.size)
+  is_numbered = is_upside_down
+    or (group.size >= 2 and counts_from(numbers, 1, group.size))
+    or (group.size >= 3
+      and numbers.first() is some(first)
+      and counts_from(numbers, first, group.size))
+
+  var labels = group.filter_map(string => string.label)
+  if is_numbered {
+    for edit label in labels { label.octave = none }
   }
 
-  Labeled { tuning: try tuning.standard(group.size) }
+  if labels.size == group.size { return tuning.for_labels(labels, declared) }
+  if declared is some(named) and named.pitches.size == group.size {
+    return Labeled { tuning: named, is_upside_down }
+  }
+
+  Labeled { tuning: try tuning.standard(group.size), is_upside_down }
+}
+
+fn counts_from(numbers: [Int], first: Int, count: Size) -> Bool {
+  numbers.list() == List.filled_by(count, at => first + at)
 }
 
 // A few lines have to look more like tab than a whole stave does, as "A5-----" and "E |  |" are

@@ -1,5 +1,6 @@
 // Recognizes a line that's drawn like one string of a stave.
 import ./directions
+import ./labels { Label, skip_spaces }
 import ./pitch { NoteName }
 import ./source { Line }
 
@@ -12,6 +13,7 @@ pub const sure_opener = "|-|"
 pub data StringLine {
   line: Line,
   label: NoteName?,
+  number: Int?,        // A digit in its label.
   start: Int,          // The column of the body's first character.
   body: List<Char>,    // With plain dashes and bar lines, and dashes in place of spaces.
   remark: Text,        // What follows the tab, such as "x2" or "let ring".
@@ -55,7 +57,7 @@ pub fn parse(line: Line) -> StringLine? {
 
   typed = line.text.char_list()
   chars = typed.map(plain)
-  (label, start) = read_label(chars)
+  (Label { name: label, number }, start) = labels.read(chars)
   end = start + body_size(before_bracketed_remark(typed[start..], chars[start..]))
   dots = continued.char_list()
   is_resumed = label is not none and chars[start..end].starts_with(dots)
@@ -75,6 +77,7 @@ pub fn parse(line: Line) -> StringLine? {
   StringLine {
     line,
     label,
+    number,
     start: from,
     body: body.map(char => if char == ' ' { '-' } else { char }),
     remark: source.text_of(typed[end..]).trim(),
@@ -91,34 +94,6 @@ fn is_lyric(body: [Char]) -> Bool {
 }
 
 pub fn is_labeled_string(text: Str) -> Bool { parse(Line { number: 0, text })?.label is not none }
-
-fn skip_spaces(chars: [Char], from: Int) -> Int {
-  var at = from
-  while chars.get(at) == ' ' { at += 1 }
-  at
-}
-
-// Returns the label, and the column where the body starts. A string's number isn't kept.
-fn read_label(chars: [Char]) -> (NoteName?, Int) {
-  indent = skip_spaces(chars, 0)
-  var label: NoteName? = none, at = indent
-  if pitch.read_name(chars[at..]) is some((name, size)) {
-    label = name
-    at += size
-  }
-
-  // The 3 of "G3|" is an octave, and that of "G3-" is a fret.
-  ends_label = chars.get(skip_spaces(chars, at + 1)) is some('|' | ':' | '.')
-  if ends_label and chars.get(at)?.to_digit(10) is some(octave) {
-    label = label.map(name => NoteName { ..name, octave })
-    at += 1
-  }
-
-  if at == indent or chars.get(at) is some('a'..='z' | 'A'..='Z') { return (none, indent) }
-
-  at = skip_spaces(chars, at)
-  (label, if chars.get(at) == ':' { skip_spaces(chars, at + 1) } else { at })
-}
 
 fn is_bracket(char: Char) -> Bool { char is '[' | ']' }
 
