@@ -114,3 +114,7 @@ test "square brackets on a line of their own add no string to a stave" {
     expect (tag, listed(place.replace("@", tag))) == (tag, listed(stave))
   }
 }
+
+test "a remark with a dash in it may touch the last bar line" {
+  expect heard("e|-0-|{each("(0:45-1:10)", "<--2nd time", "let-ring")}") == heard("e|-0-|")
+}
