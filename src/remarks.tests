@@ -118,3 +118,21 @@ test "square brackets on a line of their own add no string to a stave" {
 test "a remark with a dash in it may touch the last bar line" {
   expect heard("e|-0-|{each("(0:45-1:10)", "<--2nd time", "let-ring")}") == heard("e|-0-|")
 }
+
+test "no remark adds a note or a bar, whatever dashes and arrows it has" {
+  stave = each("e|-0-|@", "e|-0-| @", "e|-0-||@\nB|-1-||", "|-0-|\n|---|@\n|---|\n|-3-|")
+  for words in ["let ring", "2nd time", "bars 1 4", "2 bar fill", "Pre chorus 2", "0:45 1:10"] {
+    for dash in [" ", "-", "–"] {
+      for frame in ["_", "(_)", "<-_", "<--_", "<--- _", "->_", "--> _", "_->"] {
+        remark = frame.replace("_", words.replace(" ", dash))
+        expect (remark, listed(stave.replace("@", remark)))
+          == (remark, listed(stave.replace("@", "")))
+      }
+    }
+  }
+}
+
+test "a last bar that's left open is still tab, even with words in it" {
+  bar = each("-2-", "2-3", "(5)--7", "(5)-(7)", "<12>-5", "5h7-", "-2-let", "--5--7--(hold)", "x-3")
+  expect listed("e|-0-|{bar}") == listed("e|-0-|{bar}|")
+}
