@@ -53,6 +53,8 @@ Staves
 - Square brackets that touch the tab and hold tab, as in `e|-0-|[-2-]` or `e|--[12]--`, are bar lines.
 - If a string's last bar line is a square bracket, or it has none, more brackets are a remark only if
   they hold words or a time, or are a count after a space.
+- Text with a dash that follows the last bar line is an open bar, unless it's an arrow, is all in
+  parentheses, or has words or a time but no rule of dashes, as `let-ring` does.
 - A `|` beside a string is always a bar line, even in brackets, so `[Am7|G7]` isn't a remark.
 - A line in square brackets with no dash, such as `[1:23]`, isn't a string of the whole stave that it
   touches. `[x3]` there is a count.

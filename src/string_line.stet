@@ -161,9 +161,36 @@ fn body_size(chars: [Char]) -> Int {
           or (word.contains("--") and word.chars.any(char => char.is_digit())))
     }
 
-    if size == 0 or not is_tab { return end }
+    follows_bar = end > 1 and chars[end - 1] == '|'
+    if size == 0 or not is_tab or (follows_bar and starts_remark(word)) { return end }
     end = start + size
   }
+}
+
+// True of "<--", "(1-4)" and "let-ring", though they have dashes.
+fn starts_remark(word: Str) -> Bool {
+  is_arrow = word.starts_with("<-") or word.trim_chars("-").starts_with(">") or word.ends_with("->")
+  is_aside = word.starts_with("(") and word.find(')') == word.size - 1
+  has_words = word.bytes.any(
+    byte => byte.is_letter() and not tab_marks.has(byte.lower_ascii()) and byte != 'v'
+  )
+  is_ruled = word.contains("---")
+    or ((word.starts_with("-") or word.contains("--"))
+      and word.split('-').any(part => is_frets(part)))
+  is_arrow or is_aside or ((has_words or has_time(word)) and not is_ruled)
+}
+
+// As "1:10" does.
+fn has_time(word: Str) -> Bool {
+  any at in 2..word.size {
+    word[at - 2].is_digit() and word[at - 1] == ':' and word[at].is_digit()
+  }
+}
+
+// True of "7", "5h7" and "(12)~".
+fn is_frets(text: Str) -> Bool {
+  text.bytes.any(byte => byte.is_digit())
+    and text.bytes.all(byte => tab_marks.has(byte) or byte is '^' | 'v')
 }
 
 fn looks_like_tab(body: [Char], is_labeled: Bool) -> Bool {
@@ -184,15 +211,14 @@ fn looks_like_tab(body: [Char], is_labeled: Bool) -> Bool {
   }
 
   // Nor does it need dashes, if it has only frets and their marks, as "e|<12>|" does.
-  if is_labeled and body.first() == '|' and is_only_frets(body) { return true }
+  if is_labeled
+      and body.first() == '|'
+      and is_frets(source.text_of(body.filter(char => char is not '|' | ':'))) {
+    return true
+  }
 
   (body.count(char => char == '-') >= 2 or body.has('|'))
     and if is_labeled { ruled + marks > foreign } else { ruled > foreign }
-}
-
-fn is_only_frets(body: [Char]) -> Bool {
-  body.any(char => char.is_digit())
-    and source.text_of(body).bytes.all(byte => tab_marks.has(byte) or byte is '|' | ':' | '^' | 'v')
 }
 
 // True of a line such as "Intro: e|--5--7--|", whose frets would otherwise be lost in silence.
