@@ -136,3 +136,7 @@ test "a last bar that's left open is still tab, even with words in it" {
   bar = each("-2-", "2-3", "(5)--7", "(5)-(7)", "<12>-5", "5h7-", "-2-let", "--5--7--(hold)", "x-3")
   expect listed("e|-0-|{bar}") == listed("e|-0-|{bar}|")
 }
+
+test "an open last bar with no dash isn't lost" {
+  expect listed("e|-0-|5h7") == listed("e|-0-|5h7|")
+}
