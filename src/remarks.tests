@@ -140,3 +140,23 @@ test "a last bar that's left open is still tab, even with words in it" {
 test "an open last bar with no dash isn't lost" {
   expect listed("e|-0-|5h7") == listed("e|-0-|5h7|")
 }
+
+test "frets at the end of a string are played, or else reported" {
+  before = each("e|-0-|", "e|-0-| ", "e|-0-||", "e|-0-5 ", "e|-0-5-- ", "B|-1-|\nG|-0-|")
+  for first in ["5", "12", "<12>", "t12", "-5"] {
+    for rest in [
+      "", "~", "h7", "p3", "/9", "\\2", "b14r12", " 7 8", "-7-8", "-7- let ring", " --",
+    ] {
+      text = before + first + rest
+      is_played = listed(text).count(cells => cells[5] != "-")
+        > listed(before).count(cells => cells[5] != "-")
+      lost = if is_played or not song.read(text, Setup {}).warnings.is_empty() { "" } else { text }
+      expect lost == ""
+    }
+  }
+}
+
+test "a count, a time signature or a chord's shape there isn't taken for frets" {
+  remark = each("x3", "3x", "3/4", "6/8", "x32010", "(2)", "2 bars", "1st", "1:23")
+  expect song.read("e|-0-|{each("", " ")}{remark}", Setup {}).warnings.is_empty()
+}
