@@ -55,6 +55,8 @@ Staves
   they hold words or a time, or are a count after a space.
 - Text with a dash that follows the last bar line is an open bar, unless it's an arrow, is all in
   parentheses, or has words or a time but no rule of dashes, as `let-ring` does.
+- Frets with marks that touch the last bar line, as in `|5h7`, are an open bar too. Other numbers after
+  the tab, such as `12` or `5 7 8`, are a remark, with a warning.
 - A `|` beside a string is always a bar line, even in brackets, so `[Am7|G7]` isn't a remark.
 - A line in square brackets with no dash, such as `[1:23]`, isn't a string of the whole stave that it
   touches. `[x3]` there is a count.

@@ -9,6 +9,7 @@ import ./rhythm { Rhythm }
 import ./setup { Setup }
 import ./source { Line, Warning, Word }
 import ./staves
+import ./string_line
 import ./tuning { Tuning }
 
 // A word of a caption, such as a chord's name or a lyric. The column is the bar's own.
@@ -126,6 +127,13 @@ fn Song.add_passage(edit self, passage: Passage) {
 
     remark = Line { number, text: reader.add_remark(Line { number, text: string.remark }) }
     @check_unread(remark, touches_stave: true)
+    if string_line.may_be_frets(remark.text) {
+      @warn(
+        number,
+        "{remark.text} is read as a remark, so it needs a bar line after it if it's tab",
+      )
+    }
+
     remarks.push(remark.text)
   }
 

@@ -2,6 +2,7 @@
 import ./directions
 import ./labels { Label, skip_spaces }
 import ./pitch { NoteName }
+import ./setup
 import ./source { Line }
 
 // Ends a line whose last bar goes on in the next stave, and starts the line that resumes it.
@@ -153,7 +154,7 @@ fn body_size(chars: [Char]) -> Int {
     size = chars[start..].find(' ') else chars.size - start
     word = source.text_of(chars[start..start + size])
     is_tab = if start == end {
-      end <= 1 or word.has('-')
+      end <= 1 or word.has('-') or is_lick(word)
     } else {
       not word.starts_with("<")
         and not word.ends_with(">")
@@ -165,6 +166,28 @@ fn body_size(chars: [Char]) -> Int {
     if size == 0 or not is_tab or (follows_bar and starts_remark(word)) { return end }
     end = start + size
   }
+}
+
+// True of "5h7" and "7~", which can only be tab. "12" may be a bar's number, and "6/8" its time.
+fn is_lick(word: Str) -> Bool {
+  is_frets(word)
+    and word[0].is_digit()
+    and word[word.size - 1] is '0'..='9' | '~'
+    and word.bytes.any(byte => not byte.is_digit())
+    and not word.has('x')
+    and setup.parse_meter(word) is none
+}
+
+// True of a remark such as "5 7 8", whose frets would otherwise be lost in silence.
+pub fn may_be_frets(remark: Str) -> Bool {
+  first = remark.cut(' ').0
+  is_shape = first.size == 6 and first.bytes.all(byte => byte is '0'..='9' | 'x')
+  is_frets(if first.has('-') { first } else { remark })
+    and not is_shape
+    and not first.starts_with("(")
+    and first != "1st"
+    and setup.parse_meter(first) is none
+    and directions.take_count(first) is none
 }
 
 // True of "<--", "(1-4)" and "let-ring", though they have dashes.
