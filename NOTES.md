@@ -53,8 +53,8 @@ Staves
 - Square brackets that touch the tab and hold tab, as in `e|-0-|[-2-]` or `e|--[12]--`, are bar lines.
 - If a string's last bar line is a square bracket, or it has none, more brackets are a remark only if
   they hold words or a time, or are a count after a space.
-- Text with a dash that follows the last bar line is an open bar, unless it's an arrow, is all in
-  parentheses, or has words or a time but no rule of dashes, as `let-ring` does.
+- Text with a dash that follows the last bar line is an open bar, unless it starts with an arrow, is
+  all in parentheses, or has words, a time or an arrow but no rule of dashes, as `let-ring` does.
 - Frets with marks that touch the last bar line, as in `|5h7`, are an open bar too. Other numbers after
   the tab, such as `12` or `5 7 8`, are a remark, with a warning.
 - A `|` beside a string is always a bar line, even in brackets, so `[Am7|G7]` isn't a remark.

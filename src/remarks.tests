@@ -133,7 +133,18 @@ test "no remark adds a note or a bar, whatever dashes and arrows it has" {
 }
 
 test "a last bar that's left open is still tab, even with words in it" {
-  bar = each("-2-", "2-3", "(5)--7", "(5)-(7)", "<12>-5", "5h7-", "-2-let", "--5--7--(hold)", "x-3")
+  bar = each(
+    "-2-",
+    "2-3",
+    "(5)--7",
+    "(5)-(7)",
+    "<12>-5",
+    "5h7-",
+    "-2-let",
+    "--5--7--(hold)",
+    "x-3",
+    "--5--7-->",
+  )
   expect listed("e|-0-|{bar}") == listed("e|-0-|{bar}|")
 }
 

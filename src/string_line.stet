@@ -192,7 +192,7 @@ pub fn may_be_frets(remark: Str) -> Bool {
 
 // True of "<--", "(1-4)" and "let-ring", though they have dashes.
 fn starts_remark(word: Str) -> Bool {
-  is_arrow = word.starts_with("<-") or word.trim_chars("-").starts_with(">") or word.ends_with("->")
+  is_arrow = word.starts_with("<-") or word.trim_chars("-").starts_with(">")
   is_aside = word.starts_with("(") and word.find(')') == word.size - 1
   has_words = word.bytes.any(
     byte => byte.is_letter() and not tab_marks.has(byte.lower_ascii()) and byte != 'v'
@@ -200,7 +200,7 @@ fn starts_remark(word: Str) -> Bool {
   is_ruled = word.contains("---")
     or ((word.starts_with("-") or word.contains("--"))
       and word.split('-').any(part => is_frets(part)))
-  is_arrow or is_aside or ((has_words or has_time(word)) and not is_ruled)
+  is_arrow or is_aside or ((has_words or has_time(word) or word.ends_with("->")) and not is_ruled)
 }
 
 // As "1:10" does.
