@@ -216,3 +216,8 @@ test "however its strings are numbered, a stave is the same music, either way up
     }
   }
 }
+
+test "a string with a heading in front of it isn't dropped without a word" {
+  expect found("Intro e|--5h7--7p5--|\n      B|--0---------|").last()
+    == "1: this looks like tab, but isn't a stave that can be read"
+}
