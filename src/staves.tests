@@ -221,3 +221,14 @@ test "a string with a heading in front of it isn't dropped without a word" {
   expect found("Intro e|--5h7--7p5--|\n      B|--0---------|").last()
     == "1: this looks like tab, but isn't a stave that can be read"
 }
+
+test "a string with frets is read or reported, whatever stands in front of it" {
+  lead = each("", "Intro ", "Riff 1: ", "Fill:", "> ", "Gtr.II ", "* ")
+  for frets in ["5", "12", "5h7", "7b9r7", "5/7", "(5)", "<12>", "7~", "1214", "5 7"] {
+    for frame in ["G|-_-|", "G|_-|", "G|----_----|", "G|–_–|", "G|-_-", "G---_---_---", "|--_--|"] {
+      text = lead + frame.replace("_", frets)
+      lost = if found(text).is_empty() { text } else { "" }
+      expect lost == ""
+    }
+  }
+}
