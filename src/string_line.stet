@@ -245,11 +245,15 @@ fn looks_like_tab(body: [Char], is_labeled: Bool) -> Bool {
 }
 
 // True of a line such as "Intro: e|--5--7--|", whose frets would otherwise be lost in silence.
-pub fn holds_frets(text: Str) -> Bool {
-  text.count("-") >= 6
-    and directions.parse_row(text) is none
-    and (text.contains("--") or text.has('|'))
-    and text.split('-').any(part => part.size <= 2 and part.parse_digits(10) is not none)
+pub fn holds_frets(line: Str) -> Bool {
+  if not line.bytes.any(byte => byte.is_digit()) { return false }
+
+  text = source.text_of(line.chars.map(char => if is_bracket(char) { char } else { plain(char) }))
+  is_long = text.count("-") >= 6 and (text.contains("--") or text.has('|'))
+  tab = if is_long { text[..] } else { text.cut('|').1 else "" }
+  tab.has('-')
+    and tab.split_in(ascii_set("-|")).any(part => is_frets(part) and part == part.trim())
+    and directions.parse_row(line) is none
 }
 
 fn parts(text: Str) -> Text {
