@@ -1,3 +1,4 @@
+import ./chords
 import ./samples
 import ./source { Warning }
 
@@ -5,7 +6,7 @@ import ./source { Warning }
 fn played(row: Str) -> Text {
   var warnings = List<Warning>()
   grid = samples.grid(row)
-  var notes = read(0, grid.rows[0], frets.read(grid, edit warnings)[0])
+  var notes = chords.read(grid, edit warnings).flat_map(chord => chord.notes)
   for at in 1..notes.size { notes[at].follow_slide(copy notes[at - 1], true) }
   described = notes.map(note => {
     fret = note.fret.map(number => "{number}") else "x"
@@ -33,4 +34,9 @@ test "a slide that can't lead to its neighbor has only one note" {
   expect played("7\\--9") == "7 slide down, 9"
   expect played("7\\--/9") == "7 slide down, 9 slide in from below"
   expect played("x/5") == "x slide up, 5 slide in from below"
+}
+
+test "neither the size of a bend nor a comment is a note" {
+  expect played(each("-7b(1/2)-5-", "-7B1/2-5-", "-7b1.5-5-")) == "7 bend, 5"
+  expect played("-7-(hold-2-beats)-5-") == "7, 5"
 }
