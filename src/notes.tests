@@ -40,3 +40,28 @@ test "neither the size of a bend nor a comment is a note" {
   expect played(each("-7b(1/2)-5-", "-7B1/2-5-", "-7b1.5-5-")) == "7 bend, 5"
   expect played("-7-(hold-2-beats)-5-") == "7, 5"
 }
+
+test "a bend is one note and leaves the next alone, however its size is written" {
+  bend = each("b", "B", "pb", "PB")
+  for size in ["1/2", "1/4", "3/4", "1.5", "0.5", ".5", "1.25", "½", "1", "2"] {
+    for frame in ["_", "(_)", "\{_}"] {
+      row = "-7{bend}{frame.replace("_", size)}"
+      expect (row, played("{row}--5-")) == (row, "7 bend, 5")
+      expect (row, played("{row}r7--5-")) == (row, "7 bend release, 5")
+    }
+  }
+}
+
+test "a comment in parentheses changes no note" {
+  comment = each("let-ring", "hold-2-beats", "2nd-time", "mix", "P.M.", "bar-12", "repeat-3-times")
+  for row in ["-7@5-", "-7-@-5-", "@-7-5-", "-7h9-@-(5)-", "-(7)-@-5-@"] {
+    expect played(row.replace("@", "({comment})"))
+      == played(row.replace("@", "-".repeat(comment.size + 2)))
+  }
+}
+
+test "but a slide after a bend, and notes in parentheses, are still read" {
+  expect played("-7b9/12-") == "7 bend to 9, 12 slide in from below"
+  expect played("-(5h7)-") == "5, 7 hammer-on"
+  expect played("-(5--7--PM)-").starts_with("5, 7")
+}
