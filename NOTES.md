@@ -71,7 +71,10 @@ Notes
 - Three or more digits are split in the way that's easier on the hand, with a warning if there was a
   choice. `09` under a two-digit fret is 9.
 - Numbers that start or end in the same column are a chord.
-- The number after `b` or `r` is the size of a bend, and not a note.
+- The number after `b` or `r` is the size of a bend, and not a note. It may be in brackets, or be part
+  of a step, as in `7b(1/2)` and `7b1.5`. `pb` is a bend too.
+- Words in parentheses inside a string, as in `-(let ring)-`, are a comment, which gets a warning if it
+  has a digit. Without parentheses, their digits are frets and their letters may be marks.
 
 Rhythm
 - An estimate uses the coarsest notes that fit the spacing. Only a bar of exactly three even notes to

@@ -1,4 +1,5 @@
 // Groups the notes of a bar into chords. A note by itself is a chord of one.
+import ./asides
 import ./bars { Grid }
 import ./frets
 import ./notes { Note }
@@ -24,7 +25,8 @@ fn Chord.add(edit self, take note: Note) {
 }
 
 // Returns the chords from left to right, each with its notes from the thinnest string.
-pub fn read(grid: Grid, edit warnings: List<Warning>) -> List<Chord> {
+pub fn read(typed: Grid, edit warnings: List<Warning>) -> List<Chord> {
+  grid = asides.without(typed, edit warnings)
   var all = List<Note>()
   for string, numbers in frets.read(grid, edit warnings) {
     all.append(notes.read(string, grid.rows[string], numbers))

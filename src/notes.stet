@@ -49,9 +49,7 @@ pub fn read(string: Size, row: [Char], numbers: [Number]) -> List<Note> {
       notes.push(Note { string, column, width: 1, fret: none })
       waiting.clear()
     } else if slide_direction(char) is some(direction) {
-      if not is_fraction_bar(row, column) {
-        add_slide(edit notes, edit waiting, direction, column, numbers.get(next)?.column)
-      }
+      add_slide(edit notes, edit waiting, direction, column, numbers.get(next)?.column)
     } else if leading_mark(char) is some(technique) {
       waiting.push_unique(technique)
     } else if trailing_mark(char) is some(technique) and edit notes.last() is some(last) {
@@ -100,14 +98,10 @@ fn brackets(row: [Char], number: Number) -> List<Technique> {
   }
 }
 
-// In 7b9r7, 7b(9) and 7b1/2, only the first number is a fret that's pressed.
+// In 7b9r7 and 7b(9), only the first number is a fret that's pressed.
 fn is_bend_size(row: [Char], number: Number) -> Bool {
-  at = if row.get(number.column - 1) == '(' { number.column - 2 } else { number.column - 1 }
-  row.get(at) is some('b' | 'B' | 'r' | 'R') or is_fraction_bar(row, at)
-}
-
-fn is_fraction_bar(row: [Char], column: Int) -> Bool {
-  row.slice(column - 2, column + 2) is some(['b', '1', '/', '2' | '4'] | ['b', '3', '/', '4'])
+  is_bracketed = row.get(number.column - 1) is some('(' | '{')
+  row.get(number.column - 1 - Int(is_bracketed)) is some('b' | 'B' | 'r' | 'R')
 }
 
 // A number that isn't above the fret is a count of steps, or where a release ends.

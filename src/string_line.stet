@@ -194,13 +194,17 @@ pub fn may_be_frets(remark: Str) -> Bool {
 fn starts_remark(word: Str) -> Bool {
   is_arrow = word.starts_with("<-") or word.trim_chars("-").starts_with(">")
   is_aside = word.starts_with("(") and word.find(')') == word.size - 1
-  has_words = word.bytes.any(
-    byte => byte.is_letter() and not tab_marks.has(byte.lower_ascii()) and byte != 'v'
-  )
   is_ruled = word.contains("---")
     or ((word.starts_with("-") or word.contains("--"))
       and word.split('-').any(part => is_frets(part)))
-  is_arrow or is_aside or ((has_words or has_time(word) or word.ends_with("->")) and not is_ruled)
+  is_arrow
+    or is_aside
+    or ((has_words(word) or has_time(word) or word.ends_with("->")) and not is_ruled)
+}
+
+// True if some letter is neither a muted string nor a technique's mark.
+pub fn has_words(text: Str) -> Bool {
+  text.lower_ascii().bytes.any(byte => byte.is_letter() and not tab_marks.has(byte) and byte != 'v')
 }
 
 // As "1:10" does.
