@@ -87,3 +87,5 @@ expect texts("\u{1b}[2J") == ["\u{fffd}[2J"]
 expect texts([0xe9, 0x96]) == ["é–"]
 expect texts([0xff, 0xfe, 'a', 0]) == ["a"]
 expect texts([0xfe, 0xff, 0, 'a']) == ["a"]
+expect texts([0x95, 0x9c, 0x80]) == ["•œ€"]
+expect texts(concat(["–5–\n", [u8(0xe9)]])) == ["–5–", "é"]
