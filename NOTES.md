@@ -22,7 +22,8 @@
 
 ## Other rules
 Staves
-- A file may be UTF-8, UTF-16 with a byte-order mark, or Windows-1252. Tab stops are 8 columns apart.
+- A file may be UTF-8, UTF-16 with a byte-order mark, or Windows-1252, and may mix UTF-8 and
+  Windows-1252 line by line. Tab stops are 8 columns apart.
 - Labels give the tuning, but standard labels give way to a declared one. A conflict gets a warning.
 - A string's octave, if it isn't written, puts it from 7 semitones below standard to 4 above.
 - A label may have the string's number, as in `1e|`, `G (3)|` or `2nd|`, and strings that are numbered

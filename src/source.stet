@@ -6,7 +6,7 @@ pub data Line { number: Int, text: Text }
 pub data Warning { line: Int, message: Text }
 
 pub fn read_lines(bytes: [u8]) -> List<Line> {
-  text = decode(bytes).trim_prefix("\u{feff}").replace("\r\n", "\n").replace("\r", "\n")
+  text = decode(bytes).replace("\u{feff}", "").replace("\r\n", "\n").replace("\r", "\n")
   var lines = List<Line>()
   for line in text.lines() {
     lines.push(Line { number: lines.size + 1, text: in_columns(line) })
@@ -26,20 +26,48 @@ fn decode(bytes: [u8]) -> Text {
 
   if bytes.utf8() is some(text) { return text }
 
+  // Old and new files may have been joined, so each line has an encoding of its own.
   var text = ""
-  for byte in bytes { text.push_char(from_windows_1252(byte)) }
+  for line in bytes.chunks_by(byte => byte is '\r' | '\n') {
+    if line.utf8() is some(decoded) {
+      text.add(decoded)
+    } else {
+      for byte in line { text.push_char(from_windows_1252(byte)) }
+    }
+  }
+
   text
 }
 
-// Windows-1252 is Latin-1 with more punctuation, of which word processors use these.
+// Windows-1252 is Latin-1, with these in place of control characters.
 table from_windows_1252(byte: u8) -> Char {
+  0x80 => '€'
+  0x82 => '‚'
+  0x83 => 'ƒ'
+  0x84 => '„'
   0x85 => '…'
+  0x86 => '†'
+  0x87 => '‡'
+  0x88 => 'ˆ'
+  0x89 => '‰'
+  0x8a => 'Š'
+  0x8b => '‹'
+  0x8c => 'Œ'
+  0x8e => 'Ž'
   0x91 => '‘'
   0x92 => '’'
   0x93 => '“'
   0x94 => '”'
+  0x95 => '•'
   0x96 => '–'
   0x97 => '—'
+  0x98 => '˜'
+  0x99 => '™'
+  0x9a => 'š'
+  0x9b => '›'
+  0x9c => 'œ'
+  0x9e => 'ž'
+  0x9f => 'Ÿ'
   else => Char(byte)
 }
 
