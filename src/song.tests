@@ -83,3 +83,9 @@ test "an estimate goes by the notes' columns, and not by their letters'" {
   off = "r:".pad_end(row.size + each(-1, 1))
   expect timing("{off}q\n{row}3---|") == timing("{over}q\n{row}3---|")
 }
+
+const paired_off = "the durations of bar 1 go to its notes in order, and not by where they stand"
+
+test "a rest that's lost to pairing off is reported, even if the letters are all alike" {
+  expect timing("   q   q   q   q\ne|-0-------2---5/7-|") == ["1/4 1/4 1/4 1/4", paired_off]
+}
