@@ -89,3 +89,23 @@ const paired_off = "the durations of bar 1 go to its notes in order, and not by 
 test "a rest that's lost to pairing off is reported, even if the letters are all alike" {
   expect timing("   q   q   q   q\ne|-0-------2---5/7-|") == ["1/4 1/4 1/4 1/4", paired_off]
 }
+
+// Each beat has a q over it, and holds a rest, a note, or two notes that are slurred.
+test "a lined-up row has its rests played, or else there's a warning" {
+  slur = each("5/7", "5h7", "12p10")
+  var row = "   ", string = "e|-", rests = 0
+  for _ in 0..4 {
+    beat = each("", "3", slur)
+    row.add("q".pad_end(8))
+    string.add(beat.pad_end(8, '-'))
+    rests += Int(beat.is_empty())
+  }
+
+  timed = timing("{row}\n{string}|")
+  if timed.size == 1 { expect (string, timed[0].count("r")) == (string, rests) }
+}
+
+test "a row that was never lined up is paired off with no warning" {
+  row = each("   q q q q", "   q     q q   q", "       q   q   q   q", "q q q q")
+  expect timing("{row}\ne|-0---2---3---5-----|") == ["1/4 1/4 1/4 1/4"]
+}
