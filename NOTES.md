@@ -86,8 +86,9 @@ Rhythm
   whole bar exactly, or starts with `r:` or `Rhythm:`. So is a row with a `q` and an English word, such
   as `the q`, which gets a warning if it isn't used.
 - A bar with as many letters as chords pairs them off in order, wherever they stand. It gets a warning
-  if that gives a chord another duration than the one over it or a column away, unless the row starts
-  well before the bar.
+  if that gives a chord another duration than the one over it or a column away, or if the only chords
+  with no letter over them end slides, hammer-ons or pull-offs. A row that starts well before the bar
+  gets none.
 - Written durations that don't add up are kept, with a warning, since the bar may be a pickup.
 - If they leave no time for a note without a letter, it shares the time of the note before it, or else
   the whole bar is estimated. Both get a warning.

@@ -24,6 +24,13 @@ fn Chord.add(edit self, take note: Note) {
   @notes.insert(@notes.count(other => other.string < note.string), note)
 }
 
+// True if the hand moves to it from the notes before, so that it may share their letter.
+pub fn Chord.is_slurred(self) -> Bool {
+  @notes.any(
+    note => note.techniques.any(mark => mark is :slide_in(_) | :hammer_on | :pull_off | :legato)
+  )
+}
+
 // Returns the chords from left to right, each with its notes from the thinnest string.
 pub fn read(typed: Grid, edit warnings: List<Warning>) -> List<Chord> {
   grid = asides.without(typed, edit warnings)

@@ -273,19 +273,24 @@ spec fn are_taken_once(owners: [Size?], is_taken: [Bool]) -> Bool {
 }
 
 // True if pairing off gives some chord another duration than the one that's over it, or a column
-// away.
+// away, or if it gives what looks like a rest's letter to the second note of a slide or a slur.
 pub fn overrules_mark(chords: [Chord], marks: [Mark]) -> Bool {
   // A row that starts well before its bar was never meant to line up.
   if marks.size != chords.size or marks.get(1)?.column == 0 { return false }
 
+  var unlettered = List<Size>()
   for at, chord in chords {
     if chord.start - 1 <= marks[at].column <= chord.end { continue }
 
-    over = marks.get(marks.partition_point(mark => mark.column < chord.start - 1)) else continue
-    if over.column <= chord.end and over.text != marks[at].text { return true }
+    over = marks.get(marks.partition_point(mark => mark.column < chord.start - 1))
+    if over is some(mark) and mark.column <= chord.end {
+      if mark.text != marks[at].text { return true }
+    } else {
+      unlettered.push(at)
+    }
   }
 
-  false
+  not unlettered.is_empty() and unlettered.all(at => chords[at].is_slurred())
 }
 
 fn spaced_slots(chords: [Chord], width: Positive) -> List<Slot> {
