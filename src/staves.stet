@@ -1,5 +1,6 @@
 // Finds the staves among a file's lyrics and comments.
 import ./double_spacing
+import ./pitch { NoteName }
 import ./setup { Setup }
 import ./source { Line, Warning }
 import ./string_line { StringLine }
@@ -164,21 +165,22 @@ fn identify(group: [StringLine], declared: Tuning?) -> Labeled? {
   if not group.any(string => string.is_ruled()) { return none }
   if group.size < fewest_strings and not is_excerpt(group) { return none }
 
-  // Octaves don't go up by one with each string, or down by one all the way to 1.
   numbers = group.filter_map(string => string.number)
+  counts_up =
+    counts_from(numbers, if group.size >= 3 { numbers.first() else 1 } else { 1 }, group.size)
   is_upside_down = group.size >= fewest_strings and counts_from(numbers.reversed(), 1, group.size)
-  is_numbered = is_upside_down
-    or (group.size >= 2 and counts_from(numbers, 1, group.size))
-    or (group.size >= 3
-      and numbers.first() is some(first)
-      and counts_from(numbers, first, group.size))
 
-  var labels = group.filter_map(string => string.label)
-  if is_numbered {
-    for edit label in labels { label.octave = none }
+  labels = group.filter_map(string => string.label)
+  if labels.size == group.size {
+    // Octaves never count up, but may count down if the thinnest string is on top.
+    if group.size > 1 and (counts_up or is_upside_down) {
+      named = tuning.for_labels(labels.map(label => NoteName { ..label, octave: none }), declared)
+      if counts_up or named?.is_upside_down == true { return named }
+    }
+
+    return tuning.for_labels(labels, declared)
   }
 
-  if labels.size == group.size { return tuning.for_labels(labels, declared) }
   if declared is some(named) and named.pitches.size == group.size {
     return Labeled { tuning: named, is_upside_down }
   }

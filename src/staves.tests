@@ -232,3 +232,7 @@ test "a string with frets is read or reported, whatever stands in front of it" {
     }
   }
 }
+
+test "octaves that happen to count down to 1 are still octaves" {
+  expect midi_numbers("E4|-0-|\nB3|-0-|\nB2|-0-|\nE1|-0-|") == ["64", "59", "47", "28"]
+}
