@@ -11,9 +11,10 @@ const letters = "q;q;e;h;w;s;t;q.;e3;+q;~h;E;H;Q"
 const directions = "1.;2.;1,2.;3.;|1.---;x2;x3;(x3);[x3]"
 const prose = "the;we;see;Am;G;la;let ring;twice;repeat;D.C.;[Riff;1];é;\";12;:;*;%;r:"
 const settings = "capo;2;3/4;Drop;D;tuning;Time:;time"
-const tab_scraps = "|;--5--;-----;...;e|-5-|;A5---"
-const cells = "-;-;-;-;--;--;---; ;0;2;5;9;10;12;22;x;/;\\;h;p;b;r;s;~;(5);<12>;%"
+const tab_scraps = "|;--5--;-----;...;e|-5-|;A5---;5h7;<--;(1-4);let-ring"
+const cells = "-;-;-;-;--;--;---; ;0;2;5;9;10;12;22;x;/;\\;h;p;b;r;s;~;(5);<12>;%;b1/2;pb;(a 2)"
 const labels = "e;e;E;e,B;e,B;Eb,Bb;D,A,E;G,D,A,E;e,B,G,D,A,E;E,A,D,G,B,e;D,A,G,D,A,D;,,,;,,,,,"
+const odd_labels = "E,A,D,G;D,A,D,G,B,e;A,D,G,B;e,G,D,E;e1,B2;1e,2B,3G;4),3),2),1);B3,e4;e,B,e,B"
 const bar_lines = "|;|;|;|;|;;||; |;|:;:|;:|:;|*;*|"
 const slips = ";;-;|;:;.;*;o;[;];\n;...; ;1"
 
@@ -37,7 +38,9 @@ fn some_words(edit rng: Rng) -> Text {
 
 fn some_stave(edit rng: Rng) -> List<Text> {
   opening = pick(edit rng, bar_lines)
-  var rows = pick(edit rng, labels).split(',').map(label => "{label}{opening}")
+  var rows = pick(edit rng, if rng.below(4) == 0 { odd_labels } else { labels })
+    .split(',')
+    .map(label => "{label}{opening}")
   for _ in 0..=rng.below(3) {
     for _ in 0..rng.below(5) * rng.below(5) {
       for edit row in rows { row.add(pick(edit rng, cells)) }
