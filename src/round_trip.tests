@@ -278,3 +278,12 @@ test "however a heading or a remark is wrapped, the tidy copy is the same music"
   tidied = tidy.write(song.read(typed, Setup {}), 20 + extra)
   expect listed(tidied) == listed(typed)
 }
+
+fn copy_of(typed: Str, width: tidy.PageWidth) -> Text {
+  tidy.write(song.read(typed, Setup {}), width)
+}
+
+test "a piece of a wrapped bar that's all letters isn't a lyric" {
+  typed = "e|-0--(supercalifragilisticexpialidocious)-5--------------|"
+  expect listed(copy_of(typed, 20)) == listed(typed)
+}
