@@ -287,3 +287,18 @@ test "a piece of a wrapped bar that's all letters isn't a lyric" {
   typed = "e|-0--(supercalifragilisticexpialidocious)-5--------------|"
   expect listed(copy_of(typed, 20)) == listed(typed)
 }
+
+test "words anywhere in a string read back the same, and fit the page" {
+  stave = each("e|-0-@-5-|", "e|-0-@-5-|\nB|-1-_-3-|", "Bb3|-0-@-5-|")
+  for lead in 0..14 {
+    for size in [8, 16, 40] {
+      words = "{"-".repeat(lead)}({"loco".repeat(size / 4)})"
+      typed = stave.replace("@", words).replace("_", "-".repeat(words.size))
+      for width in 20..24 {
+        copied = copy_of(typed, width)
+        expect listed(copied) == listed(typed)
+        expect copied.lines().all(line => line.size <= width)
+      }
+    }
+  }
+}
