@@ -116,7 +116,8 @@ The tidy copy
 - An indented or gapped line that touches a stave is wrapped along with its notes.
 - A remark loses the count that's played, but not its square brackets. It moves under the stave if it
   doesn't fit beside its string, or would change the music there.
-- A bar that's wider than the page is broken with `...`, which is read back as one bar.
+- A bar that's wider than the page is broken with `...`, which is read back as one bar. A piece
+  that would look like a lyric starts with `..>`.
 - A scrap of wrapped text that would be read as music, such as a lyric's `x2` or a comment's
   `dropped D`, is put in quotes, and broken again if that isn't enough. One that sets a capo or a time
   signature is undone by a `Capo:` or `Time:` line.

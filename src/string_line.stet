@@ -8,6 +8,9 @@ import ./source { Line }
 // Ends a line whose last bar goes on in the next stave, and starts the line that resumes it.
 pub const continued = "..."
 
+// Resumes a bar in place of those dots, on a line that would otherwise be taken for a lyric.
+pub const sure_resumer = "..>"
+
 // Starts a line that's a string whatever else it holds. It's too short to be a bar.
 pub const sure_opener = "|-|"
 
@@ -20,16 +23,17 @@ pub data StringLine {
   remark: Text,        // What follows the tab, such as "x2" or "let ring".
   hides_repeat: Bool,  // A direction was typed inside the tab, where it can't be followed.
   is_resumed: Bool,
+  is_surely_resumed: Bool,
   is_continued: Bool,
 }
 
 pub fn StringLine.opens_with_bar(self) -> Bool { @body.first() == '|' }
 pub fn StringLine.has_digit(self) -> Bool { @body.any(char => char.is_digit()) }
 
-// True of the two forms that the tidy copy uses for a line that may not look like tab.
+// True of the forms that the tidy copy uses for a line that may not look like tab.
 pub fn StringLine.is_marked_as_tab(self) -> Bool {
   if @is_resumed {
-    return @body.last() == '|' or (@is_continued and @body.has('-'))
+    return @is_surely_resumed or @body.last() == '|' or (@is_continued and @body.has('-'))
   }
 
   @opens_with_bar() and (@is_continued or @body.starts_with(sure_opener.char_list()))
@@ -61,14 +65,15 @@ pub fn parse(line: Line) -> StringLine? {
   (Label { name: label, number }, start) = labels.read(chars)
   end = start + body_size(before_bracketed_remark(typed[start..], chars[start..]))
   dots = continued.char_list()
-  is_resumed = label is not none and chars[start..end].starts_with(dots)
+  is_surely_resumed = label is not none and chars[start..end].starts_with(sure_resumer.char_list())
+  is_resumed = is_surely_resumed or (label is not none and chars[start..end].starts_with(dots))
   from = if is_resumed { start + dots.size } else { start }
   is_continued = chars[from..end].ends_with(dots)
   body = chars[from..if is_continued { end - dots.size } else { end }]
 
   // A piece of a wrapped bar may hold anything at all.
   is_piece = if is_resumed {
-    body.has('|') or (is_continued and not is_lyric(body))
+    body.has('|') or (is_continued and (is_surely_resumed or not is_lyric(body)))
   } else {
     is_continued and body.first() == '|'
   }
@@ -84,12 +89,13 @@ pub fn parse(line: Line) -> StringLine? {
     remark: source.text_of(typed[end..]).trim(),
     hides_repeat: directions.tab_mentions_repeat(source.text_of(typed[..end])),
     is_resumed,
+    is_surely_resumed,
     is_continued,
   }
 }
 
 // As the middle of "A...men..." is.
-fn is_lyric(body: [Char]) -> Bool {
+pub fn is_lyric(body: [Char]) -> Bool {
   body.any(char => char.lower_ascii() is 'a' | 'e' | 'i' | 'o' | 'u')
     and not body.any(char => char is '-' | '0'..='9')
 }

@@ -282,6 +282,12 @@ fn can_stay_beside(remark: Str, wanted: Setup, may_retune: Bool) -> Bool {
     })
 }
 
+fn resumer(bar: Bar, piece: Piece) -> Str {
+  may_be_lyric = piece.to < bar.grid.width()
+    and bar.grid.rows.any(row => string_line.is_lyric(row[piece.from..piece.to]))
+  if may_be_lyric { string_line.sure_resumer } else { continued }
+}
+
 fn Page.add_system(
   edit self,
   bars: [Bar],
@@ -295,7 +301,14 @@ fn Page.add_system(
 
   // A piece of a bar is marked as tab by its dots.
   is_whole = pieces[0].to == bars[pieces[0].bar].grid.width()
-  lead = if pieces[0].from > 0 { continued } else if is_whole { opener } else { "|" }
+  lead = if pieces[0].from > 0 {
+    resumer(bars[pieces[0].bar], pieces[0])
+  } else if is_whole {
+    opener
+  } else {
+    "|"
+  }
+
   var strings = List<Text>()
   for at, label in labels {
     strings.push(label + lead + source.text_of(layout.draw(bars, pieces, at)))
