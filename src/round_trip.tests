@@ -302,3 +302,8 @@ test "words anywhere in a string read back the same, and fit the page" {
     }
   }
 }
+
+test "quoting a line that looks like a string doesn't set a time signature" {
+  typed = "E| |\n    ]3/4\ne|1"
+  expect listed(copy_of(typed, 20)) == listed(typed)
+}
