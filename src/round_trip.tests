@@ -307,3 +307,13 @@ test "quoting a line that looks like a string doesn't set a time signature" {
   typed = "E| |\n    ]3/4\ne|1"
   expect listed(copy_of(typed, 20)) == listed(typed)
 }
+
+test "nor does it change any setting, however the line is indented" {
+  line = each("|3/4", "|--| 3/4", "|--|  6/8  --------------------", "|--| capo 2", "|--| Drop D")
+  for indent in 0..8 {
+    for width in [20, 80] {
+      typed = "E| |\n{" ".repeat(indent)}{line}\ne|1\n\n{"|-0-|\n".repeat(6)}"
+      expect listed(copy_of(typed, width)) == listed(typed)
+    }
+  }
+}
