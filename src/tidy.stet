@@ -83,7 +83,7 @@ fn Page.end_run(edit self) {
   if found.size <= 1 and found.flat_map(lines => lines) == drawn { return }
 
   for at, is_kept in is_in_stave {
-    if not is_kept { @lines[from + at] = quote(@lines[from + at], @width) }
+    if not is_kept { @lines[from + at] = quote_alike(@lines[from + at], @width) }
   }
 }
 
@@ -92,6 +92,14 @@ fn quote(line: Str, width: PageWidth) -> Text {
   words = line.trim()
   indent = min(line.size - line.trim_start().size - 1, width - words.char_count() - 2)
   "{" ".repeat(max(indent, 0))}\"{words}\""
+}
+
+// Keeps all of the indent if that's what stops a fraction from being a time signature.
+fn quote_alike(line: Str, width: PageWidth) -> Text {
+  quoted = quote(line, width)
+  if setup.declarations(quoted) == setup.declarations(line) { return quoted }
+
+  "{line.trim_suffix(line.trim_start())}\"{line.trim()}\""
 }
 
 // A second blank line stops one-string staves from being read as one that's double-spaced.
