@@ -29,6 +29,11 @@ pub type Bar {
   // The rhythm is of this bar's own chords, in its own time signature.
   claim @rhythm.plays_each_once(@chords) and @rhythm.meter == @setup.meter
 
+  // Nothing in a bar without letters is passed off as written.
+  claim if @marks.is_empty() {
+    every event in @rhythm.events { event.is_estimate }
+  }
+
 // A stave once it's been read: its bars in the song, and the remark beside each of its strings.
 pub data Staff {
   first_bar: Size,
