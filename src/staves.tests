@@ -236,3 +236,7 @@ test "a string with frets is read or reported, whatever stands in front of it" {
 test "octaves that happen to count down to 1 are still octaves" {
   expect midi_numbers("E4|-0-|\nB3|-0-|\nB2|-0-|\nE1|-0-|") == ["64", "59", "47", "28"]
 }
+
+test "a date or a range after a bar in a heading isn't tab" {
+  expect found(each("Sam | 2020-01-05", "Verse | bars 1-4", "Week 1-2 | Mon-3-Jan")).is_empty()
+}

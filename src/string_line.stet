@@ -261,7 +261,7 @@ pub fn holds_frets(line: Str) -> Bool {
   text = source.text_of(line.chars.map(char => if is_bracket(char) { char } else { plain(char) }))
   is_long = text.count("-") >= 6 and (text.contains("--") or text.has('|'))
   tab = if is_long { text[..] } else { text.cut('|').1 else "" }
-  tab.has('-')
+  (is_long or text.contains("|-") or text.contains("-|"))
     and tab.split_in(ascii_set("-|")).any(part => is_frets(part) and part == part.trim())
     and directions.parse_row(line) is none
 }
