@@ -37,7 +37,8 @@ Staves
   declared tuning may also start from either end.
 - Talk of a capo or tuning that isn't a plain declaration changes nothing, and gets a warning.
   That includes any line with "tuned", one that starts with "tune", and an interval that goes down, such
-  as `two steps lower`, unless it's about a bend or a slide.
+  as `two steps lower`, unless it's about a bend or a slide. Beside a declared tuning, such an interval
+  puts that in doubt too, unless it's standard tuning lowered, as `Eb standard` is.
 - Of two capos on one line, the first is followed, with no warning.
 - A tuning among other text gets that warning once for its line, even in a lyric. A capo or time
   signature on the line is still read. `Guitar in half step down` is a plain declaration, and so is a

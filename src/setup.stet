@@ -202,14 +202,19 @@ fn words_before_capo(text: Str) -> List<Text> {
 
 // Takes a line that's known to be about the tuning.
 fn read_tuning(line: Str) -> Declaration {
-  var found = List<Tuning>(), is_clear = true
+  var found = List<Tuning>(), is_clear = true, is_lowered = false
   for clause in tuning_clauses(line) {
     if spelled_by(clause) is some(one) {
       found.push(one)
-    } else if words_of(clause).any(word => word is "down" | "up") or mentions.lowers(clause) {
+    } else if words_of(clause).any(word => word is "down" | "up") {
       is_clear = false
+    } else if mentions.lowers(clause) {
+      is_lowered = true
     }
   }
+
+  // "Half step lower" only describes "Eb standard", but would change "Drop D".
+  if is_lowered and not found.all(one => one.is_standard_lowered()) { is_clear = false }
 
   if is_clear and found.first() is some(first) and found.all(one => one.pitches == first.pitches) {
     return :tuning(first)

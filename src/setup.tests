@@ -170,3 +170,9 @@ test "talk of retuning that isn't a declaration is reported" {
   line = each("Tuned half a step down", "Tuned: DGDGBD", "Tuning: Standard (half step flat)")
   expect declared(line) == "unclear tuning"
 }
+
+test "an interval that only describes the tuning beside it leaves that declared" {
+  expect declared(
+    each("Tuning: Eb Ab Db Gb Bb Eb (half step lower)", "Eb tuning, half a step flat")
+  ) == "Eb2 Ab2 Db3 Gb3 Bb3 Eb4"
+}

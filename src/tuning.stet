@@ -160,6 +160,13 @@ pub fn parse_notes(text: Str) -> Tuning? {
   from_either_end(names.reversed())?.tuning
 }
 
+// True if every string is below standard by the same interval.
+pub fn Tuning.is_standard_lowered(self) -> Bool {
+  usual = standard(@pitches.size) else return false
+  interval = usual.pitches[0] - @pitches[0]
+  interval > 0 and every at, open in @pitches { usual.pitches[at] - open == interval }
+}
+
 // No string is lower than a thicker one.
 fn Tuning.is_in_order(self) -> Bool { @pitches.reversed().is_sorted() }
 
