@@ -1,9 +1,25 @@
 # Notes
 
-## Open question
+## Open questions
+Unless it says otherwise, each of these is read with no warning.
 - A bar with a rest and a slide that has one letter, such as `q h q` over `0`, nothing and `5/7`, has as
   many letters as notes. It can't be told from a row that isn't lined up, so the letters are paired off
-  in order, and the rest is lost. Should their places win instead?
+  in order, and the rest is lost, with a warning. There's none if the note without a letter isn't slid
+  or slurred to, and no length changes. Should the letters' places win instead?
+- A capo or tuning holds into the next song of a file, and a closing repeat sign with no opening one
+  goes back into the last song. Should a title start afresh, and how would one be told?
+- `Song (Open G)` and `D A D G A D` don't declare a tuning, so an unlabeled stave under them is in
+  standard. Should they get a warning, though they may be chords?
+- A double-spaced bass or drop D stave with no `Tuning:` line is a row of one-string staves, so its
+  chords come apart. Should that get a warning?
+- After `Standard tuning`, a `G D A E` stave is the guitar's thick strings, an octave above a bass.
+  Should it still be a bass?
+- Some text becomes notes: words in a string with no parentheses, as in `-fix 2-`, a remark with a `|`
+  in it, and a chart of four or more chord shapes such as `C |x-3-2-0-1-0|`. Should these get a warning?
+- `Waltz in 3/4`, `Time: 3 / 4` and an indented `3/4` set no time signature, and endings written `[1` or
+  `1st time` aren't followed. Should they be read, or reported?
+- `pb7` with no fret just before it bends the string's last note, and a letter over the 9 of `7b9` is a
+  rest. Should they be a new note and a held one?
 
 ## Rules that must always hold
 1. Every pitch is the string's tuning, plus the fret, plus the capo.
@@ -16,8 +32,8 @@
 7. My original file is never changed.
 8. A tuning in a heading, in a form that README.md lists, gives the same pitches as after `Tuning:`.
 9. A repeat that I wrote with a count or the word "repeat" is either played or reported.
-10. A capo, or a tuning that would be declared alone on its line, is either followed or reported on
-    any line of text.
+10. On any line of text, its first capo, and any tuning that would be declared alone on its line, are
+    either followed or reported.
 11. A remark after a string's last bar line never becomes a note.
 
 ## Other rules
@@ -27,7 +43,8 @@ Staves
 - Labels give the tuning, but standard labels give way to a declared one. A conflict gets a warning.
 - A string's octave, if it isn't written, puts it from 7 semitones below standard to 4 above.
 - A label may have the string's number, as in `1e|`, `G (3)|` or `2nd|`, and strings that are numbered
-  down to 1 are turned over. The digit of `e1|` is an octave, unless the stave's digits count its strings.
+  down to 1 are turned over. The digit of `e1|` is an octave, unless the stave's digits count its
+  strings.
 - Four or five strings are a bass, unless their labels are other strings of the guitar's tuning, or a
   tuning was declared that they fit.
 - Labels that skip one of the guitar's strings, repeat themselves, or are out of order both ways up are
@@ -39,10 +56,10 @@ Staves
   That includes any line with "tuned", one that starts with "tune", and an interval that goes down, such
   as `two steps lower`, unless it's about a bend or a slide. Beside a declared tuning, such an interval
   puts that in doubt too, unless it's standard tuning lowered, as `Eb standard` is.
-- Of two capos on one line, the first is followed, with no warning.
 - A tuning among other text gets that warning once for its line, even in a lyric. A capo or time
   signature on the line is still read. `Guitar in half step down` is a plain declaration, and so is a
   tuning that starts its line and comes just before a capo, whatever follows.
+- A second capo on a line that declares one is passed over, with no warning.
 - A line that declares one tuning and names another, as `Drop D, capo 2, then DADGAD` does, gets a
   warning that says which is followed.
 - `Drop A`, `Double drop C` and `B standard` aren't known by name, so they change nothing and get a
