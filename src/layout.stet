@@ -144,6 +144,12 @@ pub fn draw(bars: [Bar], pieces: [Piece], string: Size) -> List<Char> {
   for at, piece in pieces {
     invariant drawn.size == pieces[..at].sum(other => drawn_size(bars, other))
 
+    // Stated outright, since the prover doesn't always find it.
+    invariant every done in 0..at {
+      string < bars[pieces[done].bar].grid.rows.size
+        and pieces[done].to <= bars[pieces[done].bar].grid.rows[string].size
+    }
+
     bar = bars[piece.bar]
     if piece.from == 0 { drawn.grow_by(bar.signs.opened, ':') }
     drawn.extend(bar.grid.rows[string][piece.from..piece.to])
