@@ -267,3 +267,47 @@ test "square brackets can still be bar lines" with scenarios {
     """
   expect_notes("e[-0-][-2-]\nB[-1-][-3-]\n", notes)
 }
+
+test "a chord chart gives no notes" with scenarios {
+  notes = """
+    Tuning B3 E4, capo 0, time 4/4
+    {columns}
+    1    1    1       1     1      2    F#4   66   1      estimate 5
+    1    1    1       1     2      3    D4    62   1      estimate 6
+    """
+  input = """
+    D |x-x-0-2-3-2|
+    A |x-0-2-2-2-0|
+    E |0-2-2-1-0-0|
+
+    e|-2-|
+    B|-3-|
+    """
+  warning = "tabnotes: line 1: this is read as a chord chart, so it gives no notes\n"
+  expect_notes(input, notes, warning)
+}
+
+test "a chord's shape among strings is a string" with scenarios {
+  notes = """
+    Tuning B3 E4, capo 0, time 6/8
+    {columns}
+    1    1    1       1     2      0    B3    59   1/8    estimate 8
+    1    1    2       2     2      1    C4    60   1/8    estimate 8
+    1    1    3       3     2      3    D4    62   1/8    estimate 8
+    1    1    4       4     2      0    B3    59   1/8    estimate 8
+    1    1    5       5     2      1    C4    60   1/8    estimate 8
+    1    1    6       6     2      3    D4    62   1/8    estimate 8
+    """
+  input = """
+    C  |x-3-2-0-1-0|
+    G  |3-2-0-0-0-3|
+    Am |x-0-2-2-1-0|
+    D  |x-x-0-2-3-2|
+
+    Time: 6/8
+    e |-----------|
+    B |0-1-3-0-1-3|
+    """
+  warning = "tabnotes: line 1: this is read as a chord chart, so it gives no notes\n"
+  expect_notes(input, notes, warning)
+}
