@@ -14,8 +14,8 @@ Unless it says otherwise, each of these is read with no warning.
   chords come apart. Should that get a warning?
 - After `Standard tuning`, a `G D A E` stave is the guitar's thick strings, an octave above a bass.
   Should it still be a bass?
-- Some text becomes notes: words in a string with no parentheses, as in `-fix 2-`, a remark with a `|`
-  in it, and a chart of four or more chord shapes such as `C |x-3-2-0-1-0|`. Should these get a warning?
+- Some text becomes notes: words in a string with no parentheses, as in `-fix 2-`, and a remark with a
+  `|` in it. Should these get a warning?
 - `Waltz in 3/4`, `Time: 3 / 4` and an indented `3/4` set no time signature, and endings written `[1` or
   `1st time` aren't followed. Should they be read, or reported?
 - `pb7` with no fret just before it bends the string's last note, and a letter over the 9 of `7b9` is a
@@ -35,6 +35,7 @@ Unless it says otherwise, each of these is read with no warning.
 10. On any line of text, its first capo, and any tuning that would be declared alone on its line, are
     either followed or reported.
 11. A remark after a string's last bar line never becomes a note.
+12. No note is made up from a chord chart.
 
 ## Other rules
 Staves
@@ -79,6 +80,9 @@ Staves
 - A `|` beside a string is always a bar line, even in brackets, so `[Am7|G7]` isn't a remark.
 - A line in square brackets with no dash, such as `[1:23]`, isn't a string of the whole stave that it
   touches. `[x3]` there is a count.
+- A chord shape's name is a note and what may follow one in a chord, so `Fill` and `Bass` aren't names.
+- Shapes that would be a stave of their own are a chart, even if they touch a ruled line or another
+  stave. Shapes with blank lines between them are a chart each.
 - A stave with no bar lines is one bar.
 - Uneven strings are lined up bar by bar, from the bar's start unless they all end together.
 - Pitches are named with sharps, unless the tuning is written with flats.

@@ -1,4 +1,5 @@
 // Ties the lines that touch a stave, such as durations, chord names and lyrics, to that stave.
+import ./chord_charts
 import ./directions { is_count }
 import ./durations
 import ./setup
@@ -95,5 +96,6 @@ pub fn is_caption(text: Str) -> Bool {
       or text.contains("  ")
       or durations.parse(text) is not none
       or is_count(text))
+    and not chord_charts.is_shape(text)
     and setup.declarations(text).all(declaration => declaration is :unclear(_))
 }

@@ -1,4 +1,5 @@
 // Recognizes a stave that has a blank line between each string and the next, as pasted tab does.
+import ./chord_charts
 import ./pitch { OpenPitch }
 import ./source { Line }
 import ./string_line { StringLine, is_labeled_string }
@@ -56,5 +57,5 @@ fn named_strings(lines: [Line], pitches: [OpenPitch]) -> List<StringLine>? {
     strings.push(string)
   }
 
-  strings
+  if chord_charts.is_chart(strings) { none } else { strings }
 }

@@ -1,4 +1,5 @@
 // Finds the staves among a file's lyrics and comments.
+import ./chord_charts
 import ./double_spacing
 import ./pitch { NoteName }
 import ./setup { Setup }
@@ -23,7 +24,12 @@ pub fn find(lines: [Line], defaults: Setup, edit warnings: List<Warning>) -> Lis
   while at < lines.size {
     run = leading_strings(lines[at..])
     if run.is_empty() {
-      add_text(edit blocks, lines[at], edit current, edit warnings)
+      if chord_charts.is_shape(lines[at].text) {
+        add_shape(edit blocks, lines[at], edit warnings)
+      } else {
+        add_text(edit blocks, lines[at], edit current, edit warnings)
+      }
+
       at += 1
       continue
     }
@@ -36,6 +42,9 @@ pub fn find(lines: [Line], defaults: Setup, edit warnings: List<Warning>) -> Lis
         warnings.push(Warning { line: lines[at].number, message })
         add_group(edit blocks, strings, edit current, edit warnings)
         at += double_spacing.line_count(strings.size)
+      } else if chord_charts.is_chart(group) {
+        for shape in group { add_shape(edit blocks, shape.line, edit warnings) }
+        at += group.size
       } else {
         add_group(edit blocks, group, edit current, edit warnings)
         at += group.size
@@ -79,6 +88,16 @@ fn add_text(
   } else {
     blocks.push(:text(line))
   }
+}
+
+// Shapes that touch are one chart, and share a warning.
+fn add_shape(edit blocks: List<Block>, line: Line, edit warnings: List<Warning>) {
+  if not (blocks.last() is some(:text(last)) and chord_charts.is_shape(last.text)) {
+    message = "this is read as a chord chart, so it gives no notes"
+    warnings.push(Warning { line: line.number, message })
+  }
+
+  blocks.push(:text(line))
 }
 
 fn stray_warning(line: Int) -> Warning {
@@ -137,7 +156,10 @@ fn add_group(
 
 // Parts staves from each other, and from any ruled lines or tags that touch them.
 fn split_run(run: [StringLine], string_count: Int) -> List<[StringLine]> {
-  if run.size == string_count { return [run] }
+  // A chart and its ruled lines may happen to be as many as a stave's strings.
+  is_chart =
+    chord_charts.is_chart(run.filter(string => string.label is not none or string.body.has('|')))
+  if run.size == string_count and not is_chart { return [run] }
 
   var groups = List<[StringLine]>()
   for alike in run.chunks_by(

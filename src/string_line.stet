@@ -49,7 +49,7 @@ pub fn StringLine.is_ruled(self) -> Bool {
   @is_continued or @body.has('|') or source.text_of(@body).contains("---")
 }
 
-table plain(char: Char) -> Char {
+pub table plain(char: Char) -> Char {
   '–' or '—' or '−' or '‐' or '‑' or '─' => '-'
   '│' or '¦' or '║' or '[' or ']'        => '|'
   else                                   => char

@@ -2,6 +2,7 @@
 //
 // The spacing inside a bar is left as it was typed, since it may be the only record of the rhythm.
 import ./captions { is_caption }
+import ./chord_charts
 import ./directions
 import ./double_spacing
 import ./durations
@@ -148,6 +149,7 @@ fn Page.add_fragment(edit self, line: Str, may_retune: Bool, may_be_chords: Bool
   if not is_misleading { return @add(line) }
 
   quoted = quote(line, @width)
+  if chord_charts.is_fingering(line) { return @add(quoted) }  // It's never broken, even to fit.
   if quoted.char_count() <= @width and (may_retune or not retunes(quoted)) { return @add(quoted) }
 
   // Quotes take room, and don't hide a clause in the middle, as in "Easy, Drop D tuning, but".

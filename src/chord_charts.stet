@@ -1,0 +1,50 @@
+// Recognizes the lines of a chord chart, such as "D |x-x-0-2-3-2|", which are drawn like strings.
+import ./pitch { Fret }
+import ./source
+import ./string_line { StringLine }
+
+const stops_per_shape = 6
+
+pub fn is_shape(line: Str) -> Bool {
+  (name, some(rest)) = line.trim_start().cut(' ') else return false
+  is_chord_name(name) and is_fingering(rest.trim_start())
+}
+
+// Lines that would make a stave are a chart only if every one of them is a shape.
+pub fn is_chart(strings: [StringLine]) -> Bool {
+  not strings.is_empty() and strings.all(string => is_shape(string.line.text))
+}
+
+// True of "|x-x-0-2-3-2|".
+pub fn is_fingering(text: Str) -> Bool {
+  if text.has('[') or text.has(']') { return false }
+
+  plain = source.text_of(text.chars.map(string_line.plain))
+  ["", inside, ""] = plain.split('|').list() else return false
+  inside.split('-').count() == stops_per_shape and inside.split('-').all(stop => is_stop(stop))
+}
+
+fn is_stop(text: Str) -> Bool {
+  if text is "x" | "X" | "0" { return true }
+
+  not text.starts_with("0") and text.parse_digits(10) is some(fret) and Fret.of(fret) is not none
+}
+
+// "m" is last, since others have it in them.
+const qualities: List<Text> = ["maj", "min", "dim", "aug", "sus", "add", "alt", "omit", "no", "m"]
+
+// A root and what may follow it, so that "Fill" and "Bass" aren't chords.
+fn is_chord_name(name: Str) -> Bool {
+  if name.get(0) is not some('A'..='H') { return false }
+
+  // A slash comes before a bass note, or else a number, as in "C6/9".
+  name.lower_ascii()
+    .split('/')
+    .all(part => is_quality(if part.get(0) is some('a'..='h') { part[1..] } else { part }))
+}
+
+fn is_quality(text: Str) -> Bool {
+  var rest = Text(text)
+  for word in qualities { rest = rest.replace(word, "") }
+  rest.chars.all(char => char.is_digit() or "#b♯♭+-°ºøΔ△(),*".char_list().has(char))
+}
