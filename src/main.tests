@@ -311,3 +311,29 @@ test "a chord's shape among strings is a string" with scenarios {
   warning = "tabnotes: line 1: this is read as a chord chart, so it gives no notes\n"
   expect_notes(input, notes, warning)
 }
+
+test "a written rest isn't lost to a slur" with scenarios {
+  notes = """
+    Tuning E4, capo 0, time 4/4
+    {columns}
+    1    1    1       1     1      0    E4    64   1/4    written  2
+    1    1    2       -     -      -    rest  -    1/4    written  2
+    1    1    3       2     1      5    A4    69   1/8    estimate 2
+    1    1    3+1/2   3     1      7    B4    71   1/8    estimate 2     hammer-on
+    1    1    4       4     1      3    G4    67   1/4    written  2
+    """
+  warning = "tabnotes: line 2: the durations of bar 1 leave no time for its unmarked notes\n"
+  expect_notes("r: q   q   q   q\ne|-0-------5h7-3---|\n", notes, warning)
+}
+
+test "a row that isn't lined up is paired off, even if its bar has a slur" with scenarios {
+  notes = """
+    Tuning E4, capo 0, time 4/4
+    {columns}
+    1    1    1       1     1      0    E4    64   1/4    written  2
+    1    1    2       2     1      2    F#4   66   1/4    written  2
+    1    1    3       3     1      3    G4    67   1/4    written  2
+    1    1    4       4     1      5    A4    69   1/4    written  2     hammer-on
+    """
+  expect_notes("r: q q q q\ne|-0----2----3h5---|\n", notes)
+}
