@@ -1,0 +1,105 @@
+// Checks which chord or rest each letter goes to, in the file and in its tidy copy.
+import random { Rng }
+import ./durations
+import ./samples { listed }
+import ./setup { Setup }
+import ./song
+import ./tidy
+
+fn warnings_for(text: Str) -> List<Text> {
+  song.read(text, Setup {}).warnings.map(warning => warning.message)
+}
+
+fn expect_reads_back(typed: Str, width: tidy.PageWidth) {
+  expect (typed, listed(tidy.write(song.read(typed, Setup {}), width))) == (typed, listed(typed))
+}
+
+// The beat of each row of the list that's a rest, in one bar.
+fn rests_in(typed: Str, bar: Str) -> List<Text> {
+  listed(typed).filter(cells => cells[0] == bar and cells[6] == "rest").map(cells => cells[2])
+}
+
+// Each is two strings. In the last, the slur's end is a column away from another note's letter.
+const slurs: List<Text> = [
+  "5h7 -", "12p10 -", "5/7 -", "7\\5 -", "5s7 -", "5^7 -", "5/-7 -", "5-/7 -", "5h--7 -",
+  "5h7p5 -", "5h7 5h7", "3- h7",
+]
+
+// Each beat has a q over it, and holds a rest, a note, or notes that are slurred.
+test "under a lined-up row, each rest is listed on its beat" {
+  slur = slurs[each(0..slurs.size)]
+  var row = "   ", top = "e|-", bottom = "B|-", rests = List<Text>()
+  for beat in 1..=4 {
+    (upper, lower) = each("- -", "3 -", slur).cut(' ')
+    row.add("q".pad_end(8))
+    top.add(upper.pad_end(8, '-'))
+    bottom.add((lower else "").pad_end(8, '-'))
+    if upper == "-" { rests.push("{beat}") }
+  }
+
+  typed = "{row}\n{top}|\n{bottom}|"
+  expect (typed, rests_in(typed, "1")) == (typed, rests)
+  expect warnings_for(typed).all(message => message.contains("unmarked"))
+  expect_reads_back(typed, 20)
+}
+
+test "so it is if a slide comes from the bar before" {
+  typed = each(
+    "Time: 3/4\nr: h.      q   q\ne|-5/|-7-------3-|",
+    "Time: 3/4\ne|-5/|\n\nr:     q   q\ne|-7-------3-|",
+  )
+  expect rests_in(typed, "2") == ["2"] and warnings_for(typed).is_empty()
+  expect_reads_back(typed, 20)
+}
+
+test "and if the letters might have been techniques" {
+  expect rests_in("   H       H\ne|-5h7-------|", "1") == ["3"]
+}
+
+test "a bar is paired off if a note that's struck has no letter, or if every note has one" {
+  for typed in [
+    "r: q q q q\ne|-0-------5h7-3-|",
+    "r: q   q   q q\ne|-0-------5h7-3-|",
+    "r: q   q   q q\ne|-0-------5-7-3-|",
+    "r: q   q    q  q\ne|-0-------5h7-3-|",
+    "r: q       q q q\ne|-0-------5h7-3-|",
+  ] {
+    expect (typed, listed(typed).map(cells => cells[8] + cells[9]))
+      == (typed, List.filled(4, Text("1/4written")))
+  }
+}
+
+fn pick(edit rng: Rng, choices: Str) -> Text {
+  all = choices.words().list()
+  all[rng.below(all.size)]
+}
+
+// Gives a row and a string with as many letters as notes, most of them slurred and close together.
+fn crowded_bar(edit rng: Rng) -> (Text, Text) {
+  var row = "", string = pick(edit rng, "| |- |--")
+  for at in 0..2 + rng.below(5) {
+    row.add(pick(edit rng, "q q e e. s3 +q q.. +e..") + " ".repeat(rng.below(4)))
+    if at > 0 { string.add(pick(edit rng, "h p / / - --- -h")) }
+    string.add(pick(edit rng, "5 7 12"))
+  }
+
+  (row, string + pick(edit rng, "| -| -----|"))
+}
+
+test "a row that starts well before its bar is paired off, even in the tidy copy" (seed: u64) {
+  var rng = random.new(seed)
+  (row, string) = crowded_bar(edit rng)
+  second = durations.parse("r:{row}")?.marks[1].column else panic("it's a row")
+  typed = "r:{row}\n{" ".repeat(second + rng.below(4) - 2)}e{string}"
+  expect (typed, rests_in(typed, "1")) == (typed, [])
+  expect listed(typed).all(cells => cells[9] == "written" and cells[3] != "-")
+  expect_reads_back(typed, 20 + rng.below(20))
+}
+
+test "wherever a row starts and ends, the tidy copy gives each letter the same note" (seed: u64) {
+  var rng = random.new(seed)
+  (row, string) = crowded_bar(edit rng)
+  bar = if rng.below(2) == 0 { string } else { "|/{string.trim_chars("|")}|" }
+  typed = "r:{" ".repeat(rng.below(8))}{row}\n{" ".repeat(rng.below(8))}e{bar}"
+  expect_reads_back(typed, 20 + rng.below(20))
+}
