@@ -2,10 +2,6 @@
 
 ## Open questions
 Unless it says otherwise, each of these is read with no warning.
-- A bar with a rest and a slide that has one letter, such as `q h q` over `0`, nothing and `5/7`, has as
-  many letters as notes. It can't be told from a row that isn't lined up, so the letters are paired off
-  in order, and the rest is lost, with a warning. There's none if the note without a letter isn't slid
-  or slurred to, and no length changes. Should the letters' places win instead?
 - A capo or tuning holds into the next song of a file, and a closing repeat sign with no opening one
   goes back into the last song. Should a title start afresh, and how would one be told?
 - `Song (Open G)` and `D A D G A D` don't declare a tuning, so an unlabeled stave under them is in
@@ -36,6 +32,8 @@ Unless it says otherwise, each of these is read with no warning.
     either followed or reported.
 11. A remark after a string's last bar line never becomes a note.
 12. No note is made up from a chord chart.
+13. Where every note but a slide's or slur's end has its letter over it, each written rest is listed,
+    unless the whole bar is estimated with a warning.
 
 ## Other rules
 Staves
@@ -107,10 +105,14 @@ Rhythm
 - A row of only `E`, `H`, `S` and `T` may be chords or techniques. It's read as durations if it times a
   whole bar exactly, or starts with `r:` or `Rhythm:`. So is a row with a `q` and an English word, such
   as `the q`, which gets a warning if it isn't used.
-- A bar with as many letters as chords pairs them off in order, wherever they stand. It gets a warning
-  if that gives a chord another duration than the one over it or a column away, or if the only chords
-  with no letter over them end slides, hammer-ons or pull-offs. A row that starts well before the bar
-  gets none.
+- A bar whose letters pair off in order gets a warning if that gives a chord another duration than the
+  one over it or a column away. A row that starts well before the bar gets none.
+- A row starts well before its bar if its second letter is no later than the bar's first column.
+- A slide's end is a note with a slide sign before it, or the next note after `5/`, even in the next bar.
+- If every other note has its letter right over it, a slur's end doesn't count another note's letter as
+  its own, though it's a column away.
+- If every note of a bar ends a slur, and a row that starts well before it has letters too long to stand
+  over them, no tidy copy could pair them off. They go by their places, with a warning.
 - Written durations that don't add up are kept, with a warning, since the bar may be a pickup.
 - If they leave no time for a note without a letter, it shares the time of the note before it, or else
   the whole bar is estimated. Both get a warning.
@@ -128,6 +130,8 @@ Repeats
 
 The tidy copy
 - The spacing inside a bar is kept, even in `1214`, since it may be the only record of the rhythm.
+- Letters that pair off are moved over their chords, or else before them all, if they'd otherwise be read
+  back by their places.
 - A bar gets more dashes at an end that its durations run past, if they wouldn't fit over it.
 - A stave's lines start with `|-|` if one of them, such as `e|%|`, would otherwise be read as text.
 - A `*` or `:` that would become a repeat sign by touching a bar line is drawn as a dash.

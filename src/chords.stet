@@ -25,9 +25,12 @@ fn Chord.add(edit self, take note: Note) {
 }
 
 // True if the hand moves to it from the notes before, so that it may share their letter.
-pub fn Chord.is_slurred(self) -> Bool {
+pub fn Chord.is_slurred(self, before: [Note]) -> Bool {
   @notes.any(
     note => note.techniques.any(mark => mark is :slide_in(_) | :hammer_on | :pull_off | :legato)
+      or before.any(
+        last => last.string == note.string and note.is_slid_to(last, is_consecutive: true)
+      )
   )
 }
 

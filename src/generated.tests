@@ -152,7 +152,7 @@ data Section {
 pub data Tab { sections: [Section; 3] }
 
 // A chord or a rest. Each note is its string, fret, pitch and MIDI number.
-pub data Heard { notes: List<Text>, letter: Letter? }
+pub data Heard { notes: List<Text>, letter: Letter?, ends_slur: Bool }
 
 // `source` is the bar that has the notes, which is an earlier one for a % sign.
 pub data HeardBar { number: Int, source: Int, time: Time, strums: List<Heard> }
@@ -174,7 +174,8 @@ type Typist {
   directions_over: Text = "",
   directions_under: Text = "",
   is_stave_full: Bool = false,
-  last_bar: HeardBar? = none,  // Of this section, for a % sign.
+  last_bar: HeardBar? = none,                // Of this section, for a % sign.
+  last_struck: (Instrument, Strum)? = none,  // In the bar before.
 }
 
 pub fn Tab.typed(self) -> Typed {
@@ -286,9 +287,11 @@ fn Typist.add_measure(
 
   @draw("{opening}---")
   @bar_count += 1
-  strums = measure.strums()
-    .map(strum => @heard(strum))
+  typed = measure.strums()
+  strums = List
+    .filled_by(typed.size, at => @heard(typed[at], before: typed[..at]))
     .filter(strum => strum.letter is not none or not strum.notes.is_empty())
+  @last_struck = typed.last_where(strum => @is_struck(strum)).map(strum => (@instrument, strum))
   var bar = HeardBar { number: @bar_count, source: @bar_count, time: @time, strums }
   for strum in measure.strums() { @add_strum(strum) }
   if measure.strum_count == 0 and measure.is_percent_if_empty and @last_bar is some(last) {
@@ -353,7 +356,41 @@ fn Typist.end_stave(edit self) {
   @directions_under = ""
 }
 
-fn Typist.heard(self, strum: Strum) -> Heard {
+fn Typist.is_struck(self, strum: Strum) -> Bool {
+  strum.stops[..@instrument.labels.words().count()].any(stop => stop != :silent)
+}
+
+fn Stop.is_wide(self) -> Bool { self is :fret(fret) and fret >= 10 }
+
+// `before` has the bar's earlier strums. A mark is typed after each note of its strum.
+fn Typist.ends_slur(self, strum: Strum, before: [Strum], string: Int) -> Bool {
+  :fret(fret) = strum.stops[string] else return false
+  if before.find_last_where(other => other.stops[string] != :silent) is some(at) {
+    last = before[at]
+    touches_last = last.is_right_aligned or last.stops[string].is_wide()
+    touches_this = at + 1 == before.size
+      and last.dashes == 1
+      and (last.letter?.text().size else 0) <= 3
+      and (not strum.is_right_aligned or fret >= 10)
+    if last.mark == :hammer or (last.mark == :slide and (touches_this or not touches_last)) {
+      return true
+    }
+  }
+
+  // Any other slide has to lead up to it from the chord just before.
+  (instrument, struck) = before
+      .last_where(other => @is_struck(other))
+      .map(other => (@instrument, other))
+    else @last_struck
+    else return false
+  (instrument == :low_three) == (@instrument == :low_three)
+    and string < instrument.labels.words().count()
+    and struck.mark == :slide
+    and struck.stops[string] is :fret(from)
+    and 0 < from < fret
+}
+
+fn Typist.heard(self, strum: Strum, before: [Strum]) -> Heard {
   var notes = List<Text>()
   for at, open in @instrument.pitches.words().filter_map(word => word.to_int()) {
     string = at + if @instrument == :low_three { 4 } else { 1 }
@@ -367,5 +404,9 @@ fn Typist.heard(self, strum: Strum) -> Heard {
     }
   }
 
-  Heard { notes, letter: strum.letter }
+  ends_slur = any string in 0..@instrument.labels.words().count() {
+    @ends_slur(strum, before, string)
+  }
+
+  Heard { notes, letter: strum.letter, ends_slur }
 }

@@ -133,23 +133,25 @@ fn add_slide(
   }
 }
 
-// Joins a note to the one that was last played on its string, if a slide leads from one to the
-// other. A sign on only one of them counts if nothing was struck between and it points the right
-// way.
+// Joins a note to the one that was last played on its string, if a slide leads from there.
 pub fn Note.follow_slide(edit self, last: Note, is_consecutive: Bool) {
-  (some(from), some(to)) = (last.fret, @fret) else return
+  if @is_slid_to(last, is_consecutive) and last.fret is some(from) {
+    @techniques.retain(mark => mark is not :slide_in(_))
+    @techniques.insert(0, :slide_from(from))
+  }
+}
+
+// A sign on only one of the two notes counts if nothing was struck between and it points the right
+// way.
+pub fn Note.is_slid_to(self, last: Note, is_consecutive: Bool) -> Bool {
+  (some(from), some(to)) = (last.fret, @fret) else return false
   leaving =
     last.techniques.filter_map(mark => if mark is :slide_out(way) { way } else { none }).last()
   arriving = @techniques.filter_map(mark => if mark is :slide_in(way) { way } else { none }).first()
-  is_joined = match (leaving, arriving) {
+  match (leaving, arriving) {
     (some(out), some(into)) => out == into and (leads(out, from, to) or @column == last.end() + 1)
     (some(way), none) | (none, some(way)) => is_consecutive and from > 0 and leads(way, from, to)
     (none, none) => false
-  }
-
-  if is_joined {
-    @techniques.retain(mark => mark is not :slide_in(_))
-    @techniques.insert(0, :slide_from(from))
   }
 }
 

@@ -62,19 +62,31 @@ pub fn estimate(chords: [Chord], width: Positive, meter: Meter) -> Rhythm {
 }
 
 // Returns none if some chords have no mark, and the marks leave no time for them.
-pub fn from_marks(chords: [Chord], marks: [Mark], width: Positive, meter: Meter) -> Rhythm? {
+pub fn from_marks(
+  chords: [Chord],
+  marks: [Mark],
+  is_in_order: Bool,
+  width: Positive,
+  meter: Meter,
+) -> Rhythm? {
   claim if result is some(rhythm) { rhythm.meter == meter and rhythm.plays_each_once(chords) }
   claim if result is some(rhythm) { rhythm.keeps(marks) }
 
-  fill(marked_slots(chords, marks, width), meter)
+  fill(marked_slots(chords, marks, is_in_order, width), meter)
 }
 
 // People give one letter to both notes of a slide. So this frees the time of each mark that's
 // followed by an unmarked chord. Returns none if that still leaves no time.
-pub fn from_shared_marks(chords: [Chord], marks: [Mark], width: Positive, meter: Meter) -> Rhythm? {
+pub fn from_shared_marks(
+  chords: [Chord],
+  marks: [Mark],
+  is_in_order: Bool,
+  width: Positive,
+  meter: Meter,
+) -> Rhythm? {
   claim if result is some(rhythm) { rhythm.meter == meter and rhythm.plays_each_once(chords) }
 
-  var slots = marked_slots(chords, marks, width)
+  var slots = marked_slots(chords, marks, is_in_order, width)
   for at in 1..slots.size {
     if slots[at].written is none { slots[at - 1].written = none }
   }
@@ -149,13 +161,13 @@ spec fn is_kept_or_labeled(slot: Slot, event: Event, scale: Int) -> Bool {
 }
 
 // A mark that belongs to no chord is a rest.
-fn marked_slots(chords: [Chord], marks: [Mark], width: Int) -> List<Slot> {
+fn marked_slots(chords: [Chord], marks: [Mark], is_in_order: Bool, width: Int) -> List<Slot> {
   claim holds_each_once(result, chords.size)
   claim every ticks: Positive {
     count_written(result, ticks) == marks.count(mark => mark.ticks == ticks)
   }
 
-  owners = owners_of(marks, chords)
+  owners = owners_of(marks, chords, is_in_order)
   var struck = List.filled_by(chords.size, at => Slot { chord: at, column: chords[at].start })
   var rests = List<Slot>()
   for at, mark in marks {
@@ -227,9 +239,10 @@ fn with_gaps(slots: [Slot], width: Int) -> List<Slot> {
   measured
 }
 
-// With a mark for each chord, they pair off in order. Otherwise a mark goes with the chord under
-// it, or failing that with one that's a column away.
-fn owners_of(marks: [Mark], chords: [Chord]) -> List<Size?> {
+// Unless they pair off in order, a mark goes with the chord under it, or failing that with one
+// that's a column away.
+fn owners_of(marks: [Mark], chords: [Chord], is_in_order: Bool) -> List<Size?> {
+  require not is_in_order or marks.size == chords.size
   claim result.size == marks.size
   claim every owner in result {
     if owner is some(chord) { chord < chords.size }
@@ -240,7 +253,7 @@ fn owners_of(marks: [Mark], chords: [Chord]) -> List<Size?> {
     every other in 0..at { owner is none or result[other] != owner }
   }
 
-  if marks.size == chords.size { return List.filled_by(marks.size, at => some(at)) }
+  if is_in_order { return List.filled_by(marks.size, at => some(at)) }
 
   var owners: List<Size?> = List.filled(marks.size, none)
   var is_taken = List.filled(chords.size, false)
@@ -270,27 +283,6 @@ spec fn are_taken_once(owners: [Size?], is_taken: [Bool]) -> Bool {
       is_taken.get(chord) == true and every other in 0..at { owners[other] != owner }
     }
   }
-}
-
-// True if pairing off gives some chord another duration than the one that's over it, or a column
-// away, or if it gives what looks like a rest's letter to the second note of a slide or a slur.
-pub fn overrules_mark(chords: [Chord], marks: [Mark]) -> Bool {
-  // A row that starts well before its bar was never meant to line up.
-  if marks.size != chords.size or marks.get(1)?.column == 0 { return false }
-
-  var unlettered = List<Size>()
-  for at, chord in chords {
-    if chord.start - 1 <= marks[at].column <= chord.end { continue }
-
-    over = marks.get(marks.partition_point(mark => mark.column < chord.start - 1))
-    if over is some(mark) and mark.column <= chord.end {
-      if mark.text != marks[at].text { return true }
-    } else {
-      unlettered.push(at)
-    }
-  }
-
-  not unlettered.is_empty() and unlettered.all(at => chords[at].is_slurred())
 }
 
 fn spaced_slots(chords: [Chord], width: Positive) -> List<Slot> {

@@ -86,11 +86,13 @@ fn expect_timing(bar: HeardBar, events: [Printed], warnings: [Text]) {
   var total = Fraction(0, 1)
   for letter in letters { total = total.plus(letter.length()) }
   spare = bar.time.beats * total.bottom - total.top * bar.time.unit
+  unlettered = chords.filter(chord => chord.letter is none)
+  places_win = not unlettered.is_empty() and unlettered.all(chord => chord.ends_slur)
 
   if letters.is_empty() {
     expect events.all(event => event.is_timed_by(none)) and warnings.is_empty()
-  } else if letters.size == chords.size {
-    // They pair off in order, even if one letter is over a rest and one chord has none.
+  } else if letters.size == chords.size and not places_win {
+    // They pair off in order, even if one letter is over a rest and a chord that's struck has none.
     expect events.size == letters.size
     for at, event in events {
       expect event.is_timed_by(letters[at])
@@ -105,6 +107,11 @@ fn expect_timing(bar: HeardBar, events: [Printed], warnings: [Text]) {
     has_no_time = not is_fully_lettered and spare <= 0
     expect warnings.size == if has_no_time or (is_fully_lettered and spare != 0) { 1 } else { 0 }
     if has_no_time {
+      rests = bar.strums.size - chords.size
+      if events.any(event => event.timing == "written") {
+        expect events.count(event => event.notes.is_empty()) == rests
+      }
+
       for at, event in events.filter(each => not each.notes.is_empty()) {
         expect event.is_timed_by(chords[at].letter) or event.is_timed_by(none)
       }

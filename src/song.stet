@@ -4,6 +4,7 @@ import ./captions { Caption, Passage }
 import ./chords { Chord }
 import ./directions
 import ./durations { Mark }
+import ./pairing
 import ./repeats { Plan, Signs }
 import ./rhythm { Rhythm }
 import ./setup { Setup }
@@ -191,8 +192,8 @@ fn add_durations(edit added: List<Bar>, grids: [Grid], caption: Caption) -> Bool
   true
 }
 
-fn Bar.rhythm_from(self, marks: [Mark]) -> Rhythm? {
-  rhythm.from_marks(@chords, marks, @grid.width(), @setup.meter)
+fn Bar.rhythm_from(self, marks: [Mark], is_in_order: Bool) -> Rhythm? {
+  rhythm.from_marks(@chords, marks, is_in_order, @grid.width(), @setup.meter)
 }
 
 // True if the marks would time the whole bar, were they in the right columns.
@@ -203,17 +204,30 @@ pub fn Bar.could_be_timed_by(self, marks: [Mark]) -> Bool {
 }
 
 fn Bar.is_timed_by(self, marks: [Mark]) -> Bool {
-  @could_be_timed_by(marks) and @rhythm_from(marks) is not none
+  @could_be_timed_by(marks)
+    and @rhythm_from(marks, is_in_order: marks.size == @chords.size) is not none
+}
+
+// Says of each chord whether it ends a slide or a slur. A slide may start in the bar before.
+fn Bar.slur_ends(self, earlier: [Bar]) -> List<Bool> {
+  before = if earlier.last() is some(last) and last.tuning.first_string == @tuning.first_string {
+    last.chords.last()
+  } else {
+    none
+  }
+
+  List.filled_by(
+    @chords.size,
+    at => @chords[at].is_slurred((@chords.get(at - 1) else before)?.notes else []),
+  )
 }
 
 // The tidy copy has to draw every mark over its own bar. So a bar that's too narrow for that gets
 // more dashes before it's timed, and the copy is then timed the same way.
-fn Bar.make_room_for_marks(edit self) {
+fn Bar.make_room_for_marks(edit self, is_slurred: [Bool]) {
   claim durations.are_as_long(@marks, old @marks)
 
-  // With a mark for each chord, only their order matters.
-  if @marks.size != @chords.size { durations.spread_left(edit @marks) }
-  durations.spread_right(edit @marks)
+  pairing.spread(@chords, is_slurred, edit @marks)
   before = max(-@marks[0].column, 0)
   after = max(@marks[@marks.size - 1].column + 1 - @grid.width(), 0)
   if before == 0 and after == 0 { return }
@@ -243,17 +257,28 @@ fn Song.add_bar(edit self, take bar: Bar) {
   line = bar.grid.lines[0]
   name = "bar {@bars.size + 1}"
   if not bar.marks.is_empty() {
-    if rhythm.overrules_mark(bar.chords, bar.marks) {
+    starts_early = pairing.starts_early(bar.chords, bar.marks)
+    overrules_mark = pairing.overrules_mark(bar.chords, bar.marks)
+    is_slurred = bar.slur_ends(@bars)
+    bar.make_room_for_marks(is_slurred)
+    is_in_order = pairing.is_in_order(bar.chords, is_slurred, bar.marks)
+    if is_in_order and overrules_mark {
       @warn(line, "the durations of {name} go to its notes in order, and not by where they stand")
+    } else if starts_early and not is_in_order {
+      @warn(line, "the durations of {name} can't be lined up with its notes, so check them")
     }
 
-    bar.make_room_for_marks()
-    if bar.rhythm_from(bar.marks) is some(written) {
+    if bar.rhythm_from(bar.marks, is_in_order) is some(written) {
       bar.rhythm = written
     } else {
       @warn(line, "the durations of {name} leave no time for its unmarked notes")
-      if rhythm.from_shared_marks(bar.chords, bar.marks, bar.grid.width(), bar.setup.meter)
-          is some(shared) {
+      if rhythm.from_shared_marks(
+        bar.chords,
+        bar.marks,
+        is_in_order,
+        bar.grid.width(),
+        bar.setup.meter,
+      ) is some(shared) {
         bar.rhythm = shared
       }
     }

@@ -49,7 +49,7 @@ test "a row that can't be used is reported" {
 }
 
 test "a letter that's taken from the note under it is reported" {
-  expect timing("   q h q\ne|-0---5/7-|") == [
+  expect timing("   q h q\ne|-0---5-7-|") == [
     "1/4 1/2 1/4",
     "the durations of bar 1 go to its notes in order, and not by where they stand",
   ]
@@ -84,25 +84,15 @@ test "an estimate goes by the notes' columns, and not by their letters'" {
   expect timing("{off}q\n{row}3---|") == timing("{over}q\n{row}3---|")
 }
 
-const paired_off = "the durations of bar 1 go to its notes in order, and not by where they stand"
-
-test "a rest that's lost to pairing off is reported, even if the letters are all alike" {
-  expect timing("   q   q   q   q\ne|-0-------2---5/7-|") == ["1/4 1/4 1/4 1/4", paired_off]
+test "a rest isn't paired off with the end of a slide" {
+  no_time = "the durations of bar 1 leave no time for its unmarked notes"
+  expect timing("   q h q\ne|-0---5/7-|") == ["1/4 r1/2 ~1/8 ~1/8", no_time]
+  expect timing("   q   q   q   q\ne|-0-------2---5/7-|") == ["1/4 r1/4 1/4 ~1/8 ~1/8", no_time]
 }
 
-// Each beat has a q over it, and holds a rest, a note, or two notes that are slurred.
-test "a lined-up row has its rests played, or else there's a warning" {
-  slur = each("5/7", "5h7", "12p10")
-  var row = "   ", string = "e|-", rests = 0
-  for _ in 0..4 {
-    beat = each("", "3", slur)
-    row.add("q".pad_end(8))
-    string.add(beat.pad_end(8, '-'))
-    rests += Int(beat.is_empty())
-  }
-
-  timed = timing("{row}\n{string}|")
-  if timed.size == 1 { expect (string, timed[0].count("r")) == (string, rests) }
+test "a row that starts early is reported if no tidy copy could pair it off" {
+  expect timing("r: q.. q.. q.. q.. q..\n       e|/1/2/3/4/5|")
+    .has("the durations of bar 1 can't be lined up with its notes, so check them")
 }
 
 test "a row that was never lined up is paired off with no warning" {
