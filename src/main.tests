@@ -337,3 +337,18 @@ test "a row that isn't lined up is paired off, even if its bar has a slur" with 
     """
   expect_notes("r: q q q q\ne|-0----2----3h5---|\n", notes)
 }
+
+test "a letter over a bend or a vibrato is held" with scenarios {
+  notes = """
+    Tuning E4, capo 0, time 4/4
+    {columns}
+    1    1    1       1     1      7    B4    71   1/4    written  2     bend to 9, release
+    1    1    2       -     -      -    held  -    1/4    written  2
+    1    1    3       -     -      -    held  -    1/4    written  2
+    1    1    4       2     1      5    A4    69   1/4    written  2
+    2    1    1       3     1      7    B4    71   1/4    written  2     vibrato
+    2    1    2       -     -      -    held  -    1/4    written  2
+    2    1    3       -     -      -    rest  -    1/2    written  2
+    """
+  expect_notes("r: q q q q   q q   h\ne|-7b9r7-5-|-7~~~------|\n", notes)
+}
