@@ -103,3 +103,59 @@ test "wherever a row starts and ends, the tidy copy gives each letter the same n
   typed = "r:{" ".repeat(rng.below(8))}{row}\n{" ".repeat(rng.below(8))}e{bar}"
   expect_reads_back(typed, 20 + rng.below(20))
 }
+
+// What's typed after a 7, and under it a ^ for each column in which the string is still ringing.
+const after_fret: List<(Text, Text)> = [
+  ("b9r7--", "^^^^  "),
+  ("B12R7--", "^^^^^  "),
+  ("b--r--", "^  ^  "),
+  ("-pb9--", " ^^^  "),
+  ("b(9)r(7)--", "^^^^^^^^  "),
+  ("b1/2--", "^^^^  "),
+  ("b(1/4)--", "^^^^^^  "),
+  ("b\{1.5}--", "^^^^^^  "),
+  ("b½--", "^^  "),
+  ("bfull--", "^^^^^  "),
+  ("b(full)--", "^^^^^^^  "),
+  ("b9---\\--", "^^      "),
+  ("~~~--~-", "^^^  ^ "),
+  ("b9~~--", "^^^^  "),
+  ("--(let ring)--", "              "),
+  ("--(barre~)--", "            "),
+]
+
+test "a letter over a bend, a release or a vibrato reads as it does with a +, on any string" {
+  stave = each("e|-7@|", "e|-7_|\nB|-7@|", "e|-7@|\nB|--_|")
+  for (marks, ringing) in after_fret {
+    strings = stave.replace("@", marks).replace("_", "-".repeat(marks.char_count()))
+    for at, char in ringing.char_list() {
+      row = "r: h{" ".repeat(at)}"
+      typed = "{row}h\n{strings}"
+      expect (typed, sounds_in(typed).cut_last(' ').1)
+        == (typed, if char == '^' { "held" } else { "rest" })
+      if char == '^' { expect listed(typed) == listed("{row}+h\n{strings}") }
+      expect_reads_back(typed, 20)
+    }
+  }
+}
+
+fn sounds_in(typed: Str) -> Text { listed(typed).map(cells => cells[6]).join(" ") }
+
+test "a vibrato may ring on into the next bar" {
+  expect sounds_in("r: w    h   h\ne|-7~~|~~~----|") == "B4 held rest"
+}
+
+test "a letter that goes to a note isn't tied by a mark on another string" {
+  expect listed("r: h  h\ne|-7~~~~-|\nB|----5--|").all(cells => cells.last() != "tied")
+}
+
+test "a letter is held when it shares its time with a slur's end" {
+  letter = each("  h", "  +h")
+  expect sounds_in("r: h{letter}\ne|-7b9r7-p5-|") == "B4 held A4"
+}
+
+test "a letter past the last bar line isn't over the vibrato that touches it" {
+  typed = "r: h   {" ".repeat(each(0..3))}h\ne|-7~~~|"
+  expect sounds_in(typed) == "B4 rest"
+  expect_reads_back(typed, 20)
+}
