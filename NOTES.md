@@ -14,8 +14,7 @@ Unless it says otherwise, each of these is read with no warning.
   `|` in it. Should these get a warning?
 - `Waltz in 3/4`, `Time: 3 / 4` and an indented `3/4` set no time signature, and endings written `[1` or
   `1st time` aren't followed. Should they be read, or reported?
-- `pb7` with no fret just before it bends the string's last note, and a letter over the 9 of `7b9` is a
-  rest. Should they be a new note and a held one?
+- `pb7` with no fret just before it bends the string's last note. Should it be a new note?
 
 ## Rules that must always hold
 1. Every pitch is the string's tuning, plus the fret, plus the capo.
@@ -113,6 +112,8 @@ Rhythm
   its own, though it's a column away.
 - If every note of a bar ends a slur, and a row that starts well before it has letters too long to stand
   over them, no tidy copy could pair them off. They go by their places, with a warning.
+- A bend's size, for a letter that's held over it, includes its brackets and the word "full".
+- A held letter stays held if it shares its time with a note that has none.
 - Written durations that don't add up are kept, with a warning, since the bar may be a pickup.
 - If they leave no time for a note without a letter, it shares the time of the note before it, or else
   the whole bar is estimated. Both get a warning.

@@ -1,9 +1,9 @@
-// Blanks out what's typed in a string but isn't played, so that none of it is taken for a note.
+// Reads what's typed in a string but isn't struck, so that it's taken for no note and no rest.
 import ./bars { Grid }
 import ./source { Warning }
 import ./string_line
 
-// Every other character stays in its column.
+// Blanks out comments and the fractional sizes of bends. Every other character stays in its column.
 pub fn without(grid: Grid, edit warnings: List<Warning>) -> Grid {
   var played = copy grid
   for string, edit row in played.rows {
@@ -18,7 +18,7 @@ pub fn without(grid: Grid, edit warnings: List<Warning>) -> Grid {
       } else if row.get(at - 1) is some('b' | 'B') {
         size_of_steps(row[at..])
       } else {
-        Int(row[at..] is ['p' | 'P', 'b' | 'B', ..])  // A pre-bend isn't a pull-off.
+        Int(is_pre_bend(row[at..]))  // A pre-bend isn't a pull-off.
       }
 
       row[at..at + size].fill('-')
@@ -26,6 +26,49 @@ pub fn without(grid: Grid, edit warnings: List<Warning>) -> Grid {
   }
 
   played
+}
+
+fn is_pre_bend(rest: [Char]) -> Bool { rest is ['p' | 'P', 'b' | 'B', ..] }
+
+// Says of each column whether some string has a bend, a release, its size or a vibrato there.
+pub fn ringing_columns(grid: Grid) -> List<Bool> {
+  var is_ringing = List.filled(grid.width(), false)
+  for row in grid.rows {
+    var at = 0
+    while at < row.size {
+      if comment_at(row[at..]) is some(comment) {
+        at += comment.size
+        continue
+      }
+
+      size = if row[at] is 'b' | 'B' | 'r' | 'R' {
+        1 + size_of_bend(row[at + 1..])
+      } else {
+        Int(row[at] == '~' or is_pre_bend(row[at..]))
+      }
+
+      is_ringing[at..at + size].fill(true)
+      at += max(size, 1)
+    }
+  }
+
+  is_ringing
+}
+
+// The columns of a bend's size, however it's written, with its brackets.
+fn size_of_bend(rest: [Char]) -> Int {
+  if rest.is_empty() { return 0 }
+
+  opener = Int(rest[0] is '(' | '{')
+  inside = rest[opener..]
+  number = if source.text_of(inside.first_items(4)).lower_ascii() == "full" {
+    4
+  } else {
+    inside.find_where(char => char is not '0'..='9' | '½' | '¼' | '¾') else inside.size
+  }
+
+  end = max(opener + number, size_of_steps(rest))
+  if end == opener { 0 } else { end + Int(opener == 1 and rest.get(end) is some(')' | '}')) }
 }
 
 // Words in parentheses, as in "(hold-2-beats)". A string's spaces have become dashes.

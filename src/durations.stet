@@ -12,6 +12,8 @@ pub data Mark {
   text: Text,  // In lower case, as in "+q." or "e3".
   ticks: Positive,
   is_tied: Bool,
+  is_past_bar: Bool = false,      // It was typed after its bar's last column.
+  is_over_ringing: Bool = false,  // If it goes to no chord, it's held and isn't a rest.
 }
 
 pub fn Mark.end(self) -> Int { @column + @text.size }

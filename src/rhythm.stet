@@ -145,7 +145,8 @@ fn fill(slots: [Slot], meter: Meter) -> Rhythm? {
       })
     } else {
       ticks = division.lengths[estimated] * pulse
-      events.push(Event { chord: slot.chord, ticks, is_estimate: true, is_tied: false })
+      is_held = slot.is_tied and slot.chord is none
+      events.push(Event { chord: slot.chord, ticks, is_estimate: true, is_tied: is_held })
       estimated += 1
     }
   }
@@ -184,7 +185,7 @@ fn marked_slots(chords: [Chord], marks: [Mark], is_in_order: Bool, width: Int) -
       chord: owners[at],
       column: mark.column,
       written: mark.ticks,
-      is_tied: mark.is_tied,
+      is_tied: mark.is_tied or (owners[at] is none and mark.is_over_ringing),
     }
 
     if owners[at] is some(chord) {
@@ -241,7 +242,7 @@ fn with_gaps(slots: [Slot], width: Int) -> List<Slot> {
 
 // Unless they pair off in order, a mark goes with the chord under it, or failing that with one
 // that's a column away.
-fn owners_of(marks: [Mark], chords: [Chord], is_in_order: Bool) -> List<Size?> {
+pub fn owners_of(marks: [Mark], chords: [Chord], is_in_order: Bool) -> List<Size?> {
   require not is_in_order or marks.size == chords.size
   claim result.size == marks.size
   claim every owner in result {

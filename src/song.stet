@@ -1,4 +1,5 @@
 // Reads a whole file into bars of music, and the text around them.
+import ./asides
 import ./bars { Grid }
 import ./captions { Caption, Passage }
 import ./chords { Chord }
@@ -174,7 +175,9 @@ fn add_durations(edit added: List<Bar>, grids: [Grid], caption: Caption) -> Bool
   var by_bar = Map<Size, List<Mark>>()
   for mark in row.marks {
     (at, column) = bars.locate(grids, mark.column + caption.shift)
-    by_bar.get_or_insert(at, []).push(Mark { ..mark, column: min(column, grids[at].width() - 1) })
+    last = grids[at].width() - 1
+    by_bar.get_or_insert(at, [])
+      .push(Mark { ..mark, column: min(column, last), is_past_bar: column > last })
   }
 
   if not row.is_certain and not by_bar.any((at, marks) => added[at].is_timed_by(marks)) {
@@ -222,12 +225,28 @@ fn Bar.slur_ends(self, earlier: [Bar]) -> List<Bool> {
   )
 }
 
-// The tidy copy has to draw every mark over its own bar. So a bar that's too narrow for that gets
-// more dashes before it's timed, and the copy is then timed the same way.
-fn Bar.make_room_for_marks(edit self, is_slurred: [Bool]) {
+// Notes which marks stand over a bend, a release or a vibrato.
+fn Bar.find_held_marks(edit self) {
   claim durations.are_as_long(@marks, old @marks)
 
-  pairing.spread(@chords, is_slurred, edit @marks)
+  is_ringing = asides.ringing_columns(@grid)
+
+  // A rest that was typed past the bar has to stay clear of a vibrato in its last column.
+  if @marks.find_where(mark => mark.is_past_bar) is some(at)
+      and is_ringing.get(@marks[at].column) == true
+      and rhythm.owners_of(@marks, @chords, is_in_order: false)[at] is none {
+    @marks[at].column = @grid.width()
+    durations.spread_right(edit @marks)
+  }
+
+  for edit mark in @marks { mark.is_over_ringing = is_ringing.get(mark.column) == true }
+}
+
+// The tidy copy has to draw every mark over its own bar. So a bar that's too narrow for that gets
+// more dashes before it's timed, and the copy is then timed the same way.
+fn Bar.make_room_for_marks(edit self) {
+  claim durations.are_as_long(@marks, old @marks)
+
   before = max(-@marks[0].column, 0)
   after = max(@marks[@marks.size - 1].column + 1 - @grid.width(), 0)
   if before == 0 and after == 0 { return }
@@ -260,8 +279,10 @@ fn Song.add_bar(edit self, take bar: Bar) {
     starts_early = pairing.starts_early(bar.chords, bar.marks)
     overrules_mark = pairing.overrules_mark(bar.chords, bar.marks)
     is_slurred = bar.slur_ends(@bars)
-    bar.make_room_for_marks(is_slurred)
+    pairing.spread(bar.chords, is_slurred, edit bar.marks)
     is_in_order = pairing.is_in_order(bar.chords, is_slurred, bar.marks)
+    if not is_in_order { bar.find_held_marks() }
+    bar.make_room_for_marks()
     if is_in_order and overrules_mark {
       @warn(line, "the durations of {name} go to its notes in order, and not by where they stand")
     } else if starts_early and not is_in_order {
