@@ -352,3 +352,33 @@ test "a letter over a bend or a vibrato is held" with scenarios {
     """
   expect_notes("r: q q q q   q q   h\ne|-7b9r7-5-|-7~~~------|\n", notes)
 }
+
+test "endings may be written in brackets" with scenarios {
+  notes = """
+    Tuning E4, capo 0, time 4/4
+    {columns}
+    1    1    1       1     1      0    E4    64   1      estimate 2
+    2    1    1       2     1      2    F#4   66   1      estimate 2
+    1    2    1       3     1      0    E4    64   1      estimate 2
+    3    1    1       4     1      3    G4    67   1      estimate 2
+    """
+  expect_notes("         [1      [2\ne|:-0---|-2---:|-3---|\n", notes)
+}
+
+test "a title sets the time, and endings may be written in words" with scenarios {
+  notes = """
+    Tuning E4, capo 0, time 3/4
+    {columns}
+    1    1    1       1     1      0    E4    64   3/4    estimate 4
+    2    1    1       2     1      2    F#4   66   3/4    estimate 4
+    1    2    1       3     1      0    E4    64   3/4    estimate 4
+    3    1    1       4     1      3    G4    67   3/4    estimate 4
+    """
+  input = """
+    Waltz in 3/4
+
+             1st time   2nd time
+    e|:-0---|-2-------:|-3--------|
+    """
+  expect_notes(input, notes)
+}
