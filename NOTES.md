@@ -12,8 +12,7 @@ Unless it says otherwise, each of these is read with no warning.
   Should it still be a bass?
 - Some text becomes notes: words in a string with no parentheses, as in `-fix 2-`, and a remark with a
   `|` in it. Should these get a warning?
-- `Waltz in 3/4`, `Time: 3 / 4` and an indented `3/4` set no time signature, and endings written `[1` or
-  `1st time` aren't followed. Should they be read, or reported?
+- `Waltz in 3/4`, `Time: 3 / 4` and an indented `3/4` set no time signature. Should they be read, or reported?
 - `pb7` with no fret just before it bends the string's last note. Should it be a new note?
 
 ## Rules that must always hold
@@ -120,6 +119,8 @@ Rhythm
 
 Repeats
 - A closing sign with no opening one goes back to the end of the last repeat, or to the first bar.
+- `[1-----`, `2nd|-----|` and `|-----| 2nd time` are strings, and not endings, if they touch a string
+  that starts in the same column and is drawn the same way.
 - A count, from 1 to 999, is the number of times in all. With no closing sign it repeats its stave.
 - D.C., D.S. and codas aren't followed, and get a warning.
 - Any line with the word "repeat" or a count that isn't followed gets one warning, even a lyric. Next to

@@ -54,28 +54,50 @@ pub fn parse_row(line: Str) -> List<(Int, Direction)>? {
     return [(line.size - line.trim_start().size, :count(times))]
   }
 
+  chars = line.char_list()
   unruled = line.replace("--", "  ").replace("_", " ").replace("|", " ").replace("[", " ")
-  var row = List<(Int, Direction)>()
-  for word in source.words_of(unruled) {
+  var row = List<(Int, Direction)>(), follows_ordinal = false
+  for word in source.words_of(unruled.lower_ascii()) {
     if word.text == "-" { continue }
 
+    text = word.text.trim_suffix("-")
     if take_count(word.text) is some((times, _)) {
       row.push((word.column, :count(times)))
-    } else {
-      row.push((word.column, :ending(try parse_ending(word.text))))
+    } else if not (follows_ordinal and text is "time" | "ending") {
+      is_bracketed = chars.get(word.column - 1) == '['
+      row.push((word.column, :ending(try parse_ending(text, is_bracketed))))
     }
+
+    follows_ordinal = ordinals.has(text)
   }
 
   if row.is_empty() { none } else { row }
 }
 
-fn parse_ending(word: Str) -> Ending? {
+const ordinals: List<Text> = ["1st", "2nd", "3rd", "4th", "5th", "6th", "7th", "8th", "9th"]
+
+// Reads "1.", "1,2.", "1st", or the digit of "[1".
+fn parse_ending(word: Str, is_bracketed: Bool) -> Ending? {
+  if ordinals.has(word) or (is_bracketed and word.size == 1) {
+    pass = try Times.of(try word[0].to_digit(10))
+    return Ending { first: pass, last: pass }
+  }
+
   var passes = List<Times>()
-  for number in (try word.trim_suffix("-").strip_suffix(".")).split_in(ascii_set(",-")) {
+  for number in (try word.strip_suffix(".")).split_in(ascii_set(",-")) {
     passes.push(try Times.of(try number.trim_suffix(".").parse_digits(10)))
   }
 
   Ending { first: try passes.min(), last: try passes.max() }
+}
+
+const ending_signs = ascii_set("[dDtT")
+
+// True of a row with an ending such as "[1" or "1st".
+pub fn has_undotted_ending(line: Str) -> Bool {
+  line.find_in(ending_signs) is not none
+    and parse_row(line) is some(row)
+    and row.any(((_, direction)) => direction is :ending(_))
 }
 
 data Count { line: Int, bar: Size, times: Times }

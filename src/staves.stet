@@ -1,5 +1,6 @@
 // Finds the staves among a file's lyrics and comments.
 import ./chord_charts
+import ./directions
 import ./double_spacing
 import ./pitch { NoteName }
 import ./setup { Setup }
@@ -67,12 +68,26 @@ pub fn lines_of_staves(texts: [Text], declared: Setup) -> List<List<Int>> {
 
 fn leading_strings(lines: [Line]) -> List<StringLine> {
   var run = List<StringLine>()
-  for line in lines {
+  for at, line in lines {
     string = string_line.parse(line) else break
+    if directions.has_undotted_ending(line.text) {
+      next = if lines.get(at + 1) is some(other) { string_line.parse(other) } else { none }
+      if not lines_up(string, run.last()) and not lines_up(string, next) { break }
+    }
+
     run.push(string)
   }
 
   run
+}
+
+// "[1-----", "2nd|-----|" and "|-----| 2nd time" read as endings, but are strings beside others
+// that are drawn the same way.
+fn lines_up(string: StringLine, neighbor: StringLine?) -> Bool {
+  other = neighbor else return false
+  are_bracketed = [string, other].all(each => each.line.text.trim_start().starts_with("["))
+  is_remarked = not string.has_digit() and other.label is none
+  string.start == other.start and (string.number is not none or are_bracketed or is_remarked)
 }
 
 fn add_text(
