@@ -382,3 +382,20 @@ test "a title sets the time, and endings may be written in words" with scenarios
     """
   expect_notes(input, notes)
 }
+
+test "a time signature's slash may have spaces around it" with scenarios {
+  notes = """
+    Tuning E4, capo 0, time 6/8
+    {columns}
+    1    1    1       1     1      0    E4    64   1/4    estimate 4
+    1    1    3       2     1      2    F#4   66   1/4    estimate 4
+    1    1    5       3     1      3    G4    67   1/4    estimate 4
+    """
+  input = """
+    Time: 6 / 8
+    Lesson 3/4
+
+    e|-0-2-3-|
+    """
+  expect_notes(input, notes)
+}
