@@ -243,6 +243,8 @@ table Phrase | text: Str {
   capo       | "capo 2"
   other_capo | "capo 5"
   meter      | "6/8"
+  waltz      | "Waltz in 3/4"
+  spaced     | "Time: 12 / 8"
   title      | "Everlong"
   advice     | "or try it"
   lower      | "down a bit"

@@ -207,3 +207,46 @@ test "so is any tuning that follows a form of the verb" {
 test "the size of a bend or a slide isn't a tuning" {
   expect doubts(each("Bend up a half step", "Slide two steps down", "Two steps behind")) == 0
 }
+
+const meters: List<Text> = ["3/4", "6/8", "12/8", "2/2", "1/4", "3/5", "0/4"]
+
+test "\"in\" and a time signature, at a line's end or before a comma, set what they do alone" {
+  lead = each("Waltz", "Lesson 2/4: a jig", "      Café waltz", "** Slow", "Capo 2, reel", "(Air")
+  for meter in meters {
+    for tail in ["", ".", "!", ")", " **", ", slowly", " , part 2/4"] {
+      for word in ["in", "In", "IN  "] {
+        heading = "{lead} {word} {meter}{tail}"
+        expect (heading, under(heading).0.meter, under(heading).1)
+          == (heading, under("In {meter}").0.meter, [])
+      }
+    }
+  }
+}
+
+test "no other fraction among words sets the time" {
+  frame = each(
+    "Lesson _",
+    "Bend in _ steps",
+    "Violin _",
+    "Plug-in _",
+    "Tabbed in _/99",
+    "Come in, part _",
+  )
+  for meter in meters { expect under(frame.replace("_", meter)) == under("") }
+}
+
+test "after Time:, spaces around the slash change nothing" {
+  frame = each("_", "      _", "[_]", "Capo 2, _", "_, Drop D", "Key: G    _    Capo: 2")
+  for label in ["Time: ", "TIME:", "Time signature: ", "time signature :  "] {
+    for meter in meters {
+      for slash in [" / ", " /", "/ ", "  /  "] {
+        heading = frame.replace("_", label + meter.replace("/", slash))
+        expect (heading, under(heading)) == (heading, under(frame.replace("_", label + meter)))
+      }
+    }
+  }
+}
+
+test "anywhere else, they keep it from being a time signature" {
+  expect under(each("3 / 4", "Page: 3 / 4", "Bedtime:  3 / 4", "Time: 1:03 / 4")) == under("")
+}
