@@ -12,7 +12,6 @@ Unless it says otherwise, each of these is read with no warning.
   Should it still be a bass?
 - Some text becomes notes: words in a string with no parentheses, as in `-fix 2-`, and a remark with a
   `|` in it. Should these get a warning?
-- `Waltz in 3/4`, `Time: 3 / 4` and an indented `3/4` set no time signature. Should they be read, or reported?
 - `pb7` with no fret just before it bends the string's last note. Should it be a new note?
 
 ## Rules that must always hold
@@ -64,6 +63,8 @@ Staves
 - An unknown word before notes in parentheses, as in `Orkney (CGDGCD)`, changes nothing and gets a
   warning, since it can't be told from `Form (AABABA)`.
 - A time signature goes on a line of text, and holds from the next stave.
+- `Waltz in 3/4` sets it even if it's indented, as a centered title is, or has closing punctuation after
+  it. `in 1/4` never does, since that's a bend's size.
 - A declaration holds until the next one, even into another song.
 - A tuning that's written beside a string holds from the next stave.
 - Square brackets that touch the tab and hold tab, as in `e|-0-|[-2-]` or `e|--[12]--`, are bar lines.

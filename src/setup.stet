@@ -41,13 +41,34 @@ pub fn Setup.apply(edit self, declaration: Declaration) {
   }
 }
 
-pub fn declarations(line: Str) -> List<Declaration> {
+pub fn declarations(typed: Str) -> List<Declaration> {
+  line = with_meters_closed_up(typed)
   words = words_of(line)
   listed = read_list(line, words)
   named = listed?.tuning else find_tuning(line, words)
   meter = listed?.meter else find_meter(line, words)
   doubt = find_passed_over(listed?.text else line, named)
   [named, doubt, find_capo(line, words), meter].filter_map(found => found)
+}
+
+// Turns "Time: 3 / 4" into "Time: 3/4".
+fn with_meters_closed_up(line: Str) -> Text {
+  if not line.has('/') { return line }
+
+  var parts = List<Text>(), follows_label = false
+  for part in line.split(':') {
+    if follows_label
+        and part.cut('/') is (beats, some(rest))
+        and beats.trim().parse_digits(10) is not none {
+      parts.push("{beats.trim_end()}/{rest.trim_start()}")
+    } else {
+      parts.push(part)
+    }
+
+    follows_label = words_of(part)[..] is [.., "time"] | [.., "time", "signature"]
+  }
+
+  parts.join(":")
 }
 
 pub fn retunes(line: Str) -> Bool { declarations(line).any(found => found is :tuning(_)) }
@@ -341,13 +362,22 @@ fn find_meter(line: Str, words: [Text]) -> Declaration? {
   }
 
   // Fractions also give the size of a bend, written over its note, and of a change in tuning.
+  after_in = line.split(',').filter_map(item => last_word_after_in(item))
   for word in words {
     meter = parse_meter(word) else continue
     if meter.beats == 1 { continue }
     is_alone = not line.starts_with("    ")
       and clauses_of(line).any(clause => words_of(clause).filter(other => other != "in") == [word])
-    if is_alone or words.has("time") { return :meter(meter) }
+    if is_alone or after_in.has(word) or words.has("time") { return :meter(meter) }
   }
 
   none
+}
+
+const decoration = ascii_set(" .!:*#=-()[]\"")
+
+// The "3/4" of "Waltz in 3/4".
+fn last_word_after_in(text: Str) -> Text? {
+  [.., before, last] = text.trim_chars(decoration).words().list() else return none
+  if before.trim_chars(decoration).lower_ascii() == "in" { Text(last) } else { none }
 }
