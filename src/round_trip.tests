@@ -326,3 +326,8 @@ test "nor does it change any setting, however the line is indented" {
     }
   }
 }
+
+test "the last fret of a wrapped bar isn't taken for its string's number" {
+  typed = "G|0h1h2h3h4h5h6h7h8h9h7h5h3h2| let-ring"
+  expect listed(copy_of(typed, 20)) == listed(typed)
+}
