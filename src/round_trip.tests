@@ -331,3 +331,15 @@ test "the last fret of a wrapped bar isn't taken for its string's number" {
   typed = "G|0h1h2h3h4h5h6h7h8h9h7h5h3h2| let-ring"
   expect listed(copy_of(typed, 20)) == listed(typed)
 }
+
+test "a wrapped bar reads back the same, however little is left for its last piece" {
+  stave = each("G|@|", "G3|@|", "e|@|\nB|@|")
+  for ending in ["2", "12", "(2)", "2)", "x", "2-", ")"] {
+    for remark in ["", " let-ring", " <-- 2"] {
+      for lead in 1..16 {
+        typed = stave.replace("@", "5h7p".repeat(8)[..16 + lead] + "h{ending}") + remark
+        expect (typed, listed(copy_of(typed, 20))) == (typed, listed(typed))
+      }
+    }
+  }
+}
