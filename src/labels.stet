@@ -1,6 +1,7 @@
 // Reads what stands before a string's tab: its name, its number, or both.
 import ./pitch { NoteName, Octave }
 import ./source
+import ./string_line { continued }
 import ./tuning
 
 // The digit of "G3|" may be an octave or the string's number, so it's kept as both. Only the whole
@@ -47,6 +48,9 @@ fn read_numbered(chars: [Char]) -> (Label, Int)? {
   first = before.trim_chars(punctuation)
   second = rest.trim_chars(punctuation)
   if first.is_empty() and second.is_empty() { return (Label { number: digit }, end) }
+
+  // "G...2|" is the end of a wrapped bar.
+  if not first.is_empty() and text.contains(continued) { return none }
 
   // A digit that touches the name and the bar line may be an octave.
   if not first.is_empty() and (not second.is_empty() or text.trim() == "{first}{digit}") {
