@@ -8,13 +8,18 @@ import ./tidy
 
 // Each of these lists its choices, with semicolons between them.
 const letters = "q;q;e;h;w;s;t;q.;e3;+q;~h;E;H;Q"
-const directions = "1.;2.;1,2.;3.;|1.---;x2;x3;(x3);[x3]"
+const directions = "1.;2.;1,2.;3.;|1.---;x2;x3;(x3);[x3];[1;[2---;1st;2nd time;|1st ending---"
 const prose = "the;we;see;Am;G;la;let ring;twice;repeat;D.C.;[Riff;1];é;\";12;:;*;%;r:"
-const settings = "capo;2;3/4;Drop;D;tuning;Time:;time"
+const settings = "capo;2;3/4;Drop;D;tuning;Time:;time;in;in 6/8,;Time: 3 / 4"
 const tab_scraps = "|;--5--;-----;...;e|-5-|;A5---;5h7;<--;(1-4);let-ring"
 const cells = "-;-;-;-;--;--;---; ;0;2;5;9;10;12;22;x;/;\\;h;p;b;r;s;~;(5);<12>;%;b1/2;pb;(a 2)"
 const labels = "e;e;E;e,B;e,B;Eb,Bb;D,A,E;G,D,A,E;e,B,G,D,A,E;E,A,D,G,B,e;D,A,G,D,A,D;,,,;,,,,,"
-const odd_labels = "E,A,D,G;D,A,D,G,B,e;A,D,G,B;e,G,D,E;e1,B2;1e,2B,3G;4),3),2),1);B3,e4;e,B,e,B"
+
+const odd_labels =
+  "E,A,D,G;D,A,D,G,B,e;A,D,G,B;e,G,D,E;e1,B2;1e,2B,3G;4),3),2),1);B3,e4;e,B,e,B;1st,2nd,3rd,4th"
+
+const chord_names = "E ;A ;D ;B  ;  G ;Am ;G/B ;Cmaj7    "
+const fingerings = "|0-2-2-1-0-0|;|x-x-0-2-3-2|;|x-x-x-x-x-x|;|10-12-12-11-10-10|"
 const bar_lines = "|;|;|;|;|;;||; |;|:;:|;:|:;|*;*|"
 const slips = ";;-;|;:;.;*;o;[;];\n;...; ;1"
 
@@ -59,12 +64,20 @@ fn some_stave(edit rng: Rng) -> List<Text> {
   rows
 }
 
+fn some_chart(edit rng: Rng) -> List<Text> {
+  List.filled_by(
+    1 + rng.below(3) * rng.below(4),
+    _ => pick(edit rng, chord_names) + pick(edit rng, fingerings),
+  )
+}
+
 fn messy_file(edit rng: Rng) -> Text {
   var lines = List<Text>()
   for _ in 0..=rng.below(6) {
-    match rng.below(5) {
-      0 | 1 => lines.append(some_stave(edit rng))
-      2 | 3 => lines.push(some_words(edit rng))
+    match rng.below(11) {
+      0..=3 => lines.append(some_stave(edit rng))
+      4..=7 => lines.push(some_words(edit rng))
+      8 => lines.append(some_chart(edit rng))
       else => lines.push("")
     }
   }
