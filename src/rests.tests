@@ -159,3 +159,7 @@ test "a letter past the last bar line isn't over the vibrato that touches it" {
   expect sounds_in(typed) == "B4 rest"
   expect_reads_back(typed, 20)
 }
+
+test "one with a + there is held anyway, so its bar isn't widened" {
+  expect tidy.write(song.read("r: h    +h\ne|-7~~~|", Setup {}), 80).ends_with("\ne|-7~~~|\n")
+}

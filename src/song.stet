@@ -233,6 +233,7 @@ fn Bar.find_held_marks(edit self) {
 
   // A rest that was typed past the bar has to stay clear of a vibrato in its last column.
   if @marks.find_where(mark => mark.is_past_bar) is some(at)
+      and not @marks[at].is_tied
       and is_ringing.get(@marks[at].column) == true
       and rhythm.owners_of(@marks, @chords, is_in_order: false)[at] is none {
     @marks[at].column = @grid.width()
