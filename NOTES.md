@@ -1,18 +1,11 @@
 # Notes
 
 ## Open questions
-Unless it says otherwise, each of these is read with no warning.
-- A capo or tuning holds into the next song of a file, and a closing repeat sign with no opening one
-  goes back into the last song. Should a title start afresh, and how would one be told?
-- `Song (Open G)` and `D A D G A D` don't declare a tuning, so an unlabeled stave under them is in
-  standard. Should they get a warning, though they may be chords?
-- A double-spaced bass or drop D stave with no `Tuning:` line is a row of one-string staves, so its
-  chords come apart. Should that get a warning?
-- After `Standard tuning`, a `G D A E` stave is the guitar's thick strings, an octave above a bass.
-  Should it still be a bass?
-- Some text becomes notes: words in a string with no parentheses, as in `-fix 2-`, and a remark with a
-  `|` in it. Should these get a warning?
-- `pb7` with no fret just before it bends the string's last note. Should it be a new note?
+- A centered `Waltz in 3/4` sets the time, so an indented `bend in 3/4` over a note does too. Should an
+  indented line set nothing, as an indented `3/4` doesn't?
+- A letter over a vibrato that's typed as `v` is still a rest, since only `~` was named. Should it be
+  held?
+- `Fill |0-2-2-1-0-0|` is neither a shape nor a string, so it's text, with no warning. Should it get one?
 
 ## Rules that must always hold
 1. Every pitch is the string's tuning, plus the fret, plus the capo.
@@ -65,7 +58,6 @@ Staves
 - A time signature goes on a line of text, and holds from the next stave.
 - `Waltz in 3/4` sets it even if it's indented, as a centered title is, or has closing punctuation after
   it. `in 1/4` never does, since that's a bend's size.
-- A declaration holds until the next one, even into another song.
 - A tuning that's written beside a string holds from the next stave.
 - Square brackets that touch the tab and hold tab, as in `e|-0-|[-2-]` or `e|--[12]--`, are bar lines.
 - If a string's last bar line is a square bracket, or it has none, more brackets are a remark only if
