@@ -100,7 +100,7 @@ Rhythm
   one over it or a column away. A row that starts well before the bar gets none.
 - A row starts well before its bar if its second letter is no later than the bar's first column.
 - A slide's end is a note with a slide sign before it, or the next note after `5/`, even in the next bar.
-- If every other note has its letter right over it, a slur's end doesn't count another note's letter as
+- If each struck note has its letter right over it, a slur's end doesn't count another note's letter as
   its own, though it's a column away.
 - If every note of a bar ends a slur, and a row that starts well before it has letters too long to stand
   over them, no tidy copy could pair them off. They go by their places, with a warning.
