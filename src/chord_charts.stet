@@ -30,8 +30,10 @@ fn is_stop(text: Str) -> Bool {
   not text.starts_with("0") and text.parse_digits(10) is some(fret) and Fret.of(fret) is not none
 }
 
-// "m" is last, since others have it in them.
-const qualities: List<Text> = ["maj", "min", "dim", "aug", "sus", "add", "alt", "omit", "no", "m"]
+// Each comes after any that have it in them.
+const qualities: List<Text> = [
+  "maj", "min", "dim", "aug", "sus", "add", "alt", "dom", "omit", "no", "ma", "mi", "m",
+]
 
 // A root and what may follow it, so that "Fill" and "Bass" aren't chords.
 fn is_chord_name(name: Str) -> Bool {

@@ -9,7 +9,7 @@ const roots: List<Text> = ["A", "B", "C", "D", "E", "F", "G", "Bb", "F#", "E♭"
 
 const kinds: List<Text> = [
   "m", "5", "7", "13", "m7", "maj7", "M7", "sus4", "add9", "m7b5", "7(#9)", "dim", "+", "°", "6/9",
-  "/B", "m7/F#",
+  "/B", "m7/F#", "mi7", "ma7", "dom7",
 ]
 
 const stops: List<Text> = ["x", "X", "0", "2", "3", "9", "10", "12", "24"]
