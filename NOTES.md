@@ -1,11 +1,12 @@
 # Notes
 
 ## Open questions
-- A centered `Waltz in 3/4` sets the time, so an indented `bend in 3/4` over a note does too. Should an
-  indented line set nothing, as an indented `3/4` doesn't?
-- A letter over a vibrato that's typed as `v` is still a rest, since only `~` was named. Should it be
-  held?
-- `Fill |0-2-2-1-0-0|` is neither a shape nor a string, so it's text, with no warning. Should it get one?
+- A heading or a call can't be wrapped and still be read, so the tidy copy leaves a long one wider than
+  the page. Is that better than splitting a call into several?
+- `Repeat Chorus.`, `Repeat Chorus:` and `[Repeat Chorus] x2` aren't in the form of a call, so they get
+  the "followed" warning. Should they be played?
+- A `%` just after a call repeats the bar that's written before it, and not the call's last bar. Is that
+  what's meant?
 
 ## Rules that must always hold
 1. Every pitch is the string's tuning, plus the fret, plus the capo.
@@ -14,7 +15,8 @@
    warning.
 4. Wrapping never separates the notes of a chord, or the digits of a fret.
 5. No note of mine is lost, and none is made up from lyrics or comments.
-6. The tidy copy is the same music: reading it gives the same notes and rhythm.
+6. The tidy copy is the same music at any width: reading it gives the same notes and rhythm, in the same
+   order.
 7. My original file is never changed.
 8. A tuning in a heading, in a form that README.md lists, gives the same pitches as after `Tuning:`.
 9. A repeat that I wrote with a count or the word "repeat" is either played or reported.
@@ -24,6 +26,8 @@
 12. No note is made up from a chord chart.
 13. Where every note but a slide's or slur's end has its letter over it, each written rest is listed,
     unless the whole bar is estimated with a warning.
+14. Every playing of a section has the same pitches, lengths and timing labels, in the same order.
+15. Every call is played whole or not at all, and no written bar drops out of the list.
 
 ## Other rules
 Staves
@@ -57,7 +61,7 @@ Staves
   warning, since it can't be told from `Form (AABABA)`.
 - A time signature goes on a line of text, and holds from the next stave.
 - `Waltz in 3/4` sets it even if it's indented, as a centered title is, or has closing punctuation after
-  it. `in 1/4` never does, since that's a bend's size.
+  it. So an indented `bend in 3/4` does too. `in 1/4` never does, since that's a bend's size.
 - A tuning that's written beside a string holds from the next stave.
 - Square brackets that touch the tab and hold tab, as in `e|-0-|[-2-]` or `e|--[12]--`, are bar lines.
 - If a string's last bar line is a square bracket, or it has none, more brackets are a remark only if
@@ -70,6 +74,7 @@ Staves
 - A line in square brackets with no dash, such as `[1:23]`, isn't a string of the whole stave that it
   touches. `[x3]` there is a count.
 - A chord shape's name is a note and what may follow one in a chord, so `Fill` and `Bass` aren't names.
+  `Fill |0-2-2-1-0-0|` is text, with no warning.
 - Shapes that would be a stave of their own are a chart, even if they touch a ruled line or another
   stave. Shapes with blank lines between them are a chart each.
 - A stave with no bar lines is one bar.
@@ -105,6 +110,7 @@ Rhythm
 - If every note of a bar ends a slur, and a row that starts well before it has letters too long to stand
   over them, no tidy copy could pair them off. They go by their places, with a warning.
 - A bend's size, for a letter that's held over it, includes its brackets and the word "full".
+- A letter over a `v` vibrato is held, as one over `~` is.
 - A held letter stays held if it shares its time with a note that has none.
 - Written durations that don't add up are kept, with a warning, since the bar may be a pickup.
 - If they leave no time for a note without a letter, it shares the time of the note before it, or else
@@ -122,6 +128,27 @@ Repeats
   beside a string beats one over or under the stave.
 - A count inside a string's tab, as in `e[-0-][x3]` or `-(x3)-`, is read as notes, with that warning.
   `-x3-` is just a muted note and a fret.
+
+Sections
+- A section is the staves and calls under a heading. It's played where it's written, as often as its
+  heading says, and again wherever a later call names it. It keeps its own tuning, capo and time.
+- A heading with no stave or played call under it is a call of its name, and isn't a section.
+- A call is refused whole if a name is unknown, or a repeat has just one end in a section that it names.
+  A refused call is text, so it ends no section.
+- A heading's count may be inside its brackets or before its colon, as in `[Intro x2]` and `Intro x2:`.
+  One that's in the middle of a name isn't played, and gets the "followed" warning.
+- A line with a jump, such as `[To Coda]`, is neither a heading nor a call. A line that only talks of a
+  tuning, such as `[Drop D riff]`, may be one, and keeps its warning.
+- An indented line touches a stave if there are only durations, chord names and the like between them.
+- A call may put a name in square brackets. `Play the end` means `[The End]` if there is one, or else
+  `[End]`.
+- `Verse1` is `Verse 1`. `Verse A` can be the latest verse, but a call of an unknown `Verse B` is refused.
+- A refused call gets the "followed" warning if it has the word "repeat", a count, a usual name among its
+  words, or the name of any section in the file.
+- A closing sign with no opening one also repeats the calls that come after the last repeat's end.
+- An ending that starts in a section and is closed outside it counts as a repeat with one end in it.
+- "As written" compares the tuning and capo that hold at the call with those of every bar that it plays.
+  So a capo that was put on and taken off again gets no warning.
 
 The tidy copy
 - The spacing inside a bar is kept, even in `1214`, since it may be the only record of the rhythm.
@@ -142,7 +169,10 @@ The tidy copy
 - A scrap of wrapped text that would be read as music, such as a lyric's `x2` or a comment's
   `dropped D`, is put in quotes, and broken again if that isn't enough. One that sets a capo or a time
   signature is undone by a `Capo:` or `Time:` line.
+- A heading or a call that's followed is never wrapped, but gives up its extra spaces to fit. A scrap of
+  other text that would be read as one is put in quotes.
 - A line that looks like a string, but wasn't read as one, is put in quotes if it would now make a
   stave or join one.
 - These may be wider than the page: tab that couldn't be read, a quoted line that looks like a string,
-  an added `Tuning:` line, and a chain of overlapping frets that has nowhere to break.
+  a heading, a call, an added `Tuning:` line, and a chain of overlapping frets that has nowhere to
+  break.
