@@ -44,7 +44,7 @@ pub fn ringing_columns(grid: Grid) -> List<Bool> {
       size = if row[at] is 'b' | 'B' | 'r' | 'R' {
         1 + size_of_bend(row[at + 1..])
       } else {
-        Int(row[at] == '~' or is_pre_bend(row[at..]))
+        Int(row[at] is '~' | 'v' or is_pre_bend(row[at..]))
       }
 
       is_ringing[at..at + size].fill(true)

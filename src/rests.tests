@@ -120,6 +120,9 @@ const after_fret: List<(Text, Text)> = [
   ("b9---\\--", "^^      "),
   ("~~~--~-", "^^^  ^ "),
   ("b9~~--", "^^^^  "),
+  ("vvv--v-", "^^^  ^ "),
+  ("b9v~--", "^^^^  "),
+  ("--(very slow)--", "               "),
   ("--(let ring)--", "              "),
   ("--(barre~)--", "            "),
 ]
@@ -142,7 +145,7 @@ test "a letter over a bend, a release or a vibrato reads as it does with a +, on
 fn sounds_in(typed: Str) -> Text { listed(typed).map(cells => cells[6]).join(" ") }
 
 test "a vibrato may ring on into the next bar" {
-  expect sounds_in("r: w    h   h\ne|-7~~|~~~----|") == "B4 held rest"
+  expect sounds_in("r: w    h   h\ne|-7~~|~~~----|".replace("~", each("~", "v"))) == "B4 held rest"
 }
 
 test "a letter that goes to a note isn't tied by a mark on another string" {
@@ -155,7 +158,7 @@ test "a letter is held when it shares its time with a slur's end" {
 }
 
 test "a letter past the last bar line isn't over the vibrato that touches it" {
-  typed = "r: h   {" ".repeat(each(0..3))}h\ne|-7~~~|"
+  typed = "r: h   {" ".repeat(each(0..3))}h\ne|-7{each("~~~", "vvv")}|"
   expect sounds_in(typed) == "B4 rest"
   expect_reads_back(typed, 20)
 }
