@@ -44,13 +44,13 @@ pub data Staff {
   retunes: Bool,  // A remark declared a tuning as it was typed, before any count was taken out.
 }
 
-pub type Section =
+pub type Item =
   | text(Text)
   | stray(Text)  // It looks like tab, but couldn't be read.
   | staff(Staff)
 
 pub data Song {
-  sections: List<Section> = [],
+  items: List<Item> = [],
   bars: List<Bar> = [],
   warnings: List<Warning> = [],
   unfollowed: Set<Int> = Set(),  // The lines that have a direction which isn't followed.
@@ -64,7 +64,7 @@ pub fn read(bytes: [u8], defaults: Setup) -> Song {
     match part {
       :text(line) => {
         song.check_unread(line, touches_stave)
-        song.sections.push(:text(line.text))
+        song.items.push(:text(line.text))
       }
       :stray(line) => song.add_stray(line)
       :passage(passage) => song.add_passage(passage)
@@ -83,7 +83,7 @@ fn Song.warn(edit self, line: Int, take message: Text) { @warnings.push(Warning 
 
 fn Song.add_stray(edit self, line: Line) {
   if directions.mentions_repeat(line.text) { @unfollowed.add(line.number) }
-  @sections.push(:stray(line.text))
+  @items.push(:stray(line.text))
 }
 
 // Warns of text that should perhaps have changed the music.
@@ -146,7 +146,7 @@ fn Song.add_passage(edit self, passage: Passage) {
 
   for at, signs in reader.finish(edit @unfollowed) { added[at].signs = signs }
 
-  @sections.push(:staff(Staff {
+  @items.push(:staff(Staff {
     first_bar: @bars.size,
     end_bar: @bars.size + added.size,
     remarks,

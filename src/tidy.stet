@@ -8,7 +8,7 @@ import ./double_spacing
 import ./durations
 import ./pitch
 import ./setup { Setup, retunes }
-import ./song { Bar, Section, Song, Staff }
+import ./song { Bar, Item, Song, Staff }
 import ./source { Word }
 import ./staves
 import ./string_line { continued }
@@ -33,15 +33,15 @@ type Run { setup: Setup = Setup {}, is_in_stave: List<Bool> = [] }
 
 pub fn write(piece: Song, width: PageWidth) -> Text {
   var page = Page { width }
-  for at, section in piece.sections {
+  for at, item in piece.items {
     // Tab that touches other tab could be read as one stave with it.
-    if piece.sections.get(at - 1) is some(before) {
-      if (before is :staff(_) and is_tab(section)) or (section is :staff(_) and is_tab(before)) {
+    if piece.items.get(at - 1) is some(before) {
+      if (before is :staff(_) and is_tab(item)) or (item is :staff(_) and is_tab(before)) {
         page.add("")
       }
     }
 
-    match section {
+    match item {
       :text(text) => page.add_text(text)
       :stray(text) => page.add(text)  // Wrapping it could separate the notes of a chord.
       :staff(staff) => page.add_staff(staff, piece.bars[staff.first_bar..staff.end_bar])
@@ -52,8 +52,8 @@ pub fn write(piece: Song, width: PageWidth) -> Text {
   page.lines.map(line => "{line}\n").join("")
 }
 
-fn is_tab(section: Section) -> Bool {
-  if section is :text(text) { string_line.is_labeled_string(text) } else { true }
+fn is_tab(item: Item) -> Bool {
+  if item is :text(text) { string_line.is_labeled_string(text) } else { true }
 }
 
 fn Page.add(edit self, line: Str) {
