@@ -11,14 +11,14 @@ import ./tuning
 // Reads guitar tablature, and prints a tidy copy of it and a list of its notes.
 data Options {
   file: cli.FileOrDash?,  // the tab to read, or else standard input
-  only: Output?,          // print just one of the two
+  only: Output?,          // print just one of the two, or the song's form
   width: PageWidth = 80,  // the columns of the tidy copy's page
   tuning: Text?,          // such as "drop d" or DADGAD, until the file declares one
   capo: Fret = 0,         // the capo's fret, until the file declares one
   time: Text = "4/4",     // the time signature, until the file declares one
 }
 
-type Output = tidy | notes
+type Output = tidy | notes | form
 
 Options is cli.Cli { file as "FILE", only as "--only", width as "-w --width" }
 
@@ -51,9 +51,10 @@ fn main() -> u8 {
   if piece.bars.is_empty() { return io.report(1, "tabnotes: no tablature was found") }
 
   io.with_stdout(add => {
-    if options.only != :notes { add(tidy.write(piece, options.width)) }
+    if options.only is none | some(:tidy) { add(tidy.write(piece, options.width)) }
     if options.only is none { add("\n") }
-    if options.only != :tidy { note_list.write(piece, add) }
+    if options.only is none | some(:notes) { note_list.write(piece, add) }
+    if options.only == :form { add(piece.form.text()) }
   }) catch e {
     return io.report(3, "tabnotes: the output is incomplete: {e}")
   }

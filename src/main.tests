@@ -399,3 +399,11 @@ test "a time signature's slash may have spaces around it" with scenarios {
     """
   expect_notes(input, notes)
 }
+
+test "the form lists the sections, and is empty without any" with scenarios {
+  with_tool(() => {
+    expect run_command("--only form", input: "[Intro]\ne|-0-|\n\nMain riff:\ne|-2-|\n")
+      == CommandResult { stdout: "line 1: Intro x1\nline 4: Main riff x1\n" }
+    expect run_command("--only form riff.txt") == CommandResult {}
+  })
+}

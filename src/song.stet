@@ -3,8 +3,10 @@ import ./asides
 import ./bars { Grid }
 import ./captions { Caption, Passage }
 import ./chords { Chord }
+import ./cues
 import ./directions
 import ./durations { Mark }
+import ./form { Form, Placed }
 import ./pairing
 import ./repeats { Plan, Signs }
 import ./rhythm { Rhythm }
@@ -52,6 +54,8 @@ pub type Item =
 pub data Song {
   items: List<Item> = [],
   bars: List<Bar> = [],
+  cues: List<Placed> = [],
+  form: Form = Form.new(),
   warnings: List<Warning> = [],
   unfollowed: Set<Int> = Set(),  // The lines that have a direction which isn't followed.
 }
@@ -64,6 +68,7 @@ pub fn read(bytes: [u8], defaults: Setup) -> Song {
     match part {
       :text(line) => {
         song.check_unread(line, touches_stave)
+        song.note_cue(line)
         song.items.push(:text(line.text))
       }
       :stray(line) => song.add_stray(line)
@@ -71,6 +76,7 @@ pub fn read(bytes: [u8], defaults: Setup) -> Song {
     }
   }
 
+  song.form = form.arrange(song.cues, song.bars.size)
   for line in song.unfollowed.keys() { song.warn(line, "this direction isn't followed") }
   for (bar, problem) in song.plan().problems { song.warn(song.bars[bar].grid.lines[0], problem) }
   song.warnings.sort_by_int(warning => warning.line)
@@ -81,7 +87,13 @@ pub fn Song.plan(self) -> Plan { repeats.plan(@bars.map(bar => bar.signs)) }
 
 fn Song.warn(edit self, line: Int, take message: Text) { @warnings.push(Warning { line, message }) }
 
+fn Song.note_cue(edit self, line: Line) {
+  cue = cues.parse(line.text) else return
+  @cues.push(Placed { cue, line: line.number, bars_before: @bars.size })
+}
+
 fn Song.add_stray(edit self, line: Line) {
+  @note_cue(line)
   if directions.mentions_repeat(line.text) { @unfollowed.add(line.number) }
   @items.push(:stray(line.text))
 }
@@ -146,6 +158,11 @@ fn Song.add_passage(edit self, passage: Passage) {
 
   for at, signs in reader.finish(edit @unfollowed) { added[at].signs = signs }
 
+  // Extra spaces make a caption of a line at the margin, but it may still be a heading.
+  at_margin = passage.captions.map(caption => caption.line).filter(line => line.text[0] != ' ')
+  top = grids[0].lines[0]
+  for line in at_margin.filter(each => each.number < top) { @note_cue(line) }
+
   @items.push(:staff(Staff {
     first_bar: @bars.size,
     end_bar: @bars.size + added.size,
@@ -154,6 +171,7 @@ fn Song.add_passage(edit self, passage: Passage) {
   }))
 
   for bar in take added { @add_bar(bar) }
+  for line in at_margin.filter(each => each.number > top) { @note_cue(line) }
 }
 
 fn add_words(edit added: List<Bar>, grids: [Grid], caption: Caption) {

@@ -1,5 +1,6 @@
 // Finds the staves among a file's lyrics and comments.
 import ./chord_charts
+import ./cues
 import ./directions
 import ./double_spacing
 import ./pitch { NoteName }
@@ -70,7 +71,7 @@ fn leading_strings(lines: [Line]) -> List<StringLine> {
   var run = List<StringLine>()
   for at, line in lines {
     string = string_line.parse(line) else break
-    if directions.has_undotted_ending(line.text) {
+    if directions.has_undotted_ending(line.text) or cues.is_bracketed_heading(line.text) {
       next = if lines.get(at + 1) is some(other) { string_line.parse(other) } else { none }
       if not lines_up(string, run.last()) and not lines_up(string, next) { break }
     }
@@ -81,8 +82,8 @@ fn leading_strings(lines: [Line]) -> List<StringLine> {
   run
 }
 
-// "[1-----", "2nd|-----|" and "|-----| 2nd time" read as endings, but are strings beside others
-// that are drawn the same way.
+// "[1-----", "2nd|-----|" and "|-----| 2nd time" read as endings, and "[h5]" as a heading, but
+// they're strings beside others that are drawn the same way.
 fn lines_up(string: StringLine, neighbor: StringLine?) -> Bool {
   other = neighbor else return false
   are_bracketed = [string, other].all(each => each.line.text.trim_start().starts_with("["))

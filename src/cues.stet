@@ -1,0 +1,116 @@
+// Reads the lines that give a song its form: headings such as "[Intro] (x2)".
+import unicode
+import ./directions
+import ./repeats { Times }
+import ./setup
+import ./source { Line }
+import ./string_line
+
+// The name is spelled as it was typed, without brackets, a colon or extra spaces.
+pub data Named { name: Text, count: Times? = none }
+
+pub type Cue = heading(Named)
+
+pub fn parse(line: Str) -> Cue? {
+  text = line.words().list().join(" ")
+  if is_verb(text.cut(' ').0.trim_chars(punctuation)) { return none }
+
+  cue = Cue.heading(try parse_heading(text))
+  if means_something_else(line) { none } else { cue }
+}
+
+const punctuation = ascii_set("()[]:,.!")
+
+fn is_verb(word: Str) -> Bool { word.lower_ascii()[..] is "play" | "repeat" }
+
+fn means_something_else(line: Str) -> Bool {
+  directions.parse_row(line) is not none
+    or directions.names_jump(line)
+    or setup.declarations(line).any(declaration => declaration is not :unclear(_))
+    or is_tab(line)
+}
+
+fn is_tab(line: Str) -> Bool {
+  is_title =
+    line.trim_start().starts_with("[") and (string_line.has_words(line) or not line.has('-'))
+  string_line.holds_frets(line)
+    or (not is_title and string_line.parse(Line { number: 0, text: line }) is not none)
+}
+
+// Such a heading may look like a string that has brackets for bar lines, as "[Bars 9-12]" does.
+pub fn is_bracketed_heading(line: Str) -> Bool {
+  line.trim_start().starts_with("[") and parse(line) is some(:heading(_))
+}
+
+const most_words_before_colon = 3
+
+fn parse_heading(text: Str) -> Named? {
+  Named { name: marked, count } = cut_count(text)
+  before_colon = marked.strip_suffix(":")?.trim()
+  bracketed = inside(before_colon else marked, "[", "]")
+  bare = bracketed
+    else before_colon
+    else return if is_usual(marked) { Named { name: marked, count } } else { none }
+
+  named = if count is none { cut_count(bare) } else { Named { name: bare, count } }
+  name = named.name
+  is_name = if bracketed is not none {
+    name.chars.first() is some(first) and unicode.is_letter(first)
+  } else {
+    name.words().count() <= most_words_before_colon
+      and name.chars.any(char => unicode.is_letter(char) or char.is_digit())
+      and name.find_in(ascii_set(":|")) is none
+  }
+
+  is_plain = name.find_in(ascii_set("[]")) is none and not is_verb(name.cut(' ').0)
+  if is_name and is_plain and not directions.is_count(name) { named } else { none }
+}
+
+fn inside(text: Str, opener: Str, closer: Str) -> Str? {
+  (try (try text.strip_prefix(opener)).strip_suffix(closer)).trim()
+}
+
+fn unwrapped(text: Str) -> Str { inside(text, "(", ")") else inside(text, "[", "]") else text }
+
+const longest_count = "( repeat 999 times )".size
+
+// Takes a count off the end, so that "Riff 1 x 3" is Riff 1 three times.
+fn cut_count(text: Str) -> Named {
+  for at in max(text.size - longest_count, 1)..text.size {
+    starts_word =
+      text[at - 1] is ' ' | ']' | ':' or text[at] is '(' | '[' or text.bytes[at..].starts_with("×")
+    if starts_word and count_of(unwrapped(text[at..])) is some(count) {
+      return Named { name: text[..at].trim(), count }
+    }
+  }
+
+  Named { name: text }
+}
+
+// The 1 of "Riff 1 3x" is part of the name.
+fn count_of(text: Str) -> Times? {
+  numbers = text.words().filter(word => word[0].is_digit())
+  if numbers.size > 1 or text.find_in(ascii_set("()[]")) is not none { return none }
+
+  some((count, "")) = directions.take_count(text) else return none
+  count
+}
+
+const usual_names: List<Text> = [
+  "intro", "verse", "pre-chorus", "chorus", "bridge", "solo", "outro", "riff",
+]
+
+fn is_usual(name: Str) -> Bool { cut_usual(name) is not none }
+
+// Parts "Riff A" into "riff" and "a".
+fn cut_usual(name: Str) -> (Text, Text)? {
+  lower = unicode.lower(name)
+  stem = try usual_names.first_where(usual => lower.starts_with(usual))
+  tag = lower[stem.size..].trim()
+  is_letter = tag.char_count() == 1 and tag.chars.all(char => unicode.is_letter(char))
+  if tag.bytes.all(byte => byte.is_digit()) or (is_letter and lower[stem.size] == ' ') {
+    (stem, tag)
+  } else {
+    none
+  }
+}

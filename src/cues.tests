@@ -1,0 +1,57 @@
+fn heading(name: Str, count: Times? = none) -> Cue? { Cue.heading(Named { name, count }) }
+
+test "a heading's name is in brackets, before a colon, or a usual one" {
+  expect parse(
+    each("[Main riff]", "Main riff:", "  [ Main   riff ]", "Main  riff :", "[Main riff]:")
+  ) == heading("Main riff")
+
+  for name in ["Été à la mer, part 2", "Bars 9-12", "b1", "Drop D riff", "Coda", "Playful"] {
+    expect parse("[{name}]") == heading(name)
+  }
+
+  for name in ["A", "2nd verse", "The slow part", "Rhythm"] {
+    expect parse("{name}:") == heading(name)
+  }
+
+  usual = each("Intro", "VERSE", "Pre-chorus", "chorus", "Bridge", "Solo", "Outro", "Riff")
+  for tag in ["", " 2", "2", " 12", " A", " x"] {
+    expect parse(usual + tag) == heading(usual + tag)
+  }
+}
+
+test "a heading's count may be written in any way that a stave's is" {
+  count = each("x3", "(x3)", "3X", "( ×3 )", "[x 3]", "3 times", "(repeat 3 times)", "play 3x")
+  for line in ["Riff 1 @", "[Riff 1] @", "[Riff 1]@", "[Riff 1 @]", "Riff 1:@", "Riff 1  @:"] {
+    typed = line.replace("@", count)
+    expect (typed, parse(typed)) == (typed, heading("Riff 1", 3))
+  }
+}
+
+expect parse(each("Intro(x2)", "Intro×2", "Intro twice")) == heading("Intro", 2)
+
+test "other text is no heading" {
+  for line in [
+    "", "[]", ":", "---:", "[1st verse]", "[Verse] slowly", "[Verse] [Solo]", "Now try this one:",
+    "Note: play this:", "Solos", "Riff AB", "Verse 1a", "Coda", "(Chorus)", "Intro x0",
+    "[Intro] x1000",
+  ] {
+    expect (line, parse(line)) == (line, none)
+  }
+}
+
+test "nor is a declaration, a bare count, a duration row, a jump or tab" {
+  for line in [
+    "[Capo 2]", "Drop D:", "[Waltz in 3/4]", "[Solo, capo 2]", "[x3]", "[twice]", "x3:", "3 times:",
+    "Rhythm: q q", "r: e3", "[To Coda]", "D.C. al fine:", "G--5--7--:", "[Riff --5--7--9--]",
+  ] {
+    expect (line, parse(line)) == (line, none)
+  }
+}
+
+test "nor is a line that starts with Play or Repeat" {
+  for line in [
+    "Play this:", "Repeat:", "[Repeat]", "[ play loud ]", "[Play Intro] x2", "PLAY: x2",
+  ] {
+    expect (line, parse(line) is some(:heading(_))) == (line, false)
+  }
+}
