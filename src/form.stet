@@ -6,7 +6,10 @@ pub data Placed { cue: Cue, line: Int, bars_before: Size }
 
 data Section { name: Text, line: Int }
 
-pub type Form { sections: List<Section> = [] }
+pub type Form {
+  sections: List<Section> = [],
+  pub readonly shaping_lines: Set<Int> = Set(),  // Without any of these, the form would change.
+}
 
 pub fn Form.new() -> Form { Form {} }
 
@@ -16,6 +19,7 @@ pub fn arrange(placed: [Placed], bar_count: Size) -> Form {
     :heading(heading) = each.cue
     if each.bars_before < (placed.get(at + 1)?.bars_before else bar_count) {
       made.sections.push(Section { name: heading.name, line: each.line })
+      made.shaping_lines.add(each.line)
     }
   }
 

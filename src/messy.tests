@@ -1,7 +1,7 @@
 // Throws scraps of tab and text together. Nothing says what such a file means, but whatever is made
 // of it, the rules have to hold.
 import random { Rng }
-import ./samples { listed }
+import ./samples { form_of, listed }
 import ./setup { Setup }
 import ./song
 import ./tidy
@@ -11,6 +11,10 @@ const letters = "q;q;e;h;w;s;t;q.;e3;+q;~h;E;H;Q"
 const directions = "1.;2.;1,2.;3.;|1.---;x2;x3;(x3);[x3];[1;[2---;1st;2nd time;|1st ending---"
 const prose = "the;we;see;Am;G;la;let ring;twice;repeat;D.C.;[Riff;1];é;\";12;:;*;%;r:"
 const settings = "capo;2;3/4;Drop;D;tuning;Time:;time;in;in 6/8,;Time: 3 / 4"
+
+const headings =
+  "[A];[A];[b1];[Bars 9-12];Riff;Verse 2;Chorus;chorus;Fill:;[The long and winding part]"
+
 const tab_scraps = "|;--5--;-----;...;e|-5-|;A5---;5h7;<--;(1-4);let-ring"
 const cells = "-;-;-;-;--;--;---; ;0;2;5;9;10;12;22;x;/;\\;h;p;b;r;s;~;(5);<12>;%;b1/2;pb;(a 2)"
 const labels = "e;e;E;e,B;e,B;Eb,Bb;D,A,E;G,D,A,E;e,B,G,D,A,E;E,A,D,G,B,e;D,A,G,D,A,D;,,,;,,,,,"
@@ -29,7 +33,7 @@ fn pick(edit rng: Rng, choices: Str) -> Text {
 }
 
 fn some_words(edit rng: Rng) -> Text {
-  everything = [letters, directions, prose, settings, tab_scraps].join(";")
+  everything = [letters, directions, prose, settings, headings, tab_scraps].join(";")
   pools: List<Text> = [everything, everything, letters, "{letters};the;we;Am", directions]
   pool = pools[rng.below(pools.size)]
   var text = pick(edit rng, ";; ;  ;   ;      ")
@@ -71,13 +75,19 @@ fn some_chart(edit rng: Rng) -> List<Text> {
   )
 }
 
+fn some_cue(edit rng: Rng) -> Text {
+  line = pick(edit rng, headings) + pick(edit rng, ";;; x2; (x3)")
+  pick(edit rng, ";;; ;      ") + line.replace(" ", pick(edit rng, " ; ;   "))
+}
+
 fn messy_file(edit rng: Rng) -> Text {
   var lines = List<Text>()
-  for _ in 0..=rng.below(6) {
-    match rng.below(11) {
+  for _ in 0..=rng.below(9) {
+    match rng.below(15) {
       0..=3 => lines.append(some_stave(edit rng))
       4..=7 => lines.push(some_words(edit rng))
       8 => lines.append(some_chart(edit rng))
+      9..=12 => lines.push(some_cue(edit rng))
       else => lines.push("")
     }
   }
@@ -102,7 +112,7 @@ test "the tidy copy of a messy file is the same music" (seed: u64) {
     typed = messy_file(edit rng)
     width = 20 + rng.below(8) * rng.below(8)
     copied = tidy.write(song.read(typed, Setup {}), width)
-    is_same = listed(copied) == listed(typed)
+    is_same = listed(copied) == listed(typed) and form_of(copied) == form_of(typed)
     if not is_same { Log.line("at width {width}, {typed} was copied as {copied}") }
     expect is_same
   }

@@ -19,3 +19,9 @@ pub fn listed(text: Str) -> List<List<Text>> {
     .map(line => line.words().map(word => Text(word)))
     .map(cells => cells[..10] + cells[11..])
 }
+
+// The rows of the form, without the lines of the file.
+pub fn form_of(text: Str) -> List<Text> {
+  rows = song.read(text, Setup {}).form.text()
+  rows.lines().map(row => Text((row.cut(':').1 else "").cut_text(", from line").0.trim()))
+}

@@ -47,7 +47,7 @@ pub data Staff {
 }
 
 pub type Item =
-  | text(Text)
+  | text(Line)
   | stray(Text)  // It looks like tab, but couldn't be read.
   | staff(Staff)
 
@@ -55,6 +55,7 @@ pub data Song {
   items: List<Item> = [],
   bars: List<Bar> = [],
   cues: List<Placed> = [],
+  kept_twice: Set<Int> = Set(),  // The lines that are both a caption and text.
   form: Form = Form.new(),
   warnings: List<Warning> = [],
   unfollowed: Set<Int> = Set(),  // The lines that have a direction which isn't followed.
@@ -69,7 +70,7 @@ pub fn read(bytes: [u8], defaults: Setup) -> Song {
       :text(line) => {
         song.check_unread(line, touches_stave)
         song.note_cue(line)
-        song.items.push(:text(line.text))
+        song.items.push(:text(line))
       }
       :stray(line) => song.add_stray(line)
       :passage(passage) => song.add_passage(passage)
@@ -77,6 +78,7 @@ pub fn read(bytes: [u8], defaults: Setup) -> Song {
   }
 
   song.form = form.arrange(song.cues, song.bars.size)
+  song.sort_out_captions()
   for line in song.unfollowed.keys() { song.warn(line, "this direction isn't followed") }
   for (bar, problem) in song.plan().problems { song.warn(song.bars[bar].grid.lines[0], problem) }
   song.warnings.sort_by_int(warning => warning.line)
@@ -90,6 +92,25 @@ fn Song.warn(edit self, line: Int, take message: Text) { @warnings.push(Warning 
 fn Song.note_cue(edit self, line: Line) {
   cue = cues.parse(line.text) else return
   @cues.push(Placed { cue, line: line.number, bars_before: @bars.size })
+}
+
+// Extra spaces make a caption of a line at the margin, but it may still be a heading. So it's kept
+// as text too, until the form shows which it is.
+fn Song.note_caption(edit self, line: Line) {
+  if line.text.starts_with(" ") or cues.parse(line.text) is none { return }
+
+  @note_cue(line)
+  @items.push(:text(line))
+  @kept_twice.add(line.number)
+}
+
+fn Song.sort_out_captions(edit self) {
+  for edit bar in @bars {
+    bar.words.retain(placed => not @form.shaping_lines.has(placed.line))
+  }
+
+  captioned = @kept_twice.difference(@form.shaping_lines)
+  @items.retain(item => not (item is :text(line) and captioned.has(line.number)))
 }
 
 fn Song.add_stray(edit self, line: Line) {
@@ -158,10 +179,9 @@ fn Song.add_passage(edit self, passage: Passage) {
 
   for at, signs in reader.finish(edit @unfollowed) { added[at].signs = signs }
 
-  // Extra spaces make a caption of a line at the margin, but it may still be a heading.
-  at_margin = passage.captions.map(caption => caption.line).filter(line => line.text[0] != ' ')
+  around = passage.captions.map(caption => caption.line)
   top = grids[0].lines[0]
-  for line in at_margin.filter(each => each.number < top) { @note_cue(line) }
+  for line in around.filter(each => each.number < top) { @note_caption(line) }
 
   @items.push(:staff(Staff {
     first_bar: @bars.size,
@@ -171,7 +191,7 @@ fn Song.add_passage(edit self, passage: Passage) {
   }))
 
   for bar in take added { @add_bar(bar) }
-  for line in at_margin.filter(each => each.number > top) { @note_cue(line) }
+  for line in around.filter(each => each.number > top) { @note_caption(line) }
 }
 
 fn add_words(edit added: List<Bar>, grids: [Grid], caption: Caption) {

@@ -3,6 +3,7 @@
 // The spacing inside a bar is left as it was typed, since it may be the only record of the rhythm.
 import ./captions { is_caption }
 import ./chord_charts
+import ./cues
 import ./directions
 import ./double_spacing
 import ./durations
@@ -25,6 +26,7 @@ type Page {
   declared: Setup = Setup {},
   past_tunings: List<Tuning?> = [],
   run: Run = Run {},
+  doubtful: List<Size> = [],  // Indented scraps, which are headings unless they touch a stave.
 }
 
 // The last lines of the page, as far back as they all look like strings. A reader parts such lines
@@ -42,18 +44,20 @@ pub fn write(piece: Song, width: PageWidth) -> Text {
     }
 
     match item {
-      :text(text) => page.add_text(text)
+      :text(line) if piece.form.shaping_lines.has(line.number) => page.add_cue(line.text)
+      :text(line) => page.add_text(line.text)
       :stray(text) => page.add(text)  // Wrapping it could separate the notes of a chord.
       :staff(staff) => page.add_staff(staff, piece.bars[staff.first_bar..staff.end_bar])
     }
   }
 
   page.end_run()
+  page.quote_false_cues()
   page.lines.map(line => "{line}\n").join("")
 }
 
 fn is_tab(item: Item) -> Bool {
-  if item is :text(text) { string_line.is_labeled_string(text) } else { true }
+  if item is :text(line) { string_line.is_labeled_string(line.text) } else { true }
 }
 
 fn Page.add(edit self, line: Str) {
@@ -84,7 +88,22 @@ fn Page.end_run(edit self) {
   if found.size <= 1 and found.flat_map(lines => lines) == drawn { return }
 
   for at, is_kept in is_in_stave {
-    if not is_kept { @lines[from + at] = quote_alike(@lines[from + at], @width) }
+    edit line = @lines[from + at]
+    if not is_kept and not cues.is_bracketed_heading(line) { line = quote_alike(line, @width) }
+  }
+}
+
+// Wrapping can part a caption from its stave, so this asks the reader which scraps still touch one.
+fn Page.quote_false_cues(edit self) {
+  if @doubtful.is_empty() { return }
+
+  var ignored = List<source.Warning>()
+  lines = List.filled_by(@lines.size, at => source.Line { number: at, text: @lines[at] })
+  doubtful = Set.of(@doubtful)
+  for part in captions.attach(staves.find(lines, Setup {}, edit ignored)) {
+    if part is :text(line) | :stray(line) and doubtful.has(line.number) {
+      @lines[line.number] = quote_alike(line.text, @width)
+    }
   }
 }
 
@@ -119,9 +138,20 @@ fn Page.notice(edit self, text: Str) {
   }
 }
 
+// A heading has to stay on one line, even if that's wider than the page.
+fn Page.add_cue(edit self, text: Str) {
+  closed_up = text.words().list().join(" ")
+  should_close_up = text.char_count() > @width and cues.parse(closed_up) == cues.parse(text)
+  @add(if should_close_up { closed_up } else { text })
+}
+
+fn may_be_followed(text: Str) -> Bool { cues.parse(text) is not none }
+
 fn Page.add_text(edit self, text: Str) {
   if text.char_count() <= @width { return @add(text) }
-  if wrap.shorten_rules(text, @width) is some(shorter) { return @add(shorter) }
+  if wrap.shorten_rules(text, @width) is some(shorter) and not may_be_followed(shorter) {
+    return @add(shorter)
+  }
 
   from = @lines.size
   @add_wrapped(text, may_retune: retunes(text))
@@ -141,12 +171,19 @@ fn Page.add_wrapped(edit self, text: Str, may_retune: Bool, may_be_chords: Bool 
 // A row such as "E  E" is left alone if it may be chords.
 fn Page.add_fragment(edit self, line: Str, may_retune: Bool, may_be_chords: Bool) {
   string = string_line.parse(source.Line { number: 0, text: line })
+  is_cue = may_be_followed(line)
+  can_quote_later = line.starts_with(" ") and quote(line, @width).char_count() <= @width
   is_misleading = (durations.parse(line) is some(row) and (row.is_certain or not may_be_chords))
     or directions.parse_row(line) is not none
     or (not may_retune and retunes(line))
     or (string is some(found) and (found.has_digit() or not line.starts_with(" ")))
     or (string is some(found) and found.label is not none and found.opens_with_bar())
-  if not is_misleading { return @add(line) }
+    or (is_cue and not can_quote_later)
+  if not is_misleading {
+    @add(line)
+    if is_cue { @doubtful.push(@lines.size - 1) }
+    return
+  }
 
   quoted = quote(line, @width)
   if chord_charts.is_fingering(line) { return @add(quoted) }  // It's never broken, even to fit.

@@ -202,3 +202,40 @@ test "the first piece of a bar needs no dash, even if another bar needs a sure o
 test "labels that repeat aren't read as two staves" {
   expect_same_music("D|-1-|\nA|---|\nE|---|\ne|---|\nD|-2-|\nA|---|\nE|---|\nE|---|")
 }
+
+fn expect_same_form(typed: Str, width: PageWidth = 20) {
+  copied = write(song.read(typed, Setup {}), width)
+  expect (copied, samples.form_of(copied)) == (copied, samples.form_of(typed))
+  expect_same_music(typed, width)
+}
+
+test "a heading is never wrapped, but gives up its spaces to fit" {
+  expect tidied("[The long and winding part]\ne|-0-|") == ["[The long and winding part]", "e|-0-|"]
+  expect tidied("          [Intro]      x1\n\ne|-0-|") == ["[Intro] x1", "", "e|-0-|"]
+  expect_same_form("    [Intro in threes (3/4)]\n\ne|-0-|")
+}
+
+test "one with nothing under it is wrapped like any text" {
+  expect tidied("e|-0-|\n[Words and music by nobody]")[1..] == ["[Words and music by", "nobody]"]
+}
+
+test "a heading with extra spaces isn't wrapped with the notes" {
+  expect tidied("Riff         A\n   Am\ne|-1-2-3-4-|-5-6-7-8-|").first_items(3)
+    == ["Riff         A", "   Am", "e|-1-2-3-4-|"]
+  expect tidied("e|-1-|\nRiff  A\n\ne|-2-|") == ["e|-1-|", "Riff  A", "", "e|-2-|"]
+}
+
+test "a scrap of text or a remark doesn't become a heading" {
+  expect tidied("Then we all sing the chorus\ne|-0-|")[1] == `"chorus"`
+  expect tidied("e|-1-2-3-4-5-6-| [Riff 1]\n\ne|-0-|")[1] == `"[Riff 1]"`
+  expect_same_form("   Solo supercalifragilistic\n\ne|-0-|")
+}
+
+test "a caption is only quoted if it no longer touches its stave" {
+  expect tidied("   Chorus\ne|-0-|") == ["   Chorus", "e|-0-|"]
+  expect tidied("   Chorus\n   a very long line of lyrics\ne|-0-|")[0] == `  "Chorus"`
+}
+
+test "a heading that looks like a string isn't quoted with others that do" {
+  expect_same_form("[Bars 9-12]\nF|---|\nx2\ne|-3-|")
+}
