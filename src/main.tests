@@ -140,14 +140,14 @@ test "a repeat in words is reported when it's apart from the stave" with scenari
   expect_notes("e|-0-|\nB|-1-|\n\nRepeat Chorus\n", notes, warning)
 }
 
-test "so is a count in a heading" with scenarios {
+test "a count in a heading is played" with scenarios {
   notes = """
     Tuning B3 E4, capo 0, time 4/4
     {columns}
     1    1    1       1     1      3    G4    67   1      estimate 3
+    1    2    1       2     1      3    G4    67   1      estimate 3
     """
-  warning = "tabnotes: line 1: this direction isn't followed\n"
-  expect_notes("[Intro] (x2)\n\ne|-3-|\nB|---|\n", notes, warning)
+  expect_notes("[Intro] (x2)\n\ne|-3-|\nB|---|\n", notes)
 }
 
 test "a double-spaced stave is one stave" with scenarios {

@@ -54,7 +54,7 @@ fn Hand.strike(edit self, take chord: List<Note>, first_string: Int) -> List<Not
 
 pub fn each_step<E>(piece: Song, visit: fn(Step) fails E) {
   var hand = Hand {}, passes = List.filled(piece.bars.size, 0)
-  piece.plan().each_bar(index => {
+  piece.form.each_bar(index => {
     passes[index] += 1
     source = piece.bars[index].same_as else index
     bar = piece.bars[source]

@@ -47,6 +47,8 @@ test "a slide follows the order of play" {
 }
 
 test "directions that aren't followed are reported" {
-  text = each("e|-1-|\n\nD.C. al fine", "Intro x2\ne|-1-|", "e|-1-| repeat to fade")
+  text = each("e|-1-|\n\nD.C. al fine", "Slow part x2\ne|-1-|", "e|-1-| repeat to fade")
   expect played(text) == "1 (this direction isn't followed)"
 }
+
+expect played("Intro x2\ne|-1-|") == "1 1"

@@ -23,7 +23,7 @@ data Jump {
 }
 
 pub type Plan {
-  bar_count: Size,
+  pub readonly size: Size,
   jumps: Map<Size, Jump> = Map(),
   endings: Map<Size, Size> = Map(),  // From an ending's first bar to its closing bar.
   pub readonly problems: List<(Size, Text)> = [],
@@ -31,7 +31,7 @@ pub type Plan {
 
 // A closing sign with no opening one goes back to the last repeat's end, or else to the first bar.
 pub fn plan(bars: [Signs]) -> Plan {
-  var made = Plan { bar_count: bars.size }, open = List<Size>(), after_last: Size = 0
+  var made = Plan { size: bars.size }, open = List<Size>(), after_last: Size = 0
   var pending: (Size, Ending)? = none
   for at, signs in bars {
     for _ in 0..signs.opened { open.push(at) }
@@ -80,27 +80,63 @@ fn Plan.ending_before(self, bar: Size) -> Jump? {
 
 fn Plan.first_pass_at(self, bar: Size) -> Int { (@ending_before(bar)?.last_pass else 0) + 1 }
 
+// The bars of a repeat, or of an ending that has a closing sign.
+pub data Span { first: Size, last: Size }
+
+pub fn Plan.spans(self) -> List<Span> {
+  @jumps.map((last, jump) => Span { first: jump.start, last })
+    + @endings.map((first, last) => Span { first, last })
+}
+
+// Where a bar stands in a list that has other things between the bars.
+pub data Place { at: Size }
+
+// The same repeats, for such a list.
+pub fn Plan.spread_over(self, places: [Place], size: Size) -> Plan {
+  var spread = Plan { size }
+  for bar, jump in @jumps {
+    spread.jumps[places[bar].at] = Jump { ..jump, start: places[jump.start].at }
+  }
+
+  for first, last in @endings { spread.endings[places[first].at] = places[last].at }
+  spread
+}
+
+// How far a player has got through the bars from `from` up to `to`, which are played `times` more
+// times. No repeat may have just one end among them.
+pub type Cursor { from: Size, to: Size, times: Times, at: Size, passes: Map<Size, Int> = Map() }
+
+pub fn Cursor.new(from: Size, to: Size, times: Times) -> Cursor {
+  Cursor { from, to, times, at: from }
+}
+
+fn Cursor.is_past(self, jump: Jump) -> Bool { (@passes.get(jump.counter) else 1) > jump.last_pass }
+
 // Nested repeats multiply, so the order is never kept as a list.
-pub fn Plan.each_bar<E>(self, visit: fn(Size) fails E) {
-  var passes = List.filled(@bar_count, 1), at: Size = 0
-  while at < @bar_count {
-    closing = @endings.get(at)
-    if closing is some(bar) and passes[@jumps[bar].counter] > @jumps[bar].last_pass {
-      at = bar
+pub fn Plan.next(self, edit cursor: Cursor) -> Size? {
+  loop {
+    if cursor.at == cursor.to {
+      cursor = Cursor(cursor.from, cursor.to, try Times.of(cursor.times - 1))
+      continue
+    }
+
+    bar = cursor.at
+    if @endings.get(bar) is some(closing) and cursor.is_past(@jumps[closing]) {
+      @move_on(closing, edit cursor)
     } else {
-      visit(at)
+      @move_on(bar, edit cursor)
+      return bar
     }
+  }
+}
 
-    if @jumps.get(at) is some(jump) {
-      if passes[jump.counter] <= jump.last_pass {
-        passes[jump.counter] += 1
-        at = jump.start
-        continue
-      }
-
-      if jump.is_last { passes[jump.counter] = 1 }
-    }
-
-    at += 1
+fn Plan.move_on(self, bar: Size, edit cursor: Cursor) {
+  cursor.at = bar + 1
+  jump = @jumps.get(bar) else return
+  if not cursor.is_past(jump) {
+    cursor.passes.get_or_insert(jump.counter, 1) += 1
+    cursor.at = jump.start
+  } else if jump.is_last {
+    cursor.passes[jump.counter] = 1
   }
 }

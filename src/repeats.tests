@@ -11,8 +11,9 @@ fn signs_of(bars: Str) -> List<Signs> {
 }
 
 fn order_of(signs: [Signs]) -> List<Size> {
-  var order = List<Size>()
-  plan(signs).each_bar(bar => order.push(bar))
+  made = plan(signs)
+  var order = List<Size>(), cursor = Cursor(0, signs.size, times: 1)
+  while made.next(edit cursor) is some(bar) { order.push(bar) }
   order
 }
 

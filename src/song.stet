@@ -8,7 +8,7 @@ import ./directions
 import ./durations { Mark }
 import ./form { Form, Placed }
 import ./pairing
-import ./repeats { Plan, Signs }
+import ./repeats { Signs }
 import ./rhythm { Rhythm }
 import ./setup { Setup }
 import ./source { Line, Warning, Word }
@@ -77,15 +77,15 @@ pub fn read(bytes: [u8], defaults: Setup) -> Song {
     }
   }
 
-  song.form = form.arrange(song.cues, song.bars.size)
+  plan = repeats.plan(song.bars.map(bar => bar.signs))
+  song.form = form.arrange(song.cues, plan)
   song.sort_out_captions()
+  song.unfollowed = song.unfollowed.difference(song.form.obeyed_lines)
   for line in song.unfollowed.keys() { song.warn(line, "this direction isn't followed") }
-  for (bar, problem) in song.plan().problems { song.warn(song.bars[bar].grid.lines[0], problem) }
+  for (bar, problem) in plan.problems { song.warn(song.bars[bar].grid.lines[0], problem) }
   song.warnings.sort_by_int(warning => warning.line)
   song
 }
-
-pub fn Song.plan(self) -> Plan { repeats.plan(@bars.map(bar => bar.signs)) }
 
 fn Song.warn(edit self, line: Int, take message: Text) { @warnings.push(Warning { line, message }) }
 

@@ -6,7 +6,7 @@ import ./tidy
 // The bars in the order of play, from 1.
 fn played(text: Str) -> List<Int> {
   var order = List<Int>()
-  song.read(text, Setup {}).plan().each_bar(bar => order.push(bar + 1))
+  song.read(text, Setup {}).form.each_bar(bar => order.push(bar + 1))
   order
 }
 
@@ -46,8 +46,15 @@ const loose_wordings: List<Text> = [
   "Play it twice.", "three times", "“Repeat…”", "C x32010 x3", "3 2 0 0 0 0 x 3",
 ]
 
+const headings: List<Text> = ["[Intro] (x3)", "Intro(x3)", "Chorus x3:", "Chorus×3"]
+
 fn expect_played_or_reported(place: Str, wording: Str) {
   text = place.replace("@", wording)
+  if headings.has(wording) and place.ends_with("@\n\ne|-2-|") {
+    expect played(text) == [1, 2, 2, 2] and reported(text).is_empty()
+    return
+  }
+
   bars = List.filled_by(song.read(text, Setup {}).bars.size, at => at + 1)
   if played(text) == bars.repeat(3) and reported(text).is_empty() { return }
 
@@ -65,9 +72,10 @@ test "so is one that's typed inside a string" {
   for wording in plain_wordings { expect_played_or_reported(place, wording) }
 }
 
-test "a repeat that's apart from the stave isn't played" {
+test "a repeat that's apart from the stave isn't played, unless it's in a heading" {
   for wording in plain_wordings + loose_wordings {
-    expect played("{wording}\n\ne|-1-|\n\n{wording}") == [1]
+    times = if headings.has(wording) { 3 } else { 1 }
+    expect played("{wording}\n\ne|-1-|\n\n{wording}") == List.filled(times, 1)
   }
 }
 
