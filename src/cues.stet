@@ -1,4 +1,5 @@
-// Reads the lines that give a song its form: headings such as "[Intro] (x2)".
+// Reads the lines that give a song its form: headings such as "[Intro] (x2)", and calls such as
+// "Play Riff A x2, the chorus".
 import unicode
 import ./directions
 import ./repeats { Times }
@@ -9,17 +10,20 @@ import ./string_line
 // The name is spelled as it was typed, without brackets, a colon or extra spaces.
 pub data Named { name: Text, count: Times? = none }
 
-pub type Cue = heading(Named)
+pub type Cue = heading(Named) | call(List<Named>)
 
 pub fn parse(line: Str) -> Cue? {
   text = line.words().list().join(" ")
-  if is_verb(text.cut(' ').0.trim_chars(punctuation)) { return none }
+  cue: Cue = if parse_call(text) is some(names) {
+    :call(names)
+  } else {
+    :heading(try parse_heading(text))
+  }
 
-  cue = Cue.heading(try parse_heading(text))
   if means_something_else(line) { none } else { cue }
 }
 
-const punctuation = ascii_set("()[]:,.!")
+const punctuation = ascii_set(" ()[]:,.!")
 
 fn is_verb(word: Str) -> Bool { word.lower_ascii()[..] is "play" | "repeat" }
 
@@ -42,9 +46,33 @@ pub fn is_bracketed_heading(line: Str) -> Bool {
   line.trim_start().starts_with("[") and parse(line) is some(:heading(_))
 }
 
+// Each name still has any "the" before it.
+fn parse_call(text: Str) -> List<Named>? {
+  (verb, some(names)) = unwrapped(text).cut(' ') else return none
+  if not is_verb(verb) { return none }
+
+  names.split(',').map(item => {
+    named = cut_count(item.trim())
+    Named { ..named, name: inside(named.name, "[", "]") else named.name }
+  })
+}
+
+pub fn without_article(name: Str) -> Str {
+  (first, some(rest)) = name.cut(' ') else return name
+  if first.lower_ascii() == "the" { inside(rest, "[", "]") else rest } else { name }
+}
+
+// Two names are the same if they have the same key.
+pub fn key_of(name: Str) -> Text {
+  (stem, tag) = cut_usual(name) else return unicode.lower(name)
+  "{stem} {tag}".trim()
+}
+
 const most_words_before_colon = 3
 
 fn parse_heading(text: Str) -> Named? {
+  if is_verb(text.trim_chars(punctuation).cut(' ').0.trim_chars(punctuation)) { return none }
+
   Named { name: marked, count } = cut_count(text)
   before_colon = marked.strip_suffix(":")?.trim()
   bracketed = inside(before_colon else marked, "[", "]")
@@ -62,8 +90,11 @@ fn parse_heading(text: Str) -> Named? {
       and name.find_in(ascii_set(":|")) is none
   }
 
-  is_plain = name.find_in(ascii_set("[]")) is none and not is_verb(name.cut(' ').0)
-  if is_name and is_plain and not directions.is_count(name) { named } else { none }
+  if is_name and name.find_in(ascii_set("[]")) is none and not directions.is_count(name) {
+    named
+  } else {
+    none
+  }
 }
 
 fn inside(text: Str, opener: Str, closer: Str) -> Str? {
@@ -101,6 +132,12 @@ const usual_names: List<Text> = [
 ]
 
 fn is_usual(name: Str) -> Bool { cut_usual(name) is not none }
+
+const non_letters = ascii_set_where(byte => byte is not 'a'..='z')
+
+pub fn mentions_usual(text: Str) -> Bool {
+  text.lower_ascii().split_in(non_letters).any(word => usual_names.has(word))
+}
 
 // Parts "Riff A" into "riff" and "a".
 fn cut_usual(name: Str) -> (Text, Text)? {

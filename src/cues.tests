@@ -48,7 +48,22 @@ test "nor is a declaration, a bare count, a duration row, a jump or tab" {
   }
 }
 
-test "nor is a line that starts with Play or Repeat" {
+test "a call is Play or Repeat, and names with commas between" {
+  names: List<Named> = [Named { name: "Riff A", count: 2 }, Named { name: "the chorus" }]
+  line = each("Play Riff A x2, the chorus", "REPEAT  [Riff A] (twice) ,the   chorus")
+  expect parse(each("@", "(@)", "  [ @ ]").replace("@", line)) == Cue.call(names)
+}
+
+test "a bare count, a declaration or a jump is no call" {
+  for line in [
+    "Play", "Play x3", "(repeat 3 times)", "Play twice", "Play Solo, capo 2", "Repeat to coda",
+    "Replay Solo",
+  ] {
+    expect (line, parse(line)) == (line, none)
+  }
+}
+
+test "a line that starts with Play or Repeat is never a heading" {
   for line in [
     "Play this:", "Repeat:", "[Repeat]", "[ play loud ]", "[Play Intro] x2", "PLAY: x2",
   ] {

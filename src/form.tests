@@ -1,3 +1,4 @@
+import ./samples
 import ./setup { Setup }
 import ./song { Song }
 
@@ -85,3 +86,63 @@ test "a repeat that's never closed has no end outside its section" {
 }
 
 expect played("[A x2 slowly] x3;|0|") == "000 1:followed"
+
+test "a call plays each section once, or by its own count and not the heading's" {
+  expect played("[A] x2;|0|;Main riff:;|1|;play a, the MAIN  RIFF x3;|2|") == "00101112"
+  expect form_of("[A] x2;|0|;Main riff:;|1|;play a, the MAIN  RIFF x3;[B];|2|") == [
+    "line 1: A x2",
+    "line 3: Main riff x1",
+    "line 5: A x1, from line 1",
+    "line 5: Main riff x3, from line 3",
+    "line 6: B x1",
+  ]
+}
+
+expect played("[The End];|0|;[End];|1|;[Été];|2|;Verse1;|3|;Play the end, ÉTÉ, the [End], verse 1")
+  == "01230213"
+
+test "a section ends at a call after one of its staves, but not at one before" {
+  expect played("[A];|0|;[B];Play A;|1|;Play A;|2|;Play B") == "0010201"
+  expect played("[A];|0|;[B] x2;|1|;Play A") == "0110"
+}
+
+test "a name means the latest section that has ended" {
+  expect played("[A];|0|;[A];|1|;Play A") == "011"
+  expect played("[A];|0|;[A];Play A;|1|;Play A") == "00101"
+  expect played("[A];|0|;[B];Play A;[A];|1|;Play B") == "0010"
+  expect played("[A];|0|;[B];Play A;Play B") == "00 5:followed"
+}
+
+test "a call is played on each pass of a repeat that it's inside" {
+  expect played("[A];|0|;[B];|:1|;Play A;|2:|") == "0102102"
+  expect played("[A];|0|;Play A;|:1:|;Play A") == "00110"
+  expect played("[A];|:0:|;[B];Play A;|1:|;Play B") == "00001001001001"
+  expect played("[A];|0|;[B];|:1|;;  1.;|2|;Play A;|3:|;Play A;  2.;|4|") == "01203104"
+}
+
+test "a call with an unknown name is refused whole, and ends no section" {
+  expect played("[A];|0|;Play A, B;|1|;Play A") == "0101 3:followed"
+  expect played("[A];|0|;Play slowly;|1|;Play A") == "0101"
+}
+
+test "so is a call of a section that has just one end of a repeat" {
+  expect played("[A];|0|;[B];|:1|;[C];|2:|;Play A, B;Play C") == "01212 7:followed 8:followed"
+  expect played("[A];|:0|;Play A;|1:|;Play A") == "01010101 3:followed"
+  expect played("[A];|:0:|;Play A;[B];|1:|;Play B") == "00001001 6:followed"
+  expect played("|:0|;[A];|1|;[B];|2:|;Play A") == "0120121"
+}
+
+test "a refused call is reported if it has a count, a usual name or a section's" {
+  call = each("Play it x2", "Play Outro", "Play the solo slowly", "Play B", "Play A.", "Repeat it")
+  expect played("[A];|0|;{call};[B];|1|") == "01 3:followed"
+}
+
+test "a call is one with extra spaces, but not if it's indented and touches a stave" {
+  expect played("[A];|0|;Play  A;|1|") == "001"
+  expect played("[A];|0|;  Play A x2") == "0 3:followed"
+  expect played("[A];|0|;;  Play A x2") == "000"
+}
+
+test "a slide carries into a section that's called" {
+  expect samples.listed("[A]\ne|-7-|\n[B]\ne|-5/|\nPlay A")[2][10..] == ["slide", "from", "5"]
+}

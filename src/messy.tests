@@ -15,6 +15,9 @@ const settings = "capo;2;3/4;Drop;D;tuning;Time:;time;in;in 6/8,;Time: 3 / 4"
 const headings =
   "[A];[A];[b1];[Bars 9-12];Riff;Verse 2;Chorus;chorus;Fill:;[The long and winding part]"
 
+const calls =
+  "Play A;Play A;(Repeat chorus);Play verse;repeat the riff;Play the long and winding part"
+
 const tab_scraps = "|;--5--;-----;...;e|-5-|;A5---;5h7;<--;(1-4);let-ring"
 const cells = "-;-;-;-;--;--;---; ;0;2;5;9;10;12;22;x;/;\\;h;p;b;r;s;~;(5);<12>;%;b1/2;pb;(a 2)"
 const labels = "e;e;E;e,B;e,B;Eb,Bb;D,A,E;G,D,A,E;e,B,G,D,A,E;E,A,D,G,B,e;D,A,G,D,A,D;,,,;,,,,,"
@@ -33,7 +36,7 @@ fn pick(edit rng: Rng, choices: Str) -> Text {
 }
 
 fn some_words(edit rng: Rng) -> Text {
-  everything = [letters, directions, prose, settings, headings, tab_scraps].join(";")
+  everything = [letters, directions, prose, settings, headings, calls, tab_scraps].join(";")
   pools: List<Text> = [everything, everything, letters, "{letters};the;we;Am", directions]
   pool = pools[rng.below(pools.size)]
   var text = pick(edit rng, ";; ;  ;   ;      ")
@@ -76,7 +79,11 @@ fn some_chart(edit rng: Rng) -> List<Text> {
 }
 
 fn some_cue(edit rng: Rng) -> Text {
-  line = pick(edit rng, headings) + pick(edit rng, ";;; x2; (x3)")
+  var line = pick(edit rng, headings) + pick(edit rng, ";;; x2; (x3)")
+  if rng.below(2) == 0 {
+    line = pick(edit rng, calls) + pick(edit rng, ";; x2;, A;, slowly")
+  }
+
   pick(edit rng, ";;; ;      ") + line.replace(" ", pick(edit rng, " ; ;   "))
 }
 

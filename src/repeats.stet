@@ -18,6 +18,7 @@ data Jump {
   start: Size,
   last_pass: Int,
   counter: Size,
+  is_opened: Bool,  // It goes back to an opening sign.
   is_ending: Bool = false,
   is_last: Bool = true,
 }
@@ -52,7 +53,14 @@ pub fn plan(bars: [Signs]) -> Plan {
       made.jumps[from - 1] = Jump { ..earlier, is_last: false }
       made.endings[from] = at
     } else {
-      var jump = Jump { start: open.pop() else after_last, last_pass: times - 1, counter: at }
+      opening = open.pop()
+      var jump = Jump {
+        start: opening else after_last,
+        last_pass: times - 1,
+        counter: at,
+        is_opened: opening is not none,
+      }
+
       if ending is some((from, passes)) and passes.first == 1 and from > jump.start {
         jump.last_pass = max(jump.last_pass, passes.last)
         jump.is_ending = true
@@ -81,21 +89,29 @@ fn Plan.ending_before(self, bar: Size) -> Jump? {
 fn Plan.first_pass_at(self, bar: Size) -> Int { (@ending_before(bar)?.last_pass else 0) + 1 }
 
 // The bars of a repeat, or of an ending that has a closing sign.
-pub data Span { first: Size, last: Size }
+pub data Span { first: Size, last: Size, is_opened: Bool }
 
 pub fn Plan.spans(self) -> List<Span> {
-  @jumps.map((last, jump) => Span { first: jump.start, last })
-    + @endings.map((first, last) => Span { first, last })
+  @jumps.map((last, jump) => Span { first: jump.start, last, is_opened: jump.is_opened })
+    + @endings.map((first, last) => Span { first, last, is_opened: true })
 }
 
 // Where a bar stands in a list that has other things between the bars.
-pub data Place { at: Size }
+pub data Place {
+  at: Size,
+  lead: Size,  // The first of the calls just before it, or else the bar itself.
+}
+
+// With no opening sign, a repeat starts where the last one ended, which is before any calls.
+pub fn Place.start(self, is_opened: Bool) -> Size {
+  if is_opened { @at } else { @lead }
+}
 
 // The same repeats, for such a list.
 pub fn Plan.spread_over(self, places: [Place], size: Size) -> Plan {
   var spread = Plan { size }
   for bar, jump in @jumps {
-    spread.jumps[places[bar].at] = Jump { ..jump, start: places[jump.start].at }
+    spread.jumps[places[bar].at] = Jump { ..jump, start: places[jump.start].start(jump.is_opened) }
   }
 
   for first, last in @endings { spread.endings[places[first].at] = places[last].at }

@@ -80,7 +80,8 @@ pub fn read(bytes: [u8], defaults: Setup) -> Song {
   plan = repeats.plan(song.bars.map(bar => bar.signs))
   song.form = form.arrange(song.cues, plan)
   song.sort_out_captions()
-  song.unfollowed = song.unfollowed.difference(song.form.obeyed_lines)
+  song.unfollowed =
+    song.unfollowed.difference(song.form.obeyed_lines).union(song.form.refused_lines)
   for line in song.unfollowed.keys() { song.warn(line, "this direction isn't followed") }
   for (bar, problem) in plan.problems { song.warn(song.bars[bar].grid.lines[0], problem) }
   song.warnings.sort_by_int(warning => warning.line)
@@ -94,8 +95,8 @@ fn Song.note_cue(edit self, line: Line) {
   @cues.push(Placed { cue, line: line.number, bars_before: @bars.size })
 }
 
-// Extra spaces make a caption of a line at the margin, but it may still be a heading. So it's kept
-// as text too, until the form shows which it is.
+// Extra spaces make a caption of a line at the margin, but it may still be a heading or a call. So
+// it's kept as text too, until the form shows which it is.
 fn Song.note_caption(edit self, line: Line) {
   if line.text.starts_with(" ") or cues.parse(line.text) is none { return }
 

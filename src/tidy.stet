@@ -7,6 +7,7 @@ import ./cues
 import ./directions
 import ./double_spacing
 import ./durations
+import ./form { Form }
 import ./pitch
 import ./setup { Setup, retunes }
 import ./song { Bar, Item, Song, Staff }
@@ -22,11 +23,12 @@ pub type PageWidth = Int where it >= 20
 // `declared` is what someone who has read the copy so far would take the setup to be.
 type Page {
   width: PageWidth,
+  form: read Form,
   lines: List<Text> = [],
   declared: Setup = Setup {},
   past_tunings: List<Tuning?> = [],
   run: Run = Run {},
-  doubtful: List<Size> = [],  // Indented scraps, which are headings unless they touch a stave.
+  doubtful: List<Size> = [],  // Indented scraps, which are cues unless they touch a stave.
 }
 
 // The last lines of the page, as far back as they all look like strings. A reader parts such lines
@@ -34,7 +36,7 @@ type Page {
 type Run { setup: Setup = Setup {}, is_in_stave: List<Bool> = [] }
 
 pub fn write(piece: Song, width: PageWidth) -> Text {
-  var page = Page { width }
+  var page = Page { width, form: piece.form }
   for at, item in piece.items {
     // Tab that touches other tab could be read as one stave with it.
     if piece.items.get(at - 1) is some(before) {
@@ -138,18 +140,16 @@ fn Page.notice(edit self, text: Str) {
   }
 }
 
-// A heading has to stay on one line, even if that's wider than the page.
+// A heading or a call has to stay on one line, even if that's wider than the page.
 fn Page.add_cue(edit self, text: Str) {
   closed_up = text.words().list().join(" ")
   should_close_up = text.char_count() > @width and cues.parse(closed_up) == cues.parse(text)
   @add(if should_close_up { closed_up } else { text })
 }
 
-fn may_be_followed(text: Str) -> Bool { cues.parse(text) is not none }
-
 fn Page.add_text(edit self, text: Str) {
   if text.char_count() <= @width { return @add(text) }
-  if wrap.shorten_rules(text, @width) is some(shorter) and not may_be_followed(shorter) {
+  if wrap.shorten_rules(text, @width) is some(shorter) and not @form.might_follow(shorter) {
     return @add(shorter)
   }
 
@@ -171,7 +171,7 @@ fn Page.add_wrapped(edit self, text: Str, may_retune: Bool, may_be_chords: Bool 
 // A row such as "E  E" is left alone if it may be chords.
 fn Page.add_fragment(edit self, line: Str, may_retune: Bool, may_be_chords: Bool) {
   string = string_line.parse(source.Line { number: 0, text: line })
-  is_cue = may_be_followed(line)
+  is_cue = @form.might_follow(line)
   can_quote_later = line.starts_with(" ") and quote(line, @width).char_count() <= @width
   is_misleading = (durations.parse(line) is some(row) and (row.is_certain or not may_be_chords))
     or directions.parse_row(line) is not none

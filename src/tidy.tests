@@ -239,3 +239,20 @@ test "a caption is only quoted if it no longer touches its stave" {
 test "a heading that looks like a string isn't quoted with others that do" {
   expect_same_form("[Bars 9-12]\nF|---|\nx2\ne|-3-|")
 }
+
+test "a call is kept whole, and its section isn't written again" {
+  call = "Play the intro x2, the intro, the intro"
+  expect tidied("[Intro]\ne|-0-|\n{call}") == ["[Intro]", "e|-0-|", call]
+  expect_same_form("[A]\ne|-0-|\nPlay        A,          A\ne|-1-2-3-4-|-5-6-7-8-|")
+}
+
+test "a scrap is only quoted if it would be a call that's played" {
+  expect tidied("[A]\ne|-0-|\nAnd then we want to play a")[3] == `"play a"`
+  expect tidied("[A]\ne|-0-|\nAnd then we want to play b")[3] == "play b"
+  expect_same_form("[Introduction]\ne|-0-|\nPlay Introduction x2 and then stop")
+}
+
+test "a lyric that starts with Play stays with its notes" {
+  expect tidied("e|-1-2-3-4-|-5-6-7-8-|\nPlay  me     now")[1..]
+    == ["Play  me", "", "e|-5-6-7-8-|", "   now"]
+}
