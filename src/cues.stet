@@ -133,6 +133,18 @@ const usual_names: List<Text> = [
 
 fn is_usual(name: Str) -> Bool { cut_usual(name) is not none }
 
+// The "verse" of "Verse 2" or "Verse A", and the same for a chorus.
+pub fn kind_of(name: Str) -> Text? {
+  (stem, _) = try cut_usual(name)
+  if stem is "verse" | "chorus" { stem } else { none }
+}
+
+// The kind of section that may stand in for this name. A letter is too particular for that.
+pub fn stand_in_for(name: Str) -> Text? {
+  (_, tag) = try cut_usual(name)
+  if tag.bytes.all(byte => byte.is_digit()) { kind_of(name) } else { none }
+}
+
 const non_letters = ascii_set_where(byte => byte is not 'a'..='z')
 
 pub fn mentions_usual(text: Str) -> Bool {

@@ -2,6 +2,7 @@
 import ./cues { Cue, Named }
 import ./directions
 import ./repeats { Cursor, Place, Plan, Span, Times }
+import ./source { Warning }
 
 // A heading or a call, and where it stands.
 pub data Placed { cue: Cue, line: Int, bars_before: Size }
@@ -25,7 +26,9 @@ pub type Form {
   plan: Plan = repeats.plan([]),
   sections: List<Section> = [],
   called: List<Playing> = [],
-  by_name: Map<Text, Size> = Map(),              // The latest section with each key.
+  by_name: Map<Text, Size> = Map(),  // The latest section with each key.
+  by_kind: Map<Text, Size> = Map(),  // The latest verse, and the latest chorus.
+  pub readonly warnings: List<Warning> = [],
   pub readonly shaping_lines: Set<Int> = Set(),  // Without any of these, the form would change.
   pub readonly obeyed_lines: Set<Int> = Set(),   // All that these ask for is played.
   pub readonly refused_lines: Set<Int> = Set(),  // Calls that should be reported.
@@ -58,15 +61,31 @@ pub fn Form.text(self) -> Text {
   (written + called).sorted_by(row => row.0).map(((line, text)) => "line {line}: {text}\n").join("")
 }
 
-fn Form.find(self, name: Str) -> Size? {
-  @by_name.get(cues.key_of(name)) else @by_name.get(cues.key_of(cues.without_article(name)))
+data Found { section: Size, is_guess: Bool = false }
+
+fn Form.find(self, name: Str) -> Found? {
+  if @by_name.get(cues.key_of(name)) is some(section) { return Found { section } }
+
+  Found { section: try @by_kind.get(try cues.stand_in_for(name)), is_guess: true }
+}
+
+// "The" may be part of a section's name.
+fn Form.find_called(self, name: Str) -> Found? {
+  @find(name) else @find(cues.without_article(name))
+}
+
+fn Form.name_last_section(edit self) {
+  last = @sections.size - 1
+  name = @sections[last].name
+  @by_name[cues.key_of(name)] = last
+  if cues.kind_of(name) is some(kind) { @by_kind[kind] = last }
 }
 
 // False if the line would be just text wherever it stood in the song.
 pub fn Form.might_follow(self, line: Str) -> Bool {
   match cues.parse(line) {
     some(:heading(_)) => true
-    some(:call(names)) => names.all(named => @find(named.name) is not none)
+    some(:call(names)) => names.all(named => @find_called(named.name) is not none)
     none => false
   }
 }
@@ -75,13 +94,12 @@ pub fn Form.might_follow(self, line: Str) -> Bool {
 fn Form.sounds_like_section(self, named: Named) -> Bool {
   named.count is not none
     or cues.mentions_usual(named.name)
-    or @find(named.name.trim_chars(ascii_set(" .:!"))) is not none
+    or @find_called(named.name.trim_chars(ascii_set(" .:!"))) is not none
 }
 
 // The heading whose section hasn't ended yet.
 data Open {
   heading: Named,
-  key: Text,
   line: Int,
   from: Size,
   section: Size? = none,  // None until there's something under the heading.
@@ -131,8 +149,13 @@ pub fn arrange(placed: [Placed], plan: Plan) -> Form {
 }
 
 fn Arranger.add_heading(edit self, heading: Named, line: Int) {
+  // Even with nothing under it, the heading is all that ends a section of calls.
+  if @open is some(open) and open.section is not none and not open.has_stave {
+    @form.shaping_lines.add(line)
+  }
+
   @end_section()
-  @open = Open { heading, key: cues.key_of(heading.name), line, from: @form.entries.size }
+  @open = Open { heading, line, from: @form.entries.size }
 }
 
 fn Arranger.add_bar(edit self) {
@@ -141,7 +164,6 @@ fn Arranger.add_bar(edit self) {
   place = Place { at, lead: @lead.take() else at }
   @places.push(place)
   if edit @open is some(open) {
-    open.has_stave = true
     for span in @starting.get(bar) else [] {
       if place.start(span.is_opened) == at { open.reach(span) }
     }
@@ -152,24 +174,50 @@ fn Arranger.add_bar(edit self) {
   }
 
   @add(:bar(bar))
+  if edit @open is some(open) and not open.has_stave {
+    open.has_stave = true
+    @form.name_last_section()  // From here on, any call that names the section also ends it.
+  }
 }
 
 fn Arranger.add_call(edit self, names: [Named], line: Int) {
-  playings = names.filter_map(named => {
-    section = try @form.find(named.name)
-    if @form.sections[section].is_cut { return none }
-    Playing { line, section, times: named.count else 1 }
+  playable = names.filter_map(named => {
+    found = try @form.find_called(named.name)
+    if @form.sections[found.section].is_cut { none } else { (found, named.count) }
   })
 
-  if playings.size < names.size { return @refused.push((line, names.list())) }
+  if playable.size < names.size { return @refused.push((line, names.list())) }
 
   if @open?.has_stave == true { @end_section() }
-  for playing in playings { @add_playing(playing) }
-  @form.shaping_lines.add(line)
+  for (found, count) in playable { @play(found, count else 1, line) }
   @form.obeyed_lines.add(line)
 }
 
-fn Arranger.add_playing(edit self, playing: Playing) {
+// A heading with nothing under it calls its name.
+fn Arranger.add_empty_heading(edit self, heading: Named, line: Int) {
+  found = @form.find(heading.name) else return
+  if @form.sections[found.section].is_cut { return @refused.push((line, [heading])) }
+
+  @play(
+    Found { ..found, is_guess: found.is_guess or heading.count is none },
+    heading.count else 1,
+    line,
+  )
+  @obey(heading, line)
+}
+
+// A count or a "repeat" inside the name still isn't followed.
+fn Arranger.obey(edit self, heading: Named, line: Int) {
+  if not directions.mentions_repeat(heading.name) { @form.obeyed_lines.add(line) }
+}
+
+fn Arranger.play(edit self, found: Found, times: Times, line: Int) {
+  section = @form.sections[found.section]
+  if found.is_guess {
+    message = "it's a guess that this plays {section.name}, from line {section.line}"
+    @form.warnings.push(Warning { line, message })
+  }
+
   if @lead is none {
     @lead = @form.entries.size
     for span in @starting.get(@places.size) else [] {
@@ -177,7 +225,9 @@ fn Arranger.add_playing(edit self, playing: Playing) {
     }
   }
 
+  playing = Playing { line, section: found.section, times }
   @form.called.push(playing)
+  @form.shaping_lines.add(line)
   @add(:playing(playing))
 }
 
@@ -197,19 +247,15 @@ fn Arranger.add(edit self, entry: Entry) {
     @form.shaping_lines.add(open.line)
   }
 
-  index = @form.sections.size - 1
-  edit section = @form.sections[index]
+  edit section = @form.sections[@form.sections.size - 1]
   section.to = @form.entries.size
   section.is_cut = open.goes_back or open.bars_needed > @places.size
-
-  // From here on, any call that names the section also ends it.
-  if open.has_stave { @form.by_name[open.key] = index }
 }
 
 fn Arranger.end_section(edit self) {
   open = @open.take() else return
-  index = open.section else return
-  @form.by_name[open.key] = index
+  index = open.section else return @add_empty_heading(open.heading, open.line)
+  @form.name_last_section()
   count = open.heading.count else return
   if @form.sections[index].is_cut { return }
 
@@ -219,5 +265,5 @@ fn Arranger.end_section(edit self) {
     @form.entries.push(:playing(Playing { line: open.line, section: index, times: count - 1 }))
   }
 
-  if not directions.mentions_repeat(open.heading.name) { @form.obeyed_lines.add(open.line) }
+  @obey(open.heading, open.line)
 }

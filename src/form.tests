@@ -146,3 +146,31 @@ test "a call is one with extra spaces, but not if it's indented and touches a st
 test "a slide carries into a section that's called" {
   expect samples.listed("[A]\ne|-7-|\n[B]\ne|-5/|\nPlay A")[2][10..] == ["slide", "from", "5"]
 }
+
+test "a heading with nothing under it calls its name, which is a guess without a count" {
+  expect played("[A] x2;|0|;[B];|1|;[A];la la;[B] x2;Play slowly") == "001011 5:guess"
+  expect form_of("Main riff:;|0|;[MAIN RIFF] x2")
+    == ["line 1: Main riff x1", "line 3: Main riff x2, from line 1"]
+}
+
+test "it's no section itself, and is text if there's none to call" {
+  expect played("[A];|0|;[A] x2;Play B;[C];Play A") == "0000"
+  expect played("[A];|0|;[B];la la;[C] x2;[D];|1|;Play B") == "01 5:followed"
+}
+
+test "it's refused as a call is" { expect played("[A];|:0|;[B];|1:|;[A]") == "0101 5:followed" }
+
+test "an unknown verse or chorus is the latest one, as a guess" {
+  song = "[Verse 1];|0|;Chorus;|1|;[Verse A];|2|;[Pre-chorus];|3|;"
+  expect played(song + each("Play verse", "Repeat the Verse 2", "[Verse 3]", "Verse 3 x1"))
+    == "01232 9:guess"
+  expect played(song + "Play chorus 2 x2") == "012311 9:guess"
+  expect played(song + "Play verse 1") == "01230"
+  expect played(song + each("Play verse B", "Play Pre-chorus 2", "Play verse, solo"))
+    == "0123 9:followed"
+  expect form_of(song + "Play verse").last() == "line 9: Verse A x1, from line 5"
+}
+
+test "a section that can't be played has no stand-in" {
+  expect played("Verse 1;|:0|;Solo;|1:|;Verse 2;|2|;Play Verse 1") == "01012 7:followed"
+}

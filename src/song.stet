@@ -79,6 +79,7 @@ pub fn read(bytes: [u8], defaults: Setup) -> Song {
 
   plan = repeats.plan(song.bars.map(bar => bar.signs))
   song.form = form.arrange(song.cues, plan)
+  song.warnings.extend(song.form.warnings)
   song.sort_out_captions()
   song.unfollowed =
     song.unfollowed.difference(song.form.obeyed_lines).union(song.form.refused_lines)

@@ -256,3 +256,15 @@ test "a lyric that starts with Play stays with its notes" {
   expect tidied("e|-1-2-3-4-|-5-6-7-8-|\nPlay  me     now")[1..]
     == ["Play  me", "", "e|-5-6-7-8-|", "   now"]
 }
+
+test "a heading with nothing under it is kept if it calls or ends a section" {
+  expect_same_form("[The long and winding part]\ne|-0-|\n[The long and winding part]")
+  expect_same_form(
+    "[C]\ne|:-3-:|\n[D]\ne|:-4-:|\n[C]\nPlay D\n"
+      + "[The long and winding part]\nPlay C\n[E]\ne|-5-:|"
+  )
+}
+
+test "shortening a rule doesn't make one heading call another" {
+  expect_same_form("[A{"-".repeat(17)}]\ne|-0-|\n[A{"-".repeat(30)}]")
+}

@@ -74,7 +74,7 @@ test "so is one that's typed inside a string" {
 
 test "a repeat that's apart from the stave isn't played, unless it's in a heading" {
   for wording in plain_wordings + loose_wordings {
-    times = if headings.has(wording) { 3 } else { 1 }
+    times = if headings.has(wording) { 6 } else { 1 }  // The second heading calls the first.
     expect played("{wording}\n\ne|-1-|\n\n{wording}") == List.filled(times, 1)
   }
 }
