@@ -3,8 +3,8 @@ import ./setup { Setup }
 // Draws each bar of a stave on one line, and then gives the line of each warning.
 fn drawn(text: Str) -> List<Text> {
   var warnings = List<Warning>()
-  [:stave(stave)] =
-    staves.find(source.read_lines(text), Setup {}, edit warnings)[..] else panic("it's one stave")
+  [:stave(stave)] = staves.find(source.read_lines(text), Setup {}, edit warnings).blocks[..]
+    else panic("it's one stave")
   grids = cut(stave, edit warnings).map(grid => {
     rows = grid.rows.map(row => source.text_of(row)).join(" ")
     "{":".repeat(grid.repeats_opened)}{rows}{if grid.closes_repeat { ":" } else { "" }}"

@@ -1,7 +1,9 @@
 // Works out a song's sections from its headings and calls, and plays them in order.
 import ./cues { Cue, Named }
 import ./directions
+import ./fittings { Fitting }
 import ./repeats { Cursor, Place, Plan, Span, Times }
+import ./setup { Setup }
 import ./source { Warning }
 
 // A heading or a call, and where it stands.
@@ -13,6 +15,7 @@ data Section {
   times: Times = 1,
   from: Size,  // Its first entry.
   to: Size,
+  fitting: Fitting,      // Of every bar that it plays.
   is_cut: Bool = false,  // A repeat has just one end in it, so it can't be played by itself.
 }
 
@@ -74,6 +77,8 @@ fn Form.find_called(self, name: Str) -> Found? {
   @find(name) else @find(cues.without_article(name))
 }
 
+fn Form.warn(edit self, line: Int, take message: Text) { @warnings.push(Warning { line, message }) }
+
 fn Form.name_last_section(edit self) {
   last = @sections.size - 1
   name = @sections[last].name
@@ -111,6 +116,8 @@ data Open {
 fn Open.reach(edit self, span: Span) { @bars_needed = max(@bars_needed, span.last + 1) }
 
 type Arranger {
+  fittings: [Fitting],
+  setups: [(Int, Setup)],
   form: Form = Form {},
   starting: Map<Size, List<Span>>,  // By their first bars.
   closing: Map<Size, List<Span>>,   // By their last bars.
@@ -120,10 +127,12 @@ type Arranger {
   refused: List<(Int, List<Named>)> = [],
 }
 
-// `plan` is of the bars alone.
-pub fn arrange(placed: [Placed], plan: Plan) -> Form {
+// `plan` and `fitted` are of the bars. Each of `setups` has the line that it holds from.
+pub fn arrange(placed: [Placed], plan: Plan, fitted: [Fitting], setups: [(Int, Setup)]) -> Form {
   spans = plan.spans()
   var arranger = Arranger {
+    fittings: fitted,
+    setups,
     starting: spans.group_by(span => span.first),
     closing: spans.group_by(span => span.last),
   }
@@ -173,7 +182,7 @@ fn Arranger.add_bar(edit self) {
     }
   }
 
-  @add(:bar(bar))
+  @add(:bar(bar), @fittings[bar])
   if edit @open is some(open) and not open.has_stave {
     open.has_stave = true
     @form.name_last_section()  // From here on, any call that names the section also ends it.
@@ -214,8 +223,12 @@ fn Arranger.obey(edit self, heading: Named, line: Int) {
 fn Arranger.play(edit self, found: Found, times: Times, line: Int) {
   section = @form.sections[found.section]
   if found.is_guess {
-    message = "it's a guess that this plays {section.name}, from line {section.line}"
-    @form.warnings.push(Warning { line, message })
+    @form.warn(line, "it's a guess that this plays {section.name}, from line {section.line}")
+  }
+
+  (_, declared) = @setups[@setups.partition_point(((from, _)) => from <= line) - 1]
+  if section.fitting.differs_from(declared) {
+    @form.warn(line, "{section.name} is played as written, though the tuning or capo has changed")
   }
 
   if @lead is none {
@@ -228,11 +241,11 @@ fn Arranger.play(edit self, found: Found, times: Times, line: Int) {
   playing = Playing { line, section: found.section, times }
   @form.called.push(playing)
   @form.shaping_lines.add(line)
-  @add(:playing(playing))
+  @add(:playing(playing), section.fitting)
 }
 
 // Makes the entry part of the open section, if there is one.
-fn Arranger.add(edit self, entry: Entry) {
+fn Arranger.add(edit self, entry: Entry, fitting: Fitting) {
   @form.entries.push(entry)
   edit open = @open else return
   if open.section is none {
@@ -242,6 +255,7 @@ fn Arranger.add(edit self, entry: Entry) {
       line: open.line,
       from: open.from,
       to: open.from,
+      fitting,
     })
 
     @form.shaping_lines.add(open.line)
@@ -249,6 +263,7 @@ fn Arranger.add(edit self, entry: Entry) {
 
   edit section = @form.sections[@form.sections.size - 1]
   section.to = @form.entries.size
+  section.fitting.include(fitting)
   section.is_cut = open.goes_back or open.bars_needed > @places.size
 }
 

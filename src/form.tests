@@ -174,3 +174,24 @@ test "an unknown verse or chorus is the latest one, as a guess" {
 test "a section that can't be played has no stand-in" {
   expect played("Verse 1;|:0|;Solo;|1:|;Verse 2;|2|;Play Verse 1") == "01012 7:followed"
 }
+
+test "a call is reported if another tuning or capo has been declared since" {
+  change = each("Capo 2", "Drop D", "e|2| Drop D", "e|2| capo 3")
+  expect played("[A];|0|;[B];|1|;;{change};{each("Play A", "[A] x1")};;No capo;Standard tuning")
+    .ends_with("0 7:as written")
+}
+
+test "but not if they're the same, or only the time has changed" {
+  for same in ["Standard tuning", "Time: 3/4", "No capo", "Capo 2;No capo", "Play slowly"] {
+    expect (same, played("[A];|0|;{same};Play A;Capo 5")) == (same, "00")
+  }
+
+  expect played("Drop C#;[A];Eb|0|;Drop Db;Play A") == "00"
+  expect played("[A];D|0|;A|0|;G|0|;D|0|;A|0|;D|0|;DADGAD;Play A") == "00"
+}
+
+test "every bar that the call plays is compared" {
+  expect played("[A];|0|;Capo 2;|1|;Play A") == "0101 5:as written"
+  expect played("[A];|0|;[B];Play A;[C];Capo 2;|1|;Play B") == "0010 8:as written"
+  expect played("[A];D|0|;A|0|;G|0|;D|0|;A|0|;D|0|;Standard tuning;Play A") == "00 9:as written"
+}

@@ -6,6 +6,7 @@ import ./chords { Chord }
 import ./cues
 import ./directions
 import ./durations { Mark }
+import ./fittings
 import ./form { Form, Placed }
 import ./pairing
 import ./repeats { Signs }
@@ -63,7 +64,8 @@ pub data Song {
 
 pub fn read(bytes: [u8], defaults: Setup) -> Song {
   var song = Song {}
-  parts = captions.attach(staves.find(source.read_lines(bytes), defaults, edit song.warnings))
+  found = staves.find(source.read_lines(bytes), defaults, edit song.warnings)
+  parts = captions.attach(take found.blocks)
   for at, part in parts {
     touches_stave = [at - 1, at + 1].any(other => parts.get(other) is some(:passage(_)))
     match part {
@@ -78,7 +80,8 @@ pub fn read(bytes: [u8], defaults: Setup) -> Song {
   }
 
   plan = repeats.plan(song.bars.map(bar => bar.signs))
-  song.form = form.arrange(song.cues, plan)
+  fitted = song.bars.map(bar => fittings.of_bar(bar.setup, bar.tuning))
+  song.form = form.arrange(song.cues, plan, fitted, found.setups)
   song.warnings.extend(song.form.warnings)
   song.sort_out_captions()
   song.unfollowed =

@@ -20,10 +20,17 @@ pub type Block =
   | stray(Line)  // It looks like tab, but belongs to no stave.
   | stave(Stave)
 
+pub data Found {
+  blocks: List<Block>,
+  setups: List<(Int, Setup)>,  // Each setup in turn, with the line that it holds from.
+}
+
 // `defaults` holds until the file declares something else.
-pub fn find(lines: [Line], defaults: Setup, edit warnings: List<Warning>) -> List<Block> {
-  var blocks = List<Block>(), current = defaults, at = 0
+pub fn find(lines: [Line], defaults: Setup, edit warnings: List<Warning>) -> Found {
+  var blocks = List<Block>(), setups = List<(Int, Setup)>(), current = defaults, at = 0
   while at < lines.size {
+    if setups.last()?.1 != current { setups.push((lines[at].number, current)) }
+
     run = leading_strings(lines[at..])
     if run.is_empty() {
       if chord_charts.is_shape(lines[at].text) {
@@ -54,14 +61,14 @@ pub fn find(lines: [Line], defaults: Setup, edit warnings: List<Warning>) -> Lis
     }
   }
 
-  blocks
+  Found { blocks, setups }
 }
 
 // For each stave among the lines, gives the places of its strings, from 0.
 pub fn lines_of_staves(texts: [Text], declared: Setup) -> List<List<Int>> {
   var ignored = List<Warning>()
   lines = List.filled_by(texts.size, at => Line { number: at, text: texts[at] })
-  find(lines, declared, edit ignored).filter_map(block => {
+  find(lines, declared, edit ignored).blocks.filter_map(block => {
     :stave(stave) = block else return none
     stave.strings.map(string => string.line.number)
   })

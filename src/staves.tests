@@ -6,7 +6,7 @@ const standard = "E2 A2 D3 G3 B3 E4"
 // Describes each stave, and then each warning.
 fn found(text: Str) -> List<Text> {
   var warnings = List<Warning>()
-  blocks = find(source.read_lines(text), Setup {}, edit warnings)
+  blocks = find(source.read_lines(text), Setup {}, edit warnings).blocks
   described = blocks.filter_map(block => {
     :stave(stave) = block else return none
     "line {stave.strings[0].line.number}, capo {stave.setup.capo}: {stave.tuning.text()}"
@@ -62,7 +62,7 @@ fn drawn(labels: Str) -> Text { labels.words().map(label => "{label}|-1-|").join
 // Gives the lines of each stave's strings, and then those that are reported as double-spaced.
 fn grouped(text: Str) -> Text {
   var warnings = List<Warning>()
-  staves = find(source.read_lines(text), Setup {}, edit warnings).filter_map(block => {
+  staves = find(source.read_lines(text), Setup {}, edit warnings).blocks.filter_map(block => {
     :stave(stave) = block else return none
     stave.strings.map(string => "{string.line.number}").join("+")
   })

@@ -102,7 +102,7 @@ fn Page.quote_false_cues(edit self) {
   var ignored = List<source.Warning>()
   lines = List.filled_by(@lines.size, at => source.Line { number: at, text: @lines[at] })
   doubtful = Set.of(@doubtful)
-  for part in captions.attach(staves.find(lines, Setup {}, edit ignored)) {
+  for part in captions.attach(staves.find(lines, Setup {}, edit ignored).blocks) {
     if part is :text(line) | :stray(line) and doubtful.has(line.number) {
       @lines[line.number] = quote_alike(line.text, @width)
     }
