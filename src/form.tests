@@ -195,3 +195,43 @@ test "every bar that the call plays is compared" {
   expect played("[A];|0|;[B];Play A;[C];Capo 2;|1|;Play B") == "0010 8:as written"
   expect played("[A];D|0|;A|0|;G|0|;D|0|;A|0|;D|0|;Standard tuning;Play A") == "00 9:as written"
 }
+
+type Few = Int where 1 <= it <= 3
+
+// Whatever stands on a bar, and whether a heading comes before it.
+data Marked { opens: Bool, times: Few?, ending: Few?, has_heading: Bool }
+
+fn order_of(lines: Str) -> Text { played(lines).cut(' ').0 }
+
+test "whatever the signs, no bar is left out, and a section is played the same each time" (
+  bars: [Marked; 6],
+) {
+  var lines = "", firsts = List<Int>()
+  for at, bar in bars {
+    if bar.has_heading {
+      firsts.push(at)
+      lines.add("[S{at}];")
+    }
+
+    if bar.ending is some(pass) { lines.add("  {pass}.;") }
+    closing = bar.times.map(times => ":| x{times}") else "|"
+    lines.add("|{":".repeat(Int(bar.opens))}{at}--{closing};;")
+  }
+
+  written = order_of(lines)
+  expect Set.of(written.char_list()).size == bars.size
+  for index, first in firsts {
+    name = "S{first}"
+    called = order_of("{lines}Play {name}").trim_prefix(written)
+    if called.is_empty() {
+      expect played("{lines}Play {name}").ends_with(":followed")
+      continue
+    }
+
+    // It has each bar of the section, as they were played where they're written.
+    end = firsts.get(index + 1) else bars.size
+    expect Set.of(called.char_list()) == Set.of("012345"[first..end].char_list())
+    expect written.contains(called)
+    expect order_of("{lines}Play {name} x2, {name}") == written + called.repeat(3)
+  }
+}
