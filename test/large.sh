@@ -1,5 +1,5 @@
 #!/bin/sh
-# Runs a songbook, one enormous bar and a long repeat through the built program.
+# Runs a songbook, one enormous bar, a long repeat and many calls through the built program.
 set -eu
 
 expect_count() {
@@ -48,3 +48,19 @@ check one_bar 100000 2> warnings
 
 printf 'e|::-1-:| x999\n\ne|-2-:| x500\n' > repeats
 check repeats 500000
+
+# Each verse is called once more, and an indented name over each stave is only a caption.
+awk '/^   Am/ { print "   Chorus" } { print } /^E[|]/ { print "\nRepeat the verse " stave++ }' \
+  songbook > calls
+check calls 960000
+expect_count "rows of the form" 10000 "$("$PROGRAM" --only form calls | wc -l)"
+
+# Each section calls the one before it, and the repeat's 50,000 calls of itself are refused.
+awk 'BEGIN {
+  print "[Part 0]\ne|-0-|"
+  for (part = 1; part <= 1000; part++) print "[Part " part "]\nPlay part " (part - 1)
+  print "[Loop]\ne|:-1-|"
+  for (call = 0; call < 50000; call++) print "Play loop\ne|-2-|"
+  print "\ne|-3-:|"
+}' > chain
+check chain 101005 2> warnings
