@@ -140,6 +140,7 @@ Sections
 - A line with a jump, such as `[To Coda]`, is neither a heading nor a call. A line that only talks of a
   tuning, such as `[Drop D riff]`, may be one, and keeps its warning.
 - An indented line touches a stave if there are only durations, chord names and the like between them.
+- `[Bars 9-12]` isn't a string, even if it touches a stave, unless that's drawn with brackets too.
 - A call may put a name in square brackets. `Play the end` means `[The End]` if there is one, or else
   `[End]`.
 - `Verse1` is `Verse 1`. `Verse A` can be the latest verse, but a call of an unknown `Verse B` is refused.
