@@ -1,12 +1,9 @@
 # Notes
 
 ## Open questions
-- A heading or a call can't be wrapped and still be read, so the tidy copy leaves a long one wider than
-  the page. Is that better than splitting a call into several?
-- `Repeat Chorus.`, `Repeat Chorus:` and `[Repeat Chorus] x2` aren't in the form of a call, so they get
-  the "followed" warning. Should they be played?
-- A `%` just after a call repeats the bar that's written before it, and not the call's last bar. Is that
-  what's meant?
+- With `--section`, a call inside the section names staves that aren't on the page, so its tidy copy
+  wouldn't be the same music (rule 6). Those staves are written out in the call's place. Is that what a
+  student should get, or is the bare call enough?
 
 ## Rules that must always hold
 1. Every pitch is the string's tuning, plus the fret, plus the capo.
@@ -16,7 +13,7 @@
 4. Wrapping never separates the notes of a chord, or the digits of a fret.
 5. No note of mine is lost, and none is made up from lyrics or comments.
 6. The tidy copy is the same music at any width: reading it gives the same notes and rhythm, in the same
-   order.
+   order. A section's copy gives those of the section's list.
 7. My original file is never changed.
 8. A tuning in a heading, in a form that README.md lists, gives the same pitches as after `Tuning:`.
 9. A repeat that I wrote with a count or the word "repeat" is either played or reported.
@@ -27,7 +24,9 @@
 13. Where every note but a slide's or slur's end has its letter over it, each written rest is listed,
     unless the whole bar is estimated with a warning.
 14. Every playing of a section has the same pitches, lengths and timing labels, in the same order.
-15. Every call is played whole or not at all, and no written bar drops out of the list.
+15. Every call is played whole or not at all, and no written bar drops out of the whole song's list.
+16. Each note that's listed for a section has the pitch, length and timing label that it has in the whole
+    song's list.
 
 ## Other rules
 Staves
@@ -143,6 +142,9 @@ Sections
 - `[Bars 9-12]` isn't a string, even if it touches a stave, unless that's drawn with brackets too.
 - A call may put a name in square brackets. `Play the end` means `[The End]` if there is one, or else
   `[End]`.
+- A call may end in one full stop, inside or outside its brackets. `Play Intro.` means `[Intro.]` if there
+  is one, or else `[Intro]`.
+- A `%` just after a call repeats the bar that's written before it, and not the call's last bar.
 - `Verse1` is `Verse 1`. `Verse A` can be the latest verse, but a call of an unknown `Verse B` is refused.
 - A refused call gets the "followed" warning if it has the word "repeat", a count, a usual name among its
   words, or the name of any section in the file.
@@ -150,6 +152,26 @@ Sections
 - An ending that starts in a section and is closed outside it counts as a repeat with one end in it.
 - "As written" compares the tuning and capo that hold at the call with those of every bar that it plays.
   So a capo that was put on and taken off again gets no warning.
+
+One section alone
+- `--section` takes the first section with the name, even if that one is refused. `Verse1` finds
+  `Verse 1`, but "the" and brackets are part of the name. A file with no tablature has no section, so
+  the exit code is 2.
+- The section is refused if a call of it would be. So a `|:` that's never closed doesn't refuse it.
+- It's listed as often as its heading says, even inside a longer repeat. No slide carries into its first
+  note from the bar before.
+- Its lines of the form are its heading's and those of the calls inside it.
+- Its copy has every line from its heading to the next heading, or to the call that ends it. So that
+  includes a declaration that's meant for the next section.
+- The copy declares the tuning, capo and time that the section was written with.
+- A call in it becomes the called name in parentheses, and then the staves that it plays, with their
+  captions and remarks but no other text. Its count becomes repeat signs, unless the staves end in one.
+- A `%` is written out if the bar that it repeats no longer comes before it.
+- If the repeat signs would be read another way without the rest of the song, the copy has none, and has
+  its bars in the order of play.
+- A refused call that would be followed in the copy is put in quotes.
+- Where a slide from the bar before decides how a bar's letters are read, the copy draws that slide, or
+  moves the letters, so that they're read the same.
 
 The tidy copy
 - The spacing inside a bar is kept, even in `1214`, since it may be the only record of the rhythm.
