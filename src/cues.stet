@@ -8,7 +8,11 @@ import ./source { Line }
 import ./string_line
 
 // The name is spelled as it was typed, without brackets, a colon or extra spaces.
-pub data Named { name: Text, count: Times? = none }
+pub data Named {
+  name: Text,
+  count: Times? = none,
+  has_stop: Bool = false,  // The call's full stop comes right after it, and may be part of it.
+}
 
 pub type Cue = heading(Named) | call(List<Named>)
 
@@ -48,13 +52,23 @@ pub fn is_bracketed_heading(line: Str) -> Bool {
 
 // Each name still has any "the" before it.
 fn parse_call(text: Str) -> List<Named>? {
-  (verb, some(names)) = unwrapped(text).cut(' ') else return none
+  (verb, some(names)) = bare_call(text).cut(' ') else return none
   if not is_verb(verb) { return none }
 
-  names.split(',').map(item => {
+  var called = names.split(',').map(item => {
     named = cut_count(item.trim())
     Named { ..named, name: inside(named.name, "[", "]") else named.name }
   })
+
+  if edit called.last() is some(last) { last.has_stop = unwrapped(text).ends_with("{last.name}.") }
+  called
+}
+
+// Takes off any brackets, and one full stop from either side of them.
+fn bare_call(text: Str) -> Str {
+  if text.strip_suffix(".") is some(sentence) { return unwrapped(sentence.trim()) }
+
+  unwrapped(text).trim_suffix(".").trim()
 }
 
 pub fn without_article(name: Str) -> Str {
@@ -73,7 +87,7 @@ const most_words_before_colon = 3
 fn parse_heading(text: Str) -> Named? {
   if is_verb(text.trim_chars(punctuation).cut(' ').0.trim_chars(punctuation)) { return none }
 
-  Named { name: marked, count } = cut_count(text)
+  Named { name: marked, count, has_stop: _ } = cut_count(text)
   before_colon = marked.strip_suffix(":")?.trim()
   bracketed = inside(before_colon else marked, "[", "]")
   bare = bracketed

@@ -77,6 +77,13 @@ fn Form.find_called(self, name: Str) -> Found? {
   @find(name) else @find(cues.without_article(name))
 }
 
+// So may a full stop.
+fn Form.find_named(self, named: Named) -> Found? {
+  if named.has_stop and @find_called("{named.name}.") is some(found) { return found }
+
+  @find_called(named.name)
+}
+
 fn Form.warn(edit self, line: Int, take message: Text) { @warnings.push(Warning { line, message }) }
 
 fn Form.name_last_section(edit self) {
@@ -90,7 +97,7 @@ fn Form.name_last_section(edit self) {
 pub fn Form.might_follow(self, line: Str) -> Bool {
   match cues.parse(line) {
     some(:heading(_)) => true
-    some(:call(names)) => names.all(named => @find_called(named.name) is not none)
+    some(:call(names)) => names.all(named => @find_named(named) is not none)
     none => false
   }
 }
@@ -191,7 +198,7 @@ fn Arranger.add_bar(edit self) {
 
 fn Arranger.add_call(edit self, names: [Named], line: Int) {
   playable = names.filter_map(named => {
-    found = try @form.find_called(named.name)
+    found = try @form.find_named(named)
     if @form.sections[found.section].is_cut { none } else { (found, named.count) }
   })
 

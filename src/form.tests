@@ -133,8 +133,23 @@ test "so is a call of a section that has just one end of a repeat" {
 }
 
 test "a refused call is reported if it has a count, a usual name or a section's" {
-  call = each("Play it x2", "Play Outro", "Play the solo slowly", "Play B", "Play A.", "Repeat it")
+  call = each("Play it x2", "Play Outro", "Play the solo slowly", "Play B", "Play A!", "Repeat it")
   expect played("[A];|0|;{call};[B];|1|") == "01 3:followed"
+}
+
+test "a call may end in one full stop" {
+  call = each("Play A.", "repeat the a .", "(Play A.)", "[Play A].", "Play [A].", "Play A (x1).")
+  expect played("[A];|0|;{call};|1|") == "001"
+  expect played("[A];|0|;[B];|1|;Play B, A x2.") == "01100"
+}
+
+test "but not in two, or in any other mark" {
+  call = each("Repeat A..", "(Repeat A.).", "Repeat A., A", "Repeat A:", "[Repeat A] x2")
+  expect played("[A];|0|;{call}") == "0 3:followed"
+}
+
+test "a full stop is part of the name if a section has it" {
+  expect played("[A.];|0|;[A];|1|;Play A.;(Play A.);Play A;Play [A].;(Play A).") == "0100111"
 }
 
 test "a call is one with extra spaces, but not if it's indented and touches a stave" {

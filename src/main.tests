@@ -590,6 +590,18 @@ test "the form lists each section and each name that's called" with scenarios {
   })
 }
 
+test "a call may end in a full stop" with scenarios {
+  input = "Chorus\ne|-2-|\n\nRepeat Chorus.\n\nPlay the chorus x2.\n"
+  printed = """
+    line 1: Chorus x1
+    line 4: Chorus x1, from line 1
+    line 6: Chorus x2, from line 1
+    """
+  with_tool(() => {
+    expect run_command("--only form", input: input) == CommandResult { stdout: "{printed}\n" }
+  })
+}
+
 test "a section keeps its capo and time" with scenarios {
   input = """
     Time: 3/4

@@ -81,7 +81,7 @@ fn some_chart(edit rng: Rng) -> List<Text> {
 fn some_cue(edit rng: Rng) -> Text {
   var line = pick(edit rng, headings) + pick(edit rng, ";;; x2; (x3)")
   if rng.below(2) == 0 {
-    line = pick(edit rng, calls) + pick(edit rng, ";; x2;, A;, slowly")
+    line = pick(edit rng, calls) + pick(edit rng, ";; x2;, A;, slowly;.; x2.")
   }
 
   pick(edit rng, ";;; ;      ") + line.replace(" ", pick(edit rng, " ; ;   "))
