@@ -29,6 +29,7 @@ pub type Form {
   plan: Plan = repeats.plan([]),
   sections: List<Section> = [],
   called: List<Playing> = [],
+  chosen: Size? = none,              // The one section that's played, in place of the whole song.
   by_name: Map<Text, Size> = Map(),  // The latest section with each key.
   by_kind: Map<Text, Size> = Map(),  // The latest verse, and the latest chorus.
   pub readonly warnings: List<Warning> = [],
@@ -39,8 +40,33 @@ pub type Form {
 
 pub fn Form.new() -> Form { Form {} }
 
+pub table Refusal | reason: Str {
+  unknown         | "no section has that name"
+  cut             | "the section holds just one end of a repeat"
+}
+
+// Keeps just the first section with this name, as it's played where it's written.
+pub fn Form.narrow(edit self, name: Str) {
+  key = cues.key_of(source.in_columns(name).words().list().join(" "))
+  index =
+    @sections.find_where(section => cues.key_of(section.name) == key) else fail Refusal.unknown
+  section = @sections[index]
+  if section.is_cut { fail Refusal.cut }
+
+  @chosen = index
+  @called = @entries[section.from..section.to].filter_map(entry => {
+    :playing(playing) = entry else return none
+    playing
+  })
+}
+
+fn Form.start(self) -> Cursor {
+  section = @sections[@chosen else return Cursor(0, @entries.size, times: 1)]
+  Cursor(section.from, section.to, section.times)
+}
+
 pub fn Form.each_bar<E>(self, visit: fn(Size) fails E) {
-  var cursors: List<Cursor> = [Cursor(0, @entries.size, times: 1)]
+  var cursors: List<Cursor> = [@start()]
   while edit cursors.last() is some(cursor) {
     match @plan.next(edit cursor).map(at => @entries[at]) {
       some(:bar(bar)) => visit(bar)
@@ -55,7 +81,8 @@ pub fn Form.each_bar<E>(self, visit: fn(Size) fails E) {
 
 // What `--only form` prints.
 pub fn Form.text(self) -> Text {
-  written = @sections.map(section => (section.line, "{section.name} x{section.times}"))
+  shown = if @chosen is some(index) { @sections[index..index + 1] } else { @sections[..] }
+  written = shown.map(section => (section.line, "{section.name} x{section.times}"))
   called = @called.map(playing => {
     section = @sections[playing.section]
     (playing.line, "{section.name} x{playing.times}, from line {section.line}")

@@ -250,3 +250,37 @@ test "whatever the signs, no bar is left out, and a section is played the same e
     expect order_of("{lines}Play {name} x2, {name}") == written + called.repeat(3)
   }
 }
+
+// Gives the first fret of each bar that's played for one section, and then its lines of the form.
+fn alone(lines: Str, name: Str) -> Text {
+  var piece = read(lines), frets = ""
+  piece.form.narrow(name)
+  piece.form.each_bar(bar => frets.push_char(piece.bars[bar].grid.rows[0][0]))
+  "{frets} {piece.form.text().lines().join(";")}"
+}
+
+test "a section is chosen by its name, in any case and with any spaces" {
+  name = each("Été 1", " ÉTÉ   1 ", "été\t1", "Été\u{a0}1")
+  expect alone("|0|;[Été  1];|1|;[B];|2|", name) == "1 line 2: Été 1 x1"
+}
+
+test "nothing is guessed, and a heading with nothing under it is no section" {
+  name = each("Verse", "Verse 2", "the verse 1", "Verse 1.", "Verse 1 x2", "Chorus", "")
+  expect alone("Verse 1;|0|;Chorus;la la", name) fails Refusal.unknown
+}
+
+test "it's the first section with the name, without its later playings" {
+  expect alone("[A];la la;[A] x2;|0|;Play A;[A];|1|;[A] x3", "A") == "00 line 3: A x2"
+}
+
+test "it has its own repeats and calls, but not those around it" {
+  expect alone("|:0|;[A] x2;|:1:|;[B];|2:|", "A") == "1111 line 2: A x2"
+  expect alone("[A];|0|;[B] x2;Play A x2, A;|1|;Play A", "B")
+    == "00010001 line 3: B x2;line 4: A x2, from line 1;line 4: A x1, from line 1"
+}
+
+test "it's refused if it holds just one end of a repeat" {
+  expect alone("[A];|:0|;[B];|1:|;[A];|2|", each("A", "B")) fails Refusal.cut
+  expect alone("[A];|0|;[B];|1:|", each("A", "B")) fails Refusal.cut
+  expect alone("[A];|:0|;[B];|1|", "A") == "0 line 1: A x1"
+}

@@ -73,7 +73,7 @@ table from_windows_1252(byte: u8) -> Char {
 
 const tab_stop = 8
 
-fn in_columns(line: Str) -> Text {
+pub fn in_columns(line: Str) -> Text {
   var text = "", column = 0
   for char in line.chars {
     width = if char == '\t' { tab_stop - column % tab_stop } else { 1 }
