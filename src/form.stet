@@ -12,6 +12,7 @@ pub data Placed { cue: Cue, line: Int, bars_before: Size }
 data Section {
   name: Text,
   line: Int,
+  end_line: Int? = none,  // Of the heading or call that ends it.
   times: Times = 1,
   from: Size,  // Its first entry.
   to: Size,
@@ -40,13 +41,18 @@ pub type Form {
 
 pub fn Form.new() -> Form { Form {} }
 
-pub table Refusal | reason: Str {
+pub table Refusal | reason: LogLine {
   unknown         | "no section has that name"
   cut             | "the section holds just one end of a repeat"
 }
 
+// The lines of a section's heading, and of any heading or call that ends it.
+pub data Extent { heading: Int, end: Int? }
+
+pub fn Extent.ends_by(self, line: Int) -> Bool { @end is some(end) and end <= line }
+
 // Keeps just the first section with this name, as it's played where it's written.
-pub fn Form.narrow(edit self, name: Str) {
+pub fn Form.narrow(edit self, name: Str) -> Extent {
   key = cues.key_of(source.in_columns(name).words().list().join(" "))
   index =
     @sections.find_where(section => cues.key_of(section.name) == key) else fail Refusal.unknown
@@ -58,6 +64,8 @@ pub fn Form.narrow(edit self, name: Str) {
     :playing(playing) = entry else return none
     playing
   })
+
+  Extent { heading: section.line, end: section.end_line }
 }
 
 fn Form.start(self) -> Cursor {
@@ -180,7 +188,7 @@ pub fn arrange(placed: [Placed], plan: Plan, fitted: [Fitting], setups: [(Int, S
   }
 
   while arranger.places.size < plan.size { arranger.add_bar() }
-  arranger.end_section()
+  arranger.end_section(none)
   for (line, names) in arranger.refused {
     if names.any(named => arranger.form.sounds_like_section(named)) {
       arranger.form.refused_lines.add(line)
@@ -197,7 +205,7 @@ fn Arranger.add_heading(edit self, heading: Named, line: Int) {
     @form.shaping_lines.add(line)
   }
 
-  @end_section()
+  @end_section(line)
   @open = Open { heading, line, from: @form.entries.size }
 }
 
@@ -231,7 +239,7 @@ fn Arranger.add_call(edit self, names: [Named], line: Int) {
 
   if playable.size < names.size { return @refused.push((line, names.list())) }
 
-  if @open?.has_stave == true { @end_section() }
+  if @open?.has_stave == true { @end_section(line) }
   for (found, count) in playable { @play(found, count else 1, line) }
   @form.obeyed_lines.add(line)
 }
@@ -301,10 +309,11 @@ fn Arranger.add(edit self, entry: Entry, fitting: Fitting) {
   section.is_cut = open.goes_back or open.bars_needed > @places.size
 }
 
-fn Arranger.end_section(edit self) {
+fn Arranger.end_section(edit self, line: Int?) {
   open = @open.take() else return
   index = open.section else return @add_empty_heading(open.heading, open.line)
   @form.name_last_section()
+  @form.sections[index].end_line = line
   count = open.heading.count else return
   if @form.sections[index].is_cut { return }
 

@@ -254,7 +254,7 @@ test "whatever the signs, no bar is left out, and a section is played the same e
 // Gives the first fret of each bar that's played for one section, and then its lines of the form.
 fn alone(lines: Str, name: Str) -> Text {
   var piece = read(lines), frets = ""
-  piece.form.narrow(name)
+  _ = piece.form.narrow(name)
   piece.form.each_bar(bar => frets.push_char(piece.bars[bar].grid.rows[0][0]))
   "{frets} {piece.form.text().lines().join(";")}"
 }

@@ -1,6 +1,8 @@
 // tabnotes [FILE]: reads guitar tablature, and prints a tidy copy of it and a list of its notes.
 import cli
 import io
+import ./excerpt
+import ./form { Extent }
 import ./note_list
 import ./pitch { Fret }
 import ./setup { Setup }
@@ -12,6 +14,7 @@ import ./tuning
 data Options {
   file: cli.FileOrDash?,  // the tab to read, or else standard input
   only: Output?,          // print just one of the two, or the song's form
+  section: Text?,         // print just the first section with this name, such as "Verse 1"
   width: PageWidth = 80,  // the columns of the tidy copy's page
   tuning: Text?,          // such as "drop d" or DADGAD, until the file declares one
   capo: Fret = 0,         // the capo's fret, until the file declares one
@@ -20,7 +23,9 @@ data Options {
 
 type Output = tidy | notes | form
 
-Options is cli.Cli { file as "FILE", only as "--only", width as "-w --width" }
+Options is cli.Cli {
+  file as "FILE", only as "--only", section as "--section NAME", width as "-w --width"
+}
 
 const program = "tabnotes"
 
@@ -43,15 +48,28 @@ fn main() -> u8 {
     return io.report(2, "tabnotes: {e}")
   }
 
-  piece = song.read(input, defaults)
+  var piece = song.read(input, defaults)
   for warning in piece.warnings {
     io.print_error("tabnotes: line {warning.line}: {warning.message}")
+  }
+
+  var extent: Extent? = none
+  if options.section is some(name) {
+    extent = piece.form.narrow(name) catch refusal {
+      return io.report(2, "tabnotes: can't print {name}: {refusal.reason}")
+    }
   }
 
   if piece.bars.is_empty() { return io.report(1, "tabnotes: no tablature was found") }
 
   io.with_stdout(add => {
-    if options.only is none | some(:tidy) { add(tidy.write(piece, options.width)) }
+    if options.only is none | some(:tidy) {
+      add(match extent {
+        some(lines) => excerpt.write(piece, lines, options.width)
+        none => tidy.write(piece, options.width)
+      })
+    }
+
     if options.only is none { add("\n") }
     if options.only is none | some(:notes) { note_list.write(piece, add) }
     if options.only == :form { add(piece.form.text()) }

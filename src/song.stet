@@ -49,7 +49,7 @@ pub data Staff {
 
 pub type Item =
   | text(Line)
-  | stray(Text)  // It looks like tab, but couldn't be read.
+  | stray(Line)  // It looks like tab, but couldn't be read.
   | staff(Staff)
 
 pub data Song {
@@ -92,6 +92,13 @@ pub fn read(bytes: [u8], defaults: Setup) -> Song {
   song
 }
 
+pub fn Song.line_of(self, item: Item) -> Int {
+  match item {
+    :text(line) | :stray(line) => line.number
+    :staff(staff) => @bars[staff.first_bar].grid.lines[0]
+  }
+}
+
 fn Song.warn(edit self, line: Int, take message: Text) { @warnings.push(Warning { line, message }) }
 
 fn Song.note_cue(edit self, line: Line) {
@@ -121,7 +128,7 @@ fn Song.sort_out_captions(edit self) {
 fn Song.add_stray(edit self, line: Line) {
   @note_cue(line)
   if directions.mentions_repeat(line.text) { @unfollowed.add(line.number) }
-  @items.push(:stray(line.text))
+  @items.push(:stray(line))
 }
 
 // Warns of text that should perhaps have changed the music.

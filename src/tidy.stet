@@ -48,7 +48,7 @@ pub fn write(piece: Song, width: PageWidth) -> Text {
     match item {
       :text(line) if piece.form.shaping_lines.has(line.number) => page.add_cue(line.text)
       :text(line) => page.add_text(line.text)
-      :stray(text) => page.add(text)  // Wrapping it could separate the notes of a chord.
+      :stray(line) => page.add(line.text)  // Wrapping it could separate the notes of a chord.
       :staff(staff) => page.add_staff(staff, piece.bars[staff.first_bar..staff.end_bar])
     }
   }
