@@ -1,12 +1,29 @@
-// Writes the tidy copy of one section, as a song of its own.
-import ./form { Extent }
-import ./song { Item, Song }
+// Writes the tidy copy of one section, as a song of its own. It has to be the same music as the
+// section's list, so whatever the section takes from the rest of the song is written out.
+import ./form { Call, Extent, Stretch }
+import ./repeats { Cursor, Signs }
+import ./song { Item, Song, Staff }
+import ./source { Line }
 import ./tidy { PageWidth }
 
 // The song's form has been narrowed to the section.
 pub fn write(piece: Song, extent: Extent, width: PageWidth) -> Text {
-  alone = Song { items: items_in(piece, extent), bars: piece.bars, form: piece.form }
-  "{tidy.write(alone, width).trim_end()}\n"
+  items = items_in(piece, extent)
+  var copier = Copier {
+    piece,
+    extent,
+    items,
+    places: Map.of_pairs(List.filled_by(items.size, at => (piece.line_of(items[at]), at))),
+    staves: Map.of_pairs(piece.items.filter_map(item => {
+      :staff(staff) = item else return none
+      (piece.line_of(item), staff)
+    })),
+    copied: Song { form: piece.form },
+  }
+
+  for passage in passages_of(piece) { copier.add_passage(passage) }
+  copier.add_text_before(items.size)
+  "{tidy.write(copier.copied, width).trim_end()}\n"
 }
 
 // From the heading on. Text inside a wrapped bar comes after its stave, so the lines aren't sorted.
@@ -14,6 +31,111 @@ fn items_in(piece: Song, extent: Extent) -> [Item] {
   heading = piece.items.find_where(item => piece.line_of(item) == extent.heading)
     else panic("a section's heading is kept as text")
   rest = piece.items[heading + 1..]
-  size = rest.find_where(item => extent.ends_by(piece.line_of(item))) else rest.size
+  size = rest.find_where(item => extent.end == piece.line_of(item))
+    else rest.find_where(item => extent.ends_by(piece.line_of(item)))
+    else rest.size
   piece.items[heading..heading + 1 + size]
+}
+
+// A bar of the song, and the signs that it has in the copy.
+data Signed { bar: Size, signs: Signs = Signs {} }
+
+data Passage { call: Call?, bars: List<Signed> }
+
+// Repeat signs depend on those around them, so they're only kept if they still play the same.
+fn passages_of(piece: Song) -> List<Passage> {
+  signed = piece.form.stretches(:as_written).map(stretch => with_signs(piece, stretch))
+  if plays_the_same(piece, signed.flat_map(passage => passage.bars)) { return signed }
+
+  piece.form.stretches(:as_played).map(stretch => Passage {
+    call: stretch.call,
+    bars: stretch.bars.map(bar => Signed { bar }).repeat(stretch.times()),
+  })
+}
+
+fn with_signs(piece: Song, stretch: Stretch) -> Passage {
+  var bars = stretch.bars.map(bar => Signed { bar, signs: piece.bars[bar].signs })
+  last = bars.size - 1
+  if stretch.times() == 1 or bars[last].signs.times is not none {
+    return Passage { call: stretch.call, bars: bars.repeat(stretch.times()) }
+  }
+
+  bars[0].signs.opened += 1
+  bars[last].signs.times = stretch.times()
+  Passage { call: stretch.call, bars }
+}
+
+fn plays_the_same(piece: Song, bars: [Signed]) -> Bool {
+  plan = repeats.plan(bars.map(signed => signed.signs))
+  var cursor = Cursor(0, bars.size, piece.form.times()), is_same = true
+  piece.form.each_bar(bar => {
+    is_same = is_same and plan.next(edit cursor).map(at => bars[at].bar) == bar
+  })
+
+  is_same and plan.next(edit cursor) is none
+}
+
+type Copier {
+  piece: read Song,
+  extent: Extent,
+  items: [Item],            // The section's.
+  places: Map<Int, Size>,   // Of those items, by their lines.
+  staves: Map<Int, Staff>,  // All of the song's, by their lines.
+  copied: Song,
+  items_done: Size = 0,
+  follows_call: Bool = false,  // The last item of the copy is a stave that was called.
+}
+
+fn Copier.add_passage(edit self, passage: Passage) {
+  if passage.call is some(call) {
+    @add_text_before(@places[call.line])
+    @add_text(:scrap("({call.name})"))
+  }
+
+  var from = 0
+  for at, signed in passage.bars {
+    line = @piece.bars[signed.bar].grid.lines[0]
+    staff = @staves[line]
+    next = signed.bar + 1
+    if next < staff.end_bar and passage.bars.get(at + 1)?.bar == next { continue }
+
+    if passage.call is none { @add_text_before(@places[line]) }
+    @add_staff(staff, passage.bars[from..at + 1])
+    @follows_call = passage.call is not none
+    from = at + 1
+  }
+}
+
+// Takes neighboring bars of the staff.
+fn Copier.add_staff(edit self, staff: Staff, bars: [Signed]) {
+  first_bar = @copied.bars.size
+  for signed in bars {
+    @copied.bars.push(@piece.bars[signed.bar].with_signs(signed.signs))
+  }
+
+  has_end = bars[bars.size - 1].bar + 1 == staff.end_bar
+  remarks = if has_end { staff.remarks } else { [] }
+  @copied.items.push(:staff(Staff { ..staff, first_bar, end_bar: @copied.bars.size, remarks }))
+}
+
+fn Copier.add_text_before(edit self, end: Size) {
+  while @items_done < end {
+    item = @items[@items_done]
+    @items_done += 1
+    (:text(line) | :stray(line)) = item else continue
+    if line.number == @extent.heading {
+      @add_text(item)
+    } else if not @piece.form.shaping_lines.has(line.number) {
+      @add_text(if @piece.form.might_follow(line.text) { :scrap(line.text) } else { item })
+    }
+  }
+}
+
+// Text that came to touch a called stave could be read as its count or its durations.
+fn Copier.add_text(edit self, take item: Item) {
+  if replace(edit @follows_call, false) and not (item is :text(line) and line.text.is_empty()) {
+    @copied.items.push(:text(Line { number: 0, text: "" }))
+  }
+
+  @copied.items.push(item)
 }

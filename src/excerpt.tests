@@ -23,3 +23,33 @@ test "it declares what the section was written with" {
     == "[B];Tuning: D2 A2 D3 G3 B3 E4;Capo: 2;Time: 3/4;e|-1-|"
   expect copied("Capo 2;[A];e|-0-|;[B];Capo 3;e|-1-|") == "[B];Capo 3;e|-1-|"
 }
+
+test "a call is written out under its name, without the other section's text" {
+  expect copied("Riff A;    Am;e|-0-| let ring;oh;;e|-1-|;[C];e|-2-|;[B];Play riff a, C;la;e|-3-|")
+    == "[B];(Riff A);    Am;e|-0-| let ring;;e|-1-|;;(C);e|-2-|;;la;e|-3-|"
+}
+
+test "so are the calls of a section that's called" {
+  expect copied("[A];e|-0-|;[C];Play A x2;e|-1-|;[B];Play C") == "[B];(C);e|-0-|;;e|-0-|;;e|-1-|"
+}
+
+test "a call's count becomes repeat signs, unless its staves end in one" {
+  expect copied("[A] x2;e|-0-|-1-|;[B] x3;Play A x4") == "[B] x3;(A);e|:-0-|-1-:| x4"
+  expect copied("[A];e|-0-|:-1-:|;[B];Play A x2") == "[B];(A);e|-0-|:-1-:|;;e|-0-|:-1-:|"
+}
+
+test "text after a call doesn't come to touch its stave" {
+  expect copied("[A];e|-0-|;[B];Play A;x3;;e|-1-|") == "[B];(A);e|-0-|;;x3;;e|-1-|"
+}
+
+test "signs that would be read another way are written out" {
+  expect copied("[A];e|:-0-:|;[B];Play A;e|-1-:|;la")
+    == "[B];(A);e|-0-|;;e|-0-|;;e|-1-|;(A);e|-0-|;;e|-0-|;;e|-1-|;la"
+  expect copied("[B];       1.   2.;e|:-0-|-1-:|-2-:| softly;[C];  3.;e|-3-|")
+    == "[B];e|-0-|-1-|;;e|-0-|;;e|-2-| softly;;e|-0-|"
+}
+
+test "a refused call is quoted if the copy would follow it" {
+  expect copied("Verse 1;e|:-0-|;Solo;e|-1-:|;Verse 2;e|-2-|;Play Verse 1;Play Solo", "Verse 2")
+    == "Verse 2;e|-2-|;\"Play Verse 1\";Play Solo"
+}

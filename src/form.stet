@@ -60,6 +60,9 @@ pub fn Form.narrow(edit self, name: Str) -> Extent {
   if section.is_cut { fail Refusal.cut }
 
   @chosen = index
+  @by_name.clear()
+  @by_kind.clear()
+  @name_section(index)
   @called = @entries[section.from..section.to].filter_map(entry => {
     :playing(playing) = entry else return none
     playing
@@ -68,15 +71,24 @@ pub fn Form.narrow(edit self, name: Str) -> Extent {
   Extent { heading: section.line, end: section.end_line }
 }
 
-fn Form.start(self) -> Cursor {
-  section = @sections[@chosen else return Cursor(0, @entries.size, times: 1)]
-  Cursor(section.from, section.to, section.times)
+// The entries that are played, which are the chosen section's or else all of them.
+fn Form.bounds(self) -> (Size, Size) {
+  section = @sections[@chosen else return (0, @entries.size)]
+  (section.from, section.to)
 }
 
+// How often they're played.
+pub fn Form.times(self) -> Times { @sections[@chosen else return 1].times }
+
 pub fn Form.each_bar<E>(self, visit: fn(Size) fails E) {
-  var cursors: List<Cursor> = [@start()]
+  (from, to) = @bounds()
+  @walk(@plan, Cursor(from, to, @times()), visit)
+}
+
+fn Form.walk<E>(self, plan: Plan, take start: Cursor, visit: fn(Size) fails E) {
+  var cursors: List<Cursor> = [start]
   while edit cursors.last() is some(cursor) {
-    match @plan.next(edit cursor).map(at => @entries[at]) {
+    match plan.next(edit cursor).map(at => @entries[at]) {
       some(:bar(bar)) => visit(bar)
       some(:playing(playing)) => {
         section = @sections[playing.section]
@@ -85,6 +97,39 @@ pub fn Form.each_bar<E>(self, visit: fn(Size) fails E) {
       none => _ = cursors.pop()
     }
   }
+}
+
+pub data Call { line: Int, name: Text, times: Times }
+
+// The bars between two calls, or else those of one playing of a call.
+pub data Stretch { call: Call? = none, bars: List<Size> = [] }
+
+pub fn Stretch.times(self) -> Times { @call?.times else 1 }
+
+// Whether repeat signs are passed over or followed.
+pub type Order = as_written | as_played
+
+// Goes once through the entries that are played.
+pub fn Form.stretches(self, order: Order) -> List<Stretch> {
+  plan = if order == :as_played { @plan } else { repeats.plan([]) }
+  (from, to) = @bounds()
+  var found = List<Stretch>(), cursor = Cursor(from, to, times: 1)
+  while plan.next(edit cursor) is some(at) {
+    match @entries[at] {
+      :bar(bar) => {
+        if found.is_empty() or found[found.size - 1].call is not none { found.push(Stretch {}) }
+        found[found.size - 1].bars.push(bar)
+      }
+      :playing(Playing { line, section: index, times }) => {
+        section = @sections[index]
+        var called = Stretch { call: Call { line, name: section.name, times } }
+        @walk(plan, Cursor(section.from, section.to, times: 1), bar => called.bars.push(bar))
+        found.push(called)
+      }
+    }
+  }
+
+  found
 }
 
 // What `--only form` prints.
@@ -121,11 +166,10 @@ fn Form.find_named(self, named: Named) -> Found? {
 
 fn Form.warn(edit self, line: Int, take message: Text) { @warnings.push(Warning { line, message }) }
 
-fn Form.name_last_section(edit self) {
-  last = @sections.size - 1
-  name = @sections[last].name
-  @by_name[cues.key_of(name)] = last
-  if cues.kind_of(name) is some(kind) { @by_kind[kind] = last }
+fn Form.name_section(edit self, index: Size) {
+  name = @sections[index].name
+  @by_name[cues.key_of(name)] = index
+  if cues.kind_of(name) is some(kind) { @by_kind[kind] = index }
 }
 
 // False if the line would be just text wherever it stood in the song.
@@ -227,7 +271,9 @@ fn Arranger.add_bar(edit self) {
   @add(:bar(bar), @fittings[bar])
   if edit @open is some(open) and not open.has_stave {
     open.has_stave = true
-    @form.name_last_section()  // From here on, any call that names the section also ends it.
+
+    // From here on, any call that names the section also ends it.
+    @form.name_section(@form.sections.size - 1)
   }
 }
 
@@ -312,7 +358,7 @@ fn Arranger.add(edit self, entry: Entry, fitting: Fitting) {
 fn Arranger.end_section(edit self, line: Int?) {
   open = @open.take() else return
   index = open.section else return @add_empty_heading(open.heading, open.line)
-  @form.name_last_section()
+  @form.name_section(index)
   @form.sections[index].end_line = line
   count = open.heading.count else return
   if @form.sections[index].is_cut { return }

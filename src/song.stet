@@ -50,6 +50,7 @@ pub data Staff {
 pub type Item =
   | text(Line)
   | stray(Line)  // It looks like tab, but couldn't be read.
+  | scrap(Text)  // It's out of its place in the file, and mustn't be read as music.
   | staff(Staff)
 
 pub data Song {
@@ -95,6 +96,7 @@ pub fn read(bytes: [u8], defaults: Setup) -> Song {
 pub fn Song.line_of(self, item: Item) -> Int {
   match item {
     :text(line) | :stray(line) => line.number
+    :scrap(_) => panic("a song that was read has no scraps")
     :staff(staff) => @bars[staff.first_bar].grid.lines[0]
   }
 }
@@ -274,6 +276,8 @@ fn Bar.slur_ends(self, earlier: [Bar]) -> List<Bool> {
     at => @chords[at].is_slurred((@chords.get(at - 1) else before)?.notes else []),
   )
 }
+
+pub fn Bar.with_signs(self, signs: Signs) -> Bar { Bar { ..self, signs } }
 
 // Notes which marks stand over a bend, a release or a vibrato.
 fn Bar.find_held_marks(edit self) {

@@ -49,6 +49,7 @@ pub fn write(piece: Song, width: PageWidth) -> Text {
       :text(line) if piece.form.shaping_lines.has(line.number) => page.add_cue(line.text)
       :text(line) => page.add_text(line.text)
       :stray(line) => page.add(line.text)  // Wrapping it could separate the notes of a chord.
+      :scrap(text) => page.add_wrapped(text, may_retune: false)
       :staff(staff) => page.add_staff(staff, piece.bars[staff.first_bar..staff.end_bar])
     }
   }
@@ -59,7 +60,10 @@ pub fn write(piece: Song, width: PageWidth) -> Text {
 }
 
 fn is_tab(item: Item) -> Bool {
-  if item is :text(line) { string_line.is_labeled_string(line.text) } else { true }
+  match item {
+    :text(source.Line { number: _, text }) | :scrap(text) => string_line.is_labeled_string(text)
+    :stray(_) | :staff(_) => true
+  }
 }
 
 fn Page.add(edit self, line: Str) {
