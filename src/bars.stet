@@ -221,8 +221,12 @@ fn line_up(across: [Piece], lines: [Int]) -> Grid {
 
 // As in "e-|" or "|-|", where the dashes only decorate a bar line.
 fn is_stub(grid: Grid) -> Bool {
-  grid.width() < 3
-    and grid.repeats_opened == 0
-    and not grid.closes_repeat
-    and every column in 0..grid.width() { grid.is_blank_at(column) }
+  grid.is_short_and_blank() and grid.repeats_opened == 0 and not grid.closes_repeat
+}
+
+// Of an empty bar with no repeat sign, in columns.
+pub const shortest_blank = 3
+
+pub fn Grid.is_short_and_blank(self) -> Bool {
+  @width() < shortest_blank and every column in 0..@width() { @is_blank_at(column) }
 }

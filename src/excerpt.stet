@@ -2,7 +2,7 @@
 // section's list, so whatever the section takes from the rest of the song is written out.
 import ./form { Call, Extent, Stretch }
 import ./repeats { Cursor, Signs }
-import ./song { Item, Song, Staff }
+import ./song { Bar, Item, Song, Staff }
 import ./source { Line }
 import ./tidy { PageWidth }
 
@@ -92,30 +92,36 @@ fn Copier.add_passage(edit self, passage: Passage) {
     @add_text(:scrap("({call.name})"))
   }
 
-  var from = 0
   for at, signed in passage.bars {
-    line = @piece.bars[signed.bar].grid.lines[0]
+    typed = @piece.bars[signed.bar]
+    line = typed.grid.lines[0]
     staff = @staves[line]
-    next = signed.bar + 1
-    if next < staff.end_bar and passage.bars.get(at + 1)?.bar == next { continue }
+    is_next = passage.bars.get(at - 1)?.bar == signed.bar - 1
+    is_beside = is_next and signed.bar > staff.first_bar
+
+    // Between two staves that are called, the copy may have to declare another tuning.
+    keeps_source = if passage.call is none { is_next } else { is_beside and @has_strings_of(typed) }
+    var bar = if keeps_source { typed } else { typed.spelled_out(@piece.bars) }
+    bar.set_signs(signed.signs)
 
     if passage.call is none { @add_text_before(@places[line]) }
-    @add_staff(staff, passage.bars[from..at + 1])
+    if not (is_beside and @has_strings_of(bar)) {
+      @copied.items.push(:staff(Staff { ..staff, first_bar: @copied.bars.size, remarks: [] }))
+    }
+
+    @add_bar(bar, remarks: if signed.bar + 1 == staff.end_bar { staff.remarks[..] } else { [] })
     @follows_call = passage.call is not none
-    from = at + 1
   }
 }
 
-// Takes neighboring bars of the staff.
-fn Copier.add_staff(edit self, staff: Staff, bars: [Signed]) {
-  first_bar = @copied.bars.size
-  for signed in bars {
-    @copied.bars.push(@piece.bars[signed.bar].with_signs(signed.signs))
-  }
+// True if the bar can share a stave with the last one.
+fn Copier.has_strings_of(self, bar: Bar) -> Bool { @copied.bars.last()?.tuning == bar.tuning }
 
-  has_end = bars[bars.size - 1].bar + 1 == staff.end_bar
-  remarks = if has_end { staff.remarks } else { [] }
-  @copied.items.push(:staff(Staff { ..staff, first_bar, end_bar: @copied.bars.size, remarks }))
+fn Copier.add_bar(edit self, take bar: Bar, remarks: [Text]) {
+  @copied.bars.push(bar)
+  :staff(staff) = edit @copied.items[@copied.items.size - 1] else panic("a stave was started")
+  staff.end_bar = @copied.bars.size
+  staff.remarks = remarks.list()
 }
 
 fn Copier.add_text_before(edit self, end: Size) {

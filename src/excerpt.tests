@@ -53,3 +53,25 @@ test "a refused call is quoted if the copy would follow it" {
   expect copied("Verse 1;e|:-0-|;Solo;e|-1-:|;Verse 2;e|-2-|;Play Verse 1;Play Solo", "Verse 2")
     == "Verse 2;e|-2-|;\"Play Verse 1\";Play Solo"
 }
+
+test "a % is written out if its bar no longer comes before it" {
+  expect copied("[A];r: h h;e|-0-1-|;[B];   Am;e|:-%-|-%-:|;;e|-%-|")
+    == "[B];   Am;r:  h h;e|:-0-1-|-%-:|;;e|-%-|"
+  expect copied("[A];e|-0-|;[C];e|-1-|;[B];Play A;e|-%-|") == "[B];(A);e|-0-|;;e|-1-|"
+}
+
+test "it keeps the strings that it was written for" {
+  expect copied("[A];e|-0-|;[B];e|-%-|-1-|;B|---|---|;;e|-2-|")
+    == "[B];e|-0-|;;e|-1-|;B|---|;;e|-2-|"
+  expect copied("[A];e|-0-|;[B];e|-%-|;B|---| softly") == "[B];e|-0-|;softly"
+}
+
+test "a % with no bar to repeat stays a rest" {
+  expect copied("[A];e|-0-|;[C];Capo 2;e|-1-|;[B];No capo;Play A;e|-|%|")
+    == "[B];No capo;(A);e|-0-|;;e|---|"
+}
+
+test "a short empty bar is still a bar once its sign is gone" {
+  expect copied("[A];e|:-:|;[B];Play A;e|-1-:|")
+    == "[B];(A);e|---|;;e|---|;;e|-1-|;(A);e|---|;;e|---|;;e|-1-|"
+}

@@ -277,7 +277,30 @@ fn Bar.slur_ends(self, earlier: [Bar]) -> List<Bool> {
   )
 }
 
-pub fn Bar.with_signs(self, signs: Signs) -> Bar { Bar { ..self, signs } }
+pub fn Bar.set_signs(edit self, signs: Signs) {
+  @signs = signs
+
+  // With no sign, a short empty bar would be read as part of a bar line.
+  if signs.opened == 0 and signs.times is none and @grid.is_short_and_blank() {
+    @widen(0, bars.shortest_blank - @grid.width())
+  }
+}
+
+fn Bar.has_percent_sign(self) -> Bool { @chords.is_empty() and @grid.rows.any(row => row.has('%')) }
+
+// The same music with no % sign, so that it may follow any bar. `all` are the song's bars.
+pub fn Bar.spelled_out(self, all: [Bar]) -> Bar {
+  var bar = if @same_as is some(at) { all[at] } else { self }
+  bar.words = @words
+  if bar.has_percent_sign() {
+    // There was no bar for it to repeat, so it's a rest.
+    for edit row in bar.grid.rows {
+      row = row.map(char => if char == '%' { '-' } else { char })
+    }
+  }
+
+  bar
+}
 
 // Notes which marks stand over a bend, a release or a vibrato.
 fn Bar.find_held_marks(edit self) {
@@ -304,7 +327,12 @@ fn Bar.make_room_for_marks(edit self) {
 
   before = max(-@marks[0].column, 0)
   after = max(@marks[@marks.size - 1].column + 1 - @grid.width(), 0)
-  if before == 0 and after == 0 { return }
+  if before > 0 or after > 0 { @widen(before, after) }
+}
+
+// Adds dashes at each end, which leaves the bar to be timed again.
+fn Bar.widen(edit self, before: Size, after: Size) {
+  claim durations.are_as_long(@marks, old @marks)
 
   for edit row in @grid.rows {
     row = List.filled(before, '-') + row + List.filled(after, '-')
@@ -365,7 +393,7 @@ fn Song.add_bar(edit self, take bar: Bar) {
     @warn(line, "the durations of {name} add up to {total}, in {bar.setup.meter.text()} time")
   }
 
-  if bar.chords.is_empty() and bar.grid.rows.any(row => row.has('%')) {
+  if bar.has_percent_sign() {
     if @bars.last() is some(last) and last.setup == bar.setup {
       bar.same_as = last.same_as else @bars.size - 1
     } else {

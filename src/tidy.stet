@@ -385,7 +385,9 @@ fn Page.add_system(
   for at, remark in remarks {
     if remark.is_empty() { continue }
 
-    fits = strings[at].char_count() + 1 + remark.char_count() <= @width
+    // A % that's been written out may have fewer strings than its stave.
+    fits =
+      strings.get(at) is some(string) and string.char_count() + 1 + remark.char_count() <= @width
 
     // A count before a remark can change what it declares.
     is_read_alike = at > 0
