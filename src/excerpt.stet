@@ -2,6 +2,7 @@
 // section's list, so whatever the section takes from the rest of the song is written out.
 import ./form { Call, Extent, Stretch }
 import ./repeats { Cursor, Signs }
+import ./setup
 import ./song { Bar, Item, Song, Staff }
 import ./source { Line }
 import ./tidy { PageWidth }
@@ -83,6 +84,7 @@ type Copier {
   staves: Map<Int, Staff>,  // All of the song's, by their lines.
   copied: Song,
   items_done: Size = 0,
+  has_tuning: Bool = false,    // The copy has declared one, which it can't take back.
   follows_call: Bool = false,  // The last item of the copy is a stave that was called.
 }
 
@@ -105,11 +107,14 @@ fn Copier.add_passage(edit self, passage: Passage) {
     bar.set_signs(signed.signs)
 
     if passage.call is none { @add_text_before(@places[line]) }
+    if @has_tuning { bar.name_tuning() }
     if not (is_beside and @has_strings_of(bar)) {
       @copied.items.push(:staff(Staff { ..staff, first_bar: @copied.bars.size, remarks: [] }))
     }
 
-    @add_bar(bar, remarks: if signed.bar + 1 == staff.end_bar { staff.remarks[..] } else { [] })
+    is_last = signed.bar + 1 == staff.end_bar
+    if bar.setup.tuning is not none or (is_last and staff.retunes) { @has_tuning = true }
+    @add_bar(bar, remarks: if is_last { staff.remarks[..] } else { [] })
     @follows_call = passage.call is not none
   }
 }
@@ -129,6 +134,7 @@ fn Copier.add_text_before(edit self, end: Size) {
     item = @items[@items_done]
     @items_done += 1
     (:text(line) | :stray(line)) = item else continue
+    if setup.retunes(line.text) { @has_tuning = true }
     if line.number == @extent.heading {
       @add_text(item)
     } else if not @piece.form.shaping_lines.has(line.number) {

@@ -75,3 +75,14 @@ test "a short empty bar is still a bar once its sign is gone" {
   expect copied("[A];e|:-:|;[B];Play A;e|-1-:|")
     == "[B];(A);e|---|;;e|---|;;e|-1-|;(A);e|---|;;e|---|;;e|-1-|"
 }
+
+test "a stave that's called goes back to the tuning that it was written in" {
+  drop_c = "Tuning: C2 G2 C3 F3 A3 D4"
+  standard = "Tuning: E2 A2 D3 G3 B3 E4"
+  expect copied("[A];B|-0-|;[B];Drop C;Play A;A|-1-|")
+    == "[B];Drop C;(A);{standard};B|-0-|;;{drop_c};A|-1-|"
+  expect copied("[A];B|-0-|;[C];Drop C;A|-1-|;[B];Play C, A")
+    == "[B];(C);{drop_c};A|-1-|;;(A);{standard};B|-0-|"
+  expect copied("[A];G|-0-|;D|-0-|;A|-0-|;E|-0-|;[B];Drop C;Play A")
+    == "[B];Drop C;(A);Tuning: E1 A1 D2 G2;G|-0-|;D|-0-|;A|-0-|;E|-0-|"
+}

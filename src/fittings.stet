@@ -8,11 +8,7 @@ pub type Fitting { pitches: List<OpenPitch>?, capo: Fret? }
 
 // With no declared tuning, a stave is a standard guitar's unless its strings show otherwise.
 pub fn of_bar(declared: Setup, strings: Tuning) -> Fitting {
-  is_guitar = every at, open in strings.pitches {
-    tuning.guitar.pitches.get(strings.first_string - 1 + at) == open
-  }
-
-  whole = declared.tuning else if is_guitar { tuning.guitar } else { strings }
+  whole = declared.tuning else if strings.is_of_guitar() { tuning.guitar } else { strings }
   Fitting { pitches: whole.pitches, capo: declared.capo }
 }
 

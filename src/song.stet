@@ -286,6 +286,14 @@ pub fn Bar.set_signs(edit self, signs: Signs) {
   }
 }
 
+// Declares the tuning that the bar was read in, if the file hadn't declared any.
+pub fn Bar.name_tuning(edit self) {
+  if @setup.tuning is not none { return }
+
+  is_other = not @tuning.is_of_guitar() and @tuning.pitches.size >= staves.fewest_strings
+  @setup.tuning = if is_other { @tuning } else { tuning.guitar }
+}
+
 fn Bar.has_percent_sign(self) -> Bool { @chords.is_empty() and @grid.rows.any(row => row.has('%')) }
 
 // The same music with no % sign, so that it may follow any bar. `all` are the song's bars.

@@ -28,6 +28,11 @@ pub fn Tuning.text(self) -> Text {
   @pitches.reversed().map(open => pitch.full_name(open, @uses_flats)).join(" ")
 }
 
+// True of the standard guitar's strings, or some of them.
+pub fn Tuning.is_of_guitar(self) -> Bool {
+  every at, open in @pitches { guitar.pitches.get(@first_string - 1 + at) == open }
+}
+
 fn Tuning.matches(self, names: [NoteName]) -> Bool {
   @pitches.size == names.size and every at in 0..names.size { is_named(@pitches[at], names[at]) }
 }
