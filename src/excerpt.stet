@@ -105,6 +105,7 @@ fn Copier.add_passage(edit self, passage: Passage) {
     keeps_source = if passage.call is none { is_next } else { is_beside and @has_strings_of(typed) }
     var bar = if keeps_source { typed } else { typed.spelled_out(@piece.bars) }
     bar.set_signs(signed.signs)
+    bar.keep_pairing(@piece.bars[..typed.same_as else signed.bar], @copied.bars)
 
     if passage.call is none { @add_text_before(@places[line]) }
     if @has_tuning { bar.name_tuning() }

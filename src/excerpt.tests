@@ -1,3 +1,4 @@
+import ./samples { listed }
 import ./setup { Setup }
 
 // Takes and gives lines with semicolons between them.
@@ -85,4 +86,27 @@ test "a stave that's called goes back to the tuning that it was written in" {
     == "[B];(C);{drop_c};A|-1-|;;(A);{standard};B|-0-|"
   expect copied("[A];G|-0-|;D|-0-|;A|-0-|;E|-0-|;[B];Drop C;Play A")
     == "[B];Drop C;(A);Tuning: E1 A1 D2 G2;G|-0-|;D|-0-|;A|-0-|;E|-0-|"
+}
+
+// Gives each row's pitch, length and timing label.
+fn timed(lines: Str) -> List<Text> {
+  listed(lines.replace(";", "\n")).map(cells => "{cells[6]} {cells[8]} {cells[9]}")
+}
+
+test "a slide from the section before is drawn if the letters depend on it" {
+  song = "[A];e|-5/|;[B];r:   q   q;e|-7-9-----|"
+  expect copied(song) == "[B];r:   q   q;e|/7-9-----|"
+  expect timed(copied(song)) == timed(song)[1..]
+
+  tight = "[A];e|-9\\|;[B];r:  q   q;e|7-9-----|"
+  expect copied(tight) == "[B];r:   q   q;e|\\7-9-----|"
+  expect timed(copied(tight)) == timed(tight)[1..]
+
+  expect copied("[A];e|-5/|;[B];e|-7-9-|") == "[B];e|-7-9-|"
+}
+
+test "letters that pair off still do when a call's slide leads into them" {
+  song = "[A];e|-5/|;[C];e|-0-|;[B];Play A;r:   h   h;e|-7-9-----|"
+  expect copied(song) == "[B];(A);e|-5/|;;r: h h;e|-7-9-----|"
+  expect timed(copied(song)) == timed(song)[2..]
 }

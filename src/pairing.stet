@@ -58,6 +58,13 @@ pub fn spread(chords: [Chord], is_slurred: [Bool], edit marks: List<Mark>) {
   durations.spread_right(edit marks)
   if not starts_early(chords, typed) and not is_in_order(chords, is_slurred, marks) { return }
 
+  line_up(chords, is_slurred, typed, edit marks)
+}
+
+// Puts `typed` in place of the marks, where they pair off in order, if there's such a place.
+pub fn line_up(chords: [Chord], is_slurred: [Bool], typed: [Mark], edit marks: List<Mark>) {
+  claim durations.are_as_long(marks, typed) or marks == old marks
+
   for place in Place.all {
     moved = moved_to(place, chords, typed)
     if is_in_order(chords, is_slurred, moved) {

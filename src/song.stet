@@ -310,6 +310,40 @@ pub fn Bar.spelled_out(self, all: [Bar]) -> Bar {
   bar
 }
 
+// A slide from the bar before may decide whether the letters pair off. So this redraws a bar that
+// came after `was_after`, for them to be read the same way after `earlier`.
+pub fn Bar.keep_pairing(edit self, was_after: [Bar], earlier: [Bar]) {
+  is_slurred = @slur_ends(earlier)
+  was_in_order = pairing.is_in_order(@chords, @slur_ends(was_after), @marks)
+  if was_in_order == pairing.is_in_order(@chords, is_slurred, @marks) { return }
+
+  if was_in_order {
+    pairing.line_up(@chords, is_slurred, @marks, edit @marks)
+    @make_room_for_marks()
+  } else {
+    @draw_slide(from: was_after.last()?.chords.last() else panic("a slide led here"))
+  }
+}
+
+// Puts a sign before the note of the first chord that's slid to.
+fn Bar.draw_slide(edit self, from: Chord) {
+  for last in from.notes {
+    note = @chords[0].notes.first_where(other => other.string == last.string) else continue
+    if not note.is_slid_to(last, is_consecutive: true) { continue }
+
+    has_room = @grid.rows[note.string].get(note.column - 1) == '-'
+    if not has_room { @widen(1, 0) }
+    is_down = (last.fret, note.fret) is (some(start), some(end)) and end < start
+    @grid.rows[note.string][if has_room { note.column - 1 } else { 0 }] = if is_down {
+      '\\'
+    } else {
+      '/'
+    }
+
+    return
+  }
+}
+
 // Notes which marks stand over a bend, a release or a vibrato.
 fn Bar.find_held_marks(edit self) {
   claim durations.are_as_long(@marks, old @marks)
