@@ -22,8 +22,11 @@ pub fn write(piece: Song, extent: Extent, width: PageWidth) -> Text {
     copied: Song { form: piece.form },
   }
 
+  copier.add_text(items[0])
+  copier.add_captions_of(line => line < extent.heading)
   for passage in passages_of(piece) { copier.add_passage(passage) }
   copier.add_text_before(items.size)
+  copier.add_captions_of(line => extent.ends_by(line))
   "{tidy.write(copier.copied, width).trim_end()}\n"
 }
 
@@ -83,7 +86,7 @@ type Copier {
   places: Map<Int, Size>,   // Of those items, by their lines.
   staves: Map<Int, Staff>,  // All of the song's, by their lines.
   copied: Song,
-  items_done: Size = 0,
+  items_done: Size = 1,        // The heading comes first.
   has_tuning: Bool = false,    // The copy has declared one, which it can't take back.
   follows_call: Bool = false,  // The last item of the copy is a stave that was called.
 }
@@ -107,7 +110,11 @@ fn Copier.add_passage(edit self, passage: Passage) {
     bar.set_signs(signed.signs)
     bar.keep_pairing(@piece.bars[..typed.same_as else signed.bar], @copied.bars)
 
-    if passage.call is none { @add_text_before(@places[line]) }
+    if passage.call is none {
+      bar.keep_words(word => @extent.has(word.line))
+      @add_text_before(@places[line])
+    }
+
     if @has_tuning { bar.name_tuning() }
     if not (is_beside and @has_strings_of(bar)) {
       @copied.items.push(:staff(Staff { ..staff, first_bar: @copied.bars.size, remarks: [] }))
@@ -136,10 +143,19 @@ fn Copier.add_text_before(edit self, end: Size) {
     @items_done += 1
     (:text(line) | :stray(line)) = item else continue
     if setup.retunes(line.text) { @has_tuning = true }
-    if line.number == @extent.heading {
-      @add_text(item)
-    } else if not @piece.form.shaping_lines.has(line.number) {
+    if not @piece.form.shaping_lines.has(line.number) {
       @add_text(if @piece.form.might_follow(line.text) { :scrap(line.text) } else { item })
+    }
+  }
+}
+
+// A heading with extra spaces doesn't part captions from a stave, so another section's stave may
+// have some of this one's lines. `is_outside` picks staves by their lines.
+fn Copier.add_captions_of(edit self, is_outside: fn(Int) -> Bool) {
+  lines = @staves.filter_map((line, staff) => if is_outside(line) { staff.captions } else { none })
+  for line in lines.flat_map(captions => captions) {
+    if @extent.has(line.number) and not @piece.form.shaping_lines.has(line.number) {
+      @add_text(:scrap(line.text))
     }
   }
 }

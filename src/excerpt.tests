@@ -110,3 +110,11 @@ test "letters that pair off still do when a call's slide leads into them" {
   expect copied(song) == "[B];(A);e|-5/|;;r: h h;e|-7-9-----|"
   expect timed(copied(song)) == timed(song)[2..]
 }
+
+test "a caption goes with the section that it's written in, whichever stave it touches" {
+  song = "[A];e|-0-|;   la;[B]  x2;   Am;e|-1-|;   oh;[C]  x2;   hey;;e|-2-|"
+  expect copied(song, "A") == "[A];e|-0-|;   la"
+  expect copied(song, "B") == "[B]  x2;   Am;e|-1-|;   oh"
+  expect copied(song, "C") == "[C]  x2;   hey;;e|-2-|"
+  expect copied("     My Song;[B]  x2;e|-1-|;Riff  C;   la") == "[B]  x2;e|-1-|"
+}

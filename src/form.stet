@@ -50,6 +50,7 @@ pub table Refusal | reason: LogLine {
 pub data Extent { heading: Int, end: Int? }
 
 pub fn Extent.ends_by(self, line: Int) -> Bool { @end is some(end) and end <= line }
+pub fn Extent.has(self, line: Int) -> Bool { @heading <= line and not @ends_by(line) }
 
 // Keeps just the first section with this name, as it's played where it's written.
 pub fn Form.narrow(edit self, name: Str) -> Extent {

@@ -44,6 +44,7 @@ pub data Staff {
   first_bar: Size,
   end_bar: Size,
   remarks: List<Text>,
+  captions: List<Line>,  // Those that gave its bars their words.
   retunes: Bool,  // A remark declared a tuning as it was typed, before any count was taken out.
 }
 
@@ -166,12 +167,13 @@ fn Song.add_passage(edit self, passage: Passage) {
     added.push(Bar { grid, tuning: stave.tuning, setup: stave.setup, chords: found, rhythm: timed })
   }
 
-  var reader = directions.Reader.new(grids)
+  var reader = directions.Reader.new(grids), worded = List<Line>()
   for caption in passage.captions {
     if add_durations(edit added, grids, caption) or reader.add_row(caption, grids) { continue }
 
     @check_unread(caption.line, touches_stave: true)
     add_words(edit added, grids, caption)
+    worded.push(caption.line)
   }
 
   var remarks = List<Text>()
@@ -201,6 +203,7 @@ fn Song.add_passage(edit self, passage: Passage) {
     first_bar: @bars.size,
     end_bar: @bars.size + added.size,
     remarks,
+    captions: worded,
     retunes: stave.strings.any(string => setup.retunes(string.remark)),
   }))
 
@@ -276,6 +279,8 @@ fn Bar.slur_ends(self, earlier: [Bar]) -> List<Bool> {
     at => @chords[at].is_slurred((@chords.get(at - 1) else before)?.notes else []),
   )
 }
+
+pub fn Bar.keep_words(edit self, is_kept: fn(CaptionWord) -> Bool) { @words.retain(is_kept) }
 
 pub fn Bar.set_signs(edit self, signs: Signs) {
   @signs = signs
