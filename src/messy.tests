@@ -1,7 +1,7 @@
 // Throws scraps of tab and text together. Nothing says what such a file means, but whatever is made
 // of it, the rules have to hold.
 import random { Rng }
-import ./samples { form_of, listed }
+import ./samples { form_of, keeps_sections, listed }
 import ./setup { Setup }
 import ./song
 import ./tidy
@@ -123,4 +123,49 @@ test "the tidy copy of a messy file is the same music" (seed: u64) {
     if not is_same { Log.line("at width {width}, {typed} was copied as {copied}") }
     expect is_same
   }
+}
+
+test "each section of a messy file is the same music alone" (seed: u64) {
+  set_time_limit(120s)
+  var rng = random.new(seed)
+  for _ in 0..files_per_seed {
+    expect keeps_sections(messy_file(edit rng), 20 + rng.below(8) * rng.below(8))
+  }
+}
+
+const short_bars = "-0-;-1-;-2-;%;-%-;-5/;-9\\;-7-9-----;7-9-----;---"
+const short_rows = ";;;;  1.;  2.;  3.;  1,2.;r:   q   q;r:  h   h;   la"
+const changes = "Capo 2;No capo;Drop C;Tuning: EADG;Time: 3/4;la la;  x2;;"
+
+// Has much that reaches from one section into another: calls, repeats, endings, % and slides.
+fn tangled_song(edit rng: Rng) -> Text {
+  var lines = List<Text>(), count = 0
+  for _ in 0..4 + rng.below(12) {
+    if count == 0 or rng.below(4) == 0 {
+      count += 1
+      lines.push("Verse {count}{pick(edit rng, ";;; x2;  x2")}")
+      for _ in 0..rng.below(3) {
+        lines.push("Play verse {1 + rng.below(count)}{pick(edit rng, ";;.; x2; x3")}")
+      }
+    } else if rng.below(5) == 0 {
+      lines.push(pick(edit rng, changes))
+    } else {
+      var bars = ""
+      for _ in 0..=rng.below(3) / 2 {
+        bars.add(pick(edit rng, ";;;;:") + pick(edit rng, short_bars) + pick(edit rng, "|;|;|;:|"))
+      }
+
+      lines.push(pick(edit rng, short_rows))
+      for label in pick(edit rng, "e;e;e;B;e,B;G,D,A,E").split(',') { lines.push("{label}|{bars}") }
+      if rng.below(2) == 0 { lines.push("") }
+    }
+  }
+
+  lines.join("\n")
+}
+
+test "so is each section of a song whose parts lean on each other" (seed: u64) {
+  set_time_limit(120s)
+  var rng = random.new(seed)
+  expect keeps_sections(tangled_song(edit rng), 20 + rng.below(20))
 }

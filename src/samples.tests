@@ -1,8 +1,10 @@
 // Helpers for the tests of several modules.
 import ./bars { Grid }
+import ./excerpt
 import ./note_list
 import ./setup { Setup }
-import ./song
+import ./song { Song }
+import ./tidy { PageWidth }
 
 // Makes a bar from its strings, with spaces between them.
 pub fn grid(rows: Str) -> Grid {
@@ -11,9 +13,11 @@ pub fn grid(rows: Str) -> Grid {
 }
 
 // The rows of the note list, without the column that gives a line of the file.
-pub fn listed(text: Str) -> List<List<Text>> {
+pub fn listed(text: Str) -> List<List<Text>> { rows_of(song.read(text, Setup {})) }
+
+pub fn rows_of(piece: Song) -> List<List<Text>> {
   var printed = List<u8>()
-  note_list.write(song.read(text, Setup {}), bytes => printed.extend(bytes))
+  note_list.write(piece, bytes => printed.extend(bytes))
   (printed.utf8() else panic("it's text")).lines()
     .filter(line => line.get(0)?.is_digit() == true)
     .map(line => line.words().map(word => Text(word)))
@@ -24,4 +28,31 @@ pub fn listed(text: Str) -> List<List<Text>> {
 pub fn form_of(text: Str) -> List<Text> {
   rows = song.read(text, Setup {}).form.text()
   rows.lines().map(row => Text((row.cut(':').1 else "").cut_text(", from line").0.trim()))
+}
+
+// True if each section's list is a run of the whole song's, and its copy gives the same notes.
+pub fn keeps_sections(text: Str, width: PageWidth) -> Bool {
+  whole = joined(listed(text), cells => [cells[0], cells[2]] + cells[4..10])
+  for row in form_of(text) {
+    var piece = song.read(text, Setup {})
+    name = row.cut_last(' ').0
+    extent = piece.form.narrow(name) catch :cut { continue }
+    rows = rows_of(piece)
+    copied = excerpt.write(piece, extent, width)
+
+    // The copy numbers its own bars, and may draw a slide that the list doesn't have.
+    if not whole.contains(joined(rows, cells => [cells[0], cells[2]] + cells[4..10]))
+        or joined(listed(copied), cells => cells[2..10]) != joined(rows, cells => cells[2..10])
+        or copied.starts_with("\n")
+        or copied.ends_with("\n\n") {
+      Log.line("at width {width}, {name} of {text} was copied as {copied}")
+      return false
+    }
+  }
+
+  true
+}
+
+fn joined(rows: [List<Text>], cells_of: fn([Text]) -> List<Text>) -> Text {
+  rows.map(cells => "({cells_of(cells).join(" ")})").join("")
 }

@@ -1,7 +1,9 @@
 // Compares songs that have headings and calls with a model that pieces them together as one would
 // by hand: by copying what's been played so far. It shares no code with the reader.
 import random { Rng }
-import ./samples { form_of, listed }
+import ./excerpt
+import ./form { Refusal }
+import ./samples { form_of, listed, rows_of }
 import ./setup { Setup }
 import ./song
 import ./tidy
@@ -229,4 +231,50 @@ test "a song is played, listed and reported as it would be by hand" (seed: u64) 
   copied = tidy.write(piece, 20 + rng.below(20))
   expect listed(copied) == listed(typed) and form_of(copied) == form_of(typed)
   expect song.read(copied, Setup {}).bars.size == piece.bars.size
+}
+
+test "one section is what would be cut out by hand" (seed: u64) {
+  set_time_limit(120s)
+  var rng = random.new(seed)
+  lines = List.filled_by(rng.below(most_lines + 1), _ => some_line(edit rng))
+  typed = type_out(lines, edit rng)
+  Log.line("{typed}")
+  model = model_of(lines)
+  for name in Name.all {
+    var piece = song.read(typed, Setup {})
+    part = model.ended.first_where(other => other.heading.name == name) else {
+      expect piece.form.narrow(name.text) fails Refusal.unknown
+      continue
+    }
+
+    if model.is_cut(part) {
+      expect piece.form.narrow(name.text) fails Refusal.cut
+      continue
+    }
+
+    extent = piece.form.narrow(name.text.upper_ascii())
+    notes = part.notes.repeat(part.heading.count else 1)
+      .map(note => ("{note.fret}", "{64 + note.fret + note.capo}"))
+    rows = rows_of(piece)
+    expect rows.map(cells => (cells[5], cells[7])) == notes
+
+    // Each bar is one note, so it's also one chord.
+    for at, cells in rows {
+      expect cells[1] == "{rows[..at + 1].count(other => other[0] == cells[0])}"
+      expect cells[3] == "{at + 1}"
+      fret = cells[5].to_int() else panic("no string is muted")
+      expect cells[0] == "{lines[..fret + 1].count(line => line is :stave(_, _))}"
+    }
+
+    expect piece.form.text()
+      == model.rows
+        .filter(row => row.0 == part.at or part.lines.has(row.0))
+        .sorted_by(row => row.0)
+        .map(((at, text)) => "line {number_of(at)}: {text}\n")
+        .join("")
+
+    copied = excerpt.write(piece, extent, 80)
+    expect listed(copied).map(cells => (cells[5], cells[7])) == notes
+    expect copied.lines()[0] == typed.lines()[number_of(part.at) - 1]
+  }
 }
