@@ -64,3 +64,18 @@ awk 'BEGIN {
   print "\ne|-3-:|"
 }' > chain
 check chain 101005 2> warnings
+
+# Checks the number of notes in one section of a file, and in that section's tidy copy.
+check_section() {
+  expect_count "notes in $2" "$3" "$("$PROGRAM" --only notes --section "$2" "$1" | grep -c '^[0-9]')"
+  "$PROGRAM" --only tidy --width 40 --section "$2" "$1" > section
+  expect_count "notes in the copy of $2" "$3" "$(count_notes section)"
+}
+
+check_section chain "part 1000" 1 2> warnings
+check_section chain loop 100004 2> warnings
+
+# One section calls every verse of the songbook.
+awk '{ print } END { print "\n[Medley]"; for (verse = 0; verse < 5000; verse++) print "Play verse " verse "." }' \
+  songbook > medley
+check_section medley medley 480000
