@@ -125,3 +125,135 @@ Notes and repeats
 - Endings written `[1,2` and `[3]` are passed over. With `1,2.` and `3.`, an `x3` at the end of the line
   plays the whole stave three times, so its first bar comes nine times.
 - Any count in a remark is played, even in `practice 10 times a day`. `last bar x3` repeats every bar.
+
+## 2027-01-07, second review, at 7a6845a
+
+The code is as it was for the review above, so its bugs are still open, and aren't repeated here. I ran
+about 350 small files, on what that review left: staves with no bar lines or other ones, marks that touch a
+bar line, where a count stands, bends' sizes, rows with a slip or a bar line in them, staves that are
+broken in two, tunings' wordings, and the options' limits. For 15,000 generated songs with chord names and
+lyrics, under `--tuning`, `--capo`, `--time` and `--section`, every tidy copy read back the same with no
+options, and no whole song's copy lost a lyric. In 20,000 bars that were typed to scale, every estimate
+filled its bar, and 98% were the rhythm that was typed. Nothing panicked, and the slowest large file, 3 MB
+of random bytes, took 3 seconds.
+
+### Bugs, worst first
+
+Each input is a whole file, and exits with 0. **Only bug 14 gets a warning.**
+
+8. **A stave with no bar lines is dropped if it never has three dashes in a row.**
+
+       e|-5-|
+
+       G--2--4--5--
+       D--2--4--5--
+       A--0--2--3--
+
+   The list should have ten notes: "a stave with no bar lines is one bar" (NOTES.md, and rule 5). It has
+   only the first. With one more dash at the end of each string, it has all ten. Six strings of strummed
+   chords, from `e--0--0--0--0--` down, are lost in the same way. If such a stave is wider than the page,
+   the tidy copy breaks each string into quoted scraps, one string after another, which parts every chord
+   (rule 4).
+
+9. **Dots for "and so on" repeat the song from its first bar.**
+
+       e|-0-|-1-|
+       B|---|---|
+
+       e|-5-7-...|
+       B|-6-8-...|
+
+   There's no repeat sign here, since README.md's are drawn with `:`, `*` or `o`. So the bars should be
+   1 2 3. They're 1 2 3 1 2 3, and the tidy copy has a sign that the teacher never wrote, `e|-5-7-.-:|`.
+   `-etc.|` on two strings does the same. If that last stave is a section, `--section` refuses it for
+   holding "just one end of a repeat". Two footnote stars do it too, even in different bars:
+   `e|-0-|-7*|-3-|---|` over `B|---|---|---|-5*|` is played 1 2 1 2 3 4 3 4.
+
+10. **A count just after a closing sign goes to the wrong bars if the stave has one more bar.**
+
+                 x3
+        e|:-0-2-:|-3-5-|
+
+    The bars should be 1 1 1 2. That's how they start if the stave has a third bar, or if the count is one
+    column to the left. They're 1 1 2 1 1 2 1 1 2, and the tidy copy is `e|::-0-2-:|-3-5-:| x3`. Over
+    `e|:-0-2-:|:-3-5-:|`, the same count goes to the second repeat.
+
+11. **`Tune down 1.5 steps` is followed as one step.**
+
+        Tune down 1.5 steps
+        |-0-|
+        |---|
+        |---|
+        |---|
+        |---|
+        |-0-|
+
+    The notes should be C#4 and C#2, or else the line should get the warning that `Tune down 1 1/2 step`
+    and `Tune down 2.5 steps` get. They're D4 and D2, so every pitch in the song is a semitone sharp.
+    `Tuning: Drop D, down 1.5 steps` is likewise read as drop C, and not drop B.
+
+12. **Some sizes of a bend or a release become struck notes.**
+
+    | Input | The note that's added |
+    |-|-|
+    | `e\|-7b7.5-\|`, `e\|-7b(7.5)-\|`, `e\|-7b8.5-\|` | fret 5 |
+    | `e\|-7b1/2r1/2-\|` | fret 2, "slide in from below" |
+    | `e\|-7b3/2-\|`, `e\|-7b11/2-\|` | the same |
+    | `e\|-7b0.75-\|` | frets 7 and 5 |
+
+    Each has one note: "the number after `b` or `r` is the size of a bend, and not a note", and it may be
+    "part of a step" (NOTES.md). `7b7.5` is a usual way to write a quarter-tone bend.
+
+13. **A duration row with a slip or a remark is dropped in silence, unless it has a `q`.**
+
+        r: h e e e e  (swing)
+        e|-0-2-3-5-7-|
+
+    The first note should be a half and the last an eighth, or else the row should get a warning: "a
+    duration that I wrote is never changed without a warning" (rule 3). They're estimated the other way
+    round. So they are under `r: h e e e z`. `r: h e e q  (swing)` does get "these durations aren't used".
+
+14. **A row of half notes with bar lines becomes a seventh string.**
+
+        Time: 2/4
+           h   | h   |
+        e|-0---|-2---|
+        B|-----|-----|
+        G|-----|-----|
+        D|-----|-----|
+        A|-----|-----|
+        E|-0---|-2---|
+
+    The first chord should be E4 and E2, with a written length of 1/2. The row times each bar exactly
+    (NOTES.md), and `h    | q  q |` is read as durations. The chord is E3 and E1, with an estimate, and the
+    tidy copy has seven strings, the first of them `B|-----|-h---|`. The warnings speak of labels and bar
+    lines. A chord's name that's held, as in `A   |     |`, also becomes a string.
+
+### For the owner to decide
+
+I ran each of these. None gets a warning unless it says so.
+
+Staves
+- A page break or a comment inside a stave makes two staves of it, so its chords come apart. If that's
+  after the B string, the `G D A E` below is a bass, an octave too low.
+- A stave with colons for bar lines, as in `e:-0---2-:`, is played twice. One with `I` or `l` for bar lines,
+  or `=` for dashes, gives no notes. With `!` or `+`, its bars are run together.
+- Under `DADGAD`, a stave of just `D` and `A` is the thick pair, though the thin pair has the same names.
+- The strumming line `E | / / / / | / / / / |` becomes two bars of rest.
+
+Pitches and time
+- `Drop D` and then `Half step down` on the next line is Eb standard, so the drop is lost.
+- `Tuning: Open D (minor)` is open D major. `Tuning: EADGBE (flat)`, `Tuning: Standard, 2 frets lower` and
+  `Tuning: Standard, half a step higher` are all standard tuning.
+- `6th string = D` and `Gtr I (D A D G B E)` declare nothing.
+- A number that's set off by brackets or a dash is a time signature, as in `Slide (2/4) with the third
+  finger` and `Lesson 5 - 12/8`. This is like bug 5, but needs no word "time".
+- `Time: C`, `Time: 3:4`, `Timing: 3/4` and `6/8 feel` set nothing. Of `3/4` and `4/4` over two bars of one
+  stave, the first holds for both, and for the rest of the file.
+
+Repeats and marks
+- An opening sign at the very end of a line, as in `e|-0-|-1-|:`, is a remark. So its closing sign on the
+  next stave goes back to the first bar. A sign that's drawn `|:|` is passed over.
+- Endings `1,3.` and `2,4.` get a warning, but the tidy copy rewrites them as `1-3.` and `2-4.`.
+- `%%` repeats one bar, and not two.
+- The hammer-on of `5h|7` is lost. The 9 of `7b-9` or `7bu9`, and the 17 of the harmonic `5(17)`, are struck.
