@@ -1,9 +1,7 @@
 # Notes
 
 ## Open questions
-- With `--section`, a call inside the section names staves that aren't on the page, so its tidy copy
-  wouldn't be the same music (rule 6). Those staves are written out in the call's place. Is that what a
-  student should get, or is the bare call enough?
+None.
 
 ## Rules that must always hold
 1. Every pitch is the string's tuning, plus the fret, plus the capo.
