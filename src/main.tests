@@ -866,3 +866,53 @@ test "a section gets the whole song's warnings, and the other options" with scen
     expect result.stdout.contains("Tuning E4, capo 2, time 3/4\n")
   })
 }
+
+fn unclear_capos(lines: [Int]) -> Text {
+  message = "this doesn't clearly declare a capo, so the capo is unchanged"
+  lines.map(line => "tabnotes: line {line}: {message}\n").join("")
+}
+
+test "a comment about the capo is reported, and changes no pitch" with scenarios {
+  input = """
+    Capo 3
+    Put your capo on first.
+    Without the capo this would be in G
+    Capo 5 also works if the key is too low
+    Use the capo the second time
+    e|-0-|
+    """
+  notes = """
+    Tuning E4, capo 3, time 4/4
+    {columns}
+    1    1    1       1     1      0    G4    67   1      estimate 6
+    """
+  expect_notes(input, notes, unclear_capos([2, 3, 4, 5]))
+}
+
+test "a capo may still be declared in a sentence" with scenarios {
+  input = """
+    Capo 2 for the original key
+    e|-0-|
+
+    Put a capo on the fourth fret.
+    You could play it with no capo if you like
+    e|-0-|
+
+    No capo needed
+    e|-0-|
+    """
+  notes = """
+    Tuning E4, capo 2, time 4/4
+    {columns}
+    1    1    1       1     1      0    F#4   66   1      estimate 2
+
+    Tuning E4, capo 4, time 4/4
+    {columns}
+    2    1    1       2     1      0    G#4   68   1      estimate 6
+
+    Tuning E4, capo 0, time 4/4
+    {columns}
+    3    1    1       3     1      0    E4    64   1      estimate 9
+    """
+  expect_notes(input, notes, unclear_capos([5]))
+}
