@@ -16,7 +16,7 @@ None.
 8. A tuning in a heading, in a form that README.md lists, gives the same pitches as after `Tuning:`.
 9. A repeat that I wrote with a count or the word "repeat" is either played or reported.
 10. On any line of text, its first capo, and any tuning that would be declared alone on its line, are
-    either followed or reported.
+    either followed or reported. A capo that's reported changes no pitch.
 11. A remark after a string's last bar line never becomes a note.
 12. No note is made up from a chord chart.
 13. Where every note but a slide's or slur's end has its letter over it, each written rest is listed,
@@ -49,7 +49,10 @@ Staves
 - A tuning among other text gets that warning once for its line, even in a lyric. A capo or time
   signature on the line is still read. `Guitar in half step down` is a plain declaration, and so is a
   tuning that starts its line and comes just before a capo, whatever follows.
-- A second capo on a line that declares one is passed over, with no warning.
+- A second capo on a line that declares one is passed over, with no warning. After one that's only
+  reported, or after `Da capo`, it changes nothing either, and the line gets the warning.
+- A capo's phrase takes in a "fret" or "position" after its number, and all of `Capo: no capo`. The tuning
+  or time that it runs into may start with "in". A count, as in `capo 2 x3`, isn't a word.
 - A line that declares one tuning and names another, as `Drop D, capo 2, then DADGAD` does, gets a
   warning that says which is followed.
 - `Drop A`, `Double drop C` and `B standard` aren't known by name, so they change nothing and get a

@@ -38,8 +38,8 @@ const phrases: List<(Text, Int)> = [
 ]
 
 const talk: List<Text> = [
-  "also works", "this would be in G", "is too high", "if you like", "on the record", "or 3",
-  "in the chorus", "time after time", "forever", "tonight", "added", "drop the pick",
+  "also works", "this would be in G", "is too high", "is standard", "if you like", "on the record",
+  "or 3", "in the chorus", "time after time", "forever", "tonight", "added", "drop the pick",
   "step by step", "standard chords", "tuning is easier", "à la Dylan",
 ]
 

@@ -11,7 +11,7 @@ const key_words: List<Text> = [
 ]
 
 // "Tune to" and a note for each string.
-const most_words = 2 + tuning.most_strings
+pub const most_words = 2 + tuning.most_strings
 
 // Takes the longest phrase at each place, since "Drop D, down 1 step" is one tuning.
 fn in_words(text: Str) -> List<Tuning> {

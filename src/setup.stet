@@ -1,6 +1,8 @@
 // The tuning, capo and time signature, and the lines of text that declare them.
+import unicode
 import ./mentions
 import ./pitch { Fret }
+import ./source
 import ./tuning { Tuning }
 
 pub type BeatCount = Int where 1 <= it <= 99
@@ -298,31 +300,94 @@ fn find_capo(line: Str, words: [Text]) -> Declaration? {
     return if mentions.speaks_of_capo(line) { :unclear("capo") } else { none }
   }
 
-  if at > 0 and words[at - 1] == "da" { return none }
+  (before, after) = around_word(line, words, at)
+  if mentions.speaks_of_capo(before) { return :unclear("capo") }  // Only the first may declare one.
+  if words.get(at - 1) == "da" and before.trim_chars(word_gaps).lower_ascii().ends_with("da") {
+    return if mentions.speaks_of_capo(after) { :unclear("capo") } else { none }
+  }
 
+  match read_capo(line, words, at) {
+    some((fret, rest)) if not runs_into_talk(rest) => :capo(fret)
+    else => :unclear("capo")
+  }
+}
+
+const word_gaps = ascii_set(" -")
+
+// Returns the fret, and the text that follows the capo's phrase. `at` is the word "capo".
+fn read_capo(line: Str, words: [Text], at: Size) -> (Fret, Str)? {
   clause = words_of(try clauses_of(line).first_where(text => words_of(text).has("capo")))
   lead = clause[..try clause.find("capo")]
   is_plain =
     lead.has("tuning") or lead.all(word => capo_words.has(word) or fret_of(word) is not none)
-  if is_plain and not words.has("partial") and not words.has("strings") {
-    if lead.has("no") or lead.has("without") { return :capo(0) }
-    if lead.last() == "fret" and lead.size > 1 and fret_of(lead[lead.size - 2]) is some(fret) {
-      return :capo(fret)
-    }
+  if not is_plain or words.has("partial") or words.has("strings") { return none }
 
-    after = words[at + 1..].filter(word => not capo_words.has(word))
-    is_pronoun = after.first() == "i" and clause.last() != "i"
-    is_numbered = after[..] is ["no", number, ..] and numbered_fret(number) is not none
-    if not is_pronoun
-        and not is_numbered
-        and after.first() is some(word)
-        and fret_of(word) is some(fret) {
-      return :capo(fret)
-    }
+  (_, after) = around_word(line, words, at)
+  if lead.has("no") or lead.has("without") { return (0, after) }
+  if lead[..] is [.., number, "fret"] and fret_of(number) is some(fret) { return (fret, after) }
+
+  place = at + 1 + try words[at + 1..].find_where(word => not capo_words.has(word))
+  named = words[place..].filter(word => not capo_words.has(word))
+  is_pronoun = named[0] == "i" and clause.last() != "i"
+  is_numbered = named[..] is ["no", number, ..] and numbered_fret(number) is not none
+  if is_pronoun or is_numbered { return none }
+
+  // The phrase may have one more word, as "2nd fret" and "Capo: no capo" do.
+  (_, rest) = around_word(line, words, place)
+  next = if rest.get(0) is some(' ' | '-') { words.get(place + 1) else "" } else { "" }
+  is_longer = (next is "fret" | "position" or (named[0] == "no" and next == "capo"))
+    and rest.trim_chars(word_gaps).lower_ascii().starts_with(next)
+  if ordinals.has(named[0]) and not (is_longer and next == "fret") { return none }
+
+  (try fret_of(named[0]), if is_longer { around_word(line, words, place + 1).1 } else { rest })
+}
+
+// The text on each side of one of the line's words.
+fn around_word(line: Str, words: [Text], at: Size) -> (Str, Str) {
+  lower = line.lower_ascii()
+  var end = 0
+  for word in words[..at + 1] {
+    end += word.size + (lower[end..].find_bytes(word) else panic("the words are the line's"))
   }
 
-  :unclear("capo")
+  (line[..end - words[at].size], line[end..])
 }
+
+// Takes the text that follows a capo's phrase, such as the " also works" of "Capo 5 also works".
+fn runs_into_talk(after: Str) -> Bool {
+  rest = after.strip_prefix(" ") else return false
+  chars = rest.char_list()
+  word =
+    source.text_of(chars[..chars.find_where(char => not unicode.is_letter(char)) else chars.size])
+  chars.first() is some(first)
+    and unicode.is_lower(first)
+    and word[..] is not "for" | "to" | "and" | "needed" | "throughout"
+    and word != "x"  // It starts a count.
+    and not starts_with_meter(rest)
+    and not starts_with_tuning(rest)
+}
+
+fn starts_with_meter(text: Str) -> Bool {
+  words_of(text).first_where(word => not meter_words.has(word)) is some(word)
+    and parse_fraction(word) is not none
+}
+
+// A tuning's name counts even if it isn't followed. "Standard" alone has to end its clause.
+fn starts_with_tuning(text: Str) -> Bool {
+  if text.starts_with("is ") { return false }
+  if tuning.is_known(tuning_words(clauses_of(text)[0])) { return true }
+
+  words = text.trim_prefix("in ").words().list().first_items(mentions.most_words).list()
+  any size in 1..=words.size {
+    phrase = words[..size].join(" ")
+    heading_of(phrase) is not none or find_tuning(phrase, words_of(phrase)) is some(:tuning(_))
+  }
+}
+
+const ordinals: List<Text> = [
+  "first", "second", "third", "fourth", "fifth", "sixth", "seventh", "eighth", "ninth", "tenth",
+  "eleventh", "twelfth",
+]
 
 const capo_words: List<Text> = [
   "a", "the", "your", "with", "without", "and", "use", "put", "place", "play", "played", "on", "at",
