@@ -916,3 +916,42 @@ test "a capo may still be declared in a sentence" with scenarios {
     """
   expect_notes(input, notes, unclear_capos([5]))
 }
+
+test "two dashes in a row make a stave with no bar lines" with scenarios {
+  input = """
+    e|-5-|
+
+    G--2--4--5--4--
+    D--2--4--5--4--
+    A--0--2--3--2--
+    """
+  printed = """
+    e|-5-|
+
+    G|--2--4--5--4--|
+    D|--2--4--5--4--|
+    A|--0--2--3--2--|
+
+    Tuning E4, capo 0, time 4/4
+    {columns}
+    1    1    1       1     1      5    A4    69   1      estimate 1
+
+    Tuning A2 D3 G3, capo 0, time 4/4
+    {columns}
+    2    1    1       2     3      2    A3    57   1/4    estimate 3
+    2    1    1       2     4      2    E3    52   1/4    estimate 4
+    2    1    1       2     5      0    A2    45   1/4    estimate 5
+    2    1    2       3     3      4    B3    59   1/4    estimate 3
+    2    1    2       3     4      4    F#3   54   1/4    estimate 4
+    2    1    2       3     5      2    B2    47   1/4    estimate 5
+    2    1    3       4     3      5    C4    60   1/4    estimate 3
+    2    1    3       4     4      5    G3    55   1/4    estimate 4
+    2    1    3       4     5      3    C3    48   1/4    estimate 5
+    2    1    4       5     3      4    B3    59   1/4    estimate 3
+    2    1    4       5     4      4    F#3   54   1/4    estimate 4
+    2    1    4       5     5      2    B2    47   1/4    estimate 5
+    """
+  with_tool(() => {
+    expect run_command("", input: input) == CommandResult { stdout: "{printed}\n" }
+  })
+}
