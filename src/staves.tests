@@ -240,3 +240,66 @@ test "octaves that happen to count down to 1 are still octaves" {
 test "a date or a range after a bar in a heading isn't tab" {
   expect found(each("Sam | 2020-01-05", "Verse | bars 1-4", "Week 1-2 | Mon-3-Jan")).is_empty()
 }
+
+// Each string has other frets. `frame` has an @ for them.
+fn without_bar_lines(labels: Str, frame: Str, frets: Str, gap: Str) -> List<Text> {
+  names = labels.split(',').list()
+  List.filled_by(
+    names.size,
+    at => names[at] + frame.replace("@", frets.replace("#", "{at}").replace(" ", gap)),
+  )
+}
+
+const bare_labels: List<Text> = ["e,B", "G,D,A", "G,D,A,E", "e,B,G,D,A,E", "E,A,D,G,B,e", ",,,,,"]
+const bare_frets: List<Text> = ["# 4 5 4", "1# 12", "#h7 7p5 5/9", "x x", "# x 0 2 3 2"]
+
+test "a stave with two dashes in a row is the same music without its bar lines" {
+  labels = bare_labels[each(0..bare_labels.size)]
+  for frets in bare_frets {
+    if not frets.has('#') and labels.count(",") < 3 { continue }  // A few strings need a fret.
+
+    for frame in ["--@--", "-@-", "--@", "@--"] {
+      if frame.starts_with("@") and not frets[0].is_digit() and frets[0] != '#' { continue }
+
+      for gap in ["--", "––", "---"] {
+        text = without_bar_lines(labels, frame, frets, gap).join("\n")
+        barred = without_bar_lines(labels, "|{frame}|", frets, gap).join("\n")
+        expect (text, listed(text)) == (text, listed(barred))
+        expect not listed(text).is_empty()
+      }
+    }
+  }
+}
+
+const looks_like_tab = "1: this looks like tab, but isn't a stave that can be read"
+
+test "touching strings with only single dashes give no notes, and are reported once" {
+  labels = bare_labels[each(0..bare_labels.size)]
+  for frets in bare_frets.filter(each => each.has('#')) {
+    for frame in ["-@-", "-@", " -@-"] {
+      text = without_bar_lines(labels, frame, frets, "-").join("\n")
+      expect (text, found(text)) == (text, [looks_like_tab])
+    }
+  }
+
+  expect found("G 2-4-5\nD 2-4-5") == [looks_like_tab]
+}
+
+test "one string with two dashes is reported, as it is with three" {
+  expect found(each("G--2--4--", "--2--4--")) == [looks_like_tab]
+}
+
+test "two dashes make no notes from text or from a chord chart" {
+  text = each(
+    "1990--1995\n".repeat(6),
+    "E5--A5--D5\nA5--D5--G5",
+    "E 0--2--2--1--0--0\nA x--0--2--2--2--0\nD x--x--0--2--3--2",
+  )
+  expect listed(text).is_empty()
+}
+
+test "nor do they make tab of a list, a range or a direction" {
+  text = each("-- a tip\n".repeat(4), "A -- a tip\n".repeat(6), "10--12", "--2nd time", "G-2-4-5-")
+  expect found(text).is_empty()
+  expect listed("  --x3--\ne|-0----|").size == 3
+}
