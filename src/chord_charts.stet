@@ -10,6 +10,12 @@ pub fn is_shape(line: Str) -> Bool {
   is_chord_name(name) and is_fingering(rest.trim_start())
 }
 
+// True of a shape with no bar lines, such as "E 0-2-2-1-0-0" or "E 0--2--2--1--0--0".
+pub fn is_bare_shape(line: Str) -> Bool {
+  (name, some(rest)) = line.trim_start().cut(' ') else return false
+  is_shape("{name} |{rest.trim_start().replace("--", "-")}|")
+}
+
 // Lines that would make a stave are a chart only if every one of them is a shape.
 pub fn is_chart(strings: [StringLine]) -> Bool {
   not strings.is_empty() and strings.all(string => is_shape(string.line.text))

@@ -150,6 +150,7 @@ fn add_group(
   line = group[0].line.number
   labeled = identify(group, current.tuning) else {
     is_stray = group.any(string => string.has_digit() and string.is_ruled())
+      or (group.size > 1 and group.any(string => string.may_be_tab()))
     if is_stray { warnings.push(stray_warning(line)) }
 
     for string in group {

@@ -1,4 +1,5 @@
 // Recognizes a line that's drawn like one string of a stave.
+import ./chord_charts
 import ./directions
 import ./labels { Label, skip_spaces }
 import ./pitch { NoteName }
@@ -44,9 +45,31 @@ pub fn StringLine.is_tag(self) -> Bool { is_bracketed(@line.text) and not @body.
 
 fn is_bracketed(text: Str) -> Bool { text.ends_with("]") and text.trim_start().starts_with("[") }
 
-// Dates and chord shapes have dashes too, but no bar line and no long run of them.
+// Dates and chord shapes have dashes too, but no bar line and no run of them.
 pub fn StringLine.is_ruled(self) -> Bool {
-  @is_continued or @body.has('|') or source.text_of(@body).contains("---")
+  if @is_continued or @body.has('|') { return true }
+
+  tab = source.text_of(@body)
+  if tab.contains("---") { return true }
+
+  // Two dashes are also typed for a long one, in text such as "1990--1995" and "A5--D5".
+  tab.contains("--")
+    and @body.any(char => char is '0'..='9' | 'x' | 'X')
+    and not has_words(tab)
+    and not (tab.count("-") == 2 and @is_bare_numbers())
+    and not chord_charts.is_bare_shape(@line.text)
+    and directions.parse_row(@line.text) is none
+}
+
+// True of "G-2-4-5-", but not of a date or of the shape "E 0-2-2-1-0-0".
+pub fn StringLine.may_be_tab(self) -> Bool {
+  @has_digit()
+    and (source.text_of(@body).contains("--")
+      or not (@is_bare_numbers() or chord_charts.is_bare_shape(@line.text)))
+}
+
+fn StringLine.is_bare_numbers(self) -> Bool {
+  @label is none and @body.first() != '-' and @body.last() != '-'
 }
 
 pub table plain(char: Char) -> Char {
