@@ -955,3 +955,33 @@ test "two dashes in a row make a stave with no bar lines" with scenarios {
     expect run_command("", input: input) == CommandResult { stdout: "{printed}\n" }
   })
 }
+
+test "a number beside a count doesn't change it" with scenarios {
+  input = """
+    e|-0-| Riff 1 4x
+
+    e|-2-| bar 12 (2x)
+
+    e|-3-| C = x 3 2 0 1 0
+    """
+  printed = """
+    e|:-0-:| x4 Riff 1
+
+    e|:-2-:| bar 12
+
+    e|-3-| C = x 3 2 0 1 0
+
+    Tuning E4, capo 0, time 4/4
+    {columns}
+    1    1    1       1     1      0    E4    64   1      estimate 1
+    1    2    1       2     1      0    E4    64   1      estimate 1
+    1    3    1       3     1      0    E4    64   1      estimate 1
+    1    4    1       4     1      0    E4    64   1      estimate 1
+    2    1    1       5     1      2    F#4   66   1      estimate 3
+    2    2    1       6     1      2    F#4   66   1      estimate 3
+    3    1    1       7     1      3    G4    67   1      estimate 5
+    """
+  with_tool(() => {
+    expect run_command("", input: input) == CommandResult { stdout: "{printed}\n" }
+  })
+}
