@@ -1,0 +1,75 @@
+// Checks that a count is played as it's written, whatever stands beside it, or else is reported.
+import ./samples { listed }
+import ./setup { Setup }
+import ./song
+import ./tidy
+
+// How often a string with this remark is played, and whether a direction is reported.
+fn heard(remark: Str) -> (Int, Bool) {
+  text = "e|-0-| {remark}"
+  warnings = song.read(text, Setup {}).warnings
+  (listed(text).size, warnings.any(warning => warning.message.contains("isn't followed")))
+}
+
+fn copied(remark: Str) -> Text { tidy.write(song.read("e|-0-| {remark}", Setup {}), 80) }
+
+// The # stands for the number of times.
+const counts: List<Text> = [
+  "x#", "#x", "x #", "# x", "×#", "× #", "#X", "# times", "(#x)", "(x #)", "(# x)", "[# times]",
+  "play # times",
+]
+
+const names: List<Text> = ["Riff 1", "[Riff 1]", "(Riff 1)", "bar 12", "bars 1-2", "take 100", "C7"]
+
+const shapes: List<Text> = [
+  "x 3 2 0 1 0", "x x 0 2 3 2", "1 3 3 2 1 x", "3 x 4 4 x 3", "X 10 12 x x x",
+]
+
+test "a count after a name or a chord's shape is played, and the copy keeps the rest" {
+  count = counts[each(0..counts.size)]
+  for before in names + shapes.map(shape => "(C = {shape})") {
+    for times in [3, 14] {
+      remark = "{before} {count.replace("#", "{times}")}"
+      expect (remark, heard(remark)) == (remark, (times, false))
+      expect (remark, copied(remark)) == (remark, "e|:-0-:| x{times} {before}\n")
+    }
+  }
+}
+
+test "so is one that comes before them" {
+  count = counts[each(0..counts.size)]
+  for after in names + ["2 bars", "12th fret", "(1 bar)", "(x 3 2 0 1 0)"] {
+    remark = "{count.replace("#", "4")} {after}"
+    expect (remark, heard(remark)) == (remark, (4, false))
+    expect (remark, copied(remark)) == (remark, "e|:-0-:| x4 {after}\n")
+  }
+}
+
+test "among any other numbers and punctuation, it's played or else reported" {
+  count = counts[each(0..counts.size)]
+  for before in ["", "Riff 1 ", "bars 1 2 3 ", "bars 1 2 3 5 6 ", "C x 3 2 0 1 0 "] {
+    for after in ["", ".", ", slowly", " slowly", " (2 bars)", " x 3 2 0 1 0"] {
+      remark = before + count.replace("#", "4") + after
+      (times, is_reported) = heard(remark)
+      expect (remark, times == 4 or (times == 1 and is_reported)) == (remark, true)
+      expect listed(copied(remark)).size == times
+    }
+  }
+}
+
+test "a chord's shape is no count, and stays as it was typed" {
+  frame =
+    each("C = @", "C=@", "C: @.", "(@)", "[C @]", "C7  @", "C = @, G = @", "@   @", "Riff 1 @")
+  for shape in shapes {
+    remark = frame.replace("@", shape)
+    expect (remark, heard(remark).0, copied(remark)) == (remark, 1, "e|-0-| {remark}\n")
+  }
+}
+
+test "part of a shape isn't played either, but it's reported" {
+  expect heard(each("C5 = x 3 5 5", "G5 = 3 5 5 x", "D5 = x 5 x 7")) == (1, true)
+}
+
+test "a number doesn't join a count that's over the stave" {
+  expect listed("  1 4x\ne|-0----|").size == 1
+}
