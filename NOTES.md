@@ -25,6 +25,7 @@ None.
 15. Every call is played whole or not at all, and no written bar drops out of the whole song's list.
 16. Each note that's listed for a section has the pitch, length and timing label that it has in the whole
     song's list.
+17. A count is played as I wrote it, whatever stands beside it, or is reported.
 
 ## Other rules
 Staves
@@ -124,6 +125,11 @@ Repeats
 - D.C., D.S. and codas aren't followed, and get a warning.
 - Any line with the word "repeat" or a count that isn't followed gets one warning, even a lyric. Next to
   a stave, so do "repeats" and "repeated". Chord shapes such as `x32010` aren't counts.
+- A number beside a count isn't part of it, so `Riff 1 4x` is four times. An `x` between two numbers goes
+  with the second, as in `Riff 1 x 4`, unless brackets part them or the remark starts like `4 x 2 bars`.
+- Six frets and `x`s with spaces between are a chord's shape. In any row of four or more, the only count
+  that's played is a last `x 3`, after a whole shape or up to three numbers. Any other is reported, unless
+  the row is just shapes.
 - Of two counts for one repeat, the later is played, and the other gets that warning. One that's
   beside a string beats one over or under the stave.
 - A count inside a string's tab, as in `e[-0-][x3]` or `-(x3)-`, is read as notes, with that warning.

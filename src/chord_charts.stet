@@ -3,7 +3,7 @@ import ./pitch { Fret }
 import ./source
 import ./string_line { StringLine }
 
-const stops_per_shape = 6
+pub const stops_per_shape = 6
 
 pub fn is_shape(line: Str) -> Bool {
   (name, some(rest)) = line.trim_start().cut(' ') else return false

@@ -30,7 +30,8 @@ test "a count after a name or a chord's shape is played, and the copy keeps the 
   for before in names + shapes.map(shape => "(C = {shape})") {
     for times in [3, 14] {
       remark = "{before} {count.replace("#", "{times}")}"
-      expect (remark, heard(remark)) == (remark, (times, false))
+      is_in_doubt = before.ends_with("x 3)")  // That may be a second count.
+      expect (remark, heard(remark)) == (remark, (times, is_in_doubt))
       expect (remark, copied(remark)) == (remark, "e|:-0-:| x{times} {before}\n")
     }
   }
@@ -51,7 +52,8 @@ test "among any other numbers and punctuation, it's played or else reported" {
     for after in ["", ".", ", slowly", " slowly", " (2 bars)", " x 3 2 0 1 0"] {
       remark = before + count.replace("#", "4") + after
       (times, is_reported) = heard(remark)
-      expect (remark, times == 4 or (times == 1 and is_reported)) == (remark, true)
+      missed = if times == 4 or (times == 1 and is_reported) { "" } else { remark }
+      expect missed == ""
       expect listed(copied(remark)).size == times
     }
   }

@@ -132,10 +132,8 @@ fn cut_count(text: Str) -> Named {
   Named { name: text }
 }
 
-// The 1 of "Riff 1 3x" is part of the name.
 fn count_of(text: Str) -> Times? {
-  numbers = text.words().filter(word => word[0].is_digit())
-  if numbers.size > 1 or text.find_in(ascii_set("()[]")) is not none { return none }
+  if text.find_in(ascii_set("()[]")) is not none { return none }
 
   some((count, "")) = directions.take_count(text) else return none
   count

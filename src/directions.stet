@@ -1,28 +1,76 @@
 // Reads the words that direct repeats: counts such as "x3", and endings such as "1.".
 import ./bars { Grid }
 import ./captions { Caption }
+import ./chord_charts { stops_per_shape }
 import ./repeats { Ending, Signs, Times }
 import ./source { Line }
 
 // Finds a count in a remark, and also returns the rest of the remark.
 pub fn take_count(remark: Str) -> (Times, Text)? {
   words = remark.words().list()
-  bare = words.map(word => word.trim_chars(ascii_set("()[]")).replace("×", "x").lower_ascii())
+  marked = without_muted_strings(remark.replace("×", "x").lower_ascii())
+  bare = marked.words().map(word => word.trim_chars(brackets))
   for at, word in bare {
+    from = if at > 0 and bare[at - 1] is "repeat" | "play" { at - 1 } else { at }
     next = bare.get(at + 1) else ""
     (times, size) = if count_in(word) is some(times) {
       (times, 1)
-    } else if count_in("{word}{next}") is some(times) {
+    } else if count_in_pair(word, next) is some(times)
+        and not (next == "x" and goes_with_next(words[at + 1..], has_name: from > 0)) {
       (times, 2)
     } else {
       continue
     }
 
-    from = if at > 0 and bare[at - 1] is "repeat" | "play" { at - 1 } else { at }
     return (times, join_without(words, from, at + size))
   }
 
   none
+}
+
+const brackets = ascii_set("()[]")
+
+// Takes the words from an x that follows a number. The x of "Riff 1 x 4" goes with the 4, unlike
+// those of "(4 x) 2", "4 x (2 bars)" and "4 x 2 bars".
+fn goes_with_next(words: [Str], has_name: Bool) -> Bool {
+  [x, next, ..] = words else return false
+  is_set_off = x.find_in(ascii_set(")]")) is not none
+    or (next[0] is '(' | '[' and next.find_in(ascii_set(")]")) is none)
+  next.bytes.any(byte => byte.is_digit())
+    and not next.bytes.any(byte => byte.is_letter())
+    and not is_set_off
+    and (has_name or words.size == 2)
+}
+
+const stop_ends = ascii_set_where(byte => byte is not 'a'..='z' | '0'..='9' | ' ')
+
+// Puts a _ for each x of a chord's shape, such as "c=x 3 2 0 1 0,". Takes lower case.
+fn without_muted_strings(text: Str) -> Text {
+  if not text.has('x') { return text }
+
+  var marked = copy text.bytes, start = 0
+  for phrase in text.bytes.split_where(byte => stop_ends.has(byte)) {
+    words = source.words_of(phrase.utf8_lossy())
+    for run in words.chunks_by(word => is_fret(word.text)) {
+      for word in run[..shape_size(run.map(word => word.text))] {
+        if word.text == "x" { marked[start + word.column] = '_' }
+      }
+    }
+
+    start += phrase.size + 1
+  }
+
+  marked.into_text() else panic("only an x was changed")
+}
+
+// How many of these frets and x's may be a chord's. A count may follow "bars 1 2" or a whole shape.
+fn shape_size(run: [Text]) -> Size {
+  if run.size <= 3 { return 0 }
+
+  before = run[..run.size - 2]
+  is_counted = run[before.size] == "x"
+    and (before.size % stops_per_shape == 0 or (before.size <= 3 and not before.has("x")))
+  if is_counted { before.size } else { run.size }
 }
 
 pub fn is_count(text: Str) -> Bool { take_count(text) is some((_, "")) }
@@ -44,6 +92,11 @@ fn count_in(word: Str) -> Times? {
   digits = try (word.strip_prefix("x") else word.strip_suffix("x") else word.strip_suffix("times"))
   if digits.starts_with("0") { return none }
   Times.of(try digits.parse_digits(10))
+}
+
+// Reads "x 3", "3 x" or "3 times". The words of "1 4x" aren't one count.
+fn count_in_pair(word: Str, next: Str) -> Times? {
+  if word == "x" or next is "x" | "times" { count_in("{word}{next}") } else { none }
 }
 
 pub type Direction = count(Times) | ending(Ending)
@@ -214,19 +267,17 @@ fn has_count(phrase: Str) -> Bool {
   var words = List<Str>()
   for run in typed.chunks_by(word => is_fret(word)) {
     // "x 3 2 0 1 0" is a chord's shape, though a count may follow it.
-    is_shape = run.size >= 6 and is_fret(run[0])
-    words.extend(
-      if is_shape {
-        run.last_items(if run[run.size - 2] == "x" { 2 } else { 1 })
-      } else {
-        run
-      }
-    )
+    has_one_more = run.size == stops_per_shape + 1
+    if is_fret(run[0]) and (run.size % stops_per_shape == 0 or has_one_more) {
+      words.extend(run.last_items(if run[run.size - 2] == "x" or has_one_more { 2 } else { 1 }))
+    } else {
+      words.extend(run)
+    }
   }
 
   for at, word in words {
     next = words.get(at + 1) else ""
-    if count_in(word) is not none or count_in("{word}{next}") is not none { return true }
+    if count_in(word) is not none or count_in_pair(word, next) is not none { return true }
     if next == "times" and spelled_counts.has(word) { return true }
   }
 
