@@ -985,3 +985,25 @@ test "a number beside a count doesn't change it" with scenarios {
     expect run_command("", input: input) == CommandResult { stdout: "{printed}\n" }
   })
 }
+
+const retuned_string =
+  "tabnotes: line 1: this doesn't clearly declare a tuning, so it's read as E2 A2 D3 G3 B3 E4\n"
+
+test "a string that's retuned beside a declared tuning is reported" with scenarios {
+  input = """
+    Standard tuning, low E dropped to D
+    |-0-|
+    |---|
+    |---|
+    |---|
+    |---|
+    |-0-|
+    """
+  notes = """
+    Tuning E2 A2 D3 G3 B3 E4, capo 0, time 4/4
+    {columns}
+    1    1    1       1     1      0    E4    64   1      estimate 2
+    1    1    1       1     6      0    E2    40   1      estimate 7
+    """
+  expect_notes(input, notes, retuned_string)
+}
