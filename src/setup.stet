@@ -2,6 +2,7 @@
 import unicode
 import ./mentions
 import ./pitch { Fret }
+import ./retuned_strings
 import ./source
 import ./tuning { Tuning }
 
@@ -32,7 +33,7 @@ pub type Declaration =
   | capo(Fret)
   | meter(Meter)
   | unclear(Text)    // What a line seems to be about, when it can't be taken as a declaration.
-  | rivaled(Tuning)  // The line declares this tuning, but also names another.
+  | rivaled(Tuning)  // The line declares this tuning, but also names another, or retunes a string.
 
 pub fn Setup.apply(edit self, declaration: Declaration) {
   match declaration {
@@ -80,6 +81,8 @@ fn find_passed_over(line: Str, named: Declaration?) -> Declaration? {
   match named {
     none if not mentions.tunings_in(line).is_empty() => :unclear("tuning")
     none if mentions.speaks_of_retuning(line) => :unclear("tuning")
+    none if retuned_strings.go_beyond(line, none) => :unclear("tuning")
+    some(:tuning(declared)) if retuned_strings.go_beyond(line, declared) => :rivaled(declared)
     some(:tuning(declared))
       if mentions.tunings_in(unread_text(line)).any(other => other.pitches != declared.pitches) =>
         :rivaled(declared)
