@@ -1007,3 +1007,32 @@ test "a string that's retuned beside a declared tuning is reported" with scenari
     """
   expect_notes(input, notes, retuned_string)
 }
+
+test "dots for and so on aren't a repeat sign" with scenarios {
+  input = """
+    e|-0-|-1-|
+    B|---|---|
+
+    e|-5-----7-...|
+    B|-6-----8-...|
+    """
+  printed = """
+    e|-0-|-1-|
+    B|---|---|
+
+    e|-5-----7-...|
+    B|-6-----8-...|
+
+    Tuning B3 E4, capo 0, time 4/4
+    {columns}
+    1    1    1       1     1      0    E4    64   1      estimate 1
+    2    1    1       2     1      1    F4    65   1      estimate 1
+    3    1    1       3     1      5    A4    69   1/2    estimate 4
+    3    1    1       3     2      6    F4    65   1/2    estimate 5
+    3    1    3       4     1      7    B4    71   1/2    estimate 4
+    3    1    3       4     2      8    G4    67   1/2    estimate 5
+    """
+  with_tool(() => {
+    expect run_command("", input: input) == CommandResult { stdout: "{printed}\n" }
+  })
+}
