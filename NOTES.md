@@ -186,7 +186,7 @@ The tidy copy
   back by their places.
 - A bar gets more dashes at an end that its durations run past, if they wouldn't fit over it.
 - A stave's lines start with `|-|` if one of them, such as `e|%|`, would otherwise be read as text.
-- A `*` or `:` that would become a repeat sign by touching a bar line is drawn as a dash.
+- A `*`, `:` or dot that would become a repeat sign by touching a bar line is drawn as a dash.
 - Double bar lines become single. Staves are split to fit the page, and never merged.
 - A double-spaced stave is drawn without its blank lines. One-string staves that would be read back as
   one get a second blank line.

@@ -63,25 +63,19 @@ pub fn cut(stave: Stave, edit warnings: List<Warning>) -> List<Grid> {
     if not is_stub(grid) { grids.push(grid) }
   }
 
-  erase_false_dots(edit grids, strings.size)
+  erase_false_dots(edit grids, strings)
   grids.retain(grid => not is_stub(grid))
   grids
 }
 
 // The dots of a repeat sign are also typed as these, but one alone may be a footnote's mark.
-const other_dots: List<Char> = ['*', 'o', '•', '.']
+// Erasing one may leave a star or a full stop beside a dash, so those come last.
+const other_dots: List<Char> = ['o', '•', '*', '.']
 
 fn with_plain_repeat_signs(strings: [StringLine]) -> List<StringLine> {
   var plain = strings.list()
-  for dot in other_dots {
-    dotted = strings.count(string => any at in 0..string.body.size { is_dot(string.body, at, dot) })
-    if dotted < 2 { continue }
-
-    for edit string in plain {
-      for at in 0..string.body.size {
-        if is_dot(string.body, at, dot) { string.body[at] = ':' }
-      }
-    }
+  for mark in other_dots {
+    for dot in repeat_dots(strings, mark) { plain[dot.string].body[dot.at] = ':' }
   }
 
   plain
@@ -89,28 +83,75 @@ fn with_plain_repeat_signs(strings: [StringLine]) -> List<StringLine> {
 
 // Some marks only come to touch a bar line once the strings are lined up and the last bar is
 // closed. In the tidy copy they'd be read as a repeat sign.
-fn erase_false_dots(edit grids: List<Grid>, string_count: Size) {
-  for dot in other_dots + [':'] {
-    var dotted = 0
-    for at in 0..string_count {
-      if grids.any(grid => grid.rows[at].first() == dot or grid.rows[at].last() == dot) {
-        dotted += 1
-      }
+fn erase_false_dots(edit grids: List<Grid>, strings: [StringLine]) {
+  for edit grid in grids {
+    for edit row in grid.rows {
+      if row.first() == ':' { row[0] = '-' }
+      if row.last() == ':' { row[row.size - 1] = '-' }
     }
+  }
 
-    if dotted < if dot == ':' { 1 } else { 2 } { continue }
+  for mark in other_dots {
+    if not strings.any(string => string.body.has(mark)) { continue }
 
-    for edit grid in grids {
-      for edit row in grid.rows {
-        if row.first() == dot { row[0] = '-' }
-        if row.last() == dot { row[row.size - 1] = '-' }
-      }
+    drawn = List.filled_by(strings.size, at => StringLine {
+      ..strings[at],
+      body: grids.flat_map(grid => ['|'] + grid.rows[at]) + ['|'],
+    })
+
+    for dot in repeat_dots(drawn, mark) {
+      edit row = grids[dot.bar].rows[dot.string]
+      row[if dot.is_closing { row.size - 1 } else { 0 }] = '-'
     }
   }
 }
 
-fn is_dot(body: [Char], at: Int, dot: Char) -> Bool {
-  body[at] == dot and (body.get(at - 1) == '|' or body.get(at + 1) == '|')
+// A mark that touches a bar line, at a place in its string's body.
+data Dot { string: Size, at: Size, bar: Int, is_closing: Bool }
+
+// Finds where the mark is part of a repeat sign.
+fn repeat_dots(strings: [StringLine], mark: Char) -> List<Dot> {
+  if strings.count(string => string.body.has(mark)) < 2 { return [] }
+
+  var touching = List<Dot>(), bar_counts = Set<Int>()
+  for string, line in strings {
+    var bar = -1
+    for at, char in line.body {
+      follows_bar_line = line.body.get(at - 1) == '|'
+      if char != '|' and (at == 0 or follows_bar_line) { bar += 1 }
+
+      is_closing = line.body.get(at + 1) == '|'
+      if char == mark and (is_closing or follows_bar_line) {
+        touching.push(Dot { string, at, bar, is_closing })
+      }
+    }
+
+    bar_counts.add(bar)
+  }
+
+  // As in `cut`, bar lines are matched by their columns if the strings don't have as many.
+  var sharing = Map<(Int, Bool), Int>()
+  places = touching.map(
+    dot => (
+      if bar_counts.size == 1 { dot.bar } else { strings[dot.string].start + dot.at },
+      dot.is_closing,
+    )
+  )
+  for place in places { sharing.increment(place) }
+
+  var dots = List<Dot>()
+  for index, dot in touching {
+    inner = strings[dot.string].body.get(if dot.is_closing { dot.at - 1 } else { dot.at + 1 })
+    is_sign = match mark {
+      '.' => inner == '-'
+      '*' => inner is none | some('-' | '|' | ':') or sharing[places[index]] > 1
+      else => true
+    }
+
+    if is_sign { dots.push(dot) }
+  }
+
+  if dots.any(dot => dot.string != dots[0].string) { dots } else { [] }
 }
 
 fn pieces_of(string: StringLine) -> List<Piece> {
