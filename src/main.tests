@@ -1036,3 +1036,17 @@ test "dots for and so on aren't a repeat sign" with scenarios {
     expect run_command("", input: input) == CommandResult { stdout: "{printed}\n" }
   })
 }
+
+const letter_o = "tabnotes: line 1: the letter O isn't read as a fret, so type 0 if that's meant\n"
+
+test "a letter O in a string is reported, and isn't a fret" with scenarios {
+  input = """
+    e|-2-O-|
+    """
+  notes = """
+    Tuning E4, capo 0, time 4/4
+    {columns}
+    1    1    1       1     1      2    F#4   66   1      estimate 1
+    """
+  expect_notes(input, notes, letter_o)
+}
