@@ -93,6 +93,8 @@ Notes
   of a step, as in `7b(1/2)` and `7b1.5`. `pb` is a bend too.
 - Words in parentheses inside a string, as in `-(let ring)-`, are a comment, which gets a warning if it
   has a digit. Without parentheses, their digits are frets and their letters may be marks.
+- A capital O in a string is no fret, so `1O` is fret 1. Outside a comment or a remark, it gets one warning
+  for its string, and so does `(O)`. Among frets and marks it's still tab, as in `e|O-O|` or an open bar.
 
 Rhythm
 - An estimate uses the coarsest notes that fit the spacing. Only a bar of exactly three even notes to

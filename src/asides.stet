@@ -28,6 +28,20 @@ pub fn without(grid: Grid, edit warnings: List<Warning>) -> Grid {
   played
 }
 
+// True if a string has a capital O outside its comments. The O of "(O)" isn't a word.
+pub fn has_letter_o(row: [Char]) -> Bool {
+  var at = 0
+  while at < row.size {
+    if row[at] == 'O' { return true }
+
+    comment = comment_at(row[at..]) else []
+    has_word = comment.any(char => char != 'O' and char.lower_ascii() is 'a'..='z')
+    at += if has_word { comment.size } else { 1 }
+  }
+
+  false
+}
+
 fn is_pre_bend(rest: [Char]) -> Bool { rest is ['p' | 'P', 'b' | 'B', ..] }
 
 // Says of each column whether some string has a bend, a release, its size or a vibrato there.

@@ -49,6 +49,7 @@ test "each string that has one is reported, even with no fret in the stave" {
 test "it isn't reported in a comment, a remark or a lyric, nor is a small o" {
   text = each(
     "e|-2-(Open up)-3-|",
+    "e|-2-(Oh)-3-|",
     "e|-2-(LET GO)-3-|",
     "e|-2-| O come all",
     "e|-2-|Oh",

@@ -177,9 +177,12 @@ fn Song.add_passage(edit self, passage: Passage) {
   }
 
   var remarks = List<Text>()
-  for string in stave.strings {
+  for at, string in stave.strings {
     number = string.line.number
     if string.hides_repeat { @unfollowed.add(number) }
+    if grids.any(grid => asides.has_letter_o(grid.rows[at])) {
+      @warn(number, "the letter O isn't read as a fret, so type 0 if that's meant")
+    }
 
     remark = Line { number, text: reader.add_remark(Line { number, text: string.remark }) }
     @check_unread(remark, touches_stave: true)

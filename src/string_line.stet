@@ -49,12 +49,12 @@ fn is_bracketed(text: Str) -> Bool { text.ends_with("]") and text.trim_start().s
 pub fn StringLine.is_ruled(self) -> Bool {
   if @is_continued or @body.has('|') { return true }
 
-  tab = source.text_of(@body)
+  tab = source.text_of(with_zeros(@body))
   if tab.contains("---") { return true }
 
   // Two dashes are also typed for a long one, in text such as "1990--1995" and "A5--D5".
   tab.contains("--")
-    and @body.any(char => char is '0'..='9' | 'x' | 'X')
+    and tab.bytes.any(byte => byte is '0'..='9' | 'x' | 'X')
     and not has_words(tab)
     and not (tab.count("-") == 2 and @is_bare_numbers())
     and not chord_charts.is_bare_shape(@line.text)
@@ -86,7 +86,8 @@ pub fn parse(line: Line) -> StringLine? {
   typed = line.text.char_list()
   chars = typed.map(plain)
   (Label { name: label, number }, start) = labels.read(chars)
-  end = start + body_size(before_bracketed_remark(typed[start..], chars[start..]))
+  meant = chars[..start] + with_zeros(chars[start..])
+  end = start + body_size(before_bracketed_remark(typed[start..], meant[start..]))
   dots = continued.char_list()
   is_surely_resumed = label is not none and chars[start..end].starts_with(sure_resumer.char_list())
   is_resumed = is_surely_resumed or (label is not none and chars[start..end].starts_with(dots))
@@ -101,7 +102,10 @@ pub fn parse(line: Line) -> StringLine? {
     is_continued and body.first() == '|'
   }
 
-  if not is_piece and not looks_like_tab(body, is_labeled: label is not none) { return none }
+  if not is_piece
+      and not looks_like_tab(meant[from..from + body.size], is_labeled: label is not none) {
+    return none
+  }
 
   StringLine {
     line,
@@ -115,6 +119,17 @@ pub fn parse(line: Line) -> StringLine? {
     is_surely_resumed,
     is_continued,
   }
+}
+
+// Puts 0 for each letter O that stands among frets and marks alone, since tab is still tab with
+// that slip in it.
+fn with_zeros(chars: [Char]) -> List<Char> {
+  if not chars.has('O') { return chars.list() }
+
+  chars.chunks_by(char => char is ' ' | '|' | ':').flat_map(typed => {
+    meant = typed.map(char => if char == 'O' { '0' } else { char })
+    if is_frets(source.text_of(meant)) { meant } else { typed.list() }
+  })
 }
 
 // As the middle of "A...men..." is.
