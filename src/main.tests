@@ -1050,3 +1050,24 @@ test "a letter O in a string is reported, and isn't a fret" with scenarios {
     """
   expect_notes(input, notes, letter_o)
 }
+
+test "a section's copy doesn't end with the next section's capo" with scenarios {
+  input = """
+    [A]
+    e|-2-|
+    Down by the river
+
+    Capo 5
+    [B]
+    e|-2-|
+    """
+  printed = """
+    [A]
+    e|-2-|
+    Down by the river
+    """
+  with_tool(() => {
+    expect run_command("--section A --only tidy", input: input)
+      == CommandResult { stdout: "{printed}\n" }
+  })
+}
