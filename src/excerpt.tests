@@ -118,3 +118,48 @@ test "a caption goes with the section that it's written in, whichever stave it t
   expect copied(song, "C") == "[C]  x2;   hey;;e|-2-|"
   expect copied("     My Song;[B]  x2;e|-1-|;Riff  C;   la") == "[B]  x2;e|-1-|"
 }
+
+const declarations: List<Text> = [
+  "Capo 5",
+  "No capo",
+  "Drop D",
+  "Tuning: DADGAD",
+  "Time: 3/4",
+  "Waltz in 3/4",
+  "  6/8, capo 2",
+  "[Solo, capo 2]",
+  "Open E tuning (or Drop D)",
+]
+
+test "a declaration after the last stave or call is left out, and other text stays" {
+  music = each("e|-1-|", "Capo 2;e|-1-|;Capo 3;e|:-2-:|", "Play A", "Play A;e|-1-:|")
+  end = each("[C];e|-3-|", "[C]", "")
+  for declaration in declarations {
+    for text in [
+      "@",
+      "la;;@",
+      "@la",
+      "la;@oh;@",
+      "@   la",
+      "try capo 4;@Capo 4 also works;Open G",
+    ] {
+      typed = "[A];e|:-0-:|;[B];{music};{text};{end}"
+      with_it = typed.replace("@", "{declaration};")
+      expect (with_it, copied(with_it)) == (with_it, copied(typed.replace("@", "")))
+    }
+  }
+}
+
+test "so is one before the call that ends the section, but not one before a call inside it" {
+  expect copied("[A];e|-0-|;[B];e|-1-|;Capo 5;Play A") == "[B];e|-1-|"
+  expect copied("[A];e|-0-|;[B];Time: 4/4;Play A;Capo 5") == "[B];Time: 4/4;(A);e|-0-|"
+}
+
+test "what came after it doesn't come to be read with the stave" {
+  after =
+    each("x3", "r: h q", "  2.", "   la;  x3", "Capo 6;x3", "|-5-|", "G-2-4-;D-2-4-", "  Solo")
+  for stave in ["e|-1-2-|", "|-1-2-|;".repeat(6) + "   oh"] {
+    typed = "[B];{stave};Capo 5;{after}".replace(";", "\n")
+    expect samples.keeps_sections(typed, 80)
+  }
+}
