@@ -170,8 +170,9 @@ One section alone
 - It's listed as often as its heading says, even inside a longer repeat. No slide carries into its first
   note from the bar before.
 - Its lines of the form are its heading's and those of the calls inside it.
-- Its copy has every line from its heading to the next heading, or to the call that ends it. So that
-  includes a declaration that's meant for the next section.
+- Its copy has every line from its heading to the next heading, or to the call that ends it. A line
+  that declares something after its last stave or call is left out whole, whatever else it says. It
+  leaves a blank line if a count, an ending or durations come next.
 - The copy declares the tuning, capo and time that the section was written with.
 - A call in it becomes the called name in parentheses, and then the staves that it plays, with their
   captions and remarks but no other text. Its count becomes repeat signs, unless the staves end in one.

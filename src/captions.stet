@@ -97,5 +97,5 @@ pub fn is_caption(text: Str) -> Bool {
       or durations.parse(text) is not none
       or is_count(text))
     and not chord_charts.is_shape(text)
-    and setup.declarations(text).all(declaration => declaration is :unclear(_))
+    and not setup.declares(text)
 }

@@ -34,7 +34,7 @@ fn is_verb(word: Str) -> Bool { word.lower_ascii()[..] is "play" | "repeat" }
 fn means_something_else(line: Str) -> Bool {
   directions.parse_row(line) is not none
     or directions.names_jump(line)
-    or setup.declarations(line).any(declaration => declaration is not :unclear(_))
+    or setup.declares(line)
     or is_tab(line)
 }
 

@@ -1,5 +1,8 @@
 // Writes the tidy copy of one section, as a song of its own. It has to be the same music as the
 // section's list, so whatever the section takes from the rest of the song is written out.
+import ./captions
+import ./directions
+import ./durations
 import ./form { Call, Extent, Stretch }
 import ./repeats { Cursor, Signs }
 import ./setup
@@ -25,7 +28,7 @@ pub fn write(piece: Song, extent: Extent, width: PageWidth) -> Text {
   copier.add_text(items[0])
   copier.add_captions_of(line => line < extent.heading)
   for passage in passages_of(piece) { copier.add_passage(passage) }
-  copier.add_text_before(items.size)
+  copier.add_last_text()
   copier.add_captions_of(line => extent.ends_by(line))
   "{tidy.write(copier.copied, width).trim_end()}\n"
 }
@@ -149,11 +152,37 @@ fn Copier.add_text_before(edit self, end: Size) {
   }
 }
 
+// A declaration after the last stave or call is meant for the next section, so it's left out.
+fn Copier.add_last_text(edit self) {
+  for at in @items_done..@items.size {
+    if not (@items[at] is :text(line) | :stray(line) and setup.declares(line.text)) { continue }
+
+    @add_text_before(at)
+    @items_done = at + 1
+    if would_direct_stave(@items[at + 1..]) { @add_text(:text(Line { number: 0, text: "" })) }
+  }
+
+  @add_text_before(@items.size)
+}
+
+// True if the first lines would give a count, an ending or durations to a stave that they touched.
+fn would_direct_stave(items: [Item]) -> Bool {
+  for item in items {
+    :text(line) = item else break
+    if not captions.is_caption(line.text) { break }
+    if durations.parse(line.text) is not none or directions.parse_row(line.text) is not none {
+      return true
+    }
+  }
+
+  false
+}
+
 // A heading with extra spaces doesn't part captions from a stave, so another section's stave may
 // have some of this one's lines. `is_outside` picks staves by their lines.
 fn Copier.add_captions_of(edit self, is_outside: fn(Int) -> Bool) {
   lines = @staves.filter_map((line, staff) => if is_outside(line) { staff.captions } else { none })
-  for line in lines.flat_map(captions => captions) {
+  for line in lines.flat_map(each => each) {
     if @extent.has(line.number) and not @piece.form.shaping_lines.has(line.number) {
       @add_text(:scrap(line.text))
     }

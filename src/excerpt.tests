@@ -14,9 +14,8 @@ test "the copy runs from the heading to the next one, or to the call that ends t
     == "[B] x2;slowly;e|-1-|;;la;e|-2-|;Play on"
 }
 
-test "it has no blank line at its end, even where wrapping adds one" {
-  expect copied("[B];e|-1-|;;Time:  slow and even 3/4 at  most", width: 20)
-    == "[B];e|-1-|;;Time:  slow and even;3/4 at  most"
+test "it has no blank line at its end, even before a line that's left out" {
+  expect copied("[B];e|-1-|;;Time:  slow and even 3/4 at  most", width: 20) == "[B];e|-1-|"
 }
 
 test "it declares what the section was written with" {
@@ -140,7 +139,7 @@ test "a declaration after the last stave or call is left out, and other text sta
       "la;;@",
       "@la",
       "la;@oh;@",
-      "@   la",
+      "oh;@   la",
       "try capo 4;@Capo 4 also works;Open G",
     ] {
       typed = "[A];e|:-0-:|;[B];{music};{text};{end}"
@@ -150,7 +149,11 @@ test "a declaration after the last stave or call is left out, and other text sta
   }
 }
 
-test "so is one before the call that ends the section, but not one before a call inside it" {
+test "an indented lyric after it needs no blank line" {
+  expect copied("[B];e|-1-|;Capo 5;   la") == "[B];e|-1-|;   la"
+}
+
+test "it's left out before the call that ends the section, but not before a call inside it" {
   expect copied("[A];e|-0-|;[B];e|-1-|;Capo 5;Play A") == "[B];e|-1-|"
   expect copied("[A];e|-0-|;[B];Time: 4/4;Play A;Capo 5") == "[B];Time: 4/4;(A);e|-0-|"
 }

@@ -74,6 +74,9 @@ fn with_meters_closed_up(line: Str) -> Text {
   parts.join(":")
 }
 
+// True if the line sets a tuning, a capo or a time signature, and doesn't just talk of one.
+pub fn declares(line: Str) -> Bool { declarations(line).any(found => found is not :unclear(_)) }
+
 pub fn retunes(line: Str) -> Bool { declarations(line).any(found => found is :tuning(_)) }
 
 // Looks among the rest of a line's text for a tuning that isn't followed.
