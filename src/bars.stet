@@ -106,6 +106,14 @@ fn erase_false_dots(edit grids: List<Grid>, strings: [StringLine]) {
   }
 }
 
+// For a bar that's redrawn or moved, where such a mark could make a repeat sign with another.
+pub fn Grid.erase_lone_dots(edit self) {
+  for edit row in @rows {
+    if row[..] is [mark, '-', ..] and other_dots.has(mark) { row[0] = '-' }
+    if row[..] is [.., '-', mark] and other_dots.has(mark) { row[row.size - 1] = '-' }
+  }
+}
+
 // A mark that touches a bar line, at a place in its string's body.
 data Dot { string: Size, at: Size, bar: Int, is_closing: Bool }
 

@@ -9,8 +9,11 @@ import ./tidy
 // Each of these lists its choices, with semicolons between them.
 const letters = "q;q;e;h;w;s;t;q.;e3;+q;~h;E;H;Q"
 const directions = "1.;2.;1,2.;3.;|1.---;x2;x3;(x3);[x3];[1;[2---;1st;2nd time;|1st ending---"
-const prose = "the;we;see;Am;G;la;let ring;twice;repeat;D.C.;[Riff;1];é;\";12;:;*;%;r:"
-const settings = "capo;2;3/4;Drop;D;tuning;Time:;time;in;in 6/8,;Time: 3 / 4"
+
+const prose =
+  "the;we;see;Am;G;la;let ring;twice;repeat;D.C.;[Riff;1];4x;x;x 3 2 0 1 0;é;\";12;:;*;%;r:"
+
+const settings = "capo;2;3/4;Drop;D;tuning;Time:;time;in;in 6/8,;Time: 3 / 4;no capo;6 = D;low E to"
 
 const headings =
   "[A];[A];[b1];[Bars 9-12];Riff;Verse 2;Chorus;chorus;Fill:;[The long and winding part]"
@@ -18,8 +21,11 @@ const headings =
 const calls =
   "Play A;Play A;(Repeat chorus);Play verse;repeat the riff;Play the long and winding part"
 
-const tab_scraps = "|;--5--;-----;...;e|-5-|;A5---;5h7;<--;(1-4);let-ring"
-const cells = "-;-;-;-;--;--;---; ;0;2;5;9;10;12;22;x;/;\\;h;p;b;r;s;~;(5);<12>;%;b1/2;pb;(a 2)"
+const tab_scraps = "|;--5--;-----;...;e|-5-|;A5---;5h7;<--;(1-4);let-ring;G--2--4;D-2-4-;-O-"
+
+const cells =
+  "-;-;-;-;--;--;---; ;0;2;5;9;10;12;22;x;/;\\;h;p;b;r;s;~;(5);<12>;%;b1/2;pb;(a 2);O;.;*"
+
 const labels = "e;e;E;e,B;e,B;Eb,Bb;D,A,E;G,D,A,E;e,B,G,D,A,E;E,A,D,G,B,e;D,A,G,D,A,D;,,,;,,,,,"
 
 const odd_labels =
@@ -27,7 +33,7 @@ const odd_labels =
 
 const chord_names = "E ;A ;D ;B  ;  G ;Am ;G/B ;Cmaj7    "
 const fingerings = "|0-2-2-1-0-0|;|x-x-0-2-3-2|;|x-x-x-x-x-x|;|10-12-12-11-10-10|"
-const bar_lines = "|;|;|;|;|;;||; |;|:;:|;:|:;|*;*|"
+const bar_lines = "|;|;|;|;|;;||; |;|:;:|;:|:;|*;*|;.|;|.;...|"
 const slips = ";;-;|;:;.;*;o;[;];\n;...; ;1"
 
 fn pick(edit rng: Rng, choices: Str) -> Text {
@@ -49,7 +55,8 @@ fn some_words(edit rng: Rng) -> Text {
 }
 
 fn some_stave(edit rng: Rng) -> List<Text> {
-  opening = pick(edit rng, bar_lines)
+  drawn = if rng.below(8) == 0 { "" } else { bar_lines }
+  opening = pick(edit rng, drawn)
   var rows = pick(edit rng, if rng.below(4) == 0 { odd_labels } else { labels })
     .split(',')
     .map(label => "{label}{opening}")
@@ -60,7 +67,7 @@ fn some_stave(edit rng: Rng) -> List<Text> {
       for edit row in rows { row = row.pad_end(width, '-') }
     }
 
-    closing = pick(edit rng, bar_lines)
+    closing = pick(edit rng, drawn)
     for edit row in rows { row.add(closing) }
   }
 

@@ -76,3 +76,17 @@ test "however the strings end, the tidy copy gains no sign" (
   text = "e|-0-|{a}|-----{b}{ends[0]}\nB|---|{c}|-----{d}{ends[1]}"
   for width in [20, 80] { expect listed(copied(text, width)) == listed(text) }
 }
+
+test "nor does a bar of one dot that's widened for its durations" {
+  text = each("r:     qe\ne|-0-.|-|\nB|----|.|", "r:     qe\ne|-0--|.|\nB|----|.|")
+  expect listed(copied(text)) == listed(text)
+}
+
+test "nor does a % that's written out in a section's copy" {
+  text = each(
+    "[B]\ne|-%.|-1--|\nB|---|---.|",
+    "[B]\ne|-%*|-1--|\nB|---|---*|",
+    "[A]\ne|-0-.|\nB|----|\n[B]\ne|-%-|-1--|\nB|---|---.|",
+  )
+  expect samples.keeps_sections(text, 80)
+}

@@ -315,6 +315,7 @@ pub fn Bar.spelled_out(self, all: [Bar]) -> Bar {
     }
   }
 
+  if @has_percent_sign() { bar.grid.erase_lone_dots() }
   bar
 }
 
@@ -385,7 +386,8 @@ fn Bar.widen(edit self, before: Size, after: Size) {
   claim durations.are_as_long(@marks, old @marks)
 
   for edit row in @grid.rows {
-    row = List.filled(before, '-') + row + List.filled(after, '-')
+    fill: Char = if row == ['.'] { '.' } else { '-' }  // A dash could make a repeat sign of a dot.
+    row = List.filled(before, fill) + row + List.filled(after, fill)
   }
 
   for edit mark in @marks { mark.column += before }
