@@ -166,3 +166,8 @@ test "what came after it doesn't come to be read with the stave" {
     expect samples.keeps_sections(typed, 80)
   }
 }
+
+test "a % is written out if the copy has to declare another tuning before it" {
+  typed = "[A];G|:-0-:|;D|:-0-:|;A|:-0-:|;E|:-0-:|;[B];Play A;e|-%-|;;e|-%-|;Drop C;e|-1-:|"
+  expect samples.keeps_sections(typed.replace(";", "\n"), 80)
+}
