@@ -176,7 +176,8 @@ One section alone
 - The copy declares the tuning, capo and time that the section was written with.
 - A call in it becomes the called name in parentheses, and then the staves that it plays, with their
   captions and remarks but no other text. Its count becomes repeat signs, unless the staves end in one.
-- A `%` is written out if the bar that it repeats no longer comes before it.
+- A `%` is written out if the bar that it repeats no longer comes before it, or if the copy may have to
+  declare a tuning between them.
 - If the repeat signs would be read another way without the rest of the song, the copy has none, and has
   its bars in the order of play.
 - A refused call that would be followed in the copy is put in quotes.

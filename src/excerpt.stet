@@ -107,8 +107,15 @@ fn Copier.add_passage(edit self, passage: Passage) {
     is_next = passage.bars.get(at - 1)?.bar == signed.bar - 1
     is_beside = is_next and signed.bar > staff.first_bar
 
-    // Between two staves that are called, the copy may have to declare another tuning.
-    keeps_source = if passage.call is none { is_next } else { is_beside and @has_strings_of(typed) }
+    // Between two staves that are called, or whose tunings the file doesn't name, the copy may have
+    // to declare another tuning.
+    may_retune = @has_tuning and typed.setup.tuning is none and not @has_strings_of(typed)
+    keeps_source = if passage.call is none {
+      is_next and not may_retune
+    } else {
+      is_beside and @has_strings_of(typed)
+    }
+
     var bar = if keeps_source { typed } else { typed.spelled_out(@piece.bars) }
     bar.set_signs(signed.signs)
     bar.keep_pairing(@piece.bars[..typed.same_as else signed.bar], @copied.bars)
