@@ -1,5 +1,8 @@
 # Reviews
 
+Bugs 1, 3, 4, 8 and 9 have been fixed since. So have three of the cases for the owner: a section's copy that
+ends with the next one's capo, and, by a warning, a letter `O` for 0 and `6th string = D`. The rest are open.
+
 ## 2027-01-07, at 126223d
 
 I ran the built program on about 200 small files: declarations among prose, remarks, counts, endings,

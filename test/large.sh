@@ -37,6 +37,23 @@ check remarks 480000 2> warnings
 expect_count "titles with a tuning" 5000 \
   "$("$PROGRAM" --only notes remarks 2>&1 > /dev/null | grep -c 'declare a tuning')"
 
+# Staves with no bar lines, each with a letter O, a count and talk that has to be reported.
+awk 'BEGIN {
+  for (stave = 0; stave < 5000; stave++) {
+    print "\nCapo 5 also works\nStandard tuning, low E dropped to D"
+    print "G--2--4--O--4-- Riff 1 4x\nD--2--4--5--4-- C = x 3 2 0 1 0\nA--0--2--3--2--"
+  }
+}' > slips
+check slips 220000 2> warnings
+expect_count "warnings of slips" 15000 "$("$PROGRAM" --only notes slips 2>&1 > /dev/null | wc -l)"
+
+awk 'BEGIN {
+  printf "e|"; for (bar = 0; bar < 20000; bar++) printf "-7*|-..|"
+  printf "\nB|"; for (bar = 0; bar < 20000; bar++) printf "-..|-5*|"
+  print ""
+}' > footnotes
+check footnotes 40000
+
 awk 'BEGIN {
   printf "r:"; for (note = 0; note < 50000; note++) printf " e "
   printf "\n  "; for (note = 0; note < 50000; note++) printf " la"
