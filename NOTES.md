@@ -9,23 +9,21 @@ None.
 3. A guess is always labeled as an estimate, and a duration that I wrote is never changed without a
    warning.
 4. Wrapping never separates the notes of a chord, or the digits of a fret.
-5. No note of mine is lost, and none is made up from lyrics or comments.
+5. No note of mine is lost, and none is made up from lyrics, comments, a chord chart or a remark after a
+   string's last bar line.
 6. The tidy copy is the same music at any width: reading it gives the same notes and rhythm, in the same
    order. A section's copy gives those of the section's list.
 7. My original file is never changed.
 8. A tuning in a heading, in a form that README.md lists, gives the same pitches as after `Tuning:`.
-9. A repeat that I wrote with a count or the word "repeat" is either played or reported.
+9. A repeat that I wrote with a count or the word "repeat" is either reported or played as I wrote it,
+   whatever stands beside it.
 10. On any line of text, its first capo, and any tuning that would be declared alone on its line, are
     either followed or reported. A capo that's reported changes no pitch.
-11. A remark after a string's last bar line never becomes a note.
-12. No note is made up from a chord chart.
-13. Where every note but a slide's or slur's end has its letter over it, each written rest is listed,
+11. Where every note but a slide's or slur's end has its letter over it, each written rest is listed,
     unless the whole bar is estimated with a warning.
-14. Every playing of a section has the same pitches, lengths and timing labels, in the same order.
-15. Every call is played whole or not at all, and no written bar drops out of the whole song's list.
-16. Each note that's listed for a section has the pitch, length and timing label that it has in the whole
-    song's list.
-17. A count is played as I wrote it, whatever stands beside it, or is reported.
+12. Every playing of a section has the same pitches, lengths and timing labels, in the same order, whether
+    it's listed alone or in the whole song.
+13. Every call is played whole or not at all, and no written bar drops out of the whole song's list.
 
 ## Other rules
 Staves
