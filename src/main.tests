@@ -1071,3 +1071,172 @@ test "a section's copy doesn't end with the next section's capo" with scenarios 
       == CommandResult { stdout: "{printed}\n" }
   })
 }
+
+test "touching frets are split, and take their written durations" with scenarios {
+  input = """
+    r: h   q q
+    e|-10--1214--|
+    B|--9--------|
+    """
+  notes = """
+    Tuning B3 E4, capo 0, time 4/4
+    {columns}
+    1    1    1       1     1      10   D5    74   1/2    written  2
+    1    1    1       1     2      9    G#4   68   1/2    written  3
+    1    1    3       2     1      12   E5    76   1/4    written  2
+    1    1    4       3     1      14   F#5   78   1/4    written  2
+    """
+  warning = "tabnotes: line 2: 1214 is read as 12 14\n"
+  expect_notes(input, notes, warning)
+}
+
+test "dots, triplets, ties and techniques are listed" with scenarios {
+  input = """
+    r:  h.   q    e3 e3 e3  q   +h
+    e|-<12>--5/-|-7-p5--x--(3)--3---|
+    """
+  notes = """
+    Tuning E4, capo 0, time 4/4
+    {columns}
+    1    1    1       1     1      12   E5    76   3/4    written  2     harmonic
+    1    1    4       2     1      5    A4    69   1/4    written  2     slide up
+    2    1    1       3     1      7    B4    71   1/12   written  2     slide from 5
+    2    1    1+1/3   4     1      5    A4    69   1/12   written  2     pull-off
+    2    1    1+2/3   5     1      x    muted -    1/12   written  2
+    2    1    2       6     1      3    G4    67   1/4    written  2     ghost
+    2    1    3       7     1      3    G4    67   1/2    written  2     tied
+    """
+  expect_notes(input, notes)
+}
+
+test "the options' tuning, capo and time are written into the tidy copy" with scenarios {
+  printed = """
+    Tuning: D2 A2 D3 G3 B3 E4
+    Capo: 2
+    Time: 3/4
+    e|-0-|
+    B|---|
+    G|---|
+    D|---|
+    A|---|
+    D|-0-|
+
+    Tuning D2 A2 D3 G3 B3 E4, capo 2, time 3/4
+    {columns}
+    1    1    1       1     1      0    F#4   66   3/4    estimate 1
+    1    1    1       1     6      0    E2    40   3/4    estimate 6
+    """
+  with_tool(() => {
+    scenarios.write_file("song.txt", outer_strings)
+    expect run_command("song.txt --tuning 'drop d' --capo 2 --time 3/4")
+      == CommandResult { stdout: "{printed}\n" }
+  })
+}
+
+test "a wide bar is broken, and a lyric's wrapped count is quoted" with scenarios {
+  input = """
+    e|-10--12--14--15--17--15--14--12--|
+    B|-12--13--15--17--19--17--15--13--|
+
+    Carry me home again x2
+    """
+  printed = """
+    e|-10--12--14-...
+    B|-12--13--15-...
+
+    e...-15--17--15-...
+    B...-17--19--17-...
+
+    e...-14--12--|
+    B...-15--13--|
+
+    Carry me home again
+    "x2"
+    """
+  warning = "tabnotes: line 4: this direction isn't followed\n"
+  with_tool(() => {
+    expect run_command("--only tidy --width 20", input: input)
+      == CommandResult { stdout: "{printed}\n", stderr: warning }
+  })
+}
+
+test "a section's copy declares its capo, and writes out its call and its %" with scenarios {
+  input = """
+    Capo 2
+    Riff A
+    e|-0-2-|
+
+    [Verse]
+    Play Riff A x3
+    e|-%-|-3-|
+    """
+  printed = """
+    [Verse]
+    (Riff A)
+    Capo: 2
+    e|:-0-2-:| x3
+
+    e|-0-2-|-3-|
+    """
+  with_tool(() => {
+    expect run_command("--section verse --only tidy", input: input)
+      == CommandResult { stdout: "{printed}\n" }
+  })
+}
+
+test "a bass stave with its thick string on top is turned over" with scenarios {
+  input = """
+    E|-0-|
+    A|---|
+    D|-2-|
+    G|---|
+    """
+  printed = """
+    G|---|
+    D|-2-|
+    A|---|
+    E|-0-|
+
+    Tuning E1 A1 D2 G2, capo 0, time 4/4
+    {columns}
+    1    1    1       1     2      2    E2    40   1      estimate 3
+    1    1    1       1     4      0    E1    28   1      estimate 1
+    """
+  with_tool(() => {
+    expect run_command("", input: input) == CommandResult { stdout: "{printed}\n" }
+  })
+}
+
+test "nested repeats are played, and a jump is reported" with scenarios {
+  input = """
+    e|:-0-|:-1-:|-3-:|
+
+    D.C. al Fine
+    """
+  notes = """
+    Tuning E4, capo 0, time 4/4
+    {columns}
+    1    1    1       1     1      0    E4    64   1      estimate 1
+    2    1    1       2     1      1    F4    65   1      estimate 1
+    2    2    1       3     1      1    F4    65   1      estimate 1
+    3    1    1       4     1      3    G4    67   1      estimate 1
+    1    2    1       5     1      0    E4    64   1      estimate 1
+    2    3    1       6     1      1    F4    65   1      estimate 1
+    2    4    1       7     1      1    F4    65   1      estimate 1
+    3    2    1       8     1      3    G4    67   1      estimate 1
+    """
+  warning = "tabnotes: line 3: this direction isn't followed\n"
+  expect_notes(input, notes, warning)
+}
+
+test "a title, a chord's shape and a lyric are no tablature" with scenarios {
+  input = """
+    Evening Study
+    C x32010
+    Down by the river
+    """
+  message = "tabnotes: no tablature was found\n"
+  with_tool(() => {
+    expect run_command("", input: input) == CommandResult { exit_code: 1, stderr: message }
+  })
+}
