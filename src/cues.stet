@@ -5,6 +5,7 @@ import ./directions
 import ./repeats { Times }
 import ./setup
 import ./source { Line }
+import ./split { non_letters }
 import ./string_line
 
 // The name is spelled as it was typed, without brackets, a colon or extra spaces.
@@ -156,8 +157,6 @@ pub fn stand_in_for(name: Str) -> Text? {
   (_, tag) = try cut_usual(name)
   if tag.bytes.all(byte => byte.is_digit()) { kind_of(name) } else { none }
 }
-
-const non_letters = ascii_set_where(byte => byte is not 'a'..='z')
 
 pub fn mentions_usual(text: Str) -> Bool {
   text.lower_ascii().split_in(non_letters).any(word => usual_names.has(word))

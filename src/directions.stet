@@ -4,6 +4,7 @@ import ./captions { Caption }
 import ./chord_charts { stops_per_shape }
 import ./repeats { Ending, Signs, Times }
 import ./source { Line }
+import ./split { non_letters }
 
 // Finds a count in a remark, and also returns the rest of the remark.
 pub fn take_count(remark: Str) -> (Times, Text)? {
@@ -50,7 +51,7 @@ fn without_muted_strings(text: Str) -> Text {
 
   var marked = copy text.bytes, start = 0
   for phrase in text.bytes.split_where(byte => stop_ends.has(byte)) {
-    words = source.words_of(phrase.utf8_lossy())
+    words = source.placed_words(phrase.utf8_lossy())
     for run in words.chunks_by(word => is_fret(word.text)) {
       for word in run[..shape_size(run.map(word => word.text))] {
         if word.text == "x" { marked[start + word.column] = '_' }
@@ -110,7 +111,7 @@ pub fn parse_row(line: Str) -> List<(Int, Direction)>? {
   chars = line.char_list()
   unruled = line.replace("--", "  ").replace("_", " ").replace("|", " ").replace("[", " ")
   var row = List<(Int, Direction)>(), follows_ordinal = false
-  for word in source.words_of(unruled.lower_ascii()) {
+  for word in source.placed_words(unruled.lower_ascii()) {
     if word.text == "-" { continue }
 
     text = word.text.trim_suffix("-")
@@ -241,8 +242,6 @@ pub fn names_jump(line: Str) -> Bool {
   ["D.C.", "D.S."].any(mark => line.contains(mark))
     or ["da capo", "dal segno", "to coda", "al coda"].any(mark => line.lower_ascii().contains(mark))
 }
-
-const non_letters = ascii_set_where(byte => byte is not 'a'..='z')
 
 // True of text with the word "repeat" or a count, whatever punctuation is around it.
 pub fn mentions_repeat(line: Str) -> Bool {

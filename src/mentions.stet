@@ -1,5 +1,6 @@
 // Finds the tunings and capos that stand among other text, as in "Everlong (Drop D)".
 import ./setup
+import ./split { non_letters }
 import ./tuning { Tuning }
 
 // Returns those that would be declared if they were alone on a line.
@@ -18,7 +19,7 @@ fn in_words(text: Str) -> List<Tuning> {
   lower = text.lower_ascii()
   if not key_words.any(key => lower.contains(key)) { return [] }
 
-  words = words_of(text)
+  words = split.at_any_punctuation(text)
   is_key = words.map(word => key_words.has(word.lower_ascii()))
   var found = List<Tuning>(), at = 0
   while at < words.size {
@@ -45,7 +46,7 @@ fn with_notes(text: Str) -> List<Tuning> {
   var found = List<Tuning>(), before = text[..0]
   for part in text.split('(') {
     if part.cut(')') is (notes, some(_)) and tuning.parse_notes(notes) is not none {
-      words = words_of(before).last_items(most_words).list()
+      words = split.at_any_punctuation(before).last_items(most_words).list()
       for from in 0..words.size {
         if setup.tuning_alone("{words[from..].join(" ")} ({notes})") is some(named) {
           found.push(named)
@@ -65,7 +66,7 @@ pub fn speaks_of_retuning(text: Str) -> Bool {
   if lowers(lower) { return true }
   if not lower.contains("tun") { return false }
 
-  words = words_of(lower)
+  words = split.at_any_punctuation(lower)
   words.first() == "tune" or words.any(word => retuning_words.has(word))
 }
 
@@ -78,7 +79,7 @@ pub fn lowers(text: Str) -> Bool {
   lower = text.lower_ascii()
   if not ["step", "tone"].any(unit => lower.contains(unit)) { return false }
 
-  words = words_of(lower)
+  words = split.at_any_punctuation(lower)
   (any at in 0..words.size { ends_with_interval(words[..at + 1]) })
     and words.any(word => word is "down" | "lower" | "lowered" | "flat" | "below")
     and not ["bend", "slide", "release"].any(technique => lower.contains(technique))
@@ -92,26 +93,14 @@ fn ends_with_interval(words: [Text]) -> Bool {
 
 const amounts: List<Text> = ["half", "½", "whole", "full", "one", "two", "three", "1", "2", "3"]
 
-const non_letters = ascii_set_where(byte => byte is not 'a'..='z')
-
 // True whatever touches the word, as in "Capo2" and "Drop D/capo 2".
 pub fn speaks_of_capo(text: Str) -> Bool {
   lower = text.lower_ascii()
   lower.contains("capo")
-    and words_of(lower).any(word => word.split_in(non_letters).any(part => is_capo(part)))
+    and split.at_any_punctuation(lower)
+      .any(word => word.split_in(non_letters).any(part => is_capo(part)))
 }
 
 fn is_capo(word: Str) -> Bool {
   word is "capo" | "capos" | "capoed" | "capodastro" | "capotasto"
-}
-
-// Splits at any punctuation, even curly quotes and long dashes, but not inside "C#" or "1/2".
-fn words_of(text: Str) -> List<Text> {
-  var plain = ""
-  for char in text.replace("1/2", "½").replace("##", " ").chars {
-    is_kept = char is 'a'..='z' | 'A'..='Z' | '0'..='9' | '#' | '♯' | '♭' | '½'
-    plain.push_char(if is_kept { char } else { ' ' })
-  }
-
-  plain.words().map(word => Text(word.trim_prefix("#")))
 }

@@ -1,5 +1,6 @@
 // Finds talk that sends one string to a note, as "low E dropped to D" and "6 = D" do.
 import ./pitch { NoteName }
+import ./split { aside_mark }
 import ./tuning { Tuning }
 
 // True if the line sends a string to a note that it doesn't have in the line's own tuning.
@@ -7,7 +8,7 @@ pub fn go_beyond(line: Str, declared: Tuning?) -> Bool {
   if not line.has('=') and not line.lower_ascii().contains("to") { return false }
 
   usual = tuning.standard(declared?.pitches.size else 0) else tuning.guitar
-  for clause, words in clauses_of(line) {
+  for clause, words in split.into_marked_clauses(line) {
     for at in 0..words.size {
       rest = words[at..]
       (places, note) = sent_by_name(rest, usual)
@@ -26,24 +27,6 @@ pub fn go_beyond(line: Str, declared: Tuning?) -> Bool {
   }
 
   false
-}
-
-// Stands for a bracket, a colon or a dash, which sets words off but doesn't end their clause.
-const mark = ":"
-
-fn clauses_of(line: Str) -> List<List<Text>> {
-  var plain = ""
-  for char in line.replace(" - ", mark).replace("1/2", "half").chars {
-    match char {
-      'a'..='z' | 'A'..='Z' | '0'..='9' | '#' | '♯' | '♭' => plain.push_char(char)
-      '=' => plain.add(" = ")
-      '(' | ')' | '[' | ']' | ':' => plain.add(" {mark} ")
-      ',' | ';' | '.' | '!' | '?' => plain.push(';')
-      else => plain.push(' ')
-    }
-  }
-
-  plain.split(';').map(clause => clause.words().map(word => Text(word)))
 }
 
 // The places in a tuning of the strings that may be meant, from the thinnest, and their new note.
@@ -88,12 +71,12 @@ fn sent_by_number(words: [Text], before: [Text], is_first: Bool, has_tuning: Boo
 
   (note, after) = try note_in(words[2..])
   is_set_off = if has_tuning {
-    before.is_empty() or before.last() == mark or before.get(before.size - 2) == "="
+    before.is_empty() or before.last() == aside_mark or before.get(before.size - 2) == "="
   } else {
-    is_first and before.all(word => word == mark)
+    is_first and before.all(word => word == aside_mark)
   }
 
-  is_whole = after.first() is not some(next) or next == mark or number_of(next) is not none
+  is_whole = after.first() is not some(next) or next == aside_mark or number_of(next) is not none
   if is_set_off and is_whole { ([number - 1], note) } else { none }
 }
 
@@ -132,7 +115,7 @@ const linking_words: List<Text> = [
 
 // True of a word that may well stand between a string's name and its new note.
 fn is_link(word: Str) -> Bool {
-  word == mark
+  word == aside_mark
     or linking_words.has(word)
     or note_named(word) is not none
     or (number_of(word) else ordinal_of(word)) is not none
@@ -145,7 +128,7 @@ fn note_in(words: [Text]) -> (NoteName, [Text])? {
     some("flat") => (NoteName { ..note, accidental: :flat }, words[2..])
     some("sharp") => (NoteName { ..note, accidental: :sharp }, words[2..])
     some("string") => none
-    some(next) if words[0] == "a" and next != mark => none
+    some(next) if words[0] == "a" and next != aside_mark => none
     else => (note, words[1..])
   }
 }

@@ -4,6 +4,7 @@ import ./mentions
 import ./pitch { Fret }
 import ./retuned_strings
 import ./source
+import ./split
 import ./tuning { Tuning }
 
 pub type BeatCount = Int where 1 <= it <= 99
@@ -46,7 +47,7 @@ pub fn Setup.apply(edit self, declaration: Declaration) {
 
 pub fn declarations(typed: Str) -> List<Declaration> {
   line = with_meters_closed_up(typed)
-  words = words_of(line)
+  words = split.into_keywords(line)
   listed = read_list(line, words)
   named = listed?.tuning else find_tuning(line, words)
   meter = listed?.meter else find_meter(line, words)
@@ -68,7 +69,7 @@ fn with_meters_closed_up(line: Str) -> Text {
       parts.push(part)
     }
 
-    follows_label = words_of(part)[..] is [.., "time"] | [.., "time", "signature"]
+    follows_label = split.into_keywords(part)[..] is [.., "time"] | [.., "time", "signature"]
   }
 
   parts.join(":")
@@ -97,7 +98,7 @@ fn find_passed_over(line: Str, named: Declaration?) -> Declaration? {
 pub fn tuning_alone(text: Str) -> Tuning? {
   if not is_about_tuning_alone(text) { return none }
 
-  some(:tuning(named)) = find_tuning(text, words_of(text)) else return none
+  some(:tuning(named)) = find_tuning(text, split.into_keywords(text)) else return none
   named
 }
 
@@ -109,7 +110,7 @@ fn read_list(line: Str, words: [Text]) -> Listed? {
   if not (words.has("capo") or line.has('/')) or is_quoted(line) { return none }
 
   // The tuning may have commas of its own, so it's whatever lies between the other items.
-  items = line.split(',').filter(item => not words_of(item).is_empty())
+  items = line.split(',').filter(item => not split.into_keywords(item).is_empty())
   first = try items.find_where(item => setting_in(item) is none)
   last = try items.find_last_where(item => setting_in(item) is none)
   settings = (items[..first] + items[last + 1..]).filter_map(item => setting_in(item))
@@ -119,13 +120,13 @@ fn read_list(line: Str, words: [Text]) -> Listed? {
   text = items[first..last + 1].join(",")
   if not is_about_tuning_alone(text) { return none }
 
-  named = try find_tuning(text, words_of(text))
+  named = try find_tuning(text, split.into_keywords(text))
   Listed { text, tuning: named, meter: if named is :tuning(_) { meters.first() } else { none } }
 }
 
 // Reads text that declares a capo or a time signature, and says nothing more.
 fn setting_in(item: Str) -> Declaration? {
-  words = words_of(item)
+  words = split.into_keywords(item)
   found = try (find_capo(item, words) else find_meter(item.trim(), words))
   is_plain = words.all(word => match found {
     :capo(fret) => word == "capo" or capo_words.has(word) or fret_of(word) == fret
@@ -139,7 +140,7 @@ fn setting_in(item: Str) -> Declaration? {
 const meter_words: List<Text> = ["in", "time", "meter", "metre", "signature", "sig"]
 
 fn is_about_tuning_alone(text: Str) -> Bool {
-  not words_of(text).has("capo")
+  not split.into_keywords(text).has("capo")
     and (heading_of(text) == :clear
       or (cut_at_notes(text) is (name, some(_)) and not name.has(','))
       or tuning_words(unread_text(text)).is_empty())
@@ -147,26 +148,6 @@ fn is_about_tuning_alone(text: Str) -> Bool {
 
 // The tidy copy quotes scraps of lyrics.
 fn is_quoted(line: Str) -> Bool { line.trim_start().starts_with("\"") }
-
-const clause_ends = ascii_set(";()[]\{}|*.")
-const word_ends = ascii_set(" ,:=-\"!#")
-
-fn words_of(text: Str) -> List<Text> {
-  text.lower_ascii()
-    .split_in(clause_ends)
-    .flat_map(clause => clause.split_in(word_ends).map(word => Text(word)))
-    .filter(word => not word.is_empty())
-}
-
-// Splits at punctuation, and at the wide gaps of a line such as "Key: G    Capo: 2".
-fn clauses_of(text: Str) -> List<Text> {
-  text
-    .replace(" - ", ";")
-    .replace("  ", ";")
-    .replace(",", ";")
-    .split_in(clause_ends)
-    .map(part => Text(part))
-}
 
 fn find_tuning(line: Str, words: [Text]) -> Declaration? {
   joined = " {words.join(" ")} "
@@ -215,14 +196,14 @@ fn heading_of(line: Str) -> Heading? {
 fn cut_at_notes(line: Str) -> (Str, Str?) {
   (name, some(rest)) = line.cut('(') else return (line, none)
   (notes, some(after)) = rest.cut(')') else return (line, none)
-  is_named = not words_of(name).is_empty() and words_before_capo(after).is_empty()
+  is_named = not split.into_keywords(name).is_empty() and words_before_capo(after).is_empty()
   if not is_named or tuning.parse_notes(notes) is none { return (line, none) }
 
   (name, notes.trim())
 }
 
 fn words_before_capo(text: Str) -> List<Text> {
-  words = words_of(text)
+  words = split.into_keywords(text)
   if not words.has("capo") { return words }
 
   end = words.find_where(word => word is "capo" | "no" | "with") else panic("one of them is capo")
@@ -235,7 +216,7 @@ fn read_tuning(line: Str) -> Declaration {
   for clause in tuning_clauses(line) {
     if spelled_by(clause) is some(one) {
       found.push(one)
-    } else if words_of(clause).any(word => word is "down" | "up") {
+    } else if split.into_keywords(clause).any(word => word is "down" | "up") {
       is_clear = false
     } else if mentions.lowers(clause) {
       is_lowered = true
@@ -256,8 +237,11 @@ fn read_tuning(line: Str) -> Declaration {
 fn tuning_clauses(line: Str) -> List<Text> {
   if cut_at_notes(line).1 is none and spelled_by(line) is not none { return [line] }
 
-  line.split_in(clause_ends)
-    .flat_map(part => if spelled_by(part) is none { clauses_of(part) } else { [Text(part)].list() })
+  line.split_in(split.clause_ends).flat_map(part => if spelled_by(part) is none {
+    split.into_clauses(part)
+  } else {
+    [Text(part)].list()
+  })
 }
 
 // The text that read_tuning takes no notice of.
@@ -275,11 +259,9 @@ fn unread_text(line: Str) -> Text {
 
 pub fn spelled_by(text: Str) -> Tuning? { tuning.parse(tuning_words(text)) }
 
-const tuning_word_ends = ascii_set(" ,:=;()[]\{}|*.")
-
 // Keeps the words that could spell a tuning, up to any that are about the capo.
 fn tuning_words(text: Str) -> Text {
-  cut_at_capo(text).0.split_in(tuning_word_ends).filter(word => not is_filler(word)).join(" ")
+  cut_at_capo(text).0.split_in(split.spelling_ends).filter(word => not is_filler(word)).join(" ")
 }
 
 fn is_filler(word: Str) -> Bool {
@@ -289,8 +271,8 @@ fn is_filler(word: Str) -> Bool {
 
 fn cut_at_capo(text: Str) -> (Str, Str) {
   var at = 0
-  for word in text.lower_ascii().split_in(tuning_word_ends) {
-    if word is "capo" | "no" | "with" and words_of(text).has("capo") {
+  for word in text.lower_ascii().split_in(split.spelling_ends) {
+    if word is "capo" | "no" | "with" and split.into_keywords(text).has("capo") {
       return (text[..at], text[at..])
     }
 
@@ -322,7 +304,9 @@ const word_gaps = ascii_set(" -")
 
 // Returns the fret, and the text that follows the capo's phrase. `at` is the word "capo".
 fn read_capo(line: Str, words: [Text], at: Size) -> (Fret, Str)? {
-  clause = words_of(try clauses_of(line).first_where(text => words_of(text).has("capo")))
+  clause = split.into_keywords(
+    try split.into_clauses(line).first_where(text => split.into_keywords(text).has("capo"))
+  )
   lead = clause[..try clause.find("capo")]
   is_plain =
     lead.has("tuning") or lead.all(word => capo_words.has(word) or fret_of(word) is not none)
@@ -374,19 +358,20 @@ fn runs_into_talk(after: Str) -> Bool {
 }
 
 fn starts_with_meter(text: Str) -> Bool {
-  words_of(text).first_where(word => not meter_words.has(word)) is some(word)
+  split.into_keywords(text).first_where(word => not meter_words.has(word)) is some(word)
     and parse_fraction(word) is not none
 }
 
 // A tuning's name counts even if it isn't followed. "Standard" alone has to end its clause.
 fn starts_with_tuning(text: Str) -> Bool {
   if text.starts_with("is ") { return false }
-  if tuning.is_known(tuning_words(clauses_of(text)[0])) { return true }
+  if tuning.is_known(tuning_words(split.into_clauses(text)[0])) { return true }
 
   words = text.trim_prefix("in ").words().list().first_items(mentions.most_words).list()
   any size in 1..=words.size {
     phrase = words[..size].join(" ")
-    heading_of(phrase) is not none or find_tuning(phrase, words_of(phrase)) is some(:tuning(_))
+    heading_of(phrase) is not none
+      or find_tuning(phrase, split.into_keywords(phrase)) is some(:tuning(_))
   }
 }
 
@@ -438,7 +423,8 @@ fn find_meter(line: Str, words: [Text]) -> Declaration? {
     meter = parse_meter(word) else continue
     if meter.beats == 1 { continue }
     is_alone = not line.starts_with("    ")
-      and clauses_of(line).any(clause => words_of(clause).filter(other => other != "in") == [word])
+      and split.into_clauses(line)
+        .any(clause => split.into_keywords(clause).filter(other => other != "in") == [word])
     if is_alone or after_in.has(word) or words.has("time") { return :meter(meter) }
   }
 

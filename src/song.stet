@@ -215,7 +215,7 @@ fn Song.add_passage(edit self, passage: Passage) {
 }
 
 fn add_words(edit added: List<Bar>, grids: [Grid], caption: Caption) {
-  for word in source.words_of(caption.line.text) {
+  for word in source.placed_words(caption.line.text) {
     column = word.column + caption.shift
     (at, _) = bars.locate(grids, column)
     placed = Word { ..word, column: column - grids[at].column }

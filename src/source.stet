@@ -91,7 +91,8 @@ pub fn in_columns(line: Str) -> Text {
 
 pub data Word { column: Int, text: Text }
 
-pub fn words_of(line: Str) -> List<Word> {
+// Splits only at spaces, for a line whose words stand over or under the notes.
+pub fn placed_words(line: Str) -> List<Word> {
   var words = List<Word>(), column = 0
   for text in line.split(' ') {
     if not text.is_empty() { words.push(Word { column, text }) }
