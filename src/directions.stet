@@ -2,6 +2,7 @@
 import ./bars { Grid }
 import ./captions { Caption }
 import ./chord_charts { stops_per_shape }
+import ./ordinals
 import ./repeats { Ending, Signs, Times }
 import ./source { Line }
 import ./split { non_letters }
@@ -122,17 +123,15 @@ pub fn parse_row(line: Str) -> List<(Int, Direction)>? {
       row.push((word.column, :ending(try parse_ending(text, is_bracketed))))
     }
 
-    follows_ordinal = ordinals.has(text)
+    follows_ordinal = ordinals.from_digit(text) is not none
   }
 
   if row.is_empty() { none } else { row }
 }
 
-const ordinals: List<Text> = ["1st", "2nd", "3rd", "4th", "5th", "6th", "7th", "8th", "9th"]
-
 // Reads "1.", "1,2.", "1st", or the digit of "[1".
 fn parse_ending(word: Str, is_bracketed: Bool) -> Ending? {
-  if ordinals.has(word) or (is_bracketed and word.size == 1) {
+  if ordinals.from_digit(word) is not none or (is_bracketed and word.size == 1) {
     pass = try Times.of(try word[0].to_digit(10))
     return Ending { first: pass, last: pass }
   }

@@ -1,4 +1,5 @@
 // Reads what stands before a string's tab: its name, its number, or both.
+import ./ordinals
 import ./pitch { NoteName, Octave }
 import ./source
 import ./string_line { continued }
@@ -43,8 +44,7 @@ fn read_numbered(chars: [Char]) -> (Label, Int)? {
   (before, digit, after) = try cut_at_digit(text)
   if not (1 <= digit <= tuning.most_strings) { return none }
 
-  rest =
-    ["st", "nd", "rd", "th"].filter_map(ending => after.strip_prefix(ending)).first() else after
+  rest = ordinals.suffixes.filter_map(suffix => after.strip_prefix(suffix)).first() else after
   first = before.trim_chars(punctuation)
   second = rest.trim_chars(punctuation)
   if first.is_empty() and second.is_empty() { return (Label { number: digit }, end) }

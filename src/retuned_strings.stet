@@ -1,4 +1,5 @@
 // Finds talk that sends one string to a note, as "low E dropped to D" and "6 = D" do.
+import ./ordinals
 import ./pitch { NoteName }
 import ./split { aside_mark }
 import ./tuning { Tuning }
@@ -94,16 +95,9 @@ fn number_of(word: Str) -> Int? {
   }
 }
 
-table ordinal_of(word: Str) -> Int? {
-  "1st" or "first"   => 1
-  "2nd" or "second"  => 2
-  "3rd" or "third"   => 3
-  "4th" or "fourth"  => 4
-  "5th" or "fifth"   => 5
-  "6th" or "sixth"   => 6
-  "7th" or "seventh" => 7
-  "8th" or "eighth"  => 8
-  else               => none
+fn ordinal_of(word: Str) -> Int? {
+  number = try (ordinals.from_digit(word) else ordinals.from_word(word))
+  if number <= tuning.most_strings { number } else { none }
 }
 
 const linking_words: List<Text> = [

@@ -1,6 +1,7 @@
 // The tuning, capo and time signature, and the lines of text that declare them.
 import unicode
 import ./mentions
+import ./ordinals
 import ./pitch { Fret }
 import ./retuned_strings
 import ./source
@@ -327,7 +328,7 @@ fn read_capo(line: Str, words: [Text], at: Size) -> (Fret, Str)? {
   next = if rest.get(0) is some(' ' | '-') { words.get(place + 1) else "" } else { "" }
   is_longer = (next is "fret" | "position" or (named[0] == "no" and next == "capo"))
     and rest.trim_chars(word_gaps).lower_ascii().starts_with(next)
-  if ordinals.has(named[0]) and not (is_longer and next == "fret") { return none }
+  if ordinal_fret(named[0]) is not none and not (is_longer and next == "fret") { return none }
 
   (try fret_of(named[0]), if is_longer { around_word(line, words, place + 1).1 } else { rest })
 }
@@ -375,35 +376,33 @@ fn starts_with_tuning(text: Str) -> Bool {
   }
 }
 
-const ordinals: List<Text> = [
-  "first", "second", "third", "fourth", "fifth", "sixth", "seventh", "eighth", "ninth", "tenth",
-  "eleventh", "twelfth",
-]
-
 const capo_words: List<Text> = [
   "a", "the", "your", "with", "without", "and", "use", "put", "place", "play", "played", "on", "at",
   "is", "fret", "position",
 ]
 
 table fret_of(word: Str) -> Fret? {
-  "no" or "none" or "off"        => 0
-  "i" or "one" or "first"        => 1
-  "ii" or "two" or "second"      => 2
-  "iii" or "three" or "third"    => 3
-  "iv" or "four" or "fourth"     => 4
-  "v" or "five" or "fifth"       => 5
-  "vi" or "six" or "sixth"       => 6
-  "vii" or "seven" or "seventh"  => 7
-  "viii" or "eight" or "eighth"  => 8
-  "ix" or "nine" or "ninth"      => 9
-  "x" or "ten" or "tenth"        => 10
-  "xi" or "eleven" or "eleventh" => 11
-  "xii" or "twelve" or "twelfth" => 12
-  else                           => numbered_fret(word)
+  "no" or "none" or "off" => 0
+  "i" or "one"            => 1
+  "ii" or "two"           => 2
+  "iii" or "three"        => 3
+  "iv" or "four"          => 4
+  "v" or "five"           => 5
+  "vi" or "six"           => 6
+  "vii" or "seven"        => 7
+  "viii" or "eight"       => 8
+  "ix" or "nine"          => 9
+  "x" or "ten"            => 10
+  "xi" or "eleven"        => 11
+  "xii" or "twelve"       => 12
+  else                    => ordinal_fret(word) else numbered_fret(word)
 }
 
+fn ordinal_fret(word: Str) -> Fret? { Fret.of(try ordinals.from_word(word)) }
+
 fn numbered_fret(word: Str) -> Fret? {
-  digits = word.trim_suffix("st").trim_suffix("nd").trim_suffix("rd").trim_suffix("th")
+  var digits = word
+  for suffix in ordinals.suffixes { digits = digits.trim_suffix(suffix) }
   Fret.of(try digits.parse_digits(10))
 }
 
