@@ -1,7 +1,7 @@
 // Finds the tunings and capos that stand among other text, as in "Everlong (Drop D)".
-import ./setup
 import ./split { non_letters }
 import ./tuning { Tuning }
+import ./tuning_reader { most_words }
 
 // Returns those that would be declared if they were alone on a line.
 pub fn tunings_in(text: Str) -> List<Tuning> { in_words(text) + with_notes(text) }
@@ -10,9 +10,6 @@ pub fn tunings_in(text: Str) -> List<Tuning> { in_words(text) + with_notes(text)
 const key_words: List<Text> = [
   "drop", "dropped", "standard", "dadgad", "step", "tone", "semitone", "tuning", "tune", "tuned",
 ]
-
-// "Tune to" and a note for each string.
-pub const most_words = 2 + tuning.most_strings
 
 // Takes the longest phrase at each place, since "Drop D, down 1 step" is one tuning.
 fn in_words(text: Str) -> List<Tuning> {
@@ -28,7 +25,8 @@ fn in_words(text: Str) -> List<Tuning> {
       if not is_key[at..end].has(true) { break }
 
       phrase = words[at..end].join(" ")
-      if setup.spelled_by(phrase) is not none and setup.tuning_alone(phrase) is some(named) {
+      if tuning_reader.spelled_by(phrase) is not none
+          and tuning_reader.tuning_alone(phrase) is some(named) {
         found.push(named)
         next = end
         break
@@ -48,7 +46,7 @@ fn with_notes(text: Str) -> List<Tuning> {
     if part.cut(')') is (notes, some(_)) and tuning.parse_notes(notes) is not none {
       words = split.at_any_punctuation(before).last_items(most_words).list()
       for from in 0..words.size {
-        if setup.tuning_alone("{words[from..].join(" ")} ({notes})") is some(named) {
+        if tuning_reader.tuning_alone("{words[from..].join(" ")} ({notes})") is some(named) {
           found.push(named)
         }
       }
@@ -63,7 +61,7 @@ fn with_notes(text: Str) -> List<Tuning> {
 // True of "Tuned: DGDGBD" and "Two steps lower", which aren't declarations even when alone.
 pub fn speaks_of_retuning(text: Str) -> Bool {
   lower = text.lower_ascii()
-  if lowers(lower) { return true }
+  if tuning_reader.lowers(lower) { return true }
   if not lower.contains("tun") { return false }
 
   words = split.at_any_punctuation(lower)
@@ -73,25 +71,6 @@ pub fn speaks_of_retuning(text: Str) -> Bool {
 const retuning_words: List<Text> = [
   "tuned", "tunings", "retune", "retuned", "detune", "detuned", "downtuned",
 ]
-
-// True of an interval that goes down, as in "half a step flat", unless it's a bend's or a slide's.
-pub fn lowers(text: Str) -> Bool {
-  lower = text.lower_ascii()
-  if not ["step", "tone"].any(unit => lower.contains(unit)) { return false }
-
-  words = split.at_any_punctuation(lower)
-  (any at in 0..words.size { ends_with_interval(words[..at + 1]) })
-    and words.any(word => word is "down" | "lower" | "lowered" | "flat" | "below")
-    and not ["bend", "slide", "release"].any(technique => lower.contains(technique))
-}
-
-fn ends_with_interval(words: [Text]) -> Bool {
-  unit = words[words.size - 1].trim_suffix("s")
-  unit == "semitone"
-    or (unit is "step" | "tone" and words.last_items(3).any(word => amounts.has(word)))
-}
-
-const amounts: List<Text> = ["half", "½", "whole", "full", "one", "two", "three", "1", "2", "3"]
 
 // True whatever touches the word, as in "Capo2" and "Drop D/capo 2".
 pub fn speaks_of_capo(text: Str) -> Bool {
