@@ -1,8 +1,8 @@
 // Ties the lines that touch a stave, such as durations, chord names and lyrics, to that stave.
 import ./chord_charts
+import ./declarations
 import ./directions { is_count }
 import ./durations
-import ./setup
 import ./source { Line }
 import ./staves { Block, Stave }
 
@@ -97,5 +97,5 @@ pub fn is_caption(text: Str) -> Bool {
       or durations.parse(text) is not none
       or is_count(text))
     and not chord_charts.is_shape(text)
-    and not setup.declares(text)
+    and not declarations.has_any(text)
 }

@@ -1,9 +1,9 @@
 // Reads the lines that give a song its form: headings such as "[Intro] (x2)", and calls such as
 // "Play Riff A x2, the chorus".
 import unicode
+import ./declarations
 import ./directions
 import ./repeats { Times }
-import ./setup
 import ./source { Line }
 import ./split { non_letters }
 import ./string_line
@@ -35,7 +35,7 @@ fn is_verb(word: Str) -> Bool { word.lower_ascii()[..] is "play" | "repeat" }
 fn means_something_else(line: Str) -> Bool {
   directions.parse_row(line) is not none
     or directions.names_jump(line)
-    or setup.declares(line)
+    or declarations.has_any(line)
     or is_tab(line)
 }
 

@@ -1,11 +1,11 @@
 // Writes the tidy copy of one section, as a song of its own. It has to be the same music as the
 // section's list, so whatever the section takes from the rest of the song is written out.
 import ./captions
+import ./declarations
 import ./directions
 import ./durations
 import ./form { Call, Extent, Stretch }
 import ./repeats { Cursor, Signs }
-import ./setup
 import ./song { Bar, Item, Song, Staff }
 import ./source { Line }
 import ./tidy { PageWidth }
@@ -152,7 +152,7 @@ fn Copier.add_text_before(edit self, end: Size) {
     item = @items[@items_done]
     @items_done += 1
     (:text(line) | :stray(line)) = item else continue
-    if setup.retunes(line.text) { @has_tuning = true }
+    if declarations.has_tuning(line.text) { @has_tuning = true }
     if not @piece.form.shaping_lines.has(line.number) {
       @add_text(if @piece.form.might_follow(line.text) { :scrap(line.text) } else { item })
     }
@@ -162,7 +162,9 @@ fn Copier.add_text_before(edit self, end: Size) {
 // A declaration after the last stave or call is meant for the next section, so it's left out.
 fn Copier.add_last_text(edit self) {
   for at in @items_done..@items.size {
-    if not (@items[at] is :text(line) | :stray(line) and setup.declares(line.text)) { continue }
+    if not (@items[at] is :text(line) | :stray(line) and declarations.has_any(line.text)) {
+      continue
+    }
 
     @add_text_before(at)
     @items_done = at + 1

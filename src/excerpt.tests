@@ -118,7 +118,7 @@ test "a caption goes with the section that it's written in, whichever stave it t
   expect copied("     My Song;[B]  x2;e|-1-|;Riff  C;   la") == "[B]  x2;e|-1-|"
 }
 
-const declarations: List<Text> = [
+const declaring_lines: List<Text> = [
   "Capo 5",
   "No capo",
   "Drop D",
@@ -133,7 +133,7 @@ const declarations: List<Text> = [
 test "a declaration after the last stave or call is left out, and other text stays" {
   music = each("e|-1-|", "Capo 2;e|-1-|;Capo 3;e|:-2-:|", "Play A", "Play A;e|-1-:|")
   end = each("[C];e|-3-|", "[C]", "")
-  for declaration in declarations {
+  for declaration in declaring_lines {
     for text in [
       "@",
       "la;;@",

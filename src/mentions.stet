@@ -1,5 +1,5 @@
-// Finds the tunings and capos that stand among other text, as in "Everlong (Drop D)".
-import ./split { non_letters }
+// Finds the tunings that stand among other text, as in "Everlong (Drop D)".
+import ./split
 import ./tuning { Tuning }
 import ./tuning_reader { most_words }
 
@@ -71,15 +71,3 @@ pub fn speaks_of_retuning(text: Str) -> Bool {
 const retuning_words: List<Text> = [
   "tuned", "tunings", "retune", "retuned", "detune", "detuned", "downtuned",
 ]
-
-// True whatever touches the word, as in "Capo2" and "Drop D/capo 2".
-pub fn speaks_of_capo(text: Str) -> Bool {
-  lower = text.lower_ascii()
-  lower.contains("capo")
-    and split.at_any_punctuation(lower)
-      .any(word => word.split_in(non_letters).any(part => is_capo(part)))
-}
-
-fn is_capo(word: Str) -> Bool {
-  word is "capo" | "capos" | "capoed" | "capodastro" | "capotasto"
-}

@@ -4,6 +4,7 @@ import ./bars { Grid }
 import ./captions { Caption, Passage }
 import ./chords { Chord }
 import ./cues
+import ./declarations
 import ./directions
 import ./durations { Mark }
 import ./fittings
@@ -207,7 +208,7 @@ fn Song.add_passage(edit self, passage: Passage) {
     end_bar: @bars.size + added.size,
     remarks,
     captions: worded,
-    retunes: stave.strings.any(string => setup.retunes(string.remark)),
+    retunes: stave.strings.any(string => declarations.has_tuning(string.remark)),
   }))
 
   for bar in take added { @add_bar(bar) }

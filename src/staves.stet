@@ -1,6 +1,7 @@
 // Finds the staves among a file's lyrics and comments.
 import ./chord_charts
 import ./cues
+import ./declarations
 import ./directions
 import ./double_spacing
 import ./pitch { NoteName }
@@ -128,7 +129,7 @@ fn stray_warning(line: Int) -> Warning {
 }
 
 fn declare(edit current: Setup, line: Line, edit warnings: List<Warning>) {
-  for declaration in setup.declarations(line.text) {
+  for declaration in declarations.in_line(line.text) {
     current.apply(declaration)
     message = match declaration {
       :unclear(topic) => "this doesn't clearly declare a {topic}, so the {topic} is unchanged"

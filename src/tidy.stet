@@ -4,19 +4,20 @@
 import ./captions { is_caption }
 import ./chord_charts
 import ./cues
+import ./declarations
 import ./directions
 import ./double_spacing
 import ./durations
 import ./form { Form }
+import ./layout { Piece }
 import ./pitch
-import ./setup { Setup, retunes }
+import ./setup { Setup }
 import ./song { Bar, Item, Song, Staff }
 import ./source { Word }
 import ./staves
 import ./string_line { continued }
 import ./tuning { Tuning }
 import ./wrap
-import ./layout { Piece }
 
 pub type PageWidth = Int where it >= 20
 
@@ -123,7 +124,7 @@ fn quote(line: Str, width: PageWidth) -> Text {
 // Keeps all of the indent if that's what stops a fraction from being a time signature.
 fn quote_alike(line: Str, width: PageWidth) -> Text {
   quoted = quote(line, width)
-  if setup.declarations(quoted) == setup.declarations(line) { return quoted }
+  if declarations.in_line(quoted) == declarations.in_line(line) { return quoted }
 
   "{line.trim_suffix(line.trim_start())}\"{line.trim()}\""
 }
@@ -138,7 +139,7 @@ fn Page.keep_last_line_apart(edit self) {
 }
 
 fn Page.notice(edit self, text: Str) {
-  for declaration in setup.declarations(text) {
+  for declaration in declarations.in_line(text) {
     if declaration is :tuning(_) { @past_tunings.push(@declared.tuning) }
     @declared.apply(declaration)
   }
@@ -158,7 +159,7 @@ fn Page.add_text(edit self, text: Str) {
   }
 
   from = @lines.size
-  @add_wrapped(text, may_retune: retunes(text))
+  @add_wrapped(text, may_retune: declarations.has_tuning(text))
 
   // The line may be all that kept a count or a row of durations away from a stave.
   if @lines[from..].all(line => is_caption(line)) and not is_caption(text) { @add("") }
@@ -179,7 +180,7 @@ fn Page.add_fragment(edit self, line: Str, may_retune: Bool, may_be_chords: Bool
   can_quote_later = line.starts_with(" ") and quote(line, @width).char_count() <= @width
   is_misleading = (durations.parse(line) is some(row) and (row.is_certain or not may_be_chords))
     or directions.parse_row(line) is not none
-    or (not may_retune and retunes(line))
+    or (not may_retune and declarations.has_tuning(line))
     or (string is some(found) and (found.has_digit() or not line.starts_with(" ")))
     or (string is some(found) and found.label is not none and found.opens_with_bar())
     or (is_cue and not can_quote_later)
@@ -191,7 +192,9 @@ fn Page.add_fragment(edit self, line: Str, may_retune: Bool, may_be_chords: Bool
 
   quoted = quote(line, @width)
   if chord_charts.is_fingering(line) { return @add(quoted) }  // It's never broken, even to fit.
-  if quoted.char_count() <= @width and (may_retune or not retunes(quoted)) { return @add(quoted) }
+  if quoted.char_count() <= @width and (may_retune or not declarations.has_tuning(quoted)) {
+    return @add(quoted)
+  }
 
   // Quotes take room, and don't hide a clause in the middle, as in "Easy, Drop D tuning, but".
   words = line.trim()
@@ -325,7 +328,7 @@ fn Page.add_captions(edit self, rows: Map<Int, List<Word>>, could_time: fn(Str) 
 fn can_stay_beside(remark: Str, wanted: Setup, may_retune: Bool) -> Bool {
   directions.take_count(remark) is none
     and string_line.parse(source.Line { number: 0, text: "e|-| {remark}" })?.remark == remark
-    and setup.declarations(remark).all(declaration => match declaration {
+    and declarations.in_line(remark).all(declaration => match declaration {
       :tuning(_) => may_retune
       :capo(fret) => fret == wanted.capo
       :meter(meter) => meter == wanted.meter
@@ -392,7 +395,7 @@ fn Page.add_system(
     // A count before a remark can change what it declares.
     is_read_alike = at > 0
       or count.is_empty()
-      or setup.declarations("{count} {remark}".trim()) == setup.declarations(remark)
+      or declarations.in_line("{count} {remark}".trim()) == declarations.in_line(remark)
     if fits and is_read_alike and can_stay_beside(remark, bars[0].setup, may_retune) {
       strings[at].add(" {remark}")
       @notice(remark)
@@ -411,5 +414,7 @@ fn Page.add_system(
   @lines.append(strings)
   if labels.size == 1 { @keep_last_line_apart() }
   @add_captions(around.below, text => around.could_time(shown, text))
-  for remark in displaced { @add_wrapped(remark, may_retune and retunes(remark)) }
+  for remark in displaced {
+    @add_wrapped(remark, may_retune and declarations.has_tuning(remark))
+  }
 }

@@ -1,5 +1,5 @@
 fn declared(line: Str) -> Text {
-  found = declarations(line).map(declaration => match declaration {
+  found = in_line(line).map(declaration => match declaration {
     :tuning(named) => named.text()
     :capo(fret) => "capo {fret}"
     :meter(meter) => meter.text()
