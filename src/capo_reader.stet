@@ -5,81 +5,82 @@ import ./ordinals
 import ./pitch { Fret }
 import ./setup { Declaration }
 import ./source
-import ./split { non_letters }
+import ./split { Keyword, non_letters }
 import ./tuning_reader
 
 // "Standard tuning with a capo on 2" declares a capo, and "you could try capo 2" doesn't.
-// `words` are the line's keywords.
-pub fn find(line: Str, words: [Text]) -> Declaration? {
-  at = words.find("capo") else {
-    return if speaks_of_capo(line) { :unclear("capo") } else { none }
-  }
+pub fn find(line: Str) -> Declaration? {
+  if not line.lower_ascii().contains("capo") { return none }
 
-  (before, after) = around_word(line, words, at)
-  if speaks_of_capo(before) { return :unclear("capo") }  // Only the first may declare one.
-  if words.get(at - 1) == "da" and before.trim_chars(word_gaps).lower_ascii().ends_with("da") {
-    return if speaks_of_capo(after) { :unclear("capo") } else { none }
-  }
+  words = split.into_placed_keywords(line)
+  at = words.find_where(word => word.text == "capo") else return talk_in(line)
+  capo = words[at]
 
-  match read_capo(line, words, at) {
-    some((fret, rest)) if not runs_into_talk(rest) => :capo(fret)
+  // Only the first capo on a line may declare one.
+  if talk_in(line[..capo.start]) is some(talk) { return talk }
+  if capo.is_joined and words[at - 1].text == "da" { return talk_in(line[capo.end..]) }
+
+  match read_phrase(line, words, at) {
+    some(phrase) if not runs_into_talk(line[phrase.end..]) => :capo(phrase.fret)
     else => :unclear("capo")
   }
 }
 
-// True whatever touches the word, as in "Capo2" and "Drop D/capo 2".
-fn speaks_of_capo(text: Str) -> Bool {
-  lower = text.lower_ascii()
-  lower.contains("capo")
-    and split.at_any_punctuation(lower)
-      .any(word => word.split_in(non_letters).any(part => is_capo(part)))
+// Finds a capo whatever touches the word, as in "Capo2" and "Drop D/capo 2".
+fn talk_in(text: Str) -> Declaration? {
+  has_capo = split.at_any_punctuation(text.lower_ascii())
+    .any(word => word.split_in(non_letters).any(part => is_capo(part)))
+  if has_capo { :unclear("capo") } else { none }
 }
 
 fn is_capo(word: Str) -> Bool {
   word is "capo" | "capos" | "capoed" | "capodastro" | "capotasto"
 }
 
-const word_gaps = ascii_set(" -")
+// The words that give a capo's fret, and where in the line they end.
+data Phrase { fret: Fret, end: Size }
 
-// Returns the fret, and the text that follows the capo's phrase. `at` is the word "capo".
-fn read_capo(line: Str, words: [Text], at: Size) -> (Fret, Str)? {
+// `at` is the line's first word "capo".
+fn read_phrase(line: Str, words: [Keyword], at: Size) -> Phrase? {
   clause = split.into_keywords(
     try split.into_clauses(line).first_where(text => split.into_keywords(text).has("capo"))
   )
   lead = clause[..try clause.find("capo")]
   is_plain =
     lead.has("tuning") or lead.all(word => capo_words.has(word) or fret_of(word) is not none)
-  if not is_plain or words.has("partial") or words.has("strings") { return none }
+  if not is_plain or words.any(word => word.text is "partial" | "strings") { return none }
 
-  (_, after) = around_word(line, words, at)
-  if lead.has("no") or lead.has("without") { return (0, after) }
-  if lead[..] is [.., number, "fret"] and fret_of(number) is some(fret) { return (fret, after) }
+  if fret_before(lead) is some(fret) { return Phrase { fret, end: words[at].end } }
 
-  place = at + 1 + try words[at + 1..].find_where(word => not capo_words.has(word))
-  named = words[place..].filter(word => not capo_words.has(word))
-  is_pronoun = named[0] == "i" and clause.last() != "i"
-  is_numbered = named[..] is ["no", number, ..] and numbered_fret(number) is not none
-  if is_pronoun or is_numbered { return none }
-
-  // The phrase may have one more word, as "2nd fret" and "Capo: no capo" do.
-  (_, rest) = around_word(line, words, place)
-  next = if rest.get(0) is some(' ' | '-') { words.get(place + 1) else "" } else { "" }
-  is_longer = (next is "fret" | "position" or (named[0] == "no" and next == "capo"))
-    and rest.trim_chars(word_gaps).lower_ascii().starts_with(next)
-  if ordinal_fret(named[0]) is not none and not (is_longer and next == "fret") { return none }
-
-  (try fret_of(named[0]), if is_longer { around_word(line, words, place + 1).1 } else { rest })
+  phrase_after(words[at + 1..], may_be_pronoun: clause.last() != "i")
 }
 
-// The text on each side of one of the line's words.
-fn around_word(line: Str, words: [Text], at: Size) -> (Str, Str) {
-  lower = line.lower_ascii()
-  var end = 0
-  for word in words[..at + 1] {
-    end += word.size + (lower[end..].find_bytes(word) else panic("the words are the line's"))
-  }
+// Reads the words before the "capo" of "No capo" or "2nd fret capo".
+fn fret_before(lead: [Text]) -> Fret? {
+  if lead.has("no") or lead.has("without") { return 0 }
 
-  (line[..end - words[at].size], line[end..])
+  [.., number, "fret"] = lead else return none
+  fret_of(number)
+}
+
+// Reads the words after "capo". An "I" among them may be a pronoun unless it ends its clause.
+fn phrase_after(words: [Keyword], may_be_pronoun: Bool) -> Phrase? {
+  at = try words.find_where(word => not capo_words.has(word.text))
+  named = words[at]
+  rest = words[at + 1..]
+  is_numbered = named.text == "no"  // It's short for "number" in "Capo no. 3".
+    and rest.first_where(word => not capo_words.has(word.text)) is some(number)
+    and numbered_fret(number.text) is not none
+  if (named.text == "i" and may_be_pronoun) or is_numbered { return none }
+
+  // The phrase may have one more word, as "2nd fret" and "Capo: no capo" do.
+  is_longer = rest.first() is some(next)
+    and next.is_joined
+    and (next.text is "fret" | "position" or (named.text == "no" and next.text == "capo"))
+  last = if is_longer { rest[0] } else { named }
+  if ordinal_fret(named.text) is not none and last.text != "fret" { return none }
+
+  Phrase { fret: try fret_of(named.text), end: last.end }
 }
 
 // Takes the text that follows a capo's phrase, such as the " also works" of "Capo 5 also works".

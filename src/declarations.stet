@@ -14,7 +14,7 @@ pub fn in_line(typed: Str) -> List<Declaration> {
   named = listed?.tuning else tuning_reader.find(line, words)
   meter = listed?.meter else meter_reader.find(line, words)
   doubt = find_passed_over(listed?.text else line, named)
-  [named, doubt, capo_reader.find(line, words), meter].filter_map(found => found)
+  [named, doubt, capo_reader.find(line), meter].filter_map(found => found)
 }
 
 // True if the line sets a tuning, a capo or a time signature, and doesn't just talk of one.
@@ -61,7 +61,7 @@ fn read_list(line: Str, words: [Text]) -> Listed? {
 // Reads text that declares a capo or a time signature, and says nothing more.
 fn setting_in(item: Str) -> Declaration? {
   words = split.into_keywords(item)
-  found = try (capo_reader.find(item, words) else meter_reader.find(item.trim(), words))
+  found = try (capo_reader.find(item) else meter_reader.find(item.trim(), words))
   is_plain = words.all(word => match found {
     :capo(fret) => capo_reader.goes_with(word, fret)
     :meter(meter) => word == meter.text() or meter_reader.meter_words.has(word)

@@ -21,6 +21,31 @@ pub fn into_keywords(text: Str) -> List<Text> {
     .filter_map(word => if word.is_empty() { none } else { Text(word) })
 }
 
+// A keyword, and the bytes of its text that it takes.
+pub data Keyword {
+  text: Text,
+  start: Size,
+  end: Size,
+  is_joined: Bool,  // Nothing but spaces and dashes parts it from the word before.
+}
+
+const joints = ascii_set(" -")
+
+// The same words as `into_keywords` gives, for a reader that also looks at what's between them.
+pub fn into_placed_keywords(text: Str) -> List<Keyword> {
+  var words = List<Keyword>(), start = 0
+  for word in text.lower_ascii().split_in(keyword_ends) {
+    if not word.is_empty() {
+      is_joined = words.last() is some(last) and text.bytes.skip(last.end, joints) == start
+      words.push(Keyword { text: word, start, end: start + word.size, is_joined })
+    }
+
+    start += word.size + 1
+  }
+
+  words
+}
+
 // Splits at punctuation, and at the wide gaps of a line such as "Key: G    Capo: 2".
 pub fn into_clauses(text: Str) -> List<Text> {
   text
@@ -71,3 +96,9 @@ expect into_keywords("Drop C#/capo: 2nd-fret, 3/4") == ["drop", "c", "/capo", "2
 expect into_clauses("Key: G  Capo 2 (live)") == ["Key: G", "Capo 2 ", "live", ""]
 expect at_any_punctuation("“Drop C#”/capo—1/2") == ["Drop", "C#", "capo", "½"]
 expect into_marked_clauses("Song (6=D), live") == [["Song", ":", "6", "=", "D", ":"], ["live"]]
+
+expect into_placed_keywords("É - Capo: 2") == [
+  Keyword { text: "É", start: 0, end: 2, is_joined: false },
+  Keyword { text: "capo", start: 5, end: 9, is_joined: true },
+  Keyword { text: "2", start: 11, end: 12, is_joined: false },
+]
