@@ -176,3 +176,8 @@ test "an interval that only describes the tuning beside it leaves that declared"
     each("Tuning: Eb Ab Db Gb Bb Eb (half step lower)", "Eb tuning, half a step flat")
   ) == "Eb2 Ab2 Db3 Gb3 Bb3 Eb4"
 }
+
+test "a tuning and a capo with a dash between them are reported, unless it has spaces" {
+  expect declared("Drop D-capo 2") == "unclear tuning; unclear capo"
+  expect declared("Drop D - capo 2") == "D2 A2 D3 G3 B3 E4; capo 2"
+}

@@ -61,7 +61,7 @@ fn certainty_of(line: Str) -> Certainty? {
   if is_quoted(line) { return none }
 
   (before, notes) = cut_at_notes(line)
-  name = words_before_capo(before).join(" ")
+  name = keywords_before_capo(before).join(" ")
   if tuning.is_only_a_tuning(name) { return :clear }
   if tuning.is_open(name) {
     return if notes is none { :doubtful } else { :clear }
@@ -85,7 +85,7 @@ pub fn is_quoted(line: Str) -> Bool { line.trim_start().starts_with("\"") }
 fn cut_at_notes(line: Str) -> (Str, Str?) {
   (name, some(rest)) = line.cut('(') else return (line, none)
   (notes, some(after)) = rest.cut(')') else return (line, none)
-  is_named = not split.into_keywords(name).is_empty() and words_before_capo(after).is_empty()
+  is_named = not split.into_keywords(name).is_empty() and keywords_before_capo(after).is_empty()
   if not is_named or tuning.parse_notes(notes) is none { return (line, none) }
 
   (name, notes.trim())
@@ -132,7 +132,7 @@ pub fn unread_text(line: Str) -> Text {
     name = tuning_words(clause).lower_ascii().replace("-", " ")
     is_read =
       spelled_by(clause) is not none or tuning.is_only_a_tuning(name) or tuning.is_open(name)
-    Text(if is_read { cut_at_capo(clause).1 } else { clause })
+    Text(if is_read { cut_at_capo(clause, split.spelling_ends).1 } else { clause })
   })
 
   unread.join(", ")
@@ -161,7 +161,10 @@ pub fn spelled_by(text: Str) -> Tuning? { tuning.parse(tuning_words(text)) }
 
 // Keeps the words that could spell a tuning, up to any that are about the capo.
 fn tuning_words(text: Str) -> Text {
-  cut_at_capo(text).0.split_in(split.spelling_ends).filter(word => not is_filler(word)).join(" ")
+  cut_at_capo(text, split.spelling_ends).0
+    .split_in(split.spelling_ends)
+    .filter(word => not is_filler(word))
+    .join(" ")
 }
 
 fn is_filler(word: Str) -> Bool {
@@ -169,20 +172,19 @@ fn is_filler(word: Str) -> Bool {
     | "bass"
 }
 
-fn words_before_capo(text: Str) -> List<Text> {
-  words = split.into_keywords(text)
-  if not words.has("capo") { return words }
-
-  end = words.find_where(word => word is "capo" | "no" | "with") else panic("one of them is capo")
-  words[..end]
+fn keywords_before_capo(text: Str) -> List<Text> {
+  split.into_keywords(cut_at_capo(text, split.keyword_ends).0)
 }
 
-fn cut_at_capo(text: Str) -> (Str, Str) {
+// Cuts the text where its talk of a capo starts. That depends on what ends a word: by its keywords
+// "Drop D-capo 2" is about a tuning, but by its spelling it names none, so it's reported.
+fn cut_at_capo(text: Str, word_ends: AsciiSet) -> (Str, Str) {
+  lower = text.lower_ascii()
+  if not lower.contains("capo") or not split.into_keywords(text).has("capo") { return (text, "") }
+
   var at = 0
-  for word in text.lower_ascii().split_in(split.spelling_ends) {
-    if word is "capo" | "no" | "with" and split.into_keywords(text).has("capo") {
-      return (text[..at], text[at..])
-    }
+  for word in lower.split_in(word_ends) {
+    if word is "capo" | "no" | "with" { return (text[..at], text[at..]) }
 
     at += word.size + 1
   }
