@@ -1,6 +1,6 @@
 // Cuts a stave into bars, and lines up strings that were typed unevenly.
 import ./source { Warning }
-import ./staves { Stave }
+import ./staves { TypedStave }
 import ./string_line { StringLine }
 
 // One bar as it's drawn, without its bar lines.
@@ -25,7 +25,7 @@ pub fn locate(grids: [Grid], column: Int) -> (Size, Size) {
 }
 
 // One string's share of a bar. All of the positions are columns of its line.
-data Piece {
+data Segment {
   cells: List<Char>,
   start: Int,
   opener: Int,  // The bar line before it.
@@ -34,15 +34,15 @@ data Piece {
   closes_repeat: Bool = false,
 }
 
-fn Piece.end(self) -> Int { @start + @cells.size }
+fn Segment.end(self) -> Int { @start + @cells.size }
 
-pub fn cut(stave: Stave, edit warnings: List<Warning>) -> List<Grid> {
+pub fn cut(stave: TypedStave, edit warnings: List<Warning>) -> List<Grid> {
   strings = with_plain_repeat_signs(stave.strings)
-  var pieces = strings.map(pieces_of)
-  model = copy pieces[model_string(pieces)]
+  var segments = strings.map(segments_of)
+  model = copy segments[model_string(segments)]
   for at, string in strings {
-    if pieces[at].size != model.size {
-      pieces[at] = cut_like(string, model)
+    if segments[at].size != model.size {
+      segments[at] = cut_like(string, model)
       message = "this string's bar lines differ from the others', so it's cut where they are"
       warnings.push(Warning { line: string.line.number, message })
     }
@@ -51,7 +51,7 @@ pub fn cut(stave: Stave, edit warnings: List<Warning>) -> List<Grid> {
   lines = strings.map(string => string.line.number)
   var grids = List<Grid>()
   for at in 0..model.size {
-    across = pieces.map(string => string[at])
+    across = segments.map(string => string[at])
     grid = line_up(across, lines)
     is_left_open = at + 1 == model.size and strings.all(string => string.body.last() != '|')
     if is_ragged(across) and not is_left_open {
@@ -162,13 +162,13 @@ fn repeat_dots(strings: [StringLine], mark: Char) -> List<Dot> {
   if dots.any(dot => dot.string != dots[0].string) { dots } else { [] }
 }
 
-fn pieces_of(string: StringLine) -> List<Piece> {
-  var pieces = List<Piece>(), start = string.start, opener = string.start - 1
+fn segments_of(string: StringLine) -> List<Segment> {
+  var segments = List<Segment>(), start = string.start, opener = string.start - 1
   for typed in string.body.split_where(char => char == '|') {
     closer = start + typed.size
     if typed.find_where(char => char != ':') is some(first) {
       last = typed.find_last_where(char => char != ':') else panic("there's a first")
-      pieces.push(Piece {
+      segments.push(Segment {
         cells: typed[first..last + 1],
         start: start + first,
         opener,
@@ -183,21 +183,21 @@ fn pieces_of(string: StringLine) -> List<Piece> {
     start = closer + 1
   }
 
-  pieces
+  segments
 }
 
 // Bar lines get left out more often than added, so this trusts the most that two strings agree on.
-fn model_string(pieces: [List<Piece>]) -> Int {
-  counts = pieces.map(string => string.size)
+fn model_string(segments: [List<Segment>]) -> Int {
+  counts = segments.map(string => string.size)
   counts.find_max_by(count => (count > 0, counts.count(other => other == count) > 1, count))
     else panic("a stave has strings")
 }
 
 // Ignores the string's own bar lines. A note that's typed over a bar line stays in the first bar.
-fn cut_like(string: StringLine, model: [Piece]) -> List<Piece> {
+fn cut_like(string: StringLine, model: [Segment]) -> List<Segment> {
   cells = List.filled(string.start, '-')
     + string.body.map(char => if char is '|' | ':' { '-' } else { char })
-  var pieces = List<Piece>(), at = 0
+  var segments = List<Segment>(), at = 0
   for index, like in model {
     while at < like.start and cells.get(at) is none | some('-') { at += 1 }
     start = at
@@ -206,7 +206,7 @@ fn cut_like(string: StringLine, model: [Piece]) -> List<Piece> {
 
     var own = cells[min(start, cells.size)..min(at, cells.size)].list()
     while own.last() == '-' { _ = own.pop() }
-    pieces.push(Piece {
+    segments.push(Segment {
       cells: own,
       start,
       opener: like.opener,
@@ -214,16 +214,16 @@ fn cut_like(string: StringLine, model: [Piece]) -> List<Piece> {
     })
   }
 
-  pieces
+  segments
 }
 
 // Strings that end together were lined up by eye. Any others are lined up by where the bar starts.
-fn shifts(across: [Piece]) -> List<Int> {
-  ends_together = across.all(piece => piece.closer == across[0].closer)
-  across.map(piece => if ends_together { 0 } else { across[0].opener - piece.opener })
+fn shifts(across: [Segment]) -> List<Int> {
+  ends_together = across.all(segment => segment.closer == across[0].closer)
+  across.map(segment => if ends_together { 0 } else { across[0].opener - segment.opener })
 }
 
-fn is_ragged(across: [Piece]) -> Bool {
+fn is_ragged(across: [Segment]) -> Bool {
   var ends = Set<Int>()
   for at, shift in shifts(across) {
     if across[at].cells.any(char => char.is_digit()) { ends.add(across[at].closer + shift) }
@@ -232,19 +232,19 @@ fn is_ragged(across: [Piece]) -> Bool {
   ends.size > 1
 }
 
-fn line_up(across: [Piece], lines: [Int]) -> Grid {
+fn line_up(across: [Segment], lines: [Int]) -> Grid {
   var left = Int.max_value(), right = Int.min_value(), inner_left = Int.min_value(), dots = 0
   moves = shifts(across)
-  for at, piece in across {
-    left = min(left, piece.start + moves[at])
-    right = max(right, piece.closer + moves[at])
-    if piece.repeats_opened > 0 { inner_left = max(inner_left, piece.start + moves[at]) }
-    if piece.closes_repeat { dots = max(dots, piece.closer - piece.end()) }
+  for at, segment in across {
+    left = min(left, segment.start + moves[at])
+    right = max(right, segment.closer + moves[at])
+    if segment.repeats_opened > 0 { inner_left = max(inner_left, segment.start + moves[at]) }
+    if segment.closes_repeat { dots = max(dots, segment.closer - segment.end()) }
   }
 
   var rows = List<List<Char>>()
-  for at, piece in across {
-    var row = List.filled(piece.start + moves[at] - left, '-') + piece.cells
+  for at, segment in across {
+    var row = List.filled(segment.start + moves[at] - left, '-') + segment.cells
     row.grow_to(right - left, '-')
     rows.push(row)
   }
@@ -263,7 +263,7 @@ fn line_up(across: [Piece], lines: [Int]) -> Grid {
     rows: rows.map(row => row[from..to].list()),
     lines,
     column: left + from,
-    repeats_opened: across.map(piece => piece.repeats_opened).max() else 0,
+    repeats_opened: across.map(segment => segment.repeats_opened).max() else 0,
     closes_repeat: dots > 0,
   }
 }

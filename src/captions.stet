@@ -4,7 +4,7 @@ import ./declarations
 import ./directions { is_count }
 import ./durations
 import ./source { Line }
-import ./staves { Block, Stave }
+import ./staves { Block, TypedStave }
 
 pub data Caption {
   line: Line,
@@ -12,9 +12,10 @@ pub data Caption {
   shift: Int = 0,  // From its own columns to the stave's, if that was joined from several.
 }
 
-pub data Passage { stave: Stave, captions: List<Caption> }
+// A stave with the lines that touch it.
+pub data CaptionedStave { stave: TypedStave, captions: List<Caption> }
 
-pub type Part = text(Line) | stray(Line) | passage(Passage)
+pub type Part = text(Line) | stray(Line) | stave(CaptionedStave)
 
 // A line between two staves goes with the lower one, unless it's a count such as "x2".
 pub fn attach(take blocks: List<Block>) -> List<Part> {
@@ -26,13 +27,13 @@ pub fn attach(take blocks: List<Block>) -> List<Part> {
       :stave(stave) => {
         var captions = List<Caption>()
         while parts.last() is some(:text(line)) and is_caption(line.text) {
-          if is_count(line.text) and parts.get(parts.size - 2) is some(:passage(_)) { break }
+          if is_count(line.text) and parts.get(parts.size - 2) is some(:stave(_)) { break }
 
           captions.push(Caption { line, is_above: true })
           _ = parts.pop()
         }
 
-        parts.push(:passage(Passage { stave, captions: captions.reversed() }))
+        parts.push(:stave(CaptionedStave { stave, captions: captions.reversed() }))
       }
     }
   }
@@ -41,7 +42,7 @@ pub fn attach(take blocks: List<Block>) -> List<Part> {
   for part in take parts {
     if part is :text(line)
         and is_caption(line.text)
-        and edit attached.last() is some(:passage(last)) {
+        and edit attached.last() is some(:stave(last)) {
       last.captions.push(Caption { line, is_above: false })
     } else {
       attached.push(part)
@@ -55,8 +56,8 @@ pub fn attach(take blocks: List<Block>) -> List<Part> {
 fn join_continued(take parts: List<Part>) -> List<Part> {
   var joined = List<Part>(), open: Size? = none
   for part in take parts {
-    if part is :passage(next) {
-      if open is some(at) and edit joined[at] is :passage(last) and last.is_continued_by(next) {
+    if part is :stave(next) {
+      if open is some(at) and edit joined[at] is :stave(last) and last.is_continued_by(next) {
         last.append(next)
         continue
       }
@@ -70,14 +71,14 @@ fn join_continued(take parts: List<Part>) -> List<Part> {
   joined
 }
 
-fn Passage.is_continued_by(self, next: Passage) -> Bool {
+fn CaptionedStave.is_continued_by(self, next: CaptionedStave) -> Bool {
   @stave.strings.all(string => string.is_continued)
     and next.stave.strings.all(string => string.is_resumed)
     and @stave.tuning == next.stave.tuning
     and @stave.setup == next.stave.setup
 }
 
-fn Passage.append(edit self, next: Passage) {
+fn CaptionedStave.append(edit self, next: CaptionedStave) {
   top = @stave.strings[0]
   shift = top.start + top.body.size - next.stave.strings[0].start
   for caption in next.captions { @captions.push(Caption { ..caption, shift }) }

@@ -6,7 +6,7 @@ import ./directions
 import ./durations
 import ./form { Call, Extent, Stretch }
 import ./repeats { Cursor, Signs }
-import ./song { Bar, Item, Song, Staff }
+import ./song { Bar, Item, Song, StaveOfBars }
 import ./source { Line }
 import ./tidy { PageWidth }
 
@@ -19,15 +19,15 @@ pub fn write(piece: Song, extent: Extent, width: PageWidth) -> Text {
     items,
     places: Map.of_pairs(List.filled_by(items.size, at => (piece.line_of(items[at]), at))),
     staves: Map.of_pairs(piece.items.filter_map(item => {
-      :staff(staff) = item else return none
-      (piece.line_of(item), staff)
+      :stave(stave) = item else return none
+      (piece.line_of(item), stave)
     })),
     copied: Song { form: piece.form },
   }
 
   copier.add_text(items[0])
   copier.add_captions_of(line => line < extent.heading)
-  for passage in passages_of(piece) { copier.add_passage(passage) }
+  for stretch in signed_stretches(piece) { copier.add_stretch(stretch) }
   copier.add_last_text()
   copier.add_captions_of(line => extent.ends_by(line))
   "{tidy.write(copier.copied, width).trim_end()}\n"
@@ -47,29 +47,29 @@ fn items_in(piece: Song, extent: Extent) -> [Item] {
 // A bar of the song, and the signs that it has in the copy.
 data Signed { bar: Size, signs: Signs = Signs {} }
 
-data Passage { call: Call?, bars: List<Signed> }
+data SignedStretch { call: Call?, bars: List<Signed> }
 
 // Repeat signs depend on those around them, so they're only kept if they still play the same.
-fn passages_of(piece: Song) -> List<Passage> {
+fn signed_stretches(piece: Song) -> List<SignedStretch> {
   signed = piece.form.stretches(:as_written).map(stretch => with_signs(piece, stretch))
-  if plays_the_same(piece, signed.flat_map(passage => passage.bars)) { return signed }
+  if plays_the_same(piece, signed.flat_map(stretch => stretch.bars)) { return signed }
 
-  piece.form.stretches(:as_played).map(stretch => Passage {
+  piece.form.stretches(:as_played).map(stretch => SignedStretch {
     call: stretch.call,
     bars: stretch.bars.map(bar => Signed { bar }).repeat(stretch.times()),
   })
 }
 
-fn with_signs(piece: Song, stretch: Stretch) -> Passage {
+fn with_signs(piece: Song, stretch: Stretch) -> SignedStretch {
   var bars = stretch.bars.map(bar => Signed { bar, signs: piece.bars[bar].signs })
   last = bars.size - 1
   if stretch.times() == 1 or bars[last].signs.times is not none {
-    return Passage { call: stretch.call, bars: bars.repeat(stretch.times()) }
+    return SignedStretch { call: stretch.call, bars: bars.repeat(stretch.times()) }
   }
 
   bars[0].signs.opened += 1
   bars[last].signs.times = stretch.times()
-  Passage { call: stretch.call, bars }
+  SignedStretch { call: stretch.call, bars }
 }
 
 fn plays_the_same(piece: Song, bars: [Signed]) -> Bool {
@@ -85,32 +85,32 @@ fn plays_the_same(piece: Song, bars: [Signed]) -> Bool {
 type Copier {
   piece: read Song,
   extent: Extent,
-  items: [Item],            // The section's.
-  places: Map<Int, Size>,   // Of those items, by their lines.
-  staves: Map<Int, Staff>,  // All of the song's, by their lines.
+  items: [Item],                  // The section's.
+  places: Map<Int, Size>,         // Of those items, by their lines.
+  staves: Map<Int, StaveOfBars>,  // All of the song's, by their lines.
   copied: Song,
   items_done: Size = 1,        // The heading comes first.
   has_tuning: Bool = false,    // The copy has declared one, which it can't take back.
   follows_call: Bool = false,  // The last item of the copy is a stave that was called.
 }
 
-fn Copier.add_passage(edit self, passage: Passage) {
-  if passage.call is some(call) {
+fn Copier.add_stretch(edit self, stretch: SignedStretch) {
+  if stretch.call is some(call) {
     @add_text_before(@places[call.line])
     @add_text(:scrap("({call.name})"))
   }
 
-  for at, signed in passage.bars {
+  for at, signed in stretch.bars {
     typed = @piece.bars[signed.bar]
     line = typed.grid.lines[0]
-    staff = @staves[line]
-    is_next = passage.bars.get(at - 1)?.bar == signed.bar - 1
-    is_beside = is_next and signed.bar > staff.first_bar
+    stave = @staves[line]
+    is_next = stretch.bars.get(at - 1)?.bar == signed.bar - 1
+    is_beside = is_next and signed.bar > stave.first_bar
 
     // Between two staves that are called, or whose tunings the file doesn't name, the copy may have
     // to declare another tuning.
     may_retune = @has_tuning and typed.setup.tuning is none and not @has_strings_of(typed)
-    keeps_source = if passage.call is none {
+    keeps_source = if stretch.call is none {
       is_next and not may_retune
     } else {
       is_beside and @has_strings_of(typed)
@@ -120,20 +120,20 @@ fn Copier.add_passage(edit self, passage: Passage) {
     bar.set_signs(signed.signs)
     bar.keep_pairing(@piece.bars[..typed.same_as else signed.bar], @copied.bars)
 
-    if passage.call is none {
+    if stretch.call is none {
       bar.keep_words(word => @extent.has(word.line))
       @add_text_before(@places[line])
     }
 
     if @has_tuning { bar.name_tuning() }
     if not (is_beside and @has_strings_of(bar)) {
-      @copied.items.push(:staff(Staff { ..staff, first_bar: @copied.bars.size, remarks: [] }))
+      @copied.items.push(:stave(StaveOfBars { ..stave, first_bar: @copied.bars.size, remarks: [] }))
     }
 
-    is_last = signed.bar + 1 == staff.end_bar
-    if bar.setup.tuning is not none or (is_last and staff.retunes) { @has_tuning = true }
-    @add_bar(bar, remarks: if is_last { staff.remarks[..] } else { [] })
-    @follows_call = passage.call is not none
+    is_last = signed.bar + 1 == stave.end_bar
+    if bar.setup.tuning is not none or (is_last and stave.retunes) { @has_tuning = true }
+    @add_bar(bar, remarks: if is_last { stave.remarks[..] } else { [] })
+    @follows_call = stretch.call is not none
   }
 }
 
@@ -142,9 +142,9 @@ fn Copier.has_strings_of(self, bar: Bar) -> Bool { @copied.bars.last()?.tuning =
 
 fn Copier.add_bar(edit self, take bar: Bar, remarks: [Text]) {
   @copied.bars.push(bar)
-  :staff(staff) = edit @copied.items[@copied.items.size - 1] else panic("a stave was started")
-  staff.end_bar = @copied.bars.size
-  staff.remarks = remarks.list()
+  :stave(stave) = edit @copied.items[@copied.items.size - 1] else panic("a stave was started")
+  stave.end_bar = @copied.bars.size
+  stave.remarks = remarks.list()
 }
 
 fn Copier.add_text_before(edit self, end: Size) {
@@ -190,7 +190,7 @@ fn would_direct_stave(items: [Item]) -> Bool {
 // A heading with extra spaces doesn't part captions from a stave, so another section's stave may
 // have some of this one's lines. `is_outside` picks staves by their lines.
 fn Copier.add_captions_of(edit self, is_outside: fn(Int) -> Bool) {
-  lines = @staves.filter_map((line, staff) => if is_outside(line) { staff.captions } else { none })
+  lines = @staves.filter_map((line, stave) => if is_outside(line) { stave.captions } else { none })
   for line in lines.flat_map(each => each) {
     if @extent.has(line.number) and not @piece.form.shaping_lines.has(line.number) {
       @add_text(:scrap(line.text))

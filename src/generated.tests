@@ -71,7 +71,7 @@ fn Instrument.can_be_double_spaced(self) -> Bool {
   self is :standard | :drop_d | :open_g | :named_bass | :seven
 }
 
-fn Instrument.is_excerpt(self) -> Bool { self is :top_two | :low_three | :one_string }
+fn Instrument.is_partial(self) -> Bool { self is :top_two | :low_three | :one_string }
 
 fn Instrument.name_of(self, midi: Int) -> Text {
   names = if self == :top_two {
@@ -195,8 +195,8 @@ fn Typist.declare(edit self, section: Section) {
   is_first = @typed.text.is_empty()
   @instrument = section.instrument else @instrument
   @layout = match section.layout {
-    :unlabeled if @instrument.is_excerpt() => :labeled
-    :upside_down if @instrument.is_excerpt() or @instrument == :drop_d => :labeled
+    :unlabeled if @instrument.is_partial() => :labeled
+    :upside_down if @instrument.is_partial() or @instrument == :drop_d => :labeled
     :double_spaced if not @instrument.can_be_double_spaced() => :labeled
     else => section.layout
   }

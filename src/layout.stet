@@ -182,5 +182,5 @@ pub fn looks_like_tab(bars: [Bar], pieces: [Piece]) -> Bool {
     strings.push(string_line.parse(source.Line { number: 0, text }) else return false)
   }
 
-  is_whole or staves.is_excerpt(strings)
+  is_whole or staves.is_partial_stave(strings)
 }

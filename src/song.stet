@@ -1,7 +1,7 @@
 // Reads a whole file into bars of music, and the text around them.
 import ./asides
 import ./bars { Grid }
-import ./captions { Caption, Passage }
+import ./captions { Caption, CaptionedStave }
 import ./chords { Chord }
 import ./cues
 import ./declarations
@@ -41,7 +41,7 @@ pub type Bar {
   }
 
 // A stave once it's been read: its bars in the song, and the remark beside each of its strings.
-pub data Staff {
+pub data StaveOfBars {
   first_bar: Size,
   end_bar: Size,
   remarks: List<Text>,
@@ -53,7 +53,7 @@ pub type Item =
   | text(Line)
   | stray(Line)  // It looks like tab, but couldn't be read.
   | scrap(Text)  // It's out of its place in the file, and mustn't be read as music.
-  | staff(Staff)
+  | stave(StaveOfBars)
 
 pub data Song {
   items: List<Item> = [],
@@ -70,7 +70,7 @@ pub fn read(bytes: [u8], defaults: Setup) -> Song {
   found = staves.find(source.read_lines(bytes), defaults, edit song.warnings)
   parts = captions.attach(take found.blocks)
   for at, part in parts {
-    touches_stave = [at - 1, at + 1].any(other => parts.get(other) is some(:passage(_)))
+    touches_stave = [at - 1, at + 1].any(other => parts.get(other) is some(:stave(_)))
     match part {
       :text(line) => {
         song.check_unread(line, touches_stave)
@@ -78,7 +78,7 @@ pub fn read(bytes: [u8], defaults: Setup) -> Song {
         song.items.push(:text(line))
       }
       :stray(line) => song.add_stray(line)
-      :passage(passage) => song.add_passage(passage)
+      :stave(captioned) => song.add_stave(captioned)
     }
   }
 
@@ -99,7 +99,7 @@ pub fn Song.line_of(self, item: Item) -> Int {
   match item {
     :text(line) | :stray(line) => line.number
     :scrap(_) => panic("a song that was read has no scraps")
-    :staff(staff) => @bars[staff.first_bar].grid.lines[0]
+    :stave(stave) => @bars[stave.first_bar].grid.lines[0]
   }
 }
 
@@ -152,11 +152,12 @@ fn Song.check_unread(edit self, line: Line, touches_stave: Bool) {
   }
 }
 
-fn Song.add_passage(edit self, passage: Passage) {
-  stave = passage.stave
+fn Song.add_stave(edit self, captioned: CaptionedStave) {
+  stave = captioned.stave
   grids = bars.cut(stave, edit @warnings)
   if grids.is_empty() {
-    lines = stave.strings.map(string => string.line) + passage.captions.map(caption => caption.line)
+    lines =
+      stave.strings.map(string => string.line) + captioned.captions.map(caption => caption.line)
     for line in lines.sorted_by(each => each.number) { @add_stray(line) }
     return
   }
@@ -169,7 +170,7 @@ fn Song.add_passage(edit self, passage: Passage) {
   }
 
   var reader = directions.Reader.new(grids), worded = List<Line>()
-  for caption in passage.captions {
+  for caption in captioned.captions {
     if add_durations(edit added, grids, caption) or reader.add_row(caption, grids) { continue }
 
     @check_unread(caption.line, touches_stave: true)
@@ -199,11 +200,11 @@ fn Song.add_passage(edit self, passage: Passage) {
 
   for at, signs in reader.finish(edit @unfollowed) { added[at].signs = signs }
 
-  around = passage.captions.map(caption => caption.line)
+  around = captioned.captions.map(caption => caption.line)
   top = grids[0].lines[0]
   for line in around.filter(each => each.number < top) { @note_caption(line) }
 
-  @items.push(:staff(Staff {
+  @items.push(:stave(StaveOfBars {
     first_bar: @bars.size,
     end_bar: @bars.size + added.size,
     remarks,

@@ -10,7 +10,8 @@ import ./source { Line, Warning }
 import ./string_line { StringLine }
 import ./tuning { Labeled, Tuning }
 
-pub data Stave {
+// A stave as the lines of the file, before it's cut into bars.
+pub data TypedStave {
   strings: List<StringLine>,  // From the thinnest string.
   tuning: Tuning,
   setup: Setup,
@@ -19,7 +20,7 @@ pub data Stave {
 pub type Block =
   | text(Line)
   | stray(Line)  // It looks like tab, but belongs to no stave.
-  | stave(Stave)
+  | stave(TypedStave)
 
 pub data Found {
   blocks: List<Block>,
@@ -172,7 +173,7 @@ fn add_group(
   }
 
   strings = if labeled.is_upside_down { group.reversed() } else { group.list() }
-  blocks.push(:stave(Stave {
+  blocks.push(:stave(TypedStave {
     strings,
     tuning: labeled.tuning,
     setup: Setup { ..current, tuning: read_under },
@@ -204,13 +205,13 @@ fn stave_size(lines: [StringLine], string_count: Int) -> Int {
   if lines.size % string_count == 0 { string_count } else { period else lines.size }
 }
 
-// Of a whole stave. Fewer are an excerpt.
+// Of a whole stave. Fewer make a partial one.
 pub const fewest_strings = 4
 
 // Returns none if the lines aren't a stave.
 fn identify(group: [StringLine], declared: Tuning?) -> Labeled? {
   if not group.any(string => string.is_ruled()) { return none }
-  if group.size < fewest_strings and not is_excerpt(group) { return none }
+  if group.size < fewest_strings and not is_partial_stave(group) { return none }
 
   numbers = group.filter_map(string => string.number)
   counts_up =
@@ -241,7 +242,7 @@ fn counts_from(numbers: [Int], first: Int, count: Size) -> Bool {
 
 // A few lines have to look more like tab than a whole stave does, as "A5-----" and "E |  |" are
 // chords, and "B|o--o--|" is a drum.
-pub fn is_excerpt(group: [StringLine]) -> Bool {
+pub fn is_partial_stave(group: [StringLine]) -> Bool {
   if group.all(string => string.is_marked_as_tab()) { return true }
 
   has_bar = group.any(string => string.is_continued or string.body.has('|'))

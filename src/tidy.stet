@@ -12,7 +12,7 @@ import ./form { Form }
 import ./layout { Piece }
 import ./pitch
 import ./setup { Setup }
-import ./song { Bar, Item, Song, Staff }
+import ./song { Bar, Item, Song, StaveOfBars }
 import ./source { Word }
 import ./staves
 import ./string_line { continued }
@@ -41,7 +41,7 @@ pub fn write(piece: Song, width: PageWidth) -> Text {
   for at, item in piece.items {
     // Tab that touches other tab could be read as one stave with it.
     if piece.items.get(at - 1) is some(before) {
-      if (before is :staff(_) and is_tab(item)) or (item is :staff(_) and is_tab(before)) {
+      if (before is :stave(_) and is_tab(item)) or (item is :stave(_) and is_tab(before)) {
         page.add("")
       }
     }
@@ -51,7 +51,7 @@ pub fn write(piece: Song, width: PageWidth) -> Text {
       :text(line) => page.add_text(line.text)
       :stray(line) => page.add(line.text)  // Wrapping it could separate the notes of a chord.
       :scrap(text) => page.add_wrapped(text, may_retune: false)
-      :staff(staff) => page.add_staff(staff, piece.bars[staff.first_bar..staff.end_bar])
+      :stave(stave) => page.add_stave(stave, piece.bars[stave.first_bar..stave.end_bar])
     }
   }
 
@@ -63,7 +63,7 @@ pub fn write(piece: Song, width: PageWidth) -> Text {
 fn is_tab(item: Item) -> Bool {
   match item {
     :text(source.Line { number: _, text }) | :scrap(text) => string_line.is_labeled_string(text)
-    :stray(_) | :staff(_) => true
+    :stray(_) | :stave(_) => true
   }
 }
 
@@ -233,7 +233,7 @@ fn labels_for(strings: Tuning, declared: Tuning?) -> List<Text> {
   names.map(name => name.pad_end(widest))
 }
 
-fn Page.add_staff(edit self, staff: Staff, bars: [Bar]) {
+fn Page.add_stave(edit self, stave: StaveOfBars, bars: [Bar]) {
   @declare(bars[0].setup)
   labels = labels_for(bars[0].tuning, @declared.tuning)
   room = @width - labels[0].size
@@ -245,8 +245,8 @@ fn Page.add_staff(edit self, staff: Staff, bars: [Bar]) {
 
   for at, pieces in systems {
     if at > 0 { @add("") }
-    remarks = if at + 1 == systems.size { staff.remarks[..] } else { [] }
-    @add_system(bars, pieces, labels, opener, remarks, may_retune: staff.retunes)
+    remarks = if at + 1 == systems.size { stave.remarks[..] } else { [] }
+    @add_system(bars, pieces, labels, opener, remarks, may_retune: stave.retunes)
   }
 }
 
