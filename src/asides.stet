@@ -1,5 +1,5 @@
 // Reads what's typed in a string but isn't struck, so that it's taken for no note and no rest.
-import ./bars { Grid }
+import ./bar_lines { Grid }
 import ./source { Warning }
 import ./string_line
 

@@ -1,6 +1,6 @@
 // Groups the notes of a bar into chords. A note by itself is a chord of one.
 import ./asides
-import ./bars { Grid }
+import ./bar_lines { Grid }
 import ./frets
 import ./notes { Note }
 import ./source { Warning }

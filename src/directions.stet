@@ -1,5 +1,5 @@
 // Reads the words that direct repeats: counts such as "x3", and endings such as "1.".
-import ./bars { Grid }
+import ./bar_lines { Grid }
 import ./captions { Caption }
 import ./chord_charts { stops_per_shape }
 import ./ordinals
@@ -171,7 +171,7 @@ pub fn Reader.new(grids: [Grid]) -> Reader {
 pub fn Reader.add_row(edit self, caption: Caption, grids: [Grid]) -> Bool {
   row = parse_row(caption.line.text) else return false
   placed =
-    row.map(((column, direction)) => (bars.locate(grids, column + caption.shift).0, direction))
+    row.map(((column, direction)) => (bar_lines.locate(grids, column + caption.shift).0, direction))
 
   // Several numbers over one bar count its beats.
   numbered = placed.filter(((_, direction)) => direction is :ending(_)).map(((bar, _)) => bar)

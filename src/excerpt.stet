@@ -1,12 +1,13 @@
 // Writes the tidy copy of one section, as a song of its own. It has to be the same music as the
 // section's list, so whatever the section takes from the rest of the song is written out.
+import ./bar { Bar }
 import ./captions
 import ./declarations
 import ./directions
 import ./durations
 import ./form { Call, Extent, Stretch }
 import ./repeats { Cursor, Signs }
-import ./song { Bar, Item, Song, StaveOfBars }
+import ./song { Item, Song, StaveOfBars }
 import ./source { Line }
 import ./tidy { PageWidth }
 

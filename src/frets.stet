@@ -1,5 +1,5 @@
 // Untangles digits into frets: 12 is one fret, 35 is two, and 1214 is 12 and 14.
-import ./bars { Grid }
+import ./bar_lines { Grid }
 import ./pitch { Fret }
 import ./source { Warning }
 

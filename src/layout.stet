@@ -1,5 +1,5 @@
 // Shares the bars of a stave among the lines of the page, and draws their strings.
-import ./song { Bar }
+import ./bar { Bar }
 import ./source
 import ./staves
 import ./string_line { continued }

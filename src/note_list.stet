@@ -1,7 +1,8 @@
 // Writes a song as a table, with a row for each note or rest in the order that they're played.
+import ./bar { Bar }
 import ./performance { Sound, Step }
 import ./pitch
-import ./song { Bar, Song }
+import ./song { Song }
 
 // The widths are fixed so that rows can be written as they come.
 table Column | width: Int {

@@ -1,7 +1,8 @@
 // Plays a song through, giving each note its pitch and its place in time.
+import ./bar { Bar }
 import ./notes { Note }
 import ./rhythm { Event }
-import ./song { Bar, Song }
+import ./song { Song }
 
 pub data Sound {
   note: Note,

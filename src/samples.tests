@@ -1,5 +1,5 @@
 // Helpers for the tests of several modules.
-import ./bars { Grid }
+import ./bar_lines { Grid }
 import ./excerpt
 import ./note_list
 import ./setup { Setup }

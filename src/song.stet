@@ -1,44 +1,19 @@
 // Reads a whole file into bars of music, and the text around them.
 import ./asides
-import ./bars { Grid }
+import ./bar { Bar, CaptionWord }
+import ./bar_lines { Grid }
 import ./captions { Caption, CaptionedStave }
-import ./chords { Chord }
 import ./cues
 import ./declarations
 import ./directions
 import ./durations { Mark }
 import ./fittings
 import ./form { Form, Placed }
-import ./pairing
-import ./repeats { Signs }
-import ./rhythm { Rhythm }
+import ./repeats
 import ./setup { Setup }
 import ./source { Line, Warning, Word }
 import ./staves
 import ./string_line
-import ./tuning { Tuning }
-
-// A word of a caption, such as a chord's name or a lyric. The column is the bar's own.
-pub data CaptionWord { line: Int, is_above: Bool, word: Word }
-
-pub type Bar {
-  pub readonly grid: Grid,
-  pub readonly tuning: Tuning,
-  pub readonly setup: Setup,
-  pub readonly chords: List<Chord>,
-  pub readonly rhythm: Rhythm,
-  pub readonly marks: List<Mark> = [],  // From the duration row, at the bar's own columns.
-  pub readonly words: List<CaptionWord> = [],
-  pub readonly signs: Signs = Signs {},
-  pub readonly same_as: Size? = none,  // The earlier bar that a % sign stands for.
-}
-  // The rhythm is of this bar's own chords, in its own time signature.
-  claim @rhythm.plays_each_once(@chords) and @rhythm.meter == @setup.meter
-
-  // Nothing in a bar without letters is passed off as written.
-  claim if @marks.is_empty() {
-    every event in @rhythm.events { event.is_estimate }
-  }
 
 // A stave once it's been read: its bars in the song, and the remark beside each of its strings.
 pub data StaveOfBars {
@@ -121,9 +96,7 @@ fn Song.note_caption(edit self, line: Line) {
 }
 
 fn Song.sort_out_captions(edit self) {
-  for edit bar in @bars {
-    bar.words.retain(placed => not @form.shaping_lines.has(placed.line))
-  }
+  for edit bar in @bars { bar.drop_words_of(@form.shaping_lines) }
 
   captioned = @kept_twice.difference(@form.shaping_lines)
   @items.retain(item => not (item is :text(line) and captioned.has(line.number)))
@@ -154,7 +127,7 @@ fn Song.check_unread(edit self, line: Line, touches_stave: Bool) {
 
 fn Song.add_stave(edit self, captioned: CaptionedStave) {
   stave = captioned.stave
-  grids = bars.cut(stave, edit @warnings)
+  grids = bar_lines.cut(stave, edit @warnings)
   if grids.is_empty() {
     lines =
       stave.strings.map(string => string.line) + captioned.captions.map(caption => caption.line)
@@ -163,11 +136,7 @@ fn Song.add_stave(edit self, captioned: CaptionedStave) {
   }
 
   var added = List<Bar>()
-  for grid in grids {
-    found = chords.read(grid, edit @warnings)
-    timed = rhythm.estimate(found, grid.width(), stave.setup.meter)
-    added.push(Bar { grid, tuning: stave.tuning, setup: stave.setup, chords: found, rhythm: timed })
-  }
+  for grid in grids { added.push(Bar.estimated(grid, stave, edit @warnings)) }
 
   var reader = directions.Reader.new(grids), worded = List<Line>()
   for caption in captioned.captions {
@@ -198,7 +167,7 @@ fn Song.add_stave(edit self, captioned: CaptionedStave) {
     remarks.push(remark.text)
   }
 
-  for at, signs in reader.finish(edit @unfollowed) { added[at].signs = signs }
+  for at, signs in reader.finish(edit @unfollowed) { added[at].set_signs(signs) }
 
   around = captioned.captions.map(caption => caption.line)
   top = grids[0].lines[0]
@@ -219,9 +188,9 @@ fn Song.add_stave(edit self, captioned: CaptionedStave) {
 fn add_words(edit added: List<Bar>, grids: [Grid], caption: Caption) {
   for word in source.placed_words(caption.line.text) {
     column = word.column + caption.shift
-    (at, _) = bars.locate(grids, column)
+    (at, _) = bar_lines.locate(grids, column)
     placed = Word { ..word, column: column - grids[at].column }
-    added[at].words.push(CaptionWord {
+    added[at].add_word(CaptionWord {
       line: caption.line.number,
       is_above: caption.is_above,
       word: placed,
@@ -234,7 +203,7 @@ fn add_durations(edit added: List<Bar>, grids: [Grid], caption: Caption) -> Bool
   row = durations.parse(caption.line.text) else return false
   var by_bar = Map<Size, List<Mark>>()
   for mark in row.marks {
-    (at, column) = bars.locate(grids, mark.column + caption.shift)
+    (at, column) = bar_lines.locate(grids, mark.column + caption.shift)
     last = grids[at].width() - 1
     by_bar.get_or_insert(at, [])
       .push(Mark { ..mark, column: min(column, last), is_past_bar: column > last })
@@ -251,156 +220,11 @@ fn add_durations(edit added: List<Bar>, grids: [Grid], caption: Caption) -> Bool
     return false
   }
 
-  for at, marks in by_bar { added[at].marks.extend(marks) }
+  for at, marks in by_bar { added[at].add_marks(marks) }
   true
 }
 
-fn Bar.rhythm_from(self, marks: [Mark], is_in_order: Bool) -> Rhythm? {
-  rhythm.from_marks(@chords, marks, is_in_order, @grid.width(), @setup.meter)
-}
-
-// True if the marks would time the whole bar, were they in the right columns.
-pub fn Bar.could_be_timed_by(self, marks: [Mark]) -> Bool {
-  marks.size >= @chords.size
-    and marks.sum(mark => mark.ticks) * @setup.meter.unit
-      == @setup.meter.beats * durations.ticks_per_whole
-}
-
-fn Bar.is_timed_by(self, marks: [Mark]) -> Bool {
-  @could_be_timed_by(marks)
-    and @rhythm_from(marks, is_in_order: marks.size == @chords.size) is not none
-}
-
-// Says of each chord whether it ends a slide or a slur. A slide may start in the bar before.
-fn Bar.slur_ends(self, earlier: [Bar]) -> List<Bool> {
-  before = if earlier.last() is some(last) and last.tuning.first_string == @tuning.first_string {
-    last.chords.last()
-  } else {
-    none
-  }
-
-  List.filled_by(
-    @chords.size,
-    at => @chords[at].is_slurred((@chords.get(at - 1) else before)?.notes else []),
-  )
-}
-
-pub fn Bar.keep_words(edit self, is_kept: fn(CaptionWord) -> Bool) { @words.retain(is_kept) }
-
-pub fn Bar.set_signs(edit self, signs: Signs) {
-  @signs = signs
-
-  // With no sign, a short empty bar would be read as part of a bar line.
-  if signs.opened == 0 and signs.times is none and @grid.is_short_and_blank() {
-    @widen(0, bars.shortest_blank - @grid.width())
-  }
-}
-
-// Declares the tuning that the bar was read in, if the file hadn't declared any.
-pub fn Bar.name_tuning(edit self) {
-  if @setup.tuning is not none { return }
-
-  is_other = not @tuning.is_of_guitar() and @tuning.pitches.size >= staves.fewest_strings
-  @setup.tuning = if is_other { @tuning } else { tuning.guitar }
-}
-
-fn Bar.has_percent_sign(self) -> Bool { @chords.is_empty() and @grid.rows.any(row => row.has('%')) }
-
-// The same music with no % sign, so that it may follow any bar. `all` are the song's bars.
-pub fn Bar.spelled_out(self, all: [Bar]) -> Bar {
-  var bar = if @same_as is some(at) { all[at] } else { self }
-  bar.words = @words
-  if bar.has_percent_sign() {
-    // There was no bar for it to repeat, so it's a rest.
-    for edit row in bar.grid.rows {
-      row = row.map(char => if char == '%' { '-' } else { char })
-    }
-  }
-
-  if @has_percent_sign() { bar.grid.erase_lone_dots() }
-  bar
-}
-
-// A slide from the bar before may decide whether the letters pair off. So this redraws a bar that
-// came after `was_after`, for them to be read the same way after `earlier`.
-pub fn Bar.keep_pairing(edit self, was_after: [Bar], earlier: [Bar]) {
-  is_slurred = @slur_ends(earlier)
-  was_in_order = pairing.is_in_order(@chords, @slur_ends(was_after), @marks)
-  if was_in_order == pairing.is_in_order(@chords, is_slurred, @marks) { return }
-
-  if was_in_order {
-    pairing.line_up(@chords, is_slurred, @marks, edit @marks)
-    @make_room_for_marks()
-  } else {
-    @draw_slide(from: was_after.last()?.chords.last() else panic("a slide led here"))
-  }
-}
-
-// Puts a sign before the note of the first chord that's slid to.
-fn Bar.draw_slide(edit self, from: Chord) {
-  for last in from.notes {
-    note = @chords[0].notes.first_where(other => other.string == last.string) else continue
-    if not note.is_slid_to(last, is_consecutive: true) { continue }
-
-    has_room = @grid.rows[note.string].get(note.column - 1) == '-'
-    if not has_room { @widen(1, 0) }
-    is_down = (last.fret, note.fret) is (some(start), some(end)) and end < start
-    @grid.rows[note.string][if has_room { note.column - 1 } else { 0 }] = if is_down {
-      '\\'
-    } else {
-      '/'
-    }
-
-    return
-  }
-}
-
-// Notes which marks stand over a bend, a release or a vibrato.
-fn Bar.find_held_marks(edit self) {
-  claim durations.are_as_long(@marks, old @marks)
-
-  is_ringing = asides.ringing_columns(@grid)
-
-  // A rest that was typed past the bar has to stay clear of a vibrato in its last column.
-  if @marks.find_where(mark => mark.is_past_bar) is some(at)
-      and not @marks[at].is_tied
-      and is_ringing.get(@marks[at].column) == true
-      and rhythm.owners_of(@marks, @chords, is_in_order: false)[at] is none {
-    @marks[at].column = @grid.width()
-    durations.spread_right(edit @marks)
-  }
-
-  for edit mark in @marks { mark.is_over_ringing = is_ringing.get(mark.column) == true }
-}
-
-// The tidy copy has to draw every mark over its own bar. So a bar that's too narrow for that gets
-// more dashes before it's timed, and the copy is then timed the same way.
-fn Bar.make_room_for_marks(edit self) {
-  claim durations.are_as_long(@marks, old @marks)
-
-  before = max(-@marks[0].column, 0)
-  after = max(@marks[@marks.size - 1].column + 1 - @grid.width(), 0)
-  if before > 0 or after > 0 { @widen(before, after) }
-}
-
-// Adds dashes at each end, which leaves the bar to be timed again.
-fn Bar.widen(edit self, before: Size, after: Size) {
-  claim durations.are_as_long(@marks, old @marks)
-
-  for edit row in @grid.rows {
-    fill: Char = if row == ['.'] { '.' } else { '-' }  // A dash could make a repeat sign of a dot.
-    row = List.filled(before, fill) + row + List.filled(after, fill)
-  }
-
-  for edit mark in @marks { mark.column += before }
-  for edit placed in @words { placed.word.column += before }
-
-  var repeated_warnings = List<Warning>()
-  @chords = chords.read(@grid, edit repeated_warnings)
-  @rhythm = rhythm.estimate(@chords, @grid.width(), @setup.meter)
-}
-
-// Puts the bar's written durations in place of its estimates.
+// A bar's timing and its % depend on the bars before it, so they're settled as it joins them.
 fn Song.add_bar(edit self, take bar: Bar) {
   claim @bars.size == (old @bars).size + 1
 
@@ -410,50 +234,7 @@ fn Song.add_bar(edit self, take bar: Bar) {
       or added.rhythm.keeps((old bar).marks)
       or @warnings.size > (old @warnings).size)
 
-  line = bar.grid.lines[0]
-  name = "bar {@bars.size + 1}"
-  if not bar.marks.is_empty() {
-    starts_early = pairing.starts_early(bar.chords, bar.marks)
-    overrules_mark = pairing.overrules_mark(bar.chords, bar.marks)
-    is_slurred = bar.slur_ends(@bars)
-    pairing.spread(bar.chords, is_slurred, edit bar.marks)
-    is_in_order = pairing.is_in_order(bar.chords, is_slurred, bar.marks)
-    if not is_in_order { bar.find_held_marks() }
-    bar.make_room_for_marks()
-    if is_in_order and overrules_mark {
-      @warn(line, "the durations of {name} go to its notes in order, and not by where they stand")
-    } else if starts_early and not is_in_order {
-      @warn(line, "the durations of {name} can't be lined up with its notes, so check them")
-    }
-
-    if bar.rhythm_from(bar.marks, is_in_order) is some(written) {
-      bar.rhythm = written
-    } else {
-      @warn(line, "the durations of {name} leave no time for its unmarked notes")
-      if rhythm.from_shared_marks(
-        bar.chords,
-        bar.marks,
-        is_in_order,
-        bar.grid.width(),
-        bar.setup.meter,
-      ) is some(shared) {
-        bar.rhythm = shared
-      }
-    }
-  }
-
-  if not bar.rhythm.is_full() {
-    total = bar.rhythm.length_text(bar.rhythm.total())
-    @warn(line, "the durations of {name} add up to {total}, in {bar.setup.meter.text()} time")
-  }
-
-  if bar.has_percent_sign() {
-    if @bars.last() is some(last) and last.setup == bar.setup {
-      bar.same_as = last.same_as else @bars.size - 1
-    } else {
-      @warn(line, "there's no earlier bar in this tuning, capo and time for the % to repeat")
-    }
-  }
-
+  bar.apply_durations(@bars, edit @warnings)
+  bar.follow_percent_sign(@bars, edit @warnings)
   @bars.push(bar)
 }

@@ -1,6 +1,7 @@
 // Writes a song back out as tablature that fits the page.
 //
 // The spacing inside a bar is left as it was typed, since it may be the only record of the rhythm.
+import ./bar { Bar }
 import ./captions { is_caption }
 import ./chord_charts
 import ./cues
@@ -12,7 +13,7 @@ import ./form { Form }
 import ./layout { Piece }
 import ./pitch
 import ./setup { Setup }
-import ./song { Bar, Item, Song, StaveOfBars }
+import ./song { Item, Song, StaveOfBars }
 import ./source { Word }
 import ./staves
 import ./string_line { continued }
