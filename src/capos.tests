@@ -1,7 +1,7 @@
 // Checks that a line's first capo is either declared, or reported and changes no pitch.
 import ./samples { listed }
 import ./setup { Setup }
-import ./song
+import ./song_reader
 import ./tidy
 
 const earlier_capo = 7
@@ -10,7 +10,7 @@ fn song_with(line: Str) -> Text { "Capo {earlier_capo}\n{line}\n\ne|-0-|" }
 
 // The capo that's heard after the line, and how many warnings speak of it.
 fn heard(line: Str) -> (Int, Int) {
-  piece = song.read(song_with(line), Setup {})
+  piece = song_reader.read(song_with(line), Setup {})
   (piece.bars[0].setup.capo, piece.warnings.count(each => each.message.contains("declare a capo")))
 }
 
@@ -121,7 +121,7 @@ test "talk that's wrapped sets no capo in the tidy copy" {
   for place in ["@\n\ne|-0-|", "   @\ne|-0-|-2-|-3-|-5-|-7-|", "e|-0-| @\n\ne|-2-|"] {
     typed = "Capo {earlier_capo}\n{place.replace("@", "{phrase} unquestionably works")}"
     for width in [20, 28, 80] {
-      expect (typed, listed(tidy.write(song.read(typed, Setup {}), width)))
+      expect (typed, listed(tidy.write(song_reader.read(typed, Setup {}), width)))
         == (typed, listed(typed))
     }
   }

@@ -2,7 +2,7 @@
 import random { Rng }
 import ./samples { listed }
 import ./setup { Setup }
-import ./song
+import ./song_reader
 import ./tidy
 
 const roots: List<Text> = ["A", "B", "C", "D", "E", "F", "G", "Bb", "F#", "E♭"]
@@ -43,7 +43,7 @@ const places: List<Text> = [
 ]
 
 fn warnings_for(text: Str) -> List<Text> {
-  song.read(text, Setup {}).warnings.map(warning => warning.message)
+  song_reader.read(text, Setup {}).warnings.map(warning => warning.message)
 }
 
 fn chart_warnings(text: Str) -> Int {
@@ -62,7 +62,7 @@ test "a chart gives one warning and no notes, even in the tidy copy" (seed: u64)
     expect chart_warnings(typed) == 1
     expect warnings_for(typed).size == warnings_for(without).size + 1
 
-    piece = song.read(typed, Setup {})
+    piece = song_reader.read(typed, Setup {})
     expect tidy.write(piece, 80).contains(chart)
     expect listed(tidy.write(piece, 20 + rng.below(12))) == listed(without)
   }
@@ -83,7 +83,7 @@ test "one string that isn't a shape makes them all a stave, and so it stays in t
       typed = lines.join(gap)
       expect listed(typed).count(cells => cells[3] != "-") >= 35
       expect chart_warnings(typed) == 0
-      expect listed(tidy.write(song.read(typed, Setup {}), 80)) == listed(typed)
+      expect listed(tidy.write(song_reader.read(typed, Setup {}), 80)) == listed(typed)
     }
   }
 }
@@ -111,6 +111,6 @@ test "a word that only starts like a chord's name makes no chart" {
 }
 
 test "a chart is wrapped as text is, but never inside a shape" {
-  piece = song.read("Dmaj7   |10-12-11-11-10-10|\n\ne|-2-|", Setup {})
+  piece = song_reader.read("Dmaj7   |10-12-11-11-10-10|\n\ne|-2-|", Setup {})
   expect tidy.write(piece, each(20, 21)) == "Dmaj7\n\"|10-12-11-11-10-10|\"\n\ne|-2-|\n"
 }

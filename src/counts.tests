@@ -1,17 +1,19 @@
 // Checks that a count is played as it's written, whatever stands beside it, or else is reported.
 import ./samples { listed }
 import ./setup { Setup }
-import ./song
+import ./song_reader
 import ./tidy
 
 // How often a string with this remark is played, and whether a direction is reported.
 fn heard(remark: Str) -> (Int, Bool) {
   text = "e|-0-| {remark}"
-  warnings = song.read(text, Setup {}).warnings
+  warnings = song_reader.read(text, Setup {}).warnings
   (listed(text).size, warnings.any(warning => warning.message.contains("isn't followed")))
 }
 
-fn copied(remark: Str) -> Text { tidy.write(song.read("e|-0-| {remark}", Setup {}), 80) }
+fn copied(remark: Str) -> Text {
+  tidy.write(song_reader.read("e|-0-| {remark}", Setup {}), 80)
+}
 
 // The # stands for the number of times.
 const counts: List<Text> = [

@@ -1,7 +1,7 @@
 // Checks that each way to write an ending is read as "1." is, and that nothing else is.
 import ./samples { listed }
 import ./setup { Setup }
-import ./song
+import ./song_reader
 import ./tidy
 
 // The # stands for the number, and ^ for its ordinal.
@@ -21,12 +21,13 @@ fn row_of(form: Str, first: Int, last: Int, indent: Int, rule: Str) -> Text {
 }
 
 fn heard(text: Str) -> (List<List<Text>>, List<Text>) {
-  (listed(text), song.read(text, Setup {}).warnings.map(warning => warning.message))
+  (listed(text), song_reader.read(text, Setup {}).warnings.map(warning => warning.message))
 }
 
 fn expect_reads_back(typed: Str) {
   for width in [20, 21, 33, 80] {
-    expect (typed, listed(tidy.write(song.read(typed, Setup {}), width))) == (typed, listed(typed))
+    expect (typed, listed(tidy.write(song_reader.read(typed, Setup {}), width)))
+      == (typed, listed(typed))
   }
 }
 

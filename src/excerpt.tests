@@ -1,9 +1,10 @@
 import ./samples { listed }
 import ./setup { Setup }
+import ./song_reader
 
 // Takes and gives lines with semicolons between them.
 fn copied(lines: Str, name: Str = "B", width: PageWidth = 80) -> Text {
-  var piece = song.read(lines.replace(";", "\n"), Setup {})
+  var piece = song_reader.read(lines.replace(";", "\n"), Setup {})
   extent = piece.form.narrow(name)
   write(piece, extent, width).lines().join(";")
 }

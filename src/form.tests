@@ -1,11 +1,12 @@
 import ./samples
 import ./setup { Setup }
 import ./song { Song }
+import ./song_reader
 
 // Takes lines with semicolons between them. One such as "|:0|" is a stave.
 fn read(lines: Str) -> Song {
   typed = lines.split(';').map(line => if line.starts_with("|") { "e{line}" } else { Text(line) })
-  song.read(typed.join("\n"), Setup {})
+  song_reader.read(typed.join("\n"), Setup {})
 }
 
 fn form_of(lines: Str) -> List<Text> { read(lines).form.text().lines().map(line => Text(line)) }

@@ -6,7 +6,7 @@ import ./form { Extent }
 import ./note_list
 import ./pitch { Fret }
 import ./setup { Setup }
-import ./song
+import ./song_reader
 import ./tidy { PageWidth }
 import ./tuning
 
@@ -48,7 +48,7 @@ fn main() -> u8 {
     return io.report(2, "tabnotes: {e}")
   }
 
-  var piece = song.read(input, defaults)
+  var piece = song_reader.read(input, defaults)
   for warning in piece.warnings {
     io.print_error("tabnotes: line {warning.line}: {warning.message}")
   }

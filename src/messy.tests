@@ -3,7 +3,7 @@
 import random { Rng }
 import ./samples { form_of, keeps_sections, listed }
 import ./setup { Setup }
-import ./song
+import ./song_reader
 import ./tidy
 
 // Each of these lists its choices, with semicolons between them.
@@ -125,7 +125,7 @@ test "the tidy copy of a messy file is the same music" (seed: u64) {
   for _ in 0..files_per_seed {
     typed = messy_file(edit rng)
     width = 20 + rng.below(8) * rng.below(8)
-    copied = tidy.write(song.read(typed, Setup {}), width)
+    copied = tidy.write(song_reader.read(typed, Setup {}), width)
     is_same = listed(copied) == listed(typed) and form_of(copied) == form_of(typed)
     if not is_same { Log.line("at width {width}, {typed} was copied as {copied}") }
     expect is_same

@@ -1,8 +1,9 @@
 import ./setup { Setup }
+import ./song_reader
 
 // Gives the frets in the order of play, with any slide's first fret, and then the warnings.
 fn played(text: Str) -> Text {
-  piece = song.read(text, Setup {})
+  piece = song_reader.read(text, Setup {})
   var frets = List<Text>()
   each_step(
     piece,

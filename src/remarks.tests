@@ -1,7 +1,7 @@
 // Checks that a remark in square brackets is a remark, and that bar lines are still bar lines.
 import ./samples { listed }
 import ./setup { Setup }
-import ./song
+import ./song_reader
 import ./tidy
 
 // The remark goes in place of the @.
@@ -31,7 +31,7 @@ const dashed_remarks: List<Text> = ["Riff-1", "1-4", "0:45-1:10", "-- solo 2 --"
 // The note list and the warnings, with a second stave to show what the remark declared.
 fn heard(stave: Str) -> (List<List<Text>>, List<Text>) {
   text = "{stave}\n\n{"|-5-|\n".repeat(6)}"
-  warnings = song.read(text, Setup {}).warnings
+  warnings = song_reader.read(text, Setup {}).warnings
   (listed(text), warnings.map(warning => "{warning.line}: {warning.message}"))
 }
 
@@ -48,7 +48,7 @@ test "one that directs nothing adds no note, bar or warning, and stays in the ti
   for remark in plain_remarks + dashed_remarks {
     stave = place.replace("@", "[{remark}]")
     expect (stave, heard(stave)) == (stave, heard(place.replace("@", "")))
-    expect tidy.write(song.read(stave, Setup {}), 80).contains("[{remark}]")
+    expect tidy.write(song_reader.read(stave, Setup {}), 80).contains("[{remark}]")
   }
 }
 
@@ -67,9 +67,9 @@ table Scrap | text: Str {
 
 test "whatever is in it, no note is added" (scraps: List<Scrap>) {
   stave = "e|-0-|\nB|-1-| [{scraps.map(scrap => Text(scrap.text)).join("")}]"
-  piece = song.read(stave, Setup {})
+  piece = song_reader.read(stave, Setup {})
   expect piece.bars.map(bar => bar.grid)
-    == song.read("e|-0-|\nB|-1-|", Setup {}).bars.map(bar => bar.grid)
+    == song_reader.read("e|-0-|\nB|-1-|", Setup {}).bars.map(bar => bar.grid)
 }
 
 const bracketed: List<Text> = [
@@ -161,7 +161,12 @@ test "frets at the end of a string are played, or else reported" {
       text = before + first + rest
       is_played = listed(text).count(cells => cells[5] != "-")
         > listed(before).count(cells => cells[5] != "-")
-      lost = if is_played or not song.read(text, Setup {}).warnings.is_empty() { "" } else { text }
+      lost = if is_played or not song_reader.read(text, Setup {}).warnings.is_empty() {
+        ""
+      } else {
+        text
+      }
+
       expect lost == ""
     }
   }
@@ -169,5 +174,5 @@ test "frets at the end of a string are played, or else reported" {
 
 test "a count, a time signature or a chord's shape there isn't taken for frets" {
   remark = each("x3", "3x", "3/4", "6/8", "x32010", "(2)", "2 bars", "1st", "1:23")
-  expect song.read("e|-0-|{each("", " ")}{remark}", Setup {}).warnings.is_empty()
+  expect song_reader.read("e|-0-|{each("", " ")}{remark}", Setup {}).warnings.is_empty()
 }

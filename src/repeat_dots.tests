@@ -2,7 +2,7 @@
 // typed.
 import ./samples { listed }
 import ./setup { Setup }
-import ./song
+import ./song_reader
 import ./tidy
 
 // What a string has just before a bar line. At a bar's start it's drawn backward.
@@ -26,11 +26,13 @@ fn Edge.drawn(self, is_opening: Bool) -> Text {
 
 // Whether each bar has a sign on that side.
 fn signed(text: Str, is_opening: Bool) -> List<Bool> {
-  song.read(text, Setup {}).bars
+  song_reader.read(text, Setup {}).bars
     .map(bar => if is_opening { bar.signs.opened > 0 } else { bar.signs.times is not none })
 }
 
-fn copied(text: Str, width: Int = 80) -> Text { tidy.write(song.read(text, Setup {}), width) }
+fn copied(text: Str, width: Int = 80) -> Text {
+  tidy.write(song_reader.read(text, Setup {}), width)
+}
 
 test "at one bar line, it takes two lone dots or two stars to make a sign" {
   is_opening = each(false, true)

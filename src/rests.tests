@@ -3,15 +3,16 @@ import random { Rng }
 import ./durations
 import ./samples { listed }
 import ./setup { Setup }
-import ./song
+import ./song_reader
 import ./tidy
 
 fn warnings_for(text: Str) -> List<Text> {
-  song.read(text, Setup {}).warnings.map(warning => warning.message)
+  song_reader.read(text, Setup {}).warnings.map(warning => warning.message)
 }
 
 fn expect_reads_back(typed: Str, width: tidy.PageWidth) {
-  expect (typed, listed(tidy.write(song.read(typed, Setup {}), width))) == (typed, listed(typed))
+  expect (typed, listed(tidy.write(song_reader.read(typed, Setup {}), width)))
+    == (typed, listed(typed))
 }
 
 // The beat of each row of the list that's a rest, in one bar.
@@ -164,5 +165,6 @@ test "a letter past the last bar line isn't over the vibrato that touches it" {
 }
 
 test "one with a + there is held anyway, so its bar isn't widened" {
-  expect tidy.write(song.read("r: h    +h\ne|-7~~~|", Setup {}), 80).ends_with("\ne|-7~~~|\n")
+  expect tidy.write(song_reader.read("r: h    +h\ne|-7~~~|", Setup {}), 80)
+    .ends_with("\ne|-7~~~|\n")
 }

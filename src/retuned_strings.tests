@@ -1,11 +1,11 @@
 // Checks that a line which sends one string to a note is reported, unless its own tuning has that.
 import ./setup { Setup }
-import ./song
+import ./song_reader
 import ./tuning { Tuning }
 
 // The tuning that's declared after a line, and how many warnings speak of it.
 fn heard(line: Str) -> (Tuning?, Int) {
-  piece = song.read("{line}\n\ne|-0-|", Setup {})
+  piece = song_reader.read("{line}\n\ne|-0-|", Setup {})
   warnings = piece.warnings.filter(each => each.line == 1 and each.message.contains("tuning"))
   (piece.bars[0].setup.tuning, warnings.size)
 }

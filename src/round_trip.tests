@@ -3,7 +3,7 @@
 import ./generated { Fraction, HeardBar, Instrument, Letter, Tab, Typed }
 import ./samples { listed }
 import ./setup { Setup }
-import ./song
+import ./song_reader
 import ./tidy
 
 type Extra = Int where 0 <= it <= 30
@@ -125,7 +125,7 @@ fn expect_timing(bar: HeardBar, events: [Printed], warnings: [Text]) {
 test "a written length is kept or else reported, and any other is an estimate" (tab: Tab) {
   set_time_limit(120s)
   typed = type_out(tab)
-  warnings = song.read(typed.text, Setup {}).warnings.map(warning => warning.message)
+  warnings = song_reader.read(typed.text, Setup {}).warnings.map(warning => warning.message)
   for at, printed in printed_bars(typed.text) {
     bar = typed.played[at]
     own = warnings.filter(warning => warning.starts_with("the durations of bar {bar.source} "))
@@ -137,7 +137,7 @@ test "the tidy copy fits the page, and is the same music" (tab: Tab, extra: Extr
   set_time_limit(120s)
   width = 20 + extra
   typed = type_out(tab).text
-  tidied = tidy.write(song.read(typed, Setup {}), width)
+  tidied = tidy.write(song_reader.read(typed, Setup {}), width)
   expect tidied.lines().filter(line => line.size > width and not line.starts_with("Tuning:")) == []
   expect listed(tidied) == listed(typed)
 }
@@ -176,7 +176,7 @@ test "each chord is drawn once, with all its frets over one another" (tab: Tab, 
   chords = written
     .flat_map(bar => bar.strums.filter(strum => not strum.notes.is_empty()))
     .map(strum => strum.notes.map(note => Text(note.words().list()[1])))
-  expect chords_on(tidy.write(song.read(typed.text, Setup {}), 20 + extra)) == chords
+  expect chords_on(tidy.write(song_reader.read(typed.text, Setup {}), 20 + extra)) == chords
 }
 
 // Each of these keeps two one-string staves apart, but the tidy copy may draw it as one blank line.
@@ -206,7 +206,7 @@ test "one-string staves are still separate in the tidy copy" (
     typed.add(if at == parted { between.text } else { "\n\n" })
   }
 
-  piece = song.read(typed, Setup {})
+  piece = song_reader.read(typed, Setup {})
   expect piece.bars.size == labels.size
   expect listed(tidy.write(piece, 20)) == listed(typed)
 }
@@ -216,7 +216,7 @@ test "a tuning beside a string doesn't change that stave in the tidy copy" {
   for label in ["e", "B", "G", "D", "A", "E"] {
     typed = "{label}|-3-| {remark}\n\n{label}|-5-|"
     for width in [20, 80] {
-      expect listed(tidy.write(song.read(typed, Setup {}), width)) == listed(typed)
+      expect listed(tidy.write(song_reader.read(typed, Setup {}), width)) == listed(typed)
     }
   }
 }
@@ -225,12 +225,12 @@ test "nor does it hide from the tidy copy that one-string staves look double-spa
   var lines = "D B G D G D".words().map(label => "{label}|-3-|")
   lines[each(0..6)].add(" DADGAD")
   typed = "Open G tuning\n{lines.join("\nx2\n")}"
-  expect listed(tidy.write(song.read(typed, Setup {}), 80)) == listed(typed)
+  expect listed(tidy.write(song_reader.read(typed, Setup {}), 80)) == listed(typed)
 }
 
 test "an empty string that's no stave doesn't join one in the tidy copy" {
   typed = each("e|-3-|\nx2\nF|---|", "F|---|\nx2\ne|-3-|")
-  expect listed(tidy.write(song.read(typed, Setup {}), 80)) == listed(typed)
+  expect listed(tidy.write(song_reader.read(typed, Setup {}), 80)) == listed(typed)
 }
 
 // What headings and remarks are made of.
@@ -284,12 +284,12 @@ test "however a heading or a remark is wrapped, the tidy copy is the same music"
   words = phrases.map(((phrase, joint)) => "{phrase.text}{joint.text}").join("") + last.text
   stave = spot.text.replace("S", "|-1-2-3-4-|-5-6-7-8-|").replace("@", words)
   typed = "{stave}\n\n{"|-0-|\n".repeat(6)}"
-  tidied = tidy.write(song.read(typed, Setup {}), 20 + extra)
+  tidied = tidy.write(song_reader.read(typed, Setup {}), 20 + extra)
   expect listed(tidied) == listed(typed)
 }
 
 fn copy_of(typed: Str, width: tidy.PageWidth) -> Text {
-  tidy.write(song.read(typed, Setup {}), width)
+  tidy.write(song_reader.read(typed, Setup {}), width)
 }
 
 test "a piece of a wrapped bar that's all letters isn't a lyric" {

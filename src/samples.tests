@@ -4,6 +4,7 @@ import ./excerpt
 import ./note_list
 import ./setup { Setup }
 import ./song { Song }
+import ./song_reader
 import ./tidy { PageWidth }
 
 // Makes a bar from its strings, with spaces between them.
@@ -13,7 +14,7 @@ pub fn grid(rows: Str) -> Grid {
 }
 
 // The rows of the note list, without the column that gives a line of the file.
-pub fn listed(text: Str) -> List<List<Text>> { rows_of(song.read(text, Setup {})) }
+pub fn listed(text: Str) -> List<List<Text>> { rows_of(song_reader.read(text, Setup {})) }
 
 pub fn rows_of(piece: Song) -> List<List<Text>> {
   var printed = List<u8>()
@@ -26,7 +27,7 @@ pub fn rows_of(piece: Song) -> List<List<Text>> {
 
 // The rows of the form, without the lines of the file.
 pub fn form_of(text: Str) -> List<Text> {
-  rows = song.read(text, Setup {}).form.text()
+  rows = song_reader.read(text, Setup {}).form.text()
   rows.lines().map(row => Text((row.cut(':').1 else "").cut_text(", from line").0.trim()))
 }
 
@@ -34,7 +35,7 @@ pub fn form_of(text: Str) -> List<Text> {
 pub fn keeps_sections(text: Str, width: PageWidth) -> Bool {
   whole = joined(listed(text), cells => [cells[0], cells[2]] + cells[4..10])
   for row in form_of(text) {
-    var piece = song.read(text, Setup {})
+    var piece = song_reader.read(text, Setup {})
     name = row.cut_last(' ').0
     extent = piece.form.narrow(name) catch :cut { continue }
     rows = rows_of(piece)

@@ -5,7 +5,7 @@ import ./excerpt
 import ./form { Refusal }
 import ./samples { form_of, listed, rows_of }
 import ./setup { Setup }
-import ./song
+import ./song_reader
 import ./tidy
 
 table Name  | text: Str                   | kind: Str | is_usual: Bool {
@@ -214,7 +214,7 @@ test "a song is played, listed and reported as it would be by hand" (seed: u64) 
   typed = type_out(lines, edit rng)
   Log.line("{typed}")
   model = model_of(lines)
-  piece = song.read(typed, Setup {})
+  piece = song_reader.read(typed, Setup {})
   expect listed(typed).map(cells => (cells[5], cells[7]))
     == model.notes.map(note => ("{note.fret}", "{64 + note.fret + note.capo}"))
 
@@ -230,7 +230,7 @@ test "a song is played, listed and reported as it would be by hand" (seed: u64) 
 
   copied = tidy.write(piece, 20 + rng.below(20))
   expect listed(copied) == listed(typed) and form_of(copied) == form_of(typed)
-  expect song.read(copied, Setup {}).bars.size == piece.bars.size
+  expect song_reader.read(copied, Setup {}).bars.size == piece.bars.size
 }
 
 test "one section is what would be cut out by hand" (seed: u64) {
@@ -241,7 +241,7 @@ test "one section is what would be cut out by hand" (seed: u64) {
   Log.line("{typed}")
   model = model_of(lines)
   for name in Name.all {
-    var piece = song.read(typed, Setup {})
+    var piece = song_reader.read(typed, Setup {})
     part = model.ended.first_where(other => other.heading.name == name) else {
       expect piece.form.narrow(name.text) fails Refusal.unknown
       continue

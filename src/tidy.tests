@@ -1,7 +1,8 @@
 import ./samples
+import ./song_reader
 
 fn tidied(text: Str, width: PageWidth = 20, defaults: Setup = Setup {}) -> List<Text> {
-  write(song.read(text, defaults), width).lines().map(line => Text(line))
+  write(song_reader.read(text, defaults), width).lines().map(line => Text(line))
 }
 
 test "labels, dashes, bar lines and repeat signs are made regular" {
@@ -85,7 +86,7 @@ test "wrapping doesn't make a direction out of a lyric" {
 
 test "nor does it make durations or strings out of other text" {
   expect tidied("   q z       h.\ne|-1-2-3-4-|-5-6-7-8-|")[3] == `  "h."`
-  expect song.read(tidied("#{"-=--".repeat(30)}").join("\n"), Setup {}).bars.is_empty()
+  expect song_reader.read(tidied("#{"-=--".repeat(30)}").join("\n"), Setup {}).bars.is_empty()
 }
 
 test "tab that can't be read is kept apart from a stave" {
@@ -111,7 +112,7 @@ test "one-string staves that would look double-spaced get a second blank line" {
 }
 
 fn expect_same_music(typed: Str, width: PageWidth = 20) {
-  copied = write(song.read(typed, Setup {}), width)
+  copied = write(song_reader.read(typed, Setup {}), width)
   expect (copied, samples.listed(copied)) == (copied, samples.listed(typed))
 }
 
@@ -204,7 +205,7 @@ test "labels that repeat aren't read as two staves" {
 }
 
 fn expect_same_form(typed: Str, width: PageWidth = 20) {
-  copied = write(song.read(typed, Setup {}), width)
+  copied = write(song_reader.read(typed, Setup {}), width)
   expect (copied, samples.form_of(copied)) == (copied, samples.form_of(typed))
   expect_same_music(typed, width)
 }
