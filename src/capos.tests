@@ -10,8 +10,8 @@ fn song_with(line: Str) -> Text { "Capo {earlier_capo}\n{line}\n\ne|-0-|" }
 
 // The capo that's heard after the line, and how many warnings speak of it.
 fn heard(line: Str) -> (Int, Int) {
-  piece = song_reader.read(song_with(line), Setup {})
-  (piece.bars[0].setup.capo, piece.warnings.count(each => each.message.contains("declare a capo")))
+  song = song_reader.read(song_with(line), Setup {})
+  (song.bars[0].setup.capo, song.warnings.count(each => each.message.contains("declare a capo")))
 }
 
 fn expect_declared(line: Str, fret: Int) { expect (line, heard(line)) == (line, (fret, 0)) }

@@ -62,9 +62,9 @@ test "a chart gives one warning and no notes, even in the tidy copy" (seed: u64)
     expect chart_warnings(typed) == 1
     expect warnings_for(typed).size == warnings_for(without).size + 1
 
-    piece = song_reader.read(typed, Setup {})
-    expect tidy.write(piece, 80).contains(chart)
-    expect listed(tidy.write(piece, 20 + rng.below(12))) == listed(without)
+    song = song_reader.read(typed, Setup {})
+    expect tidy.write(song, 80).contains(chart)
+    expect listed(tidy.write(song, 20 + rng.below(12))) == listed(without)
   }
 }
 
@@ -111,6 +111,6 @@ test "a word that only starts like a chord's name makes no chart" {
 }
 
 test "a chart is wrapped as text is, but never inside a shape" {
-  piece = song_reader.read("Dmaj7   |10-12-11-11-10-10|\n\ne|-2-|", Setup {})
-  expect tidy.write(piece, each(20, 21)) == "Dmaj7\n\"|10-12-11-11-10-10|\"\n\ne|-2-|\n"
+  song = song_reader.read("Dmaj7   |10-12-11-11-10-10|\n\ne|-2-|", Setup {})
+  expect tidy.write(song, each(20, 21)) == "Dmaj7\n\"|10-12-11-11-10-10|\"\n\ne|-2-|\n"
 }

@@ -12,37 +12,37 @@ import ./source { Line }
 import ./tidy { PageWidth }
 
 // The song's form has been narrowed to the section.
-pub fn write(piece: Song, extent: Extent, width: PageWidth) -> Text {
-  items = items_in(piece, extent)
+pub fn write(song: Song, extent: Extent, width: PageWidth) -> Text {
+  items = items_in(song, extent)
   var copier = Copier {
-    piece,
+    song,
     extent,
     items,
-    places: Map.of_pairs(List.filled_by(items.size, at => (piece.line_of(items[at]), at))),
-    staves: Map.of_pairs(piece.items.filter_map(item => {
+    places: Map.of_pairs(List.filled_by(items.size, at => (song.line_of(items[at]), at))),
+    staves: Map.of_pairs(song.items.filter_map(item => {
       :stave(stave) = item else return none
-      (piece.line_of(item), stave)
+      (song.line_of(item), stave)
     })),
-    copied: Song { form: piece.form },
+    copied: Song { form: song.form },
   }
 
   copier.add_text(items[0])
   copier.add_captions_of(line => line < extent.heading)
-  for stretch in signed_stretches(piece) { copier.add_stretch(stretch) }
+  for stretch in signed_stretches(song) { copier.add_stretch(stretch) }
   copier.add_last_text()
   copier.add_captions_of(line => extent.ends_by(line))
   "{tidy.write(copier.copied, width).trim_end()}\n"
 }
 
 // From the heading on. Text inside a wrapped bar comes after its stave, so the lines aren't sorted.
-fn items_in(piece: Song, extent: Extent) -> [Item] {
-  heading = piece.items.find_where(item => piece.line_of(item) == extent.heading)
+fn items_in(song: Song, extent: Extent) -> [Item] {
+  heading = song.items.find_where(item => song.line_of(item) == extent.heading)
     else panic("a section's heading is kept as text")
-  rest = piece.items[heading + 1..]
-  size = rest.find_where(item => extent.end == piece.line_of(item))
-    else rest.find_where(item => extent.ends_by(piece.line_of(item)))
+  rest = song.items[heading + 1..]
+  size = rest.find_where(item => extent.end == song.line_of(item))
+    else rest.find_where(item => extent.ends_by(song.line_of(item)))
     else rest.size
-  piece.items[heading..heading + 1 + size]
+  song.items[heading..heading + 1 + size]
 }
 
 // A bar of the song, and the signs that it has in the copy.
@@ -51,18 +51,18 @@ data Signed { bar: Size, signs: Signs = Signs {} }
 data SignedStretch { call: Call?, bars: List<Signed> }
 
 // Repeat signs depend on those around them, so they're only kept if they still play the same.
-fn signed_stretches(piece: Song) -> List<SignedStretch> {
-  signed = piece.form.stretches(:as_written).map(stretch => with_signs(piece, stretch))
-  if plays_the_same(piece, signed.flat_map(stretch => stretch.bars)) { return signed }
+fn signed_stretches(song: Song) -> List<SignedStretch> {
+  signed = song.form.stretches(:as_written).map(stretch => with_signs(song, stretch))
+  if plays_the_same(song, signed.flat_map(stretch => stretch.bars)) { return signed }
 
-  piece.form.stretches(:as_played).map(stretch => SignedStretch {
+  song.form.stretches(:as_played).map(stretch => SignedStretch {
     call: stretch.call,
     bars: stretch.bars.map(bar => Signed { bar }).repeat(stretch.times()),
   })
 }
 
-fn with_signs(piece: Song, stretch: Stretch) -> SignedStretch {
-  var bars = stretch.bars.map(bar => Signed { bar, signs: piece.bars[bar].signs })
+fn with_signs(song: Song, stretch: Stretch) -> SignedStretch {
+  var bars = stretch.bars.map(bar => Signed { bar, signs: song.bars[bar].signs })
   last = bars.size - 1
   if stretch.times() == 1 or bars[last].signs.times is not none {
     return SignedStretch { call: stretch.call, bars: bars.repeat(stretch.times()) }
@@ -73,10 +73,10 @@ fn with_signs(piece: Song, stretch: Stretch) -> SignedStretch {
   SignedStretch { call: stretch.call, bars }
 }
 
-fn plays_the_same(piece: Song, bars: [Signed]) -> Bool {
+fn plays_the_same(song: Song, bars: [Signed]) -> Bool {
   plan = repeats.plan(bars.map(signed => signed.signs))
-  var cursor = Cursor(0, bars.size, piece.form.times()), is_same = true
-  piece.form.each_bar(bar => {
+  var cursor = Cursor(0, bars.size, song.form.times()), is_same = true
+  song.form.each_bar(bar => {
     is_same = is_same and plan.next(edit cursor).map(at => bars[at].bar) == bar
   })
 
@@ -84,7 +84,7 @@ fn plays_the_same(piece: Song, bars: [Signed]) -> Bool {
 }
 
 type Copier {
-  piece: read Song,
+  song: read Song,
   extent: Extent,
   items: [Item],                  // The section's.
   places: Map<Int, Size>,         // Of those items, by their lines.
@@ -102,7 +102,7 @@ fn Copier.add_stretch(edit self, stretch: SignedStretch) {
   }
 
   for at, signed in stretch.bars {
-    typed = @piece.bars[signed.bar]
+    typed = @song.bars[signed.bar]
     line = typed.grid.lines[0]
     stave = @staves[line]
     is_next = stretch.bars.get(at - 1)?.bar == signed.bar - 1
@@ -117,9 +117,9 @@ fn Copier.add_stretch(edit self, stretch: SignedStretch) {
       is_beside and @has_strings_of(typed)
     }
 
-    var bar = if keeps_source { typed } else { typed.spelled_out(@piece.bars) }
+    var bar = if keeps_source { typed } else { typed.spelled_out(@song.bars) }
     bar.set_signs(signed.signs)
-    bar.keep_pairing(@piece.bars[..typed.same_as else signed.bar], @copied.bars)
+    bar.keep_pairing(@song.bars[..typed.same_as else signed.bar], @copied.bars)
 
     if stretch.call is none {
       bar.keep_words(word => @extent.has(word.line))
@@ -154,8 +154,8 @@ fn Copier.add_text_before(edit self, end: Size) {
     @items_done += 1
     (:text(line) | :stray(line)) = item else continue
     if declarations.has_tuning(line.text) { @has_tuning = true }
-    if not @piece.form.shaping_lines.has(line.number) {
-      @add_text(if @piece.form.might_follow(line.text) { :scrap(line.text) } else { item })
+    if not @song.form.shaping_lines.has(line.number) {
+      @add_text(if @song.form.might_follow(line.text) { :scrap(line.text) } else { item })
     }
   }
 }
@@ -193,7 +193,7 @@ fn would_direct_stave(items: [Item]) -> Bool {
 fn Copier.add_captions_of(edit self, is_outside: fn(Int) -> Bool) {
   lines = @staves.filter_map((line, stave) => if is_outside(line) { stave.captions } else { none })
   for line in lines.flat_map(each => each) {
-    if @extent.has(line.number) and not @piece.form.shaping_lines.has(line.number) {
+    if @extent.has(line.number) and not @song.form.shaping_lines.has(line.number) {
       @add_text(:scrap(line.text))
     }
   }

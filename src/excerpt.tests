@@ -4,9 +4,9 @@ import ./song_reader
 
 // Takes and gives lines with semicolons between them.
 fn copied(lines: Str, name: Str = "B", width: PageWidth = 80) -> Text {
-  var piece = song_reader.read(lines.replace(";", "\n"), Setup {})
-  extent = piece.form.narrow(name)
-  write(piece, extent, width).lines().join(";")
+  var song = song_reader.read(lines.replace(";", "\n"), Setup {})
+  extent = song.form.narrow(name)
+  write(song, extent, width).lines().join(";")
 }
 
 test "the copy runs from the heading to the next one, or to the call that ends the section" {

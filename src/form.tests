@@ -38,16 +38,16 @@ test "a heading that looks like a string isn't one" {
 }
 
 test "but a string in brackets is still a string" {
-  piece = read(each("[x];[h5];[0];[0];[0];[x]", "[x-3-]{"; |-0--|".repeat(5)}"))
-  expect piece.form.text() == "" and piece.bars[0].grid.rows.size == 6
+  song = read(each("[x];[h5];[0];[0];[0];[x]", "[x-3-]{"; |-0--|".repeat(5)}"))
+  expect song.form.text() == "" and song.bars[0].grid.rows.size == 6
 }
 
 // Gives the first fret of each bar in the order of play, and then each warning's line and key word.
 fn played(lines: Str) -> Text {
-  piece = read(lines)
+  song = read(lines)
   var frets = ""
-  piece.form.each_bar(bar => frets.push_char(piece.bars[bar].grid.rows[0][0]))
-  warnings = piece.warnings.map(warning => {
+  song.form.each_bar(bar => frets.push_char(song.bars[bar].grid.rows[0][0]))
+  warnings = song.warnings.map(warning => {
     word = ["followed", "guess", "as written"].first_where(key => warning.message.contains(key))
     " {warning.line}:{word else warning.message}"
   })
@@ -254,10 +254,10 @@ test "whatever the signs, no bar is left out, and a section is played the same e
 
 // Gives the first fret of each bar that's played for one section, and then its lines of the form.
 fn alone(lines: Str, name: Str) -> Text {
-  var piece = read(lines), frets = ""
-  _ = piece.form.narrow(name)
-  piece.form.each_bar(bar => frets.push_char(piece.bars[bar].grid.rows[0][0]))
-  "{frets} {piece.form.text().lines().join(";")}"
+  var song = read(lines), frets = ""
+  _ = song.form.narrow(name)
+  song.form.each_bar(bar => frets.push_char(song.bars[bar].grid.rows[0][0]))
+  "{frets} {song.form.text().lines().join(";")}"
 }
 
 test "a section is chosen by its name, in any case and with any spaces" {

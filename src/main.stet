@@ -48,31 +48,31 @@ fn main() -> u8 {
     return io.report(2, "tabnotes: {e}")
   }
 
-  var piece = song_reader.read(input, defaults)
-  for warning in piece.warnings {
+  var song = song_reader.read(input, defaults)
+  for warning in song.warnings {
     io.print_error("tabnotes: line {warning.line}: {warning.message}")
   }
 
   var extent: Extent? = none
   if options.section is some(name) {
-    extent = piece.form.narrow(name) catch refusal {
+    extent = song.form.narrow(name) catch refusal {
       return io.report(2, "tabnotes: can't print {name}: {refusal.reason}")
     }
   }
 
-  if piece.bars.is_empty() { return io.report(1, "tabnotes: no tablature was found") }
+  if song.bars.is_empty() { return io.report(1, "tabnotes: no tablature was found") }
 
   io.with_stdout(add => {
     if options.only is none | some(:tidy) {
       add(match extent {
-        some(lines) => excerpt.write(piece, lines, options.width)
-        none => tidy.write(piece, options.width)
+        some(lines) => excerpt.write(song, lines, options.width)
+        none => tidy.write(song, options.width)
       })
     }
 
     if options.only is none { add("\n") }
-    if options.only is none | some(:notes) { note_list.write(piece, add) }
-    if options.only == :form { add(piece.form.text()) }
+    if options.only is none | some(:notes) { note_list.write(song, add) }
+    if options.only == :form { add(song.form.text()) }
   }) catch e {
     return io.report(3, "tabnotes: the output is incomplete: {e}")
   }

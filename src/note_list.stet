@@ -26,10 +26,10 @@ fn row(cells: [Text]) -> Text {
   "{text.trim_end()}\n"
 }
 
-pub fn write<E>(piece: Song, add: fn([u8]) fails E) {
+pub fn write<E>(song: Song, add: fn([u8]) fails E) {
   var heading = "", chord_number = 0
-  performance.each_step(piece, step => {
-    bar = piece.bars[step.source]
+  performance.each_step(song, step => {
+    bar = song.bars[step.source]
     if step.onset == 0 and heading_for(bar) != heading {
       if not heading.is_empty() { add("\n") }
       heading = heading_for(bar)

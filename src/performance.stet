@@ -53,12 +53,12 @@ fn Hand.strike(edit self, take chord: List<Note>, first_string: Int) -> List<Not
   chord
 }
 
-pub fn each_step<E>(piece: Song, visit: fn(Step) fails E) {
-  var hand = Hand {}, passes = List.filled(piece.bars.size, 0)
-  piece.form.each_bar(index => {
+pub fn each_step<E>(song: Song, visit: fn(Step) fails E) {
+  var hand = Hand {}, passes = List.filled(song.bars.size, 0)
+  song.form.each_bar(index => {
     passes[index] += 1
-    source = piece.bars[index].same_as else index
-    bar = piece.bars[source]
+    source = song.bars[index].same_as else index
+    bar = song.bars[source]
     var onset = 0
     for event in bar.rhythm.events {
       played = if event.chord is some(at) {

@@ -3,17 +3,17 @@ import ./song_reader
 
 // Gives the frets in the order of play, with any slide's first fret, and then the warnings.
 fn played(text: Str) -> Text {
-  piece = song_reader.read(text, Setup {})
+  song = song_reader.read(text, Setup {})
   var frets = List<Text>()
   each_step(
-    piece,
+    song,
     step => for sound in step.sounds {
       from = if sound.note.techniques.first() is some(:slide_from(fret)) { "{fret}/" } else { "" }
       frets.push("{from}{sound.note.fret else panic("no string is muted")}")
     },
   )
 
-  (frets + piece.warnings.map(warning => "({warning.message})")).join(" ")
+  (frets + song.warnings.map(warning => "({warning.message})")).join(" ")
 }
 
 expect played("e|-1-|:-2-|-3-:|-4-|") == "1 2 3 2 3 4"

@@ -67,8 +67,8 @@ table Scrap | text: Str {
 
 test "whatever is in it, no note is added" (scraps: List<Scrap>) {
   stave = "e|-0-|\nB|-1-| [{scraps.map(scrap => Text(scrap.text)).join("")}]"
-  piece = song_reader.read(stave, Setup {})
-  expect piece.bars.map(bar => bar.grid)
+  song = song_reader.read(stave, Setup {})
+  expect song.bars.map(bar => bar.grid)
     == song_reader.read("e|-0-|\nB|-1-|", Setup {}).bars.map(bar => bar.grid)
 }
 

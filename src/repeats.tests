@@ -35,7 +35,7 @@ expect plan(signs_of("(a 1b) 3c")).problems.size == 1
 
 type Few = Int where 1 <= it <= 3
 
-// A piece as a musician would describe it.
+// A song as a musician would describe it.
 type Phrase = bar | repeated(Phrase, Phrase, Few) | with_endings(Phrase, Few)
 
 // Adds the phrase's bars, and returns the order in which they should be played.

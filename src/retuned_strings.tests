@@ -5,9 +5,9 @@ import ./tuning { Tuning }
 
 // The tuning that's declared after a line, and how many warnings speak of it.
 fn heard(line: Str) -> (Tuning?, Int) {
-  piece = song_reader.read("{line}\n\ne|-0-|", Setup {})
-  warnings = piece.warnings.filter(each => each.line == 1 and each.message.contains("tuning"))
-  (piece.bars[0].setup.tuning, warnings.size)
+  song = song_reader.read("{line}\n\ne|-0-|", Setup {})
+  warnings = song.warnings.filter(each => each.line == 1 and each.message.contains("tuning"))
+  (song.bars[0].setup.tuning, warnings.size)
 }
 
 fn expect_heard(line: Str, declared: Str, warnings: Int) {

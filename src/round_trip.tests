@@ -206,9 +206,9 @@ test "one-string staves are still separate in the tidy copy" (
     typed.add(if at == parted { between.text } else { "\n\n" })
   }
 
-  piece = song_reader.read(typed, Setup {})
-  expect piece.bars.size == labels.size
-  expect listed(tidy.write(piece, 20)) == listed(typed)
+  song = song_reader.read(typed, Setup {})
+  expect song.bars.size == labels.size
+  expect listed(tidy.write(song, 20)) == listed(typed)
 }
 
 test "a tuning beside a string doesn't change that stave in the tidy copy" {

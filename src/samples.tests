@@ -16,9 +16,9 @@ pub fn grid(rows: Str) -> Grid {
 // The rows of the note list, without the column that gives a line of the file.
 pub fn listed(text: Str) -> List<List<Text>> { rows_of(song_reader.read(text, Setup {})) }
 
-pub fn rows_of(piece: Song) -> List<List<Text>> {
+pub fn rows_of(song: Song) -> List<List<Text>> {
   var printed = List<u8>()
-  note_list.write(piece, bytes => printed.extend(bytes))
+  note_list.write(song, bytes => printed.extend(bytes))
   (printed.utf8() else panic("it's text")).lines()
     .filter(line => line.get(0)?.is_digit() == true)
     .map(line => line.words().map(word => Text(word)))
@@ -35,11 +35,11 @@ pub fn form_of(text: Str) -> List<Text> {
 pub fn keeps_sections(text: Str, width: PageWidth) -> Bool {
   whole = joined(listed(text), cells => [cells[0], cells[2]] + cells[4..10])
   for row in form_of(text) {
-    var piece = song_reader.read(text, Setup {})
+    var song = song_reader.read(text, Setup {})
     name = row.cut_last(' ').0
-    extent = piece.form.narrow(name) catch :cut { continue }
-    rows = rows_of(piece)
-    copied = excerpt.write(piece, extent, width)
+    extent = song.form.narrow(name) catch :cut { continue }
+    rows = rows_of(song)
+    copied = excerpt.write(song, extent, width)
 
     // The copy numbers its own bars, and may draw a slide that the list doesn't have.
     if not whole.contains(joined(rows, cells => [cells[0], cells[2]] + cells[4..10]))

@@ -214,23 +214,23 @@ test "a song is played, listed and reported as it would be by hand" (seed: u64) 
   typed = type_out(lines, edit rng)
   Log.line("{typed}")
   model = model_of(lines)
-  piece = song_reader.read(typed, Setup {})
+  song = song_reader.read(typed, Setup {})
   expect listed(typed).map(cells => (cells[5], cells[7]))
     == model.notes.map(note => ("{note.fret}", "{64 + note.fret + note.capo}"))
 
   rows = model.rows.sorted_by(row => row.0).map(((at, text)) => "line {number_of(at)}: {text}\n")
-  expect piece.form.text() == rows.join("")
+  expect song.form.text() == rows.join("")
 
-  reported = piece.warnings.filter_map(warning => {
+  reported = song.warnings.filter_map(warning => {
     word = ["followed", "guess", "as written"].first_where(key => warning.message.contains(key))
     (warning.line / 2, Text(try word))
   })
 
   expect Set.of(reported) == model.warnings
 
-  copied = tidy.write(piece, 20 + rng.below(20))
+  copied = tidy.write(song, 20 + rng.below(20))
   expect listed(copied) == listed(typed) and form_of(copied) == form_of(typed)
-  expect song_reader.read(copied, Setup {}).bars.size == piece.bars.size
+  expect song_reader.read(copied, Setup {}).bars.size == song.bars.size
 }
 
 test "one section is what would be cut out by hand" (seed: u64) {
@@ -241,21 +241,21 @@ test "one section is what would be cut out by hand" (seed: u64) {
   Log.line("{typed}")
   model = model_of(lines)
   for name in Name.all {
-    var piece = song_reader.read(typed, Setup {})
+    var song = song_reader.read(typed, Setup {})
     part = model.ended.first_where(other => other.heading.name == name) else {
-      expect piece.form.narrow(name.text) fails Refusal.unknown
+      expect song.form.narrow(name.text) fails Refusal.unknown
       continue
     }
 
     if model.is_cut(part) {
-      expect piece.form.narrow(name.text) fails Refusal.cut
+      expect song.form.narrow(name.text) fails Refusal.cut
       continue
     }
 
-    extent = piece.form.narrow(name.text.upper_ascii())
+    extent = song.form.narrow(name.text.upper_ascii())
     notes = part.notes.repeat(part.heading.count else 1)
       .map(note => ("{note.fret}", "{64 + note.fret + note.capo}"))
-    rows = rows_of(piece)
+    rows = rows_of(song)
     expect rows.map(cells => (cells[5], cells[7])) == notes
 
     // Each bar is one note, so it's also one chord.
@@ -266,14 +266,14 @@ test "one section is what would be cut out by hand" (seed: u64) {
       expect cells[0] == "{lines[..fret + 1].count(line => line is :stave(_, _))}"
     }
 
-    expect piece.form.text()
+    expect song.form.text()
       == model.rows
         .filter(row => row.0 == part.at or part.lines.has(row.0))
         .sorted_by(row => row.0)
         .map(((at, text)) => "line {number_of(at)}: {text}\n")
         .join("")
 
-    copied = excerpt.write(piece, extent, 80)
+    copied = excerpt.write(song, extent, 80)
     expect listed(copied).map(cells => (cells[5], cells[7])) == notes
     expect copied.lines()[0] == typed.lines()[number_of(part.at) - 1]
   }

@@ -35,9 +35,9 @@ const tunings: List<Text> = [
 
 // The setup of the stave under a heading, and the heading's warnings.
 fn under(heading: Str) -> (Setup, List<Text>) {
-  piece = song_reader.read("{heading}\n\ne|-0-|", Setup {})
-  warnings = piece.warnings.filter(warning => warning.line == 1)
-  (piece.bars[0].setup, warnings.map(warning => warning.message))
+  song = song_reader.read("{heading}\n\ne|-0-|", Setup {})
+  warnings = song.warnings.filter(warning => warning.line == 1)
+  (song.bars[0].setup, warnings.map(warning => warning.message))
 }
 
 fn doubts(heading: Str) -> Int {

@@ -37,22 +37,22 @@ type Page {
 // into staves by how many there are, so those that aren't a stave's can change what's read.
 type Run { setup: Setup = Setup {}, is_in_stave: List<Bool> = [] }
 
-pub fn write(piece: Song, width: PageWidth) -> Text {
-  var page = Page { width, form: piece.form }
-  for at, item in piece.items {
+pub fn write(song: Song, width: PageWidth) -> Text {
+  var page = Page { width, form: song.form }
+  for at, item in song.items {
     // Tab that touches other tab could be read as one stave with it.
-    if piece.items.get(at - 1) is some(before) {
+    if song.items.get(at - 1) is some(before) {
       if (before is :stave(_) and is_tab(item)) or (item is :stave(_) and is_tab(before)) {
         page.add("")
       }
     }
 
     match item {
-      :text(line) if piece.form.shaping_lines.has(line.number) => page.add_cue(line.text)
+      :text(line) if song.form.shaping_lines.has(line.number) => page.add_cue(line.text)
       :text(line) => page.add_text(line.text)
       :stray(line) => page.add(line.text)  // Wrapping it could separate the notes of a chord.
       :scrap(text) => page.add_wrapped(text, may_retune: false)
-      :stave(stave) => page.add_stave(stave, piece.bars[stave.first_bar..stave.end_bar])
+      :stave(stave) => page.add_stave(stave, song.bars[stave.first_bar..stave.end_bar])
     }
   }
 
