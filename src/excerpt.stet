@@ -1,5 +1,5 @@
-// Writes the tidy copy of one section, as a song of its own. It has to be the same music as the
-// section's list, so whatever the section takes from the rest of the song is written out.
+// Writes the tidy copy of one section, which is called an excerpt. It has to be the same music as
+// the section's list, so whatever the section takes from the rest of the song is written out.
 import ./bar { Bar }
 import ./captions
 import ./declarations
@@ -8,8 +8,7 @@ import ./durations
 import ./form { Call, Extent, Stretch }
 import ./repeats { Cursor, Signs }
 import ./song { Item, Song, StaveOfBars }
-import ./source { Line }
-import ./tidy { PageWidth }
+import ./tidy { Entry, PageWidth }
 
 // The song's form has been narrowed to the section.
 pub fn write(song: Song, extent: Extent, width: PageWidth) -> Text {
@@ -23,15 +22,14 @@ pub fn write(song: Song, extent: Extent, width: PageWidth) -> Text {
       :stave(stave) = item else return none
       (song.line_of(item), stave)
     })),
-    copied: Song { form: song.form },
   }
 
-  copier.add_text(items[0])
+  copier.add_text(tidy.entry_of(items[0], song.form))
   copier.add_captions_of(line => line < extent.heading)
   for stretch in signed_stretches(song) { copier.add_stretch(stretch) }
   copier.add_last_text()
   copier.add_captions_of(line => extent.ends_by(line))
-  "{tidy.write(copier.copied, width).trim_end()}\n"
+  "{tidy.write_entries(copier.entries, copier.bars, song.form, width).trim_end()}\n"
 }
 
 // From the heading on. Text inside a wrapped bar comes after its stave, so the lines aren't sorted.
@@ -89,10 +87,11 @@ type Copier {
   items: [Item],                  // The section's.
   places: Map<Int, Size>,         // Of those items, by their lines.
   staves: Map<Int, StaveOfBars>,  // All of the song's, by their lines.
-  copied: Song,
-  items_done: Size = 1,        // The heading comes first.
-  has_tuning: Bool = false,    // The copy has declared one, which it can't take back.
-  follows_call: Bool = false,  // The last item of the copy is a stave that was called.
+  entries: List<Entry> = [],      // The copy so far.
+  bars: List<Bar> = [],           // Of its staves.
+  items_done: Size = 1,           // The heading comes first.
+  has_tuning: Bool = false,       // The copy has declared one, which it can't take back.
+  follows_call: Bool = false,     // The last entry of the copy is a stave that was called.
 }
 
 fn Copier.add_stretch(edit self, stretch: SignedStretch) {
@@ -119,7 +118,7 @@ fn Copier.add_stretch(edit self, stretch: SignedStretch) {
 
     var bar = if keeps_source { typed } else { typed.spelled_out(@song.bars) }
     bar.set_signs(signed.signs)
-    bar.keep_pairing(@song.bars[..typed.same_as else signed.bar], @copied.bars)
+    bar.keep_pairing(@song.bars[..typed.same_as else signed.bar], @bars)
 
     if stretch.call is none {
       bar.keep_words(word => @extent.has(word.line))
@@ -128,7 +127,7 @@ fn Copier.add_stretch(edit self, stretch: SignedStretch) {
 
     if @has_tuning { bar.name_tuning() }
     if not (is_beside and @has_strings_of(bar)) {
-      @copied.items.push(:stave(StaveOfBars { ..stave, first_bar: @copied.bars.size, remarks: [] }))
+      @entries.push(:stave(StaveOfBars { ..stave, first_bar: @bars.size, remarks: [] }))
     }
 
     is_last = signed.bar + 1 == stave.end_bar
@@ -139,12 +138,12 @@ fn Copier.add_stretch(edit self, stretch: SignedStretch) {
 }
 
 // True if the bar can share a stave with the last one.
-fn Copier.has_strings_of(self, bar: Bar) -> Bool { @copied.bars.last()?.tuning == bar.tuning }
+fn Copier.has_strings_of(self, bar: Bar) -> Bool { @bars.last()?.tuning == bar.tuning }
 
 fn Copier.add_bar(edit self, take bar: Bar, remarks: [Text]) {
-  @copied.bars.push(bar)
-  :stave(stave) = edit @copied.items[@copied.items.size - 1] else panic("a stave was started")
-  stave.end_bar = @copied.bars.size
+  @bars.push(bar)
+  :stave(stave) = edit @entries[@entries.size - 1] else panic("a stave was started")
+  stave.end_bar = @bars.size
   stave.remarks = remarks.list()
 }
 
@@ -155,7 +154,13 @@ fn Copier.add_text_before(edit self, end: Size) {
     (:text(line) | :stray(line)) = item else continue
     if declarations.has_tuning(line.text) { @has_tuning = true }
     if not @song.form.shaping_lines.has(line.number) {
-      @add_text(if @song.form.might_follow(line.text) { :scrap(line.text) } else { item })
+      @add_text(
+        if @song.form.might_follow(line.text) {
+          :scrap(line.text)
+        } else {
+          tidy.entry_of(item, @song.form)
+        }
+      )
     }
   }
 }
@@ -169,7 +174,7 @@ fn Copier.add_last_text(edit self) {
 
     @add_text_before(at)
     @items_done = at + 1
-    if would_direct_stave(@items[at + 1..]) { @add_text(:text(Line { number: 0, text: "" })) }
+    if would_direct_stave(@items[at + 1..]) { @add_text(:text("")) }
   }
 
   @add_text_before(@items.size)
@@ -200,10 +205,8 @@ fn Copier.add_captions_of(edit self, is_outside: fn(Int) -> Bool) {
 }
 
 // Text that came to touch a called stave could be read as its count or its durations.
-fn Copier.add_text(edit self, take item: Item) {
-  if replace(edit @follows_call, false) and not (item is :text(line) and line.text.is_empty()) {
-    @copied.items.push(:text(Line { number: 0, text: "" }))
-  }
+fn Copier.add_text(edit self, take entry: Entry) {
+  if replace(edit @follows_call, false) and entry is not :text("") { @entries.push(:text("")) }
 
-  @copied.items.push(item)
+  @entries.push(entry)
 }

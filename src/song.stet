@@ -15,7 +15,6 @@ pub data StaveOfBars {
 pub type Item =
   | text(Line)
   | stray(Line)  // It looks like tab, but couldn't be read.
-  | scrap(Text)  // It's out of its place in the file, and mustn't be read as music.
   | stave(StaveOfBars)
 
 pub data Song {
@@ -28,7 +27,6 @@ pub data Song {
 pub fn Song.line_of(self, item: Item) -> Int {
   match item {
     :text(line) | :stray(line) => line.number
-    :scrap(_) => panic("a song that was read has no scraps")
     :stave(stave) => @bars[stave.first_bar].grid.lines[0]
   }
 }
