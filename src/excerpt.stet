@@ -6,9 +6,10 @@ import ./declarations
 import ./directions
 import ./durations
 import ./form { Call, Extent, Stretch }
+import ./page { PageWidth }
 import ./repeats { Cursor, Signs }
 import ./song { Item, Song, StaveOfBars }
-import ./tidy { Entry, PageWidth }
+import ./tidy { Entry }
 
 // The song's form has been narrowed to the section.
 pub fn write(song: Song, extent: Extent, width: PageWidth) -> Text {

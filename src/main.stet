@@ -4,10 +4,11 @@ import io
 import ./excerpt
 import ./form { Extent }
 import ./note_list
+import ./page { PageWidth }
 import ./pitch { Fret }
 import ./setup { Setup }
 import ./song_reader
-import ./tidy { PageWidth }
+import ./tidy
 import ./tuning
 
 // Reads guitar tablature, and prints a tidy copy of it and a list of its notes.

@@ -1,6 +1,7 @@
 // Checks which chord or rest each letter goes to, in the file and in its tidy copy.
 import random { Rng }
 import ./durations
+import ./page { PageWidth }
 import ./samples { listed }
 import ./setup { Setup }
 import ./song_reader
@@ -10,7 +11,7 @@ fn warnings_for(text: Str) -> List<Text> {
   song_reader.read(text, Setup {}).warnings.map(warning => warning.message)
 }
 
-fn expect_reads_back(typed: Str, width: tidy.PageWidth) {
+fn expect_reads_back(typed: Str, width: PageWidth) {
   expect (typed, listed(tidy.write(song_reader.read(typed, Setup {}), width)))
     == (typed, listed(typed))
 }

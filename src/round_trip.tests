@@ -1,6 +1,7 @@
 // Checks the note list of a generated tab against the notes that were typed, and the tidy copy
 // against the note list.
 import ./generated { Fraction, HeardBar, Instrument, Letter, Tab, Typed }
+import ./page { PageWidth }
 import ./samples { listed }
 import ./setup { Setup }
 import ./song_reader
@@ -288,7 +289,7 @@ test "however a heading or a remark is wrapped, the tidy copy is the same music"
   expect listed(tidied) == listed(typed)
 }
 
-fn copy_of(typed: Str, width: tidy.PageWidth) -> Text {
+fn copy_of(typed: Str, width: PageWidth) -> Text {
   tidy.write(song_reader.read(typed, Setup {}), width)
 }
 

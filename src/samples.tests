@@ -2,10 +2,10 @@
 import ./bar_lines { Grid }
 import ./excerpt
 import ./note_list
+import ./page { PageWidth }
 import ./setup { Setup }
 import ./song { Song }
 import ./song_reader
-import ./tidy { PageWidth }
 
 // Makes a bar from its strings, with spaces between them.
 pub fn grid(rows: Str) -> Grid {

@@ -1,5 +1,7 @@
 import ./samples
+import ./setup { Setup }
 import ./song_reader
+import ./tuning
 
 fn tidied(text: Str, width: PageWidth = 20, defaults: Setup = Setup {}) -> List<Text> {
   write(song_reader.read(text, defaults), width).lines().map(line => Text(line))
