@@ -132,7 +132,7 @@ fn Copier.add_stretch(edit self, stretch: SignedStretch) {
     }
 
     is_last = signed.bar + 1 == stave.end_bar
-    if bar.setup.tuning is not none or (is_last and stave.retunes) { @has_tuning = true }
+    if bar.setup.tuning is not none or (is_last and stave.declares_tuning) { @has_tuning = true }
     @add_bar(bar, remarks: if is_last { stave.remarks[..] } else { [] })
     @follows_call = stretch.call is not none
   }

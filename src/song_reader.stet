@@ -70,7 +70,7 @@ fn Reading.add_stave(edit self, captioned: CaptionedStave) {
     end_bar: @bars.size + bars.size,
     remarks,
     captions: worded,
-    retunes: strings.any(string => declarations.has_tuning(string.remark)),
+    declares_tuning: strings.any(string => declarations.has_tuning(string.remark)),
   }))
 
   for bar in take bars { @add_bar(bar) }
