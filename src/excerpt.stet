@@ -95,57 +95,76 @@ type Copier {
   follows_call: Bool = false,     // The last entry of the copy is a stave that was called.
 }
 
+// How a bar stands in the song to the one before it in its stretch.
+type Join =
+  | same_stave
+  | next_stave
+  | apart  // It starts the stretch, or a repeat or a call leads to it.
+
 fn Copier.add_stretch(edit self, stretch: SignedStretch) {
   if stretch.call is some(call) {
     @add_text_before(@places[call.line])
     @add_text(:scrap("({call.name})"))
   }
 
+  is_called = stretch.call is not none
   for at, signed in stretch.bars {
-    typed = @song.bars[signed.bar]
-    line = typed.grid.lines[0]
+    line = @song.bars[signed.bar].grid.lines[0]
     stave = @staves[line]
-    is_next = stretch.bars.get(at - 1)?.bar == signed.bar - 1
-    is_beside = is_next and signed.bar > stave.first_bar
-
-    // Between two staves that are called, or whose tunings the file doesn't name, the copy may have
-    // to declare another tuning.
-    may_retune = @has_tuning and typed.setup.tuning is none and not @has_strings_of(typed)
-    keeps_source = if stretch.call is none {
-      is_next and not may_retune
-    } else {
-      is_beside and @has_strings_of(typed)
-    }
-
-    var bar = if keeps_source { typed } else { typed.spelled_out(@song.bars) }
-    bar.set_signs(signed.signs)
-    bar.keep_pairing(@song.bars[..typed.same_as else signed.bar], @bars)
-
-    if stretch.call is none {
+    join = join_of(signed.bar, stave, after: stretch.bars.get(at - 1)?.bar)
+    var bar = @redrawn(signed, join, is_called)
+    if not is_called {
       bar.keep_words(word => @extent.has(word.line))
       @add_text_before(@places[line])
     }
 
-    if @has_tuning { bar.name_tuning() }
-    if not (is_beside and @has_strings_of(bar)) {
+    if not (join == :same_stave and @has_strings_of(bar)) {
       @entries.push(:stave(StaveOfBars { ..stave, first_bar: @bars.size, remarks: [] }))
     }
 
-    is_last = signed.bar + 1 == stave.end_bar
-    if bar.setup.tuning is not none or (is_last and stave.declares_tuning) { @has_tuning = true }
-    @add_bar(bar, remarks: if is_last { stave.remarks[..] } else { [] })
-    @follows_call = stretch.call is not none
+    @add_bar(bar, from: stave, ends_stave: signed.bar + 1 == stave.end_bar)
+    @follows_call = is_called
   }
+}
+
+fn join_of(bar: Size, stave: StaveOfBars, after: Size?) -> Join {
+  if after != bar - 1 { return :apart }
+
+  if bar > stave.first_bar { :same_stave } else { :next_stave }
+}
+
+// The song's bar, drawn so that it's the same music as the next bar of the copy.
+fn Copier.redrawn(self, signed: Signed, join: Join, is_called: Bool) -> Bar {
+  typed = @song.bars[signed.bar]
+
+  // A % only repeats the bar just before it, and only in the same tuning.
+  can_keep_percent = join != :apart and not @may_declare_tuning_before(typed, join, is_called)
+  var bar = if can_keep_percent { typed } else { typed.spelled_out(@song.bars) }
+  bar.set_signs(signed.signs)
+  bar.keep_pairing(@song.bars[..typed.same_as else signed.bar], @bars)
+  bar
+}
+
+// The copy may have to declare another tuning between two staves that are called, or whose tunings
+// the file doesn't name.
+fn Copier.may_declare_tuning_before(self, bar: Bar, join: Join, is_called: Bool) -> Bool {
+  if is_called { return join != :same_stave or not @has_strings_of(bar) }
+
+  @has_tuning and bar.setup.tuning is none and not @has_strings_of(bar)
 }
 
 // True if the bar can share a stave with the last one.
 fn Copier.has_strings_of(self, bar: Bar) -> Bool { @bars.last()?.tuning == bar.tuning }
 
-fn Copier.add_bar(edit self, take bar: Bar, remarks: [Text]) {
+// Adds to the copy's last stave. `from` is the song's, whose remarks go with its last bar.
+fn Copier.add_bar(edit self, take bar: Bar, from: StaveOfBars, ends_stave: Bool) {
+  if @has_tuning { bar.name_tuning() }
+  if bar.setup.tuning is not none or (ends_stave and from.declares_tuning) { @has_tuning = true }
+
   @bars.push(bar)
   :stave(stave) = edit @entries[@entries.size - 1] else panic("a stave was started")
   stave.end_bar = @bars.size
-  stave.remarks = remarks.list()
+  if ends_stave { stave.remarks = from.remarks }
 }
 
 fn Copier.add_text_before(edit self, end: Size) {
@@ -154,15 +173,10 @@ fn Copier.add_text_before(edit self, end: Size) {
     @items_done += 1
     (:text(line) | :stray(line)) = item else continue
     if declarations.has_tuning(line.text) { @has_tuning = true }
-    if not @song.form.shaping_lines.has(line.number) {
-      @add_text(
-        if @song.form.might_follow(line.text) {
-          :scrap(line.text)
-        } else {
-          tidy.entry_of(item, @song.form)
-        }
-      )
-    }
+    if @song.form.shaping_lines.has(line.number) { continue }
+
+    is_cue = @song.form.might_follow(line.text)
+    @add_text(if is_cue { :scrap(line.text) } else { tidy.entry_of(item, @song.form) })
   }
 }
 
