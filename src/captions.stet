@@ -1,7 +1,7 @@
 // Ties the lines that touch a stave, such as durations, chord names and lyrics, to that stave.
 import ./chord_charts
 import ./declarations
-import ./directions { is_count }
+import ./counts { is_count }
 import ./durations
 import ./source { Line }
 import ./staves { Block, TypedStave }

@@ -30,10 +30,17 @@ pub fn is_fingering(text: Str) -> Bool {
   inside.split('-').count() == stops_per_shape and inside.split('-').all(stop => is_stop(stop))
 }
 
+// Where a string is stopped. A chart gives no notes, so this takes only what could be played.
 fn is_stop(text: Str) -> Bool {
   if text is "x" | "X" | "0" { return true }
 
   not text.starts_with("0") and text.parse_digits(10) is some(fret) and Fret.of(fret) is not none
+}
+
+// Looser than `is_stop`, for a shape among words in lower case. It only has to keep the shape's x's
+// from being counts, and a slip such as 99 or 07 mustn't make one of them repeat the stave.
+pub fn may_be_stop(word: Str) -> Bool {
+  word == "x" or (word.size <= 2 and word.parse_digits(10) is not none)
 }
 
 // Each comes after any that have it in them.

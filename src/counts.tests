@@ -16,7 +16,7 @@ fn copied(remark: Str) -> Text {
 }
 
 // The # stands for the number of times.
-const counts: List<Text> = [
+const wordings: List<Text> = [
   "x#", "#x", "x #", "# x", "×#", "× #", "#X", "# times", "(#x)", "(x #)", "(# x)", "[# times]",
   "play # times",
 ]
@@ -28,7 +28,7 @@ const shapes: List<Text> = [
 ]
 
 test "a count after a name or a chord's shape is played, and the copy keeps the rest" {
-  count = counts[each(0..counts.size)]
+  count = wordings[each(0..wordings.size)]
   for before in names + shapes.map(shape => "(C = {shape})") {
     for times in [3, 14] {
       remark = "{before} {count.replace("#", "{times}")}"
@@ -40,7 +40,7 @@ test "a count after a name or a chord's shape is played, and the copy keeps the 
 }
 
 test "so is one that comes before them" {
-  count = counts[each(0..counts.size)]
+  count = wordings[each(0..wordings.size)]
   for after in names + ["2 bars", "12th fret", "(1 bar)", "(x 3 2 0 1 0)"] {
     remark = "{count.replace("#", "4")} {after}"
     expect (remark, heard(remark)) == (remark, (4, false))
@@ -49,7 +49,7 @@ test "so is one that comes before them" {
 }
 
 test "among any other numbers and punctuation, it's played or else reported" {
-  count = counts[each(0..counts.size)]
+  count = wordings[each(0..wordings.size)]
   for before in ["", "Riff 1 ", "bars 1 2 3 ", "bars 1 2 3 5 6 ", "C x 3 2 0 1 0 "] {
     for after in ["", ".", ", slowly", " slowly", " (2 bars)", " x 3 2 0 1 0"] {
       remark = before + count.replace("#", "4") + after
@@ -76,4 +76,8 @@ test "part of a shape isn't played either, but it's reported" {
 
 test "a number doesn't join a count that's over the stave" {
   expect listed("  1 4x\ne|-0----|").size == 1
+}
+
+test "a slip in a chord's shape doesn't make a count of its x" {
+  expect heard(each("C = x 3 2 0 1 99", "C = x 3 2 07 1 0")) == (1, false)
 }

@@ -1,6 +1,7 @@
 // Reads the lines that give a song its form: headings such as "[Intro] (x2)", and calls such as
 // "Play Riff A x2, the chorus".
 import unicode
+import ./counts
 import ./declarations
 import ./directions
 import ./repeats { Times }
@@ -105,7 +106,7 @@ fn parse_heading(text: Str) -> Named? {
       and name.find_in(ascii_set(":|")) is none
   }
 
-  if is_name and name.find_in(ascii_set("[]")) is none and not directions.is_count(name) {
+  if is_name and name.find_in(ascii_set("[]")) is none and not counts.is_count(name) {
     named
   } else {
     none
@@ -136,7 +137,7 @@ fn cut_count(text: Str) -> Named {
 fn count_of(text: Str) -> Times? {
   if text.find_in(ascii_set("()[]")) is not none { return none }
 
-  some((count, "")) = directions.take_count(text) else return none
+  some((count, "")) = counts.take_count(text) else return none
   count
 }
 

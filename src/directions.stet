@@ -1,105 +1,10 @@
-// Reads the words that direct repeats: counts such as "x3", and endings such as "1.".
+// Reads the words that direct a stave's repeats, and gives each count and ending to its bar.
 import ./bar_lines { Grid }
 import ./captions { Caption }
-import ./chord_charts { stops_per_shape }
+import ./counts { take_count }
 import ./ordinals
 import ./repeats { Ending, Signs, Times }
 import ./source { Line }
-import ./split { non_letters }
-
-// Finds a count in a remark, and also returns the rest of the remark.
-pub fn take_count(remark: Str) -> (Times, Text)? {
-  words = remark.words().list()
-  marked = without_muted_strings(remark.replace("×", "x").lower_ascii())
-  bare = marked.words().map(word => word.trim_chars(brackets))
-  for at, word in bare {
-    from = if at > 0 and bare[at - 1] is "repeat" | "play" { at - 1 } else { at }
-    next = bare.get(at + 1) else ""
-    (times, size) = if count_in(word) is some(times) {
-      (times, 1)
-    } else if count_in_pair(word, next) is some(times)
-        and not (next == "x" and goes_with_next(words[at + 1..], has_name: from > 0)) {
-      (times, 2)
-    } else {
-      continue
-    }
-
-    return (times, join_without(words, from, at + size))
-  }
-
-  none
-}
-
-const brackets = ascii_set("()[]")
-
-// Takes the words from an x that follows a number. The x of "Riff 1 x 4" goes with the 4, unlike
-// those of "(4 x) 2", "4 x (2 bars)" and "4 x 2 bars".
-fn goes_with_next(words: [Str], has_name: Bool) -> Bool {
-  [x, next, ..] = words else return false
-  is_set_off = x.find_in(ascii_set(")]")) is not none
-    or (next[0] is '(' | '[' and next.find_in(ascii_set(")]")) is none)
-  next.bytes.any(byte => byte.is_digit())
-    and not next.bytes.any(byte => byte.is_letter())
-    and not is_set_off
-    and (has_name or words.size == 2)
-}
-
-const stop_ends = ascii_set_where(byte => byte is not 'a'..='z' | '0'..='9' | ' ')
-
-// Puts a _ for each x of a chord's shape, such as "c=x 3 2 0 1 0,". Takes lower case.
-fn without_muted_strings(text: Str) -> Text {
-  if not text.has('x') { return text }
-
-  var marked = copy text.bytes, start = 0
-  for phrase in text.bytes.split_where(byte => stop_ends.has(byte)) {
-    words = source.placed_words(phrase.utf8_lossy())
-    for run in words.chunks_by(word => is_fret(word.text)) {
-      for word in run[..shape_size(run.map(word => word.text))] {
-        if word.text == "x" { marked[start + word.column] = '_' }
-      }
-    }
-
-    start += phrase.size + 1
-  }
-
-  marked.into_text() else panic("only an x was changed")
-}
-
-// How many of these frets and x's may be a chord's. A count may follow "bars 1 2" or a whole shape.
-fn shape_size(run: [Text]) -> Size {
-  if run.size <= 3 { return 0 }
-
-  before = run[..run.size - 2]
-  is_counted = run[before.size] == "x"
-    and (before.size % stops_per_shape == 0 or (before.size <= 3 and not before.has("x")))
-  if is_counted { before.size } else { run.size }
-}
-
-pub fn is_count(text: Str) -> Bool { take_count(text) is some((_, "")) }
-
-// A square bracket that's left out moves to the next word, so "[x3 Riff 1]" is left as "[Riff 1]".
-fn join_without(words: [Str], from: Int, to: Int) -> Text {
-  taken = words[from..to].join(" ")
-  opened = taken.count("[") - taken.count("]")
-  var before = words[..from].join(" "), after = words[to..].join(" ")
-  if opened > 0 and not after.is_empty() { after.insert(0, "[") }
-  if opened < 0 and not before.is_empty() { before.add("]") }
-  "{before} {after}".trim()
-}
-
-// Chord shapes such as x32010 and x02 aren't counts.
-fn count_in(word: Str) -> Times? {
-  if word == "twice" { return 2 }
-
-  digits = try (word.strip_prefix("x") else word.strip_suffix("x") else word.strip_suffix("times"))
-  if digits.starts_with("0") { return none }
-  Times.of(try digits.parse_digits(10))
-}
-
-// Reads "x 3", "3 x" or "3 times". The words of "1 4x" aren't one count.
-fn count_in_pair(word: Str, next: Str) -> Times? {
-  if word == "x" or next is "x" | "times" { count_in("{word}{next}") } else { none }
-}
 
 pub type Direction = count(Times) | ending(Ending)
 
@@ -241,64 +146,6 @@ pub fn names_jump(line: Str) -> Bool {
   ["D.C.", "D.S."].any(mark => line.contains(mark))
     or ["da capo", "dal segno", "to coda", "al coda"].any(mark => line.lower_ascii().contains(mark))
 }
-
-// True of text with the word "repeat" or a count, whatever punctuation is around it.
-pub fn mentions_repeat(line: Str) -> Bool {
-  var plain = ""
-  for char in line.lower_ascii().replace("×", " x").chars {
-    plain.push_char(match char {
-      'a'..='z' | '0'..='9' => char
-      ' ' | '(' | ')' | '[' | ']' => ' '
-      else => ';'
-    })
-  }
-
-  plain.split_in(non_letters).has("repeat") or plain.split(';').any(phrase => has_count(phrase))
-}
-
-const spelled_counts: List<Text> = [
-  "two", "three", "four", "five", "six", "seven", "eight", "nine", "ten", "eleven", "twelve",
-]
-
-fn has_count(phrase: Str) -> Bool {
-  typed = phrase.words().list()
-  var words = List<Str>()
-  for run in typed.chunks_by(word => is_fret(word)) {
-    // "x 3 2 0 1 0" is a chord's shape, though a count may follow it.
-    has_one_more = run.size == stops_per_shape + 1
-    if is_fret(run[0]) and (run.size % stops_per_shape == 0 or has_one_more) {
-      words.extend(run.last_items(if run[run.size - 2] == "x" or has_one_more { 2 } else { 1 }))
-    } else {
-      words.extend(run)
-    }
-  }
-
-  for at, word in words {
-    next = words.get(at + 1) else ""
-    if count_in(word) is not none or count_in_pair(word, next) is not none { return true }
-    if next == "times" and spelled_counts.has(word) { return true }
-  }
-
-  false
-}
-
-fn is_fret(word: Str) -> Bool {
-  word == "x" or (word.size <= 2 and word.parse_digits(10) is not none)
-}
-
-// In a string, "-x3-" is a muted note and a fret, but "[x3]" is a count.
-pub fn tab_mentions_repeat(tab: Str) -> Bool {
-  plain = tab.lower_ascii().replace("×", "x")
-  ["repeat", "times", "twice"].any(word => plain.contains(word))
-    or plain.split_in(ascii_set(" ()[]")).any(word => count_in(word) is not none)
-}
-
-test "a count, however it's written" {
-  expect take_count(each("x3", "3X", "(×3)", "x 3", "Repeat 3 times", "[play 3x]")) == (3, "")
-}
-
-expect take_count("x12 then the chorus") == (12, "then the chorus")
-expect take_count(each("x32010", "x02", "x0", "let ring", "")) is none
 
 expect parse_row("  |1,2.----|3.__  x3") == [
   (3, :ending(Ending { first: 1, last: 2 })),

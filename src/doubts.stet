@@ -1,4 +1,5 @@
 // Gathers what has to be reported while a song is read.
+import ./counts
 import ./directions
 import ./durations
 import ./source { Line, Warning }
@@ -19,7 +20,7 @@ pub fn Doubts.warn(edit self, line: Int, take message: Text) {
 pub fn Doubts.check_unread(edit self, line: Line, touches_stave: Bool) {
   // Next to a stave, even "repeats" and "repeated" are likely to be directions.
   if directions.names_jump(line.text)
-      or directions.mentions_repeat(line.text)
+      or counts.mentions_repeat(line.text)
       or (touches_stave and line.text.lower_ascii().contains("repeat")) {
     @unfollowed.add(line.number)
   }

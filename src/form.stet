@@ -1,6 +1,6 @@
 // Works out a song's sections from its headings and calls, and plays them in order.
+import ./counts
 import ./cues { Cue, Named }
-import ./directions
 import ./fittings { Fitting }
 import ./repeats { Cursor, Place, Plan, Span, Times }
 import ./setup { Setup }
@@ -306,7 +306,7 @@ fn Arranger.add_empty_heading(edit self, heading: Named, line: Int) {
 
 // A count or a "repeat" inside the name still isn't followed.
 fn Arranger.obey(edit self, heading: Named, line: Int) {
-  if not directions.mentions_repeat(heading.name) { @form.obeyed_lines.add(line) }
+  if not counts.mentions_repeat(heading.name) { @form.obeyed_lines.add(line) }
 }
 
 fn Arranger.play(edit self, found: Found, times: Times, line: Int) {

@@ -1,9 +1,9 @@
 // Reads a whole file into a song.
 import ./bar { Bar }
 import ./captions { CaptionedStave }
+import ./counts
 import ./cues
 import ./declarations
-import ./directions
 import ./doubts { Doubts }
 import ./fittings
 import ./form { Placed }
@@ -48,7 +48,7 @@ fn Reading.add_text(edit self, line: Line, touches_stave: Bool) {
 
 fn Reading.add_stray(edit self, line: Line) {
   @note_cue(line)
-  if directions.mentions_repeat(line.text) { @doubts.unfollowed.add(line.number) }
+  if counts.mentions_repeat(line.text) { @doubts.unfollowed.add(line.number) }
   @items.push(:stray(line))
 }
 

@@ -3,8 +3,8 @@
 // The spacing inside a bar is left as it was typed, since it may be the only record of the rhythm.
 import ./bar { Bar }
 import ./caption_writer { Captions }
+import ./counts
 import ./declarations
-import ./directions
 import ./layout { Piece }
 import ./page { Meaning, Page, meaning_of }
 import ./pitch
@@ -119,7 +119,7 @@ fn System.has_place_for(self, remark: Str, row: Size, width: Int) -> Bool {
 // Beside a string, a count that's still in a remark would be played, a capo or a time signature
 // would apply to the stave, and what followed a count that was taken out might be read as tab.
 fn can_stay_beside(remark: Str, wanted: Setup, stave: StaveOfBars) -> Bool {
-  directions.take_count(remark) is none
+  counts.take_count(remark) is none
     and string_line.parse(source.Line { number: 0, text: "e|-| {remark}" })?.remark == remark
     and declarations.in_line(remark).all(declaration => match declaration {
       :tuning(_) => stave.declares_tuning

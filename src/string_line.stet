@@ -1,5 +1,6 @@
 // Recognizes a line that's drawn like one string of a stave.
 import ./chord_charts
+import ./counts
 import ./directions
 import ./labels { Label, skip_spaces }
 import ./pitch { NoteName }
@@ -81,7 +82,7 @@ pub table plain(char: Char) -> Char {
 pub fn parse(line: Line) -> StringLine? {
   // An ending's bracket, as in "|1.-----", is ruled like a string.
   if line.text.has('.') and directions.parse_row(line.text) is not none { return none }
-  if is_bracketed(line.text) and directions.is_count(line.text) { return none }
+  if is_bracketed(line.text) and counts.is_count(line.text) { return none }
 
   typed = line.text.char_list()
   chars = typed.map(plain)
@@ -114,7 +115,7 @@ pub fn parse(line: Line) -> StringLine? {
     start: from,
     body: body.map(char => if char == ' ' { '-' } else { char }),
     remark: source.text_of(typed[end..]).trim(),
-    hides_repeat: directions.tab_mentions_repeat(source.text_of(typed[..end])),
+    hides_repeat: counts.tab_mentions_repeat(source.text_of(typed[..end])),
     is_resumed,
     is_surely_resumed,
     is_continued,
@@ -128,7 +129,7 @@ fn with_zeros(chars: [Char]) -> List<Char> {
 
   chars.chunks_by(char => char is ' ' | '|' | ':').flat_map(typed => {
     meant = typed.map(char => if char == 'O' { '0' } else { char })
-    if is_frets(source.text_of(meant)) { meant } else { typed.list() }
+    if is_frets_and_marks(source.text_of(meant)) { meant } else { typed.list() }
   })
 }
 
@@ -181,7 +182,7 @@ fn is_remark(before: [Char], inside: [Char], after: [Char], may_be_bar_line: Boo
   text = source.text_of(inside).trim_chars(ascii_set(" :*o."))  // Without a repeat sign's dots.
   is_ruled = text.starts_with("-") or text.ends_with("-") or text.contains("---")
   is_prose = not text.bytes.all(byte => tab_marks.has(byte))
-  is_count = directions.take_count(text) is not none
+  is_count = counts.take_count(text) is not none
   if may_be_bar_line {
     return not is_ruled and (is_prose or (is_apart and is_count))
   }
@@ -214,7 +215,7 @@ fn body_size(chars: [Char]) -> Int {
 
 // True of "5h7" and "7~", which can only be tab. "12" may be a bar's number, and "6/8" its time.
 fn is_lick(word: Str) -> Bool {
-  is_frets(word)
+  is_frets_and_marks(word)
     and word[0].is_digit()
     and word[word.size - 1] is '0'..='9' | '~'
     and word.bytes.any(byte => not byte.is_digit())
@@ -226,12 +227,12 @@ fn is_lick(word: Str) -> Bool {
 pub fn may_be_frets(remark: Str) -> Bool {
   first = remark.cut(' ').0
   is_shape = first.size == 6 and first.bytes.all(byte => byte is '0'..='9' | 'x')
-  is_frets(if first.has('-') { first } else { remark })
+  is_frets_and_marks(if first.has('-') { first } else { remark })
     and not is_shape
     and not first.starts_with("(")
     and first != "1st"
     and setup.parse_meter(first) is none
-    and directions.take_count(first) is none
+    and counts.take_count(first) is none
 }
 
 // True of "<--", "(1-4)" and "let-ring", though they have dashes.
@@ -240,7 +241,7 @@ fn starts_remark(word: Str) -> Bool {
   is_aside = word.starts_with("(") and word.find(')') == word.size - 1
   is_ruled = word.contains("---")
     or ((word.starts_with("-") or word.contains("--"))
-      and word.split('-').any(part => is_frets(part)))
+      and word.split('-').any(part => is_frets_and_marks(part)))
   is_arrow
     or is_aside
     or ((has_words(word) or has_time(word) or word.ends_with("->")) and not is_ruled)
@@ -258,8 +259,8 @@ fn has_time(word: Str) -> Bool {
   }
 }
 
-// True of "7", "5h7" and "(12)~".
-fn is_frets(text: Str) -> Bool {
+// True of "7", "5h7" and "(12)~". Digits may run together in tab, so any number will do.
+fn is_frets_and_marks(text: Str) -> Bool {
   text.bytes.any(byte => byte.is_digit())
     and text.bytes.all(byte => tab_marks.has(byte) or byte is '^' | 'v')
 }
@@ -284,7 +285,7 @@ fn looks_like_tab(body: [Char], is_labeled: Bool) -> Bool {
   // Nor does it need dashes, if it has only frets and their marks, as "e|<12>|" does.
   if is_labeled
       and body.first() == '|'
-      and is_frets(source.text_of(body.filter(char => char is not '|' | ':'))) {
+      and is_frets_and_marks(source.text_of(body.filter(char => char is not '|' | ':'))) {
     return true
   }
 
@@ -300,7 +301,7 @@ pub fn holds_frets(line: Str) -> Bool {
   is_long = text.count("-") >= 6 and (text.contains("--") or text.has('|'))
   tab = if is_long { text[..] } else { text.cut('|').1 else "" }
   (is_long or text.contains("|-") or text.contains("-|"))
-    and tab.split_in(ascii_set("-|")).any(part => is_frets(part) and part == part.trim())
+    and tab.split_in(ascii_set("-|")).any(part => is_frets_and_marks(part) and part == part.trim())
     and directions.parse_row(line) is none
 }
 
