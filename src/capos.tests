@@ -1,21 +1,18 @@
 // Checks that a line's first capo is either declared, or reported and changes no pitch.
-import ./samples { listed }
-import ./setup { Setup }
-import ./song_reader
-import ./tidy
+import ./samples { expect_same_music, song_of }
 
 const earlier_capo = 7
 
 fn song_with(line: Str) -> Text { "Capo {earlier_capo}\n{line}\n\ne|-0-|" }
 
 // The capo that's heard after the line, and how many warnings speak of it.
-fn heard(line: Str) -> (Int, Int) {
-  song = song_reader.read(song_with(line), Setup {})
+fn capo_after(line: Str) -> (Int, Int) {
+  song = song_of(song_with(line))
   (song.bars[0].setup.capo, song.warnings.count(each => each.message.contains("declare a capo")))
 }
 
-fn expect_declared(line: Str, fret: Int) { expect (line, heard(line)) == (line, (fret, 0)) }
-fn expect_reported(line: Str) { expect (line, heard(line)) == (line, (earlier_capo, 1)) }
+fn expect_declared(line: Str, fret: Int) { expect (line, capo_after(line)) == (line, (fret, 0)) }
+fn expect_reported(line: Str) { expect (line, capo_after(line)) == (line, (earlier_capo, 1)) }
 
 const phrases: List<(Text, Int)> = [
   ("Capo 2", 2),
@@ -120,9 +117,6 @@ test "talk that's wrapped sets no capo in the tidy copy" {
   (phrase, _) = phrases[each(0..phrases.size)]
   for place in ["@\n\ne|-0-|", "   @\ne|-0-|-2-|-3-|-5-|-7-|", "e|-0-| @\n\ne|-2-|"] {
     typed = "Capo {earlier_capo}\n{place.replace("@", "{phrase} unquestionably works")}"
-    for width in [20, 28, 80] {
-      expect (typed, listed(tidy.write(song_reader.read(typed, Setup {}), width)))
-        == (typed, listed(typed))
-    }
+    for width in [20, 28, 80] { expect_same_music(typed, width) }
   }
 }

@@ -1,20 +1,11 @@
 // Checks that no chord chart gives a note, and that no stave is lost for looking like one.
 import random { Rng }
-import ./samples { listed }
-import ./setup { Setup }
-import ./song_reader
-import ./tidy
+import ./samples { expect_same_music, listed, pick, tidy_copy, warnings_for }
 
-const roots: List<Text> = ["A", "B", "C", "D", "E", "F", "G", "Bb", "F#", "E♭"]
-
-const kinds: List<Text> = [
-  "m", "5", "7", "13", "m7", "maj7", "M7", "sus4", "add9", "m7b5", "7(#9)", "dim", "+", "°", "6/9",
-  "/B", "m7/F#", "mi7", "ma7", "dom7",
-]
-
-const stops: List<Text> = ["x", "X", "0", "2", "3", "9", "10", "12", "24"]
-
-fn pick(edit rng: Rng, choices: [Text]) -> Text { choices[rng.below(choices.size)] }
+// Each of these lists its choices, with semicolons between them.
+const roots = "A;B;C;D;E;F;G;Bb;F#;E♭"
+const kinds = "m;5;7;13;m7;maj7;M7;sus4;add9;m7b5;7(#9);dim;+;°;6/9;/B;m7/F#;mi7;ma7;dom7"
+const stops = "x;X;0;2;3;9;10;12;24"
 
 // Half of the charts have only names that could be a string's.
 fn some_chart(edit rng: Rng) -> Text {
@@ -42,10 +33,6 @@ const places: List<Text> = [
   "e|-2-|\nx3\n@\nx2\nB|-3-|",
 ]
 
-fn warnings_for(text: Str) -> List<Text> {
-  song_reader.read(text, Setup {}).warnings.map(warning => warning.message)
-}
-
 fn chart_warnings(text: Str) -> Int {
   warnings_for(text).count(message => message.contains("chart"))
 }
@@ -62,9 +49,8 @@ test "a chart gives one warning and no notes, even in the tidy copy" (seed: u64)
     expect chart_warnings(typed) == 1
     expect warnings_for(typed).size == warnings_for(without).size + 1
 
-    song = song_reader.read(typed, Setup {})
-    expect tidy.write(song, 80).contains(chart)
-    expect listed(tidy.write(song, 20 + rng.below(12))) == listed(without)
+    expect tidy_copy(typed).contains(chart)
+    expect listed(tidy_copy(typed, 20 + rng.below(12))) == listed(without)
   }
 }
 
@@ -83,7 +69,7 @@ test "one string that isn't a shape makes them all a stave, and so it stays in t
       typed = lines.join(gap)
       expect listed(typed).count(cells => cells[3] != "-") >= 35
       expect chart_warnings(typed) == 0
-      expect listed(tidy.write(song_reader.read(typed, Setup {}), 80)) == listed(typed)
+      expect_same_music(typed, 80)
     }
   }
 }
@@ -111,6 +97,6 @@ test "a word that only starts like a chord's name makes no chart" {
 }
 
 test "a chart is wrapped as text is, but never inside a shape" {
-  song = song_reader.read("Dmaj7   |10-12-11-11-10-10|\n\ne|-2-|", Setup {})
-  expect tidy.write(song, each(20, 21)) == "Dmaj7\n\"|10-12-11-11-10-10|\"\n\ne|-2-|\n"
+  typed = "Dmaj7   |10-12-11-11-10-10|\n\ne|-2-|"
+  expect tidy_copy(typed, each(20, 21)) == "Dmaj7\n\"|10-12-11-11-10-10|\"\n\ne|-2-|\n"
 }

@@ -1,18 +1,12 @@
 // Checks that a count is played as it's written, whatever stands beside it, or else is reported.
-import ./samples { listed }
-import ./setup { Setup }
-import ./song_reader
-import ./tidy
+import ./samples { listed, tidy_copy, warnings_for }
+
+fn string_with(remark: Str) -> Text { "e|-0-| {remark}" }
 
 // How often a string with this remark is played, and whether a direction is reported.
-fn heard(remark: Str) -> (Int, Bool) {
-  text = "e|-0-| {remark}"
-  warnings = song_reader.read(text, Setup {}).warnings
-  (listed(text).size, warnings.any(warning => warning.message.contains("isn't followed")))
-}
-
-fn copied(remark: Str) -> Text {
-  tidy.write(song_reader.read("e|-0-| {remark}", Setup {}), 80)
+fn times_played(remark: Str) -> (Int, Bool) {
+  text = string_with(remark)
+  (listed(text).size, warnings_for(text).any(message => message.contains("isn't followed")))
 }
 
 // The # stands for the number of times.
@@ -33,8 +27,8 @@ test "a count after a name or a chord's shape is played, and the copy keeps the 
     for times in [3, 14] {
       remark = "{before} {count.replace("#", "{times}")}"
       is_in_doubt = before.ends_with("x 3)")  // That may be a second count.
-      expect (remark, heard(remark)) == (remark, (times, is_in_doubt))
-      expect (remark, copied(remark)) == (remark, "e|:-0-:| x{times} {before}\n")
+      expect (remark, times_played(remark)) == (remark, (times, is_in_doubt))
+      expect (remark, tidy_copy(string_with(remark))) == (remark, "e|:-0-:| x{times} {before}\n")
     }
   }
 }
@@ -43,8 +37,8 @@ test "so is one that comes before them" {
   count = wordings[each(0..wordings.size)]
   for after in names + ["2 bars", "12th fret", "(1 bar)", "(x 3 2 0 1 0)"] {
     remark = "{count.replace("#", "4")} {after}"
-    expect (remark, heard(remark)) == (remark, (4, false))
-    expect (remark, copied(remark)) == (remark, "e|:-0-:| x4 {after}\n")
+    expect (remark, times_played(remark)) == (remark, (4, false))
+    expect (remark, tidy_copy(string_with(remark))) == (remark, "e|:-0-:| x4 {after}\n")
   }
 }
 
@@ -53,10 +47,10 @@ test "among any other numbers and punctuation, it's played or else reported" {
   for before in ["", "Riff 1 ", "bars 1 2 3 ", "bars 1 2 3 5 6 ", "C x 3 2 0 1 0 "] {
     for after in ["", ".", ", slowly", " slowly", " (2 bars)", " x 3 2 0 1 0"] {
       remark = before + count.replace("#", "4") + after
-      (times, is_reported) = heard(remark)
+      (times, is_reported) = times_played(remark)
       missed = if times == 4 or (times == 1 and is_reported) { "" } else { remark }
       expect missed == ""
-      expect listed(copied(remark)).size == times
+      expect listed(tidy_copy(string_with(remark))).size == times
     }
   }
 }
@@ -66,12 +60,13 @@ test "a chord's shape is no count, and stays as it was typed" {
     each("C = @", "C=@", "C: @.", "(@)", "[C @]", "C7  @", "C = @, G = @", "@   @", "Riff 1 @")
   for shape in shapes {
     remark = frame.replace("@", shape)
-    expect (remark, heard(remark).0, copied(remark)) == (remark, 1, "e|-0-| {remark}\n")
+    expect (remark, times_played(remark).0, tidy_copy(string_with(remark)))
+      == (remark, 1, "e|-0-| {remark}\n")
   }
 }
 
 test "part of a shape isn't played either, but it's reported" {
-  expect heard(each("C5 = x 3 5 5", "G5 = 3 5 5 x", "D5 = x 5 x 7")) == (1, true)
+  expect times_played(each("C5 = x 3 5 5", "G5 = 3 5 5 x", "D5 = x 5 x 7")) == (1, true)
 }
 
 test "a number doesn't join a count that's over the stave" {
@@ -79,5 +74,5 @@ test "a number doesn't join a count that's over the stave" {
 }
 
 test "a slip in a chord's shape doesn't make a count of its x" {
-  expect heard(each("C = x 3 2 0 1 99", "C = x 3 2 07 1 0")) == (1, false)
+  expect times_played(each("C = x 3 2 0 1 99", "C = x 3 2 07 1 0")) == (1, false)
 }

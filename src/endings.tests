@@ -1,8 +1,6 @@
 // Checks that each way to write an ending is read as "1." is, and that nothing else is.
-import ./samples { listed }
-import ./setup { Setup }
-import ./song_reader
-import ./tidy
+import ./page { PageWidth }
+import ./samples { expect_same_music, listed, warnings_for }
 
 // The # stands for the number, and ^ for its ordinal.
 const forms: List<Text> = ["[#", "^", "^ time", "^ ending", "^ Time", "[^ time", "|^ ending"]
@@ -20,31 +18,26 @@ fn row_of(form: Str, first: Int, last: Int, indent: Int, rule: Str) -> Text {
   row.trim_end()
 }
 
-fn heard(text: Str) -> (List<List<Text>>, List<Text>) {
-  (listed(text), song_reader.read(text, Setup {}).warnings.map(warning => warning.message))
+fn notes_and_warnings(text: Str) -> (List<List<Text>>, List<Text>) {
+  (listed(text), warnings_for(text))
 }
 
-fn expect_reads_back(typed: Str) {
-  for width in [20, 21, 33, 80] {
-    expect (typed, listed(tidy.write(song_reader.read(typed, Setup {}), width)))
-      == (typed, listed(typed))
-  }
-}
+const widths: List<PageWidth> = [20, 21, 33, 80]
 
 test "each form is read as a number and a dot, over or under the stave, up to the ninth" {
   form = forms[each(0..forms.size)]
   bars = "|:-0----------|{"-2----------:|".repeat(8)}-3-----------|"
   for rule in ["", "-", "--", "---", "__"] {
     for place in ["@\ne{bars}", "e{bars}\n@", "@\n    w\ne{bars}", "@\n{" {bars}\n".repeat(6)}"] {
-      wanted = heard(place.replace("@", row_of("#.", 1, 9, 16, rule)))
+      wanted = notes_and_warnings(place.replace("@", row_of("#.", 1, 9, 16, rule)))
       expect wanted.0.last() is some(cells) and cells[0] == "10" and wanted.1.is_empty()
 
       row = row_of(form, 1, 9, 16, rule)
       for typed in [place.replace("@", row), place.replace("@", row.upper_ascii())] {
-        expect (typed, heard(typed)) == (typed, wanted)
+        expect (typed, notes_and_warnings(typed)) == (typed, wanted)
       }
 
-      expect_reads_back(place.replace("@", row))
+      for width in widths { expect_same_music(place.replace("@", row), width) }
     }
   }
 }
@@ -57,9 +50,9 @@ test "so is one that's alone on its row, even if it's ruled like a string" {
         strings = if label == "e" { 1 } else { 6 }
         place = "{"{label}|:-0-|\n".repeat(strings)}\n@\n{"{label}|-2--------:|\n".repeat(strings)}"
         typed = place.replace("@", row_of(form, 1, 1, indent, rule))
-        wanted = heard(place.replace("@", row_of("#.", 1, 1, indent, rule)))
-        expect (typed, heard(typed)) == (typed, wanted)
-        expect_reads_back(typed)
+        wanted = notes_and_warnings(place.replace("@", row_of("#.", 1, 1, indent, rule)))
+        expect (typed, notes_and_warnings(typed)) == (typed, wanted)
+        for width in widths { expect_same_music(typed, width) }
       }
     }
   }
@@ -71,7 +64,7 @@ test "a line with other words stays text, however the tidy copy wraps it" {
   for indent in 0..30 {
     typed = "{" ".repeat(indent)}{words}\n{stave}"
     expect (typed, listed(typed)) == (typed, listed(stave))
-    expect_reads_back(typed)
+    for width in widths { expect_same_music(typed, width) }
   }
 }
 
@@ -86,7 +79,7 @@ test "an empty string with an ordinal for its label is still a string" {
         numbered.add("{lead}{ordinal}{opener}{tab}")
       }
 
-      expect heard(numbered) == heard(plain)
+      expect notes_and_warnings(numbered) == notes_and_warnings(plain)
     }
   }
 }
@@ -97,6 +90,6 @@ test "so is a string that opens with a square bracket and a fret" {
     var lines = List.filled(6, "  [-------{closer}")
     lines[played] = "  [1------{closer}"
     typed = lines.join("\n")
-    expect heard(typed) == heard(typed.replace("[", "|"))
+    expect notes_and_warnings(typed) == notes_and_warnings(typed.replace("[", "|"))
   }
 }

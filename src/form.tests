@@ -1,12 +1,10 @@
-import ./samples
-import ./setup { Setup }
+import ./samples { song_of }
 import ./song { Song }
-import ./song_reader
 
 // Takes lines with semicolons between them. One such as "|:0|" is a stave.
 fn read(lines: Str) -> Song {
   typed = lines.split(';').map(line => if line.starts_with("|") { "e{line}" } else { Text(line) })
-  song_reader.read(typed.join("\n"), Setup {})
+  song_of(typed.join("\n"))
 }
 
 fn form_of(lines: Str) -> List<Text> { read(lines).form.text().lines().map(line => Text(line)) }

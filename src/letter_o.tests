@@ -1,11 +1,8 @@
 // Checks that a letter O in a string is reported once, and is read as no fret.
-import ./samples { listed }
-import ./setup { Setup }
-import ./song_reader
-import ./tidy
+import ./samples { listed, song_of, tidy_copy }
 
 fn reported(text: Str) -> List<Int> {
-  song_reader.read(text, Setup {}).warnings
+  song_of(text).warnings
     .filter(warning => warning.message.contains("letter O"))
     .map(warning => warning.line)
 }
@@ -37,7 +34,7 @@ test "wherever it's typed, it's reported once and the other notes are kept" {
     others = frets(place.replace("@", slip.replace("O", "-")))
     expect (text, frets(text).sorted()) == (text, others.sorted())
 
-    copied = tidy.write(song_reader.read(text, Setup {}), 80)
+    copied = tidy_copy(text)
     expect (text, listed(copied), copied.count("O")) == (text, listed(text), text.count("O"))
   }
 }

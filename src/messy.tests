@@ -1,10 +1,7 @@
 // Throws scraps of tab and text together. Nothing says what such a file means, but whatever is made
 // of it, the rules have to hold.
 import random { Rng }
-import ./samples { form_of, keeps_sections, listed }
-import ./setup { Setup }
-import ./song_reader
-import ./tidy
+import ./samples { form_of, keeps_sections, listed, pick, tidy_copy }
 
 // Each of these lists its choices, with semicolons between them.
 const letters = "q;q;e;h;w;s;t;q.;e3;+q;~h;E;H;Q"
@@ -35,11 +32,6 @@ const chord_names = "E ;A ;D ;B  ;  G ;Am ;G/B ;Cmaj7    "
 const fingerings = "|0-2-2-1-0-0|;|x-x-0-2-3-2|;|x-x-x-x-x-x|;|10-12-12-11-10-10|"
 const bar_lines = "|;|;|;|;|;;||; |;|:;:|;:|:;|*;*|;.|;|.;...|"
 const slips = ";;-;|;:;.;*;o;[;];\n;...; ;1"
-
-fn pick(edit rng: Rng, choices: Str) -> Text {
-  all = choices.split(';').list()
-  all[rng.below(all.size)]
-}
 
 fn some_words(edit rng: Rng) -> Text {
   everything = [letters, directions, prose, settings, headings, calls, tab_scraps].join(";")
@@ -125,7 +117,7 @@ test "the tidy copy of a messy file is the same music" (seed: u64) {
   for _ in 0..files_per_seed {
     typed = messy_file(edit rng)
     width = 20 + rng.below(8) * rng.below(8)
-    copied = tidy.write(song_reader.read(typed, Setup {}), width)
+    copied = tidy_copy(typed, width)
     is_same = listed(copied) == listed(typed) and form_of(copied) == form_of(typed)
     if not is_same { Log.line("at width {width}, {typed} was copied as {copied}") }
     expect is_same

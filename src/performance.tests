@@ -1,9 +1,8 @@
-import ./setup { Setup }
-import ./song_reader
+import ./samples { song_of }
 
 // Gives the frets in the order of play, with any slide's first fret, and then the warnings.
 fn played(text: Str) -> Text {
-  song = song_reader.read(text, Setup {})
+  song = song_of(text)
   var frets = List<Text>()
   each_step(
     song,

@@ -1,8 +1,5 @@
 // Checks that a remark in square brackets is a remark, and that bar lines are still bar lines.
-import ./samples { listed }
-import ./setup { Setup }
-import ./song_reader
-import ./tidy
+import ./samples { listed, song_of, tidy_copy }
 
 // The remark goes in place of the @.
 const places: List<Text> = [
@@ -29,9 +26,9 @@ const directing_remarks: List<Text> = [
 const dashed_remarks: List<Text> = ["Riff-1", "1-4", "0:45-1:10", "-- solo 2 --", "x-3-2-0-1-0"]
 
 // The note list and the warnings, with a second stave to show what the remark declared.
-fn heard(stave: Str) -> (List<List<Text>>, List<Text>) {
+fn reading_of(stave: Str) -> (List<List<Text>>, List<Text>) {
   text = "{stave}\n\n{"|-5-|\n".repeat(6)}"
-  warnings = song_reader.read(text, Setup {}).warnings
+  warnings = song_of(text).warnings
   (listed(text), warnings.map(warning => "{warning.line}: {warning.message}"))
 }
 
@@ -39,7 +36,7 @@ test "a remark in square brackets is read as it is in parentheses" {
   place = places[each(0..places.size)]
   for remark in plain_remarks + directing_remarks {
     stave = place.replace("@", "[{remark}]")
-    expect (stave, heard(stave)) == (stave, heard(place.replace("@", "({remark})")))
+    expect (stave, reading_of(stave)) == (stave, reading_of(place.replace("@", "({remark})")))
   }
 }
 
@@ -47,8 +44,8 @@ test "one that directs nothing adds no note, bar or warning, and stays in the ti
   place = places[each(0..places.size)]
   for remark in plain_remarks + dashed_remarks {
     stave = place.replace("@", "[{remark}]")
-    expect (stave, heard(stave)) == (stave, heard(place.replace("@", "")))
-    expect tidy.write(song_reader.read(stave, Setup {}), 80).contains("[{remark}]")
+    expect (stave, reading_of(stave)) == (stave, reading_of(place.replace("@", "")))
+    expect tidy_copy(stave).contains("[{remark}]")
   }
 }
 
@@ -67,9 +64,8 @@ table Scrap | text: Str {
 
 test "whatever is in it, no note is added" (scraps: List<Scrap>) {
   stave = "e|-0-|\nB|-1-| [{scraps.map(scrap => Text(scrap.text)).join("")}]"
-  song = song_reader.read(stave, Setup {})
-  expect song.bars.map(bar => bar.grid)
-    == song_reader.read("e|-0-|\nB|-1-|", Setup {}).bars.map(bar => bar.grid)
+  song = song_of(stave)
+  expect song.bars.map(bar => bar.grid) == song_of("e|-0-|\nB|-1-|").bars.map(bar => bar.grid)
 }
 
 const bracketed: List<Text> = [
@@ -95,28 +91,30 @@ const bracketed: List<Text> = [
 
 test "square brackets that are drawn as bar lines are read as bar lines" {
   for stave in bracketed {
-    expect (stave, heard(stave)) == (stave, heard(stave.replace("[", "|").replace("]", "|")))
+    expect (stave, reading_of(stave))
+      == (stave, reading_of(stave.replace("[", "|").replace("]", "|")))
   }
 }
 
 test "a stave with such bar lines, or none, can have a remark too" {
   remark = each("Riff 1", "Am7", "1:23", "x3")
   for stave in ["e[-0-][-2-]", "e|-0-]", "e--0--2--\nB--1--3--"] {
-    expect heard("{stave} [{remark}]") == heard("{stave} ({remark})")
+    expect reading_of("{stave} [{remark}]") == reading_of("{stave} ({remark})")
   }
 }
 
 test "square brackets on a line of their own add no string to a stave" {
   stave = each("e|-0-|\nB|-1-|\n", "|-0-|\n|---|\n|---|\n|---|\n|---|\n|-3-|\n")
   place = each("@\n{stave}", "{stave}   @")
-  expect heard(place.replace("@", "[x3]")) == heard(place.replace("@", "(x3)"))
+  expect reading_of(place.replace("@", "[x3]")) == reading_of(place.replace("@", "(x3)"))
   for tag in ["[1]", "[1:23]", "[x32010]"] {
     expect (tag, listed(place.replace("@", tag))) == (tag, listed(stave))
   }
 }
 
 test "a remark with a dash in it may touch the last bar line" {
-  expect heard("e|-0-|{each("(0:45-1:10)", "<--2nd time", "let-ring")}") == heard("e|-0-|")
+  expect reading_of("e|-0-|{each("(0:45-1:10)", "<--2nd time", "let-ring")}")
+    == reading_of("e|-0-|")
 }
 
 test "no remark adds a note or a bar, whatever dashes and arrows it has" {
@@ -161,11 +159,7 @@ test "frets at the end of a string are played, or else reported" {
       text = before + first + rest
       is_played = listed(text).count(cells => cells[5] != "-")
         > listed(before).count(cells => cells[5] != "-")
-      lost = if is_played or not song_reader.read(text, Setup {}).warnings.is_empty() {
-        ""
-      } else {
-        text
-      }
+      lost = if is_played or not song_of(text).warnings.is_empty() { "" } else { text }
 
       expect lost == ""
     }
@@ -174,5 +168,5 @@ test "frets at the end of a string are played, or else reported" {
 
 test "a count, a time signature or a chord's shape there isn't taken for frets" {
   remark = each("x3", "3x", "3/4", "6/8", "x32010", "(2)", "2 bars", "1st", "1:23")
-  expect song_reader.read("e|-0-|{each("", " ")}{remark}", Setup {}).warnings.is_empty()
+  expect song_of("e|-0-|{each("", " ")}{remark}").warnings.is_empty()
 }

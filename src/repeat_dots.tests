@@ -1,9 +1,6 @@
 // Checks which dots and stars beside a bar line are repeat signs, and that the others stay as
 // typed.
-import ./samples { listed }
-import ./setup { Setup }
-import ./song_reader
-import ./tidy
+import ./samples { expect_same_music, keeps_sections, song_of, tidy_copy }
 
 // What a string has just before a bar line. At a bar's start it's drawn backward.
 table Edge     | text: Str {
@@ -26,12 +23,8 @@ fn Edge.drawn(self, is_opening: Bool) -> Text {
 
 // Whether each bar has a sign on that side.
 fn signed(text: Str, is_opening: Bool) -> List<Bool> {
-  song_reader.read(text, Setup {}).bars
+  song_of(text).bars
     .map(bar => if is_opening { bar.signs.opened > 0 } else { bar.signs.times is not none })
-}
-
-fn copied(text: Str, width: Int = 80) -> Text {
-  tidy.write(song_reader.read(text, Setup {}), width)
 }
 
 test "at one bar line, it takes two lone dots or two stars to make a sign" {
@@ -41,7 +34,7 @@ test "at one bar line, it takes two lone dots or two stars to make a sign" {
       text = "e|-0-|{top.drawn(is_opening)}|-0-|\nB|---|{bottom.drawn(is_opening)}|---|\n"
       is_sign = (top == :lone_dot and bottom == :lone_dot) or (top.is_star() and bottom.is_star())
       expect (text, signed(text, is_opening)) == (text, [false, is_sign, false])
-      if not is_sign { expect copied(text) == text }
+      if not is_sign { expect tidy_copy(text) == text }
     }
   }
 }
@@ -52,15 +45,15 @@ test "in different bars, a mark that doesn't stand alone is never a sign" {
     for bottom in Edge.all {
       text = "e|{top.drawn(is_opening)}|-----|\nB|-----|{bottom.drawn(is_opening)}|\n"
       expect (text, signed(text, is_opening)) == (text, [false, false])
-      expect copied(text) == text
+      expect tidy_copy(text) == text
     }
   }
 }
 
 test "footnotes aren't part of a sign that's elsewhere, or on the bar line's other side" {
-  expect copied("e|*-7*|-3-*|\nB|*---|---*|") == "e|:-7*|-3-:|\nB|:---|---:|\n"
+  expect tidy_copy("e|*-7*|-3-*|\nB|*---|---*|") == "e|:-7*|-3-:|\nB|:---|---:|\n"
   text = each("e|-7*|---|\nB|---|*5-|\n", "e|-7*|-3*|\nB|---|---|\n")
-  expect copied(text) == text
+  expect tidy_copy(text) == text
 }
 
 test "stars are at the same bar line though the strings are uneven" {
@@ -76,12 +69,12 @@ test "however the strings end, the tidy copy gains no sign" (
   [a, b, c, d] = edges.map(edge => edge.drawn(is_opening))[..] else panic("there are four")
   ends = are_open.map(is_open => if is_open { "" } else { "|" })
   text = "e|-0-|{a}|-----{b}{ends[0]}\nB|---|{c}|-----{d}{ends[1]}"
-  for width in [20, 80] { expect listed(copied(text, width)) == listed(text) }
+  for width in [20, 80] { expect_same_music(text, width) }
 }
 
 test "nor does a bar of one dot that's widened for its durations" {
   text = each("r:     qe\ne|-0-.|-|\nB|----|.|", "r:     qe\ne|-0--|.|\nB|----|.|")
-  expect listed(copied(text)) == listed(text)
+  expect_same_music(text, 80)
 }
 
 test "nor does a % that's written out in a section's copy" {
@@ -90,5 +83,5 @@ test "nor does a % that's written out in a section's copy" {
     "[B]\ne|-%*|-1--|\nB|---|---*|",
     "[A]\ne|-0-.|\nB|----|\n[B]\ne|-%-|-1--|\nB|---|---.|",
   )
-  expect samples.keeps_sections(text, 80)
+  expect keeps_sections(text, 80)
 }

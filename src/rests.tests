@@ -1,20 +1,7 @@
 // Checks which chord or rest each letter goes to, in the file and in its tidy copy.
 import random { Rng }
 import ./durations
-import ./page { PageWidth }
-import ./samples { listed }
-import ./setup { Setup }
-import ./song_reader
-import ./tidy
-
-fn warnings_for(text: Str) -> List<Text> {
-  song_reader.read(text, Setup {}).warnings.map(warning => warning.message)
-}
-
-fn expect_reads_back(typed: Str, width: PageWidth) {
-  expect (typed, listed(tidy.write(song_reader.read(typed, Setup {}), width)))
-    == (typed, listed(typed))
-}
+import ./samples { expect_same_music, listed, pick, tidy_copy, warnings_for }
 
 // The beat of each row of the list that's a rest, in one bar.
 fn rests_in(typed: Str, bar: Str) -> List<Text> {
@@ -42,7 +29,7 @@ test "under a lined-up row, each rest is listed on its beat" {
   typed = "{row}\n{top}|\n{bottom}|"
   expect (typed, rests_in(typed, "1")) == (typed, rests)
   expect warnings_for(typed).all(message => message.contains("unmarked"))
-  expect_reads_back(typed, 20)
+  expect_same_music(typed, 20)
 }
 
 test "so it is if a slide comes from the bar before" {
@@ -51,7 +38,7 @@ test "so it is if a slide comes from the bar before" {
     "Time: 3/4\ne|-5/|\n\nr:     q   q\ne|-7-------3-|",
   )
   expect rests_in(typed, "2") == ["2"] and warnings_for(typed).is_empty()
-  expect_reads_back(typed, 20)
+  expect_same_music(typed, 20)
 }
 
 test "and if the letters might have been techniques" {
@@ -71,21 +58,16 @@ test "a bar is paired off if a note that's struck has no letter, or if every not
   }
 }
 
-fn pick(edit rng: Rng, choices: Str) -> Text {
-  all = choices.words().list()
-  all[rng.below(all.size)]
-}
-
 // Gives a row and a string with as many letters as notes, most of them slurred and close together.
 fn crowded_bar(edit rng: Rng) -> (Text, Text) {
-  var row = "", string = pick(edit rng, "| |- |--")
+  var row = "", string = pick(edit rng, "|;|-;|--")
   for at in 0..2 + rng.below(5) {
-    row.add(pick(edit rng, "q q e e. s3 +q q.. +e..") + " ".repeat(rng.below(4)))
-    if at > 0 { string.add(pick(edit rng, "h p / / - --- -h")) }
-    string.add(pick(edit rng, "5 7 12"))
+    row.add(pick(edit rng, "q;q;e;e.;s3;+q;q..;+e..") + " ".repeat(rng.below(4)))
+    if at > 0 { string.add(pick(edit rng, "h;p;/;/;-;---;-h")) }
+    string.add(pick(edit rng, "5;7;12"))
   }
 
-  (row, string + pick(edit rng, "| -| -----|"))
+  (row, string + pick(edit rng, "|;-|;-----|"))
 }
 
 test "a row that starts well before its bar is paired off, even in the tidy copy" (seed: u64) {
@@ -95,7 +77,7 @@ test "a row that starts well before its bar is paired off, even in the tidy copy
   typed = "r:{row}\n{" ".repeat(second + rng.below(4) - 2)}e{string}"
   expect (typed, rests_in(typed, "1")) == (typed, [])
   expect listed(typed).all(cells => cells[9] == "written" and cells[3] != "-")
-  expect_reads_back(typed, 20 + rng.below(20))
+  expect_same_music(typed, 20 + rng.below(20))
 }
 
 test "wherever a row starts and ends, the tidy copy gives each letter the same note" (seed: u64) {
@@ -103,7 +85,7 @@ test "wherever a row starts and ends, the tidy copy gives each letter the same n
   (row, string) = crowded_bar(edit rng)
   bar = if rng.below(2) == 0 { string } else { "|/{string.trim_chars("|")}|" }
   typed = "r:{" ".repeat(rng.below(8))}{row}\n{" ".repeat(rng.below(8))}e{bar}"
-  expect_reads_back(typed, 20 + rng.below(20))
+  expect_same_music(typed, 20 + rng.below(20))
 }
 
 // What's typed after a 7, and under it a ^ for each column in which the string is still ringing.
@@ -139,7 +121,7 @@ test "a letter over a bend, a release or a vibrato reads as it does with a +, on
       expect (typed, sounds_in(typed).cut_last(' ').1)
         == (typed, if char == '^' { "held" } else { "rest" })
       if char == '^' { expect listed(typed) == listed("{row}+h\n{strings}") }
-      expect_reads_back(typed, 20)
+      expect_same_music(typed, 20)
     }
   }
 }
@@ -162,10 +144,9 @@ test "a letter is held when it shares its time with a slur's end" {
 test "a letter past the last bar line isn't over the vibrato that touches it" {
   typed = "r: h   {" ".repeat(each(0..3))}h\ne|-7{each("~~~", "vvv")}|"
   expect sounds_in(typed) == "B4 rest"
-  expect_reads_back(typed, 20)
+  expect_same_music(typed, 20)
 }
 
 test "one with a + there is held anyway, so its bar isn't widened" {
-  expect tidy.write(song_reader.read("r: h    +h\ne|-7~~~|", Setup {}), 80)
-    .ends_with("\ne|-7~~~|\n")
+  expect tidy_copy("r: h    +h\ne|-7~~~|").ends_with("\ne|-7~~~|\n")
 }

@@ -1,17 +1,16 @@
 // Checks that a line which sends one string to a note is reported, unless its own tuning has that.
-import ./setup { Setup }
-import ./song_reader
+import ./samples { song_of }
 import ./tuning { Tuning }
 
 // The tuning that's declared after a line, and how many warnings speak of it.
-fn heard(line: Str) -> (Tuning?, Int) {
-  song = song_reader.read("{line}\n\ne|-0-|", Setup {})
+fn tuning_after(line: Str) -> (Tuning?, Int) {
+  song = song_of("{line}\n\ne|-0-|")
   warnings = song.warnings.filter(each => each.line == 1 and each.message.contains("tuning"))
   (song.bars[0].setup.tuning, warnings.size)
 }
 
-fn expect_heard(line: Str, declared: Str, warnings: Int) {
-  expect (line, heard(line)) == (line, (tuning.parse(declared), warnings))
+fn expect_tuning(line: Str, declared: Str, warnings: Int) {
+  expect (line, tuning_after(line)) == (line, (tuning.parse(declared), warnings))
 }
 
 const thick_strings: List<Text> = [
@@ -31,7 +30,7 @@ test "a string that's sent to a note is reported once, and changes nothing" {
   for string in thick_strings + thin_strings + other_strings {
     for note in ["D", "d", "C#", "Eb", "D2", "F sharp", "D for this song"] {
       for frame in ["_", "Song (_), capo 2", "Remember: _."] {
-        expect_heard(frame.replace("_", string + link + note), "", warnings: 1)
+        expect_tuning(frame.replace("_", string + link + note), "", warnings: 1)
       }
     }
   }
@@ -39,7 +38,7 @@ test "a string that's sent to a note is reported once, and changes nothing" {
 
 test "however far it's said to go" {
   link = each("down to", "down a whole step to", "should be tuned down two frets to", "up to")
-  expect_heard("Low E {link} D", "", warnings: 1)
+  expect_tuning("Low E {link} D", "", warnings: 1)
 }
 
 test "a tuning on the line is still followed, with a warning unless it has that note" {
@@ -56,7 +55,7 @@ test "a tuning on the line is still followed, with a warning unless it has that 
           is_had = note.replace("D#", "Eb") == has.replace("D#", "Eb")
           for string in strings {
             line = frame.replace("@", name).replace("_", string + link + note)
-            expect_heard(line, name, warnings: Int(not is_had))
+            expect_tuning(line, name, warnings: Int(not is_had))
           }
         }
       }
@@ -65,18 +64,22 @@ test "a tuning on the line is still followed, with a warning unless it has that 
 }
 
 test "each string that's sent has to have its note" {
-  expect_heard("Open G tuning (6th string to D, A string to G, high e to D)", "open g", warnings: 0)
-  expect_heard("Drop D tuning (E string to D2)", "drop d", warnings: 0)
-  expect_heard("Tuning: DADG (low E to D)", "DADG", warnings: 0)
+  expect_tuning(
+    "Open G tuning (6th string to D, A string to G, high e to D)",
+    "open g",
+    warnings: 0,
+  )
+  expect_tuning("Drop D tuning (E string to D2)", "drop d", warnings: 0)
+  expect_tuning("Tuning: DADG (low E to D)", "DADG", warnings: 0)
   other = each("high e to D", "1st and 6th strings to D", "7th string to D", "low E to D3", "5 = G")
-  expect_heard("Drop D tuning, 6th string to D, {other}", "drop d", warnings: 1)
+  expect_tuning("Drop D tuning, 6th string to D, {other}", "drop d", warnings: 1)
 }
 
 test "a bare number names a string at the start of a line, or beside a tuning" {
   line = each("6 = D", "6=D", "  (6 = D)", "6th = D", "1 = Eb", "6 = D, 5 = G", "6=D 5=G", "6 to D")
-  expect_heard(line, "", warnings: 1)
-  expect_heard("Standard tuning, 6 = D", "standard", warnings: 1)
-  expect_heard("Drop D tuning (6 = D)", "drop d", warnings: 0)
+  expect_tuning(line, "", warnings: 1)
+  expect_tuning("Standard tuning, 6 = D", "standard", warnings: 1)
+  expect_tuning("Drop D tuning (6 = D)", "drop d", warnings: 0)
 }
 
 test "other talk of strings and notes isn't reported" {
@@ -95,5 +98,5 @@ test "other talk of strings and notes isn't reported" {
     "6th string to Am",
     "Tie a string to a bell",
   )
-  expect_heard(line, "", warnings: 0)
+  expect_tuning(line, "", warnings: 0)
 }

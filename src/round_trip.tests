@@ -1,11 +1,7 @@
 // Checks the note list of a generated tab against the notes that were typed, and the tidy copy
 // against the note list.
 import ./generated { Fraction, HeardBar, Instrument, Letter, Tab, Typed }
-import ./page { PageWidth }
-import ./samples { listed }
-import ./setup { Setup }
-import ./song_reader
-import ./tidy
+import ./samples { expect_same_music, listed, song_of, tidy_copy, warnings_for }
 
 type Extra = Int where 0 <= it <= 30
 
@@ -126,7 +122,7 @@ fn expect_timing(bar: HeardBar, events: [Printed], warnings: [Text]) {
 test "a written length is kept or else reported, and any other is an estimate" (tab: Tab) {
   set_time_limit(120s)
   typed = type_out(tab)
-  warnings = song_reader.read(typed.text, Setup {}).warnings.map(warning => warning.message)
+  warnings = warnings_for(typed.text)
   for at, printed in printed_bars(typed.text) {
     bar = typed.played[at]
     own = warnings.filter(warning => warning.starts_with("the durations of bar {bar.source} "))
@@ -138,7 +134,7 @@ test "the tidy copy fits the page, and is the same music" (tab: Tab, extra: Extr
   set_time_limit(120s)
   width = 20 + extra
   typed = type_out(tab).text
-  tidied = tidy.write(song_reader.read(typed, Setup {}), width)
+  tidied = tidy_copy(typed, width)
   expect tidied.lines().filter(line => line.size > width and not line.starts_with("Tuning:")) == []
   expect listed(tidied) == listed(typed)
 }
@@ -177,7 +173,7 @@ test "each chord is drawn once, with all its frets over one another" (tab: Tab, 
   chords = written
     .flat_map(bar => bar.strums.filter(strum => not strum.notes.is_empty()))
     .map(strum => strum.notes.map(note => Text(note.words().list()[1])))
-  expect chords_on(tidy.write(song_reader.read(typed.text, Setup {}), 20 + extra)) == chords
+  expect chords_on(tidy_copy(typed.text, 20 + extra)) == chords
 }
 
 // Each of these keeps two one-string staves apart, but the tidy copy may draw it as one blank line.
@@ -207,18 +203,15 @@ test "one-string staves are still separate in the tidy copy" (
     typed.add(if at == parted { between.text } else { "\n\n" })
   }
 
-  song = song_reader.read(typed, Setup {})
-  expect song.bars.size == labels.size
-  expect listed(tidy.write(song, 20)) == listed(typed)
+  expect song_of(typed).bars.size == labels.size
+  expect_same_music(typed, 20)
 }
 
 test "a tuning beside a string doesn't change that stave in the tidy copy" {
   remark = each("Drop D", "DADGAD", "Eb standard")
   for label in ["e", "B", "G", "D", "A", "E"] {
     typed = "{label}|-3-| {remark}\n\n{label}|-5-|"
-    for width in [20, 80] {
-      expect listed(tidy.write(song_reader.read(typed, Setup {}), width)) == listed(typed)
-    }
+    for width in [20, 80] { expect_same_music(typed, width) }
   }
 }
 
@@ -226,12 +219,12 @@ test "nor does it hide from the tidy copy that one-string staves look double-spa
   var lines = "D B G D G D".words().map(label => "{label}|-3-|")
   lines[each(0..6)].add(" DADGAD")
   typed = "Open G tuning\n{lines.join("\nx2\n")}"
-  expect listed(tidy.write(song_reader.read(typed, Setup {}), 80)) == listed(typed)
+  expect_same_music(typed, 80)
 }
 
 test "an empty string that's no stave doesn't join one in the tidy copy" {
   typed = each("e|-3-|\nx2\nF|---|", "F|---|\nx2\ne|-3-|")
-  expect listed(tidy.write(song_reader.read(typed, Setup {}), 80)) == listed(typed)
+  expect_same_music(typed, 80)
 }
 
 // What headings and remarks are made of.
@@ -285,17 +278,12 @@ test "however a heading or a remark is wrapped, the tidy copy is the same music"
   words = phrases.map(((phrase, joint)) => "{phrase.text}{joint.text}").join("") + last.text
   stave = spot.text.replace("S", "|-1-2-3-4-|-5-6-7-8-|").replace("@", words)
   typed = "{stave}\n\n{"|-0-|\n".repeat(6)}"
-  tidied = tidy.write(song_reader.read(typed, Setup {}), 20 + extra)
-  expect listed(tidied) == listed(typed)
-}
-
-fn copy_of(typed: Str, width: PageWidth) -> Text {
-  tidy.write(song_reader.read(typed, Setup {}), width)
+  expect_same_music(typed, 20 + extra)
 }
 
 test "a piece of a wrapped bar that's all letters isn't a lyric" {
   typed = "e|-0--(supercalifragilisticexpialidocious)-5--------------|"
-  expect listed(copy_of(typed, 20)) == listed(typed)
+  expect_same_music(typed, 20)
 }
 
 test "words anywhere in a string read back the same, and fit the page" {
@@ -305,7 +293,7 @@ test "words anywhere in a string read back the same, and fit the page" {
       words = "{"-".repeat(lead)}({"loco".repeat(size / 4)})"
       typed = stave.replace("@", words).replace("_", "-".repeat(words.size))
       for width in 20..24 {
-        copied = copy_of(typed, width)
+        copied = tidy_copy(typed, width)
         expect listed(copied) == listed(typed)
         expect copied.lines().all(line => line.size <= width)
       }
@@ -315,7 +303,7 @@ test "words anywhere in a string read back the same, and fit the page" {
 
 test "quoting a line that looks like a string doesn't set a time signature" {
   typed = "E| |\n    ]3/4\ne|1"
-  expect listed(copy_of(typed, 20)) == listed(typed)
+  expect_same_music(typed, 20)
 }
 
 test "nor does it change any setting, however the line is indented" {
@@ -323,14 +311,14 @@ test "nor does it change any setting, however the line is indented" {
   for indent in 0..8 {
     for width in [20, 80] {
       typed = "E| |\n{" ".repeat(indent)}{line}\ne|1\n\n{"|-0-|\n".repeat(6)}"
-      expect listed(copy_of(typed, width)) == listed(typed)
+      expect_same_music(typed, width)
     }
   }
 }
 
 test "the last fret of a wrapped bar isn't taken for its string's number" {
   typed = "G|0h1h2h3h4h5h6h7h8h9h7h5h3h2| let-ring"
-  expect listed(copy_of(typed, 20)) == listed(typed)
+  expect_same_music(typed, 20)
 }
 
 test "a wrapped bar reads back the same, however little is left for its last piece" {
@@ -339,7 +327,7 @@ test "a wrapped bar reads back the same, however little is left for its last pie
     for remark in ["", " let-ring", " <-- 2"] {
       for lead in 1..16 {
         typed = stave.replace("@", "5h7p".repeat(8)[..16 + lead] + "h{ending}") + remark
-        expect (typed, listed(copy_of(typed, 20))) == (typed, listed(typed))
+        expect_same_music(typed, 20)
       }
     }
   }

@@ -1,4 +1,5 @@
 // Helpers for the tests of several modules.
+import random { Rng }
 import ./bar_lines { Grid }
 import ./excerpt
 import ./note_list
@@ -6,6 +7,7 @@ import ./page { PageWidth }
 import ./setup { Setup }
 import ./song { Song }
 import ./song_reader
+import ./tidy
 
 // Makes a bar from its strings, with spaces between them.
 pub fn grid(rows: Str) -> Grid {
@@ -13,8 +15,29 @@ pub fn grid(rows: Str) -> Grid {
   Grid { rows: cells, lines: List.filled_by(cells.size, at => at + 1), column: 0 }
 }
 
+// Takes choices with semicolons between them.
+pub fn pick(edit rng: Rng, choices: Str) -> Text {
+  all = choices.split(';').list()
+  all[rng.below(all.size)]
+}
+
+// Reads a file as the program does with no options.
+pub fn song_of(text: Str) -> Song { song_reader.read(text, Setup {}) }
+
+pub fn warnings_for(text: Str) -> List<Text> {
+  song_of(text).warnings.map(warning => warning.message)
+}
+
+pub fn tidy_copy(text: Str, width: PageWidth = 80) -> Text { tidy.write(song_of(text), width) }
+
+// The tidy copy has to read back as the same notes and rhythm.
+pub fn expect_same_music(typed: Str, width: PageWidth) {
+  copied = tidy_copy(typed, width)
+  expect (typed, copied, listed(copied)) == (typed, copied, listed(typed))
+}
+
 // The rows of the note list, without the column that gives a line of the file.
-pub fn listed(text: Str) -> List<List<Text>> { rows_of(song_reader.read(text, Setup {})) }
+pub fn listed(text: Str) -> List<List<Text>> { rows_of(song_of(text)) }
 
 pub fn rows_of(song: Song) -> List<List<Text>> {
   var printed = List<u8>()
@@ -27,7 +50,7 @@ pub fn rows_of(song: Song) -> List<List<Text>> {
 
 // The rows of the form, without the lines of the file.
 pub fn form_of(text: Str) -> List<Text> {
-  rows = song_reader.read(text, Setup {}).form.text()
+  rows = song_of(text).form.text()
   rows.lines().map(row => Text((row.cut(':').1 else "").cut_text(", from line").0.trim()))
 }
 
@@ -35,7 +58,7 @@ pub fn form_of(text: Str) -> List<Text> {
 pub fn keeps_sections(text: Str, width: PageWidth) -> Bool {
   whole = joined(listed(text), cells => [cells[0], cells[2]] + cells[4..10])
   for row in form_of(text) {
-    var song = song_reader.read(text, Setup {})
+    var song = song_of(text)
     name = row.cut_last(' ').0
     extent = song.form.narrow(name) catch :cut { continue }
     rows = rows_of(song)

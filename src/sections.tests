@@ -3,9 +3,7 @@
 import random { Rng }
 import ./excerpt
 import ./form { Refusal }
-import ./samples { form_of, listed, rows_of }
-import ./setup { Setup }
-import ./song_reader
+import ./samples { form_of, listed, rows_of, song_of }
 import ./tidy
 
 table Name  | text: Str                   | kind: Str | is_usual: Bool {
@@ -214,7 +212,7 @@ test "a song is played, listed and reported as it would be by hand" (seed: u64) 
   typed = type_out(lines, edit rng)
   Log.line("{typed}")
   model = model_of(lines)
-  song = song_reader.read(typed, Setup {})
+  song = song_of(typed)
   expect listed(typed).map(cells => (cells[5], cells[7]))
     == model.notes.map(note => ("{note.fret}", "{64 + note.fret + note.capo}"))
 
@@ -230,7 +228,7 @@ test "a song is played, listed and reported as it would be by hand" (seed: u64) 
 
   copied = tidy.write(song, 20 + rng.below(20))
   expect listed(copied) == listed(typed) and form_of(copied) == form_of(typed)
-  expect song_reader.read(copied, Setup {}).bars.size == song.bars.size
+  expect song_of(copied).bars.size == song.bars.size
 }
 
 test "one section is what would be cut out by hand" (seed: u64) {
@@ -241,7 +239,7 @@ test "one section is what would be cut out by hand" (seed: u64) {
   Log.line("{typed}")
   model = model_of(lines)
   for name in Name.all {
-    var song = song_reader.read(typed, Setup {})
+    var song = song_of(typed)
     part = model.ended.first_where(other => other.heading.name == name) else {
       expect song.form.narrow(name.text) fails Refusal.unknown
       continue

@@ -1,6 +1,6 @@
 // Checks that a tuning is followed or reported, whatever else is on its line.
+import ./samples { song_of }
 import ./setup { Meter, Setup }
-import ./song_reader
 
 // Each of these is declared when it's alone on a line.
 const tunings: List<Text> = [
@@ -35,7 +35,7 @@ const tunings: List<Text> = [
 
 // The setup of the stave under a heading, and the heading's warnings.
 fn under(heading: Str) -> (Setup, List<Text>) {
-  song = song_reader.read("{heading}\n\ne|-0-|", Setup {})
+  song = song_of("{heading}\n\ne|-0-|")
   warnings = song.warnings.filter(warning => warning.line == 1)
   (song.bars[0].setup, warnings.map(warning => warning.message))
 }

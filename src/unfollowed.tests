@@ -1,17 +1,15 @@
 // Checks that every repeat is either played or reported, however it's worded and wherever it is.
-import ./setup { Setup }
-import ./song_reader
-import ./tidy
+import ./samples { song_of, tidy_copy }
 
 // The bars in the order of play, from 1.
 fn played(text: Str) -> List<Int> {
   var order = List<Int>()
-  song_reader.read(text, Setup {}).form.each_bar(bar => order.push(bar + 1))
+  song_of(text).form.each_bar(bar => order.push(bar + 1))
   order
 }
 
 fn reported(text: Str) -> List<Int> {
-  song_reader.read(text, Setup {}).warnings
+  song_of(text).warnings
     .filter(warning => warning.message == "this direction isn't followed")
     .map(warning => warning.line)
 }
@@ -55,7 +53,7 @@ fn expect_played_or_reported(place: Str, wording: Str) {
     return
   }
 
-  bars = List.filled_by(song_reader.read(text, Setup {}).bars.size, at => at + 1)
+  bars = List.filled_by(song_of(text).bars.size, at => at + 1)
   if played(text) == bars.repeat(3) and reported(text).is_empty() { return }
 
   lines: List<Int> = [place.cut('@').0.count("\n") + 1]
@@ -97,7 +95,7 @@ test "a count that's played isn't reported" {
 
 test "a count that isn't played isn't played in the tidy copy either" {
   text = each("e|-1-| x2 then x3", "e|-1-|\nB|---| x3 x4")
-  expect played(tidy.write(song_reader.read(text, Setup {}), 80)) == played(text)
+  expect played(tidy_copy(text)) == played(text)
 }
 
 test "chord shapes and muted notes aren't counts" {
