@@ -67,7 +67,7 @@ test "one string that isn't a shape makes them all a stave, and so it stays in t
       var lines = names.map(name => "{name} |0-2-2-1-0-0|")
       lines[at] = odd.replace("_", names[at])
       typed = lines.join(gap)
-      expect listed(typed).count(cells => cells[3] != "-") >= 35
+      expect listed(typed).count(row => row.chord != "-") >= 35
       expect chart_warnings(typed) == 0
       expect_same_music(typed, 80)
     }

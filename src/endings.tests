@@ -1,6 +1,6 @@
 // Checks that each way to write an ending is read as "1." is, and that nothing else is.
 import ./page { PageWidth }
-import ./samples { expect_same_music, listed, warnings_for }
+import ./samples { Row, expect_same_music, listed, warnings_for }
 
 // The # stands for the number, and ^ for its ordinal.
 const forms: List<Text> = ["[#", "^", "^ time", "^ ending", "^ Time", "[^ time", "|^ ending"]
@@ -18,9 +18,7 @@ fn row_of(form: Str, first: Int, last: Int, indent: Int, rule: Str) -> Text {
   row.trim_end()
 }
 
-fn notes_and_warnings(text: Str) -> (List<List<Text>>, List<Text>) {
-  (listed(text), warnings_for(text))
-}
+fn notes_and_warnings(text: Str) -> (List<Row>, List<Text>) { (listed(text), warnings_for(text)) }
 
 const widths: List<PageWidth> = [20, 21, 33, 80]
 
@@ -30,7 +28,7 @@ test "each form is read as a number and a dot, over or under the stave, up to th
   for rule in ["", "-", "--", "---", "__"] {
     for place in ["@\ne{bars}", "e{bars}\n@", "@\n    w\ne{bars}", "@\n{" {bars}\n".repeat(6)}"] {
       wanted = notes_and_warnings(place.replace("@", row_of("#.", 1, 9, 16, rule)))
-      expect wanted.0.last() is some(cells) and cells[0] == "10" and wanted.1.is_empty()
+      expect wanted.0.last()?.bar == "10" and wanted.1.is_empty()
 
       row = row_of(form, 1, 9, 16, rule)
       for typed in [place.replace("@", row), place.replace("@", row.upper_ascii())] {

@@ -92,7 +92,7 @@ test "a stave that's called goes back to the tuning that it was written in" {
 
 // Gives each row's pitch, length and timing label.
 fn timed(lines: Str) -> List<Text> {
-  listed(lines.replace(";", "\n")).map(cells => "{cells[6]} {cells[8]} {cells[9]}")
+  listed(lines.replace(";", "\n")).map(row => "{row.pitch} {row.length} {row.timing}")
 }
 
 test "a slide from the section before is drawn if the letters depend on it" {

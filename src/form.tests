@@ -158,7 +158,7 @@ test "a call is one with extra spaces, but not if it's indented and touches a st
 }
 
 test "a slide carries into a section that's called" {
-  expect samples.listed("[A]\ne|-7-|\n[B]\ne|-5/|\nPlay A")[2][10..] == ["slide", "from", "5"]
+  expect samples.listed("[A]\ne|-7-|\n[B]\ne|-5/|\nPlay A")[2].technique == "slide from 5"
 }
 
 test "a heading with nothing under it calls its name, which is a guess without a count" {

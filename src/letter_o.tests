@@ -8,8 +8,8 @@ fn reported(text: Str) -> List<Int> {
 }
 
 // Gives each note's bar, string and fret.
-fn frets(text: Str) -> List<List<Text>> {
-  listed(text).map(cells => [cells[0], cells[4], cells[5]].list()).filter(cells => cells[2] != "-")
+fn frets(text: Str) -> List<(Text, Text, Text)> {
+  listed(text).filter(row => row.fret != "-").map(row => (row.bar, row.string, row.fret))
 }
 
 // The slip goes in place of the @, on the second line.

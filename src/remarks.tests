@@ -1,5 +1,5 @@
 // Checks that a remark in square brackets is a remark, and that bar lines are still bar lines.
-import ./samples { listed, song_of, tidy_copy }
+import ./samples { Row, listed, song_of, tidy_copy }
 
 // The remark goes in place of the @.
 const places: List<Text> = [
@@ -26,7 +26,7 @@ const directing_remarks: List<Text> = [
 const dashed_remarks: List<Text> = ["Riff-1", "1-4", "0:45-1:10", "-- solo 2 --", "x-3-2-0-1-0"]
 
 // The note list and the warnings, with a second stave to show what the remark declared.
-fn reading_of(stave: Str) -> (List<List<Text>>, List<Text>) {
+fn reading_of(stave: Str) -> (List<Row>, List<Text>) {
   text = "{stave}\n\n{"|-5-|\n".repeat(6)}"
   warnings = song_of(text).warnings
   (listed(text), warnings.map(warning => "{warning.line}: {warning.message}"))
@@ -157,8 +157,8 @@ test "frets at the end of a string are played, or else reported" {
       "", "~", "h7", "p3", "/9", "\\2", "b14r12", " 7 8", "-7-8", "-7- let ring", " --",
     ] {
       text = before + first + rest
-      is_played = listed(text).count(cells => cells[5] != "-")
-        > listed(before).count(cells => cells[5] != "-")
+      is_played =
+        listed(text).count(row => row.fret != "-") > listed(before).count(row => row.fret != "-")
       lost = if is_played or not song_of(text).warnings.is_empty() { "" } else { text }
 
       expect lost == ""

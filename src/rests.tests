@@ -5,7 +5,7 @@ import ./samples { expect_same_music, listed, pick, tidy_copy, warnings_for }
 
 // The beat of each row of the list that's a rest, in one bar.
 fn rests_in(typed: Str, bar: Str) -> List<Text> {
-  listed(typed).filter(cells => cells[0] == bar and cells[6] == "rest").map(cells => cells[2])
+  listed(typed).filter(row => row.bar == bar and row.pitch == "rest").map(row => row.beat)
 }
 
 // Each is two strings. In the last, the slur's end is a column away from another note's letter.
@@ -53,7 +53,7 @@ test "a bar is paired off if a note that's struck has no letter, or if every not
     "r: q   q    q  q\ne|-0-------5h7-3-|",
     "r: q       q q q\ne|-0-------5h7-3-|",
   ] {
-    expect (typed, listed(typed).map(cells => cells[8] + cells[9]))
+    expect (typed, listed(typed).map(row => row.length + row.timing))
       == (typed, List.filled(4, Text("1/4written")))
   }
 }
@@ -76,7 +76,7 @@ test "a row that starts well before its bar is paired off, even in the tidy copy
   second = durations.parse("r:{row}")?.marks[1].column else panic("it's a row")
   typed = "r:{row}\n{" ".repeat(second + rng.below(4) - 2)}e{string}"
   expect (typed, rests_in(typed, "1")) == (typed, [])
-  expect listed(typed).all(cells => cells[9] == "written" and cells[3] != "-")
+  expect listed(typed).all(each => each.timing == "written" and each.chord != "-")
   expect_same_music(typed, 20 + rng.below(20))
 }
 
@@ -126,14 +126,14 @@ test "a letter over a bend, a release or a vibrato reads as it does with a +, on
   }
 }
 
-fn sounds_in(typed: Str) -> Text { listed(typed).map(cells => cells[6]).join(" ") }
+fn sounds_in(typed: Str) -> Text { listed(typed).map(row => row.pitch).join(" ") }
 
 test "a vibrato may ring on into the next bar" {
   expect sounds_in("r: w    h   h\ne|-7~~|~~~----|".replace("~", each("~", "v"))) == "B4 held rest"
 }
 
 test "a letter that goes to a note isn't tied by a mark on another string" {
-  expect listed("r: h  h\ne|-7~~~~-|\nB|----5--|").all(cells => cells.last() != "tied")
+  expect listed("r: h  h\ne|-7~~~~-|\nB|----5--|").all(row => not row.technique.ends_with("tied"))
 }
 
 test "a letter is held when it shares its time with a slur's end" {

@@ -18,16 +18,18 @@ data Printed { beat: Text, notes: List<Text>, length: Text, timing: Text, is_tie
 data PrintedBar { number: Text, pass: Text, events: List<Printed> }
 
 fn printed_bars(text: Str) -> List<PrintedBar> {
-  listed(text).chunks_by(cells => (cells[0], cells[1])).map(bar => PrintedBar {
-    number: bar[0][0],
-    pass: bar[0][1],
-    events: bar.chunks_by(cells => (cells[2], cells[3], cells[8], cells[9])).map(rows => Printed {
-      beat: rows[0][2],
-      notes: rows.filter(cells => cells[3] != "-").map(cells => cells[4..8].join(" ")),
-      length: rows[0][8],
-      timing: rows[0][9],
-      is_tied: rows.all(cells => cells[6] == "held" or cells.last() == "tied"),
-    }),
+  listed(text).chunks_by(row => (row.bar, row.pass)).map(bar => PrintedBar {
+    number: bar[0].bar,
+    pass: bar[0].pass,
+    events: bar
+      .chunks_by(row => (row.beat, row.chord, row.length, row.timing))
+      .map(rows => Printed {
+        beat: rows[0].beat,
+        notes: rows.filter(row => row.chord != "-").map(row => row.note()),
+        length: rows[0].length,
+        timing: rows[0].timing,
+        is_tied: rows.all(row => row.pitch == "held" or row.technique.ends_with("tied")),
+      }),
   })
 }
 

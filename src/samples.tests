@@ -36,16 +36,39 @@ pub fn expect_same_music(typed: Str, width: PageWidth) {
   expect (typed, copied, listed(copied)) == (typed, copied, listed(typed))
 }
 
-// The rows of the note list, without the column that gives a line of the file.
-pub fn listed(text: Str) -> List<List<Text>> { rows_of(song_of(text)) }
+// A row of the note list as it's printed, without the column that gives a line of the file.
+pub data Row {
+  bar: Text,
+  pass: Text,
+  beat: Text,
+  chord: Text,
+  string: Text,
+  fret: Text,
+  pitch: Text,
+  midi: Text,
+  length: Text,
+  timing: Text,
+  technique: Text,
+}
 
-pub fn rows_of(song: Song) -> List<List<Text>> {
+pub fn Row.note(self) -> Text { "{@string} {@fret} {@pitch} {@midi}" }
+
+pub fn listed(text: Str) -> List<Row> { rows_of(song_of(text)) }
+
+pub fn rows_of(song: Song) -> List<Row> {
   var printed = List<u8>()
   note_list.write(song, bytes => printed.extend(bytes))
   (printed.utf8() else panic("it's text")).lines()
     .filter(line => line.get(0)?.is_digit() == true)
-    .map(line => line.words().map(word => Text(word)))
-    .map(cells => cells[..10] + cells[11..])
+    .map(line => row_of(line))
+}
+
+fn row_of(line: Str) -> Row {
+  cells = line.words().list()
+  [bar, pass, beat, chord, string, fret, pitch, midi, length, timing, _line, ..] =
+    cells else panic("a row has every column")
+  technique = cells[11..].join(" ")
+  Row { bar, pass, beat, chord, string, fret, pitch, midi, length, timing, technique }
 }
 
 // The rows of the form, without the lines of the file.
@@ -56,17 +79,17 @@ pub fn form_of(text: Str) -> List<Text> {
 
 // True if each section's list is a run of the whole song's, and its copy gives the same notes.
 pub fn keeps_sections(text: Str, width: PageWidth) -> Bool {
-  whole = joined(listed(text), cells => [cells[0], cells[2]] + cells[4..10])
-  for row in form_of(text) {
+  whole = by_bar(listed(text))
+  for line in form_of(text) {
     var song = song_of(text)
-    name = row.cut_last(' ').0
+    name = line.cut_last(' ').0
     extent = song.form.narrow(name) catch :cut { continue }
     rows = rows_of(song)
     copied = excerpt.write(song, extent, width)
 
     // The copy numbers its own bars, and may draw a slide that the list doesn't have.
-    if not whole.contains(joined(rows, cells => [cells[0], cells[2]] + cells[4..10]))
-        or joined(listed(copied), cells => cells[2..10]) != joined(rows, cells => cells[2..10])
+    if not whole.contains(by_bar(rows))
+        or by_chord(listed(copied)) != by_chord(rows)
         or copied.starts_with("\n")
         or copied.ends_with("\n\n") {
       Log.line("at width {width}, {name} of {text} was copied as {copied}")
@@ -77,6 +100,8 @@ pub fn keeps_sections(text: Str, width: PageWidth) -> Bool {
   true
 }
 
-fn joined(rows: [List<Text>], cells_of: fn([Text]) -> List<Text>) -> Text {
-  rows.map(cells => "({cells_of(cells).join(" ")})").join("")
-}
+// Each note and its time, with its bar's number or else its chord's.
+fn by_bar(rows: [Row]) -> Text { rows.map(row => "({row.bar} {row.timed_note()})").join("") }
+fn by_chord(rows: [Row]) -> Text { rows.map(row => "({row.chord} {row.timed_note()})").join("") }
+
+fn Row.timed_note(self) -> Text { "{@beat} {@note()} {@length} {@timing}" }

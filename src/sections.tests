@@ -213,7 +213,7 @@ test "a song is played, listed and reported as it would be by hand" (seed: u64) 
   Log.line("{typed}")
   model = model_of(lines)
   song = song_of(typed)
-  expect listed(typed).map(cells => (cells[5], cells[7]))
+  expect listed(typed).map(row => (row.fret, row.midi))
     == model.notes.map(note => ("{note.fret}", "{64 + note.fret + note.capo}"))
 
   rows = model.rows.sorted_by(row => row.0).map(((at, text)) => "line {number_of(at)}: {text}\n")
@@ -254,14 +254,14 @@ test "one section is what would be cut out by hand" (seed: u64) {
     notes = part.notes.repeat(part.heading.count else 1)
       .map(note => ("{note.fret}", "{64 + note.fret + note.capo}"))
     rows = rows_of(song)
-    expect rows.map(cells => (cells[5], cells[7])) == notes
+    expect rows.map(row => (row.fret, row.midi)) == notes
 
     // Each bar is one note, so it's also one chord.
-    for at, cells in rows {
-      expect cells[1] == "{rows[..at + 1].count(other => other[0] == cells[0])}"
-      expect cells[3] == "{at + 1}"
-      fret = cells[5].to_int() else panic("no string is muted")
-      expect cells[0] == "{lines[..fret + 1].count(line => line is :stave(_, _))}"
+    for at, row in rows {
+      expect row.pass == "{rows[..at + 1].count(other => other.bar == row.bar)}"
+      expect row.chord == "{at + 1}"
+      fret = row.fret.to_int() else panic("no string is muted")
+      expect row.bar == "{lines[..fret + 1].count(line => line is :stave(_, _))}"
     }
 
     expect song.form.text()
@@ -272,7 +272,7 @@ test "one section is what would be cut out by hand" (seed: u64) {
         .join("")
 
     copied = excerpt.write(song, extent, 80)
-    expect listed(copied).map(cells => (cells[5], cells[7])) == notes
+    expect listed(copied).map(row => (row.fret, row.midi)) == notes
     expect copied.lines()[0] == typed.lines()[number_of(part.at) - 1]
   }
 }

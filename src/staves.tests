@@ -160,7 +160,7 @@ test "three bass staves may touch" {
 }
 
 fn is_reported(text: Str) -> Bool { found(text).any(item => not item.starts_with("line")) }
-fn midi_numbers(text: Str) -> List<Text> { listed(text).map(cells => cells[7]) }
+fn midi_numbers(text: Str) -> List<Text> { listed(text).map(row => row.midi) }
 
 test "any of a guitar's strings have their own pitches, or else there's a warning" {
   var text = "", wanted = List<Text>()
