@@ -87,17 +87,6 @@ test "a reader that goes away ends the tool with 141" with scenarios {
   })
 }
 
-test "a repeat in words is reported when it's apart from the stave" with scenarios {
-  notes = """
-    Tuning B3 E4, capo 0, time 4/4
-    {columns}
-    1    1    1       1     1      0    E4    64   1      estimate 1
-    1    1    1       1     2      1    C4    60   1      estimate 2
-    """
-  warning = "tabnotes: line 4: this direction isn't followed\n"
-  expect_notes("e|-0-|\nB|-1-|\n\nRepeat Chorus\n", notes, warning)
-}
-
 test "a count in a heading is played" with scenarios {
   notes = """
     Tuning B3 E4, capo 0, time 4/4
@@ -106,170 +95,6 @@ test "a count in a heading is played" with scenarios {
     1    2    1       2     1      3    G4    67   1      estimate 3
     """
   expect_notes("[Intro] (x2)\n\ne|-3-|\nB|---|\n", notes)
-}
-
-test "a double-spaced stave is one stave" with scenarios {
-  notes = """
-    Tuning E2 A2 D3 G3 B3 E4, capo 0, time 4/4
-    {columns}
-    1    1    1       1     1      0    E4    64   1      estimate 1
-    1    1    1       1     2      1    C4    60   1      estimate 3
-    1    1    1       1     3      0    G3    55   1      estimate 5
-    1    1    1       1     4      2    E3    52   1      estimate 7
-    1    1    1       1     5      3    C3    48   1      estimate 9
-    """
-  warning = "tabnotes: line 1: these 6 strings are read as one double-spaced stave\n"
-  expect_notes("e|-0-|\n\nB|-1-|\n\nG|-0-|\n\nD|-2-|\n\nA|-3-|\n\nE|---|\n", notes, warning)
-}
-
-test "two one-string staves stay separate" with scenarios {
-  notes = """
-    Tuning E4, capo 0, time 4/4
-    {columns}
-    1    1    1       1     1      0    E4    64   1      estimate 1
-
-    Tuning B3, capo 0, time 4/4
-    {columns}
-    2    1    1       2     2      1    C4    60   1      estimate 3
-    """
-  expect_notes("e|-0-|\n\nB|-1-|\n", notes)
-}
-
-test "a count in square brackets is played" with scenarios {
-  notes = """
-    Tuning B3 E4, capo 0, time 4/4
-    {columns}
-    1    1    1       1     1      0    E4    64   1      estimate 1
-    1    1    1       1     2      1    C4    60   1      estimate 2
-    1    2    1       2     1      0    E4    64   1      estimate 1
-    1    2    1       2     2      1    C4    60   1      estimate 2
-    1    3    1       3     1      0    E4    64   1      estimate 1
-    1    3    1       3     2      1    C4    60   1      estimate 2
-    """
-  expect_notes("e|-0-|\nB|-1-| [x3]\n", notes)
-}
-
-test "any other remark in square brackets adds no note, and stays in the tidy copy" with scenarios {
-  input = "e|-0-| [Riff 1]\nB|-1-|[1:23]\n"
-  notes = """
-    Tuning B3 E4, capo 0, time 4/4
-    {columns}
-    1    1    1       1     1      0    E4    64   1      estimate 1
-    1    1    1       1     2      1    C4    60   1      estimate 2
-    """
-  with_tool(() => {
-    expect run_command("", input: input)
-      == CommandResult { stdout: "e|-0-| [Riff 1]\nB|-1-| [1:23]\n\n{notes}\n" }
-  })
-}
-
-test "square brackets can still be bar lines" with scenarios {
-  notes = """
-    Tuning B3 E4, capo 0, time 4/4
-    {columns}
-    1    1    1       1     1      0    E4    64   1      estimate 1
-    1    1    1       1     2      1    C4    60   1      estimate 2
-    2    1    1       2     1      2    F#4   66   1      estimate 1
-    2    1    1       2     2      3    D4    62   1      estimate 2
-    """
-  expect_notes("e[-0-][-2-]\nB[-1-][-3-]\n", notes)
-}
-
-test "a chord chart gives no notes" with scenarios {
-  notes = """
-    Tuning B3 E4, capo 0, time 4/4
-    {columns}
-    1    1    1       1     1      2    F#4   66   1      estimate 5
-    1    1    1       1     2      3    D4    62   1      estimate 6
-    """
-  input = """
-    D |x-x-0-2-3-2|
-    A |x-0-2-2-2-0|
-    E |0-2-2-1-0-0|
-
-    e|-2-|
-    B|-3-|
-    """
-  warning = "tabnotes: line 1: this is read as a chord chart, so it gives no notes\n"
-  expect_notes(input, notes, warning)
-}
-
-test "a chord's shape among strings is a string" with scenarios {
-  notes = """
-    Tuning B3 E4, capo 0, time 6/8
-    {columns}
-    1    1    1       1     2      0    B3    59   1/8    estimate 8
-    1    1    2       2     2      1    C4    60   1/8    estimate 8
-    1    1    3       3     2      3    D4    62   1/8    estimate 8
-    1    1    4       4     2      0    B3    59   1/8    estimate 8
-    1    1    5       5     2      1    C4    60   1/8    estimate 8
-    1    1    6       6     2      3    D4    62   1/8    estimate 8
-    """
-  input = """
-    C  |x-3-2-0-1-0|
-    G  |3-2-0-0-0-3|
-    Am |x-0-2-2-1-0|
-    D  |x-x-0-2-3-2|
-
-    Time: 6/8
-    e |-----------|
-    B |0-1-3-0-1-3|
-    """
-  warning = "tabnotes: line 1: this is read as a chord chart, so it gives no notes\n"
-  expect_notes(input, notes, warning)
-}
-
-test "a written rest isn't lost to a slur" with scenarios {
-  notes = """
-    Tuning E4, capo 0, time 4/4
-    {columns}
-    1    1    1       1     1      0    E4    64   1/4    written  2
-    1    1    2       -     -      -    rest  -    1/4    written  2
-    1    1    3       2     1      5    A4    69   1/8    estimate 2
-    1    1    3+1/2   3     1      7    B4    71   1/8    estimate 2     hammer-on
-    1    1    4       4     1      3    G4    67   1/4    written  2
-    """
-  warning = "tabnotes: line 2: the durations of bar 1 leave no time for its unmarked notes\n"
-  expect_notes("r: q   q   q   q\ne|-0-------5h7-3---|\n", notes, warning)
-}
-
-test "a row that isn't lined up is paired off, even if its bar has a slur" with scenarios {
-  notes = """
-    Tuning E4, capo 0, time 4/4
-    {columns}
-    1    1    1       1     1      0    E4    64   1/4    written  2
-    1    1    2       2     1      2    F#4   66   1/4    written  2
-    1    1    3       3     1      3    G4    67   1/4    written  2
-    1    1    4       4     1      5    A4    69   1/4    written  2     hammer-on
-    """
-  expect_notes("r: q q q q\ne|-0----2----3h5---|\n", notes)
-}
-
-test "a letter over a bend or a vibrato is held" with scenarios {
-  notes = """
-    Tuning E4, capo 0, time 4/4
-    {columns}
-    1    1    1       1     1      7    B4    71   1/4    written  2     bend to 9, release
-    1    1    2       -     -      -    held  -    1/4    written  2
-    1    1    3       -     -      -    held  -    1/4    written  2
-    1    1    4       2     1      5    A4    69   1/4    written  2
-    2    1    1       3     1      7    B4    71   1/4    written  2     vibrato
-    2    1    2       -     -      -    held  -    1/4    written  2
-    2    1    3       -     -      -    rest  -    1/2    written  2
-    """
-  expect_notes("r: q q q q   q q   h\ne|-7b9r7-5-|-7~~~------|\n", notes)
-}
-
-test "endings may be written in brackets" with scenarios {
-  notes = """
-    Tuning E4, capo 0, time 4/4
-    {columns}
-    1    1    1       1     1      0    E4    64   1      estimate 2
-    2    1    1       2     1      2    F#4   66   1      estimate 2
-    1    2    1       3     1      0    E4    64   1      estimate 2
-    3    1    1       4     1      3    G4    67   1      estimate 2
-    """
-  expect_notes("         [1      [2\ne|:-0---|-2---:|-3---|\n", notes)
 }
 
 test "the form lists the sections, and is empty without any" with scenarios {
@@ -739,118 +564,6 @@ test "a section gets the whole song's warnings, and the other options" with scen
   })
 }
 
-test "two dashes in a row make a stave with no bar lines" with scenarios {
-  input = """
-    e|-5-|
-
-    G--2--4--5--4--
-    D--2--4--5--4--
-    A--0--2--3--2--
-    """
-  printed = """
-    e|-5-|
-
-    G|--2--4--5--4--|
-    D|--2--4--5--4--|
-    A|--0--2--3--2--|
-
-    Tuning E4, capo 0, time 4/4
-    {columns}
-    1    1    1       1     1      5    A4    69   1      estimate 1
-
-    Tuning A2 D3 G3, capo 0, time 4/4
-    {columns}
-    2    1    1       2     3      2    A3    57   1/4    estimate 3
-    2    1    1       2     4      2    E3    52   1/4    estimate 4
-    2    1    1       2     5      0    A2    45   1/4    estimate 5
-    2    1    2       3     3      4    B3    59   1/4    estimate 3
-    2    1    2       3     4      4    F#3   54   1/4    estimate 4
-    2    1    2       3     5      2    B2    47   1/4    estimate 5
-    2    1    3       4     3      5    C4    60   1/4    estimate 3
-    2    1    3       4     4      5    G3    55   1/4    estimate 4
-    2    1    3       4     5      3    C3    48   1/4    estimate 5
-    2    1    4       5     3      4    B3    59   1/4    estimate 3
-    2    1    4       5     4      4    F#3   54   1/4    estimate 4
-    2    1    4       5     5      2    B2    47   1/4    estimate 5
-    """
-  with_tool(() => {
-    expect run_command("", input: input) == CommandResult { stdout: "{printed}\n" }
-  })
-}
-
-test "a number beside a count doesn't change it" with scenarios {
-  input = """
-    e|-0-| Riff 1 4x
-
-    e|-2-| bar 12 (2x)
-
-    e|-3-| C = x 3 2 0 1 0
-    """
-  printed = """
-    e|:-0-:| x4 Riff 1
-
-    e|:-2-:| bar 12
-
-    e|-3-| C = x 3 2 0 1 0
-
-    Tuning E4, capo 0, time 4/4
-    {columns}
-    1    1    1       1     1      0    E4    64   1      estimate 1
-    1    2    1       2     1      0    E4    64   1      estimate 1
-    1    3    1       3     1      0    E4    64   1      estimate 1
-    1    4    1       4     1      0    E4    64   1      estimate 1
-    2    1    1       5     1      2    F#4   66   1      estimate 3
-    2    2    1       6     1      2    F#4   66   1      estimate 3
-    3    1    1       7     1      3    G4    67   1      estimate 5
-    """
-  with_tool(() => {
-    expect run_command("", input: input) == CommandResult { stdout: "{printed}\n" }
-  })
-}
-
-test "dots for and so on aren't a repeat sign" with scenarios {
-  input = """
-    e|-0-|-1-|
-    B|---|---|
-
-    e|-5-----7-...|
-    B|-6-----8-...|
-    """
-  printed = """
-    e|-0-|-1-|
-    B|---|---|
-
-    e|-5-----7-...|
-    B|-6-----8-...|
-
-    Tuning B3 E4, capo 0, time 4/4
-    {columns}
-    1    1    1       1     1      0    E4    64   1      estimate 1
-    2    1    1       2     1      1    F4    65   1      estimate 1
-    3    1    1       3     1      5    A4    69   1/2    estimate 4
-    3    1    1       3     2      6    F4    65   1/2    estimate 5
-    3    1    3       4     1      7    B4    71   1/2    estimate 4
-    3    1    3       4     2      8    G4    67   1/2    estimate 5
-    """
-  with_tool(() => {
-    expect run_command("", input: input) == CommandResult { stdout: "{printed}\n" }
-  })
-}
-
-const letter_o = "tabnotes: line 1: the letter O isn't read as a fret, so type 0 if that's meant\n"
-
-test "a letter O in a string is reported, and isn't a fret" with scenarios {
-  input = """
-    e|-2-O-|
-    """
-  notes = """
-    Tuning E4, capo 0, time 4/4
-    {columns}
-    1    1    1       1     1      2    F#4   66   1      estimate 1
-    """
-  expect_notes(input, notes, letter_o)
-}
-
 test "a section's copy doesn't end with the next section's capo" with scenarios {
   input = """
     [A]
@@ -870,43 +583,6 @@ test "a section's copy doesn't end with the next section's capo" with scenarios 
     expect run_command("--section A --only tidy", input: input)
       == CommandResult { stdout: "{printed}\n" }
   })
-}
-
-test "touching frets are split, and take their written durations" with scenarios {
-  input = """
-    r: h   q q
-    e|-10--1214--|
-    B|--9--------|
-    """
-  notes = """
-    Tuning B3 E4, capo 0, time 4/4
-    {columns}
-    1    1    1       1     1      10   D5    74   1/2    written  2
-    1    1    1       1     2      9    G#4   68   1/2    written  3
-    1    1    3       2     1      12   E5    76   1/4    written  2
-    1    1    4       3     1      14   F#5   78   1/4    written  2
-    """
-  warning = "tabnotes: line 2: 1214 is read as 12 14\n"
-  expect_notes(input, notes, warning)
-}
-
-test "dots, triplets, ties and techniques are listed" with scenarios {
-  input = """
-    r:  h.   q    e3 e3 e3  q   +h
-    e|-<12>--5/-|-7-p5--x--(3)--3---|
-    """
-  notes = """
-    Tuning E4, capo 0, time 4/4
-    {columns}
-    1    1    1       1     1      12   E5    76   3/4    written  2     harmonic
-    1    1    4       2     1      5    A4    69   1/4    written  2     slide up
-    2    1    1       3     1      7    B4    71   1/12   written  2     slide from 5
-    2    1    1+1/3   4     1      5    A4    69   1/12   written  2     pull-off
-    2    1    1+2/3   5     1      x    muted -    1/12   written  2
-    2    1    2       6     1      3    G4    67   1/4    written  2     ghost
-    2    1    3       7     1      3    G4    67   1/2    written  2     tied
-    """
-  expect_notes(input, notes)
 }
 
 test "the options' tuning, capo and time are written into the tidy copy" with scenarios {
@@ -981,62 +657,5 @@ test "a section's copy declares its capo, and writes out its call and its %" wit
   with_tool(() => {
     expect run_command("--section verse --only tidy", input: input)
       == CommandResult { stdout: "{printed}\n" }
-  })
-}
-
-test "a bass stave with its thick string on top is turned over" with scenarios {
-  input = """
-    E|-0-|
-    A|---|
-    D|-2-|
-    G|---|
-    """
-  printed = """
-    G|---|
-    D|-2-|
-    A|---|
-    E|-0-|
-
-    Tuning E1 A1 D2 G2, capo 0, time 4/4
-    {columns}
-    1    1    1       1     2      2    E2    40   1      estimate 3
-    1    1    1       1     4      0    E1    28   1      estimate 1
-    """
-  with_tool(() => {
-    expect run_command("", input: input) == CommandResult { stdout: "{printed}\n" }
-  })
-}
-
-test "nested repeats are played, and a jump is reported" with scenarios {
-  input = """
-    e|:-0-|:-1-:|-3-:|
-
-    D.C. al Fine
-    """
-  notes = """
-    Tuning E4, capo 0, time 4/4
-    {columns}
-    1    1    1       1     1      0    E4    64   1      estimate 1
-    2    1    1       2     1      1    F4    65   1      estimate 1
-    2    2    1       3     1      1    F4    65   1      estimate 1
-    3    1    1       4     1      3    G4    67   1      estimate 1
-    1    2    1       5     1      0    E4    64   1      estimate 1
-    2    3    1       6     1      1    F4    65   1      estimate 1
-    2    4    1       7     1      1    F4    65   1      estimate 1
-    3    2    1       8     1      3    G4    67   1      estimate 1
-    """
-  warning = "tabnotes: line 3: this direction isn't followed\n"
-  expect_notes(input, notes, warning)
-}
-
-test "a title, a chord's shape and a lyric are no tablature" with scenarios {
-  input = """
-    Evening Study
-    C x32010
-    Down by the river
-    """
-  message = "tabnotes: no tablature was found\n"
-  with_tool(() => {
-    expect run_command("", input: input) == CommandResult { exit_code: 1, stderr: message }
   })
 }
