@@ -45,7 +45,7 @@ test "a capo that runs on into talk is reported" {
   for words in talk { expect_reported("{phrase} {words}") }
 }
 
-test "punctuation or a wide gap sets it off from that talk" {
+test "punctuation or a wide gap sets a capo off from the talk after it" {
   (phrase, fret) = phrases[each(0..phrases.size)]
   for joint in [", ", ". ", "; ", ": ", " - ", " (", ") ", "    "] {
     for words in talk { expect_declared("{phrase}{joint}{words}", fret) }
@@ -80,7 +80,7 @@ const sequels: List<Text> = [
   "time signature 6/8",
 ]
 
-test "it may run on into a few words, a tuning or a time" {
+test "a capo may run on into a few words, a tuning or a time" {
   (phrase, fret) = phrases[each(0..phrases.size)]
   for words in sequels { expect_declared("{phrase} {words}", fret) }
 }
@@ -108,7 +108,7 @@ test "a later capo on the line never hides the first" {
   expect_reported("{first}{each(", ", ". ", " (")}capo 4")
 }
 
-test "nor is a capo hidden by a da before it" {
+test "a capo isn't hidden by a da before it" {
   expect_reported(each("Da capo, capo 4", "Da capo with the capo on 4"))
   expect_declared("La di da, capo 4", 4)
 }

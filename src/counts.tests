@@ -33,7 +33,7 @@ test "a count after a name or a chord's shape is played, and the copy keeps the 
   }
 }
 
-test "so is one that comes before them" {
+test "a count before a name or a chord's shape is played, and the copy keeps the rest" {
   count = wordings[each(0..wordings.size)]
   for after in names + ["2 bars", "12th fret", "(1 bar)", "(x 3 2 0 1 0)"] {
     remark = "{count.replace("#", "4")} {after}"
@@ -42,7 +42,7 @@ test "so is one that comes before them" {
   }
 }
 
-test "among any other numbers and punctuation, it's played or else reported" {
+test "among any numbers and punctuation, a count is played or else reported" {
   count = wordings[each(0..wordings.size)]
   for before in ["", "Riff 1 ", "bars 1 2 3 ", "bars 1 2 3 5 6 ", "C x 3 2 0 1 0 "] {
     for after in ["", ".", ", slowly", " slowly", " (2 bars)", " x 3 2 0 1 0"] {
@@ -65,7 +65,7 @@ test "a chord's shape is no count, and stays as it was typed" {
   }
 }
 
-test "part of a shape isn't played either, but it's reported" {
+test "part of a chord's shape isn't played as a count, but is reported" {
   expect times_played(each("C5 = x 3 5 5", "G5 = 3 5 5 x", "D5 = x 5 x 7")) == (1, true)
 }
 

@@ -29,7 +29,7 @@ test "a heading's count may be written in any way that a stave's is" {
 
 expect parse(each("Intro(x2)", "Intro×2", "Intro twice")) == heading("Intro", 2)
 
-test "other text is no heading" {
+test "text that's only nearly a heading isn't one" {
   for line in [
     "", "[]", ":", "---:", "[1st verse]", "[Verse] slowly", "[Verse] [Solo]", "Now try this one:",
     "Note: play this:", "Solos", "Riff AB", "Verse 1a", "Coda", "(Chorus)", "Intro x0",
@@ -39,7 +39,7 @@ test "other text is no heading" {
   }
 }
 
-test "nor is a declaration, a bare count, a duration row, a jump or tab" {
+test "a declaration, a bare count, a duration row, a jump or tab is no heading" {
   for line in [
     "[Capo 2]", "Drop D:", "[Waltz in 3/4]", "[Solo, capo 2]", "[x3]", "[twice]", "x3:", "3 times:",
     "Rhythm: q q", "r: e3", "[To Coda]", "D.C. al fine:", "G--5--7--:", "[Riff --5--7--9--]",

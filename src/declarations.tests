@@ -70,11 +70,11 @@ test "a drop or standard tuning on any note reads as it does after Tuning:" {
   }
 }
 
-test "so does DADGAD" {
+test "DADGAD alone reads as it does after Tuning:" {
   expect_as_announced(each("DADGAD", "dadgad", "DADGAd", "  (DADGAD)"))
 }
 
-test "so does any name with any notes, whether or not they agree" {
+test "any name with any notes reads as it does after Tuning:, whether or not they agree" {
   name = each(
     "Open G",
     "Open Dm",
@@ -104,7 +104,7 @@ test "any open tuning's name may be a chord, so it's unclear" {
   }
 }
 
-test "so is a name that isn't known, with six notes run together" {
+test "an unknown name with six notes run together is an unclear tuning" {
   expect declared(each("Orkney (CGDGCD)", "Form (AABABA)")) == "unclear tuning"
 }
 
@@ -157,7 +157,7 @@ test "other text beside a name with its notes keeps a line from being a list" {
     == "D2 A2 D3 G3 A3 D4; another tuning; capo 2"
 }
 
-test "so does another number beside the capo's" {
+test "another number beside a capo's keeps a line from being a list" {
   expect declared("Capo 3 (1:23), Drop D") == "unclear tuning; capo 3"
 }
 

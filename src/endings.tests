@@ -22,7 +22,7 @@ fn notes_and_warnings(text: Str) -> (List<Row>, List<Text>) { (listed(text), war
 
 const widths: List<PageWidth> = [20, 21, 33, 80]
 
-test "each form is read as a number and a dot, over or under the stave, up to the ninth" {
+test "each form of ending, up to the ninth, reads as a number and a dot, over or under the stave" {
   form = forms[each(0..forms.size)]
   bars = "|:-0----------|{"-2----------:|".repeat(8)}-3-----------|"
   for rule in ["", "-", "--", "---", "__"] {
@@ -40,7 +40,7 @@ test "each form is read as a number and a dot, over or under the stave, up to th
   }
 }
 
-test "so is one that's alone on its row, even if it's ruled like a string" {
+test "an ending that's alone on its row is read, even if it's ruled like a string" {
   form = forms[each(0..forms.size)]
   for rule in ["", "------", "-------|", " x2"] {
     for indent in 1..4 {
@@ -56,7 +56,7 @@ test "so is one that's alone on its row, even if it's ruled like a string" {
   }
 }
 
-test "a line with other words stays text, however the tidy copy wraps it" {
+test "a line that's only nearly an ending stays text, however the tidy copy wraps it" {
   words = each("1st time I saw you", "the 1st time", "1st fret", "1th", "10th", "[10", "[0", "1")
   stave = "e|:-0----------|-2----------:|-3---|"
   for indent in 0..30 {
@@ -82,7 +82,7 @@ test "an empty string with an ordinal for its label is still a string" {
   }
 }
 
-test "so is a string that opens with a square bracket and a fret" {
+test "a string that opens with a square bracket and a fret isn't an ending" {
   closer = each("]", "|", "")
   for played in 0..6 {
     var lines = List.filled(6, "  [-------{closer}")

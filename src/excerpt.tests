@@ -13,11 +13,11 @@ test "the copy runs from the heading to the next one, or to the call that ends t
     == "[B] x2;slowly;e|-1-|;;la;e|-2-|;Play on"
 }
 
-test "it has no blank line at its end, even before a line that's left out" {
+test "a section's copy has no blank line at its end, even before a line that's left out" {
   expect section_copy("[B];e|-1-|;;Time:  slow and even 3/4 at  most", width: 20) == "[B];e|-1-|"
 }
 
-test "it declares what the section was written with" {
+test "a section's copy declares what the section was written with" {
   expect section_copy("Waltz in 3/4;Drop D, capo 2;[A];e|-0-|;[B];e|-1-|")
     == "[B];Tuning: D2 A2 D3 G3 B3 E4;Capo: 2;Time: 3/4;e|-1-|"
   expect section_copy("Capo 2;[A];e|-0-|;[B];Capo 3;e|-1-|") == "[B];Capo 3;e|-1-|"
@@ -29,7 +29,7 @@ test "a call is written out under its name, without the other section's text" {
   ) == "[B];(Riff A);    Am;e|-0-| let ring;;e|-1-|;;(C);e|-2-|;;la;e|-3-|"
 }
 
-test "so are the calls of a section that's called" {
+test "the calls of a section that's called are written out" {
   expect section_copy("[A];e|-0-|;[C];Play A x2;e|-1-|;[B];Play C")
     == "[B];(C);e|-0-|;;e|-0-|;;e|-1-|"
 }
@@ -63,7 +63,7 @@ test "a % is written out if its bar no longer comes before it" {
   expect section_copy("[A];e|-0-|;[C];e|-1-|;[B];Play A;e|-%-|") == "[B];(A);e|-0-|;;e|-1-|"
 }
 
-test "it keeps the strings that it was written for" {
+test "a % that's written out keeps the strings that it was written for" {
   expect section_copy("[A];e|-0-|;[B];e|-%-|-1-|;B|---|---|;;e|-2-|")
     == "[B];e|-0-|;;e|-1-|;B|---|;;e|-2-|"
   expect section_copy("[A];e|-0-|;[B];e|-%-|;B|---| softly") == "[B];e|-0-|;softly"
@@ -152,16 +152,16 @@ test "a declaration after the last stave or call is left out, and other text sta
   }
 }
 
-test "an indented lyric after it needs no blank line" {
+test "an indented lyric after a declaration that's left out needs no blank line" {
   expect section_copy("[B];e|-1-|;Capo 5;   la") == "[B];e|-1-|;   la"
 }
 
-test "it's left out before the call that ends the section, but not before a call inside it" {
+test "a declaration is left out before the call that ends its section, but not one inside it" {
   expect section_copy("[A];e|-0-|;[B];e|-1-|;Capo 5;Play A") == "[B];e|-1-|"
   expect section_copy("[A];e|-0-|;[B];Time: 4/4;Play A;Capo 5") == "[B];Time: 4/4;(A);e|-0-|"
 }
 
-test "what came after it doesn't come to be read with the stave" {
+test "what came after a declaration that's left out isn't read with the stave" {
   after =
     each("x3", "r: h q", "  2.", "   la;  x3", "Capo 6;x3", "|-5-|", "G-2-4-;D-2-4-", "  Solo")
   for stave in ["e|-1-2-|", "|-1-2-|;".repeat(6) + "   oh"] {

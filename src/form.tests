@@ -35,7 +35,7 @@ test "a heading that looks like a string isn't one" {
   }
 }
 
-test "but a string in brackets is still a string" {
+test "a string in brackets isn't a heading" {
   song = read(each("[x];[h5];[0];[0];[0];[x]", "[x-3-]{"; |-0--|".repeat(5)}"))
   expect song.form.text() == "" and song.bars[0].grid.rows.size == 6
 }
@@ -58,7 +58,7 @@ test "a section is played as often as its heading says" {
   expect form_of("[A] x3;|1|") == ["line 1: A x3"]
 }
 
-test "its own repeats, endings and counts are played afresh each time" {
+test "a section's own repeats, endings and counts are played afresh each time" {
   expect played("[A] x2;|1| x3") == "111111"
   expect played("[A] x2;     1.  2.;|:0|1 :|2  |") == "01020102"
   expect played("[A] x2;     1.;|:0|1 :|;[B];  2.;|2|") == "0100102"
@@ -73,7 +73,7 @@ test "a closing sign with no opening one doesn't replay the section before" {
   expect played("[A] x2;|:0:|;[B] x2;|1:|") == "00001111"
 }
 
-test "the count is refused if a repeat has just one end in the section" {
+test "a heading's count is refused if a repeat has just one end in the section" {
   expect played("[A] x3;|:0|;[B] x3;|1:|") == "0101 1:followed 3:followed"
   expect played("[A] x3;|0|;[B] x1;|1:|") == "0101 1:followed 3:followed"
   expect played("|:0|;[A] x2;  1.;|1|;[B];|2:|") == "0120 2:followed"
@@ -124,7 +124,7 @@ test "a call with an unknown name is refused whole, and ends no section" {
   expect played("[A];|0|;Play slowly;|1|;Play A") == "0101"
 }
 
-test "so is a call of a section that has just one end of a repeat" {
+test "a call of a section that has just one end of a repeat is refused whole" {
   expect played("[A];|0|;[B];|:1|;[C];|2:|;Play A, B;Play C") == "01212 7:followed 8:followed"
   expect played("[A];|:0|;Play A;|1:|;Play A") == "01010101 3:followed"
   expect played("[A];|:0:|;Play A;[B];|1:|;Play B") == "00001001 6:followed"
@@ -142,7 +142,7 @@ test "a call may end in one full stop" {
   expect played("[A];|0|;[B];|1|;Play B, A x2.") == "01100"
 }
 
-test "but not in two, or in any other mark" {
+test "a call may not end in two full stops, or in any other mark" {
   call = each("Repeat A..", "(Repeat A.).", "Repeat A., A", "Repeat A:", "[Repeat A] x2")
   expect played("[A];|0|;{call}") == "0 3:followed"
 }
@@ -167,12 +167,14 @@ test "a heading with nothing under it calls its name, which is a guess without a
     == ["line 1: Main riff x1", "line 3: Main riff x2, from line 1"]
 }
 
-test "it's no section itself, and is text if there's none to call" {
+test "a heading with nothing under it is no section, and is text if there's none to call" {
   expect played("[A];|0|;[A] x2;Play B;[C];Play A") == "0000"
   expect played("[A];|0|;[B];la la;[C] x2;[D];|1|;Play B") == "01 5:followed"
 }
 
-test "it's refused as a call is" { expect played("[A];|:0|;[B];|1:|;[A]") == "0101 5:followed" }
+test "a heading with nothing under it is refused as a call is" {
+  expect played("[A];|:0|;[B];|1:|;[A]") == "0101 5:followed"
+}
 
 test "an unknown verse or chorus is the latest one, as a guess" {
   song = "[Verse 1];|0|;Chorus;|1|;[Verse A];|2|;[Pre-chorus];|3|;"
@@ -195,7 +197,7 @@ test "a call is reported if another tuning or capo has been declared since" {
     .ends_with("0 7:as written")
 }
 
-test "but not if they're the same, or only the time has changed" {
+test "a call isn't reported if the tuning and capo are the same, or only the time has changed" {
   for same in ["Standard tuning", "Time: 3/4", "No capo", "Capo 2;No capo", "Play slowly"] {
     expect (same, played("[A];|0|;{same};Play A;Capo 5")) == (same, "00")
   }
@@ -204,7 +206,7 @@ test "but not if they're the same, or only the time has changed" {
   expect played("[A];D|0|;A|0|;G|0|;D|0|;A|0|;D|0|;DADGAD;Play A") == "00"
 }
 
-test "every bar that the call plays is compared" {
+test "every bar that a call plays is compared with the tuning and capo at the call" {
   expect played("[A];|0|;Capo 2;|1|;Play A") == "0101 5:as written"
   expect played("[A];|0|;[B];Play A;[C];Capo 2;|1|;Play B") == "0010 8:as written"
   expect played("[A];D|0|;A|0|;G|0|;D|0|;A|0|;D|0|;Standard tuning;Play A") == "00 9:as written"
@@ -263,22 +265,22 @@ test "a section is chosen by its name, in any case and with any spaces" {
   expect alone("|0|;[Été  1];|1|;[B];|2|", name) == "1 line 2: Été 1 x1"
 }
 
-test "nothing is guessed, and a heading with nothing under it is no section" {
+test "a chosen section is never guessed, and is never a heading with nothing under it" {
   name = each("Verse", "Verse 2", "the verse 1", "Verse 1.", "Verse 1 x2", "Chorus", "")
   expect alone("Verse 1;|0|;Chorus;la la", name) fails Refusal.unknown
 }
 
-test "it's the first section with the name, without its later playings" {
+test "the chosen section is the first with the name, without its later playings" {
   expect alone("[A];la la;[A] x2;|0|;Play A;[A];|1|;[A] x3", "A") == "00 line 3: A x2"
 }
 
-test "it has its own repeats and calls, but not those around it" {
+test "the chosen section has its own repeats and calls, but not those around it" {
   expect alone("|:0|;[A] x2;|:1:|;[B];|2:|", "A") == "1111 line 2: A x2"
   expect alone("[A];|0|;[B] x2;Play A x2, A;|1|;Play A", "B")
     == "00010001 line 3: B x2;line 4: A x2, from line 1;line 4: A x1, from line 1"
 }
 
-test "it's refused if it holds just one end of a repeat" {
+test "the chosen section is refused if it holds just one end of a repeat" {
   expect alone("[A];|:0|;[B];|1:|;[A];|2|", each("A", "B")) fails Refusal.cut
   expect alone("[A];|0|;[B];|1:|", each("A", "B")) fails Refusal.cut
   expect alone("[A];|:0|;[B];|1|", "A") == "0 line 1: A x1"

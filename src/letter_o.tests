@@ -25,7 +25,7 @@ const places: List<Text> = [
   "E|-3-|\nA|-@-|\nD|---|\nG|---|\nB|---|\ne|---|",
 ]
 
-test "wherever it's typed, it's reported once and the other notes are kept" {
+test "wherever a letter O is typed, it's reported once and the other notes are kept" {
   place = places[each(0..places.size)]
   for slip in ["O", "1O", "O-O", "Oh2", "2pO", "(O)", "O~"] {
     text = place.replace("@", slip)
@@ -39,11 +39,11 @@ test "wherever it's typed, it's reported once and the other notes are kept" {
   }
 }
 
-test "each string that has one is reported, even with no fret in the stave" {
+test "each string with a letter O is reported, even with no fret in the stave" {
   expect reported(each("|-O-|\n", "--O--O--\n").repeat(4)) == [1, 2, 3, 4]
 }
 
-test "it isn't reported in a comment, a remark or a lyric, nor is a small o" {
+test "a letter O isn't reported in a comment, a remark or a lyric, nor is a small o" {
   text = each(
     "e|-2-(Open up)-3-|",
     "e|-2-(Oh)-3-|",

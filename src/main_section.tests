@@ -41,7 +41,7 @@ test "a section is printed alone" with scenarios {
   })
 }
 
-test "it's listed as often as its heading says, and not again for a call" with scenarios {
+test "one section is listed as often as its heading says, and not for a call" with scenarios {
   input = """
     Intro
     e|-0-|
@@ -68,7 +68,7 @@ test "it's listed as often as its heading says, and not again for a call" with s
   })
 }
 
-test "its bars keep their numbers, and its passes start from 1" with scenarios {
+test "one section's bars keep their numbers, and its passes start from 1" with scenarios {
   input = """
     Intro
     e|-0-|
@@ -92,7 +92,7 @@ test "its bars keep their numbers, and its passes start from 1" with scenarios {
   })
 }
 
-test "its copy is wrapped, and stops at the call that ends it" with scenarios {
+test "a section's copy is wrapped, and stops at the call that ends it" with scenarios {
   input = """
     Intro
     e|-0-|
@@ -168,7 +168,7 @@ test "a section's copy doesn't end with the next section's capo" with scenarios 
   })
 }
 
-test "its form is that of the first section with the name" with scenarios {
+test "one section's form is that of the first section with the name" with scenarios {
   input = """
     Intro
     e|-0-|

@@ -103,7 +103,7 @@ test "square brackets can still be bar lines" with scenarios {
   expect_notes("e[-0-][-2-]\nB[-1-][-3-]\n", notes)
 }
 
-test "any other remark in square brackets adds no note, and stays in the tidy copy" with scenarios {
+test "a remark in square brackets adds no note, and stays in the tidy copy" with scenarios {
   input = "e|-0-| [Riff 1]\nB|-1-|[1:23]\n"
   notes = """
     Tuning B3 E4, capo 0, time 4/4

@@ -163,7 +163,7 @@ fn tangled_song(edit rng: Rng) -> Text {
   lines.join("\n")
 }
 
-test "so is each section of a song whose parts lean on each other" (seed: u64) {
+test "each section of a song whose parts lean on each other is the same music alone" (seed: u64) {
   set_time_limit(120s)
   var rng = random.new(seed)
   expect keeps_sections(tangled_song(edit rng), 20 + rng.below(20))

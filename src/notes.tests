@@ -60,7 +60,7 @@ test "a comment in parentheses changes no note" {
   }
 }
 
-test "but a slide after a bend, and notes in parentheses, are still read" {
+test "a slide after a bend, and notes in parentheses, are read as notes" {
   expect played("-7b9/12-") == "7 bend to 9, 12 slide from 7"
   expect played("-(5h7)-") == "5, 7 hammer-on"
   expect played("-(5--7--PM)-").starts_with("5, 7")

@@ -40,7 +40,7 @@ test "a remark in square brackets is read as it is in parentheses" {
   }
 }
 
-test "one that directs nothing adds no note, bar or warning, and stays in the tidy copy" {
+test "a remark that directs nothing adds no note, bar or warning, and stays in the tidy copy" {
   place = places[each(0..places.size)]
   for remark in plain_remarks + dashed_remarks {
     stave = place.replace("@", "[{remark}]")
@@ -62,7 +62,7 @@ table Scrap | text: Str {
   close     | "]"
 }
 
-test "whatever is in it, no note is added" (scraps: List<Scrap>) {
+test "a remark in square brackets adds no note, whatever is in it" (scraps: List<Scrap>) {
   stave = "e|-0-|\nB|-1-| [{scraps.map(scrap => Text(scrap.text)).join("")}]"
   song = song_of(stave)
   expect song.bars.map(bar => bar.grid) == song_of("e|-0-|\nB|-1-|").bars.map(bar => bar.grid)
@@ -96,7 +96,7 @@ test "square brackets that are drawn as bar lines are read as bar lines" {
   }
 }
 
-test "a stave with such bar lines, or none, can have a remark too" {
+test "a stave with square brackets for bar lines, or with none, can have a remark" {
   remark = each("Riff 1", "Am7", "1:23", "x3")
   for stave in ["e[-0-][-2-]", "e|-0-]", "e--0--2--\nB--1--3--"] {
     expect reading_of("{stave} [{remark}]") == reading_of("{stave} ({remark})")
@@ -166,7 +166,7 @@ test "frets at the end of a string are played, or else reported" {
   }
 }
 
-test "a count, a time signature or a chord's shape there isn't taken for frets" {
+test "a count, a time signature or a chord's shape after a string isn't taken for frets" {
   remark = each("x3", "3x", "3/4", "6/8", "x32010", "(2)", "2 bars", "1st", "1:23")
   expect song_of("e|-0-|{each("", " ")}{remark}").warnings.is_empty()
 }

@@ -72,12 +72,12 @@ test "however the strings end, the tidy copy gains no sign" (
   for width in [20, 80] { expect_same_music(text, width) }
 }
 
-test "nor does a bar of one dot that's widened for its durations" {
+test "a bar of one dot that's widened for its durations gains no sign" {
   text = each("r:     qe\ne|-0-.|-|\nB|----|.|", "r:     qe\ne|-0--|.|\nB|----|.|")
   expect_same_music(text, 80)
 }
 
-test "nor does a % that's written out in a section's copy" {
+test "a % that's written out in a section's copy gains no sign" {
   text = each(
     "[B]\ne|-%.|-1--|\nB|---|---.|",
     "[B]\ne|-%*|-1--|\nB|---|---*|",

@@ -32,7 +32,7 @@ test "under a lined-up row, each rest is listed on its beat" {
   expect_same_music(typed, 20)
 }
 
-test "so it is if a slide comes from the bar before" {
+test "a rest is listed on its beat when a slide comes from the bar before" {
   typed = each(
     "Time: 3/4\nr: h.      q   q\ne|-5/|-7-------3-|",
     "Time: 3/4\ne|-5/|\n\nr:     q   q\ne|-7-------3-|",
@@ -41,7 +41,7 @@ test "so it is if a slide comes from the bar before" {
   expect_same_music(typed, 20)
 }
 
-test "and if the letters might have been techniques" {
+test "a rest is listed on its beat when the letters might have been techniques" {
   expect rests_in("   H       H\ne|-5h7-------|", "1") == ["3"]
 }
 
@@ -147,6 +147,6 @@ test "a letter past the last bar line isn't over the vibrato that touches it" {
   expect_same_music(typed, 20)
 }
 
-test "one with a + there is held anyway, so its bar isn't widened" {
+test "a letter with a + past the last bar line is held, so its bar isn't widened" {
   expect tidy_copy("r: h    +h\ne|-7~~~|").ends_with("\ne|-7~~~|\n")
 }

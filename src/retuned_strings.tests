@@ -36,7 +36,7 @@ test "a string that's sent to a note is reported once, and changes nothing" {
   }
 }
 
-test "however far it's said to go" {
+test "a string that's sent to a note is reported, however far it's said to go" {
   link = each("down to", "down a whole step to", "should be tuned down two frets to", "up to")
   expect_tuning("Low E {link} D", "", warnings: 1)
 }

@@ -217,7 +217,7 @@ test "a tuning beside a string doesn't change that stave in the tidy copy" {
   }
 }
 
-test "nor does it hide from the tidy copy that one-string staves look double-spaced" {
+test "one-string staves stay apart in the tidy copy, even with a tuning beside one" {
   var lines = "D B G D G D".words().map(label => "{label}|-3-|")
   lines[each(0..6)].add(" DADGAD")
   typed = "Open G tuning\n{lines.join("\nx2\n")}"
@@ -308,7 +308,7 @@ test "quoting a line that looks like a string doesn't set a time signature" {
   expect_same_music(typed, 20)
 }
 
-test "nor does it change any setting, however the line is indented" {
+test "quoting a line that looks like a string changes no setting, however it's indented" {
   line = each("|3/4", "|--| 3/4", "|--|  6/8  --------------------", "|--| capo 2", "|--| Drop D")
   for indent in 0..8 {
     for width in [20, 80] {

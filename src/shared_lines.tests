@@ -73,7 +73,7 @@ test "any tuning, a capo and a time signature are all declared, in any order" {
   }
 }
 
-test "however the capo and the time signature are worded" {
+test "a tuning is declared beside a capo and a time signature, however they're worded" {
   order = orders[each(0..orders.size)]
   for capo in ["CAPO: 2nd fret", "capo II", "2nd fret capo", "with a capo on the second fret"] {
     for meter in ["Time: 6/8", "in 6/8 time", "Time signature: 6/8", "Meter: 6/8"] {
@@ -84,7 +84,7 @@ test "however the capo and the time signature are worded" {
   }
 }
 
-test "what's unclear alone is just as unclear beside them" {
+test "a tuning that's unclear alone is just as unclear beside a capo or a time signature" {
   named = each("Open G", "Drop A", "B standard", "Orkney (CGDGCD)", "Drop D (DADGAD)")
   for order in orders {
     heading = in_order(order, named).join(", ")
@@ -132,7 +132,7 @@ test "among other text, a tuning is followed or else reported once" {
   }
 }
 
-test "a capo or a time signature among that text is still read" {
+test "a capo or a time signature is read beside a tuning that's only reported" {
   (found, _) = under("Everlong (Drop D), capo 2, 6/8")
   expect found == Setup { capo: 2, meter: Meter { beats: 6, unit: 8 } }
 }
@@ -145,7 +145,7 @@ test "a second tuning on a line that declares one is reported" {
   }
 }
 
-test "and the first is still declared, with no warning if the second only says it again" {
+test "the first of two tunings is declared, with no warning if the second only says it again" {
   expect under("Drop D, capo 2, then DADGAD").0.tuning == under("Drop D").0.tuning
   heading = each("Drop D tuning (yes, in drop D again)", "Drop D, capo 2, still drop D")
   expect under(heading).1.is_empty()
@@ -195,7 +195,7 @@ test "a guitar that's tuned down is followed or reported, however the interval i
   }
 }
 
-test "so is any tuning that follows a form of the verb" {
+test "a tuning after any form of the verb tune is followed or reported" {
   verb = each("Tune", "Tuned", "Retune", "Detuned", "Guitar tuned", "Tunings")
   for joint in [" ", ": ", " to ", " - ", "—", " your guitar to "] {
     for named in ["DGDGBD", "Open G", "D G D G B D"] {
@@ -223,7 +223,7 @@ test "\"in\" and a time signature, at a line's end or before a comma, set what t
   }
 }
 
-test "no other fraction among words sets the time" {
+test "a fraction among words sets no time, unless it follows in and ends its clause" {
   frame = each(
     "Lesson _",
     "Bend in _ steps",
@@ -247,6 +247,6 @@ test "after Time:, spaces around the slash change nothing" {
   }
 }
 
-test "anywhere else, they keep it from being a time signature" {
+test "without Time:, a fraction with spaces around its slash is no time signature" {
   expect under(each("3 / 4", "Page: 3 / 4", "Bedtime:  3 / 4", "Time: 1:03 / 4")) == under("")
 }

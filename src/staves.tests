@@ -90,7 +90,7 @@ test "double-spaced labels name the standard guitar or the declared tuning, eith
   expect grouped(each("\n", "Tuning: EADG\n") + drawn("E A D G B e")) == "12+10+8+6+4+2 (2)"
 }
 
-test "any other labels are separate staves" {
+test "double-spaced labels of no standard or declared tuning are separate staves" {
   expect grouped(drawn("G D A E")) == "1 3 5 7"
   expect grouped(drawn("e B G D A")) == "1 3 5 7 9"
   expect grouped(drawn(each("e B G D A D", "e G B D A E", "G G G G G G"))) == "1 3 5 7 9 11"
@@ -104,7 +104,7 @@ test "a double-spaced stave is found next to other staves" {
   expect grouped("-----\n{spaced}\n-----") == "2+4+6+8+10+12 (2)"
 }
 
-test "it takes no string from a stave that isn't double-spaced" {
+test "a double-spaced stave takes no string from one that isn't" {
   expect grouped("{drawn("e B G D A")}\n\n{six}") == "1 3 5 7 9 11+12+13+14+15+16"
   expect grouped("{six}\n{drawn("B G D A E")}") == "1+2+3+4+5+6 8 10 12 14 16"
 }
@@ -298,7 +298,7 @@ test "two dashes make no notes from text or from a chord chart" {
   expect listed(text).is_empty()
 }
 
-test "nor do they make tab of a list, a range or a direction" {
+test "two dashes make no tab of a list, a range or a direction" {
   text = each("-- a tip\n".repeat(4), "A -- a tip\n".repeat(6), "10--12", "--2nd time", "G-2-4-5-")
   expect found(text).is_empty()
   expect listed("  --x3--\ne|-0----|").size == 3

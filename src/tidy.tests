@@ -85,7 +85,7 @@ test "wrapping doesn't make a direction out of a lyric" {
   expect narrow_lines("e|-1-2-3-4-|-5-6-7-8-|\n   la        x2")[4] == `  "x2"`
 }
 
-test "nor does it make durations or strings out of other text" {
+test "wrapping doesn't make durations or strings out of other text" {
   expect narrow_lines("   q z       h.\ne|-1-2-3-4-|-5-6-7-8-|")[3] == `  "h."`
   expect song_of(narrow_lines("#{"-=--".repeat(30)}").join("\n")).bars.is_empty()
 }
@@ -118,7 +118,9 @@ test "a scrap of a caption declares no tuning, even from inside its quotes" {
   expect_same_music("   Easy, Drop D tuning, but down a bit\n{unlabeled}", 25)
 }
 
-test "nor does it set a capo" { expect_same_music("   Everlong, or try capo 5\ne|-0-|", 20) }
+test "a scrap of a caption sets no capo" {
+  expect_same_music("   Everlong, or try capo 5\ne|-0-|", 20)
+}
 
 test "a scrap fits the page with its quotes" {
   expect narrow_lines("Others have tried it Capo 2, Drop D, 6/8").all(line => line.size <= 20)
@@ -168,7 +170,7 @@ test "a bar with few dashes is still tab on a line of its own" {
   expect narrow_lines("e|-1-2-3-4-5-6-7|%%%|") == ["e|-|-1-2-3-4-5-6-7|", "", "e|-|%%%|"]
 }
 
-test "nor is a bar with a word in it taken for a drum's" {
+test "a wrapped stave's bar with a word in it isn't taken for a drum's" {
   expect_same_music(
     each("e|-1-2-3-4-5-6-|--solo--|-7-8-9-10-11-|", "e|-----solo------------5-|"),
     20,
@@ -217,7 +219,7 @@ test "a heading is never wrapped, but gives up its spaces to fit" {
   expect_same_form("    [Intro in threes (3/4)]\n\ne|-0-|")
 }
 
-test "one with nothing under it is wrapped like any text" {
+test "a heading with nothing under it is wrapped like any text" {
   expect narrow_lines("e|-0-|\n[Words and music by nobody]")[1..]
     == ["[Words and music by", "nobody]"]
 }

@@ -65,7 +65,7 @@ test "a repeat is played, or else reported once at its line" {
   for wording in plain_wordings + loose_wordings { expect_played_or_reported(place, wording) }
 }
 
-test "so is one that's typed inside a string" {
+test "a repeat that's typed inside a string is played, or else reported once" {
   place = in_strings[each(0..in_strings.size)]
   for wording in plain_wordings { expect_played_or_reported(place, wording) }
 }
