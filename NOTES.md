@@ -26,6 +26,44 @@ None.
 13. Every call is played whole or not at all, and no written bar drops out of the whole song's list.
 
 ## Other rules
+Declarations
+- Talk of a capo or tuning that isn't a plain declaration changes nothing, and gets a warning.
+  That includes any line with "tuned", one that starts with "tune", and an interval that goes down, such
+  as `two steps lower`, unless it's about a bend or a slide. Beside a declared tuning, such an interval
+  puts that in doubt too, unless it's standard tuning lowered, as `Eb standard` is.
+- A tuning shares its line with a capo or a time signature in any order, with commas between. Among other
+  text, even a lyric, it gets that warning once for its line, unless it's set off with the word "tuning", as
+  in `Everlong (Drop D tuning)`. A capo or time signature on the line is still read.
+- `Guitar in half step down` is a plain declaration, though `Guitar in Drop D` isn't. So is a tuning that
+  starts its line and comes just before a capo, whatever follows.
+- `Open G` alone may be a chord, so it changes nothing and gets a warning. `FACADE` is just text.
+- `Drop A`, `Double drop C` and `B standard` aren't known by name, so they change nothing and get a
+  warning. They need their notes, as in `B standard (BEADF#B)`.
+- An unknown word before notes in parentheses, as in `Orkney (CGDGCD)`, changes nothing and gets a
+  warning, since it can't be told from `Form (AABABA)`.
+- A name that isn't declared alone, such as `Open G` or `Drop A`, may get no warning among other text.
+- A line that declares one tuning and names another, as `Drop D, capo 2, then DADGAD` does, gets a
+  warning that says which is followed.
+- A line that sends a string to a note by "to" or `=` changes nothing and gets a warning, unless a tuning on
+  that line has the note, as in `Drop D tuning (6th string to D)`. That tuning is followed either way.
+- Such a string is named like `low E`, `high e`, `6th string`, `string 6` or `G string`. A bare number, as in
+  `6 = D`, has to start its line or be set off beside a tuning. There may be no warning if there's a comma
+  before the "to", or two words besides the likes of "dropped" and "down a whole step".
+- A tuning that's written beside a string holds from the next stave.
+- A capo, or no capo, is only talk if its phrase runs straight on into a lower-case word, as in `Capo 2 please`,
+  other than "for", "to", "and", "needed", "throughout", a count, a tuning or a time. The last two may start
+  with "in". Punctuation or two spaces end the phrase, and only the next word is looked at.
+- A capo's phrase takes in a "fret" or "position" after its number, and all of `Capo: no capo`. `first`,
+  `second` and the like need "fret" after them, though `2nd` doesn't.
+- A second capo on a line that declares one is passed over, with no warning. After one that's only
+  reported, or after `Da capo`, it changes nothing either, and the line gets the warning.
+- A time signature goes on a line of text, and holds from the next stave. After `Time:` or `Time signature:`,
+  its slash may have spaces around it.
+- "in" and a time signature set the time just before a comma or at the end of a line, even an indented one
+  or one with closing punctuation. So `bend in 3/4` does too. `in 1/4` never does, since that's a bend's size.
+- `Lesson 3/4`, `Bend in 1/4 steps` and a bare `3/4` that's indented by four columns or more set nothing,
+  and get no warning.
+
 Staves
 - A file may be UTF-8, UTF-16 with a byte-order mark, or Windows-1252, and may mix UTF-8 and
   Windows-1252 line by line. Tab stops are 8 columns apart.
@@ -41,27 +79,6 @@ Staves
 - A stave whose labels show the thickest string on top is turned over, even if it's double-spaced.
   That's when they're a standard or declared tuning's that way up, or only then in order of pitch. A
   declared tuning may also start from either end.
-- Talk of a capo or tuning that isn't a plain declaration changes nothing, and gets a warning.
-  That includes any line with "tuned", one that starts with "tune", and an interval that goes down, such
-  as `two steps lower`, unless it's about a bend or a slide. Beside a declared tuning, such an interval
-  puts that in doubt too, unless it's standard tuning lowered, as `Eb standard` is.
-- A tuning among other text gets that warning once for its line, even in a lyric. A capo or time
-  signature on the line is still read. `Guitar in half step down` is a plain declaration, and so is a
-  tuning that starts its line and comes just before a capo, whatever follows.
-- A second capo on a line that declares one is passed over, with no warning. After one that's only
-  reported, or after `Da capo`, it changes nothing either, and the line gets the warning.
-- A capo's phrase takes in a "fret" or "position" after its number, and all of `Capo: no capo`. The tuning
-  or time that it runs into may start with "in". A count, as in `capo 2 x3`, isn't a word.
-- A line that declares one tuning and names another, as `Drop D, capo 2, then DADGAD` does, gets a
-  warning that says which is followed.
-- `Drop A`, `Double drop C` and `B standard` aren't known by name, so they change nothing and get a
-  warning. They need their notes, as in `B standard (BEADF#B)`.
-- An unknown word before notes in parentheses, as in `Orkney (CGDGCD)`, changes nothing and gets a
-  warning, since it can't be told from `Form (AABABA)`.
-- A time signature goes on a line of text, and holds from the next stave.
-- `Waltz in 3/4` sets it even if it's indented, as a centered title is, or has closing punctuation after
-  it. So an indented `bend in 3/4` does too. `in 1/4` never does, since that's a bend's size.
-- A tuning that's written beside a string holds from the next stave.
 - Square brackets that touch the tab and hold tab, as in `e|-0-|[-2-]` or `e|--[12]--`, are bar lines.
 - If a string's last bar line is a square bracket, or it has none, more brackets are a remark only if
   they hold words or a time, or are a count after a space.
@@ -69,14 +86,23 @@ Staves
   all in parentheses, or has words, a time or an arrow but no rule of dashes, as `let-ring` does.
 - Frets with marks that touch the last bar line, as in `|5h7`, are an open bar too. Other numbers after
   the tab, such as `12` or `5 7 8`, are a remark, with a warning.
-- A `|` beside a string is always a bar line, even in brackets, so `[Am7|G7]` isn't a remark.
 - A line in square brackets with no dash, such as `[1:23]`, isn't a string of the whole stave that it
   touches. `[x3]` there is a count.
+- A `|` is a bar line even in brackets, so `[Am7|G7]` isn't a remark.
+- A chord shape is a whole line, which may be indented: a chord's name that starts with a capital, one or
+  more spaces, and six frets or `x`s between bar lines, with one dash between each and none at either end.
 - A chord shape's name is a note and what may follow one in a chord, so `Fill` and `Bass` aren't names.
   `Fill |0-2-2-1-0-0|` is text, with no warning.
-- Shapes that would be a stave of their own are a chart, even if they touch a ruled line or another
-  stave. Shapes with blank lines between them are a chart each.
-- A stave with no bar lines is one bar.
+- Shapes that would be a stave of their own are a chart, with one warning, even if they touch a ruled line or
+  another stave. Shapes with blank lines between them are a chart each. A shape is a string if its stave has a
+  string that isn't one.
+- A stave with no bar lines is one bar, and its two dashes in a row have to be on a string with a note.
+- Touching lines with only single dashes, such as `G-2-4-5-`, give no notes and get the "looks like tab"
+  warning. So do lines that are all like `1990--1995`, `A5--D5` or `E 0--2--2--1--0--0`, which need three
+  dashes or a bar line. Lines that are all like `2020-01-01` or `E 0-2-2-1-0-0` are text with no warning.
+- A double-spaced stave is read as one, with a warning, only if there's exactly one blank line between each
+  string and the next, and its labels name, in order, all the strings of the standard guitar or of the
+  declared tuning. Otherwise each string is a stave. Durations, endings and counts still have to touch it.
 - Uneven strings are lined up bar by bar, from the bar's start unless they all end together.
 - Pitches are named with sharps, unless the tuning is written with flats.
 
@@ -90,7 +116,7 @@ Notes
 - The number after `b` or `r` is the size of a bend, and not a note. It may be in brackets, or be part
   of a step, as in `7b(1/2)` and `7b1.5`. `pb` is a bend too.
 - Words in parentheses inside a string, as in `-(let ring)-`, are a comment, which gets a warning if it
-  has a digit. Without parentheses, their digits are frets and their letters may be marks.
+  has a digit.
 - A capital O in a string is no fret, so `1O` is fret 1. Outside a comment or a remark, it gets one warning
   for its string, and so does `(O)`. Among frets and marks it's still tab, as in `e|O-O|` or an open bar.
 
@@ -102,27 +128,35 @@ Rhythm
 - A row of only `E`, `H`, `S` and `T` may be chords or techniques. It's read as durations if it times a
   whole bar exactly, or starts with `r:` or `Rhythm:`. So is a row with a `q` and an English word, such
   as `the q`, which gets a warning if it isn't used.
-- A bar whose letters pair off in order gets a warning if that gives a chord another duration than the
-  one over it or a column away. A row that starts well before the bar gets none.
-- A row starts well before its bar if its second letter is no later than the bar's first column.
+- A bar with as many letters as chords pairs them off in order, wherever they stand, so it has no rests. That
+  gets a warning if it gives a chord another duration than the one over it or a column away.
+- The letters go by their places if the counts differ, or if some chords have no letter over them or a column
+  away, and each of those ends a slide, a hammer-on or a pull-off.
+- A row that starts well before its bar, with its second letter no later than the bar's first column, is
+  still paired off, with no warning.
 - A slide's end is a note with a slide sign before it, or the next note after `5/`, even in the next bar.
 - If each struck note has its letter right over it, a slur's end doesn't count another note's letter as
   its own, though it's a column away.
 - If every note of a bar ends a slur, and a row that starts well before it has letters too long to stand
   over them, no tidy copy could pair them off. They go by their places, with a warning.
-- A bend's size, for a letter that's held over it, includes its brackets and the word "full".
-- A letter over a `v` vibrato is held, as one over `~` is.
-- A held letter stays held if it shares its time with a note that has none.
+- A letter that would be a rest is held, as if it had a `+`, if it stands over a bend or release mark, its
+  size with any brackets or "full", or a vibrato's `~` or `v`, on any string. It stays held if it shares its
+  time with a note that has none.
 - Written durations that don't add up are kept, with a warning, since the bar may be a pickup.
 - If they leave no time for a note without a letter, it shares the time of the note before it, or else
   the whole bar is estimated. Both get a warning.
 
 Repeats
 - A closing sign with no opening one goes back to the end of the last repeat, or to the first bar.
+- A dot is a repeat sign's only if it stands alone between a dash and the bar line on two strings, as in `-.|`
+  and `|.-`. Other dots, such as those of `-...|`, `-etc.|` and `7.|`, stay as typed.
+- A star that touches a fret or its marks, as in `7*|`, is a footnote unless another string has a star on the
+  same side of that bar line.
+- Endings go on an indented line that touches the stave and has no other words. Those without a dot go up to
+  `[9` and `9th`, in any case, and name one pass each.
 - `[1-----`, `2nd|-----|` and `|-----| 2nd time` are strings, and not endings, if they touch a string
   that starts in the same column and is drawn the same way.
 - A count, from 1 to 999, is the number of times in all. With no closing sign it repeats its stave.
-- D.C., D.S. and codas aren't followed, and get a warning.
 - Any line with the word "repeat" or a count that isn't followed gets one warning, even a lyric. Next to
   a stave, so do "repeats" and "repeated". Chord shapes such as `x32010` aren't counts.
 - A number beside a count isn't part of it, so `Riff 1 4x` is four times. An `x` between two numbers goes
@@ -136,9 +170,18 @@ Repeats
   `-x3-` is just a muted note and a fret.
 
 Sections
-- A section is the staves and calls under a heading. It's played where it's written, as often as its
-  heading says, and again wherever a later call names it. It keeps its own tuning, capo and time.
-- A heading with no stave or played call under it is a call of its name, and isn't a section.
+- A heading's name in square brackets starts with a letter. The usual names are Intro, Verse, Pre-chorus,
+  Chorus, Bridge, Solo, Outro and Riff, perhaps with a number or one letter.
+- A declaration such as `[Solo, capo 2]`, a bare count, a duration row and an indented line that touches a
+  stave are neither headings nor calls. A line that starts with `Play` or `Repeat` is never a heading.
+- A call has commas between its names, and may be all in parentheses or square brackets. Each name may have
+  "the" before it and a count after it, on the same line. Case and extra spaces don't matter in any name.
+- A call plays the latest section of each name that has ended, once or by the call's own count, in the tuning,
+  capo and time that it was written with.
+- A heading with no stave or played call under it isn't a section, and calls its name if there's such a
+  section. Without a count, that gets a warning with "guess".
+- `Verse` or `Chorus`, numbered or not, means the latest of its kind if no section has that name, with the
+  "guess" warning.
 - A call is refused whole if a name is unknown, or a repeat has just one end in a section that it names.
   A refused call is text, so it ends no section.
 - A heading's count may be inside its brackets or before its colon, as in `[Intro x2]` and `Intro x2:`.
@@ -150,28 +193,30 @@ Sections
 - A call may put a name in square brackets. `Play the end` means `[The End]` if there is one, or else
   `[End]`.
 - A call may end in one full stop, inside or outside its brackets. `Play Intro.` means `[Intro.]` if there
-  is one, or else `[Intro]`.
+  is one, or else `[Intro]`. Any other closing punctuation is part of the name.
 - A `%` just after a call repeats the bar that's written before it, and not the call's last bar.
 - `Verse1` is `Verse 1`. `Verse A` can be the latest verse, but a call of an unknown `Verse B` is refused.
 - A refused call gets the "followed" warning if it has the word "repeat", a count, a usual name among its
-  words, or the name of any section in the file.
+  words, or the name of any section in the file. So does a count on the heading of a section with just one end
+  of a repeat. `Play slowly` gets none.
 - A closing sign with no opening one also repeats the calls that come after the last repeat's end.
 - An ending that starts in a section and is closed outside it counts as a repeat with one end in it.
-- "As written" compares the tuning and capo that hold at the call with those of every bar that it plays.
-  So a capo that was put on and taken off again gets no warning.
+- A call gets a warning with "as written" if the tuning or capo that holds there differs from that of any bar
+  that it plays. So a capo that was put on and taken off again gets none.
+- `--only form` prints nothing for a song with no sections.
 
 One section alone
-- `--section` takes the first section with the name, even if that one is refused. `Verse1` finds
-  `Verse 1`, but "the" and brackets are part of the name. A file with no tablature has no section, so
-  the exit code is 2.
+- `--section` takes the first section with the name, even if that one is refused. Nothing is guessed, so
+  `Verse` doesn't find `Verse 1`, though `Verse1` does. "the" and brackets are part of the name. A file with no
+  tablature has no section, so the exit code is 2.
+- The other options and the warnings are as they are for the whole song.
 - The section is refused if a call of it would be. So a `|:` that's never closed doesn't refuse it.
-- It's listed as often as its heading says, even inside a longer repeat. No slide carries into its first
-  note from the bar before.
+- It's listed as often as its heading says, even inside a longer repeat, and has no later playings. Bars keep
+  their numbers and lines, and `pass` and `chord` start from 1. No slide carries in from the bar before.
 - Its lines of the form are its heading's and those of the calls inside it.
 - Its copy has every line from its heading to the next heading, or to the call that ends it. A line
   that declares something after its last stave or call is left out whole, whatever else it says. It
   leaves a blank line if a count, an ending or durations come next.
-- The copy declares the tuning, capo and time that the section was written with.
 - A call in it becomes the called name in parentheses, and then the staves that it plays, with their
   captions and remarks but no other text. Its count becomes repeat signs, unless the staves end in one.
 - A `%` is written out if the bar that it repeats no longer comes before it, or if the copy may have to
