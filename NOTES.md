@@ -1,7 +1,8 @@
 # Notes
 
 ## Open questions
-None.
+- `B♭ x 1 3 3 3 1` on any line crashes the program. It was found while tidying, under a ticket that changes no
+  answer or exit code, so it's listed among README.md's known bugs and not fixed. May it be fixed next?
 
 ## Rules that must always hold
 1. Every pitch is the string's tuning, plus the fret, plus the capo.

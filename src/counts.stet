@@ -100,6 +100,8 @@ fn goes_with_next(words: [Str], has_name: Bool) -> Bool {
 const stop_ends = ascii_set_where(byte => byte is not 'a'..='z' | '0'..='9' | ' ')
 
 // Puts a _ for each x of a chord's shape, such as "c=x 3 2 0 1 0,". Takes lower case.
+//
+// A known bug: a word's column counts characters, but is used here as a count of bytes.
 fn without_muted_strings(text: Str) -> Text {
   if not text.has('x') { return text }
 
