@@ -90,10 +90,9 @@ Staves
 - A line in square brackets with no dash, such as `[1:23]`, isn't a string of the whole stave that it
   touches. `[x3]` there is a count.
 - A `|` is a bar line even in brackets, so `[Am7|G7]` isn't a remark.
-- A chord shape is a whole line, which may be indented: a chord's name that starts with a capital, one or
-  more spaces, and six frets or `x`s between bar lines, with one dash between each and none at either end.
-- A chord shape's name is a note and what may follow one in a chord, so `Fill` and `Bass` aren't names.
-  `Fill |0-2-2-1-0-0|` is text, with no warning.
+- A chord shape is a whole line, which may be indented: a chord's name, one or more spaces, and six frets or
+  `x`s between bar lines, with one dash between each and none at either end. The name is a capital note and
+  what may follow one in a chord, so `Fill |0-2-2-1-0-0|` is text, with no warning.
 - Shapes that would be a stave of their own are a chart, with one warning, even if they touch a ruled line or
   another stave. Shapes with blank lines between them are a chart each. A shape is a string if its stave has a
   string that isn't one.
@@ -148,7 +147,8 @@ Rhythm
   the whole bar is estimated. Both get a warning.
 
 Repeats
-- A closing sign with no opening one goes back to the end of the last repeat, or to the first bar.
+- A closing sign with no opening one goes back to the end of the last repeat, or to the first bar, and
+  repeats any calls since then.
 - A dot is a repeat sign's only if it stands alone between a dash and the bar line on two strings, as in `-.|`
   and `|.-`. Other dots, such as those of `-...|`, `-etc.|` and `7.|`, stay as typed.
 - A star that touches a fret or its marks, as in `7*|`, is a footnote unless another string has a star on the
@@ -173,42 +173,37 @@ Repeats
 Sections
 - A heading's name in square brackets starts with a letter. The usual names are Intro, Verse, Pre-chorus,
   Chorus, Bridge, Solo, Outro and Riff, perhaps with a number or one letter.
-- A declaration such as `[Solo, capo 2]`, a bare count, a duration row and an indented line that touches a
-  stave are neither headings nor calls. A line that starts with `Play` or `Repeat` is never a heading.
-- A call has commas between its names, and may be all in parentheses or square brackets. Each name may have
-  "the" before it and a count after it, on the same line. Case and extra spaces don't matter in any name.
+- A declaration such as `[Solo, capo 2]`, a jump such as `[To Coda]`, a bare count and a duration row are
+  neither headings nor calls. A line that only talks of a tuning, such as `[Drop D riff]`, may be one, and keeps
+  its warning. A line that starts with `Play` or `Repeat` is never a heading.
+- An indented line is neither if it touches a stave, with at most durations, chord names and the like between.
+- A call may be all in parentheses or square brackets. Each of its names may be in square brackets, and have
+  "the" before it and a count after it. `Play the end` means `[The End]` if there is one, or else `[End]`.
+- Case and extra spaces don't matter in a name, and `Verse1` is `Verse 1`.
 - A call plays the latest section of each name that has ended, once or by the call's own count, in the tuning,
   capo and time that it was written with.
 - A heading with no stave or played call under it isn't a section, and calls its name if there's such a
   section. Without a count, that gets a warning with "guess".
 - `Verse` or `Chorus`, numbered or not, means the latest of its kind if no section has that name, with the
-  "guess" warning.
-- A call is refused whole if a name is unknown, or a repeat has just one end in a section that it names.
-  A refused call is text, so it ends no section.
+  "guess" warning. `Verse A` can be the latest verse, but a call of an unknown `Verse B` is refused.
+- A call is refused whole if a name is unknown, or a repeat or an ending has just one end in a section that it
+  names. A refused call is text, so it ends no section.
 - A heading's count may be inside its brackets or before its colon, as in `[Intro x2]` and `Intro x2:`.
   One that's in the middle of a name isn't played, and gets the "followed" warning.
-- A line with a jump, such as `[To Coda]`, is neither a heading nor a call. A line that only talks of a
-  tuning, such as `[Drop D riff]`, may be one, and keeps its warning.
-- An indented line touches a stave if there are only durations, chord names and the like between them.
 - `[Bars 9-12]` isn't a string, even if it touches a stave, unless that's drawn with brackets too.
-- A call may put a name in square brackets. `Play the end` means `[The End]` if there is one, or else
-  `[End]`.
 - A call may end in one full stop, inside or outside its brackets. `Play Intro.` means `[Intro.]` if there
   is one, or else `[Intro]`. Any other closing punctuation is part of the name.
 - A `%` just after a call repeats the bar that's written before it, and not the call's last bar.
-- `Verse1` is `Verse 1`. `Verse A` can be the latest verse, but a call of an unknown `Verse B` is refused.
 - A refused call gets the "followed" warning if it has the word "repeat", a count, a usual name among its
   words, or the name of any section in the file. So does a count on the heading of a section with just one end
   of a repeat. `Play slowly` gets none.
-- A closing sign with no opening one also repeats the calls that come after the last repeat's end.
-- An ending that starts in a section and is closed outside it counts as a repeat with one end in it.
 - A call gets a warning with "as written" if the tuning or capo that holds there differs from that of any bar
   that it plays. So a capo that was put on and taken off again gets none.
 - `--only form` prints nothing for a song with no sections.
 
 One section alone
 - `--section` takes the first section with the name, even if that one is refused. Nothing is guessed, so
-  `Verse` doesn't find `Verse 1`, though `Verse1` does. "the" and brackets are part of the name. A file with no
+  `Verse` doesn't find `Verse 1`, and both "the" and brackets are part of the name. A file with no
   tablature has no section, so the exit code is 2.
 - The other options and the warnings are as they are for the whole song.
 - The section is refused if a call of it would be. So a `|:` that's never closed doesn't refuse it.
@@ -244,11 +239,10 @@ The tidy copy
   doesn't fit beside its string, or would change the music there.
 - A bar that's wider than the page is broken with `...`, which is read back as one bar. A piece
   that would look like a lyric starts with `..>`.
-- A scrap of wrapped text that would be read as music, such as a lyric's `x2` or a comment's
-  `dropped D`, is put in quotes, and broken again if that isn't enough. One that sets a capo or a time
-  signature is undone by a `Capo:` or `Time:` line.
-- A heading or a call that's followed is never wrapped, but gives up its extra spaces to fit. A scrap of
-  other text that would be read as one is put in quotes.
+- A scrap of wrapped text that would be read as music, a heading or a call, such as a lyric's `x2` or a
+  comment's `dropped D`, is put in quotes, and broken again if that isn't enough. One that sets a capo or a
+  time signature is undone by a `Capo:` or `Time:` line.
+- A heading or a call that's followed is never wrapped, but gives up its extra spaces to fit.
 - A line that looks like a string, but wasn't read as one, is put in quotes if it would now make a
   stave or join one.
 - These may be wider than the page: tab that couldn't be read, a quoted line that looks like a string,
