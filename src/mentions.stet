@@ -7,22 +7,22 @@ import ./tuning_reader { most_words }
 pub fn tunings_in(text: Str) -> List<Tuning> { in_words(text) + with_notes(text) }
 
 // A declaration has one of these, unless its notes are in parentheses.
-const key_words: List<Text> = [
+const telltales: List<Text> = [
   "drop", "dropped", "standard", "dadgad", "step", "tone", "semitone", "tuning", "tune", "tuned",
 ]
 
 // Takes the longest phrase at each place, since "Drop D, down 1 step" is one tuning.
 fn in_words(text: Str) -> List<Tuning> {
   lower = text.lower_ascii()
-  if not key_words.any(key => lower.contains(key)) { return [] }
+  if not telltales.any(word => lower.contains(word)) { return [] }
 
   words = split.at_any_punctuation(text)
-  is_key = words.map(word => key_words.has(word.lower_ascii()))
+  is_telltale = words.map(word => telltales.has(word.lower_ascii()))
   var found = List<Tuning>(), at = 0
   while at < words.size {
     var next = at + 1
     for end in reverse at + 1..=min(at + most_words, words.size) {
-      if not is_key[at..end].has(true) { break }
+      if not is_telltale[at..end].has(true) { break }
 
       phrase = words[at..end].join(" ")
       if tuning_reader.spelled_by(phrase) is not none

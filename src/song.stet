@@ -9,7 +9,6 @@ pub data StaveOfBars {
   end_bar: Size,
   remarks: List<Text>,
   captions: List<Line>,  // Those that gave its bars their words.
-  // A remark declared a tuning as it was typed, before any count was taken out.
 
   // A remark declared a tuning as it was typed. With its count taken out, one such as "Drop D x3"
   // only seems to, and the tidy copy mustn't let it.
